@@ -1,0 +1,216 @@
+// Travel times through flat layers, with one ray in each SIMD lane.
+//
+// The lanes share a source depth, a station depth and a phase, so they cross the same rock, and
+// differ only in how far away they have to land. Distances are in km, and times in seconds.
+import ./layers { Depth, Model, Phase, km }
+
+pub const lanes = 16
+
+pub type Row = [F32; lanes]
+
+// A head wave runs along the edge of a layer that's faster than all the rock on the way to it.
+pub type Route = direct | head_wave(boundary: Depth)
+
+pub data Arrival { seconds: F64, route: Route }
+
+// A ray has landed once it's short by less than this share of its distance. The error that this
+// leaves in its time is the square of that share.
+const landing_slack: F32 = 0.0005
+
+// Rays land within about ten shots, so only a bug can use these up.
+const max_shots = 100
+
+// The direct ray's way through one layer. By Snell's law, the sine of its angle here is `ratio`
+// times the sine in the fastest layer, where `ratio` is that of their speeds.
+data Leg {
+  spread: F32,  // thickness * ratio
+  bend: F32,    // 1 - ratio^2
+  vertical_time: F32,
+}
+
+// The ray that goes from one depth to the other without turning back. The fastest layers that it
+// crosses are kept apart from the slow ones, since they need no square root.
+data DirectRay {
+  fast_slowness: F32,
+  fast_thickness: F32 = 0.0,
+  slow_legs: List<Leg> = [],
+  spread: F32 = 0.0,      // how far a steep ray goes, for each unit of its slope
+  slow_reach: F32 = 0.0,  // the farthest that the slow legs can carry any ray
+}
+
+data HeadWave { boundary: Depth, slowness: F32, delay: F32, critical_distance: F32 }
+
+// Every path that's considered between two depths.
+pub type Fan { direct: DirectRay, head_waves: List<HeadWave> }
+
+pub fn Fan.new(model: Model, phase: Phase, source: Depth, station: Depth) -> Fan {
+  var head_waves = List<HeadWave>()
+  for refractor in 0..model.layers.size {
+    if head_wave(model, phase, source, station, refractor) is some(wave) { head_waves.push(wave) }
+  }
+
+  Fan { direct: direct_ray(model, phase, source, station), head_waves }
+}
+
+fn direct_ray(model: Model, phase: Phase, source: Depth, station: Depth) -> DirectRay {
+  first = model.layers.find_last_where(layer => layer.top <= min(source, station)) else 0
+  var fastest = model.layers[first].speed(phase)
+  for index, layer in model.layers {
+    if model.metres_between(index, source, station) > 0 {
+      fastest = max(fastest, layer.speed(phase))
+    }
+  }
+
+  var ray = DirectRay { fast_slowness: F32(1.0 / fastest) }
+  for index, layer in model.layers {
+    thickness = km(model.metres_between(index, source, station))
+    if thickness == 0.0 { continue }
+    speed = layer.speed(phase)
+    ratio = speed / fastest
+    spread = F32(thickness * ratio)
+    ray.spread += spread
+    if speed == fastest {
+      ray.fast_thickness += spread
+    } else {
+      bend = F32(1.0 - ratio * ratio)
+      ray.slow_legs.push(Leg { spread, bend, vertical_time: F32(thickness / speed) })
+      ray.slow_reach += spread / bend.sqrt()
+    }
+  }
+
+  ray
+}
+
+// The edge of a layer that faces both depths, or none if the layer isn't wholly on one side of
+// them. It's the layer's bottom if both lie beneath it, as with a station in a borehole.
+fn facing_boundary(model: Model, index: Size, a: Depth, b: Depth) -> Depth? {
+  top = model.layers[index].top
+  if index > 0 and top >= max(a, b) { return top }
+  below = try model.layers.get(index + 1)
+  if below.top <= min(a, b) { below.top } else { none }
+}
+
+fn head_wave(
+  model: Model,
+  phase: Phase,
+  source: Depth,
+  station: Depth,
+  refractor: Size,
+) -> HeadWave? {
+  boundary = try facing_boundary(model, refractor, source, station)
+  refractor_speed = model.layers[refractor].speed(phase)
+  var delay = 0.0, critical_distance = 0.0
+  for index, layer in model.layers {
+    metres =
+      model.metres_between(index, source, boundary) + model.metres_between(index, station, boundary)
+    if metres == 0 { continue }
+    sine = layer.speed(phase) / refractor_speed
+    if sine >= 1.0 { return none }
+    cosine = (1.0 - sine * sine).sqrt()
+    delay += km(metres) * cosine / layer.speed(phase)
+    critical_distance += km(metres) * sine / cosine
+  }
+
+  HeadWave {
+    boundary,
+    slowness: F32(1.0 / refractor_speed),
+    delay: F32(delay),
+    critical_distance: F32(critical_distance),
+  }
+}
+
+// A head wave never arrives closer than its critical distance.
+inline fn HeadWave.time(self, distance: F32) -> F32 {
+  time = distance * @slowness + @delay
+  if distance >= @critical_distance { time } else { F32.infinity() }
+}
+
+// Adjusts each lane's takeoff angle until its ray lands at that lane's distance, and returns the
+// travel times.
+//
+// The angle is held as a slope: its tangent, from the vertical, in the fastest layer. The distance
+// that a ray covers is a rising, concave function of that. So Newton's method, begun with a shot
+// that can't be long, closes in from one side and needs no bracket, even for a grazing ray.
+inline fn DirectRay.shoot(self, distance: Row) -> Row {
+  var time = [F32(0); lanes]
+  if @fast_thickness == 0.0 {
+    // Both ends are at one depth, so the ray is level.
+    for k in 0..lanes { time[k] = distance[k] * @fast_slowness }
+    return time
+  }
+
+  var slope = @first_slopes(distance)
+  for _ in 0..max_shots {
+    // A ray lands at slope * spread, and `rate` is the derivative of that by its slope.
+    var spread = [@fast_thickness; lanes], rate = [@fast_thickness; lanes]
+    var delay = [@fast_thickness * @fast_slowness; lanes]
+    for leg in @slow_legs {
+      for k in 0..lanes {
+        cosine_ratio = (1.0 + leg.bend * slope[k] * slope[k]).sqrt()
+        inverse = 1.0 / cosine_ratio
+        spread[k] += leg.spread * inverse
+        rate[k] += (leg.spread * inverse) * (inverse * inverse)
+        delay[k] += leg.vertical_time * cosine_ratio
+      }
+    }
+
+    // A ray that has landed keeps its angle, so its time doesn't depend on the other lanes.
+    var any_short: u32 = 0
+    for k in 0..lanes {
+      miss = distance[k] - slope[k] * spread[k]
+      is_short = miss > landing_slack * distance[k]
+      corrected = slope[k] + miss / rate[k]
+      slope[k] = if is_short { corrected } else { slope[k] }
+      any_short |= if is_short { u32(1) } else { 0 }
+    }
+
+    if any_short == 0 {
+      // This is p * distance + tau(p), which barely changes with a small error in the angle.
+      for k in 0..lanes {
+        secant = (1.0 + slope[k] * slope[k]).sqrt()
+        time[k] = (distance[k] * slope[k] * @fast_slowness + delay[k]) / secant
+      }
+
+      return time
+    }
+  }
+
+  panic("every ray lands")
+}
+
+// The better of two shots that can't be long. One suits a steep ray, and the other a grazing one.
+inline fn DirectRay.first_slopes(self, distance: Row) -> Row {
+  (per_spread, per_thickness) = (1.0 / @spread, 1.0 / @fast_thickness)
+  var slope = [F32(0); lanes]
+  for k in 0..lanes {
+    steep = distance[k] * per_spread
+    grazing = (distance[k] - @slow_reach) * per_thickness
+    slope[k] = if grazing > steep { grazing } else { steep }
+  }
+
+  slope
+}
+
+// The time of the earliest arrival at each lane's distance. Call it from a `simd fn`.
+pub inline fn Fan.earliest_times(self, distance: Row) -> Row {
+  var earliest = @direct.shoot(distance)
+  for wave in @head_waves {
+    for k in 0..lanes {
+      time = wave.time(distance[k])
+      earliest[k] = if time < earliest[k] { time } else { earliest[k] }
+    }
+  }
+
+  earliest
+}
+
+// The earliest arrival at one distance, and which way it came.
+pub simd fn Fan.arrival(self, distance: F32) -> Arrival {
+  time = @earliest_times([distance; lanes])[0]
+  route: Route = match @head_waves.first_where(wave => wave.time(distance) == time) {
+    some(wave) => :head_wave(wave.boundary)
+    none => :direct
+  }
+
+  Arrival { seconds: F64(time), route }
+}
