@@ -1,0 +1,136 @@
+// How well trial sources explain an event's picks. This is the hot loop: it takes a trial source
+// in each lane, and shoots their rays to one station after another.
+import vectors { Vec3 }
+import ./globe { Frame, Place, Position }
+import ./layers { Depth, Model, Phase, km }
+import ./rays { Fan, Route, Row, lanes }
+import ./readings { Pick }
+
+// A trial source, in metres from the centre of the search.
+pub data Point { east: Int, north: Int, depth: Int }
+
+// A trial source with the origin time that suits it best, in seconds after the scorer's epoch.
+pub data Trial { point: Point, origin: F64, misfit: F64 }
+
+// What a source predicts for a pick. The residual is how many seconds later the pick was.
+pub data Prediction { distance_km: F64, route: Route, travel_time: F64, residual: F64 }
+
+// A pick, measured from the centre of the search so that F32 keeps its precision.
+data Target { offset: Vec3<F32>, depth: Depth, phase: Phase, seconds: F64, weight: F64 }
+
+// Times of day need F64, since a mistyped pick may be years from the rest.
+type Seconds = [F64; lanes]
+
+pub type Scorer {
+  model: read Model,
+  frame: Frame,
+  epoch: Moment,
+  targets: List<Target>,
+  pub readonly total_weight: F64,
+}
+
+pub fn Scorer.new(model: Model, picks: [Pick], centre: Place) -> Scorer {
+  require picks.size > 0
+
+  frame = Frame.around(centre)
+  epoch = picks[0].time
+  targets = picks.map(pick => Target {
+    offset: (pick.station.place.position() - frame.origin).to_f32(),
+    depth: pick.station.depth,
+    phase: pick.phase,
+    seconds: (pick.time - epoch).float_seconds(),
+    weight: 1.0 / (pick.error * pick.error),
+  })
+
+  Scorer { model, frame, epoch, total_weight: targets.sum(target => target.weight), targets }
+}
+
+pub inline fn Scorer.position(self, point: Point) -> Position {
+  @frame.position(km(point.east), km(point.north))
+}
+
+pub fn Scorer.moment(self, seconds: F64) -> Moment {
+  @epoch + (Duration.from_float_seconds(seconds) else panic("an origin time is near its picks"))
+}
+
+pub fn Scorer.predict(self, source: Trial, pick: Pick) -> Prediction {
+  distance = globe.distance_km(@position(source.point), pick.station.place.position())
+  arrival = Fan(@model, pick.phase, source.point.depth, pick.station.depth).arrival(distance)
+  Prediction {
+    distance_km: F64(distance),
+    route: arrival.route,
+    travel_time: arrival.seconds,
+    residual: (pick.time - @epoch).float_seconds() - source.origin - arrival.seconds,
+  }
+}
+
+// Returns a trial for each point, in order. Keep points of one depth together, to fill the lanes.
+pub fn Scorer.score(self, points: [Point]) -> List<Trial> {
+  var trials = List<Trial>()
+  trials.reserve(points.size)
+  for level in points.chunks_by(point => point.depth) {
+    fans = @targets.map(target => Fan(@model, target.phase, level[0].depth, target.depth))
+    @score_level(level, fans, edit trials)
+  }
+
+  trials
+}
+
+simd fn Scorer.score_level(self, level: [Point], fans: [Fan], edit trials: List<Trial>) {
+  // The origin time that each pick implies, for each lane's source.
+  var origins = List.filled(@targets.size, [0.0; lanes])
+  for block in level.chunks(lanes) {
+    (x, y, z) = @offsets(block)
+    for index, target in @targets {
+      var distance = [F32(0); lanes]
+      for k in 0..lanes {
+        (dx, dy, dz) = (x[k] - target.offset.x, y[k] - target.offset.y, z[k] - target.offset.z)
+        distance[k] = globe.arc_km(dx * dx + dy * dy + dz * dz)
+      }
+
+      travel_time = fans[index].earliest_times(distance)
+      edit implied = origins[index]
+      for k in 0..lanes { implied[k] = target.seconds - F64(travel_time[k]) }
+    }
+
+    (origin, misfit) = @least_squares(origins)
+    for k, point in block {
+      trials.push(Trial { point, origin: origin[k], misfit: misfit[k] })
+    }
+  }
+}
+
+// Each lane's offset from the centre. Spare lanes repeat the last point.
+inline fn Scorer.offsets(self, block: [Point]) -> (Row, Row, Row) {
+  var east = [0.0; lanes], north = [0.0; lanes]
+  for k in 0..lanes {
+    point = block[min(k, block.size - 1)]
+    (east[k], north[k]) = (km(point.east), km(point.north))
+  }
+
+  var x = [F32(0); lanes], y = [F32(0); lanes], z = [F32(0); lanes]
+  for k in 0..lanes {
+    offset = @frame.position(east[k], north[k]) - @frame.origin
+    (x[k], y[k], z[k]) = (F32(offset.x), F32(offset.y), F32(offset.z))
+  }
+
+  (x, y, z)
+}
+
+// Each lane's weighted mean, and the chi-square around it.
+inline fn Scorer.least_squares(self, origins: [Seconds]) -> (Seconds, Seconds) {
+  var mean = [0.0; lanes], misfit = [0.0; lanes]
+  for index, target in @targets {
+    for k in 0..lanes { mean[k] += origins[index][k] * target.weight }
+  }
+
+  for k in 0..lanes { mean[k] /= @total_weight }
+  for index, target in @targets {
+    for k in 0..lanes {
+      residual = origins[index][k] - mean[k]
+      misfit[k] += residual * residual * target.weight
+    }
+  }
+
+  (mean, misfit)
+}

@@ -1,0 +1,43 @@
+import random
+import ./quakes { centre, close_sites, crust, exact_picks }
+
+const source = Point { east: 4000, north: -3000, depth: 11_000 }
+
+test "the true source has no misfit, and the true origin time" {
+  picks = exact_picks(source, close_sites, Phase.all)
+  scorer = Scorer(crust, picks, centre)
+  trial = scorer.score([source])[0]
+  expect trial.misfit < 1e-6
+  expect (scorer.moment(trial.origin) - quakes.origin_time).abs() < 20us
+  expect scorer.predict(trial, Pick { ..picks[3], time: picks[3].time + 2s }).residual
+    .is_near(2.0, 1e-4)
+}
+
+test "scores match a plain sum, however the points fill the lanes" (seed: u32) {
+  var rng = random.new(seed), points = List<Point>()
+  for depth in [0, 16_000, rng.below(60_000)] {
+    for _ in 0..rng.below(2 * lanes + 2) {
+      points.push(Point {
+        east: rng.between(-200_000, 200_000),
+        north: rng.between(-9000, 9000),
+        depth,
+      })
+    }
+  }
+
+  sites = close_sites[..2]
+  picks = exact_picks(source, sites, Phase.all)
+  trials = Scorer(crust, picks, centre).score(points)
+  expect trials.map(trial => trial.point) == points
+  for trial in trials {
+    var weights = 0.0, sum = 0.0, squares = 0.0
+    for index, predicted in exact_picks(trial.point, sites, Phase.all) {
+      late = (picks[index].time - predicted.time).float_seconds()
+      weight = predicted.error.powi(-2)
+      (weights, sum, squares) =
+        (weights + weight, sum + weight * late, squares + weight * late * late)
+    }
+
+    expect trial.misfit.sqrt().is_near((squares - sum * sum / weights).sqrt(), 0.001)
+  }
+}

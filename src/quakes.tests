@@ -1,0 +1,60 @@
+// Made-up earthquakes, whose arrival times come from the plain solver.
+import ./globe { Frame, Place }
+import ./layers { Layer, Model, Phase, km }
+import ./misfit { Point }
+import ./plain_rays
+import ./readings { Pick }
+import ./stations { Station }
+
+pub const crust = Model {
+  layers: [
+    Layer { top: 0, p_speed: 4.5, s_speed: 2.6 },
+    Layer { top: 3000, p_speed: 5.9, s_speed: 3.4 },
+    Layer { top: 16_000, p_speed: 6.6, s_speed: 3.8 },
+    Layer { top: 33_000, p_speed: 8.0, s_speed: 4.5 },
+  ],
+}
+
+pub const centre = Place { latitude: -7.9, longitude: 110.4 }
+pub const origin_time = Moment.from_seconds(1_800_000_000)
+
+// Where stations stand, in km east and north of the centre.
+pub type Sites = [(F64, F64)]
+
+pub const close_sites = [
+  (0.0, 0.0),
+  (18.0, 5.0),
+  (-12.0, 16.0),
+  (-15.0, -14.0),
+  (7.0, -22.0),
+  (30.0, 34.0),
+]
+
+// From a source in the crust near the centre, every first arrival at these comes along the Moho.
+pub const far_sites = [
+  (190.0, 0.0),
+  (60.0, 200.0),
+  (-170.0, 130.0),
+  (-180.0, -120.0),
+  (50.0, -220.0),
+]
+
+pub fn place(east: F64, north: F64) -> Place {
+  Place.at(Frame.around(centre).position(east, north))
+}
+
+pub fn exact_picks(source: Point, sites: Sites, phases: [Phase]) -> List<Pick> {
+  epicentre = place(km(source.east), km(source.north)).position()
+  sites.flat_map(((east, north)) => phases.map(phase => {
+    station = Station { place: place(east, north), depth: -200 }
+    distance = F64(globe.distance_km(epicentre, station.place.position()))
+    seconds = plain_rays.earliest_time(crust, phase, source.depth, station.depth, distance)
+    travel_time = Duration.from_float_seconds(seconds) else panic("a travel time is finite")
+    Pick {
+      station,
+      phase,
+      time: origin_time + travel_time,
+      error: if phase is :p { 0.1 } else { 0.2 },
+    }
+  }))
+}
