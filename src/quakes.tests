@@ -1,4 +1,5 @@
 // Made-up earthquakes, whose arrival times come from the plain solver.
+import random
 import ./globe { Frame, Place }
 import ./layers { Layer, Model, Phase, km }
 import ./misfit { Point }
@@ -57,4 +58,31 @@ pub fn exact_picks(source: Point, sites: Sites, phases: [Phase]) -> List<Pick> {
       error: if phase is :p { 0.1 } else { 0.2 },
     }
   }))
+}
+
+pub data Quake { source: Point, picks: List<Pick> }
+
+// A noisy event inside or outside a network that's from 2 to 200 km wide, with or without S picks.
+pub fn random_quake(edit rng: random.Rng) -> Quake {
+  radius = 100.0.pow(rng.float())
+  var sites: List<(F64, F64)> = [(0.0, 0.0)]
+  for _ in 0..3 + rng.below(4) {
+    sites.push((radius * (2.0 * rng.float() - 1.0), radius * (2.0 * rng.float() - 1.0)))
+  }
+
+  span = (radius * if rng.chance(0.5) { 700.0 } else { 2500.0 }).to_int_clamped()
+  source = Point {
+    east: rng.between(-span, span),
+    north: rng.between(-span, span),
+    depth: rng.below(span),
+  }
+
+  var picks = exact_picks(source, sites, Phase.all[..1 + rng.below(2)])
+  for edit pick in picks {
+    pick.error *= min(1.0, radius / 10.0)
+    pick.time += Duration.from_float_seconds(pick.error * rng.normal())
+      else panic("noise is finite")
+  }
+
+  Quake { source, picks }
 }
