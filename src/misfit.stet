@@ -45,6 +45,8 @@ pub fn Scorer.new(model: Model, picks: [Pick], centre: Place) -> Scorer {
   Scorer { model, frame, epoch, total_weight: targets.sum(target => target.weight), targets }
 }
 
+pub fn Scorer.pick_count(self) -> Size { @targets.size }
+
 pub inline fn Scorer.position(self, point: Point) -> Position {
   @frame.position(km(point.east), km(point.north))
 }
