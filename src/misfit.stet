@@ -15,6 +15,20 @@ pub data Trial { point: Point, origin: F64, misfit: F64 }
 // What a source predicts for a pick. The residual is how many seconds later the pick was.
 pub data Prediction { distance_km: F64, route: Route, travel_time: F64, residual: F64 }
 
+// A source on the globe and the clock, which means the same outside the search that found it.
+pub data Source { epicentre: Position, depth: Depth, time: Moment }
+
+pub fn Source.predict(self, model: Model, pick: Pick) -> Prediction {
+  distance = globe.distance_km(@epicentre, pick.station.place.position())
+  arrival = Fan(model, pick.phase, @depth, pick.station.depth).arrival(distance)
+  Prediction {
+    distance_km: F64(distance),
+    route: arrival.route,
+    travel_time: arrival.seconds,
+    residual: (pick.time - @time).float_seconds() - arrival.seconds,
+  }
+}
+
 // A pick, measured from the centre of the search so that F32 keeps its precision.
 data Target { offset: Vec3<F32>, depth: Depth, phase: Phase, seconds: F64, weight: F64 }
 
@@ -47,22 +61,12 @@ pub fn Scorer.new(model: Model, picks: [Pick], centre: Place) -> Scorer {
 
 pub fn Scorer.pick_count(self) -> Size { @targets.size }
 
-pub inline fn Scorer.position(self, point: Point) -> Position {
-  @frame.position(km(point.east), km(point.north))
-}
-
-pub fn Scorer.moment(self, seconds: F64) -> Moment {
-  @epoch + (Duration.from_float_seconds(seconds) else panic("an origin time is near its picks"))
-}
-
-pub fn Scorer.predict(self, source: Trial, pick: Pick) -> Prediction {
-  distance = globe.distance_km(@position(source.point), pick.station.place.position())
-  arrival = Fan(@model, pick.phase, source.point.depth, pick.station.depth).arrival(distance)
-  Prediction {
-    distance_km: F64(distance),
-    route: arrival.route,
-    travel_time: arrival.seconds,
-    residual: (pick.time - @epoch).float_seconds() - source.origin - arrival.seconds,
+pub fn Scorer.source(self, trial: Trial) -> Source {
+  offset = Duration.from_float_seconds(trial.origin) else panic("an origin time is near its picks")
+  Source {
+    epicentre: @frame.position(km(trial.point.east), km(trial.point.north)),
+    depth: trial.point.depth,
+    time: @epoch + offset,
   }
 }
 

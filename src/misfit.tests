@@ -8,9 +8,10 @@ test "the true source has no misfit, and the true origin time" {
   scorer = Scorer(crust, picks, centre)
   trial = scorer.score([source])[0]
   expect trial.misfit < 1e-6
-  expect (scorer.moment(trial.origin) - quakes.origin_time).abs() < 20us
-  expect scorer.predict(trial, Pick { ..picks[3], time: picks[3].time + 2s }).residual
-    .is_near(2.0, 1e-4)
+  expect (scorer.source(trial).time - quakes.origin_time).abs() < 20us
+
+  late = Pick { ..picks[3], time: picks[3].time + 2s }
+  expect scorer.source(trial).predict(crust, late).residual.is_near(2.0, 1e-4)
 }
 
 test "scores match a plain sum, however the points fill the lanes" (seed: u32) {

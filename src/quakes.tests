@@ -2,9 +2,11 @@
 import random
 import ./globe { Frame, Place }
 import ./layers { Layer, Model, Phase, km }
+import ./location { Locator }
 import ./misfit { Point }
 import ./plain_rays
 import ./readings { Pick }
+import ./search { Volume }
 import ./stations { Station }
 
 pub const crust = Model {
@@ -14,6 +16,12 @@ pub const crust = Model {
     Layer { top: 16_000, p_speed: 6.6, s_speed: 3.8 },
     Layer { top: 33_000, p_speed: 8.0, s_speed: 4.5 },
   ],
+}
+
+pub const locator = Locator {
+  model: crust,
+  volume: Volume { reach: 300_000, top: 0, floor: 700_000 },
+  depth_span: 10_000.0,
 }
 
 pub const centre = Place { latitude: -7.9, longitude: 110.4 }

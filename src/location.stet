@@ -1,0 +1,69 @@
+// Where and when an event happened, and how far that can be trusted.
+import ./globe { Place }
+import ./layers { Model }
+import ./misfit { Scorer, Source }
+import ./readings { Pick }
+import ./search { Volume }
+import ./solution { Solution }
+
+// One for each unknown: east, north, depth and origin time.
+pub const min_picks = 4
+
+// `depth_span` is the widest range of depths, in metres, that counts as pinned down.
+pub data Locator { model: Model, volume: Volume, depth_span: F64 }
+
+pub type DepthVerdict = pinned_down | too_wide | cut_short
+
+pub type Warning = poor_fit | few_stations | at_surface
+
+pub data Location {
+  source: Source,
+  solution: Solution,
+  verdict: DepthVerdict,
+  warnings: List<Warning>,
+}
+
+// A range that reaches the floor or a side of the volume may go on outside it, to any depth.
+fn judge_depth(found: Solution, volume: Volume, depth_span: F64) -> DepthVerdict {
+  claim (result is :pinned_down)
+    == (found.depth.high - found.depth.low <= depth_span
+      and found.depth.high < F64(volume.floor)
+      and -F64(volume.reach) < found.east.low
+      and found.east.high < F64(volume.reach)
+      and -F64(volume.reach) < found.north.low
+      and found.north.high < F64(volume.reach))
+
+  reach = F64(volume.reach)
+  clears_sides = [found.east, found.north].all(span => -reach < span.low and span.high < reach)
+  if not (clears_sides and found.depth.high < F64(volume.floor)) { return :cut_short }
+  if found.depth.high - found.depth.low <= depth_span { :pinned_down } else { :too_wide }
+}
+
+fn site_count(picks: [Pick]) -> Size {
+  var sites = List<Place>()
+  for pick in picks { _ = sites.push_unique(pick.station.place) }
+  sites.size
+}
+
+fn warnings(found: Solution, picks: [Pick], volume: Volume) -> List<Warning> {
+  var raised = List<Warning>()
+  if solution.excess_variance(found.best.misfit, picks.size) > 4.0 { raised.push(:poor_fit) }
+  if site_count(picks) < 3 { raised.push(:few_stations) }
+  if found.best.point.depth == volume.top { raised.push(:at_surface) }
+  raised
+}
+
+// Searches around the station that felt the event first.
+pub fn Locator.locate(self, picks: [Pick]) -> Location {
+  proved require picks.size >= min_picks
+
+  first = picks.min_by(pick => pick.time) else panic("there are picks")
+  scorer = Scorer(@model, picks, first.station.place)
+  found = solution.solve(scorer, @volume)
+  Location {
+    source: scorer.source(found.best),
+    solution: found,
+    verdict: judge_depth(found, @volume, @depth_span),
+    warnings: warnings(found, picks, @volume),
+  }
+}

@@ -1,0 +1,51 @@
+import ./layers { Phase }
+import ./misfit { Point }
+import ./quakes { close_sites, exact_picks, far_sites, locator }
+
+const source = Point { east: 14_000, north: -9000, depth: 11_000 }
+
+test "close stations pin down the depth" {
+  found = locator.locate(exact_picks(source, close_sites, Phase.all))
+  expect found.verdict is :pinned_down and found.warnings.is_empty()
+  expect globe.distance_km(found.source.epicentre, quakes.place(14.0, -9.0).position()) < 0.005
+  expect (found.source.depth - source.depth).abs() <= 5
+  expect (found.source.time - quakes.origin_time).abs() < 1ms
+}
+
+test "distant stations don't, though they fit perfectly" {
+  found = locator.locate(exact_picks(source, far_sites, [:p]))
+  expect found.solution.best.misfit < 1e-3
+  expect found.verdict is :too_wide
+}
+
+test "a range that's only narrow because the search ended isn't pinned down" {
+  volume =
+    each(Volume { ..locator.volume, floor: 5000 }, Volume { ..locator.volume, reach: 13_900 })
+  found = Locator { ..locator, volume }.locate(exact_picks(source, close_sites, Phase.all))
+  expect found.solution.depth.high - found.solution.depth.low < locator.depth_span
+  expect found.verdict is :cut_short
+}
+
+test "two stations leave a ring of sources, and four in one spot leave a dome" {
+  sites: List<(F64, F64)> = if each(true, false) {
+    copy close_sites[..2]
+  } else {
+    List.filled(4, (0.0, 0.0))
+  }
+
+  found = locator.locate(exact_picks(source, sites, Phase.all))
+  expect found.verdict is :too_wide and found.warnings.has(:few_stations)
+}
+
+test "picks that no source explains get a warning" {
+  var picks = exact_picks(source, close_sites[..3], Phase.all)
+  picks[0].time += each(10s, 24h * 365_000)
+  found = locator.locate(picks)
+  expect found.warnings.has(:poor_fit) and found.verdict is not :pinned_down
+}
+
+test "a source above the first layer gets a warning" {
+  volume = Volume { ..locator.volume, top: 11_500 }
+  found = Locator { ..locator, volume }.locate(exact_picks(source, close_sites, Phase.all))
+  expect found.warnings == [:at_surface]
+}
