@@ -1,0 +1,44 @@
+import ./layers { Phase }
+import ./misfit { Point }
+import ./quakes { close_sites, exact_picks, locator }
+import ./readings { Cells, Status }
+
+type Name = first | second
+data Line { event: Name, is_faulty: Bool }
+type Lines = List<Line> where it.size <= 12
+
+fn readings_of(lines: [Line]) -> List<Reading> {
+  picks = exact_picks(Point { east: 4000, north: -3000, depth: 11_000 }, close_sites, Phase.all)
+  List.filled_by(lines.size, index => {
+    status: Status = if lines[index].is_faulty { :faulty(:bad_time) } else { :usable(picks[index]) }
+    cells = Cells { event: lines[index].event.name, station: "", phase: "", time: "", error: "" }
+    Reading { line: index, cells, status }
+  })
+}
+
+fn check_accounts(lines: [Line]) {
+  var listed = List<Int>()
+  for event in locate_all(readings_of(lines), locator) {
+    has_enough = lines.count(line => line.event.name == event.name and not line.is_faulty) >= 4
+    expect (event.location is not none) == has_enough
+    for entry in event.entries {
+      line = lines[entry.reading.line]
+      expect line.event.name == event.name
+      expect (entry.outcome is :used(_)) == (has_enough and not line.is_faulty)
+      listed.push(entry.reading.line)
+    }
+  }
+
+  expect listed.sorted() == List.filled_by(lines.size, index => index)
+}
+
+test "each reading is listed once, under its own event" (lines: Lines) {
+  set_time_limit(120s)
+  check_accounts(lines)
+}
+
+test "a location takes four usable readings, however many others there are" {
+  usable = List.filled(each(0, 3, 4), Line { event: :first, is_faulty: false })
+  faulty = List.filled(4, Line { event: :first, is_faulty: true })
+  check_accounts(faulty + usable + [Line { event: :second, is_faulty: false }])
+}
