@@ -35,7 +35,12 @@ data Target { offset: Vec3<F32>, depth: Depth, phase: Phase, seconds: F64, weigh
 // Times of day need F64, since a mistyped pick may be years from the rest.
 type Seconds = [F64; lanes]
 
+// How residuals add up to a misfit. Weighted squares give the best estimate from sound picks, while
+// a sum of absolute seconds is hardly swayed by a wild one.
+pub type Norm = squares | absolute
+
 pub type Scorer {
+  norm: Norm,
   model: read Model,
   frame: Frame,
   epoch: Moment,
@@ -43,7 +48,7 @@ pub type Scorer {
   pub readonly total_weight: F64,
 }
 
-pub fn Scorer.new(model: Model, picks: [Pick], centre: Place) -> Scorer {
+pub fn Scorer.new(model: Model, picks: [Pick], centre: Place, norm: Norm = :squares) -> Scorer {
   require picks.size > 0
 
   frame = Frame.around(centre)
@@ -56,7 +61,7 @@ pub fn Scorer.new(model: Model, picks: [Pick], centre: Place) -> Scorer {
     weight: 1.0 / (pick.error * pick.error),
   })
 
-  Scorer { model, frame, epoch, total_weight: targets.sum(target => target.weight), targets }
+  Scorer { norm, model, frame, epoch, total_weight: targets.sum(target => target.weight), targets }
 }
 
 pub fn Scorer.pick_count(self) -> Size { @targets.size }
@@ -99,7 +104,11 @@ simd fn Scorer.score_level(self, level: [Point], fans: [Fan], edit trials: List<
       for k in 0..lanes { implied[k] = target.seconds - F64(travel_time[k]) }
     }
 
-    (origin, misfit) = @least_squares(origins)
+    (origin, misfit) = match @norm {
+      :squares => @least_squares(origins)
+      :absolute => least_absolute(edit origins)
+    }
+
     for k, point in block {
       trials.push(Trial { point, origin: origin[k], misfit: misfit[k] })
     }
@@ -139,4 +148,50 @@ inline fn Scorer.least_squares(self, origins: [Seconds]) -> (Seconds, Seconds) {
   }
 
   (mean, misfit)
+}
+
+// Each lane's median, and the sum of the distances from it.
+inline fn least_absolute(edit origins: [Seconds]) -> (Seconds, Seconds) {
+  sort_each_lane(edit origins)
+  median = origins[origins.size / 2]
+  var misfit = [0.0; lanes]
+  for origin in origins {
+    for k in 0..lanes { misfit[k] += (origin[k] - median[k]).abs() }
+  }
+
+  (median, misfit)
+}
+
+// Batcher's merge exchange (Knuth's algorithm 5.2.2 M). Which rows it compares doesn't depend on
+// their values, so it sorts all the lanes at once.
+inline fn sort_each_lane(edit rows: [Seconds]) {
+  var top_bit = 1
+  while 2 * top_bit < rows.size { top_bit *= 2 }
+
+  var bit = top_bit
+  while bit > 0 {
+    exchange_pass(edit rows, bit, bit, 0)
+    var span = top_bit
+    while span > bit {
+      exchange_pass(edit rows, span - bit, bit, bit)
+      span /= 2
+    }
+
+    bit /= 2
+  }
+}
+
+// Puts in order each pair of rows that are `gap` apart, if the first one's `bit` is as wanted.
+inline fn exchange_pass(edit rows: [Seconds], gap: Int, bit: Int, wanted: Int) {
+  for index in 0..rows.size - gap {
+    if (index & bit) != wanted { continue }
+    var low = rows[index], high = rows[index + gap]
+    for k in 0..lanes {
+      (a, b) = (low[k], high[k])
+      low[k] = if b < a { b } else { a }
+      high[k] = if b < a { a } else { b }
+    }
+
+    (rows[index], rows[index + gap]) = (low, high)
+  }
 }

@@ -42,3 +42,25 @@ test "scores match a plain sum, however the points fill the lanes" (seed: u32) {
     expect trial.misfit.sqrt().is_near((squares - sum * sum / weights).sqrt(), 0.001)
   }
 }
+
+test "every lane is sorted, for any number of rows" {
+  var rng = random.new(1), rows = List.filled(each(1..70), [0.0; lanes])
+  for edit row in rows {
+    for k in 0..lanes { row[k] = F64(rng.below(50)) }
+  }
+
+  before = copy rows
+  sort_each_lane(edit rows)
+  for k in 0..lanes {
+    expect rows.map(row => row[k]) == before.map(row => row[k]).sorted()
+  }
+}
+
+test "a wild pick doesn't move the origin time of the absolute norm" {
+  var picks = exact_picks(source, close_sites, Phase.all)
+  picks[each(0, 5)].time -= 24h
+  scorer = Scorer(crust, picks, centre, :absolute)
+  trial = scorer.score([source])[0]
+  expect trial.misfit.is_near(86_400.0, 1e-4)
+  expect (scorer.source(trial).time - quakes.origin_time).abs() < 20us
+}
