@@ -4,6 +4,7 @@ opak-1,IMOG,S,2027-01-07T22:13:24.69Z,0.1
 opak-1,WONO,P,2027-01-07T22:13:23.59Z,0.05
 opak-1,WONO,S,2027-01-07T22:13:26.28Z,0.1
 opak-1,BARO,P,2027-01-07T22:13:24.35Z,0.05
+opak-1,BARO,S,2027-01-07T22:13:37.35Z,0.1
 opak-1,PRAM,P,2027-01-07T22:13:24.74Z,0.05
 opak-1,PRAM,S,2027-01-07T22:13:28.32Z,0.1
 opak-1,WATE,P,2027-01-07T22:13:26.58Z,0.05

@@ -1,10 +1,12 @@
 // Sorts readings into events, and accounts for each one as used or rejected.
 import parallel
+import ./layers { Model }
 import ./location { Location, Locator, min_picks }
-import ./misfit { Prediction }
-import ./readings { Fault, Reading }
+import ./misfit { Prediction, Source }
+import ./outliers
+import ./readings { Fault, Pick, Reading }
 
-pub type Rejection = faulty(Fault) | too_few
+pub type Rejection = faulty(Fault) | outlier(Prediction?) | too_few
 pub type Outcome = used(Prediction) | rejected(Rejection)
 
 pub data Entry { reading: Reading, outcome: Outcome }
@@ -25,30 +27,72 @@ pub type Event {
     if entry.outcome is :used(_) { entry.reading.status is :usable(_) }
   }
 
-fn outcome_of(reading: Reading, found: Location?, locator: Locator) -> Outcome {
-  claim (result is :used(_)) == (reading.status is :usable(_) and found is not none)
+// What's decided about a reading before its event is located.
+type Standing = kept(Pick) | outvoted(Pick) | faulty(Fault)
 
-  match (reading.status, found?.source) {
-    (:faulty(fault), _) => :rejected(:faulty(fault))
-    (_, none) => :rejected(:too_few)
-    (:usable(pick), some(source)) => :used(source.predict(locator.model, pick))
+data Screened { reading: Reading, standing: Standing }
+
+fn standing_of(reading: Reading, wild: [Pick]) -> Standing {
+  match reading.status {
+    :faulty(fault) => :faulty(fault)
+    :usable(pick) => if wild.has(pick) { :outvoted(pick) } else { :kept(pick) }
   }
+}
+
+fn screen(readings: [Reading], wild: [Pick]) -> List<Screened> {
+  claim result.count(each => each.standing is :kept(_))
+    <= readings.count(reading => reading.status is :usable(_))
+
+  readings.map(reading => Screened { reading, standing: standing_of(reading, wild) })
+}
+
+fn kept_picks(screened: [Screened]) -> List<Pick> {
+  claim result.size == screened.count(each => each.standing is :kept(_))
+
+  screened.filter_map(each => if each.standing is :kept(pick) { some(pick) } else { none })
+}
+
+fn outcome_of(standing: Standing, source: Source?, model: Model) -> Outcome {
+  claim (result is :used(_)) == (standing is :kept(_) and source is not none)
+  claim (result is :rejected(:too_few)) == (standing is :kept(_) and source is none)
+
+  match (standing, source) {
+    (:faulty(fault), _) => :rejected(:faulty(fault))
+    (:outvoted(pick), _) => :rejected(:outlier(source.map(found => found.predict(model, pick))))
+    (:kept(_), none) => :rejected(:too_few)
+    (:kept(pick), some(found)) => :used(found.predict(model, pick))
+  }
+}
+
+fn entries_for(screened: [Screened], source: Source?, model: Model) -> List<Entry> {
+  claim if source is not none {
+    result.count(entry => entry.outcome is :used(_))
+      == screened.count(each => each.standing is :kept(_))
+  }
+
+  claim result.count(entry => entry.outcome is :rejected(:too_few))
+    <= screened.count(each => each.standing is :kept(_))
+
+  screened.map(each => Entry {
+    reading: each.reading,
+    outcome: outcome_of(each.standing, source, model),
+  })
 }
 
 fn Event.new(name: Str, readings: [Reading], locator: Locator) -> Event {
   claim every line: Int { result.times_listed(line) == times_read(readings, line) }
-  claim (result.location is none) == (readings.count(reading => reading.status is :usable(_)) < 4)
+  claim if readings.count(reading => reading.status is :usable(_)) < 4 { result.location is none }
 
-  picks = readings.filter_map(reading => reading.pick())
-  prove picks.size == readings.count(reading => reading.status is :usable(_))
-  found = if picks.size >= min_picks { some(locator.locate(picks)) } else { none }
-  entries = readings.map(reading => Entry { reading, outcome: outcome_of(reading, found, locator) })
-  prove if found is not none {
-    entries.count(entry => entry.outcome is :used(_))
-      == readings.count(reading => reading.status is :usable(_))
+  // It's only left unlocated if fewer than four readings are neither faulty nor outliers.
+  claim if result.location is none {
+    result.entries.count(entry => entry.outcome is :rejected(:too_few)) < 4
   }
 
-  Event { name, entries, location: found }
+  wild = outliers.find(readings.filter_map(reading => reading.pick()), locator)
+  screened = screen(readings, wild)
+  picks = kept_picks(screened)
+  found = if picks.size >= min_picks { some(locator.locate(picks)) } else { none }
+  Event { name, entries: entries_for(screened, found?.source, locator.model), location: found }
 }
 
 spec fn times_read(readings: [Reading], line: Int) -> Int {

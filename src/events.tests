@@ -42,3 +42,12 @@ test "a location takes four usable readings, however many others there are" {
   faulty = List.filled(4, Line { event: :first, is_faulty: true })
   check_accounts(faulty + usable + [Line { event: :second, is_faulty: false }])
 }
+
+test "an outlier is listed with its residual, and has no effect on the location" {
+  var all = readings_of(List.filled(12, Line { event: :first, is_faulty: false }))
+  if edit all[0].status is :usable(pick) { pick.time -= 1m }
+  event = locate_all(all, locator)[0]
+  expect event.entries[0].outcome is :rejected(:outlier(some(found)))
+    and found.residual.is_near(-60.0, 0.001)
+  expect event.location == locate_all(all[1..], locator)[0].location
+}

@@ -53,12 +53,16 @@ fn warnings(found: Solution, picks: [Pick], volume: Volume) -> List<Warning> {
   raised
 }
 
-// Searches around the station that felt the event first.
+// Scores by least squares, around the station that felt the event first.
+pub fn Locator.scorer(self, picks: [Pick]) -> Scorer {
+  first = picks.min_by(pick => pick.time) else panic("there are picks")
+  Scorer(@model, picks, first.station.place)
+}
+
 pub fn Locator.locate(self, picks: [Pick]) -> Location {
   proved require picks.size >= min_picks
 
-  first = picks.min_by(pick => pick.time) else panic("there are picks")
-  scorer = Scorer(@model, picks, first.station.place)
+  scorer = @scorer(picks)
   found = solution.solve(scorer, @volume)
   Location {
     source: scorer.source(found.best),

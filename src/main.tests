@@ -35,7 +35,7 @@ test "each option can change the verdict" with scenarios {
     ("--reach 2", "the edge of the search"),
     ("--max-depth 11", "the edge of the search"),
   )
-  input = reading_file.lines()[..7].join("\n").replace("error_s", "note")
+  input = reading_file.lines()[..8].join("\n").replace("error_s", "note")
   with_example(() => {
     ran = run_command("{tables} - {option}", input: input)
     expect ran.exit_code == 0 and ran.stdout.contains(verdict)

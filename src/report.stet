@@ -37,6 +37,7 @@ fn fault_text(fault: Fault) -> Text {
 fn rejection_text(rejection: Rejection) -> Text {
   match rejection {
     :faulty(fault) => fault_text(fault)
+    :outlier(_) => "disagrees with the rest"
     :too_few => "too few usable readings"
   }
 }
@@ -102,7 +103,7 @@ fn entry_row(entry: Entry) -> List<Text> {
   cells = entry.reading.cells
   var row: List<Text> = ["{entry.reading.line}", cells.station, cells.phase]
   row.append(match entry.outcome {
-    :used(prediction) => prediction_cells(prediction)
+    :used(prediction) | :rejected(:outlier(some(prediction))) => prediction_cells(prediction)
     :rejected(_) => ["", "", "", ""]
   })
 

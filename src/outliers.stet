@@ -1,0 +1,69 @@
+// Finds picks that can't belong with the rest, such as one with the wrong minute or phase.
+import ./layers { Model }
+import ./location { Locator, min_picks }
+import ./misfit { Scorer, Source }
+import ./readings { Pick }
+import ./search
+
+// A pick is an outlier if it misses by this many times both its own error and the typical miss.
+const outlier_ratio = 5.0
+
+// Four picks can be fitted exactly. A fifth can show that one is wrong, but only a sixth says
+// which.
+const min_picks_to_judge = min_picks + 2
+
+fn miss(source: Source, model: Model, pick: Pick) -> F64 {
+  source.predict(model, pick).residual.abs()
+}
+
+// The source that most picks agree on. The earliest pick may be the wild one, and far from the
+// event, so this also searches around the station of the middle one.
+fn robust_source(picks: [Pick], locator: Locator) -> Source {
+  in_order = picks.sorted_by(pick => pick.time)
+  rivals = [0, picks.size / 2].map(index => {
+    scorer = Scorer(locator.model, picks, in_order[index].station.place, :absolute)
+    best = search.best_source(scorer, locator.volume)
+    (best.misfit, scorer.source(best))
+  })
+
+  (_, source) = rivals.min_by(((total_miss, _)) => total_miss) else panic("there are two")
+  source
+}
+
+fn all_agree(picks: [Pick], locator: Locator) -> Bool {
+  scorer = locator.scorer(picks)
+  source = scorer.source(search.best_source(scorer, locator.volume))
+  picks.all(pick => miss(source, locator.model, pick) <= 3.0 * pick.error)
+}
+
+// The worst of the outliers, if there are any.
+fn wildest(picks: [Pick], locator: Locator) -> List<Pick> {
+  if picks.size < min_picks_to_judge or all_agree(picks, locator) { return [] }
+  source = robust_source(picks, locator)
+  misses = picks.map(pick => miss(source, locator.model, pick))
+
+  // The four smallest misses say nothing, since the source was chosen to make them zero.
+  typical = misses.sorted()[(min_picks + picks.size - 1) / 2]
+  ratios =
+    List.filled_by(picks.size, index => misses[index] / max(F64(picks[index].error), typical))
+  worst = ratios.max() else panic("there are picks")
+
+  var found = List<Pick>()
+  for index, ratio in ratios {
+    if ratio > max(outlier_ratio, worst / 2.0) { found.push(picks[index]) }
+  }
+
+  found
+}
+
+// A wild pick at a close station can pull the source away from sound ones. So only the worst are
+// dropped in each round, and the rest are judged afresh.
+pub fn find(take picks: List<Pick>, locator: Locator) -> List<Pick> {
+  var outliers = List<Pick>()
+  loop {
+    dropped = wildest(picks, locator)
+    if dropped.is_empty() { return outliers }
+    picks.retain(pick => not dropped.has(pick))
+    outliers.append(dropped)
+  }
+}

@@ -1,0 +1,43 @@
+import ./layers { Phase }
+import ./misfit { Point }
+import ./quakes { close_sites, exact_picks, locator }
+
+const source = Point { east: 4000, north: -3000, depth: 11_000 }
+
+// Delays some of the picks, and returns the positions of those that are then rejected.
+fn rejected(take picks: List<Pick>, delays: [(Int, Duration)]) -> List<Int> {
+  for (index, delay) in delays { picks[index].time += delay }
+  outliers = find(picks, locator)
+  List.filled_by(picks.size, index => index).filter(index => outliers.has(picks[index]))
+}
+
+fn twelve_picks() -> List<Pick> { exact_picks(source, close_sites, Phase.all) }
+
+test "one wild pick is rejected, and no other" {
+  index = each(0, 1, 11)
+  expect rejected(twelve_picks(), [(index, each(2s, -1m, 24h * 365))]) == [index]
+}
+
+test "wild picks can't hide each other" {
+  expect rejected(twelve_picks(), [(2, 7h), (3, 7h), (8, -3s)]) == [2, 3, 8]
+}
+
+test "a pick that's late by less than five of its errors is kept" {
+  expect rejected(twelve_picks(), [(5, each(0s, 950ms))]) == []
+  expect rejected(twelve_picks(), [(5, 1050ms)]) == [5]
+}
+
+test "if all the picks are rough, none is singled out" {
+  delays = List.filled_by(12, index => (index, 400ms * (index * 7 % 5)))
+  expect rejected(twelve_picks(), delays) == []
+}
+
+test "it takes six picks to say which is wrong" {
+  expect rejected(exact_picks(source, close_sites[..5], [:p]), [(1, 1m)]) == []
+  expect rejected(exact_picks(source, close_sites, [:p]), [(1, 1m)]) == [1]
+}
+
+test "an early pick from a distant station doesn't drag the search there" {
+  picks = twelve_picks() + exact_picks(source, [(1500.0, 0.0)], [:p])
+  expect rejected(picks, [(12, -5m)]) == [12]
+}
