@@ -26,6 +26,7 @@ longitude  110.4178                  0.89 km west to 0.89 km east
 depth      0.97 km                   0.00 to 83.43 km
 origin     2027-01-07T22:46:38.921Z  0.33 s earlier to 3.46 s later
 DEPTH NOT PINNED DOWN: a wide range of depths fits almost as well.
+Warning: no station is close, so the depth leans heavily on the table of speeds.
 Used 4 of 4 readings, with an RMS residual of 0.004 s. The nearest station is 196.3 km away.
 
 line  station  phase     km  path        travel s  residual s  status

@@ -1,6 +1,6 @@
 // Where and when an event happened, and how far that can be trusted.
 import ./globe { Place }
-import ./layers { Model }
+import ./layers { Model, km }
 import ./misfit { Scorer, Source }
 import ./readings { Pick }
 import ./search { Volume }
@@ -14,7 +14,7 @@ pub data Locator { model: Model, volume: Volume, depth_span: F64 }
 
 pub type DepthVerdict = pinned_down | too_wide | cut_short
 
-pub type Warning = poor_fit | few_stations | at_surface
+pub type Warning = poor_fit | few_stations | no_close_station | at_surface
 
 pub data Location {
   source: Source,
@@ -45,11 +45,17 @@ fn site_count(picks: [Pick]) -> Size {
   sites.size
 }
 
-fn warnings(found: Solution, picks: [Pick], volume: Volume) -> List<Warning> {
+// The usual rule of thumb asks for a station within twice the depth. Any within 10 km will do.
+fn is_close(site: Place, source: Source) -> Bool {
+  globe.distance_km(site.position(), source.epicentre) <= max(2.0 * km(source.depth), 10.0)
+}
+
+fn warnings(found: Solution, source: Source, picks: [Pick], volume: Volume) -> List<Warning> {
   var raised = List<Warning>()
   if solution.excess_variance(found.best.misfit, picks.size) > 4.0 { raised.push(:poor_fit) }
   if site_count(picks) < 3 { raised.push(:few_stations) }
-  if found.best.point.depth == volume.top { raised.push(:at_surface) }
+  if not picks.any(pick => is_close(pick.station.place, source)) { raised.push(:no_close_station) }
+  if source.depth == volume.top { raised.push(:at_surface) }
   raised
 }
 
@@ -64,10 +70,11 @@ pub fn Locator.locate(self, picks: [Pick]) -> Location {
 
   scorer = @scorer(picks)
   found = solution.solve(scorer, @volume)
+  source = scorer.source(found.best)
   Location {
-    source: scorer.source(found.best),
+    source,
     solution: found,
     verdict: judge_depth(found, @volume, @depth_span),
-    warnings: warnings(found, picks, @volume),
+    warnings: warnings(found, source, picks, @volume),
   }
 }

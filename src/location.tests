@@ -18,6 +18,11 @@ test "distant stations don't, though they fit perfectly" {
   expect found.verdict is :too_wide
 }
 
+test "S picks at distant stations narrow the range, but with a warning" {
+  found = locator.locate(exact_picks(source, far_sites, Phase.all))
+  expect found.verdict is :pinned_down and found.warnings == [:no_close_station]
+}
+
 test "a range that's only narrow because the search ended isn't pinned down" {
   volume =
     each(Volume { ..locator.volume, floor: 5000 }, Volume { ..locator.volume, reach: 13_900 })

@@ -17,9 +17,10 @@ table verdict_text(verdict: DepthVerdict) -> Str {
 }
 
 table warning_text(warning: Warning) -> Str {
-  :poor_fit     => "the readings disagree by more than their errors allow."
-  :few_stations => "with fewer than three stations, the position is ambiguous."
-  :at_surface   => "the best fit is at the top of the first layer. Nothing higher was tried."
+  :poor_fit         => "the readings disagree by more than their errors allow."
+  :few_stations     => "with fewer than three stations, the position is ambiguous."
+  :no_close_station => "no station is close, so the depth leans heavily on the table of speeds."
+  :at_surface       => "the best fit is at the top of the first layer. Nothing higher was tried."
 }
 
 fn fault_text(fault: Fault) -> Text {
