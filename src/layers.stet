@@ -30,6 +30,10 @@ pub data Model { layers: List<Layer> }
 // The shallowest depth that a source can have.
 pub fn Model.surface(self) -> Depth { @layers[0].top }
 
+pub fn Model.slowest(self, phase: Phase) -> F64 {
+  @layers.map(layer => layer.speed(phase)).min() else panic("a model has layers")
+}
+
 // How many metres of a layer lie between two depths, which may come in either order.
 pub fn Model.metres_between(self, index: Size, a: Depth, b: Depth) -> Int {
   require index < @layers.size

@@ -75,6 +75,19 @@ pub fn Scorer.source(self, trial: Trial) -> Source {
   }
 }
 
+// The largest misfit that a source can have, if it's this close to one with the given misfit. A
+// travel time can't change by more than the slowest rock takes to carry a wave between them.
+pub fn Scorer.worst_within(self, distance_km: F64, misfit: F64) -> F64 {
+  match @norm {
+    :squares => {
+      shift =
+        @targets.sum(target => target.weight * (distance_km / @model.slowest(target.phase)).powi(2))
+      (misfit.sqrt() + shift.sqrt()).powi(2)
+    }
+    :absolute => misfit + @targets.sum(target => distance_km / @model.slowest(target.phase))
+  }
+}
+
 // Returns a trial for each point, in order. Keep points of one depth together, to fill the lanes.
 pub fn Scorer.score(self, points: [Point]) -> List<Trial> {
   var trials = List<Trial>()

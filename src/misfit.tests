@@ -64,3 +64,11 @@ test "a wild pick doesn't move the origin time of the absolute norm" {
   expect trial.misfit.is_near(86_400.0, 1e-4)
   expect (scorer.source(trial).time - quakes.origin_time).abs() < 20us
 }
+
+test "no move raises a misfit past its bound" (east: i16, north: i16, depth: u16, norm: Norm) {
+  start = Point { east: 0, north: 9000, depth: 0 }
+  scorer = Scorer(crust, exact_picks(start, close_sites[..3], Phase.all), centre, norm)
+  moved = km(east).hypot(km(north)).hypot(km(depth))
+  trials = scorer.score([start, Point { east, north: start.north + north, depth }])
+  expect trials[1].misfit <= scorer.worst_within(moved, trials[0].misfit) + 1e-9
+}

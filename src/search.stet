@@ -1,6 +1,7 @@
 // The search for a source. A narrowing grid finds the parts of the volume that fit well, and then a
 // small moving grid settles on the best point.
 import sorted
+import ./layers { km }
 import ./misfit { Point, Scorer, Trial }
 
 // How many cells of each shell are split. Keeping many follows a long valley, or several rival
@@ -37,11 +38,13 @@ fn Volume.shell(self, point: Point) -> Int {
 
 // The cells that are worth a closer look. Each shell keeps its own best, or a wide plain of fair
 // fits far from the stations would crowd out a small pit of good ones among them.
-fn Grid.promising(self, trials: [Trial], volume: Volume) -> Grid {
+fn Grid.promising(self, trials: [Trial], volume: Volume, hopeless: F64) -> Grid {
   var shells = List.filled(64, List<F64>())
-  for index, cell in @cells { shells[volume.shell(cell)].push(trials[index].misfit) }
+  for index, cell in @cells {
+    if trials[index].misfit < hopeless { shells[volume.shell(cell)].push(trials[index].misfit) }
+  }
 
-  var cutoffs = List.filled(shells.size, F64.infinity())
+  var cutoffs = List.filled(shells.size, hopeless)
   for shell, edit misfits in shells {
     if misfits.size <= beam_width { continue }
     sorted.select_nth(edit misfits, beam_width, (a, b) => a < b)
@@ -78,15 +81,21 @@ fn Grid.split(self, volume: Volume) -> Grid {
   Grid { size: @size / 2, cells }
 }
 
-// Scores ever finer grids, and passes on the trials of each.
-pub fn narrow(scorer: Scorer, volume: Volume, visit: fn([Trial])) {
-  var grid = Grid.covering(volume)
-  loop {
+// Scores ever finer grids, and returns the trials whose misfit is within a limit. `limit_for` gives
+// that limit from the best misfit, and must rise with it.
+pub fn narrow(scorer: Scorer, volume: Volume, limit_for: fn(F64) -> F64) -> List<Trial> {
+  var grid = Grid.covering(volume), found = List<Trial>(), limit = F64.infinity()
+  while not grid.cells.is_empty() {
     trials = scorer.score(grid.cells.map(cell => volume.nearest(cell)))
-    visit(trials)
-    if grid.size == finest_cell { return }
-    grid = grid.promising(trials, volume).split(volume)
+    limit = min(limit, limit_for(best_of(trials).misfit))
+    found.append(trials.filter(trial => trial.misfit <= limit))
+    if grid.size == finest_cell { break }
+
+    half_diagonal = km(grid.size) * 0.87
+    grid = grid.promising(trials, volume, scorer.worst_within(half_diagonal, limit)).split(volume)
   }
+
+  found.filter(trial => trial.misfit <= limit)
 }
 
 fn neighbours(point: Point, step: Int, volume: Volume) -> List<Point> {
@@ -129,7 +138,7 @@ pub fn descend(
 }
 
 pub fn best_of(trials: [Trial]) -> Trial {
-  trials.min_by(trial => trial.misfit) else panic("a grid always has cells around its centre")
+  trials.min_by(trial => trial.misfit) else panic("something was tried")
 }
 
 // Moves from a good trial to the best point near it.
@@ -138,7 +147,5 @@ pub fn settle(scorer: Scorer, volume: Volume, start: Trial) -> Trial {
 }
 
 pub fn best_source(scorer: Scorer, volume: Volume) -> Trial {
-  var leaders = List<Trial>()
-  narrow(scorer, volume, trials => leaders.push(best_of(trials)))
-  settle(scorer, volume, best_of(leaders))
+  settle(scorer, volume, best_of(narrow(scorer, volume, best => best)))
 }

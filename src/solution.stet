@@ -69,12 +69,7 @@ fn Region.span(self, axis: Axis) -> Span {
 }
 
 pub fn solve(scorer: Scorer, volume: Volume) -> Solution {
-  var samples = List<Trial>(), limit = F64.infinity()
-  search.narrow(scorer, volume, trials => {
-    limit = min(limit, misfit_limit(search.best_of(trials).misfit, scorer.pick_count()))
-    samples.append(trials.filter(trial => trial.misfit <= limit))
-  })
-
+  var samples = search.narrow(scorer, volume, least => misfit_limit(least, scorer.pick_count()))
   best = search.settle(scorer, volume, search.best_of(samples))
   limit = misfit_limit(best.misfit, scorer.pick_count())
   samples.retain(trial => trial.misfit <= limit)
