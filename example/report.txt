@@ -11,7 +11,7 @@ line  station  phase    km  path    travel s  residual s  status
    2  IMOG     P       8.3  direct     2.707      -0.011  used
    3  IMOG     S       8.3  direct     4.694       0.012  used
    4  WONO     P      15.8  direct     3.644      -0.038  used
-   5  WONO     S      15.8  direct     6.318      -0.023  used
+   5  WONO     S      15.8  direct     6.319      -0.023  used
    6  BARO     P      20.7  direct     4.325       0.041  used
    7  BARO     S      20.7  direct     7.500       9.865  rejected: disagrees with the rest
    8  PRAM     P      23.3  direct     4.754       0.002  used
@@ -23,7 +23,7 @@ Event opak-2
            best fit                  fits almost as well
 latitude   -7.8968                   3.07 km south to 3.06 km north
 longitude  110.4178                  0.89 km west to 0.89 km east
-depth      0.97 km                   0.00 to 83.43 km
+depth      0.97 km                   0.00 to 83.41 km
 origin     2027-01-07T22:46:38.921Z  0.33 s earlier to 3.46 s later
 DEPTH NOT PINNED DOWN: a wide range of depths fits almost as well.
 Warning: no station is close, so the depth leans heavily on the table of speeds.

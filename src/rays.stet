@@ -4,7 +4,8 @@
 // differ only in how far away they have to land. Distances are in km, and times in seconds.
 import ./layers { Depth, Model, Phase, km }
 
-pub const lanes = 16
+// A row is several vectors wide, so that one's work hides another's wait. 16 and 64 were slower.
+pub const lanes = 32
 
 pub type Row = [F32; lanes]
 
@@ -125,6 +126,15 @@ inline fn HeadWave.time(self, distance: F32) -> F32 {
   if distance >= @critical_distance { time } else { F32.infinity() }
 }
 
+// 1 / sqrt(x), without the processor's slow divider. It halves the exponent for a guess that's
+// within 4%, and corrects that twice by a series.
+inline fn inverse_sqrt(x: F32) -> F32 {
+  guess = F32.from_bits(0x5f37_5a86 -% (x.bits() >> 1))
+  error = (-x * guess).mul_add(guess, 1.0)
+  better = (guess * error).mul_add(error.mul_add(0.375, 0.5), guess)
+  (0.5 * better).mul_add((-x * better).mul_add(better, 1.0), better)
+}
+
 // Adjusts each lane's takeoff angle until its ray lands at that lane's distance, and returns the
 // travel times.
 //
@@ -146,11 +156,12 @@ inline fn DirectRay.shoot(self, distance: Row) -> Row {
     var delay = [@fast_thickness * @fast_slowness; lanes]
     for leg in @slow_legs {
       for k in 0..lanes {
-        cosine_ratio = (1.0 + leg.bend * slope[k] * slope[k]).sqrt()
-        inverse = 1.0 / cosine_ratio
-        spread[k] += leg.spread * inverse
-        rate[k] += (leg.spread * inverse) * (inverse * inverse)
-        delay[k] += leg.vertical_time * cosine_ratio
+        // This is the square of the leg's cosine over that in the fastest layer.
+        square = leg.bend.mul_add(slope[k] * slope[k], 1.0)
+        inverse = inverse_sqrt(square)
+        spread[k] = leg.spread.mul_add(inverse, spread[k])
+        rate[k] = (leg.spread * inverse).mul_add(inverse * inverse, rate[k])
+        delay[k] = (leg.vertical_time * square).mul_add(inverse, delay[k])
       }
     }
 
@@ -167,8 +178,8 @@ inline fn DirectRay.shoot(self, distance: Row) -> Row {
     if any_short == 0 {
       // This is p * distance + tau(p), which barely changes with a small error in the angle.
       for k in 0..lanes {
-        secant = (1.0 + slope[k] * slope[k]).sqrt()
-        time[k] = (distance[k] * slope[k] * @fast_slowness + delay[k]) / secant
+        cosine = inverse_sqrt(slope[k].mul_add(slope[k], 1.0))
+        time[k] = (distance[k] * slope[k] * @fast_slowness + delay[k]) * cosine
       }
 
       return time

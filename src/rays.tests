@@ -143,3 +143,11 @@ test "no way through the rock is quicker than the prediction, and one is about a
     }
   }
 }
+
+test "inverse_sqrt is right to the last bit or so" {
+  var x: F32 = 1.0
+  while x < 1e16 {
+    expect (F64(inverse_sqrt(x)) * F64(x).sqrt()).is_near(1.0, 1.5e-7)
+    x *= 1.0001
+  }
+}
