@@ -23,17 +23,17 @@ Event opak-2
            best fit                  fits almost as well
 latitude   -7.8968                   3.07 km south to 3.06 km north
 longitude  110.4178                  0.89 km west to 0.89 km east
-depth      0.97 km                   0.00 to 83.41 km
-origin     2027-01-07T22:46:38.921Z  0.33 s earlier to 3.46 s later
+depth      9.97 km                   0.00 to 83.49 km
+origin     2027-01-07T22:46:40.091Z  1.49 s earlier to 2.29 s later
 DEPTH NOT PINNED DOWN: a wide range of depths fits almost as well.
 Warning: no station is close, so the depth leans heavily on the table of speeds.
 Used 4 of 4 readings, with an RMS residual of 0.004 s. The nearest station is 196.3 km away.
 
 line  station  phase     km  path        travel s  residual s  status
-  12  PANG     P      196.3  head 33 km    31.353      -0.004  used
-  13  CIRE     P      248.2  head 33 km    37.864       0.005  used
-  14  TUBA     P      207.3  head 33 km    32.732      -0.003  used
-  15  MALA     P      238.7  head 33 km    36.706       0.003  used
+  12  PANG     P      196.3  head 33 km    30.184      -0.004  used
+  13  CIRE     P      248.2  head 33 km    36.694       0.005  used
+  14  TUBA     P      207.3  head 33 km    31.562      -0.003  used
+  15  MALA     P      238.7  head 33 km    35.536       0.003  used
 
 Event opak-3
 NOT LOCATED: fewer than 4 readings are usable.

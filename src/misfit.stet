@@ -3,7 +3,7 @@
 import vectors { Vec3 }
 import ./globe { Frame, Place, Position }
 import ./layers { Depth, Model, Phase, km }
-import ./rays { Fan, Route, Row, lanes }
+import ./rays { Endpoint, Fan, Route, Row, lanes }
 import ./readings { Pick }
 
 // A trial source, in metres from the centre of the search.
@@ -30,7 +30,7 @@ pub fn Source.predict(self, model: Model, pick: Pick) -> Prediction {
 }
 
 // A pick, measured from the centre of the search so that F32 keeps its precision.
-data Target { offset: Vec3<F32>, depth: Depth, phase: Phase, seconds: F64, weight: F64 }
+data Target { offset: Vec3<F32>, phase: Phase, station: Endpoint, seconds: F64, weight: F64 }
 
 // Times of day need F64, since a mistyped pick may be years from the rest.
 type Seconds = [F64; lanes]
@@ -55,8 +55,8 @@ pub fn Scorer.new(model: Model, picks: [Pick], centre: Place, norm: Norm = :squa
   epoch = picks[0].time
   targets = picks.map(pick => Target {
     offset: (pick.station.place.position() - frame.origin).to_f32(),
-    depth: pick.station.depth,
     phase: pick.phase,
+    station: Endpoint(model, pick.phase, pick.station.depth),
     seconds: (pick.time - epoch).float_seconds(),
     weight: 1.0 / (pick.error * pick.error),
   })
@@ -93,7 +93,8 @@ pub fn Scorer.score(self, points: [Point]) -> List<Trial> {
   var trials = List<Trial>()
   trials.reserve(points.size)
   for level in points.chunks_by(point => point.depth) {
-    fans = @targets.map(target => Fan(@model, target.phase, level[0].depth, target.depth))
+    sources = Phase.all.map(phase => Endpoint(@model, phase, level[0].depth))
+    fans = @targets.map(target => Fan.between(@model, sources[Int(target.phase)], target.station))
     @score_level(level, fans, edit trials)
   }
 

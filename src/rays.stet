@@ -41,16 +41,39 @@ data DirectRay {
 
 data HeadWave { boundary: Depth, slowness: F32, delay: F32, critical_distance: F32 }
 
+// A source or a station, with its half of the head wave in each layer. These take the longest to
+// work out, and don't depend on the other end.
+pub type Endpoint { phase: Phase, depth: Depth, halves: List<HeadWave?> }
+
+pub fn Endpoint.new(model: Model, phase: Phase, depth: Depth) -> Endpoint {
+  halves = List.filled_by(model.layers.size, index => half_head_wave(model, phase, depth, index))
+  Endpoint { phase, depth, halves }
+}
+
 // Every path that's considered between two depths.
 pub type Fan { direct: DirectRay, head_waves: List<HeadWave> }
 
 pub fn Fan.new(model: Model, phase: Phase, source: Depth, station: Depth) -> Fan {
+  Fan.between(model, Endpoint(model, phase, source), Endpoint(model, phase, station))
+}
+
+pub fn Fan.between(model: Model, source: Endpoint, station: Endpoint) -> Fan {
+  require source.phase == station.phase
+
   var head_waves = List<HeadWave>()
-  for refractor in 0..model.layers.size {
-    if head_wave(model, phase, source, station, refractor) is some(wave) { head_waves.push(wave) }
+  for index, half in source.halves {
+    if half is some(going)
+        and station.halves[index] is some(coming)
+        and going.boundary == coming.boundary {
+      head_waves.push(HeadWave {
+        ..going,
+        delay: going.delay + coming.delay,
+        critical_distance: going.critical_distance + coming.critical_distance,
+      })
+    }
   }
 
-  Fan { direct: direct_ray(model, phase, source, station), head_waves }
+  Fan { direct: direct_ray(model, source.phase, source.depth, station.depth), head_waves }
 }
 
 fn direct_ray(model: Model, phase: Phase, source: Depth, station: Depth) -> DirectRay {
@@ -82,28 +105,20 @@ fn direct_ray(model: Model, phase: Phase, source: Depth, station: Depth) -> Dire
   ray
 }
 
-// The edge of a layer that faces both depths, or none if the layer isn't wholly on one side of
-// them. It's the layer's bottom if both lie beneath it, as with a station in a borehole.
-fn facing_boundary(model: Model, index: Size, a: Depth, b: Depth) -> Depth? {
+// The edge of a layer that faces a depth, or none if the depth is inside the layer.
+fn facing_boundary(model: Model, index: Size, depth: Depth) -> Depth? {
   top = model.layers[index].top
-  if index > 0 and top >= max(a, b) { return top }
+  if index > 0 and top >= depth { return top }
   below = try model.layers.get(index + 1)
-  if below.top <= min(a, b) { below.top } else { none }
+  if below.top <= depth { below.top } else { none }
 }
 
-fn head_wave(
-  model: Model,
-  phase: Phase,
-  source: Depth,
-  station: Depth,
-  refractor: Size,
-) -> HeadWave? {
-  boundary = try facing_boundary(model, refractor, source, station)
+fn half_head_wave(model: Model, phase: Phase, depth: Depth, refractor: Size) -> HeadWave? {
+  boundary = try facing_boundary(model, refractor, depth)
   refractor_speed = model.layers[refractor].speed(phase)
   var delay = 0.0, critical_distance = 0.0
   for index, layer in model.layers {
-    metres =
-      model.metres_between(index, source, boundary) + model.metres_between(index, station, boundary)
+    metres = model.metres_between(index, depth, boundary)
     if metres == 0 { continue }
     sine = layer.speed(phase) / refractor_speed
     if sine >= 1.0 { return none }
