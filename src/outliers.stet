@@ -1,5 +1,6 @@
 // Finds picks that can't belong with the rest, such as one with the wrong minute or phase.
-import ./layers { Model }
+import ./globe { Place }
+import ./layers { Model, km }
 import ./location { Locator, min_picks }
 import ./misfit { Scorer, Source }
 import ./readings { Pick }
@@ -16,17 +17,20 @@ fn miss(source: Source, model: Model, pick: Pick) -> F64 {
   source.predict(model, pick).residual.abs()
 }
 
-// The source that most picks agree on. The earliest pick may be the wild one, and far from the
-// event, so this also searches around the station of the middle one.
+// The source that most picks agree on. The earliest pick may be the wild one, so if its station is
+// far from that of the middle pick, this searches around both.
 fn robust_source(picks: [Pick], locator: Locator) -> Source {
   in_order = picks.sorted_by(pick => pick.time)
-  rivals = [0, picks.size / 2].map(index => {
-    scorer = Scorer(locator.model, picks, in_order[index].station.place, :absolute)
+  (first, middle) = (in_order[0].station.place, in_order[picks.size / 2].station.place)
+  is_far = globe.distance_km(first.position(), middle.position()) > km(locator.volume.reach) / 2.0
+  centres: List<Place> = if is_far { [first, middle] } else { [first] }
+  rivals = centres.map(centre => {
+    scorer = Scorer(locator.model, picks, centre, :absolute)
     best = search.best_source(scorer, locator.volume)
     (best.misfit, scorer.source(best))
   })
 
-  (_, source) = rivals.min_by(((total_miss, _)) => total_miss) else panic("there are two")
+  (_, source) = rivals.min_by(((total_miss, _)) => total_miss) else panic("there's a centre")
   source
 }
 
