@@ -13,4 +13,5 @@
 4. An event with fewer than four usable readings is never given a location.
 5. No place in the search fits clearly better than the one reported, and the range takes in the
    places that fit almost as well.
-6. A depth is never called pinned down when its range is wide, or was cut short by the search.
+6. A depth is never called pinned down when its range is wide or was cut short by the search, or when
+   nothing fits the readings.

@@ -12,7 +12,7 @@ pub const min_picks = 4
 // `depth_span` is the widest range of depths, in metres, that counts as pinned down.
 pub data Locator { model: Model, volume: Volume, depth_span: F64 }
 
-pub type DepthVerdict = pinned_down | too_wide | cut_short
+pub type DepthVerdict = pinned_down | too_wide | cut_short | nothing_fits
 
 pub type Warning = poor_fit | few_stations | no_close_station | at_surface
 
@@ -23,10 +23,12 @@ pub data Location {
   warnings: List<Warning>,
 }
 
-// A range that reaches the floor or a side of the volume may go on outside it, to any depth.
+// A range that reaches the floor or a side of the volume may go on outside it, to any depth. And if
+// even the best source misses by five errors, a narrow range around it means nothing.
 fn judge_depth(found: Solution, volume: Volume, depth_span: F64) -> DepthVerdict {
   claim (result is :pinned_down)
     == (found.depth.high - found.depth.low <= depth_span
+      and found.excess_variance <= 25.0
       and found.depth.high < F64(volume.floor)
       and -F64(volume.reach) < found.east.low
       and found.east.high < F64(volume.reach)
@@ -36,6 +38,7 @@ fn judge_depth(found: Solution, volume: Volume, depth_span: F64) -> DepthVerdict
   reach = F64(volume.reach)
   clears_sides = [found.east, found.north].all(span => -reach < span.low and span.high < reach)
   if not (clears_sides and found.depth.high < F64(volume.floor)) { return :cut_short }
+  if not found.excess_variance <= 25.0 { return :nothing_fits }
   if found.depth.high - found.depth.low <= depth_span { :pinned_down } else { :too_wide }
 }
 
@@ -52,7 +55,7 @@ fn is_close(site: Place, source: Source) -> Bool {
 
 fn warnings(found: Solution, source: Source, picks: [Pick], volume: Volume) -> List<Warning> {
   var raised = List<Warning>()
-  if solution.excess_variance(found.best.misfit, picks.size) > 4.0 { raised.push(:poor_fit) }
+  if found.excess_variance > 4.0 { raised.push(:poor_fit) }
   if site_count(picks) < 3 { raised.push(:few_stations) }
   if not picks.any(pick => is_close(pick.station.place, source)) { raised.push(:no_close_station) }
   if source.depth == volume.top { raised.push(:at_surface) }

@@ -54,3 +54,12 @@ test "a source above the first layer gets a warning" {
   found = Locator { ..locator, volume }.locate(exact_picks(source, close_sites, Phase.all))
   expect found.warnings == [:at_surface]
 }
+
+test "a narrow range around a source that doesn't fit isn't pinned down" {
+  var picks = exact_picks(source, close_sites, Phase.all)
+  for edit pick in picks { pick.error = 0.005 }
+  picks[0].time += 300ms
+  found = locator.locate(picks)
+  expect found.solution.depth.high - found.solution.depth.low < locator.depth_span
+  expect found.verdict is :nothing_fits
+}

@@ -11,9 +11,10 @@ import ./readings { Fault }
 import ./solution { Span }
 
 table verdict_text(verdict: DepthVerdict) -> Str {
-  :pinned_down => "The depth is pinned down."
-  :too_wide    => "DEPTH NOT PINNED DOWN: a wide range of depths fits almost as well."
-  :cut_short   => "DEPTH NOT PINNED DOWN: the range reaches the edge of the search, and may go on."
+  :pinned_down  => "The depth is pinned down."
+  :too_wide     => "DEPTH NOT PINNED DOWN: a wide range of depths fits almost as well."
+  :cut_short    => "DEPTH NOT PINNED DOWN: the range reaches the edge of the search, and may go on."
+  :nothing_fits => "DEPTH NOT PINNED DOWN: no source in the search fits these readings."
 }
 
 table warning_text(warning: Warning) -> Str {

@@ -5,13 +5,20 @@ import ./search { Volume }
 pub data Span { low: F64, high: F64 }
 
 // Each span lets the other three vary. They're in the units of a Trial: metres, and seconds.
-pub data Solution { best: Trial, east: Span, north: Span, depth: Span, origin: Span }
+pub data Solution {
+  best: Trial,
+  excess_variance: F64,
+  east: Span,
+  north: Span,
+  depth: Span,
+  origin: Span,
+}
 
 // A rise of 4 in chi-square is two standard errors, or about 95% for each coordinate by itself.
 const allowed_rise = 4.0
 
 // How many times larger the residuals' variance is than the picks' errors say it should be.
-pub fn excess_variance(best_misfit: F64, pick_count: Size) -> F64 {
+fn excess_variance(best_misfit: F64, pick_count: Size) -> F64 {
   best_misfit / F64(max(pick_count - 4, 1))
 }
 
@@ -78,6 +85,7 @@ pub fn solve(scorer: Scorer, volume: Volume) -> Solution {
   region = Region { scorer, volume, best, limit, samples }
   Solution {
     best,
+    excess_variance: excess_variance(best.misfit, scorer.pick_count()),
     east: region.span(:east),
     north: region.span(:north),
     depth: region.span(:depth),
