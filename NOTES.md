@@ -5,6 +5,8 @@
   10 km, and let the analyst change it.
 - **Which paths are considered?** We take the direct ray and the head waves, in flat layers. A
   reflection is never first, so none is traced.
+- **Should a well-formed reading ever be rejected?** We reject one that the others clearly outvote,
+  and list its residual, since one wrong minute would otherwise ruin the location.
 
 ## Rules that must always hold
 1. Each predicted arrival is the earliest of the paths considered.
@@ -15,3 +17,19 @@
    places that fit almost as well.
 6. A depth is never called pinned down when its range is wide or was cut short by the search, or when
    nothing fits the readings.
+
+## Other rules
+- A bad row of layers or stations stops the run. A bad line of readings is only rejected.
+- Names and phases are matched exactly, including their case. `Pn`, `Pg` and the like are rejected.
+- Of an event's usable readings of one phase at one station, only the first in the file counts.
+- Readings with no event name are listed together, and count as an event that wasn't located.
+- Outliers are looked for only among six or more readings, and only if one misses the best fit by
+  over three of its errors. An outlier misses the source of least absolute residuals by over five
+  times both its own error and the typical miss. The worst go first, and the rest are judged again.
+- Readings that scatter by over twice their errors get a warning. At over five times, nothing fits.
+- There are also warnings for fewer than three stations, for a best fit at the top of the first
+  layer, and for no station within 10 km or twice the depth. A warning doesn't change the verdict.
+- Where many depths fit equally, the one that's given as the best is arbitrary.
+- A range spans all rival sources, so it may take in a gap between them. It's rounded outward.
+- A range's north and east are those at the first station reached.
+- The first layer reaches up to any station above it. Depths and elevations are rounded to a metre.

@@ -4,7 +4,7 @@
 // differ only in how far away they have to land. Distances are in km, and times in seconds.
 import ./layers { Depth, Model, Phase, km }
 
-// A row is several vectors wide, so that one's work hides another's wait. 16 and 64 were slower.
+// A row is several vectors wide, to hide their latency. Rows of 16 and of 64 were slower.
 pub const lanes = 32
 
 pub type Row = [F32; lanes]
