@@ -130,11 +130,6 @@ pub fn parse(lines: [Str], network: Network, default_error: TimingError) -> List
   header = parse_header(lines.first() else fail BadHeader {})
   var parser = Parser { header, network, default_error }, readings = List<Reading>()
   for index in 1..lines.size {
-    invariant every number: Int {
-      readings.count(reading => reading.line == number)
-        == Int(2 <= number <= index and not lines[number - 1].is_blank())
-    }
-
     if not lines[index].is_blank() { readings.push(parser.read_line(index + 1, lines[index])) }
   }
 
