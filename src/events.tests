@@ -1,5 +1,9 @@
+import random
 import ./layers { Phase }
 import ./misfit { Point }
+import ./plain/ranges
+import ./plain/scores
+import ./plain/wild_picks
 import ./quakes { close_sites, exact_picks, locator }
 import ./readings { Cells, Status }
 
@@ -50,4 +54,32 @@ test "an outlier is listed with its residual, and has no effect on the location"
   expect event.entries[0].outcome is :rejected(:outlier(some(found)))
     and found.residual.is_near(-60.0, 0.001)
   expect event.location == locate_all(all[1..], locator)[0].location
+}
+
+// Every number has to be the plain version's, to the last bit.
+fn check_against_plain(scene: quakes.Scene) {
+  cells = Cells { event: "e", station: "", phase: "", time: "", error: "" }
+  all = scene.picks.map(pick => Reading { line: 0, cells, status: :usable(pick) })
+  event = Event("e", all, scene.locator)
+
+  wild = wild_picks.find(scene.picks, scene.locator)
+  scorer = wild_picks.scorer_for(scene.picks.filter(pick => not wild.has(pick)), scene.locator)
+  plain = ranges.solve(scorer, scene.locator.volume)
+  expect event.location?.solution == plain
+  for index, pick in scene.picks {
+    prediction = scores.predict(scorer.source(plain.best), scene.locator.model, pick)
+    outcome: Outcome = if wild.has(pick) {
+      :rejected(:outlier(prediction))
+    } else {
+      :used(prediction)
+    }
+
+    expect event.entries[index].outcome == outcome
+  }
+}
+
+test "an event comes out just as it does from the plain version" (seed: u32) {
+  set_time_limit(120s)
+  var rng = random.new(seed)
+  check_against_plain(quakes.random_scene(edit rng))
 }

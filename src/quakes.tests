@@ -94,3 +94,50 @@ pub fn random_quake(edit rng: random.Rng) -> Quake {
 
   Quake { source, picks }
 }
+
+// A table that may start above the stations, and have slow layers under fast ones.
+pub fn random_model(edit rng: random.Rng) -> Model {
+  var layers = List<Layer>(), top = if rng.chance(0.3) { -3000 } else { 0 }, speed = 4.0
+  for _ in 0..=rng.below(7) {
+    layers.push(Layer { top, p_speed: speed, s_speed: speed / (1.6 + 0.3 * rng.float()) })
+    top += 1 + (20_000.0 * rng.float().powi(2)).to_int_clamped()
+    speed = if rng.chance(0.1) { speed } else { speed * (0.9 + 0.35 * rng.float()) }
+  }
+
+  Model { layers }
+}
+
+pub data Scene { locator: Locator, source: Point, picks: List<Pick> }
+
+// An event in a random table, at stations that may be in boreholes, with picks that may be wild.
+pub fn random_scene(edit rng: random.Rng) -> Scene {
+  model = random_model(edit rng)
+  radius = 5.0 * 30.0.pow(rng.float())
+  span = (radius * 1300.0).to_int_clamped()
+  source = Point {
+    east: rng.between(-span, span),
+    north: rng.between(-span, span),
+    depth: model.surface() + rng.below(span / 2),
+  }
+
+  epicentre = place(km(source.east), km(source.north)).position()
+  deepest = if rng.chance(0.2) { 4000 } else { -1 }
+  var picks = List<Pick>()
+  for _ in 0..4 + rng.below(5) {
+    site = place(radius * (2.0 * rng.float() - 1.0), radius * (2.0 * rng.float() - 1.0))
+    station = Station { place: site, depth: rng.between(-2500, deepest) }
+    distance = F64(globe.distance_km(epicentre, site.position()))
+    for phase in Phase.all[..1 + rng.below(2)] {
+      error = if phase is :p { 0.05 } else { 0.1 }
+      blunder = if rng.chance(0.05) { 5.0 * rng.normal().powi(3) } else { 0.0 }
+      seconds = plain_rays.earliest_time(model, phase, source.depth, station.depth, distance)
+      late = Duration.from_float_seconds(seconds + error * rng.normal() + blunder)
+        else panic("a travel time is finite")
+      picks.push(Pick { station, phase, time: origin_time + late, error })
+    }
+  }
+
+  (reach, floor) = if rng.chance(0.2) { (span, span / 3) } else { (300_000, 700_000) }
+  volume = Volume { reach, top: model.surface(), floor }
+  Scene { locator: Locator { model, volume, depth_span: 10_000.0 }, source, picks }
+}

@@ -1,0 +1,85 @@
+// The best source and its range, as they were found before tuning.
+import ../misfit { Trial }
+import ../search { Volume }
+import ../solution { Solution, Span }
+import ./grids
+import ./scores { Scorer }
+
+// A rise of 4 in chi-square is two standard errors, or about 95% for each coordinate by itself.
+const allowed_rise = 4.0
+
+// How many times larger the residuals' variance is than the picks' errors say it should be.
+fn excess_variance(best_misfit: F64, pick_count: Size) -> F64 {
+  best_misfit / F64(max(pick_count - 4, 1))
+}
+
+// The largest misfit that fits almost as well. Picks that disagree widen the range, but picks that
+// agree by luck don't narrow it.
+fn misfit_limit(best_misfit: F64, pick_count: Size) -> F64 {
+  best_misfit + allowed_rise * max(1.0, excess_variance(best_misfit, pick_count))
+}
+
+type Axis = east | north | depth | origin
+
+table End | sign: F64 {
+  low     | -1.0
+  high    | 1.0
+}
+
+// The sources whose misfit is within the limit, and those of them that the search has come across.
+type Region { scorer: read Scorer, volume: Volume, best: Trial, limit: F64, samples: List<Trial> }
+
+// How far a source in the region lies toward one end of an axis. Its origin time can shift until
+// that uses up the misfit that it has to spare.
+fn Region.advance(self, trial: Trial, axis: Axis, end: End) -> F64 {
+  match axis {
+    :east => end.sign * F64(trial.point.east)
+    :north => end.sign * F64(trial.point.north)
+    :depth => end.sign * F64(trial.point.depth)
+    :origin => end.sign * trial.origin + ((@limit - trial.misfit) / @scorer.total_weight).sqrt()
+  }
+}
+
+fn Region.outermost(self, trials: [Trial], axis: Axis, end: End) -> Trial {
+  trials.max_by(trial => @advance(trial, axis, end)) else panic("a region holds the best source")
+}
+
+// Takes the outermost sample, and pushes it on to the region's tip. A grid that's only pushed
+// outward jams against the region's side. So it's also pulled toward good fits, by less each round.
+fn Region.edge(self, axis: Axis, end: End) -> F64 {
+  var current = @outermost(@samples, axis, end), reached: List<Trial> = [current]
+  extent = @advance(current, axis, end) - @advance(@best, axis, end)
+  for pull in [extent / 4.0, extent / 16.0] {
+    current = grids.descend(@scorer, @volume, current, 2048, trial => {
+      if trial.misfit > @limit { return F64.infinity() }
+      room = (@limit - trial.misfit) / (@limit - @best.misfit)
+      -@advance(trial, axis, end) - pull * room.sqrt()
+    })
+
+    reached.push(current)
+  }
+
+  end.sign * @advance(@outermost(reached, axis, end), axis, end)
+}
+
+fn Region.span(self, axis: Axis) -> Span {
+  Span { low: @edge(axis, :low), high: @edge(axis, :high) }
+}
+
+pub fn solve(scorer: Scorer, volume: Volume) -> Solution {
+  var samples = grids.narrow(scorer, volume, least => misfit_limit(least, scorer.pick_count()))
+  best = grids.settle(scorer, volume, grids.best_of(samples))
+  limit = misfit_limit(best.misfit, scorer.pick_count())
+  samples.retain(trial => trial.misfit <= limit)
+  samples.push(best)
+
+  region = Region { scorer, volume, best, limit, samples }
+  Solution {
+    best,
+    excess_variance: excess_variance(best.misfit, scorer.pick_count()),
+    east: region.span(:east),
+    north: region.span(:north),
+    depth: region.span(:depth),
+    origin: region.span(:origin),
+  }
+}
