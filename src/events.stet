@@ -3,7 +3,7 @@ import parallel
 import ./layers { Model }
 import ./location { Location, Locator, min_picks }
 import ./misfit { Prediction, Source }
-import ./outliers
+import ./outliers { Sifted }
 import ./readings { Fault, Pick, Reading }
 
 pub type Rejection = faulty(Fault) | outlier(Prediction?) | too_few
@@ -88,10 +88,11 @@ fn Event.new(name: Str, readings: [Reading], locator: Locator) -> Event {
     result.entries.count(entry => entry.outcome is :rejected(:too_few)) < 4
   }
 
-  wild = outliers.find(readings.filter_map(reading => reading.pick()), locator)
+  Sifted { outliers: wild, search } =
+    outliers.find(readings.filter_map(reading => reading.pick()), locator)
   screened = screen(readings, wild)
   picks = kept_picks(screened)
-  found = if picks.size >= min_picks { some(locator.locate(picks)) } else { none }
+  found = if picks.size >= min_picks { some(locator.locate(picks, search)) } else { none }
   Event { name, entries: entries_for(screened, found?.source, locator.model), location: found }
 }
 

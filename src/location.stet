@@ -4,7 +4,7 @@ import ./layers { Model, km }
 import ./misfit { Scorer, Source }
 import ./readings { Pick }
 import ./search { Volume }
-import ./solution { Solution }
+import ./solution { Search, Solution }
 
 // One for each unknown: east, north, depth and origin time.
 pub const min_picks = 4
@@ -62,18 +62,20 @@ fn warnings(found: Solution, source: Source, picks: [Pick], volume: Volume) -> L
   raised
 }
 
-// Scores by least squares, around the station that felt the event first.
-pub fn Locator.scorer(self, picks: [Pick]) -> Scorer {
+// Searches by least squares, around the station that felt the event first.
+pub fn Locator.search(self, picks: [Pick]) -> Search {
+  from self
+
   first = picks.min_by(pick => pick.time) else panic("there are picks")
-  Scorer(@model, picks, first.station.place)
+  Search(Scorer(@model, picks, first.station.place), @volume)
 }
 
-pub fn Locator.locate(self, picks: [Pick]) -> Location {
+// `begun` is the search for these picks, if one has been made already.
+pub fn Locator.locate(self, picks: [Pick], take begun: Search? = none) -> Location {
   proved require picks.size >= min_picks
 
-  scorer = @scorer(picks)
-  found = solution.solve(scorer, @volume)
-  source = scorer.source(found.best)
+  search = begun else @search(picks)
+  (found, source) = (search.solution(), search.source())
   Location {
     source,
     solution: found,

@@ -1,13 +1,17 @@
 // Finds picks that can't belong with the rest, such as one with the wrong minute or phase.
 import ./globe { Place }
-import ./layers { Model, km }
+import ./layers { Model, Phase, km }
 import ./location { Locator, min_picks }
 import ./misfit { Scorer, Source }
 import ./readings { Pick }
 import ./search
+import ./solution { Search }
 
 // A pick is an outlier if it misses by this many times both its own error and the typical miss.
 const outlier_ratio = 5.0
+
+// Outliers are only looked for if a pick misses the best fit by more than this many of its errors.
+const agreement = 3.0
 
 // Four picks can be fitted exactly. A fifth can show that one is wrong, but only a sixth says
 // which.
@@ -34,15 +38,32 @@ fn robust_source(picks: [Pick], locator: Locator) -> Source {
   source
 }
 
-fn all_agree(picks: [Pick], locator: Locator) -> Bool {
-  scorer = locator.scorer(picks)
-  source = scorer.source(search.best_source(scorer, locator.volume))
-  picks.all(pick => miss(source, locator.model, pick) <= 3.0 * pick.error)
+fn all_agree(picks: [Pick], source: Source, model: Model) -> Bool {
+  picks.all(pick => miss(source, model, pick) <= agreement * pick.error)
+}
+
+// Whether two picks are so far apart in time that they can't both agree with any source. A wave
+// that has reached one station takes no longer to reach the other than the slowest rock would.
+fn has_clash(picks: [Pick], model: Model) -> Bool {
+  positions = picks.map(pick => pick.station.place.position())
+  slowness = Phase.all.map(phase => 1.0 / model.slowest(phase))
+  for index, pick in picks {
+    for earlier, other in picks[..index] {
+      if other.phase != pick.phase { continue }
+
+      // Half a world apart, a distance comes out a quarter short. The extra km is for rounding.
+      apart = 1.3 * F64(globe.distance_km(positions[index], positions[earlier])) + 1.0
+      rise = km((pick.station.depth - other.station.depth).abs())
+      longest = (apart + rise) * slowness[Int(pick.phase)] + agreement * (pick.error + other.error)
+      if (pick.time - other.time).float_seconds().abs() > longest { return true }
+    }
+  }
+
+  false
 }
 
 // The worst of the outliers, if there are any.
 fn wildest(picks: [Pick], locator: Locator) -> List<Pick> {
-  if picks.size < min_picks_to_judge or all_agree(picks, locator) { return [] }
   source = robust_source(picks, locator)
   misses = picks.map(pick => miss(source, locator.model, pick))
 
@@ -60,14 +81,23 @@ fn wildest(picks: [Pick], locator: Locator) -> List<Pick> {
   found
 }
 
+// The picks to reject, and the search for the source of the rest, if it took one to judge them.
+pub data Sifted { outliers: List<Pick>, search: Search? }
+
 // A wild pick at a close station can pull the source away from sound ones. So only the worst are
 // dropped in each round, and the rest are judged afresh.
-pub fn find(take picks: List<Pick>, locator: Locator) -> List<Pick> {
+pub fn find(take picks: List<Pick>, locator: Locator) -> Sifted {
+  from locator
+
   var outliers = List<Pick>()
-  loop {
-    dropped = wildest(picks, locator)
-    if dropped.is_empty() { return outliers }
+  while picks.size >= min_picks_to_judge {
+    search = if has_clash(picks, locator.model) { none } else { some(locator.search(picks)) }
+    is_sound = search is some(made) and all_agree(picks, made.source(), locator.model)
+    dropped: List<Pick> = if is_sound { [] } else { wildest(picks, locator) }
+    if dropped.is_empty() { return Sifted { outliers, search } }
     picks.retain(pick => not dropped.has(pick))
     outliers.append(dropped)
   }
+
+  Sifted { outliers, search: none }
 }

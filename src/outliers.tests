@@ -1,3 +1,4 @@
+import random
 import ./layers { Phase }
 import ./misfit { Point }
 import ./quakes { close_sites, exact_picks, locator }
@@ -7,7 +8,7 @@ const source = Point { east: 4000, north: -3000, depth: 11_000 }
 // Delays some of the picks, and returns the positions of those that are then rejected.
 fn rejected(take picks: List<Pick>, delays: [(Int, Duration)]) -> List<Int> {
   for (index, delay) in delays { picks[index].time += delay }
-  outliers = find(picks, locator)
+  outliers = find(picks, locator).outliers
   List.filled_by(picks.size, index => index).filter(index => outliers.has(picks[index]))
 }
 
@@ -40,4 +41,14 @@ test "it takes six picks to say which is wrong" {
 test "an early pick from a distant station doesn't drag the search there" {
   picks = twelve_picks() + exact_picks(source, [(1500.0, 0.0)], [:p])
   expect rejected(picks, [(12, -5m)]) == [12]
+}
+
+test "picks from one source never clash, but one that's a minute late does" (seed: u32) {
+  var rng = random.new(seed)
+  far = Point { east: rng.between(-9_000_000, 9_000_000), north: 0, depth: rng.below(50_000) }
+  expect not has_clash(exact_picks(far, close_sites, Phase.all), locator.model)
+
+  var picks = twelve_picks()
+  picks[rng.below(picks.size)].time += 1m
+  expect has_clash(picks, locator.model)
 }

@@ -1,5 +1,5 @@
 // The best source for an event, with the range of sources that fit almost as well.
-import ./misfit { Scorer, Trial }
+import ./misfit { Scorer, Source, Trial }
 import ./search { Volume }
 
 pub data Span { low: F64, high: F64 }
@@ -75,17 +75,26 @@ fn Region.span(self, axis: Axis) -> Span {
   Span { low: @edge(axis, :low), high: @edge(axis, :high) }
 }
 
-pub fn solve(scorer: Scorer, volume: Volume) -> Solution {
-  var samples = search.narrow(scorer, volume, least => misfit_limit(least, scorer.pick_count()))
-  best = search.settle(scorer, volume, search.best_of(samples))
-  limit = misfit_limit(best.misfit, scorer.pick_count())
-  samples.retain(trial => trial.misfit <= limit)
-  samples.push(best)
+// A search that has found the best source, and can go on to find the range around it.
+pub type Search { scorer: Scorer, volume: Volume, best: Trial, samples: List<Trial> }
 
-  region = Region { scorer, volume, best, limit, samples }
+pub fn Search.new(take scorer: Scorer, volume: Volume) -> Search {
+  samples = search.narrow(scorer, volume, least => misfit_limit(least, scorer.pick_count()))
+  best = search.settle(scorer, volume, search.best_of(samples))
+  Search { scorer, volume, best, samples }
+}
+
+pub fn Search.source(self) -> Source { @scorer.source(@best) }
+
+pub fn Search.solution(self) -> Solution {
+  limit = misfit_limit(@best.misfit, @scorer.pick_count())
+  var samples = @samples.filter(trial => trial.misfit <= limit)
+  samples.push(@best)
+
+  region = Region { scorer: @scorer, volume: @volume, best: @best, limit, samples }
   Solution {
-    best,
-    excess_variance: excess_variance(best.misfit, scorer.pick_count()),
+    best: @best,
+    excess_variance: excess_variance(@best.misfit, @scorer.pick_count()),
     east: region.span(:east),
     north: region.span(:north),
     depth: region.span(:depth),

@@ -6,6 +6,8 @@ import ./quakes { centre, close_sites, crust, exact_picks, far_sites }
 const volume = Volume { reach: 300_000, top: 0, floor: 700_000 }
 const source = Point { east: 4000, north: -9000, depth: 11_000 }
 
+fn solve(take scorer: Scorer, within: Volume) -> Solution { Search(scorer, within).solution() }
+
 test "the limit is 4 above the best misfit, or more if the picks disagree" {
   expect misfit_limit(0.0, 4) == 4.0
   expect misfit_limit(1.0, 10) == 5.0
