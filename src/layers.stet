@@ -30,6 +30,8 @@ pub data Model { layers: List<Layer> }
 // The shallowest depth that a source can have.
 pub fn Model.surface(self) -> Depth { @layers[0].top }
 
+pub fn Model.bottom(self, index: Size) -> Depth { @layers.get(index + 1)?.top else earth_radius_m }
+
 pub fn Model.slowest(self, phase: Phase) -> F64 {
   @layers.map(layer => layer.speed(phase)).min() else panic("a model has layers")
 }

@@ -74,7 +74,7 @@ pub fn Locator.search(self, picks: [Pick]) -> Search {
 pub fn Locator.locate(self, picks: [Pick], take begun: Search? = none) -> Location {
   proved require picks.size >= min_picks
 
-  search = begun else @search(picks)
+  var search = begun else @search(picks)
   (found, source) = (search.solution(), search.source())
   Location {
     source,

@@ -3,7 +3,7 @@
 import vectors { Vec3 }
 import ./globe { Frame, Place, Position }
 import ./layers { Depth, Model, Phase, km }
-import ./rays { Endpoint, Fan, Route, Row, lanes }
+import ./rays { Band, Depths, Fans, Receiver, Route, Row, Volley, lanes }
 import ./readings { Pick }
 
 // A trial source, in metres from the centre of the search.
@@ -20,7 +20,7 @@ pub data Source { epicentre: Position, depth: Depth, time: Moment }
 
 pub fn Source.predict(self, model: Model, pick: Pick) -> Prediction {
   distance = globe.distance_km(@epicentre, pick.station.place.position())
-  arrival = Fan(model, pick.phase, @depth, pick.station.depth).arrival(distance)
+  arrival = rays.arrival(model, pick.phase, @depth, pick.station.depth, distance)
   Prediction {
     distance_km: F64(distance),
     route: arrival.route,
@@ -30,7 +30,7 @@ pub fn Source.predict(self, model: Model, pick: Pick) -> Prediction {
 }
 
 // A pick, measured from the centre of the search so that F32 keeps its precision.
-data Target { offset: Vec3<F32>, phase: Phase, station: Endpoint, seconds: F64, weight: F64 }
+data Target { offset: Vec3<F32>, phase: Phase, seconds: F64, weight: F64 }
 
 // Times of day need F64, since a mistyped pick may be years from the rest.
 type Seconds = [F64; lanes]
@@ -39,6 +39,9 @@ type Seconds = [F64; lanes]
 // a sum of absolute seconds is hardly swayed by a wild one.
 pub type Norm = squares | absolute
 
+// How many bands' paths a scorer remembers. A table of many layers would fill memory with them all.
+const bands_kept = 12
+
 pub type Scorer {
   norm: Norm,
   model: read Model,
@@ -46,6 +49,12 @@ pub type Scorer {
   epoch: Moment,
   targets: List<Target>,
   pub readonly total_weight: F64,
+  receivers: List<Receiver>,
+  lowest_station: Depth,
+  bands: List<Fans> = [],
+  bands_made: Size = 0,
+  volley: Volley,
+  origins: List<Seconds>,  // the origin time that each pick implies, for each lane's source
 }
 
 pub fn Scorer.new(model: Model, picks: [Pick], centre: Place, norm: Norm = :squares) -> Scorer {
@@ -56,12 +65,22 @@ pub fn Scorer.new(model: Model, picks: [Pick], centre: Place, norm: Norm = :squa
   targets = picks.map(pick => Target {
     offset: (pick.station.place.position() - frame.origin).to_f32(),
     phase: pick.phase,
-    station: Endpoint(model, pick.phase, pick.station.depth),
     seconds: (pick.time - epoch).float_seconds(),
     weight: 1.0 / (pick.error * pick.error),
   })
 
-  Scorer { norm, model, frame, epoch, total_weight: targets.sum(target => target.weight), targets }
+  Scorer {
+    norm,
+    model,
+    frame,
+    epoch,
+    total_weight: targets.sum(target => target.weight),
+    targets,
+    receivers: picks.map(pick => Receiver(model, pick.phase, pick.station.depth)),
+    lowest_station: picks.map(pick => pick.station.depth).max() else panic("there are picks"),
+    volley: Volley(picks.size),
+    origins: List.filled(picks.size, [0.0; lanes]),
+  }
 }
 
 pub fn Scorer.pick_count(self) -> Size { @targets.size }
@@ -88,62 +107,115 @@ pub fn Scorer.worst_within(self, distance_km: F64, misfit: F64) -> F64 {
   }
 }
 
-// Returns a trial for each point, in order. Keep points of one depth together, to fill the lanes.
-pub fn Scorer.score(self, points: [Point]) -> List<Trial> {
-  var trials = List<Trial>()
-  trials.reserve(points.size)
-  for level in points.chunks_by(point => point.depth) {
-    sources = Phase.all.map(phase => Endpoint(@model, phase, level[0].depth))
-    fans = @targets.map(target => Fan.between(@model, sources[Int(target.phase)], target.station))
-    @score_level(level, fans, edit trials)
+// Where the paths from a depth's band are kept.
+fn Scorer.band_index(edit self, depth: Depth) -> Size {
+  if @bands.find_where(fans => fans.band.has(depth)) is some(index) { return index }
+  fans = Fans(@model, Band.around(@model, depth, @lowest_station), @receivers)
+  index = @bands_made % bands_kept
+  if index == @bands.size { @bands.push(fans) } else { @bands[index] = fans }
+  @bands_made += 1
+  index
+}
+
+// Trial sources in one band, with each one's place in the caller's list.
+data Batch {
+  east: [i32; lanes] = [0; lanes],
+  north: [i32; lanes] = [0; lanes],
+  depth: Depths,
+  places: [Int; lanes] = [0; lanes],
+  size: Size = 0,
+}
+
+// Returns a trial for each point, in order.
+pub fn Scorer.score(edit self, points: [Point]) -> List<Trial> {
+  var trials = points.map(point => Trial { point, origin: 0.0, misfit: 0.0 })
+  var waiting = List.filled_by(points.size, place => place)
+  while waiting.first() is some(first) {
+    band_index = @band_index(points[first].depth)
+    band = @bands[band_index].band
+    var batch = Batch { depth: [i32(band.deepest); lanes] }, left = 0
+    for turn in 0..waiting.size {
+      place = waiting[turn]
+      point = points[place]
+      if not band.has(point.depth) {
+        waiting[left] = place
+        left += 1
+        continue
+      }
+
+      lane = batch.size
+      (batch.east[lane], batch.north[lane]) = (i32(point.east), i32(point.north))
+      (batch.depth[lane], batch.places[lane]) = (i32(point.depth), place)
+      batch.size += 1
+      if batch.size == lanes { @score_batch(band_index, edit batch, edit trials) }
+    }
+
+    if batch.size > 0 { @score_batch(band_index, edit batch, edit trials) }
+    waiting.truncate(left)
   }
 
   trials
 }
 
-simd fn Scorer.score_level(self, level: [Point], fans: [Fan], edit trials: List<Trial>) {
-  // The origin time that each pick implies, for each lane's source.
-  var origins = List.filled(@targets.size, [0.0; lanes])
-  for block in level.chunks(lanes) {
-    (x, y, z) = @offsets(block)
-    for index, target in @targets {
-      var distance = [F32(0); lanes]
-      for k in 0..lanes {
-        (dx, dy, dz) = (x[k] - target.offset.x, y[k] - target.offset.y, z[k] - target.offset.z)
-        distance[k] = globe.arc_km(dx * dx + dy * dy + dz * dz)
-      }
-
-      travel_time = fans[index].earliest_times(distance)
-      edit implied = origins[index]
-      for k in 0..lanes { implied[k] = target.seconds - F64(travel_time[k]) }
-    }
-
-    (origin, misfit) = match @norm {
-      :squares => @least_squares(origins)
-      :absolute => least_absolute(edit origins)
-    }
-
-    for k, point in block {
-      trials.push(Trial { point, origin: origin[k], misfit: misfit[k] })
-    }
+// Fills in the trials of a batch, and empties it.
+simd fn Scorer.score_batch(edit self, band_index: Size, edit batch: Batch, edit trials: [Trial]) {
+  // Spare lanes repeat the first point, so that they take no extra shots.
+  for k in batch.size..lanes {
+    (batch.east[k], batch.north[k], batch.depth[k]) =
+      (batch.east[0], batch.north[0], batch.depth[0])
   }
+
+  epicentres = @offsets(batch.east, batch.north)
+  var distance = [F32(0); lanes]
+  for index, target in @targets {
+    if index == 0 or target.offset != @targets[index - 1].offset {
+      distance = epicentres.distances(target.offset)
+    }
+
+    @volley.rays[index].distance = distance
+  }
+
+  @bands[band_index].shoot(batch.depth, edit @volley)
+  for index, target in @targets {
+    time = @volley.rays[index].time
+    edit implied = @origins[index]
+    for k in 0..lanes { implied[k] = target.seconds - F64(time[k]) }
+  }
+
+  (origin, misfit) = match @norm {
+    :squares => @least_squares(@origins)
+    :absolute => least_absolute(edit @origins)
+  }
+
+  for k in 0..batch.size {
+    edit trial = trials[batch.places[k]]
+    (trial.origin, trial.misfit) = (origin[k], misfit[k])
+  }
+
+  batch.size = 0
 }
 
-// Each lane's offset from the centre. Spare lanes repeat the last point.
-inline fn Scorer.offsets(self, block: [Point]) -> (Row, Row, Row) {
-  var east = [0.0; lanes], north = [0.0; lanes]
-  for k in 0..lanes {
-    point = block[min(k, block.size - 1)]
-    (east[k], north[k]) = (km(point.east), km(point.north))
-  }
+// Each lane's epicentre, as an offset from the centre.
+data Offsets { x: Row, y: Row, z: Row }
 
+inline fn Scorer.offsets(self, east: [i32; lanes], north: [i32; lanes]) -> Offsets {
   var x = [F32(0); lanes], y = [F32(0); lanes], z = [F32(0); lanes]
   for k in 0..lanes {
-    offset = @frame.position(east[k], north[k]) - @frame.origin
+    offset = @frame.position(F64(east[k]) * 0.001, F64(north[k]) * 0.001) - @frame.origin
     (x[k], y[k], z[k]) = (F32(offset.x), F32(offset.y), F32(offset.z))
   }
 
-  (x, y, z)
+  Offsets { x, y, z }
+}
+
+inline fn Offsets.distances(self, station: Vec3<F32>) -> Row {
+  var distance = [F32(0); lanes]
+  for k in 0..lanes {
+    (dx, dy, dz) = (@x[k] - station.x, @y[k] - station.y, @z[k] - station.z)
+    distance[k] = globe.arc_km(dx * dx + dy * dy + dz * dz)
+  }
+
+  distance
 }
 
 // Each lane's weighted mean, and the chi-square around it.

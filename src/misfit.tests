@@ -5,7 +5,7 @@ const source = Point { east: 4000, north: -3000, depth: 11_000 }
 
 test "the true source has no misfit, and the true origin time" {
   picks = exact_picks(source, close_sites, Phase.all)
-  scorer = Scorer(crust, picks, centre)
+  var scorer = Scorer(crust, picks, centre)
   trial = scorer.score([source])[0]
   expect trial.misfit < 1e-6
   expect (scorer.source(trial).time - quakes.origin_time).abs() < 20us
@@ -28,7 +28,8 @@ test "scores match a plain sum, however the points fill the lanes" (seed: u32) {
 
   sites = close_sites[..2]
   picks = exact_picks(source, sites, Phase.all)
-  trials = Scorer(crust, picks, centre).score(points)
+  var scorer = Scorer(crust, picks, centre)
+  trials = scorer.score(points)
   expect trials.map(trial => trial.point) == points
   for trial in trials {
     var weights = 0.0, sum = 0.0, squares = 0.0
@@ -59,7 +60,7 @@ test "every lane is sorted, for any number of rows" {
 test "a wild pick doesn't move the origin time of the absolute norm" {
   var picks = exact_picks(source, close_sites, Phase.all)
   picks[each(0, 5)].time -= 24h
-  scorer = Scorer(crust, picks, centre, :absolute)
+  var scorer = Scorer(crust, picks, centre, :absolute)
   trial = scorer.score([source])[0]
   expect trial.misfit.is_near(86_400.0, 1e-4)
   expect (scorer.source(trial).time - quakes.origin_time).abs() < 20us
@@ -67,7 +68,7 @@ test "a wild pick doesn't move the origin time of the absolute norm" {
 
 test "no move raises a misfit past its bound" (east: i16, north: i16, depth: u16, norm: Norm) {
   start = Point { east: 0, north: 9000, depth: 0 }
-  scorer = Scorer(crust, exact_picks(start, close_sites[..3], Phase.all), centre, norm)
+  var scorer = Scorer(crust, exact_picks(start, close_sites[..3], Phase.all), centre, norm)
   moved = km(east).hypot(km(north)).hypot(km(depth))
   trials = scorer.score([start, Point { east, north: start.north + north, depth }])
   expect trials[1].misfit <= scorer.worst_within(moved, trials[0].misfit) + 1e-9

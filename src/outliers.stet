@@ -29,8 +29,8 @@ fn robust_source(picks: [Pick], locator: Locator) -> Source {
   is_far = globe.distance_km(first.position(), middle.position()) > km(locator.volume.reach) / 2.0
   centres: List<Place> = if is_far { [first, middle] } else { [first] }
   rivals = centres.map(centre => {
-    scorer = Scorer(locator.model, picks, centre, :absolute)
-    best = search.best_source(scorer, locator.volume)
+    var scorer = Scorer(locator.model, picks, centre, :absolute)
+    best = search.best_source(edit scorer, locator.volume)
     (best.misfit, scorer.source(best))
   })
 

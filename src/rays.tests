@@ -1,5 +1,6 @@
 import random
 import ./layers { Layer }
+import ./plain/fans
 import ./plain_rays
 
 fn model_of(rows: [(Int, F64)]) -> Model {
@@ -7,8 +8,8 @@ fn model_of(rows: [(Int, F64)]) -> Model {
 }
 
 fn p_arrival(rows: [(Int, F64)], source: Depth, station: Depth, distance: F32) -> (Text, Route) {
-  arrival = Fan(model_of(rows), :p, source, station).arrival(distance)
-  (arrival.seconds.to_fixed(4), arrival.route)
+  first = arrival(model_of(rows), :p, source, station, distance)
+  (first.seconds.to_fixed(4), first.route)
 }
 
 test "a ray through one layer is straight" {
@@ -64,22 +65,30 @@ fn awkward_depth(edit rng: random.Rng, model: Model) -> Depth {
   boundary + if rng.chance(0.5) { rng.below(3) - 1 } else { rng.below(20_000) - 10_000 }
 }
 
-simd fn times_of(fan: Fan, distance: Row) -> Row { fan.earliest_times(distance) }
-
 test "every lane matches the plain solver, whatever its neighbours do" (seed: u32, phase: Phase) {
   var rng = random.new(seed)
   for _ in 0..10 {
     model = awkward_model(edit rng)
     source = awkward_depth(edit rng, model)
     station = awkward_depth(edit rng, model)
-    var distance = [F32(0); lanes]
-    for k in 1..lanes { distance[k] = F32(any_scale(edit rng, 0.001, 20_000.0)) }
+    band = Band.around(model, source, station)
+    var volley = Volley(1), depths = [i32(source); lanes]
+    for k in 1..lanes {
+      volley.rays[0].distance[k] = F32(any_scale(edit rng, 0.001, 20_000.0))
+      other = awkward_depth(edit rng, model).clamp(band.shallowest, band.deepest)
+      if k % 2 == 0 and other < 5_000_000 { depths[k] = i32(other) }
+    }
 
-    fan = Fan(model, phase, source, station)
-    for k, time in times_of(fan, distance) {
-      plain = plain_rays.earliest_time(model, phase, source, station, F64(distance[k]))
+    Fans(model, band, [Receiver(model, phase, station)]).shoot(depths, edit volley)
+    for k, time in volley.rays[0].time {
+      distance = volley.rays[0].distance[k]
+      plain = plain_rays.earliest_time(model, phase, depths[k], station, F64(distance))
       expect (F64(time) - plain).abs() <= 1e-5 * plain
-      expect fan.arrival(distance[k]).seconds == F64(time)
+
+      alone = arrival(model, phase, depths[k], station, distance)
+      untuned = fans.Fan(model, phase, depths[k], station).arrival(distance)
+      expect alone.seconds == F64(time)
+      expect (alone.seconds, alone.route) == (untuned.seconds, untuned.route)
     }
   }
 }
@@ -89,11 +98,11 @@ test "a ray that grazes a sliver of fast rock lands" {
   thickness = each(1, 1000, 30_000, 6_000_000)
   slow = each(0.02, 3.0, 7.9, 7.99999)
   model = model_of([(0, slow), (thickness, 8.0)])
-  fan = Fan(model, :p, thickness + 1, 0)
+  ray = DirectRay(model, :p, Band.around(model, thickness + 1, 0), 0)
   for step in -50..=50 {
-    distance = fan.direct.slow_reach * (1.0 + F32(step) * 0.0001)
+    distance = ray.slow_reach * (1.0 + F32(step) * 0.0001)
     plain = plain_rays.earliest_time(model, :p, thickness + 1, 0, F64(distance))
-    expect (fan.arrival(distance).seconds - plain).abs() <= 1e-5 * plain
+    expect (arrival(model, :p, thickness + 1, 0, distance).seconds - plain).abs() <= 1e-5 * plain
   }
 }
 
@@ -136,9 +145,9 @@ test "no way through the rock is quicker than the prediction, and one is about a
   levels = [0, 3000, 6000, 9000, 12_000, 15_000]
   source = rng.below(levels.size)
   for station, times in quickest_hops(model, levels, source) {
-    fan = Fan(model, :p, levels[source], levels[station])
     for column, quickest in times {
-      predicted = fan.arrival(F32(F64(column) * mesh_step)).seconds
+      distance = F32(F64(column) * mesh_step)
+      predicted = arrival(model, :p, levels[source], levels[station], distance).seconds
       expect quickest * 0.995 <= predicted <= quickest * 1.00001
     }
   }

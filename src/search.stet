@@ -83,7 +83,7 @@ fn Grid.split(self, volume: Volume) -> Grid {
 
 // Scores ever finer grids, and returns the trials whose misfit is within a limit. `limit_for` gives
 // that limit from the best misfit, and must rise with it.
-pub fn narrow(scorer: Scorer, volume: Volume, limit_for: fn(F64) -> F64) -> List<Trial> {
+pub fn narrow(edit scorer: Scorer, volume: Volume, limit_for: fn(F64) -> F64) -> List<Trial> {
   var grid = Grid.covering(volume), found = List<Trial>(), limit = F64.infinity()
   while not grid.cells.is_empty() {
     trials = scorer.score(grid.cells.map(cell => volume.nearest(cell)))
@@ -118,7 +118,7 @@ fn neighbours(point: Point, step: Int, volume: Volume) -> List<Point> {
 // Moves a small grid to wherever the cost is least, until no step of a metre lowers it. The grid
 // widens after each move, and narrows when it finds nothing better.
 pub fn descend(
-  scorer: Scorer,
+  edit scorer: Scorer,
   volume: Volume,
   start: Trial,
   first_step: Int,
@@ -142,10 +142,11 @@ pub fn best_of(trials: [Trial]) -> Trial {
 }
 
 // Moves from a good trial to the best point near it.
-pub fn settle(scorer: Scorer, volume: Volume, start: Trial) -> Trial {
-  descend(scorer, volume, start, 32 * finest_cell, trial => trial.misfit)
+pub fn settle(edit scorer: Scorer, volume: Volume, start: Trial) -> Trial {
+  descend(edit scorer, volume, start, 32 * finest_cell, trial => trial.misfit)
 }
 
-pub fn best_source(scorer: Scorer, volume: Volume) -> Trial {
-  settle(scorer, volume, best_of(narrow(scorer, volume, best => best)))
+pub fn best_source(edit scorer: Scorer, volume: Volume) -> Trial {
+  start = best_of(narrow(edit scorer, volume, best => best))
+  settle(edit scorer, volume, start)
 }

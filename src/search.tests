@@ -5,7 +5,8 @@ import ./quakes { centre, close_sites, crust, exact_picks }
 const volume = Volume { reach: 300_000, top: 0, floor: 700_000 }
 
 fn find(source: Point, sites: quakes.Sites, phases: [Phase], within: Volume = volume) -> Point {
-  best_source(Scorer(crust, exact_picks(source, sites, phases), centre), within).point
+  var scorer = Scorer(crust, exact_picks(source, sites, phases), centre)
+  best_source(edit scorer, within).point
 }
 
 fn metres_apart(a: Point, b: Point) -> Int {
@@ -39,9 +40,10 @@ test "the search stays in its volume, even if that's a single cell" {
 fn shortfall(seed: u32) -> F64 {
   var rng = random.new(seed)
   quake = quakes.random_quake(edit rng)
-  scorer = Scorer(crust, quake.picks, centre)
-  near_truth = settle(scorer, volume, scorer.score([quake.source])[0])
-  best_source(scorer, volume).misfit - near_truth.misfit
+  var scorer = Scorer(crust, quake.picks, centre)
+  truth = scorer.score([quake.source])[0]
+  near_truth = settle(edit scorer, volume, truth)
+  best_source(edit scorer, volume).misfit - near_truth.misfit
 }
 
 test "the best source fits no worse than the best point near the true one" (seed: u32) {

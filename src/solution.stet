@@ -36,7 +36,7 @@ table End | sign: F64 {
 }
 
 // The sources whose misfit is within the limit, and those of them that the search has come across.
-type Region { scorer: read Scorer, volume: Volume, best: Trial, limit: F64, samples: List<Trial> }
+type Region { total_weight: F64, volume: Volume, best: Trial, limit: F64, samples: List<Trial> }
 
 // How far a source in the region lies toward one end of an axis. Its origin time can shift until
 // that uses up the misfit that it has to spare.
@@ -45,7 +45,7 @@ fn Region.advance(self, trial: Trial, axis: Axis, end: End) -> F64 {
     :east => end.sign * F64(trial.point.east)
     :north => end.sign * F64(trial.point.north)
     :depth => end.sign * F64(trial.point.depth)
-    :origin => end.sign * trial.origin + ((@limit - trial.misfit) / @scorer.total_weight).sqrt()
+    :origin => end.sign * trial.origin + ((@limit - trial.misfit) / @total_weight).sqrt()
   }
 }
 
@@ -55,11 +55,11 @@ fn Region.outermost(self, trials: [Trial], axis: Axis, end: End) -> Trial {
 
 // Takes the outermost sample, and pushes it on to the region's tip. A grid that's only pushed
 // outward jams against the region's side. So it's also pulled toward good fits, by less each round.
-fn Region.edge(self, axis: Axis, end: End) -> F64 {
+fn Region.edge(self, edit scorer: Scorer, axis: Axis, end: End) -> F64 {
   var current = @outermost(@samples, axis, end), reached: List<Trial> = [current]
   extent = @advance(current, axis, end) - @advance(@best, axis, end)
   for pull in [extent / 4.0, extent / 16.0] {
-    current = search.descend(@scorer, @volume, current, 2048, trial => {
+    current = search.descend(edit scorer, @volume, current, 2048, trial => {
       if trial.misfit > @limit { return F64.infinity() }
       room = (@limit - trial.misfit) / (@limit - @best.misfit)
       -@advance(trial, axis, end) - pull * room.sqrt()
@@ -71,33 +71,41 @@ fn Region.edge(self, axis: Axis, end: End) -> F64 {
   end.sign * @advance(@outermost(reached, axis, end), axis, end)
 }
 
-fn Region.span(self, axis: Axis) -> Span {
-  Span { low: @edge(axis, :low), high: @edge(axis, :high) }
+fn Region.span(self, edit scorer: Scorer, axis: Axis) -> Span {
+  Span { low: @edge(edit scorer, axis, :low), high: @edge(edit scorer, axis, :high) }
 }
 
 // A search that has found the best source, and can go on to find the range around it.
 pub type Search { scorer: Scorer, volume: Volume, best: Trial, samples: List<Trial> }
 
 pub fn Search.new(take scorer: Scorer, volume: Volume) -> Search {
-  samples = search.narrow(scorer, volume, least => misfit_limit(least, scorer.pick_count()))
-  best = search.settle(scorer, volume, search.best_of(samples))
+  pick_count = scorer.pick_count()
+  samples = search.narrow(edit scorer, volume, least => misfit_limit(least, pick_count))
+  best = search.settle(edit scorer, volume, search.best_of(samples))
   Search { scorer, volume, best, samples }
 }
 
 pub fn Search.source(self) -> Source { @scorer.source(@best) }
 
-pub fn Search.solution(self) -> Solution {
+pub fn Search.solution(edit self) -> Solution {
   limit = misfit_limit(@best.misfit, @scorer.pick_count())
   var samples = @samples.filter(trial => trial.misfit <= limit)
   samples.push(@best)
 
-  region = Region { scorer: @scorer, volume: @volume, best: @best, limit, samples }
+  region = Region {
+    total_weight: @scorer.total_weight,
+    volume: @volume,
+    best: @best,
+    limit,
+    samples,
+  }
+
   Solution {
     best: @best,
     excess_variance: excess_variance(@best.misfit, @scorer.pick_count()),
-    east: region.span(:east),
-    north: region.span(:north),
-    depth: region.span(:depth),
-    origin: region.span(:origin),
+    east: region.span(edit @scorer, :east),
+    north: region.span(edit @scorer, :north),
+    depth: region.span(edit @scorer, :depth),
+    origin: region.span(edit @scorer, :origin),
   }
 }

@@ -6,7 +6,10 @@ import ./quakes { centre, close_sites, crust, exact_picks, far_sites }
 const volume = Volume { reach: 300_000, top: 0, floor: 700_000 }
 const source = Point { east: 4000, north: -9000, depth: 11_000 }
 
-fn solve(take scorer: Scorer, within: Volume) -> Solution { Search(scorer, within).solution() }
+fn solve(take scorer: Scorer, within: Volume) -> Solution {
+  var begun = Search(scorer, within)
+  begun.solution()
+}
 
 test "the limit is 4 above the best misfit, or more if the picks disagree" {
   expect misfit_limit(0.0, 4) == 4.0
@@ -23,7 +26,7 @@ fn Span.is_near(self, values: [F64], tolerance: F64) -> Bool {
 }
 
 test "the range matches a plain scan of every 100 m" {
-  scorer = Scorer(crust, exact_picks(source, close_sites, Phase.all), centre)
+  var scorer = Scorer(crust, exact_picks(source, close_sites, Phase.all), centre)
   var points = List<Point>()
   for depth in 8000..14_000 by 100 {
     for east in 2500..5500 by 100 {
@@ -65,7 +68,7 @@ test "a random walk among the sources that fit stays within a tenth of the range
   set_time_limit(120s)
   var rng = random.new(seed)
   quake = quakes.random_quake(edit rng)
-  scorer = Scorer(crust, quake.picks, centre)
+  var scorer = Scorer(crust, quake.picks, centre)
   found = solve(scorer, volume)
   var at = quake.source
   for _ in 0..1000 {
