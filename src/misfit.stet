@@ -3,8 +3,9 @@
 import vectors { Vec3 }
 import ./globe { Frame, Place, Position }
 import ./layers { Depth, Model, Phase, km }
-import ./rays { Band, Depths, Fans, Receiver, Route, Row, Volley, lanes }
+import ./rays { Band, Fans, Receiver, Route, Volley }
 import ./readings { Pick }
+import ./rows { Metres, Row, Sorter, lanes }
 
 // A trial source, in metres from the centre of the search.
 pub data Point { east: Int, north: Int, depth: Int }
@@ -29,8 +30,8 @@ pub fn Source.predict(self, model: Model, pick: Pick) -> Prediction {
   }
 }
 
-// A pick, measured from the centre of the search so that F32 keeps its precision.
-data Target { offset: Vec3<F32>, phase: Phase, seconds: F64, weight: F64 }
+// A pick, at one of a scorer's sites. Its precision is one over its error.
+pub data Target { site: Size, phase: Phase, seconds: F64, weight: F64, precision: F32 }
 
 // Times of day need F64, since a mistyped pick may be years from the rest.
 type Seconds = [F64; lanes]
@@ -43,17 +44,22 @@ pub type Norm = squares | absolute
 const bands_kept = 12
 
 pub type Scorer {
-  norm: Norm,
-  model: read Model,
+  pub readonly norm: Norm,
+  pub readonly model: read Model,
   frame: Frame,
   epoch: Moment,
-  targets: List<Target>,
+
+  // Where the stations are, measured from the centre of the search so that F32 keeps its precision.
+  pub readonly sites: List<Vec3<F32>>,
+  pub readonly targets: List<Target>,
   pub readonly total_weight: F64,
+  pub readonly sorter: Sorter,
   receivers: List<Receiver>,
   lowest_station: Depth,
   bands: List<Fans> = [],
   bands_made: Size = 0,
-  volley: Volley,
+  pub volley: Volley,
+  distances: List<Row>,    // from each lane's source to each site
   origins: List<Seconds>,  // the origin time that each pick implies, for each lane's source
 }
 
@@ -62,23 +68,32 @@ pub fn Scorer.new(model: Model, picks: [Pick], centre: Place, norm: Norm = :squa
 
   frame = Frame.around(centre)
   epoch = picks[0].time
-  targets = picks.map(pick => Target {
-    offset: (pick.station.place.position() - frame.origin).to_f32(),
-    phase: pick.phase,
-    seconds: (pick.time - epoch).float_seconds(),
-    weight: 1.0 / (pick.error * pick.error),
-  })
+  var places = List<Place>(), targets = List<Target>()
+  for pick in picks {
+    site = places.find(pick.station.place) else places.size
+    if site == places.size { places.push(pick.station.place) }
+    targets.push(Target {
+      site,
+      phase: pick.phase,
+      seconds: (pick.time - epoch).float_seconds(),
+      weight: 1.0 / (pick.error * pick.error),
+      precision: F32(1.0 / pick.error),
+    })
+  }
 
   Scorer {
     norm,
     model,
     frame,
     epoch,
+    sites: places.map(place => (place.position() - frame.origin).to_f32()),
     total_weight: targets.sum(target => target.weight),
     targets,
+    sorter: Sorter(if norm is :absolute { picks.size } else { 0 }),
     receivers: picks.map(pick => Receiver(model, pick.phase, pick.station.depth)),
     lowest_station: picks.map(pick => pick.station.depth).max() else panic("there are picks"),
     volley: Volley(picks.size),
+    distances: List.filled(places.size, [0.0; lanes]),
     origins: List.filled(picks.size, [0.0; lanes]),
   }
 }
@@ -107,10 +122,18 @@ pub fn Scorer.worst_within(self, distance_km: F64, misfit: F64) -> F64 {
   }
 }
 
+pub fn Scorer.band(self, depth: Depth) -> Band { Band.around(@model, depth, @lowest_station) }
+
+// Shoots the volley's rays from depths that are all in one band.
+pub fn Scorer.shoot(edit self, depths: Metres) {
+  index = @band_index(depths[0])
+  @bands[index].shoot(depths, edit @volley)
+}
+
 // Where the paths from a depth's band are kept.
 fn Scorer.band_index(edit self, depth: Depth) -> Size {
   if @bands.find_where(fans => fans.band.has(depth)) is some(index) { return index }
-  fans = Fans(@model, Band.around(@model, depth, @lowest_station), @receivers)
+  fans = Fans(@model, @band(depth), @receivers)
   index = @bands_made % bands_kept
   if index == @bands.size { @bands.push(fans) } else { @bands[index] = fans }
   @bands_made += 1
@@ -119,9 +142,9 @@ fn Scorer.band_index(edit self, depth: Depth) -> Size {
 
 // Trial sources in one band, with each one's place in the caller's list.
 data Batch {
-  east: [i32; lanes] = [0; lanes],
-  north: [i32; lanes] = [0; lanes],
-  depth: Depths,
+  east: Metres = [0; lanes],
+  north: Metres = [0; lanes],
+  depth: Metres,
   places: [Int; lanes] = [0; lanes],
   size: Size = 0,
 }
@@ -131,8 +154,7 @@ pub fn Scorer.score(edit self, points: [Point]) -> List<Trial> {
   var trials = points.map(point => Trial { point, origin: 0.0, misfit: 0.0 })
   var waiting = List.filled_by(points.size, place => place)
   while waiting.first() is some(first) {
-    band_index = @band_index(points[first].depth)
-    band = @bands[band_index].band
+    band = @band(points[first].depth)
     var batch = Batch { depth: [i32(band.deepest); lanes] }, left = 0
     for turn in 0..waiting.size {
       place = waiting[turn]
@@ -147,10 +169,10 @@ pub fn Scorer.score(edit self, points: [Point]) -> List<Trial> {
       (batch.east[lane], batch.north[lane]) = (i32(point.east), i32(point.north))
       (batch.depth[lane], batch.places[lane]) = (i32(point.depth), place)
       batch.size += 1
-      if batch.size == lanes { @score_batch(band_index, edit batch, edit trials) }
+      if batch.size == lanes { @score_batch(edit batch, edit trials) }
     }
 
-    if batch.size > 0 { @score_batch(band_index, edit batch, edit trials) }
+    if batch.size > 0 { @score_batch(edit batch, edit trials) }
     waiting.truncate(left)
   }
 
@@ -158,7 +180,7 @@ pub fn Scorer.score(edit self, points: [Point]) -> List<Trial> {
 }
 
 // Fills in the trials of a batch, and empties it.
-simd fn Scorer.score_batch(edit self, band_index: Size, edit batch: Batch, edit trials: [Trial]) {
+simd fn Scorer.score_batch(edit self, edit batch: Batch, edit trials: [Trial]) {
   // Spare lanes repeat the first point, so that they take no extra shots.
   for k in batch.size..lanes {
     (batch.east[k], batch.north[k], batch.depth[k]) =
@@ -166,16 +188,9 @@ simd fn Scorer.score_batch(edit self, band_index: Size, edit batch: Batch, edit 
   }
 
   epicentres = @offsets(batch.east, batch.north)
-  var distance = [F32(0); lanes]
-  for index, target in @targets {
-    if index == 0 or target.offset != @targets[index - 1].offset {
-      distance = epicentres.distances(target.offset)
-    }
-
-    @volley.rays[index].distance = distance
-  }
-
-  @bands[band_index].shoot(batch.depth, edit @volley)
+  for site, offset in @sites { @distances[site] = epicentres.distances(offset) }
+  for index, target in @targets { @volley.rays[index].distance = @distances[target.site] }
+  @shoot(batch.depth)
   for index, target in @targets {
     time = @volley.rays[index].time
     edit implied = @origins[index]
@@ -184,7 +199,7 @@ simd fn Scorer.score_batch(edit self, band_index: Size, edit batch: Batch, edit 
 
   (origin, misfit) = match @norm {
     :squares => @least_squares(@origins)
-    :absolute => least_absolute(edit @origins)
+    :absolute => least_absolute(@sorter, edit @origins)
   }
 
   for k in 0..batch.size {
@@ -196,9 +211,9 @@ simd fn Scorer.score_batch(edit self, band_index: Size, edit batch: Batch, edit 
 }
 
 // Each lane's epicentre, as an offset from the centre.
-data Offsets { x: Row, y: Row, z: Row }
+pub type Offsets { x: Row, y: Row, z: Row }
 
-inline fn Scorer.offsets(self, east: [i32; lanes], north: [i32; lanes]) -> Offsets {
+pub inline fn Scorer.offsets(self, east: Metres, north: Metres) -> Offsets {
   var x = [F32(0); lanes], y = [F32(0); lanes], z = [F32(0); lanes]
   for k in 0..lanes {
     offset = @frame.position(F64(east[k]) * 0.001, F64(north[k]) * 0.001) - @frame.origin
@@ -208,7 +223,7 @@ inline fn Scorer.offsets(self, east: [i32; lanes], north: [i32; lanes]) -> Offse
   Offsets { x, y, z }
 }
 
-inline fn Offsets.distances(self, station: Vec3<F32>) -> Row {
+pub inline fn Offsets.distances(self, station: Vec3<F32>) -> Row {
   var distance = [F32(0); lanes]
   for k in 0..lanes {
     (dx, dy, dz) = (@x[k] - station.x, @y[k] - station.y, @z[k] - station.z)
@@ -237,47 +252,12 @@ inline fn Scorer.least_squares(self, origins: [Seconds]) -> (Seconds, Seconds) {
 }
 
 // Each lane's median, and the sum of the distances from it.
-inline fn least_absolute(edit origins: [Seconds]) -> (Seconds, Seconds) {
-  sort_each_lane(edit origins)
-  median = origins[origins.size / 2]
+inline fn least_absolute(sorter: Sorter, edit origins: [Seconds]) -> (Seconds, Seconds) {
+  median = sorter.medians(edit origins)
   var misfit = [0.0; lanes]
   for origin in origins {
     for k in 0..lanes { misfit[k] += (origin[k] - median[k]).abs() }
   }
 
   (median, misfit)
-}
-
-// Batcher's merge exchange (Knuth's algorithm 5.2.2 M). Which rows it compares doesn't depend on
-// their values, so it sorts all the lanes at once.
-inline fn sort_each_lane(edit rows: [Seconds]) {
-  var top_bit = 1
-  while 2 * top_bit < rows.size { top_bit *= 2 }
-
-  var bit = top_bit
-  while bit > 0 {
-    exchange_pass(edit rows, bit, bit, 0)
-    var span = top_bit
-    while span > bit {
-      exchange_pass(edit rows, span - bit, bit, bit)
-      span /= 2
-    }
-
-    bit /= 2
-  }
-}
-
-// Puts in order each pair of rows that are `gap` apart, if the first one's `bit` is as wanted.
-inline fn exchange_pass(edit rows: [Seconds], gap: Int, bit: Int, wanted: Int) {
-  for index in 0..rows.size - gap {
-    if (index & bit) != wanted { continue }
-    var low = rows[index], high = rows[index + gap]
-    for k in 0..lanes {
-      (a, b) = (low[k], high[k])
-      low[k] = if b < a { b } else { a }
-      high[k] = if b < a { a } else { b }
-    }
-
-    (rows[index], rows[index + gap]) = (low, high)
-  }
 }

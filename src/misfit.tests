@@ -44,19 +44,6 @@ test "scores match a plain sum, however the points fill the lanes" (seed: u32) {
   }
 }
 
-test "every lane is sorted, for any number of rows" {
-  var rng = random.new(1), rows = List.filled(each(1..70), [0.0; lanes])
-  for edit row in rows {
-    for k in 0..lanes { row[k] = F64(rng.below(50)) }
-  }
-
-  before = copy rows
-  sort_each_lane(edit rows)
-  for k in 0..lanes {
-    expect rows.map(row => row[k]) == before.map(row => row[k]).sorted()
-  }
-}
-
 test "a wild pick doesn't move the origin time of the absolute norm" {
   var picks = exact_picks(source, close_sites, Phase.all)
   picks[each(0, 5)].time -= 24h

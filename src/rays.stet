@@ -7,13 +7,7 @@
 // A search turns on the last bit of these times, so any change to the arithmetic changes reports.
 import masks
 import ./layers { Depth, Model, Phase, km }
-
-pub const lanes = 16
-
-pub type Row = [F32; lanes]
-
-// Each lane's source depth, in metres.
-pub type Depths = [i32; lanes]
+import ./rows { Metres, Row, lanes }
 
 // A head wave runs along the edge of a layer that's faster than all the rock on the way to it.
 pub type Route = direct | head_wave(boundary: Depth)
@@ -23,6 +17,9 @@ pub data Arrival { seconds: F64, route: Route }
 // A ray has landed once it's short by less than this share of its distance. The error that this
 // leaves in its time is the square of that share.
 pub const landing_slack: F32 = 0.0005
+
+// The most that rounding can put a time out by, as a share of it. Each layer adds a term to a sum.
+pub fn rounding(model: Model) -> F32 { F32(model.layers.size + 10) * 0.5 * F32.epsilon() }
 
 // Rays land within about ten shots, so only a bug can use these up.
 const max_shots = 100
@@ -225,7 +222,7 @@ fn SourceHalf.of(model: Model, phase: Phase, band: Band, refractor: Size) -> Sou
 // A SourceHalf for each lane's own depth.
 data HalfRows { delay: Row, critical_distance: Row }
 
-inline fn SourceHalf.rows(self, depths: Depths) -> HalfRows {
+inline fn SourceHalf.rows(self, depths: Metres) -> HalfRows {
   var delay = [0.0; lanes], critical = [0.0; lanes]
   for k in 0..lanes {
     sum = @above.plus(@slant.toll(km_apart(depths[k], @edge)))
@@ -353,7 +350,7 @@ pub fn Volley.new(receiver_count: Size) -> Volley {
 //
 // A shot has to wait for the one before it, so the receivers take turns. That keeps the processor
 // busy, and it needn't guess when a ray will land.
-pub simd fn Fans.shoot(self, depths: Depths, edit volley: Volley) {
+pub simd fn Fans.shoot(self, depths: Metres, edit volley: Volley) {
   require volley.rays.size == @fans.size
 
   volley.halves.grow_to(@halves.size, HalfRows {
@@ -400,7 +397,7 @@ pub simd fn Fans.shoot(self, depths: Depths, edit volley: Volley) {
 inline fn Fans.time_head_waves(
   self,
   fan: Fan,
-  depths: Depths,
+  depths: Metres,
   edit rays: Rays,
   edit halves: [HalfRows],
   edit has_half: [Bool],
@@ -434,7 +431,7 @@ inline fn DirectRay.may_be_first(self, rays: Rays) -> Bool {
 
 // Starts each lane with the better of two shots that can't be long. One suits a steep ray, and the
 // other a grazing one.
-inline fn DirectRay.aim(self, depths: Depths, edit rays: Rays, edit last: LastRows) {
+inline fn DirectRay.aim(self, depths: Metres, edit rays: Rays, edit last: LastRows) {
   var spread = [F32(0); lanes], fast_thickness = [@fast_thickness; lanes]
   var slow_reach = [@slow_reach; lanes]
   for k in 0..lanes {
