@@ -3,6 +3,7 @@
 // From each depth, rays are shot to a few distances that span the sources. Those are the knots, and
 // times in between are read off a straight line. The slowness at the knots limits how far a true
 // time can stray from that line, so the bounds always hold the misfit that scoring would give.
+import cpu/simd512
 import ./layers { Depth }
 import ./misfit { Scorer }
 import ./rays { Rays }
@@ -104,6 +105,7 @@ simd fn Estimator.measure(edit self, scorer: Scorer, blocks: [Block], knot_count
 
 // Shoots rays from some planes to the knots. Each plane has a run of `knot_count` lanes.
 simd fn Estimator.draw_lines(edit self, edit scorer: Scorer, planes: [Plane], knot_count: Int) {
+  simd512.enable()
   var depths = [i32(planes[0].depth); lanes], knot = [F32(0); lanes]
   for index, plane in planes {
     for k in 0..knot_count {

@@ -32,8 +32,20 @@ pub fn Model.surface(self) -> Depth { @layers[0].top }
 
 pub fn Model.bottom(self, index: Size) -> Depth { @layers.get(index + 1)?.top else earth_radius_m }
 
-pub fn Model.slowest(self, phase: Phase) -> F64 {
-  @layers.map(layer => layer.speed(phase)).min() else panic("a model has layers")
+// The least speed in the rock that lies between two depths, or touches them.
+pub fn Model.slowest(
+  self,
+  phase: Phase,
+  upper: Int = Int.min_value(),
+  lower: Int = Int.max_value(),
+) -> F64 {
+  var slowest = F64.infinity()
+  for index, layer in @layers {
+    if index > 0 and layer.top > lower { break }
+    if @bottom(index) >= upper { slowest = min(slowest, layer.speed(phase)) }
+  }
+
+  slowest
 }
 
 // How many metres of a layer lie between two depths, which may come in either order.

@@ -1,6 +1,7 @@
 // How well trial sources explain an event's picks. This is the hot loop: it takes a trial source
 // in each lane, and shoots their rays to one station after another.
 import vectors { Vec3 }
+import cpu/simd512
 import ./globe { Frame, Place, Position }
 import ./layers { Depth, Model, Phase, km }
 import ./rays { Band, Fans, Receiver, Route, Volley }
@@ -53,6 +54,7 @@ pub type Scorer {
   pub readonly sites: List<Vec3<F32>>,
   pub readonly targets: List<Target>,
   pub readonly total_weight: F64,
+  phase_weights: [F64; 2],  // how much the picks of each phase count for in the norm
   pub readonly sorter: Sorter,
   receivers: List<Receiver>,
   lowest_station: Depth,
@@ -68,15 +70,17 @@ pub fn Scorer.new(model: Model, picks: [Pick], centre: Place, norm: Norm = :squa
 
   frame = Frame.around(centre)
   epoch = picks[0].time
-  var places = List<Place>(), targets = List<Target>()
+  var places = List<Place>(), targets = List<Target>(), phase_weights = [0.0; 2]
   for pick in picks {
     site = places.find(pick.station.place) else places.size
     if site == places.size { places.push(pick.station.place) }
+    weight = 1.0 / (pick.error * pick.error)
+    phase_weights[Int(pick.phase)] += if norm is :squares { weight } else { 1.0 }
     targets.push(Target {
       site,
       phase: pick.phase,
       seconds: (pick.time - epoch).float_seconds(),
-      weight: 1.0 / (pick.error * pick.error),
+      weight,
       precision: F32(1.0 / pick.error),
     })
   }
@@ -89,6 +93,7 @@ pub fn Scorer.new(model: Model, picks: [Pick], centre: Place, norm: Norm = :squa
     sites: places.map(place => (place.position() - frame.origin).to_f32()),
     total_weight: targets.sum(target => target.weight),
     targets,
+    phase_weights,
     sorter: Sorter(if norm is :absolute { picks.size } else { 0 }),
     receivers: picks.map(pick => Receiver(model, pick.phase, pick.station.depth)),
     lowest_station: picks.map(pick => pick.station.depth).max() else panic("there are picks"),
@@ -109,16 +114,26 @@ pub fn Scorer.source(self, trial: Trial) -> Source {
   }
 }
 
-// The largest misfit that a source can have, if it's this close to one with the given misfit. A
-// travel time can't change by more than the slowest rock takes to carry a wave between them.
-pub fn Scorer.worst_within(self, distance_km: F64, misfit: F64) -> F64 {
+// The largest misfit that a source can have, if it's this close to one with the given misfit, and
+// both are between two depths. A travel time can't change by more than the slowest rock there takes
+// to carry a wave between them.
+pub fn Scorer.worst_within(
+  self,
+  distance_km: F64,
+  misfit: F64,
+  upper: Int = Int.min_value(),
+  lower: Int = Int.max_value(),
+) -> F64 {
+  var shift = 0.0
+  for phase in Phase.all {
+    seconds = distance_km / @model.slowest(phase, upper, lower)
+    shift += @phase_weights[Int(phase)]
+      * if @norm is :squares { seconds * seconds } else { seconds }
+  }
+
   match @norm {
-    :squares => {
-      shift =
-        @targets.sum(target => target.weight * (distance_km / @model.slowest(target.phase)).powi(2))
-      (misfit.sqrt() + shift.sqrt()).powi(2)
-    }
-    :absolute => misfit + @targets.sum(target => distance_km / @model.slowest(target.phase))
+    :squares => (misfit.sqrt() + shift.sqrt()).powi(2)
+    :absolute => misfit + shift
   }
 }
 
@@ -181,6 +196,8 @@ pub fn Scorer.score(edit self, points: [Point]) -> List<Trial> {
 
 // Fills in the trials of a batch, and empties it.
 simd fn Scorer.score_batch(edit self, edit batch: Batch, edit trials: [Trial]) {
+  simd512.enable()
+
   // Spare lanes repeat the first point, so that they take no extra shots.
   for k in batch.size..lanes {
     (batch.east[k], batch.north[k], batch.depth[k]) =

@@ -15,6 +15,11 @@ pub inline fn greater<T: Float + Ordered>(a: T, b: T) -> T {
   if a > b { a } else { b }
 }
 
+// An F32 that's no less than a number that isn't negative, and one that's no more.
+pub fn rounded_up(x: F64) -> F32 { F32(x * (1.0 + 1e-7) + 1e-30) }
+
+pub fn rounded_down(x: F64) -> F32 { F32(x * (1.0 - 1e-7) - 1e-30) }
+
 // Each lane takes the number from the lane that's `by` further on, going round at the end.
 pub inline fn rotated(row: Row, by: Size) -> Row {
   var next = [F32(0); lanes]

@@ -1,5 +1,8 @@
 import random
 import ./layers { Phase }
+import ./misfit { Norm }
+import ./plain/grids
+import ./plain/scores
 import ./quakes { centre, close_sites, crust, exact_picks }
 
 const volume = Volume { reach: 300_000, top: 0, floor: 700_000 }
@@ -53,4 +56,15 @@ test "the best source fits no worse than the best point near the true one" (seed
 
 test "a wide plain of fair fits doesn't hide a small pit of better ones" {
   expect shortfall(each(1574887800, 9035, 2270)) <= 0.1
+}
+
+test "the best cell is the one that scoring every cell finds" (seed: u32, norm: Norm) {
+  set_time_limit(120s)
+  var rng = random.new(seed)
+  scene = quakes.random_scene(edit rng)
+  (model, within) = (scene.locator.model, scene.locator.volume)
+  var scorer = Scorer(model, scene.picks, centre, norm)
+  samples = narrow(edit scorer, within, best => best)
+  plain = grids.narrow(scores.Scorer(model, scene.picks, centre, norm), within, best => best)
+  expect samples.best(edit scorer) == grids.best_of(plain)
 }

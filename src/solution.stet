@@ -1,5 +1,6 @@
 // The best source for an event, with the range of sources that fit almost as well.
 import ./misfit { Scorer, Source, Trial }
+import ./samples { Samples }
 import ./search { Volume }
 
 pub data Span { low: F64, high: F64 }
@@ -76,12 +77,13 @@ fn Region.span(self, edit scorer: Scorer, axis: Axis) -> Span {
 }
 
 // A search that has found the best source, and can go on to find the range around it.
-pub type Search { scorer: Scorer, volume: Volume, best: Trial, samples: List<Trial> }
+pub type Search { scorer: Scorer, volume: Volume, best: Trial, samples: Samples }
 
 pub fn Search.new(take scorer: Scorer, volume: Volume) -> Search {
   pick_count = scorer.pick_count()
   samples = search.narrow(edit scorer, volume, least => misfit_limit(least, pick_count))
-  best = search.settle(edit scorer, volume, search.best_of(samples))
+  start = samples.best(edit scorer)
+  best = search.settle(edit scorer, volume, start)
   Search { scorer, volume, best, samples }
 }
 
@@ -89,7 +91,7 @@ pub fn Search.source(self) -> Source { @scorer.source(@best) }
 
 pub fn Search.solution(edit self) -> Solution {
   limit = misfit_limit(@best.misfit, @scorer.pick_count())
-  var samples = @samples.filter(trial => trial.misfit <= limit)
+  var samples = @samples.outer(edit @scorer, limit)
   samples.push(@best)
 
   region = Region {

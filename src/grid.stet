@@ -1,0 +1,327 @@
+// One level of the narrowing grid: cubes of one size, with bounds on the misfit at their centres.
+import masks
+import cpu/simd512
+import sorted/numbers
+import ./estimates { Block, Estimates, Estimator, Plane }
+import ./layers { km }
+import ./misfit { Point, Scorer }
+import ./rows { Metres, Row, greater, lanes, lesser, rounded_up }
+import ./search { Volume }
+
+// How many cells of each shell are split. Keeping many follows a long valley, or several rival
+// sources, where narrowing around the best cell alone would settle on the wrong one.
+const beam_width = 128
+
+// In metres. Sizes are powers of two, so that a cell's centre is a whole number.
+pub const finest_cell = 32
+
+// A block of cell centres, which may be outside the volume. The first `count` lanes are in use.
+data Centres { east: Metres, north: Metres, count: Int = 0 }
+
+// The volume is divided into shells around its centre, each twice as wide as the last. A set of
+// shells has a bit for each. A cell lies in one shell, and so do its parts, but for the four cells
+// at the centre. They have a shell to themselves, and their parts fill those within it.
+type Shells = u32
+
+// The cells beneath one block, at one depth.
+data Strip {
+  block: Size,
+  plane: Size,
+  shells: [Shells; lanes],  // each cell's own, or none for a lane that's out of the running
+  kept: u16 = 0,
+}
+
+// The cells are in order of depth. A cell is tried at the point in the volume that's nearest to its
+// centre, and those are what the blocks and planes hold.
+pub type Grid {
+  pub readonly size: Int,
+  centres: List<Centres> = [],
+  depths: List<Int> = [],
+  pub readonly blocks: List<Block> = [],
+  pub readonly planes: List<Plane> = [],
+  strips: List<Strip> = [],
+  pub readonly estimates: List<Estimates> = [],  // one for each strip
+}
+
+pub fn Grid.covering(volume: Volume) -> Grid {
+  var size = finest_cell
+  while size < max(2 * volume.reach, volume.floor - volume.top) { size *= 2 }
+  var grid = Grid { size, centres: [Centres { east: [0; lanes], north: [0; lanes], count: 1 }] }
+  grid.add_plane(volume, volume.top + size / 2, 0)
+  grid
+}
+
+// Adds a plane beneath the blocks from `first_block` on.
+fn Grid.add_plane(edit self, volume: Volume, depth: Int, first_block: Size) {
+  @depths.push(depth)
+  @planes.push(Plane {
+    depth: min(depth, volume.floor),
+    first_block,
+    block_count: @centres.size - first_block,
+  })
+}
+
+// Bounds the misfit of every cell, and returns one that the best cell is sure to meet.
+pub fn Grid.estimate(
+  edit self,
+  edit scorer: Scorer,
+  edit estimator: Estimator,
+  volume: Volume,
+) -> F64 {
+  @place_blocks(volume)
+  knot_count = if @size > 512 { 8 } else { 4 }
+  estimator.estimate(edit scorer, @blocks, @planes, knot_count, edit @estimates)
+  F64(@make_strips(volume))
+}
+
+simd fn Grid.place_blocks(edit self, volume: Volume) {
+  simd512.enable()
+  reach = i32(volume.reach)
+  for centres in @centres {
+    var block = Block { east: [0; lanes], north: [0; lanes] }
+    for k in 0..lanes {
+      is_used = i32(k) < i32.wrap(centres.count)
+      block.east[k] = (if is_used { centres.east[k] } else { centres.east[0] }).clamp(-reach, reach)
+      block.north[k] =
+        (if is_used { centres.north[k] } else { centres.north[0] }).clamp(-reach, reach)
+    }
+
+    @blocks.push(block)
+  }
+}
+
+// Also gives spare lanes an endless misfit. Returns the least of the upper bounds.
+simd fn Grid.make_strips(edit self, volume: Volume) -> F32 {
+  var best = [F32.infinity(); lanes]
+  for plane_index, plane in @planes {
+    below_top = F32(@depths[plane_index] - volume.top)
+    for block in plane.first_block..plane.first_block + plane.block_count {
+      centres = @centres[block]
+      edit bounds = @estimates[@strips.size]
+      var shells = [Shells(0); lanes]
+      for k in 0..lanes {
+        is_used = i32(k) < i32.wrap(centres.count)
+        radius =
+          greater(greater(F32(centres.east[k]).abs(), F32(centres.north[k]).abs()), below_top)
+        shells[k] = if is_used { 1 << Int(((radius.bits() >> 23) -% 127) & 31) } else { 0 }
+        bounds.low[k] = if is_used { bounds.low[k] } else { F32.infinity() }
+        bounds.high[k] = if is_used { bounds.high[k] } else { F32.infinity() }
+        best[k] = lesser(bounds.high[k], best[k])
+      }
+
+      @strips.push(Strip { block, plane: plane_index, shells })
+    }
+  }
+
+  rows.least(best)
+}
+
+// The point that's tried for a cell.
+fn Grid.point(self, strip: Size, lane: Int) -> Point {
+  block = @blocks[@strips[strip].block]
+  Point {
+    east: block.east[lane],
+    north: block.north[lane],
+    depth: @planes[@strips[strip].plane].depth,
+  }
+}
+
+// Chooses the cells that are worth a closer look, in a search for misfits within the limit. Each
+// shell keeps its own best, or a wide plain of fair fits far from the stations would crowd out a
+// small pit of good ones among them.
+pub fn Grid.choose(edit self, edit scorer: Scorer, limit: F64) {
+  var shells = u64(@drop_hopeless(scorer, limit)), doubts = List<Doubt>(), races = List<Race>()
+  while shells != 0 {
+    first = doubts.size
+    places = @keep_clear_winners(Shells(1) << masks.first_set_bit(shells), edit doubts)
+    if doubts.size > first { races.push(Race { first, end: doubts.size, places }) }
+    shells = masks.clear_first_set_bit(shells)
+  }
+
+  trials = scorer.score(doubts.map(doubt => @point(doubt.strip, doubt.lane)))
+  for race in races {
+    var misfits = trials[race.first..race.end].map(trial => trial.misfit)
+    numbers.sort_floats(edit misfits)
+    for index in race.first..race.end {
+      is_kept = trials[index].misfit < misfits[race.places]
+      @strips[doubts[index].strip].kept |= u16(is_kept) << doubts[index].lane
+    }
+  }
+}
+
+// A cell that's so close to the last place in its shell's beam that it has to be scored.
+data Doubt { strip: Size, lane: masks.Lane16 }
+
+// A shell's run of doubts, and how many of them can be kept.
+data Race { first: Size, end: Size, places: Size }
+
+// Takes out the cells that are too poor for anything inside them to fit, and returns the shells
+// that may still hold a fit.
+//
+// A cell is judged by the slowest rock of all, so that its parts are poorer than those of any cell
+// that's left, and could never have taken their place in the beam. A whole shell competes with no
+// other, so there each cell is judged by its own rock.
+simd fn Grid.drop_hopeless(edit self, scorer: Scorer, limit: F64) -> Shells {
+  simd512.enable()
+  half_diagonal = km(@size) * 0.87
+  hopeless = rounded_up(scorer.worst_within(half_diagonal, limit))
+  var alive = [Shells(0); lanes], index = 0
+  for plane_index, plane in @planes {
+    depth = @depths[plane_index]
+    barren =
+      rounded_up(scorer.worst_within(half_diagonal, limit, depth - @size / 2, depth + @size / 2))
+    for _ in 0..plane.block_count {
+      low = @estimates[index].low
+      edit shells = @strips[index].shells
+      for k in 0..lanes {
+        shells[k] = if low[k] <= hopeless { shells[k] } else { 0 }
+        alive[k] |= if low[k] <= barren { shells[k] } else { 0 }
+      }
+
+      index += 1
+    }
+  }
+
+  var shells: Shells = 0
+  for k in 0..lanes { shells |= alive[k] }
+  shells
+}
+
+inline fn count_below(lows: [Row], bar: F32) -> Int {
+  var counts = [F32(0); lanes]
+  for low in lows {
+    for k in 0..lanes {
+      counts[k] = if low[k] < bar { counts[k] + 1.0 } else { counts[k] }
+    }
+  }
+
+  rows.total(counts).to_int_clamped(0, 1 << 24)
+}
+
+// Two numbers that are close together. No more than a beam of the lows are below the first, and
+// more than that are below the second.
+inline fn bracket_beam(lows: [Row], highest: F32, count: Int) -> (F32, F32) {
+  var under = F32(0), over = highest * 1.001 + 0.001, few = 0, many = count
+  if count_below(lows, under) > beam_width { return (-F32.infinity(), under) }
+  for _ in 0..20 {
+    if many - few <= 4 { break }
+    middle = 0.5 * (under + over)
+    below = count_below(lows, middle)
+    if below > beam_width { (over, many) = (middle, below) } else { (under, few) = (middle, below) }
+  }
+
+  (under, over)
+}
+
+// Keeps the cells that are sure of a place in a shell's beam, and lists those that are in doubt.
+// Returns how many places are left for them.
+simd fn Grid.keep_clear_winners(edit self, shell: Shells, edit doubts: List<Doubt>) -> Size {
+  var lows = List<Row>(), members = List<Size>(), highest = [F32(0); lanes], count = 0
+  lows.reserve(@strips.size)
+  members.reserve(@strips.size)
+  for index, strip in @strips {
+    in_shell = masks.bitmask_x16(k => strip.shells[k] == shell)
+    if in_shell == 0 { continue }
+    var low = @estimates[index].low
+    for k in 0..lanes {
+      highest[k] = if strip.shells[k] == shell { greater(low[k], highest[k]) } else { highest[k] }
+      low[k] = if strip.shells[k] == shell { low[k] } else { F32.infinity() }
+    }
+
+    lows.push(low)
+    members.push(index)
+    count += in_shell.count_ones()
+  }
+
+  if count <= beam_width {
+    for at, index in members {
+      @strips[index].kept |= masks.bitmask_x16(k => lows[at][k] < F32.infinity())
+    }
+
+    return 0
+  }
+
+  // The first misfit to miss the beam is from `under` to `over`.
+  (under, enough) = bracket_beam(lows, rows.greatest(highest), count)
+  var highs = [F32(0); lanes]
+  for at, index in members {
+    (low, high) = (lows[at], @estimates[index].high)
+    for k in 0..lanes {
+      highs[k] = if low[k] < enough { greater(high[k], highs[k]) } else { highs[k] }
+    }
+  }
+
+  over = rows.greatest(highs)
+  var places = beam_width
+  for at, index in members {
+    (low, high) = (lows[at], @estimates[index].high)
+    in_reach = masks.bitmask_x16(k => low[k] <= over)
+    sure = in_reach & masks.bitmask_x16(k => high[k] < under)
+    @strips[index].kept |= sure
+    places -= sure.count_ones()
+    var doubtful = u64(in_reach & ~sure)
+    while doubtful != 0 {
+      doubts.push(Doubt { strip: index, lane: masks.first_set_bit(doubtful) })
+      doubtful = masks.clear_first_set_bit(doubtful)
+    }
+  }
+
+  places
+}
+
+// Cuts each chosen cell in eight, and drops the parts that are wholly outside the volume. The parts
+// take the place of what `parts` held.
+pub fn Grid.split(self, volume: Volume, edit parts: Grid) {
+  parts.clear(@size / 2)
+  step = @size / 4
+  var index = 0
+  for plane_index, plane in @planes {
+    first_block = parts.centres.size
+    for strip in @strips[index..index + plane.block_count] {
+      var kept = u64(strip.kept)
+      while kept != 0 {
+        lane = masks.first_set_bit(kept)
+        centres = @centres[strip.block]
+        parts.add_quarters(volume, first_block, centres.east[lane], centres.north[lane], step)
+        kept = masks.clear_first_set_bit(kept)
+      }
+    }
+
+    index += plane.block_count
+    if parts.centres.size == first_block { continue }
+    for depth in [@depths[plane_index] - step, @depths[plane_index] + step] {
+      if depth - step < volume.floor { parts.add_plane(volume, depth, first_block) }
+    }
+  }
+}
+
+fn Grid.clear(edit self, size: Int) {
+  @size = size
+  @centres.clear()
+  @depths.clear()
+  @blocks.clear()
+  @planes.clear()
+  @strips.clear()
+}
+
+inline fn Grid.add_quarters(
+  edit self,
+  volume: Volume,
+  first_block: Size,
+  cell_east: Int,
+  cell_north: Int,
+  step: Int,
+) {
+  for east in [cell_east - step, cell_east + step] {
+    for north in [cell_north - step, cell_north + step] {
+      if max(east.abs(), north.abs()) - step >= volume.reach { continue }
+      if @centres.size == first_block or @centres[@centres.size - 1].count == lanes {
+        @centres.push(Centres { east: [0; lanes], north: [0; lanes] })
+      }
+
+      edit centres = @centres[@centres.size - 1]
+      (centres.east[centres.count], centres.north[centres.count]) = (i32(east), i32(north))
+      centres.count += 1
+    }
+  }
+}

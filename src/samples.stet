@@ -1,0 +1,101 @@
+// The cells that a search has come across, and that may fit. Only bounds on their misfits are kept,
+// since few of them can be the best or the outermost, and only those are ever scored.
+import masks
+import cpu/simd512
+import ./estimates { Block, Estimates }
+import ./grid { Grid }
+import ./misfit { Point, Scorer, Trial }
+import ./rows { Row, greater, lanes, lesser, rounded_down, rounded_up }
+
+data Sample { block: Block, depth: Int, bounds: Estimates }
+
+// They're in the order that they were found in, which settles ties.
+pub type Samples { all: List<Sample> = [], least_high: F32 = F32.infinity() }
+
+pub fn Samples.new() -> Samples { Samples {} }
+
+pub simd fn Samples.add(edit self, grid: Grid, limit: F64) {
+  simd512.enable()
+  bar = rounded_up(limit)
+  var index = 0, least_high = [@least_high; lanes]
+  for plane in grid.planes {
+    for block in grid.blocks[plane.first_block..plane.first_block + plane.block_count] {
+      bounds = grid.estimates[index]
+      index += 1
+      if masks.bitmask_x16(k => bounds.low[k] <= bar) == 0 { continue }
+      @all.push(Sample { block, depth: plane.depth, bounds })
+      for k in 0..lanes { least_high[k] = lesser(bounds.high[k], least_high[k]) }
+    }
+  }
+
+  @least_high = rows.least(least_high)
+}
+
+fn Sample.add_points(self, chosen: u16, edit points: List<Point>) {
+  var left = u64(chosen)
+  while left != 0 {
+    lane = masks.first_set_bit(left)
+    points.push(Point { east: @block.east[lane], north: @block.north[lane], depth: @depth })
+    left = masks.clear_first_set_bit(left)
+  }
+}
+
+pub simd fn Samples.best(self, edit scorer: Scorer) -> Trial {
+  simd512.enable()
+  var points = List<Point>()
+  for sample in @all {
+    sample.add_points(masks.bitmask_x16(k => sample.bounds.low[k] <= @least_high), edit points)
+  }
+
+  scorer.score(points).min_by(trial => trial.misfit) else panic("something was tried")
+}
+
+// How far a sample lies toward each end of each axis. Its origin time can shift until that uses up
+// the misfit that it has to spare. With a `side` of -1 that's the least it can be, and with 1 the
+// most.
+inline fn Sample.advances(self, limit: F32, per_weight: F32, side: F32) -> [Row; 8] {
+  var advances = [[F32(0); lanes]; 8]
+  misfit = if side < 0.0 { @bounds.high } else { @bounds.low }
+  for k in 0..lanes {
+    (east, north, depth) = (F32(@block.east[k]), F32(@block.north[k]), F32(@depth))
+    shift = (greater(limit - misfit[k], 0.0) * per_weight).sqrt()
+    spare = shift + side * (@bounds.origin_error[k] + 1e-6 * shift)
+    (advances[0][k], advances[1][k], advances[2][k], advances[3][k]) = (-east, east, -north, north)
+    (advances[4][k], advances[5][k]) = (-depth, depth)
+    (advances[6][k], advances[7][k]) = (spare - @bounds.origin[k], spare + @bounds.origin[k])
+  }
+
+  advances
+}
+
+// The samples within a limit, less those that are sure not to be the outermost toward any end of
+// any axis.
+pub simd fn Samples.outer(self, edit scorer: Scorer, limit: F64) -> List<Trial> {
+  simd512.enable()
+  (within, beyond, per_weight) =
+    (rounded_down(limit), rounded_up(limit), F32(1.0 / scorer.total_weight))
+  var reached = [[-F32.infinity(); lanes]; 8]
+  for sample in @all {
+    advances = sample.advances(within, per_weight, -1.0)
+    for end in 0..8 {
+      for k in 0..lanes {
+        further = greater(advances[end][k], reached[end][k])
+        reached[end][k] = if sample.bounds.high[k] <= within { further } else { reached[end][k] }
+      }
+    }
+  }
+
+  var bars = [F32(0); 8], points = List<Point>()
+  for end in 0..8 { bars[end] = rows.greatest(reached[end]) }
+  for sample in @all {
+    advances = sample.advances(beyond, per_weight, 1.0)
+    var chosen: u16 = 0
+    for end in 0..8 {
+      chosen |= masks.bitmask_x16(k => advances[end][k] >= bars[end])
+    }
+
+    sample.add_points(chosen & masks.bitmask_x16(k => sample.bounds.low[k] <= beyond), edit points)
+  }
+
+  scorer.score(points).filter(trial => trial.misfit <= limit)
+}
