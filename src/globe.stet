@@ -4,7 +4,7 @@ import vectors { Vec3 }
 
 const equator_km = 6378.137
 const pole_km = 6356.752314245
-const mean_radius_km = 6371.0
+pub const mean_radius_km = 6371.0
 const squared_axis_ratio = (equator_km / pole_km) * (equator_km / pole_km)
 
 // In degrees.

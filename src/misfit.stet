@@ -47,7 +47,7 @@ const bands_kept = 12
 pub type Scorer {
   pub readonly norm: Norm,
   pub readonly model: read Model,
-  frame: Frame,
+  pub readonly frame: Frame,
   epoch: Moment,
 
   // Where the stations are, measured from the centre of the search so that F32 keeps its precision.
@@ -58,7 +58,7 @@ pub type Scorer {
   pub readonly sorter: Sorter,
   receivers: List<Receiver>,
   lowest_station: Depth,
-  bands: List<Fans> = [],
+  pub readonly bands: List<Fans> = [],
   bands_made: Size = 0,
   pub volley: Volley,
   distances: List<Row>,    // from each lane's source to each site
@@ -146,7 +146,7 @@ pub fn Scorer.shoot(edit self, depths: Metres) {
 }
 
 // Where the paths from a depth's band are kept.
-fn Scorer.band_index(edit self, depth: Depth) -> Size {
+pub fn Scorer.band_index(edit self, depth: Depth) -> Size {
   if @bands.find_where(fans => fans.band.has(depth)) is some(index) { return index }
   fans = Fans(@model, @band(depth), @receivers)
   index = @bands_made % bands_kept

@@ -21,8 +21,11 @@ pub const landing_slack: F32 = 0.0005
 // The most that rounding can put a time out by, as a share of it. Each layer adds a term to a sum.
 pub fn rounding(model: Model) -> F32 { F32(model.layers.size + 10) * 0.5 * F32.epsilon() }
 
+// The most that it's been seen to, in a time and its distance together.
+pub fn usual_rounding(model: Model) -> F32 { 3e-7 + 5e-8 * F32(model.layers.size).sqrt() }
+
 // Rays land within about ten shots, so only a bug can use these up.
-const max_shots = 100
+pub const max_shots = 100
 
 // Source depths whose rays all cross the same layers. That's the part of a layer that's below every
 // station, or else a single depth.
@@ -41,21 +44,21 @@ pub fn Band.is_single_depth(self) -> Bool { @shallowest == @deepest }
 
 // The direct ray's way through one layer. By Snell's law, the sine of its angle here is `ratio`
 // times the sine in the fastest layer, where `ratio` is that of their speeds.
-data Leg {
+pub data Leg {
   spread: F32,  // thickness * ratio
   bend: F32,    // 1 - ratio^2
   vertical_time: F32,
 }
 
 // The leg from a depth that all the lanes pass, down to each one's own source.
-data LastLeg { start: i32, is_slow: Bool = false, ratio: F64 = 1.0, speed: F64 = 1.0 }
+pub data LastLeg { start: i32, is_slow: Bool = false, ratio: F64 = 1.0, speed: F64 = 1.0 }
 
-fn LastLeg.bend(self) -> F32 { F32(1.0 - @ratio * @ratio) }
+pub fn LastLeg.bend(self) -> F32 { F32(1.0 - @ratio * @ratio) }
 
 // The ray that goes from a station to a source without turning back. The fastest layers that it
 // crosses are kept apart from the slow ones, since they need no square root. The sums leave out the
 // last leg.
-data DirectRay {
+pub data DirectRay {
   fast_slowness: F32,
   last_leg: LastLeg,
   is_level: Bool,
@@ -188,7 +191,7 @@ pub fn Receiver.new(model: Model, phase: Phase, depth: Depth) -> Receiver {
 
 // The part of a head wave that's between a band's sources and the refractor. Tolls are added from
 // the top down, so those above and below the source's own leg are kept apart.
-data SourceHalf {
+pub data SourceHalf {
   refractor: Size,
   boundary: Depth,
   slowness: F32,
@@ -219,6 +222,13 @@ fn SourceHalf.of(model: Model, phase: Phase, band: Band, refractor: Size) -> Sou
   if is_open { half } else { none }
 }
 
+// The toll from a band's deepest source, and what each km deeper adds to it.
+pub fn SourceHalf.as_line(self, band: Band) -> (Toll, Toll) {
+  var deepest = @above.plus(@slant.toll(km_apart(i32(band.deepest), @edge)))
+  for toll in @below { deepest = deepest.plus(toll) }
+  (deepest, @slant.toll(if @edge < band.deepest { 1.0 } else { -1.0 }))
+}
+
 // A SourceHalf for each lane's own depth.
 data HalfRows { delay: Row, critical_distance: Row }
 
@@ -247,7 +257,7 @@ inline fn SourceHalf.rows(self, depths: Metres) -> HalfRows {
 inline fn km_apart(a: i32, b: i32) -> F64 { (F64(a) - F64(b)).abs() * 0.001 }
 
 // A station's half of a head wave, and which of the band's halves goes with it.
-data HeadWave {
+pub data HeadWave {
   source_half: Size,
   slowness: F32,
   delay: F32,
@@ -262,10 +272,14 @@ inline fn HeadWave.time(self, distance: F32, source_delay: F32, source_critical:
 }
 
 // Every path that's considered between a band and a receiver.
-data Fan { direct: DirectRay, head_waves: List<HeadWave> }
+pub data Fan { direct: DirectRay, head_waves: List<HeadWave> }
 
 // The paths from a band to each of some receivers.
-pub type Fans { pub readonly band: Band, halves: List<SourceHalf>, fans: List<Fan> }
+pub type Fans {
+  pub readonly band: Band,
+  pub readonly halves: List<SourceHalf>,
+  pub readonly fans: List<Fan>,
+}
 
 pub fn Fans.new(model: Model, band: Band, receivers: [Receiver]) -> Fans {
   var halves = List<SourceHalf>(), starts = [0; 3]

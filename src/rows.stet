@@ -1,7 +1,13 @@
 // A row holds one number for each SIMD lane. Call these from a `simd fn`.
+import ./rays
+
 pub const lanes = 16
 
 pub type Row = [F32; lanes]
+
+pub type Wide = [F64; lanes]
+
+pub const zeros: Row = [0.0; lanes]
 
 // A depth, or a distance east or north, in each lane.
 pub type Metres = [i32; lanes]
@@ -14,6 +20,9 @@ pub inline fn lesser<T: Float + Ordered>(a: T, b: T) -> T {
 pub inline fn greater<T: Float + Ordered>(a: T, b: T) -> T {
   if a > b { a } else { b }
 }
+
+// A square root that's right to a bit or two, without the processor's slow divider.
+pub inline fn root(x: F32) -> F32 { x * rays.inverse_sqrt(x) }
 
 // An F32 that's no less than a number that isn't negative, and one that's no more.
 pub fn rounded_up(x: F64) -> F32 { F32(x * (1.0 + 1e-7) + 1e-30) }

@@ -1,0 +1,59 @@
+import random
+import ./quakes
+
+// Returns the largest share of its bound that any forecast's error takes up.
+simd fn worst_share(edit scorer: Scorer, point: Point, edit rng: random.Rng) -> F64 {
+  band = scorer.band(point.depth)
+  if band.is_single_depth() { return 0.0 }
+  var anchor = Anchor(), worst = 0.0
+  bundles = expansion.bundles(edit scorer, band)
+  anchor.set(scorer, bundles, band, point)
+  for scale in 0..15 {
+    span = 1 << scale
+    depth =
+      (point.depth + rng.below(2) * rng.between(-span, span)).clamp(band.shallowest, band.deepest)
+    var east = copy zeros, north = copy zeros, points = List<Point>()
+    for k in 0..lanes {
+      (x, y) = (rng.between(-span, span) >> (k / 4), rng.between(-span, span) >> (k / 4))
+      (east[k], north[k]) = (F32(x) * 0.001, F32(y) * 0.001)
+      points.push(Point { east: point.east + x, north: point.north + y, depth })
+    }
+
+    forecast = anchor.forecast(east, north, F32(depth - point.depth) * 0.001, F32(span) * 0.00174)
+    for k, trial in scorer.score(points) {
+      misfit_error = (trial.misfit - anchor.misfit - F64(forecast.misfit[k])).abs()
+      origin_error = (trial.origin - anchor.origin - F64(forecast.origin[k])).abs()
+      worst = max(
+        worst,
+        max(
+          misfit_error / F64(forecast.misfit_error[k]),
+          origin_error / F64(forecast.origin_error[k]),
+        ),
+      )
+    }
+  }
+
+  worst
+}
+
+fn scene_share(seed: u32) -> F64 {
+  var rng = random.new(seed)
+  scene = quakes.random_scene(edit rng)
+  model = scene.locator.model
+
+  // With few picks, one pick's slip can't hide behind the margins of the others.
+  picks = scene.picks.first_items(if rng.chance(0.5) { 2 } else { 20 })
+  var scorer = Scorer(model, picks, quakes.centre)
+  boundary = model.layers[rng.below(model.layers.size)].top
+  depths: List<Int> = [scene.source.depth, boundary, boundary + 1, boundary + rng.below(500)]
+  depths.map(depth => worst_share(edit scorer, Point { ..scene.source, depth }, edit rng)).max()
+    else panic("there are depths")
+}
+
+test "a score is within the forecast's bounds, after a move of any length" (seed: u32) {
+  expect scene_share(seed) <= 1.0
+}
+
+test "a ray that's close to its critical angle bends more than its own leg would" {
+  expect scene_share(each(36836, 6773, 1417, 14366)) <= 1.0
+}
