@@ -1,6 +1,6 @@
 import random
 import ./layers { Phase }
-import ./misfit { Norm }
+import ./misfit { Norm, Point }
 import ./plain/grids
 import ./plain/scores
 import ./quakes { centre, close_sites, crust, exact_picks }
@@ -45,7 +45,8 @@ fn shortfall(seed: u32) -> F64 {
   quake = quakes.random_quake(edit rng)
   var scorer = Scorer(crust, quake.picks, centre)
   truth = scorer.score([quake.source])[0]
-  near_truth = settle(edit scorer, volume, truth)
+  var guide = Guide()
+  near_truth = settle(edit scorer, edit guide, volume, truth)
   best_source(edit scorer, volume).misfit - near_truth.misfit
 }
 

@@ -1,0 +1,257 @@
+// Picks out the points of a walker's grid that may be its next move, so that only those are scored.
+//
+// The grid is five points each way. A point is passed over if bounds on its misfit show that it
+// gains less than staying put, or less than another point.
+import masks
+import cpu/simd512
+import ./anchor { Anchor }
+import ./descent { Gain }
+import ./estimates { Block, Estimates, Estimator, Plane }
+import ./expansion { Bundle }
+import ./layers { Depth }
+import ./misfit { Point, Scorer, Trial }
+import ./rays { Band }
+import ./rows { Metres, Row, greater, lanes, lesser, root, rounded_up, zeros }
+import ./search { Volume }
+
+// The 25 points at one depth fill two rows, going east and then north. Spare lanes are the centre.
+const level_size = 25
+const whole_level: u32 = (1 << level_size) - 1
+const middle: u32 = 1 << (level_size / 2)
+
+fn steps_out(place: fn(Int) -> Int) -> [Metres; 2] {
+  var steps = [[i32(0); lanes]; 2]
+  for index in 0..level_size { steps[index / lanes][index % lanes] = i32(place(index) - 2) }
+  steps
+}
+
+const steps_east = steps_out(index => index % 5)
+const steps_north = steps_out(index => index / 5)
+
+// One depth of the grid, with the most that each point can gain, and those that are still in the
+// running.
+data Level { depth: Depth, band: Band, running: u32, most: [Row; 2] }
+
+// A grid around a walker. Some point is sure to gain `bar`.
+data Stencil { centre: Trial, step: Int, gain: Gain, blocks: [Block; 2], bar: F32 }
+
+// Anchors and bundles are kept for later steps, up to this many of each.
+const anchors_kept = 16
+
+// An anchor costs about as much as scoring this many points.
+const anchor_cost = 6
+
+data Bundles { band: Band, rows: List<Bundle> }
+
+pub type Guide {
+  levels: List<Level> = [],
+  anchors: List<Anchor> = [],
+  last_used: [Int; anchors_kept] = [0; anchors_kept],
+  clock: Int = 0,
+  bundles: List<Bundles> = [],
+  estimator: Estimator = Estimator(),
+  estimates: List<Estimates> = [],
+}
+
+pub fn Guide.new() -> Guide { Guide {} }
+
+// Adds the points in order of depth, north and east, which settles ties.
+pub simd fn Guide.add_contenders(
+  edit self,
+  edit scorer: Scorer,
+  volume: Volume,
+  centre: Trial,
+  step: Int,
+  gain: Gain,
+  edit points: List<Point>,
+) {
+  simd512.enable()
+  @clock += 1
+  var stencil = Stencil {
+    centre,
+    step,
+    gain,
+    blocks: blocks_around(centre.point, step, volume),
+    bar: F32(gain.spare * (gain.limit - centre.misfit).sqrt() * (1.0 - 1e-6)),
+  }
+
+  @levels.clear()
+  var band = scorer.band(centre.point.depth)
+  for down in -2..=2 {
+    depth = (centre.point.depth + down * step).clamp(volume.top, volume.floor)
+    if @levels.last()?.depth == depth { continue }
+    if not band.has(depth) { band = scorer.band(depth) }
+    running = if depth == centre.point.depth { whole_level & ~middle } else { whole_level }
+    @levels.push(Level { depth, band, running, most: [[F32.infinity(); lanes]; 2] })
+  }
+
+  match scorer.norm {
+    :squares => @sift_by_anchors(edit scorer, edit stencil)
+    :absolute => @sift_by_estimates(edit scorer, stencil)
+  }
+
+  for level in @levels {
+    var running = u64(level.running)
+    while running != 0 {
+      index = masks.first_set_bit(running)
+      block = stencil.blocks[index / lanes]
+      points.push(Point {
+        east: block.east[index % lanes],
+        north: block.north[index % lanes],
+        depth: level.depth,
+      })
+
+      running = masks.clear_first_set_bit(running)
+    }
+  }
+}
+
+inline fn blocks_around(centre: Point, step: Int, volume: Volume) -> [Block; 2] {
+  (east, north, stride, reach) = (i32(centre.east), i32(centre.north), i32(step), i32(volume.reach))
+  var blocks = [Block { east: [0; lanes], north: [0; lanes] }; 2]
+  for row in 0..2 {
+    for k in 0..lanes {
+      blocks[row].east[k] = max(min(east + steps_east[row][k] * stride, reach), -reach)
+      blocks[row].north[k] = max(min(north + steps_north[row][k] * stride, reach), -reach)
+    }
+  }
+
+  blocks
+}
+
+// The absolute norm is only ever asked for its best fit.
+simd fn Guide.sift_by_estimates(edit self, edit scorer: Scorer, stencil: Stencil) {
+  simd512.enable()
+  planes = @levels.map(level => Plane { depth: level.depth, first_block: 0, block_count: 2 })
+  @estimator.estimate(edit scorer, stencil.blocks, planes, 3, edit @estimates)
+  var bar = rounded_up(stencil.centre.misfit)
+  for bounds in @estimates { bar = lesser(rows.least(bounds.high), bar) }
+  for index, edit level in @levels {
+    level.running &= ~masks.bitmask_x32(k => @estimates[2 * index + k / lanes].low[k % lanes] > bar)
+  }
+}
+
+// Sifts each level by the nearest anchor in its band. Where that leaves many points, it tries again
+// with a new anchor. A band of a single depth has none, so all its points are scored.
+inline fn Guide.sift_by_anchors(edit self, edit scorer: Scorer, edit stencil: Stencil) {
+  var used = [0; 5]
+  for index in 0..@levels.size {
+    Level { depth, band, .. } = @levels[index]
+    if band.is_single_depth() { continue }
+    point = Point { ..stencil.centre.point, depth }
+    used[index] = @nearest_anchor(band, point) else @drop_anchor(edit scorer, band, point)
+    @last_used[used[index]] = @clock
+    @levels[index].sift(@anchors[used[index]], edit stencil)
+  }
+
+  for _ in 0..@levels.size {
+    for edit level in @levels { level.drop_beaten(stencil.bar) }
+    index = @most_crowded(stencil.centre.point, used) else return
+    Level { depth, band, .. } = @levels[index]
+    fresh = @drop_anchor(edit scorer, band, Point { ..stencil.centre.point, depth })
+    for other, edit level in @levels {
+      if level.running != 0 and band.has(level.depth) {
+        level.sift(@anchors[fresh], edit stencil)
+        used[other] = fresh
+      }
+    }
+  }
+
+  for edit level in @levels { level.drop_beaten(stencil.bar) }
+}
+
+// The level that a new anchor would help most, if it would be worth its cost.
+inline fn Guide.most_crowded(self, centre: Point, used: [Int; 5]) -> Size? {
+  var most = anchor_cost, found: Size? = none
+  for index, level in @levels {
+    count = level.running.count_ones()
+    if count > most
+        and not level.band.is_single_depth()
+        and @anchors[used[index]].staleness(Point { ..centre, depth: level.depth }) > 1.5 {
+      (most, found) = (count, index)
+    }
+  }
+
+  found
+}
+
+inline fn Guide.nearest_anchor(self, band: Band, point: Point) -> Size? {
+  var least = Int.max_value(), found: Size? = none
+  for index, anchor in @anchors {
+    (east, north, down) = (
+      anchor.point.east - point.east,
+      anchor.point.north - point.north,
+      anchor.point.depth - point.depth,
+    )
+    apart = east * east + north * north + down * down
+    if band.has(anchor.point.depth) & (apart < least) { (least, found) = (apart, index) }
+  }
+
+  found
+}
+
+// Sets an anchor at a point, in place of the one that has gone longest without being used.
+fn Guide.drop_anchor(edit self, edit scorer: Scorer, band: Band, point: Point) -> Size {
+  kept = @bundles.find_where(each => each.band == band) else {
+    if @bundles.size == anchors_kept { @bundles.clear() }
+    @bundles.push(Bundles { band, rows: expansion.bundles(edit scorer, band) })
+    @bundles.size - 1
+  }
+
+  index = @last_used.find_min_by(time => time) else panic("anchors are kept")
+  if index == @anchors.size { @anchors.push(Anchor()) }
+  @anchors[index].set(scorer, @bundles[kept].rows, band, point)
+  @last_used[index] = @clock
+  index
+}
+
+inline fn Level.drop_beaten(edit self, bar: F32) {
+  for row in 0..2 {
+    @running &= ~(u32(masks.bitmask_x16(k => @most[row][k] < bar)) << (row * lanes))
+  }
+}
+
+// Lowers the most that each point can gain, and raises the stencil's bar. A forecast that's too
+// large for an F32 becomes a NaN, which does neither.
+simd fn Level.sift(edit self, anchor: Anchor, edit stencil: Stencil) {
+  simd512.enable()
+  (gain, centre, from) = (stencil.gain, stencil.centre.point, anchor.point)
+  down = F32(@depth - from.depth) * 0.001
+  (far_east, far_north) = (
+    F32((centre.east - from.east).abs() + 2 * stencil.step),
+    F32((centre.north - from.north).abs() + 2 * stencil.step),
+  )
+  longest = ((far_east * far_east + far_north * far_north) * 1e-6 + down * down).sqrt()
+  (slack, spare) = (F32(gain.limit - anchor.misfit), F32(gain.spare))
+  head_start = gain.depth * F32(@depth - centre.depth)
+    + gain.origin * F32(anchor.origin - stencil.centre.origin)
+  (centre_east, centre_north) = (F32(centre.east), F32(centre.north))
+  (from_east, from_north) = (F32(from.east), F32(from.north))
+
+  var bar = [stencil.bar; lanes]
+  for row in 0..2 {
+    block = stencil.blocks[row]
+    var east = copy zeros, north = copy zeros
+    for k in 0..lanes {
+      (east[k], north[k]) =
+        ((F32(block.east[k]) - from_east) * 0.001, (F32(block.north[k]) - from_north) * 0.001)
+    }
+
+    forecast = anchor.forecast(east, north, down, longest)
+    for k in 0..lanes {
+      moved = gain.east * (F32(block.east[k]) - centre_east)
+        + gain.north * (F32(block.north[k]) - centre_north)
+      advance = gain.origin.mul_add(forecast.origin[k], moved + head_start)
+      advance_error = gain.origin.abs().mul_add(forecast.origin_error[k], 1e-6 * advance.abs())
+      (left, left_error) =
+        (slack - forecast.misfit[k], forecast.misfit_error[k] + 2e-7 * slack.abs())
+      (most_left, least_left) = (left + left_error, left - left_error)
+      most = (spare * 1.000001).mul_add(root(most_left.abs()), advance + advance_error)
+      least = (spare * 0.999999).mul_add(root(least_left.abs()), advance - advance_error)
+      @most[row][k] = if most_left < 0.0 { -F32.infinity() } else { lesser(most, @most[row][k]) }
+      bar[k] = if least_left >= 0.0 { greater(least, bar[k]) } else { bar[k] }
+    }
+  }
+
+  stencil.bar = rows.greatest(bar)
+}
