@@ -47,7 +47,7 @@ pub fn Anchor.set(edit self, scorer: Scorer, bundles: [Bundle], band: Band, poin
   for index, bundle in bundles { @expansions[index].set(bundle, band, spot, point.depth) }
   @find_residuals(bundles, scorer.total_weight)
   @sum_series()
-  @sum_doubts(rays.usual_rounding(scorer.model), F32(spot.offset.length()))
+  @sum_doubts(rays.usual_rounding(scorer.model))
 }
 
 simd fn Anchor.find_residuals(edit self, bundles: [Bundle], total_weight: F64) {
@@ -110,19 +110,32 @@ simd fn Anchor.sum_series(edit self) {
   }
 }
 
-simd fn Anchor.sum_doubts(edit self, rounding: F32, off_centre: F32) {
+// A series is out in the same way for neighbouring picks, so those errors are added in full. But
+// each pick is rounded in its own way, and the errors add up as random ones do. This many times
+// the root of the sum of their squares is eight standard deviations.
+const rounding_spread: F32 = 1.5
+
+simd fn Anchor.sum_doubts(edit self, rounding: F32) {
   simd512.enable()
-  var squares = [zeros; 4], products = [zeros; 4], reach = [F32.infinity(); lanes]
+  var squares = [zeros; 4], products = [zeros; 4], scatter = copy zeros, largest = copy zeros
+  var reach = [F32.infinity(); lanes]
   for index, each in @expansions {
     for k in 0..lanes {
-      fixed = rounding * each.time[k] + 1e-8 * off_centre
-      doubts = [fixed, each.warp[k], each.remainders.across[k], each.remainders.down[k]]
+      (precision, residual) = (@precisions[index][k], @residuals[index][k].abs())
+      doubts = [
+        rounding * each.rounded[k],
+        each.warp[k],
+        each.remainders.across[k],
+        each.remainders.down[k],
+      ]
       for part in 0..4 {
-        doubt = doubts[part] * @precisions[index][k]
+        doubt = doubts[part] * precision
         squares[part][k] += doubt * doubt
-        products[part][k] += doubt * @residuals[index][k].abs()
+        products[part][k] += doubt * residual
       }
 
+      scatter[k] += (doubts[0] * precision * residual) * (doubts[0] * precision * residual)
+      largest[k] = greater(doubts[0] * precision, largest[k])
       reach[k] = lesser(each.reach[k], reach[k])
     }
   }
@@ -130,6 +143,9 @@ simd fn Anchor.sum_doubts(edit self, rounding: F32, off_centre: F32) {
   @reach = rows.least(reach)
   @length = doubt_of(arrays.map(squares, row => rows.total(row).sqrt()))
   @weighted = doubt_of(arrays.map(products, row => rows.total(row)))
+  @weighted.fixed = lesser(rounding_spread * rows.total(scatter).sqrt(), @weighted.fixed)
+    + @length.fixed * @length.fixed
+  @length.fixed = lesser(rounding_spread * rows.greatest(largest), @length.fixed)
 }
 
 fn doubt_of(parts: [F32; 4]) -> Doubt {

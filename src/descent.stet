@@ -64,13 +64,26 @@ fn Goal.gain(self, current: Trial) -> Gain {
   }
 }
 
-pub type Walker { goal: Goal, pub readonly current: Trial, first_step: Int, step: Int }
+// Where a walker's grid has stood.
+pub data Footprint { centre: Point, step: Int }
 
-pub fn Walker.new(goal: Goal, start: Trial, first_step: Int) -> Walker {
-  Walker { goal, current: start, first_step, step: first_step }
+pub type Walker {
+  goal: Goal,
+  pub readonly current: Trial,
+  first_step: Int,
+  pub readonly step: Int,
+  pub readonly footprints: [Footprint; 3],  // the latest first
 }
 
+pub fn Walker.new(goal: Goal, start: Trial, first_step: Int) -> Walker {
+  footprints = [Footprint { centre: start.point, step: 0 }; 3]
+  Walker { goal, current: start, first_step, step: first_step, footprints }
+}
+
+pub fn Walker.gain(self) -> Gain { @goal.gain(@current) }
+
 fn Walker.move(edit self, trials: [Trial]) {
+  @footprints = [Footprint { centre: @current.point, step: @step }, @footprints[0], @footprints[1]]
   before = @goal.cost(@current)
   var least = before
   for trial in trials {
@@ -88,8 +101,7 @@ pub fn descend(edit walkers: [Walker], edit scorer: Scorer, edit guide: Guide, v
     points.clear()
     for index, walker in walkers {
       if walker.step > 0 {
-        gain = walker.goal.gain(walker.current)
-        guide.add_contenders(edit scorer, volume, walker.current, walker.step, gain, edit points)
+        guide.add_contenders(edit scorer, volume, walker, edit points)
       }
 
       ends[index + 1] = points.size

@@ -348,7 +348,7 @@ pub type Expansion {
 
   // How far a time may be out: by rounding in its score, by the square of the move, and by its
   // cube.
-  pub readonly time: Row = zeros,
+  pub readonly rounded: Row = zeros,  // the seconds that rounding is a share of
   pub readonly warp: Row = zeros,
   pub readonly remainders: Remainders = Remainders {},
 }
@@ -422,7 +422,8 @@ pub simd fn Expansion.set(edit self, bundle: Bundle, band: Band, spot: Spot, dep
     (slowness[k], sinking[k], curvature[k]) =
       (first.slowness, first.sinking, first.greatest_curvature())
 
-    (@origin[k], @time[k]) = (bundle.seconds[k] - time[k], F32(time[k]))
+    @origin[k] = bundle.seconds[k] - time[k]
+    @rounded[k] = F32(time[k]) + 0.15 * off_centre * bundle.last_leg.vertical_time[k]
     @direct_lag[k] = F32(direct_time[k] - time[k])
     apart = (ray.slowness - first.slowness).abs() + (ray.sinking - first.sinking).abs()
     @reach[k] = if is_head {

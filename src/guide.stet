@@ -5,7 +5,7 @@
 import masks
 import cpu/simd512
 import ./anchor { Anchor }
-import ./descent { Gain }
+import ./descent { Footprint, Gain, Walker }
 import ./estimates { Block, Estimates, Estimator, Plane }
 import ./expansion { Bundle }
 import ./layers { Depth }
@@ -41,6 +41,9 @@ const anchors_kept = 16
 // An anchor costs about as much as scoring this many points.
 const anchor_cost = 6
 
+// Over steps as short as this, rounding decides which point is best, so many have to be scored.
+const short_step = 8
+
 data Bundles { band: Band, rows: List<Bundle> }
 
 pub type Guide {
@@ -60,12 +63,11 @@ pub simd fn Guide.add_contenders(
   edit self,
   edit scorer: Scorer,
   volume: Volume,
-  centre: Trial,
-  step: Int,
-  gain: Gain,
+  walker: Walker,
   edit points: List<Point>,
 ) {
   simd512.enable()
+  (centre, step, gain) = (walker.current, walker.step, walker.gain())
   @clock += 1
   var stencil = Stencil {
     centre,
@@ -83,6 +85,11 @@ pub simd fn Guide.add_contenders(
     if not band.has(depth) { band = scorer.band(depth) }
     running = if depth == centre.point.depth { whole_level & ~middle } else { whole_level }
     @levels.push(Level { depth, band, running, most: [[F32.infinity(); lanes]; 2] })
+  }
+
+  // No point that the walker has tried is better than where it is.
+  if step <= short_step {
+    for footprint in walker.footprints { @drop_tried(stencil.blocks, footprint) }
   }
 
   match scorer.norm {
@@ -117,6 +124,26 @@ inline fn blocks_around(centre: Point, step: Int, volume: Volume) -> [Block; 2] 
   }
 
   blocks
+}
+
+inline fn Guide.drop_tried(edit self, blocks: [Block; 2], footprint: Footprint) {
+  (east, north, step) =
+    (F32(footprint.centre.east), F32(footprint.centre.north), F32(footprint.step))
+  var tried: u32 = 0
+  for row in 0..2 {
+    block = blocks[row]
+    along = masks.bitmask_x16(k => is_on_grid(F32(block.east[k]) - east, step))
+    across = masks.bitmask_x16(k => is_on_grid(F32(block.north[k]) - north, step))
+    tried |= u32(along & across) << (row * lanes)
+  }
+
+  for edit level in @levels {
+    level.running &= ~(tried * u32(is_on_grid(F32(level.depth - footprint.centre.depth), step)))
+  }
+}
+
+inline fn is_on_grid(offset: F32, step: F32) -> Bool {
+  (offset == 0.0) | (offset.abs() == step) | (offset.abs() == 2.0 * step)
 }
 
 // The absolute norm is only ever asked for its best fit.
