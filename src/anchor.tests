@@ -19,7 +19,18 @@ simd fn worst_share(edit scorer: Scorer, point: Point, edit rng: random.Rng) -> 
       points.push(Point { east: point.east + x, north: point.north + y, depth })
     }
 
-    forecast = anchor.forecast(east, north, F32(depth - point.depth) * 0.001, F32(span) * 0.00174)
+    var downs = [F32(0); depth_count], forecast = Forecast {}, switches = Switches()
+    level = rng.below(depth_count)
+    downs[level] = F32(depth - point.depth) * 0.001
+    anchor.forecast(
+      east,
+      north,
+      downs,
+      level + 1,
+      F32(span) * 0.00174,
+      edit switches,
+      (_, made) => { forecast = made },
+    )
     for k, trial in scorer.score(points) {
       misfit_error = (trial.misfit - anchor.misfit - F64(forecast.misfit[k])).abs()
       origin_error = (trial.origin - anchor.origin - F64(forecast.origin[k])).abs()

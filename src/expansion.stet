@@ -9,24 +9,32 @@ import ./globe { mean_radius_km }
 import ./layers { km }
 import ./misfit { Point, Scorer }
 import ./rays { Band, Fans, inverse_sqrt }
-import ./rows { Row, Wide, greater, lanes, lesser, root, zeros }
+import ./rows { Row, Wide, greater, lanes, lesser, zeros }
 
-// The factors of a move's east, north and down, and then of their products in pairs.
+// The factors of a move's terms. The first five are east, north and their products. The next three
+// are down, and its products with east and north. The last is its square.
 pub type Series<T> = [T; 9]
 
-pub inline fn terms_of(east: F32, north: F32, down: F32) -> Series<F32> {
-  [
-    east,
-    north,
-    down,
-    east * east,
-    east * north,
-    north * north,
-    east * down,
-    north * down,
-    down * down,
-  ]
+// The terms of a move of 1 km down.
+pub inline fn terms_of(east: F32, north: F32) -> Series<F32> {
+  [east, north, east * east, east * north, north * north, 1.0, east, north, 1.0]
 }
+
+// A series beneath one epicentre, as the factors of each power of the move down.
+pub inline fn by_depth(factors: Series<F32>, terms: Series<F32>) -> [F32; 3] {
+  var level = factors[0] * terms[0]
+  for term in 1..5 { level = factors[term].mul_add(terms[term], level) }
+  [level, factors[7].mul_add(terms[7], factors[6].mul_add(terms[6], factors[5])), factors[8]]
+}
+
+pub inline fn at_depth(powers: [F32; 3], down: F32) -> F32 {
+  powers[2].mul_add(down, powers[1]).mul_add(down, powers[0])
+}
+
+// Moves are taken for five depths at once.
+pub const depth_count = 5
+
+pub type Downs = [F32; depth_count]
 
 data LegRows { spread: Row = zeros, bend: Row = zeros, vertical_time: Row = zeros }
 
@@ -230,10 +238,10 @@ inline fn Slopes.series(self, east: F32, north: F32) -> Series<F32> {
   [
     @slowness * east,
     @slowness * north,
-    @sinking,
     along * east * east + 0.5 * @sideways,
     2.0 * along * east * north,
     along * north * north + 0.5 * @sideways,
+    @sinking,
     tilt * east,
     tilt * north,
     -0.5 * tilt * @tangent,
@@ -299,7 +307,7 @@ inline fn Bundle.direct(self, shot: Shot, last: LegRows, thickness: Row) -> Dire
     // As that tilts it, the other legs slide its far end along, by more the more they can stretch.
     rest = shot.rate[k] * per_rate[k]
     stretch = (rest * tangent).mul_add(rest * tangent, 1.0)
-    down = time * cube(per_length) * stretch * (root(stretch) + 0.8 * root(rest) * tangent)
+    down = time * cube(per_length) * stretch * (stretch.sqrt() + 0.8 * rest.sqrt() * tangent)
 
     // That's far too much for a short leg, which only adds to the ray's curvature as it grows.
     lean = greater(tangent, 1.0)
@@ -460,39 +468,57 @@ inline fn WaveRows.time(self, k: Size, distance: F64, below: F64) -> F64 {
   distance * F64(@slowness[k]) + (@delay[k] + below * @delay_per_km[k])
 }
 
-// How much one pick's time rises if it keeps to its path, and if it takes the earliest.
-pub inline fn Expansion.times(
+pub inline fn lane_of(series: Series<Row>, pick: masks.Lane16) -> Series<F32> {
+  var factors = [F32(0); 9]
+  for term in 0..9 { factors[term] = series[term][pick] }
+  factors
+}
+
+// How much sooner one pick arrives at each depth than it would if it kept to its path. `longest` is
+// the length of the longest move, or more.
+pub inline fn Expansion.savings(
   self,
   pick: masks.Lane16,
   east: Row,
   north: Row,
-  down: F32,
+  downs: Downs,
   longest: F32,
-) -> (Row, Row) {
-  var assumed = copy zeros, earliest = copy zeros, farther = copy zeros
-  distance = @bearings.distance[pick]
+) -> [Row; depth_count] {
+  var earliest = [zeros; depth_count], farther = copy zeros
+  (distance, direct) = (@bearings.distance[pick], lane_of(@direct, pick))
   for k in 0..lanes {
-    terms = terms_of(east[k], north[k], down)
-    earliest[k] = @direct_lag[pick]
-    for term in 0..9 {
-      assumed[k] = @earliest[term][pick].mul_add(terms[term], assumed[k])
-      earliest[k] = @direct[term][pick].mul_add(terms[term], earliest[k])
-    }
+    terms = terms_of(east[k], north[k])
+    outward = @bearings.east[pick].mul_add(east[k], @bearings.north[pick] * north[k])
+    rise = (2.0 * distance).mul_add(outward, terms[2] + terms[4])
+    farther[k] = rise / (distance.mul_add(distance, rise).abs().sqrt() + (distance + 1e-20))
 
-    outward = @bearings.east[pick] * east[k] + @bearings.north[pick] * north[k]
-    rise = (2.0 * distance).mul_add(outward, terms[3] + terms[5])
-    farther[k] = rise / (root(distance.mul_add(distance, rise).abs()) + distance + 1e-20)
+    [level_time, slope, curve] = by_depth(direct, terms)
+    for level in 0..depth_count {
+      earliest[level][k] = at_depth([level_time + @direct_lag[pick], slope, curve], downs[level])
+    }
   }
 
   for rival in @rivals {
     if rival.reach[pick] > longest { continue }
-    lag = rival.lag[pick] + rival.sinking[pick] * down
-    least = rival.critical_per_km[pick] * down - rival.margin[pick]
     for k in 0..lanes {
-      time = rival.slowness[pick].mul_add(farther[k], lag)
-      earliest[k] = if farther[k] >= least { lesser(time, earliest[k]) } else { earliest[k] }
+      lag = rival.slowness[pick].mul_add(farther[k], rival.lag[pick])
+      margin = rival.margin[pick] + farther[k]
+      for level in 0..depth_count {
+        time = lesser(rival.sinking[pick].mul_add(downs[level], lag), earliest[level][k])
+        has_begun = margin >= rival.critical_per_km[pick] * downs[level]
+        earliest[level][k] = if has_begun { time } else { earliest[level][k] }
+      }
     }
   }
 
-  (assumed, earliest)
+  var savings = [zeros; depth_count]
+  kept = lane_of(@earliest, pick)
+  for k in 0..lanes {
+    assumed = by_depth(kept, terms_of(east[k], north[k]))
+    for level in 0..depth_count {
+      savings[level][k] = at_depth(assumed, downs[level]) - earliest[level][k]
+    }
+  }
+
+  savings
 }

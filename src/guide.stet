@@ -4,14 +4,14 @@
 // gains less than staying put, or less than another point.
 import masks
 import cpu/simd512
-import ./anchor { Anchor }
+import ./anchor { Anchor, Switches }
 import ./descent { Footprint, Gain, Walker }
 import ./estimates { Block, Estimates, Estimator, Plane }
-import ./expansion { Bundle }
+import ./expansion { Bundle, depth_count }
 import ./layers { Depth }
 import ./misfit { Point, Scorer, Trial }
 import ./rays { Band }
-import ./rows { Metres, Row, greater, lanes, lesser, root, rounded_up, zeros }
+import ./rows { Metres, Row, greater, lanes, lesser, rounded_up, zeros }
 import ./search { Volume }
 
 // The 25 points at one depth fill two rows, going east and then north. Spare lanes are the centre.
@@ -28,9 +28,9 @@ fn steps_out(place: fn(Int) -> Int) -> [Metres; 2] {
 const steps_east = steps_out(index => index % 5)
 const steps_north = steps_out(index => index / 5)
 
-// One depth of the grid, with the most that each point can gain, and those that are still in the
-// running.
-data Level { depth: Depth, band: Band, running: u32, most: [Row; 2] }
+// One depth of the grid, with the points that are still in the running. `anchor` is the last that
+// it was sifted by.
+data Level { depth: Depth, band: Band, running: u32, anchor: Size = 0 }
 
 // A grid around a walker. Some point is sure to gain `bar`.
 data Stencil { centre: Trial, step: Int, gain: Gain, blocks: [Block; 2], bar: F32 }
@@ -48,6 +48,8 @@ data Bundles { band: Band, rows: List<Bundle> }
 
 pub type Guide {
   levels: List<Level> = [],
+  most: List<[Row; 2]> = List.filled(depth_count, [zeros; 2]),  // the most that each point can gain
+  switches: Switches = Switches(),
   anchors: List<Anchor> = [],
   last_used: [Int; anchors_kept] = [0; anchors_kept],
   clock: Int = 0,
@@ -84,7 +86,7 @@ pub simd fn Guide.add_contenders(
     if @levels.last()?.depth == depth { continue }
     if not band.has(depth) { band = scorer.band(depth) }
     running = if depth == centre.point.depth { whole_level & ~middle } else { whole_level }
-    @levels.push(Level { depth, band, running, most: [[F32.infinity(); lanes]; 2] })
+    @levels.push(Level { depth, band, running })
   }
 
   // No point that the walker has tried is better than where it is.
@@ -158,43 +160,47 @@ simd fn Guide.sift_by_estimates(edit self, edit scorer: Scorer, stencil: Stencil
   }
 }
 
-// Sifts each level by the nearest anchor in its band. Where that leaves many points, it tries again
-// with a new anchor. A band of a single depth has none, so all its points are scored.
+// Sifts the levels in each band by the nearest anchor there. Where that leaves many points, it
+// tries again with a new anchor. A band of a single depth has none, so all its points are scored.
 inline fn Guide.sift_by_anchors(edit self, edit scorer: Scorer, edit stencil: Stencil) {
-  var used = [0; 5]
-  for index in 0..@levels.size {
-    Level { depth, band, .. } = @levels[index]
-    if band.is_single_depth() { continue }
-    point = Point { ..stencil.centre.point, depth }
-    used[index] = @nearest_anchor(band, point) else @drop_anchor(edit scorer, band, point)
-    @last_used[used[index]] = @clock
-    @levels[index].sift(@anchors[used[index]], edit stencil)
+  @most.fill([[F32.infinity(); lanes]; 2])
+  var first = 0
+  while first < @levels.size {
+    band = @levels[first].band
+    end = @band_end(first)
+    if not band.is_single_depth() {
+      depth = stencil.centre.point.depth.clamp(@levels[first].depth, @levels[end - 1].depth)
+      point = Point { ..stencil.centre.point, depth }
+      anchor = @nearest_anchor(band, point) else @drop_anchor(edit scorer, band, point)
+      @sift(first, end, anchor, edit stencil)
+    }
+
+    first = end
   }
 
   for _ in 0..@levels.size {
-    for edit level in @levels { level.drop_beaten(stencil.bar) }
-    index = @most_crowded(stencil.centre.point, used) else return
+    index = @most_crowded(stencil.centre.point) else return
     Level { depth, band, .. } = @levels[index]
-    fresh = @drop_anchor(edit scorer, band, Point { ..stencil.centre.point, depth })
-    for other, edit level in @levels {
-      if level.running != 0 and band.has(level.depth) {
-        level.sift(@anchors[fresh], edit stencil)
-        used[other] = fresh
-      }
-    }
+    anchor = @drop_anchor(edit scorer, band, Point { ..stencil.centre.point, depth })
+    first = @levels.find_where(level => level.band == band) else index
+    @sift(first, @band_end(first), anchor, edit stencil)
   }
+}
 
-  for edit level in @levels { level.drop_beaten(stencil.bar) }
+// Where the run of levels that share a band ends.
+inline fn Guide.band_end(self, first: Size) -> Size {
+  var end = first + 1
+  while end < @levels.size and @levels[first].band.has(@levels[end].depth) { end += 1 }
+  end
 }
 
 // The level that a new anchor would help most, if it would be worth its cost.
-inline fn Guide.most_crowded(self, centre: Point, used: [Int; 5]) -> Size? {
+inline fn Guide.most_crowded(self, centre: Point) -> Size? {
   var most = anchor_cost, found: Size? = none
   for index, level in @levels {
     count = level.running.count_ones()
-    if count > most
-        and not level.band.is_single_depth()
-        and @anchors[used[index]].staleness(Point { ..centre, depth: level.depth }) > 1.5 {
+    if count <= most or level.band.is_single_depth() { continue }
+    if @anchors[level.anchor].staleness(Point { ..centre, depth: level.depth }) > 1.5 {
       (most, found) = (count, index)
     }
   }
@@ -228,57 +234,63 @@ fn Guide.drop_anchor(edit self, edit scorer: Scorer, band: Band, point: Point) -
   index = @last_used.find_min_by(time => time) else panic("anchors are kept")
   if index == @anchors.size { @anchors.push(Anchor()) }
   @anchors[index].set(scorer, @bundles[kept].rows, band, point)
-  @last_used[index] = @clock
   index
 }
 
-inline fn Level.drop_beaten(edit self, bar: F32) {
-  for row in 0..2 {
-    @running &= ~(u32(masks.bitmask_x16(k => @most[row][k] < bar)) << (row * lanes))
-  }
-}
-
-// Lowers the most that each point can gain, and raises the stencil's bar. A forecast that's too
-// large for an F32 becomes a NaN, which does neither.
-simd fn Level.sift(edit self, anchor: Anchor, edit stencil: Stencil) {
+// Lowers the most that each point in a run of levels can gain, raises the stencil's bar, and drops
+// the points that can't reach it. A forecast that's too large for an F32 is a NaN, which drops
+// none.
+simd fn Guide.sift(edit self, first: Size, end: Size, anchor_index: Size, edit stencil: Stencil) {
   simd512.enable()
+  anchor = @anchors[anchor_index]
+  @last_used[anchor_index] = @clock
   (gain, centre, from) = (stencil.gain, stencil.centre.point, anchor.point)
-  down = F32(@depth - from.depth) * 0.001
-  (far_east, far_north) = (
-    F32((centre.east - from.east).abs() + 2 * stencil.step),
-    F32((centre.north - from.north).abs() + 2 * stencil.step),
-  )
-  longest = ((far_east * far_east + far_north * far_north) * 1e-6 + down * down).sqrt()
+  var downs = [F32(0); depth_count]
+  for level in 0..depth_count {
+    downs[level] = F32(@levels[min(first + level, end - 1)].depth - from.depth) * 0.001
+  }
+
+  far_east = F32((centre.east - from.east).abs() + 2 * stencil.step) * 0.001
+  far_north = F32((centre.north - from.north).abs() + 2 * stencil.step) * 0.001
+  far_down = greater(downs[0].abs(), downs[depth_count - 1].abs())
+  longest = (far_east * far_east + far_north * far_north + far_down * far_down).sqrt()
   (slack, spare) = (F32(gain.limit - anchor.misfit), F32(gain.spare))
-  head_start = gain.depth * F32(@depth - centre.depth)
-    + gain.origin * F32(anchor.origin - stencil.centre.origin)
-  (centre_east, centre_north) = (F32(centre.east), F32(centre.north))
-  (from_east, from_north) = (F32(from.east), F32(from.north))
+  head_start = gain.origin * F32(anchor.origin - stencil.centre.origin)
 
   var bar = [stencil.bar; lanes]
   for row in 0..2 {
-    block = stencil.blocks[row]
-    var east = copy zeros, north = copy zeros
+    var east = copy zeros, north = copy zeros, moved = copy zeros
     for k in 0..lanes {
-      (east[k], north[k]) =
-        ((F32(block.east[k]) - from_east) * 0.001, (F32(block.north[k]) - from_north) * 0.001)
+      (x, y) = (F32(stencil.blocks[row].east[k]), F32(stencil.blocks[row].north[k]))
+      (east[k], north[k]) = ((x - F32(from.east)) * 0.001, (y - F32(from.north)) * 0.001)
+      moved[k] =
+        gain.east * (x - F32(centre.east)) + gain.north * (y - F32(centre.north)) + head_start
     }
 
-    forecast = anchor.forecast(east, north, down, longest)
-    for k in 0..lanes {
-      moved = gain.east * (F32(block.east[k]) - centre_east)
-        + gain.north * (F32(block.north[k]) - centre_north)
-      advance = gain.origin.mul_add(forecast.origin[k], moved + head_start)
-      advance_error = gain.origin.abs().mul_add(forecast.origin_error[k], 1e-6 * advance.abs())
-      (left, left_error) =
-        (slack - forecast.misfit[k], forecast.misfit_error[k] + 2e-7 * slack.abs())
-      (most_left, least_left) = (left + left_error, left - left_error)
-      most = (spare * 1.000001).mul_add(root(most_left.abs()), advance + advance_error)
-      least = (spare * 0.999999).mul_add(root(least_left.abs()), advance - advance_error)
-      @most[row][k] = if most_left < 0.0 { -F32.infinity() } else { lesser(most, @most[row][k]) }
-      bar[k] = if least_left >= 0.0 { greater(least, bar[k]) } else { bar[k] }
-    }
+    anchor.forecast(east, north, downs, end - first, longest, edit @switches, (at, forecast) => {
+      level = first + at
+      sunk = gain.depth * F32(@levels[level].depth - centre.depth)
+      edit most = @most[level][row]
+      for k in 0..lanes {
+        advance = gain.origin.mul_add(forecast.origin[k], moved[k] + sunk)
+        advance_error = gain.origin.abs().mul_add(forecast.origin_error[k], 1e-6 * advance.abs())
+        (left, left_error) =
+          (slack - forecast.misfit[k], forecast.misfit_error[k] + 2e-7 * slack.abs())
+        (most_left, least_left) = (left + left_error, left - left_error)
+        high = (spare * 1.000001).mul_add(most_left.abs().sqrt(), advance + advance_error)
+        low = (spare * 0.999999).mul_add(least_left.abs().sqrt(), advance - advance_error)
+        most[k] = if most_left < 0.0 { -F32.infinity() } else { lesser(high, most[k]) }
+        bar[k] = if least_left >= 0.0 { greater(low, bar[k]) } else { bar[k] }
+      }
+    })
   }
 
+  for edit level in @levels[first..end] { level.anchor = anchor_index }
   stencil.bar = rows.greatest(bar)
+  for index, edit level in @levels {
+    for row in 0..2 {
+      beaten = masks.bitmask_x16(k => @most[index][row][k] < stencil.bar)
+      level.running &= ~(u32(beaten) << (row * lanes))
+    }
+  }
 }

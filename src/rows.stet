@@ -1,6 +1,4 @@
 // A row holds one number for each SIMD lane. Call these from a `simd fn`.
-import ./rays
-
 pub const lanes = 16
 
 pub type Row = [F32; lanes]
@@ -20,9 +18,6 @@ pub inline fn lesser<T: Float + Ordered>(a: T, b: T) -> T {
 pub inline fn greater<T: Float + Ordered>(a: T, b: T) -> T {
   if a > b { a } else { b }
 }
-
-// A square root that's right to a bit or two, without the processor's slow divider.
-pub inline fn root(x: F32) -> F32 { x * rays.inverse_sqrt(x) }
 
 // An F32 that's no less than a number that isn't negative, and one that's no more.
 pub fn rounded_up(x: F64) -> F32 { F32(x * (1.0 + 1e-7) + 1e-30) }
