@@ -195,36 +195,30 @@ pub fn Scorer.score(edit self, points: [Point]) -> List<Trial> {
 }
 
 // Fills in the trials of a batch, and empties it.
-simd fn Scorer.score_batch(edit self, edit batch: Batch, edit trials: [Trial]) {
-  simd512.enable()
-
+fn Scorer.score_batch(edit self, edit batch: Batch, edit trials: [Trial]) {
   // Spare lanes repeat the first point, so that they take no extra shots.
   for k in batch.size..lanes {
     (batch.east[k], batch.north[k], batch.depth[k]) =
       (batch.east[0], batch.north[0], batch.depth[0])
   }
 
-  epicentres = @offsets(batch.east, batch.north)
-  for site, offset in @sites { @distances[site] = epicentres.distances(offset) }
-  for index, target in @targets { @volley.rays[index].distance = @distances[target.site] }
+  @measure(batch.east, batch.north)
   @shoot(batch.depth)
-  for index, target in @targets {
-    time = @volley.rays[index].time
-    edit implied = @origins[index]
-    for k in 0..lanes { implied[k] = target.seconds - F64(time[k]) }
-  }
-
-  (origin, misfit) = match @norm {
-    :squares => @least_squares(@origins)
-    :absolute => least_absolute(@sorter, edit @origins)
-  }
-
+  (origin, misfit) = if @norm is :squares { @least_squares() } else { @least_absolute() }
   for k in 0..batch.size {
     edit trial = trials[batch.places[k]]
     (trial.origin, trial.misfit) = (origin[k], misfit[k])
   }
 
   batch.size = 0
+}
+
+// Gives the volley the distances from a row of epicentres.
+simd fn Scorer.measure(edit self, east: Metres, north: Metres) {
+  simd512.enable()
+  epicentres = @offsets(east, north)
+  for site, offset in @sites { @distances[site] = epicentres.distances(offset) }
+  for index, target in @targets { @volley.rays[index].distance = @distances[target.site] }
 }
 
 // Each lane's epicentre, as an offset from the centre.
@@ -250,17 +244,28 @@ pub inline fn Offsets.distances(self, station: Vec3<F32>) -> Row {
   distance
 }
 
+// The origin time that a pick implies, for each lane's source.
+inline fn implied_origin(target: Target, travel_time: Row) -> Seconds {
+  var origin = [0.0; lanes]
+  for k in 0..lanes { origin[k] = target.seconds - F64(travel_time[k]) }
+  origin
+}
+
 // Each lane's weighted mean, and the chi-square around it.
-inline fn Scorer.least_squares(self, origins: [Seconds]) -> (Seconds, Seconds) {
+simd fn Scorer.least_squares(edit self) -> (Seconds, Seconds) {
+  simd512.enable()
   var mean = [0.0; lanes], misfit = [0.0; lanes]
   for index, target in @targets {
-    for k in 0..lanes { mean[k] += origins[index][k] * target.weight }
+    origin = implied_origin(target, @volley.rays[index].time)
+    for k in 0..lanes { mean[k] += origin[k] * target.weight }
+    @origins[index] = origin
   }
 
   for k in 0..lanes { mean[k] /= @total_weight }
   for index, target in @targets {
+    origin = @origins[index]
     for k in 0..lanes {
-      residual = origins[index][k] - mean[k]
+      residual = origin[k] - mean[k]
       misfit[k] += residual * residual * target.weight
     }
   }
@@ -269,10 +274,15 @@ inline fn Scorer.least_squares(self, origins: [Seconds]) -> (Seconds, Seconds) {
 }
 
 // Each lane's median, and the sum of the distances from it.
-inline fn least_absolute(sorter: Sorter, edit origins: [Seconds]) -> (Seconds, Seconds) {
-  median = sorter.medians(edit origins)
+simd fn Scorer.least_absolute(edit self) -> (Seconds, Seconds) {
+  simd512.enable()
+  for index, target in @targets {
+    @origins[index] = implied_origin(target, @volley.rays[index].time)
+  }
+
+  median = @sorter.medians(edit @origins)
   var misfit = [0.0; lanes]
-  for origin in origins {
+  for origin in @origins {
     for k in 0..lanes { misfit[k] += (origin[k] - median[k]).abs() }
   }
 

@@ -5,9 +5,10 @@
 // are in km, and times in seconds.
 //
 // A search turns on the last bit of these times, so any change to the arithmetic changes reports.
+import arrays
 import masks
 import ./layers { Depth, Model, Phase, km }
-import ./rows { Metres, Row, lanes }
+import ./rows { Metres, Row, greater, lanes, zeros }
 
 // A head wave runs along the edge of a layer that's faster than all the rock on the way to it.
 pub type Route = direct | head_wave(boundary: Depth)
@@ -62,6 +63,7 @@ pub data DirectRay {
   fast_slowness: F32,
   last_leg: LastLeg,
   is_level: Bool,
+  shape: Int = 0,  // twice the number of slow legs, and one more if the last leg is slow
   fast_thickness: F32 = 0.0,
   slow_legs: List<Leg> = [],
   spread: F32 = 0.0,         // how far a steep ray goes, for each unit of its slope
@@ -110,6 +112,7 @@ fn DirectRay.new(model: Model, phase: Phase, band: Band, station: Depth) -> Dire
     }
   }
 
+  ray.shape = 2 * ray.slow_legs.size + Int(last_leg.is_slow)
   ray
 }
 
@@ -314,13 +317,23 @@ pub fn Fans.new(model: Model, band: Band, receivers: [Receiver]) -> Fans {
   Fans { band, halves, fans }
 }
 
-// 1 / sqrt(x), without the processor's slow divider. It halves the exponent for a guess that's
-// within 4%, and corrects that twice by a series.
+// 1 / sqrt(2 * half) takes three steps, without the processor's slow divider. The first halves the
+// exponent, for a guess that's within 4%, and the others correct that by a series. It's only asked
+// about numbers from 1 up, and saying so lets `bits` skip its test for a NaN.
+inline fn guess_root(half: F32) -> F32 {
+  F32.from_bits(0x5ef7_5a86 -% (greater(half, 0.5).bits() >> 1))
+}
+
+inline fn root_error(half: F32, guess: F32) -> F32 { (-(half * guess)).mul_add(guess, 0.5) }
+
+inline fn better_root(guess: F32, error: F32) -> F32 {
+  (guess * error).mul_add(error.mul_add(1.5, 1.0), guess)
+}
+
 pub inline fn inverse_sqrt(x: F32) -> F32 {
-  guess = F32.from_bits(0x5f37_5a86 -% (x.bits() >> 1))
-  error = (-(x * guess)).mul_add(guess, 1.0)
-  better = (guess * error).mul_add(error.mul_add(0.375, 0.5), guess)
-  (0.5 * better).mul_add((-(x * better)).mul_add(better, 1.0), better)
+  guess = guess_root(0.5 * x)
+  better = better_root(guess, root_error(0.5 * x, guess))
+  better.mul_add(root_error(0.5 * x, better), better)
 }
 
 // The rays from each lane's source to one receiver. A slowness is how fast a time grows with the
@@ -335,8 +348,8 @@ pub type Rays {
   delay: Row = [0.0; lanes],
 }
 
-// A last leg's numbers, in each lane.
-data LastRows { spread: Row, vertical_time: Row }
+// The numbers that depend on each lane's last leg. The first two are only set if it's slow.
+data LastRows { spread: Row = zeros, vertical_time: Row = zeros, fast_thickness: Row = zeros }
 
 // Rays to every receiver, and the room that it takes to shoot them.
 pub type Volley {
@@ -351,10 +364,7 @@ pub type Volley {
 pub fn Volley.new(receiver_count: Size) -> Volley {
   Volley {
     rays: List.filled(receiver_count, Rays {}),
-    last_legs: List.filled(receiver_count, LastRows {
-      spread: [0.0; lanes],
-      vertical_time: [0.0; lanes],
-    }),
+    last_legs: List.filled(receiver_count, LastRows {}),
     shot: List.filled(receiver_count, u32(0)),
     in_flight: List.filled(receiver_count, u32(0)),
   }
@@ -393,12 +403,15 @@ pub simd fn Fans.shoot(self, depths: Metres, edit volley: Volley) {
 
   for _ in 0..max_shots {
     if flying == 0 { break }
-    var still_flying = 0
-    for turn in 0..flying {
-      index = volley.in_flight[turn]
-      is_short = @fans[index].direct.try_shot(volley.last_legs[index], edit volley.rays[index])
-      volley.in_flight[still_flying] = index
-      still_flying += Int(is_short)
+    var turn = 0, still_flying = 0
+    while turn < flying {
+      if turn + 3 <= flying and @are_alike(volley.in_flight[turn..turn + 3]) {
+        @try_shots<3>(turn, edit volley, edit still_flying)
+        turn += 3
+      } else {
+        @try_shots<1>(turn, edit volley, edit still_flying)
+        turn += 1
+      }
     }
 
     flying = still_flying
@@ -453,6 +466,7 @@ inline fn DirectRay.aim(self, depths: Metres, edit rays: Rays, edit last: LastRo
   }
 
   if @last_leg.is_slow {
+    last.spread = spread
     root = @last_leg.bend().sqrt()
     for k in 0..lanes {
       slow_reach[k] += spread[k] / root
@@ -462,7 +476,7 @@ inline fn DirectRay.aim(self, depths: Metres, edit rays: Rays, edit last: LastRo
     for k in 0..lanes { fast_thickness[k] += spread[k] }
   }
 
-  last.spread = spread
+  last.fast_thickness = fast_thickness
   for k in 0..lanes {
     steep = rays.distance[k] * (1.0 / (@spread + spread[k]))
     grazing = (rays.distance[k] - slow_reach[k]) * (1.0 / fast_thickness[k])
@@ -470,61 +484,107 @@ inline fn DirectRay.aim(self, depths: Metres, edit rays: Rays, edit last: LastRo
   }
 }
 
-// A ray lands at slope * spread, and `rate` is the derivative of that by its slope.
-data Flight { spread: F32, rate: F32, delay: F32 }
+// Rays to `n` receivers, part of the way through a shot. A ray lands at slope * spread, and `rate`
+// is the derivative of that by its slope. The delay is held at half its size until the ray lands,
+// which saves work and rounds the same.
+data Flight<n> {
+  half_slope_squared: [Row; n] = [zeros; n],
+  spread: [Row; n] = [zeros; n],
+  rate: [Row; n] = [zeros; n],
+  delay: [Row; n] = [zeros; n],
+}
 
-inline fn Flight.through(self, leg: Leg, slope: F32) -> Flight {
-  // This is the square of the leg's cosine over that in the fastest layer.
-  square = leg.bend.mul_add(slope * slope, 1.0)
-  inverse = inverse_sqrt(square)
-  Flight {
-    spread: leg.spread.mul_add(inverse, @spread),
-    rate: (leg.spread * inverse).mul_add(inverse * inverse, @rate),
-    delay: (leg.vertical_time * square).mul_add(inverse, @delay),
+inline fn each_ray<n>(step: fn(Size, masks.Lane16)) {
+  for each in 0..n {
+    for k in 0..lanes { step(each, k) }
   }
 }
 
-// Shoots each lane's ray, and adjusts its takeoff angle if it falls short. Returns whether any did.
+// Takes each ray through a leg. Each step is taken for all of them before the next, since a step
+// has to wait for the one before it.
+inline fn Flight.cross<n>(edit self, leg: fn(Size, masks.Lane16) -> Leg) {
+  // This is half the square of the leg's cosine over that in the fastest layer.
+  var half = [zeros; n], inverse = [zeros; n], error = [zeros; n]
+  each_ray<n>((i, k) => {
+    half[i][k] = leg(i, k).bend.mul_add(@half_slope_squared[i][k], 0.5)
+  })
+
+  each_ray<n>((i, k) => { inverse[i][k] = guess_root(half[i][k]) })
+  each_ray<n>((i, k) => { error[i][k] = root_error(half[i][k], inverse[i][k]) })
+  each_ray<n>((i, k) => { inverse[i][k] = better_root(inverse[i][k], error[i][k]) })
+  each_ray<n>((i, k) => { error[i][k] = root_error(half[i][k], inverse[i][k]) })
+  each_ray<n>((i, k) => {
+    inverse[i][k] = inverse[i][k].mul_add(error[i][k], inverse[i][k])
+  })
+
+  each_ray<n>((i, k) => {
+    (own, root) = (leg(i, k), inverse[i][k])
+    @spread[i][k] = own.spread.mul_add(root, @spread[i][k])
+    @rate[i][k] = (own.spread * root).mul_add(root * root, @rate[i][k])
+    @delay[i][k] = (own.vertical_time * half[i][k]).mul_add(root, @delay[i][k])
+  })
+}
+
+// Whether three receivers' direct rays have the same number of legs, of the same kinds.
+inline fn Fans.are_alike(self, three: [u32]) -> Bool {
+  shape = @fans[three[0]].direct.shape
+  (@fans[three[1]].direct.shape == shape) & (@fans[three[2]].direct.shape == shape)
+}
+
+// Shoots each lane's ray to the next `n` receivers in flight, and adjusts its takeoff angle if it
+// falls short. A receiver with such a ray stays in flight.
 //
 // The angle is held as a slope: its tangent, from the vertical, in the fastest layer. The distance
 // that a ray covers is a rising, concave function of that. So Newton's method, begun with a shot
 // that can't be long, closes in from one side and needs no bracket, even for a grazing ray.
-inline fn DirectRay.try_shot(self, last: LastRows, edit rays: Rays) -> Bool {
-  slope = rays.direct_slowness
-  var spread = [@fast_thickness; lanes], delay = [F32(0); lanes]
-  if not @last_leg.is_slow {
-    for k in 0..lanes { spread[k] += last.spread[k] }
+inline fn Fans.try_shots<n>(self, turn: Size, edit volley: Volley, edit still_flying: Int) {
+  var indexes = [u32(0); n], flight = Flight<n> {}
+  for each in 0..n {
+    index = volley.in_flight[turn + each]
+    indexes[each] = index
+    (slope, fast) = (volley.rays[index].direct_slowness, volley.last_legs[index].fast_thickness)
+    half_slowness = 0.5 * @fans[index].direct.fast_slowness
+    var square = copy zeros, delay = copy zeros
+    for k in 0..lanes {
+      (square[k], delay[k]) = (slope[k] * slope[k] * 0.5, fast[k] * half_slowness)
+    }
+
+    (flight.half_slope_squared[each], flight.delay[each]) = (square, delay)
+    (flight.spread[each], flight.rate[each]) = (fast, fast)
   }
 
-  var rate = copy spread
-  for k in 0..lanes { delay[k] = spread[k] * @fast_slowness }
-  for leg in @slow_legs {
-    for k in 0..lanes {
-      next = Flight { spread: spread[k], rate: rate[k], delay: delay[k] }.through(leg, slope[k])
-      (spread[k], rate[k], delay[k]) = (next.spread, next.rate, next.delay)
-    }
+  first = @fans[indexes[0]].direct
+  paths = arrays.map(indexes, index => @fans[index].direct.slow_legs[..first.slow_legs.size])
+  for at in 0..first.slow_legs.size {
+    legs = arrays.map(paths, path => path[at])
+    flight.cross((each, _) => legs[each])
   }
 
-  if @last_leg.is_slow {
-    bend = @last_leg.bend()
-    for k in 0..lanes {
-      leg = Leg { spread: last.spread[k], bend, vertical_time: last.vertical_time[k] }
-      next = Flight { spread: spread[k], rate: rate[k], delay: delay[k] }.through(leg, slope[k])
-      (spread[k], rate[k], delay[k]) = (next.spread, next.rate, next.delay)
-    }
+  if first.last_leg.is_slow {
+    bends = arrays.map(indexes, index => @fans[index].direct.last_leg.bend())
+    lasts = arrays.map(indexes, index => volley.last_legs[index])
+    flight.cross((each, k) => Leg {
+      spread: lasts[each].spread[k],
+      bend: bends[each],
+      vertical_time: lasts[each].vertical_time[k],
+    })
   }
 
   // A ray that has landed keeps its angle, so its time doesn't depend on the other lanes.
-  distance = rays.distance
-  var miss = [F32(0); lanes], adjusted = [F32(0); lanes]
-  for k in 0..lanes {
-    miss[k] = distance[k] - slope[k] * spread[k]
-    corrected = slope[k] + miss[k] / rate[k]
-    adjusted[k] = if miss[k] > landing_slack * distance[k] { corrected } else { slope[k] }
-  }
+  for each in 0..n {
+    edit rays = volley.rays[indexes[each]]
+    (distance, slope) = (rays.distance, rays.direct_slowness)
+    var miss = copy zeros, adjusted = copy zeros
+    for k in 0..lanes {
+      miss[k] = distance[k] - slope[k] * flight.spread[each][k]
+      corrected = slope[k] + miss[k] / flight.rate[each][k]
+      adjusted[k] = if miss[k] > landing_slack * distance[k] { corrected } else { slope[k] }
+    }
 
-  (rays.direct_slowness, rays.delay) = (adjusted, delay)
-  masks.bitmask_x16(k => miss[k] > landing_slack * distance[k]) != 0
+    (rays.direct_slowness, rays.delay) = (adjusted, flight.delay[each])
+    volley.in_flight[still_flying] = indexes[each]
+    still_flying += Int(masks.bitmask_x16(k => miss[k] > landing_slack * distance[k]) != 0)
+  }
 }
 
 // Takes the direct ray's time wherever it's the earliest.
@@ -537,7 +597,7 @@ inline fn DirectRay.land(self, edit rays: Rays) {
     for k in 0..lanes {
       slope = rays.direct_slowness[k]
       cosine = inverse_sqrt(slope.mul_add(slope, 1.0))
-      time[k] = (rays.distance[k] * slope * @fast_slowness + rays.delay[k]) * cosine
+      time[k] = rays.delay[k].mul_add(2.0, rays.distance[k] * slope * @fast_slowness) * cosine
       slowness[k] *= slope * cosine
     }
   }
