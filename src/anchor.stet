@@ -72,7 +72,7 @@ pub fn Anchor.set(edit self, scorer: Scorer, bundles: [Bundle], band: Band, poin
   for index, bundle in bundles { @expansions[index].set(bundle, band, spot, point.depth) }
   @find_residuals(bundles, scorer.total_weight)
   @sum_series()
-  @sum_doubts(rays.usual_rounding(scorer.model))
+  @sum_doubts(rays.rounding(scorer.model))
 }
 
 simd fn Anchor.find_residuals(edit self, bundles: [Bundle], total_weight: F64) {

@@ -7,7 +7,7 @@ import cpu/simd512
 import ./layers { Depth }
 import ./misfit { Scorer }
 import ./rays { Rays }
-import ./rows { Metres, Row, greater, lanes, lesser, rotated }
+import ./rows { Metres, Row, greater, lanes, lesser, rotated, zeros }
 
 // Epicentres, in metres from the centre of the search. Spare lanes repeat one of the others.
 pub data Block { east: Metres, north: Metres }
@@ -104,8 +104,7 @@ simd fn Estimator.measure(edit self, scorer: Scorer, blocks: [Block], knot_count
 }
 
 // Shoots rays from some planes to the knots. Each plane has a run of `knot_count` lanes.
-simd fn Estimator.draw_lines(edit self, edit scorer: Scorer, planes: [Plane], knot_count: Int) {
-  simd512.enable()
+fn Estimator.draw_lines(edit self, edit scorer: Scorer, planes: [Plane], knot_count: Int) {
   var depths = [i32(planes[0].depth); lanes], knot = [F32(0); lanes]
   for index, plane in planes {
     for k in 0..knot_count {
@@ -113,34 +112,36 @@ simd fn Estimator.draw_lines(edit self, edit scorer: Scorer, planes: [Plane], kn
     }
   }
 
+  @aim(edit scorer, knot)
+  scorer.shoot(depths)
+  @join_knots(scorer, knot)
+}
+
+simd fn Estimator.aim(self, edit scorer: Scorer, knot: Row) {
+  simd512.enable()
   for index, target in scorer.targets {
     Knots { nearest, spacing } = @knots[target.site]
     edit distance = scorer.volley.rays[index].distance
     for k in 0..lanes { distance[k] = knot[k].mul_add(spacing, nearest) }
   }
+}
 
-  scorer.shoot(depths)
+simd fn Estimator.join_knots(edit self, scorer: Scorer, knot: Row) {
+  simd512.enable()
 
   // Both the knots' times and the score's are rounded.
   rounding = 2.0 * rays.rounding(scorer.model)
-  @lines.clear()
+  @lines.grow_to(scorer.targets.size, Lines { start: zeros, slope: zeros, error: zeros })
   for index, target in scorer.targets {
-    var lines = lines_through(
-      scorer.volley.rays[index],
-      F32(target.seconds),
-      knot,
-      @knots[target.site].spacing,
-      rounding,
-    )
-    if scorer.norm is :squares {
-      for k in 0..lanes {
-        lines.start[k] *= target.precision
-        lines.slope[k] *= target.precision
-        lines.error[k] = (lines.error[k] * target.precision) * (lines.error[k] * target.precision)
-      }
+    spacing = @knots[target.site].spacing
+    lines = lines_through(scorer.volley.rays[index], F32(target.seconds), knot, spacing, rounding)
+    unit = if scorer.norm is :squares { target.precision } else { 1.0 }
+    edit scaled = @lines[index]
+    for k in 0..lanes {
+      error = lines.error[k] * unit
+      (scaled.start[k], scaled.slope[k]) = (lines.start[k] * unit, lines.slope[k] * unit)
+      scaled.error[k] = if scorer.norm is :squares { error * error } else { error }
     }
-
-    @lines.push(lines)
   }
 }
 
@@ -164,7 +165,7 @@ inline fn lines_through(near: Rays, seconds: F32, knot: Row, spacing: F32, round
     lift = if starts_direct { -half } else { half }
     lines.slope[k] = near.time[k] - far_time[k]
     lines.start[k] = (seconds - near.time[k] - lift) - knot[k] * lines.slope[k]
-    lines.error[k] = stray - half + rounding * (far_time[k] + seconds.abs())
+    lines.error[k] = stray - half + rounding * far_time[k] + 3.0 * F32.epsilon() * seconds.abs()
   }
 
   lines
@@ -274,17 +275,12 @@ simd fn Estimator.least_absolute(
       origins[index] = origin
     }
 
-    median = scorer.sorter.medians(edit origins)
-    var misfit = [F32(0); lanes]
-    for origin in origins {
-      for k in 0..lanes { misfit[k] += (origin[k] - median[k]).abs() }
-    }
-
+    misfit = scorer.half_sorter.spread(edit origins)
     var each = Estimates {
       low: [0.0; lanes],
       high: [0.0; lanes],
-      origin: median,
-      origin_error: errors,
+      origin: zeros,
+      origin_error: [F32.infinity(); lanes],
     }
 
     for k in 0..lanes {

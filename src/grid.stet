@@ -15,6 +15,16 @@ const beam_width = 128
 // In metres. Sizes are powers of two, so that a cell's centre is a whole number.
 pub const finest_cell = 32
 
+// Travel times curve more across a coarse grid, so it takes more knots to bound them.
+table knot_count(size: Int) -> Int {
+  0..=128       => 3
+  129..=512     => 4
+  513..=1024    => 5
+  1025..=4096   => 8
+  4097..=32_768 => 16
+  else          => 8
+}
+
 // A block of cell centres, which may be outside the volume. The first `count` lanes are in use.
 data Centres { east: Metres, north: Metres, count: Int = 0 }
 
@@ -69,8 +79,7 @@ pub fn Grid.estimate(
   volume: Volume,
 ) -> F64 {
   @place_blocks(volume)
-  knot_count = if @size > 512 { 8 } else { 4 }
-  estimator.estimate(edit scorer, @blocks, @planes, knot_count, edit @estimates)
+  estimator.estimate(edit scorer, @blocks, @planes, knot_count(@size), edit @estimates)
   F64(@make_strips(volume))
 }
 
@@ -277,16 +286,24 @@ pub fn Grid.split(self, volume: Volume, edit parts: Grid) {
   var index = 0
   for plane_index, plane in @planes {
     first_block = parts.centres.size
+    var block = Centres { east: [0; lanes], north: [0; lanes] }
     for strip in @strips[index..index + plane.block_count] {
       var kept = u64(strip.kept)
       while kept != 0 {
         lane = masks.first_set_bit(kept)
         centres = @centres[strip.block]
-        parts.add_quarters(volume, first_block, centres.east[lane], centres.north[lane], step)
+        block.add_quarters(
+          centres.east[lane],
+          centres.north[lane],
+          i32(step),
+          volume,
+          edit parts.centres,
+        )
         kept = masks.clear_first_set_bit(kept)
       }
     }
 
+    if block.count > 0 { parts.centres.push(block) }
     index += plane.block_count
     if parts.centres.size == first_block { continue }
     for depth in [@depths[plane_index] - step, @depths[plane_index] + step] {
@@ -304,24 +321,33 @@ fn Grid.clear(edit self, size: Int) {
   @strips.clear()
 }
 
-inline fn Grid.add_quarters(
+// Adds the quarters of a cell. A block that has no room for them is first moved to the full ones.
+inline fn Centres.add_quarters(
   edit self,
+  east: i32,
+  north: i32,
+  step: i32,
   volume: Volume,
-  first_block: Size,
-  cell_east: Int,
-  cell_north: Int,
-  step: Int,
+  edit full: List<Centres>,
 ) {
-  for east in [cell_east - step, cell_east + step] {
-    for north in [cell_north - step, cell_north + step] {
-      if max(east.abs(), north.abs()) - step >= volume.reach { continue }
-      if @centres.size == first_block or @centres[@centres.size - 1].count == lanes {
-        @centres.push(Centres { east: [0; lanes], north: [0; lanes] })
-      }
+  if @count > lanes - 4 {
+    full.push(self)
+    @count = 0
+  }
 
-      edit centres = @centres[@centres.size - 1]
-      (centres.east[centres.count], centres.north[centres.count]) = (i32(east), i32(north))
-      centres.count += 1
-    }
+  (easts, norths) = (
+    [east - step, east - step, east + step, east + step],
+    [north - step, north + step, north - step, north + step],
+  )
+  if max(east.abs(), north.abs()) < volume.reach {
+    @east[@count..@count + 4].copy_from(easts)
+    @north[@count..@count + 4].copy_from(norths)
+    @count += 4
+    return
+  }
+
+  for quarter in 0..4 {
+    (@east[@count], @north[@count]) = (easts[quarter], norths[quarter])
+    @count += Int(Int(max(easts[quarter].abs(), norths[quarter].abs())) - step < volume.reach)
   }
 }

@@ -55,7 +55,8 @@ pub type Scorer {
   pub readonly targets: List<Target>,
   pub readonly total_weight: F64,
   phase_weights: [F64; 2],  // how much the picks of each phase count for in the norm
-  pub readonly sorter: Sorter,
+  sorter: Sorter,
+  pub readonly half_sorter: Sorter,
   receivers: List<Receiver>,
   lowest_station: Depth,
   pub readonly bands: List<Fans> = [],
@@ -95,6 +96,7 @@ pub fn Scorer.new(model: Model, picks: [Pick], centre: Place, norm: Norm = :squa
     targets,
     phase_weights,
     sorter: Sorter(if norm is :absolute { picks.size } else { 0 }),
+    half_sorter: Sorter(if norm is :absolute { picks.size / 2 } else { 0 }),
     receivers: picks.map(pick => Receiver(model, pick.phase, pick.station.depth)),
     lowest_station: picks.map(pick => pick.station.depth).max() else panic("there are picks"),
     volley: Volley(picks.size),

@@ -19,11 +19,9 @@ pub data Arrival { seconds: F64, route: Route }
 // leaves in its time is the square of that share.
 pub const landing_slack: F32 = 0.0005
 
-// The most that rounding can put a time out by, as a share of it. Each layer adds a term to a sum.
-pub fn rounding(model: Model) -> F32 { F32(model.layers.size + 10) * 0.5 * F32.epsilon() }
-
-// The most that it's been seen to, in a time and its distance together.
-pub fn usual_rounding(model: Model) -> F32 { 3e-7 + 5e-8 * F32(model.layers.size).sqrt() }
+// The most that rounding has been seen to put a time out by, along with its distance, as a share of
+// it. That's five or six standard deviations. Each layer adds a term to a sum.
+pub fn rounding(model: Model) -> F32 { 3e-7 + 5e-8 * F32(model.layers.size).sqrt() }
 
 // Rays land within about ten shots, so only a bug can use these up.
 pub const max_shots = 100

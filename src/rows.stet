@@ -51,6 +51,15 @@ pub inline fn total(row: Row) -> F32 { reduce(row, (a, b) => a + b) }
 // Two rows to put in order, in every lane.
 data Exchange { low: u32, high: u32 }
 
+inline fn Exchange.apply<T: Float + Ordered>(self, edit rows: [[T; lanes]]) {
+  var low = rows[@low], high = rows[@high]
+  for k in 0..lanes {
+    (low[k], high[k]) = (lesser(high[k], low[k]), greater(low[k], high[k]))
+  }
+
+  (rows[@low], rows[@high]) = (low, high)
+}
+
 // The exchanges that sort a number of rows. Which rows they compare doesn't depend on their values,
 // so they sort all the lanes at once.
 pub type Sorter { exchanges: List<Exchange> }
@@ -86,14 +95,35 @@ fn Sorter.add_pass(edit self, count: Size, gap: Int, bit: Int, wanted: Int) {
 
 // Sorts each lane, and returns its median.
 pub inline fn Sorter.medians<T: Float + Ordered>(self, edit rows: [[T; lanes]]) -> [T; lanes] {
-  for exchange in @exchanges {
-    var low = rows[exchange.low], high = rows[exchange.high]
-    for k in 0..lanes {
-      (low[k], high[k]) = (lesser(high[k], low[k]), greater(low[k], high[k]))
-    }
+  for exchange in @exchanges { exchange.apply(edit rows) }
+  rows[rows.size / 2]
+}
 
-    (rows[exchange.low], rows[exchange.high]) = (low, high)
+// The sum of each lane's distances from its median, for twice as many rows as the sorter sorts, or
+// one more. That's the sum of the upper half of its numbers less that of the lower. If two halves
+// are each in order, then the first of one and the last of the other are on either side of the
+// median, and so on inward. So the halves needn't be merged.
+pub inline fn Sorter.spread(self, edit rows: [Row]) -> Row {
+  half = rows.size / 2
+  for exchange in @exchanges {
+    exchange.apply(edit rows[..half])
+    exchange.apply(edit rows[half..])
   }
 
-  rows[rows.size / 2]
+  // A row that's left over sinks to its place.
+  if rows.size % 2 == 1 {
+    for index in reverse half..rows.size - 1 {
+      Exchange { low: u32(index), high: u32(index + 1) }.apply(edit rows)
+    }
+  }
+
+  var sum = copy zeros
+  for index in 0..half {
+    (early, lower, upper) = (rows[index], rows[2 * half - 1 - index], rows[rows.size - 1 - index])
+    for k in 0..lanes {
+      sum[k] += greater(early[k], upper[k]) - lesser(early[k], lower[k])
+    }
+  }
+
+  sum
 }
