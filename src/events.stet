@@ -1,10 +1,9 @@
-// Sorts readings into events, and accounts for each one as used or rejected.
-import parallel
+// Locates an event, and accounts for each of its readings as used or rejected.
 import ./layers { Model }
 import ./location { Location, Locator, min_picks }
 import ./misfit { Prediction, Source }
 import ./outliers { Sifted }
-import ./readings { Fault, Pick, Reading }
+import ./readings { Catalogue, Fault, Pick, Reading }
 
 pub type Rejection = faulty(Fault) | outlier(Prediction?) | too_few
 pub type Outcome = used(Prediction) | rejected(Rejection)
@@ -104,33 +103,13 @@ spec fn Event.times_listed(self, line: Int) -> Int {
   @entries.sum(entry => Int(entry.reading.line == line))
 }
 
-// The events come in the order in which the readings first name them.
-pub fn locate_all(readings: [Reading], locator: Locator) -> List<Event> {
+pub fn locate(catalogue: Catalogue, event: Size, locator: Locator) -> Event {
+  require event < catalogue.event_count()
+
   // No reading is lost, and none is listed twice.
   claim every line: Int {
-    result.sum(event => event.times_listed(line)) == readings.count(reading => reading.line == line)
+    result.times_listed(line) == catalogue.times_under(event, line)
   }
 
-  by_name = readings.group_by(reading => reading.cells.event)
-  groups = by_name.entry_list()
-  events = parallel.map(groups, group => Event(group.key, group.value, locator))
-  prove every line: Int {
-    events.sum(event => event.times_listed(line)) == readings.count(reading => reading.line == line)
-  } by {
-    prove every i in 0..groups.size {
-      events[i].times_listed(line) == times_read(groups[i].value, line)
-    }
-
-    prove events.sum(event => event.times_listed(line))
-      == groups.sum(group => times_read(group.value, line))
-    sum_by_groups(
-      readings,
-      reading => reading.cells.event,
-      by_name,
-      reading => Int(reading.line == line),
-    )
-    prove times_read(readings, line) == readings.count(reading => reading.line == line)
-  }
-
-  events
+  Event(catalogue.name(event), catalogue.readings(event), locator)
 }

@@ -5,7 +5,7 @@ import ./plain/ranges
 import ./plain/scores
 import ./plain/wild_picks
 import ./quakes { close_sites, exact_picks, locator }
-import ./readings { Cells, Status }
+import ./readings { Status }
 
 type Name = first | second
 data Line { event: Name, is_faulty: Bool }
@@ -15,21 +15,38 @@ fn readings_of(lines: [Line]) -> List<Reading> {
   picks = exact_picks(Point { east: 4000, north: -3000, depth: 11_000 }, close_sites, Phase.all)
   List.filled_by(lines.size, index => {
     status: Status = if lines[index].is_faulty { :faulty(:bad_time) } else { :usable(picks[index]) }
-    cells = Cells { event: lines[index].event.name, station: "", phase: "", time: "", error: "" }
-    Reading { line: index, cells, status }
+    Reading { line: index, station: "", phase: "", status }
   })
+}
+
+// The lines as an analyst's file, in which the first of them is line 2.
+fn catalogue_of(lines: [Line]) -> Catalogue {
+  picks = exact_picks(Point { east: 4000, north: -3000, depth: 11_000 }, close_sites, Phase.all)
+  network =
+    Map.of(List.filled_by(picks.size, index => index), index => ("{index}", picks[index].station))
+  var catalogue = Catalogue(network, 0.1)
+  catalogue.add_line("event,station,phase,time,error_s")
+  for index, line in lines {
+    pick = picks[index]
+    time: Text = if line.is_faulty { "soon" } else { "{pick.time}" }
+    catalogue.add_line("{line.event.name},{index},{pick.phase.letter},{time},{pick.error}")
+  }
+
+  catalogue
 }
 
 fn check_accounts(lines: [Line]) {
   var listed = List<Int>()
-  for event in locate_all(readings_of(lines), locator) {
+  catalogue = catalogue_of(lines)
+  for index in 0..catalogue.event_count() {
+    event = locate(catalogue, index, locator)
     has_enough = lines.count(line => line.event.name == event.name and not line.is_faulty) >= 4
     expect (event.location is not none) == has_enough
     for entry in event.entries {
-      line = lines[entry.reading.line]
+      line = lines[entry.reading.line - 2]
       expect line.event.name == event.name
       expect (entry.outcome is :used(_)) == (has_enough and not line.is_faulty)
-      listed.push(entry.reading.line)
+      listed.push(entry.reading.line - 2)
     }
   }
 
@@ -50,16 +67,15 @@ test "a location takes four usable readings, however many others there are" {
 test "an outlier is listed with its residual, and has no effect on the location" {
   var all = readings_of(List.filled(12, Line { event: :first, is_faulty: false }))
   if edit all[0].status is :usable(pick) { pick.time -= 1m }
-  event = locate_all(all, locator)[0]
+  event = Event("first", all, locator)
   expect event.entries[0].outcome is :rejected(:outlier(some(found)))
     and found.residual.is_near(-60.0, 0.001)
-  expect event.location == locate_all(all[1..], locator)[0].location
+  expect event.location == Event("first", all[1..], locator).location
 }
 
 // Every number has to be the plain version's, to the last bit.
 fn check_against_plain(scene: quakes.Scene) {
-  cells = Cells { event: "e", station: "", phase: "", time: "", error: "" }
-  all = scene.picks.map(pick => Reading { line: 0, cells, status: :usable(pick) })
+  all = scene.picks.map(pick => Reading { line: 0, station: "", phase: "", status: :usable(pick) })
   event = Event("e", all, scene.locator)
 
   wild = wild_picks.find(scene.picks, scene.locator)

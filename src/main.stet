@@ -1,11 +1,12 @@
 // locate --layers FILE --stations FILE READINGS
 import cli
 import io
+import parallel
 import system
-import ./events { Event }
+import ./events
 import ./layers
 import ./location { Locator }
-import ./readings { TimingError }
+import ./readings { BadHeader, Catalogue, TimingError }
 import ./report
 import ./search { Volume }
 import ./stations
@@ -49,20 +50,44 @@ fn locator_for(options: Options) -> Locator {
   Locator { model, volume, depth_span: F64(metres(options.depth_span)) }
 }
 
-fn locate_events(options: Options) -> List<Event> {
-  locator = locator_for(options)
+fn read_catalogue(options: Options) -> Catalogue {
   station_text = io.read_text(options.stations.path())
   network = stations.parse(station_text) catch e {
     fail BadInput { message: "{options.stations.text()}: {e}" }
   }
 
-  // A byte that isn't UTF-8 spoils only the cell that it's in.
-  text = io.reader_or_stdin(options.readings.path()).read_all().utf8_lossy()
-  all = readings.parse(text.lines(), network, options.error) catch e {
+  var catalogue = Catalogue(network, options.error)
+  var input = io.reader_or_stdin(options.readings.path())
+  catalogue.add_input(() => input.next()) catch BadHeader(e) {
     fail BadInput { message: "{options.readings.text()}: {e}" }
   }
 
-  events.locate_all(all, locator)
+  catalogue
+}
+
+// Events are located this many at a time, so that only their reports are held. With fewer, the
+// cores would spend longer waiting for the last of each batch.
+const batch_size = 400
+
+// Prints each event's report, and returns whether they were all located.
+fn print_reports(catalogue: Catalogue, locator: Locator) -> Bool {
+  var are_all_located = true
+  io.with_stdout(add => {
+    for first in 0..catalogue.event_count() by batch_size {
+      reports = parallel.filled_by(min(batch_size, catalogue.event_count() - first), index => {
+        event = events.locate(catalogue, first + index, locator)
+        (report.event_text(event), event.location is not none)
+      })
+
+      for index, (text, is_located) in reports {
+        if first + index > 0 { add("\n") }
+        add(text)
+        are_all_located = are_all_located and is_located
+      }
+    }
+  })
+
+  are_all_located
 }
 
 fn report_error(exit_code: u8, message: Str) -> u8 {
@@ -71,17 +96,17 @@ fn report_error(exit_code: u8, message: Str) -> u8 {
 
 fn main() -> u8 {
   options = cli.read<Options>("locate") catch e { return cli.report(e) }
-  located = locate_events(options) catch failure {
+  (locator, catalogue) = (locator_for(options), read_catalogue(options)) catch failure {
     return match failure {
       BadInput(bad) => report_error(2, bad.message)
       io.Error(e) => report_error(2, "{e}")
     }
   }
 
-  if located.is_empty() { return report_error(1, "there are no readings") }
-  io.with_stdout(add => add(located.map(report.event_text).join("\n"))) catch e {
+  if catalogue.event_count() == 0 { return report_error(1, "there are no readings") }
+  are_all_located = print_reports(catalogue, locator) catch e {
     return report_error(3, "the output is incomplete: {e}")
   }
 
-  if located.all(event => event.location is not none) { 0 } else { 1 }
+  if are_all_located { 0 } else { 1 }
 }

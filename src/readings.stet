@@ -22,10 +22,8 @@ pub type Fault =
 
 pub type Status = usable(Pick) | faulty(Fault)
 
-// A line's cells, as they were written.
-pub data Cells { event: Text, station: Text, phase: Text, time: Text, error: Text }
-
-pub data Reading { line: Int, cells: Cells, status: Status }
+// The station and the phase are as they were written.
+pub data Reading { line: Int, station: Text, phase: Text, status: Status }
 
 pub fn Reading.pick(self) -> Pick? {
   if @status is :usable(pick) { pick } else { none }
@@ -39,99 +37,197 @@ pub BadHeader is Shown {
   }
 }
 
-// A line's trimmed cells. If its quotes are wrong, it's cut at every comma, so that it can still be
-// listed under its event.
-data Row { cells: List<Text>, is_valid: Bool }
-
-fn Row.new(line: Str) -> Row {
-  rows = csv.rows(line, ',') catch _ {
-    return Row { cells: line.split(',').map(cell => copy cell.trim()), is_valid: false }
-  }
-
-  Row { cells: rows.flat_map(row => row.map(cell => copy cell.trim())), is_valid: true }
-}
-
-fn Row.cell(self, header: Row, name: Str) -> Text {
-  if header.cells.find_where(each => each == name) is some(column) and column < @cells.size {
-    @cells[column]
+// Passes on a line's trimmed cells, and whether its quotes are right. If they're wrong, it's cut at
+// every comma, so that it can still be listed under its event.
+inline fn with_cells<R: Owned, E>(line: Str, use: fn([Str], Bool) -> R fails E) -> R {
+  is_plain = line.find_in(csv_marks) is none and not line.starts_with(byte_order_mark)
+  rows = if is_plain {
+    none
   } else {
-    ""
-  }
-}
-
-fn Row.named(self, header: Row) -> Cells {
-  Cells {
-    event: @cell(header, "event"),
-    station: @cell(header, "station"),
-    phase: @cell(header, "phase"),
-    time: @cell(header, "time"),
-    error: @cell(header, "error_s"),
-  }
-}
-
-fn Cells.status(self, network: Network, default_error: TimingError) -> Status {
-  if @event.is_empty() { return :faulty(:no_event) }
-  station = network.get(@station) else return :faulty(:unknown_station)
-  phase = Phase.all.first_where(each => each.letter == @phase) else return :faulty(:unknown_phase)
-  moment = time.parse(@time) else return :faulty(:bad_time)
-  seconds = if @error.is_empty() {
-    F64(default_error)
-  } else {
-    @error.to_float() else return :faulty(:bad_error)
+    some(csv.rows(line, ',')) catch _ { none }
   }
 
-  error = TimingError.of(seconds) else return :faulty(:bad_error)
-  :usable(Pick { station, phase, time: moment, error })
+  if rows is some(parsed) {
+    return use(parsed.flat_map(row => row.map(cell => cell.trim())), true)
+  }
+
+  use(line.split(',').map(cell => cell.trim()), is_plain)
 }
 
-type Parser {
-  header: Row,
-  network: read Network,
+const csv_marks = ascii_set("\"\r\n")
+const byte_order_mark = "\u{feff}"
+
+// Which column has each cell.
+data Header { size: Size, event: Size, station: Size, phase: Size, time: Size, error: Size? }
+
+fn only_column(names: [Str], name: Str) -> Size {
+  if names.count(each => each == name) != 1 { fail BadHeader {} }
+  names.find(name) else fail BadHeader {}
+}
+
+fn Header.new(line: Str) -> Header {
+  with_cells(line, (names, _) => Header {
+    size: names.size,
+    event: only_column(names, "event"),
+    station: only_column(names, "station"),
+    phase: only_column(names, "phase"),
+    time: only_column(names, "time"),
+    error: names.find("error_s"),
+  })
+}
+
+// A row may be shorter than the header.
+fn cell(cells: [Str], column: Size?) -> Str {
+  if column is some(at) and at < cells.size { cells[at] } else { "" }
+}
+
+type Flaw = sound | malformed | bad_time | bad_error
+
+// A reading, kept small until its event's turn comes. `label` is where its station and phase are
+// among the catalogue's. If it has a flaw, its time and error mean nothing.
+data Note { line: Int, time: Moment, error: TimingError, label: u32, flaw: Flaw }
+
+// The readings, by event. The events are in the order in which the lines first name them.
+pub type Catalogue {
+  network: Network,
   default_error: TimingError,
-  first_lines: Map<(Text, Text, Text), Int> = Map(),  // by event, station and phase
+  header: Header? = none,
+  pub readonly line_count: Size = 0,
+  labels: Map<(Text, Text), Bool> = Map(),
+  events: Map<Text, List<Note>> = Map(),
 }
 
-fn Parser.read_line(edit self, line: Int, text: Str) -> Reading {
-  claim result.line == line
+pub fn Catalogue.new(take network: Network, default_error: TimingError) -> Catalogue {
+  claim every line: Int { result.times_noted(line) == 0 }
 
-  row = Row(text)
-  cells = row.named(@header)
-  if not row.is_valid or row.cells.size > @header.cells.size {
-    return Reading { line, cells, status: :faulty(:malformed) }
-  }
-
-  var status = cells.status(@network, @default_error)
-  if status is :usable(_) {
-    first = @first_lines.get_or_insert((cells.event, cells.station, cells.phase), line)
-    if first != line { status = :faulty(:repeats(first)) }
-  }
-
-  Reading { line, cells, status }
+  Catalogue { network, default_error }
 }
 
-fn parse_header(line: Str) -> Row {
-  header = Row(line)
-  for name in ["event", "station", "phase", "time"] {
-    if header.cells.count(cell => cell == name) != 1 { fail BadHeader {} }
-  }
+pub fn Catalogue.event_count(self) -> Size { @events.size }
 
-  header
+pub fn Catalogue.name(self, event: Size) -> Str { @events.key_at(event) }
+
+spec fn times_among(notes: List<Note>, line: Int) -> Int {
+  notes.sum(note => Int(note.line == line))
 }
 
-pub fn parse(lines: [Str], network: Network, default_error: TimingError) -> List<Reading> {
+pub spec fn Catalogue.times_noted(self, line: Int) -> Int {
+  @events.values().sum(notes => times_among(notes, line))
+}
+
+pub spec fn Catalogue.times_under(self, event: Size, line: Int) -> Int {
+  times_among(@events.value_at(event), line)
+}
+
+pub fn Catalogue.add_line(edit self, text: Str) {
   // Each line below the header makes exactly one reading, unless it's blank.
-  claim if succeeds {
-    every number: Int {
-      result.count(reading => reading.line == number)
-        == Int(2 <= number <= lines.size and not lines[number - 1].is_blank())
+  tested claim if succeeds {
+    @line_count == old @line_count + 1 and every line: Int {
+      @times_noted(line)
+        == (old self).times_noted(line)
+          + Int(line == @line_count and line >= 2 and not text.is_blank())
     }
   }
 
-  header = parse_header(lines.first() else fail BadHeader {})
-  var parser = Parser { header, network, default_error }, readings = List<Reading>()
-  for index in 1..lines.size {
-    if not lines[index].is_blank() { readings.push(parser.read_line(index + 1, lines[index])) }
+  if @line_count == 0 { @header = Header(text) }
+  @line_count += 1
+  if @line_count == 1 or text.is_blank() { return }
+  (event, note) = @note(text)
+  @file(event, note)
+}
+
+// A line's event, and the note of its reading.
+fn Catalogue.note(edit self, text: Str) -> (Text, Note) {
+  header = @header else panic("the first line was the header")
+  with_cells(text, (cells, is_valid) => {
+    label =
+      @labels.position_or_insert((cell(cells, header.station), cell(cells, header.phase)), true)
+    moment = time.parse(cell(cells, header.time))
+    error_text = cell(cells, header.error)
+    error = if error_text.is_empty() { some(@default_error) } else { error_of(error_text) }
+    flaw = flaw_of(is_valid and cells.size <= header.size, moment is not none, error is not none)
+    note = Note {
+      line: @line_count,
+      time: moment else Moment.epoch(),
+      error: error else @default_error,
+      label: u32(label),
+      flaw,
+    }
+
+    (copy cell(cells, header.event), note)
+  })
+}
+
+fn error_of(text: Str) -> TimingError? { TimingError.of(try text.to_float()) }
+
+table flaw_of(is_well_formed: Bool, has_time: Bool, has_error: Bool) -> Flaw {
+  false | _     | _     => :malformed
+  true  | false | _     => :bad_time
+  true  | true  | false => :bad_error
+  true  | true  | true  => :sound
+}
+
+fn Catalogue.file(edit self, event: Str, note: Note) {
+  // An event's lines are usually together, so when a new one begins, the last has stopped growing.
+  if not @events.has(event) and @events.size > 0 {
+    @events.value_at(@events.size - 1).shrink_to_fit()
   }
 
-  readings
+  @events.get_or_insert(event, []).push(note)
+}
+
+fn Catalogue.status(self, event: Str, note: Note) -> Status {
+  if note.flaw is :malformed { return :faulty(:malformed) }
+  if event.is_empty() { return :faulty(:no_event) }
+  (code, letter) = @labels.key_at(note.label)
+  station = @network.get(code) else return :faulty(:unknown_station)
+  phase = Phase.all.first_where(each => each.letter == letter) else return :faulty(:unknown_phase)
+  if note.flaw is :bad_time { return :faulty(:bad_time) }
+  if note.flaw is :bad_error { return :faulty(:bad_error) }
+  :usable(Pick { station, phase, time: note.time, error: note.error })
+}
+
+pub fn Catalogue.readings(self, event: Size) -> List<Reading> {
+  require event < @event_count()
+  tested claim every line: Int {
+    result.sum(reading => Int(reading.line == line)) == @times_under(event, line)
+  }
+
+  notes = @events.value_at(event)
+  var first_lines = Map<u32, Int>()
+  statuses = notes.map(note => {
+    status = @status(@name(event), note)
+    if status is not :usable(_) { return status }
+    first = first_lines.get_or_insert(note.label, note.line)
+    if first == note.line { status } else { :faulty(:repeats(first)) }
+  })
+
+  List.filled_by(notes.size, index => {
+    (station, phase) = @labels.key_at(notes[index].label)
+    Reading { line: notes[index].line, station, phase, status: statuses[index] }
+  })
+}
+
+// Adds the input that `next` gives, a piece at a time. Lines end with LF or CR LF, and the last
+// needs no ending. A byte that isn't UTF-8 spoils only the cell that it's in.
+pub fn Catalogue.add_input<E>(edit self, next: fn() -> List<u8>? fails E) {
+  var rest = List<u8>()
+  while next() is some(piece) {
+    (lines, last) = piece.cut_last('\n')
+    unfinished = last else {
+      rest.extend(piece)
+      continue
+    }
+
+    rest.extend(lines)
+    for line in rest.utf8_lossy().split('\n') { @add_raw_line(line.trim_suffix("\r")) }
+    rest = copy unfinished
+  }
+
+  if not rest.is_empty() { @add_raw_line(rest.utf8_lossy()) }
+  if @line_count == 0 { fail BadHeader {} }
+}
+
+fn Catalogue.add_raw_line(edit self, line: Str) {
+  @add_line(if @line_count == 0 { line.trim_prefix(byte_order_mark) } else { line })
 }

@@ -1,6 +1,22 @@
+import random
+import ./plain/lines
+
+fn two_stations() -> Network {
+  stations.parse("station,latitude,longitude,elevation_m\nA,-7,110,0\nB,-8,110,0")
+}
+
+// Each event's name and readings, from input that comes in pieces of some size.
+fn parse_events(input: [u8], piece_size: Size) -> List<(Text, List<Reading>)> {
+  var catalogue = Catalogue(two_stations(), 0.1), pieces = input.chunks(piece_size)
+  catalogue.add_input(() => pieces.next().map(piece => copy piece))
+  List.filled_by(
+    catalogue.event_count(),
+    event => (copy catalogue.name(event), catalogue.readings(event)),
+  )
+}
+
 fn parse_text(text: Str) -> List<Reading> {
-  network = stations.parse("station,latitude,longitude,elevation_m\nA,-7,110,0\nB,-8,110,0")
-  parse(text.lines(), network, 0.1)
+  parse_events(text, 1000).flat_map(((_, readings)) => readings).sorted_by(reading => reading.line)
 }
 
 fn faults(rows: [Str]) -> List<Fault?> {
@@ -48,4 +64,55 @@ test "a file without a clear header is refused" {
   expect parse_text(
     each("", "event,station,time", "event,station,phase,time,time")
   ) fails BadHeader {}
+}
+
+// Lines that are mostly sound, with awkward bytes dropped in anywhere.
+fn awkward_input(edit rng: random.Rng) -> List<u8> {
+  var input =
+    concat([if rng.chance(0.3) { byte_order_mark } else { "" }, "event,station,phase,time,error_s"])
+  awkward: List<List<u8>> = ["\"", "\"\"", ",", " ", "\r", "\n", "\r\n", byte_order_mark, "é"].map(
+    text => copy text.bytes
+  ) + [[0xff], [0xe2, 0x82]]
+  for _ in 0..rng.below(12) {
+    input.extend(if rng.chance(0.3) { "\r\n" } else { "\n" })
+    for choices in [
+      ["e,", "e,", "f,", "\"e\",", ","],
+      ["A,", "A,", "B,", " B ,", "C,"],
+      ["P,", "P,", "S,", "S,", "s,"],
+      ["2027-01-08T00:00:01Z", "2027-01-08T00:00:02Z", "2027-01-08T07:00:02.5+07:00", "soon", ""],
+      ["", ",", ",0.5", ",0", ",1,2"],
+    ] {
+      if rng.chance(0.1) { input.extend(awkward[rng.below(awkward.size)]) }
+      input.extend(choices[rng.below(choices.size)])
+    }
+  }
+
+  if rng.chance(0.1) { input = awkward[rng.below(awkward.size)] + input }
+  if rng.chance(0.5) { input.extend(awkward[rng.below(awkward.size)]) }
+  input
+}
+
+test "the readings are the plain parser's, wherever the input is cut" (seed: u32) {
+  var rng = random.new(seed)
+  for _ in 0..20 {
+    input = awkward_input(edit rng)
+    piece_size = 1 + rng.below(100)
+    plain = lines.parse(input.utf8_lossy().lines(), two_stations(), 0.1) catch _ {
+      expect parse_events(input, piece_size) fails BadHeader {}
+      continue
+    }
+
+    expect parse_events(input, piece_size)
+      == plain.group_by(each => each.cells.event).map((name, group) => {
+        (
+          copy name,
+          group.map(each => Reading {
+            line: each.line,
+            station: each.cells.station,
+            phase: each.cells.phase,
+            status: each.status,
+          }),
+        )
+      })
+  }
 }

@@ -102,8 +102,7 @@ fn prediction_cells(prediction: Prediction) -> List<Text> {
 }
 
 fn entry_row(entry: Entry) -> List<Text> {
-  cells = entry.reading.cells
-  var row: List<Text> = ["{entry.reading.line}", cells.station, cells.phase]
+  var row: List<Text> = ["{entry.reading.line}", entry.reading.station, entry.reading.phase]
   row.append(match entry.outcome {
     :used(prediction) | :rejected(:outlier(some(prediction))) => prediction_cells(prediction)
     :rejected(_) => ["", "", "", ""]
