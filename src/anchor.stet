@@ -338,11 +338,13 @@ simd fn Anchor.find_switches(
   }
 
   for level in 0..depth_count {
+    var shift = copy extras[level], square = copy squares[level]
     for k in 0..lanes {
-      shift = extras[level][k] * @per_weight
-      switches.mean[level][k] = -shift
-      switches.products[level][k] = products[level][k]
-      switches.squares[level][k] = squares[level][k] - shift * extras[level][k]
+      shift[k] *= -@per_weight
+      square[k] += shift[k] * extras[level][k]
     }
+
+    (switches.mean[level], switches.products[level], switches.squares[level]) =
+      (shift, products[level], square)
   }
 }

@@ -52,6 +52,7 @@ pub type Scorer {
 
   // Where the stations are, measured from the centre of the search so that F32 keeps its precision.
   pub readonly sites: List<Vec3<F32>>,
+  positions: List<Position>,
   pub readonly targets: List<Target>,
   pub readonly total_weight: F64,
   phase_weights: [F64; 2],  // how much the picks of each phase count for in the norm
@@ -86,12 +87,14 @@ pub fn Scorer.new(model: Model, picks: [Pick], centre: Place, norm: Norm = :squa
     })
   }
 
+  positions = places.map(place => place.position())
   Scorer {
     norm,
     model,
     frame,
     epoch,
-    sites: places.map(place => (place.position() - frame.origin).to_f32()),
+    sites: positions.map(position => (position - frame.origin).to_f32()),
+    positions,
     total_weight: targets.sum(target => target.weight),
     targets,
     phase_weights,
@@ -114,6 +117,21 @@ pub fn Scorer.source(self, trial: Trial) -> Source {
     depth: trial.point.depth,
     time: @epoch + offset,
   }
+}
+
+// By how many seconds a source misses each of the picks that the scorer was made from.
+pub fn Scorer.misses(edit self, source: Source, picks: [Pick]) -> List<F64> {
+  require picks.size == @targets.size
+
+  distances = @positions.map(position => globe.distance_km(source.epicentre, position))
+  for index, target in @targets {
+    @volley.rays[index].distance = [distances[target.site]; lanes]
+  }
+
+  @shoot([i32(source.depth); lanes])
+  List.filled_by(picks.size, index => {
+    ((picks[index].time - source.time).float_seconds() - F64(@volley.rays[index].time[0])).abs()
+  })
 }
 
 // The largest misfit that a source can have, if it's this close to one with the given misfit, and

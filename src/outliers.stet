@@ -2,7 +2,7 @@
 import ./globe { Place }
 import ./layers { Model, Phase, km }
 import ./location { Locator, min_picks }
-import ./misfit { Scorer, Source }
+import ./misfit { Scorer }
 import ./readings { Pick }
 import ./search
 import ./solution { Search }
@@ -17,13 +17,9 @@ const agreement = 3.0
 // which.
 const min_picks_to_judge = min_picks + 2
 
-fn miss(source: Source, model: Model, pick: Pick) -> F64 {
-  source.predict(model, pick).residual.abs()
-}
-
-// The source that most picks agree on. The earliest pick may be the wild one, so if its station is
-// far from that of the middle pick, this searches around both.
-fn robust_source(picks: [Pick], locator: Locator) -> Source {
+// How far each pick misses the source that most agree on. The earliest pick may be the wild one, so
+// if its station is far from that of the middle pick, this searches around both.
+fn robust_misses(picks: [Pick], locator: Locator) -> List<F64> {
   in_order = picks.sorted_by(pick => pick.time)
   (first, middle) = (in_order[0].station.place, in_order[picks.size / 2].station.place)
   is_far = globe.distance_km(first.position(), middle.position()) > km(locator.volume.reach) / 2.0
@@ -31,15 +27,19 @@ fn robust_source(picks: [Pick], locator: Locator) -> Source {
   rivals = centres.map(centre => {
     var scorer = Scorer(locator.model, picks, centre, :absolute)
     best = search.best_source(edit scorer, locator.volume)
-    (best.misfit, scorer.source(best))
+    (best.misfit, scorer.misses(scorer.source(best), picks))
   })
 
-  (_, source) = rivals.min_by(((total_miss, _)) => total_miss) else panic("there's a centre")
-  source
+  (_, misses) = rivals.min_by(((total_miss, _)) => total_miss) else panic("there's a centre")
+  misses
 }
 
-fn all_agree(picks: [Pick], source: Source, model: Model) -> Bool {
-  picks.all(pick => miss(source, model, pick) <= agreement * pick.error)
+fn all_agree(picks: [Pick], edit search: Search) -> Bool {
+  for index, miss in search.misses(picks) {
+    if not miss <= agreement * picks[index].error { return false }
+  }
+
+  true
 }
 
 // Whether two picks are so far apart in time that they can't both agree with any source. A wave
@@ -64,8 +64,7 @@ fn has_clash(picks: [Pick], model: Model) -> Bool {
 
 // The worst of the outliers, if there are any.
 fn wildest(picks: [Pick], locator: Locator) -> List<Pick> {
-  source = robust_source(picks, locator)
-  misses = picks.map(pick => miss(source, locator.model, pick))
+  misses = robust_misses(picks, locator)
 
   // The four smallest misses say nothing, since the source was chosen to make them zero.
   typical = misses.sorted()[(min_picks + picks.size - 1) / 2]
@@ -91,8 +90,8 @@ pub fn find(take picks: List<Pick>, locator: Locator) -> Sifted {
 
   var outliers = List<Pick>()
   while picks.size >= min_picks_to_judge {
-    search = if has_clash(picks, locator.model) { none } else { some(locator.search(picks)) }
-    is_sound = search is some(made) and all_agree(picks, made.source(), locator.model)
+    var search = if has_clash(picks, locator.model) { none } else { some(locator.search(picks)) }
+    is_sound = if edit search is some(made) { all_agree(picks, edit made) } else { false }
     dropped: List<Pick> = if is_sound { [] } else { wildest(picks, locator) }
     if dropped.is_empty() { return Sifted { outliers, search } }
     picks.retain(pick => not dropped.has(pick))

@@ -2,6 +2,7 @@
 import ./descent { Axis, Edge, End, Region, Walker }
 import ./guide { Guide }
 import ./misfit { Scorer, Source, Trial }
+import ./readings { Pick }
 import ./samples { Samples }
 import ./search { Volume }
 
@@ -44,6 +45,8 @@ pub fn Search.new(take scorer: Scorer, volume: Volume) -> Search {
 }
 
 pub fn Search.source(self) -> Source { @scorer.source(@best) }
+
+pub fn Search.misses(edit self, picks: [Pick]) -> List<F64> { @scorer.misses(@source(), picks) }
 
 // Takes the outermost sample at each edge, and pushes it on to the region's tip, with less of a
 // pull toward good fits in each round. Returns each edge's coordinate.
