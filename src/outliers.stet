@@ -44,7 +44,7 @@ fn all_agree(picks: [Pick], edit search: Search) -> Bool {
 
 // Whether two picks are so far apart in time that they can't both agree with any source. A wave
 // that has reached one station takes no longer to reach the other than the slowest rock would.
-fn has_clash(picks: [Pick], model: Model) -> Bool {
+fn has_clash_of_arrivals(picks: [Pick], model: Model) -> Bool {
   positions = picks.map(pick => pick.station.place.position())
   slowness = Phase.all.map(phase => 1.0 / model.slowest(phase))
   for index, pick in picks {
@@ -60,6 +60,35 @@ fn has_clash(picks: [Pick], model: Model) -> Bool {
   }
 
   false
+}
+
+// Whether the stations that have both phases can't agree on an origin time. In each layer an S wave
+// takes so many times as long as a P wave, and its whole time is within the range of those ratios.
+// So the delay between the two says roughly how long they've been on their way.
+fn has_clash_of_delays(picks: [Pick], model: Model) -> Bool {
+  ratios = model.layers.map(layer => layer.p_speed / layer.s_speed).sorted()
+  (least, most) = (ratios[0] * 0.9999, ratios[ratios.size - 1] * 1.0001)
+  if least < 1.001 { return false }
+
+  var earliest = -F64.infinity(), latest = F64.infinity()
+  for p in picks {
+    if p.phase is not :p { continue }
+    s = picks.first_where(each => each.phase is :s and each.station == p.station) else continue
+    (p_time, s_time) =
+      ((p.time - picks[0].time).float_seconds(), (s.time - picks[0].time).float_seconds())
+
+    // The extra millisecond is for rounding.
+    (p_slack, s_slack) = (agreement * p.error + 0.001, agreement * s.error + 0.001)
+    earliest = max(earliest, (least * (p_time - p_slack) - (s_time + s_slack)) / (least - 1.0))
+    latest = min(latest, (most * (p_time + p_slack) - (s_time - s_slack)) / (most - 1.0))
+  }
+
+  earliest > latest
+}
+
+// Whether it's plain without a search that no source agrees with all the picks.
+fn has_clash(picks: [Pick], model: Model) -> Bool {
+  has_clash_of_delays(picks, model) or has_clash_of_arrivals(picks, model)
 }
 
 // The worst of the outliers, if there are any.

@@ -52,3 +52,24 @@ test "picks from one source never clash, but one that's a minute late does" (see
   picks[rng.below(picks.size)].time += 1m
   expect has_clash(picks, locator.model)
 }
+
+test "picks that all but miss one source never clash, in any table" (seed: u32) {
+  var rng = random.new(seed)
+  quakes.Scene { locator: setting, source: truth, picks: noisy } = quakes.random_scene(edit rng)
+  epicentre = quakes.place(km(truth.east), km(truth.north)).position()
+  found = misfit.Source { epicentre, depth: truth.depth, time: quakes.origin_time }
+  picks = noisy.map(pick => {
+    miss = agreement * pick.error * if rng.chance(0.5) { 1.0 } else { -1.0 }
+    shift = Duration.from_float_seconds(miss - found.predict(setting.model, pick).residual)
+      else panic("it's finite")
+    Pick { ..pick, time: pick.time + shift }
+  })
+
+  expect not has_clash(picks, setting.model)
+}
+
+test "a pick that's out by a few seconds clashes with the other phase at its station" {
+  var picks = twelve_picks()
+  picks[each(0..12)].time += each(-4s, 4s)
+  expect has_clash(picks, locator.model)
+}
