@@ -280,7 +280,7 @@ simd fn Grid.keep_clear_winners(edit self, shell: Shells, edit doubts: List<Doub
 
 // Cuts each chosen cell in eight, and drops the parts that are wholly outside the volume. The parts
 // take the place of what `parts` held.
-pub fn Grid.split(self, volume: Volume, edit parts: Grid) {
+pub fn Grid.split(edit self, volume: Volume, edit parts: Grid) {
   parts.clear(@size / 2)
   step = @size / 4
   var index = 0
@@ -310,15 +310,20 @@ pub fn Grid.split(self, volume: Volume, edit parts: Grid) {
       if depth - step < volume.floor { parts.add_plane(volume, depth, first_block) }
     }
   }
+
+  // Only one level at a time needs these, so they're handed on.
+  swap(edit @blocks, edit parts.blocks)
+  swap(edit @strips, edit parts.strips)
+  swap(edit @estimates, edit parts.estimates)
+  parts.blocks.clear()
+  parts.strips.clear()
 }
 
 fn Grid.clear(edit self, size: Int) {
   @size = size
   @centres.clear()
   @depths.clear()
-  @blocks.clear()
   @planes.clear()
-  @strips.clear()
 }
 
 // Adds the quarters of a cell. A block that has no room for them is first moved to the full ones.

@@ -9,10 +9,28 @@ import ./rows { Row, greater, lanes, lesser, rounded_down, rounded_up }
 
 data Sample { block: Block, depth: Int, bounds: Estimates }
 
+// A list that doubled as it grew would leave ever larger blocks behind it.
+const page_size = 32
+
 // They're in the order that they were found in, which settles ties.
-pub type Samples { all: List<Sample> = [], least_high: F32 = F32.infinity() }
+pub type Samples { pages: List<List<Sample>> = [], least_high: F32 = F32.infinity() }
 
 pub fn Samples.new() -> Samples { Samples {} }
+
+fn Samples.open_page(edit self) -> edit List<Sample> {
+  if @pages.is_empty() or @pages[@pages.size - 1].size == page_size {
+    @pages.push([])
+    @pages[@pages.size - 1].reserve(page_size)
+  }
+
+  @pages[@pages.size - 1]
+}
+
+inline fn Samples.each(self, visit: fn(Sample)) {
+  for page in @pages {
+    for sample in page { visit(sample) }
+  }
+}
 
 pub simd fn Samples.add(edit self, grid: Grid, limit: F64) {
   simd512.enable()
@@ -23,7 +41,7 @@ pub simd fn Samples.add(edit self, grid: Grid, limit: F64) {
       bounds = grid.estimates[index]
       index += 1
       if masks.bitmask_x16(k => bounds.low[k] <= bar) == 0 { continue }
-      @all.push(Sample { block, depth: plane.depth, bounds })
+      @open_page().push(Sample { block, depth: plane.depth, bounds })
       for k in 0..lanes { least_high[k] = lesser(bounds.high[k], least_high[k]) }
     }
   }
@@ -43,9 +61,9 @@ fn Sample.add_points(self, chosen: u16, edit points: List<Point>) {
 pub simd fn Samples.best(self, edit scorer: Scorer) -> Trial {
   simd512.enable()
   var points = List<Point>()
-  for sample in @all {
+  @each(sample => {
     sample.add_points(masks.bitmask_x16(k => sample.bounds.low[k] <= @least_high), edit points)
-  }
+  })
 
   scorer.score(points).min_by(trial => trial.misfit) else panic("something was tried")
 }
@@ -75,7 +93,7 @@ pub simd fn Samples.outer(self, edit scorer: Scorer, limit: F64) -> List<Trial> 
   (within, beyond, per_weight) =
     (rounded_down(limit), rounded_up(limit), F32(1.0 / scorer.total_weight))
   var reached = [[-F32.infinity(); lanes]; 8]
-  for sample in @all {
+  @each(sample => {
     advances = sample.advances(within, per_weight, -1.0)
     for end in 0..8 {
       for k in 0..lanes {
@@ -83,11 +101,11 @@ pub simd fn Samples.outer(self, edit scorer: Scorer, limit: F64) -> List<Trial> 
         reached[end][k] = if sample.bounds.high[k] <= within { further } else { reached[end][k] }
       }
     }
-  }
+  })
 
   var bars = [F32(0); 8], points = List<Point>()
   for end in 0..8 { bars[end] = rows.greatest(reached[end]) }
-  for sample in @all {
+  @each(sample => {
     advances = sample.advances(beyond, per_weight, 1.0)
     var chosen: u16 = 0
     for end in 0..8 {
@@ -95,7 +113,7 @@ pub simd fn Samples.outer(self, edit scorer: Scorer, limit: F64) -> List<Trial> 
     }
 
     sample.add_points(chosen & masks.bitmask_x16(k => sample.bounds.low[k] <= beyond), edit points)
-  }
+  })
 
   scorer.score(points).filter(trial => trial.misfit <= limit)
 }
