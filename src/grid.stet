@@ -145,8 +145,16 @@ pub fn Grid.choose(edit self, edit scorer: Scorer, limit: F64) {
     places = @keep_clear_winners(Shells(1) << masks.first_set_bit(shells), edit doubts)
     if doubts.size > first { races.push(Race { first, end: doubts.size, places }) }
     shells = masks.clear_first_set_bit(shells)
+    if shells == 0 or doubts.size >= most_doubts {
+      @settle(edit scorer, doubts, races)
+      doubts.clear()
+      races.clear()
+    }
   }
+}
 
+// Scores the cells in doubt, and gives each shell's last places to the best of them.
+fn Grid.settle(edit self, edit scorer: Scorer, doubts: [Doubt], races: [Race]) {
   trials = scorer.score(doubts.map(doubt => @point(doubt.strip, doubt.lane)))
   for race in races {
     var misfits = trials[race.first..race.end].map(trial => trial.misfit)
@@ -157,6 +165,9 @@ pub fn Grid.choose(edit self, edit scorer: Scorer, limit: F64) {
     }
   }
 }
+
+// The doubts of several shells are saved up to fill the lanes, until there are this many.
+const most_doubts = 256
 
 // A cell that's so close to the last place in its shell's beam that it has to be scored.
 data Doubt { strip: Size, lane: masks.Lane16 }

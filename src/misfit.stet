@@ -184,16 +184,27 @@ data Batch {
   size: Size = 0,
 }
 
+// Points are sorted into bands by going over those that are left, so only this many wait at once.
+const most_waiting = 256
+
 // Returns a trial for each point, in order.
 pub fn Scorer.score(edit self, points: [Point]) -> List<Trial> {
   var trials = points.map(point => Trial { point, origin: 0.0, misfit: 0.0 })
-  var waiting = List.filled_by(points.size, place => place)
+  for first in 0..trials.size by most_waiting {
+    @fill_in(edit trials[first..min(first + most_waiting, trials.size)])
+  }
+
+  trials
+}
+
+fn Scorer.fill_in(edit self, edit trials: [Trial]) {
+  var waiting = List.filled_by(trials.size, place => place)
   while waiting.first() is some(first) {
-    band = @band(points[first].depth)
+    band = @band(trials[first].point.depth)
     var batch = Batch { depth: [i32(band.deepest); lanes] }, left = 0
     for turn in 0..waiting.size {
       place = waiting[turn]
-      point = points[place]
+      point = trials[place].point
       if not band.has(point.depth) {
         waiting[left] = place
         left += 1
@@ -210,8 +221,6 @@ pub fn Scorer.score(edit self, points: [Point]) -> List<Trial> {
     if batch.size > 0 { @score_batch(edit batch, edit trials) }
     waiting.truncate(left)
   }
-
-  trials
 }
 
 // Fills in the trials of a batch, and empties it.

@@ -12,6 +12,10 @@ data Sample { block: Block, depth: Int, bounds: Estimates }
 // A list that doubled as it grew would leave ever larger blocks behind it.
 const page_size = 32
 
+// If the picks are hours apart, the bounds settle nothing and every sample has to be scored. So
+// points are only saved up until there are this many.
+const batch_size = 256
+
 // They're in the order that they were found in, which settles ties.
 pub type Samples { pages: List<List<Sample>> = [], least_high: F32 = F32.infinity() }
 
@@ -49,23 +53,38 @@ pub simd fn Samples.add(edit self, grid: Grid, limit: F64) {
   @least_high = rows.least(least_high)
 }
 
-fn Sample.add_points(self, chosen: u16, edit points: List<Point>) {
-  var left = u64(chosen)
-  while left != 0 {
-    lane = masks.first_set_bit(left)
-    points.push(Point { east: @block.east[lane], north: @block.north[lane], depth: @depth })
-    left = masks.clear_first_set_bit(left)
+// Scores the lanes that `choose` picks out, a few pages at a time.
+inline fn Samples.score(self, edit scorer: Scorer, choose: fn(Sample) -> u16, visit: fn(Trial)) {
+  var points = List<Point>()
+  for page_index, page in @pages {
+    for sample in page {
+      var left = u64(choose(sample))
+      while left != 0 {
+        lane = masks.first_set_bit(left)
+        block = sample.block
+        points.push(Point { east: block.east[lane], north: block.north[lane], depth: sample.depth })
+        left = masks.clear_first_set_bit(left)
+      }
+    }
+
+    if points.size < batch_size and page_index < @pages.size - 1 { continue }
+    for trial in scorer.score(points) { visit(trial) }
+    points.clear()
   }
 }
 
 pub simd fn Samples.best(self, edit scorer: Scorer) -> Trial {
   simd512.enable()
-  var points = List<Point>()
-  @each(sample => {
-    sample.add_points(masks.bitmask_x16(k => sample.bounds.low[k] <= @least_high), edit points)
-  })
+  var best: Trial? = none
+  @score(
+    edit scorer,
+    sample => masks.bitmask_x16(k => sample.bounds.low[k] <= @least_high),
+    trial => {
+      if not (best is some(leader) and leader.misfit <= trial.misfit) { best = trial }
+    },
+  )
 
-  scorer.score(points).min_by(trial => trial.misfit) else panic("something was tried")
+  best else panic("something was tried")
 }
 
 // How far a sample lies toward each end of each axis. Its origin time can shift until that uses up
@@ -86,9 +105,9 @@ inline fn Sample.advances(self, limit: F32, per_weight: F32, side: F32) -> [Row;
   advances
 }
 
-// The samples within a limit, less those that are sure not to be the outermost toward any end of
-// any axis.
-pub simd fn Samples.outer(self, edit scorer: Scorer, limit: F64) -> List<Trial> {
+// Visits the samples within a limit, less those that are sure not to be the outermost toward any
+// end of any axis.
+pub simd fn Samples.each_outer(self, edit scorer: Scorer, limit: F64, visit: fn(Trial)) {
   simd512.enable()
   (within, beyond, per_weight) =
     (rounded_down(limit), rounded_up(limit), F32(1.0 / scorer.total_weight))
@@ -103,17 +122,19 @@ pub simd fn Samples.outer(self, edit scorer: Scorer, limit: F64) -> List<Trial> 
     }
   })
 
-  var bars = [F32(0); 8], points = List<Point>()
+  var bars = [F32(0); 8]
   for end in 0..8 { bars[end] = rows.greatest(reached[end]) }
-  @each(sample => {
-    advances = sample.advances(beyond, per_weight, 1.0)
-    var chosen: u16 = 0
-    for end in 0..8 {
-      chosen |= masks.bitmask_x16(k => advances[end][k] >= bars[end])
-    }
+  @score(
+    edit scorer,
+    sample => {
+      advances = sample.advances(beyond, per_weight, 1.0)
+      var chosen: u16 = 0
+      for end in 0..8 {
+        chosen |= masks.bitmask_x16(k => advances[end][k] >= bars[end])
+      }
 
-    sample.add_points(chosen & masks.bitmask_x16(k => sample.bounds.low[k] <= beyond), edit points)
-  })
-
-  scorer.score(points).filter(trial => trial.misfit <= limit)
+      chosen & masks.bitmask_x16(k => sample.bounds.low[k] <= beyond)
+    },
+    trial => if trial.misfit <= limit { visit(trial) },
+  )
 }

@@ -48,16 +48,24 @@ pub fn Search.source(self) -> Source { @scorer.source(@best) }
 
 pub fn Search.misses(edit self, picks: [Pick]) -> List<F64> { @scorer.misses(@source(), picks) }
 
+// The first trial to lie as far toward an edge as any has.
+data Leader { trial: Trial, advance: F64 }
+
+fn challenge(edit leaders: [Leader], edges: [Edge], trial: Trial) {
+  for index, edge in edges {
+    advance = edge.advance(trial)
+    if advance > leaders[index].advance { leaders[index] = Leader { trial, advance } }
+  }
+}
+
 // Takes the outermost sample at each edge, and pushes it on to the region's tip, with less of a
 // pull toward good fits in each round. Returns each edge's coordinate.
 fn Search.find_edges(edit self, edges: [Edge], limit: F64) -> List<F64> {
-  var samples = @samples.outer(edit @scorer, limit)
-  samples.push(@best)
-  var reached = edges.map(edge => {
-    samples.max_by(trial => edge.advance(trial)) else panic("a region holds the best source")
-  })
-
-  var farthest = List.filled_by(edges.size, index => edges[index].advance(reached[index]))
+  var leaders = List.filled(edges.size, Leader { trial: @best, advance: -F64.infinity() })
+  @samples.each_outer(edit @scorer, limit, trial => challenge(edit leaders, edges, trial))
+  challenge(edit leaders, edges, @best)
+  var reached = leaders.map(leader => leader.trial)
+  var farthest = leaders.map(leader => leader.advance)
   extents = List.filled_by(edges.size, index => farthest[index] - edges[index].advance(@best))
   for share in [4.0, 16.0] {
     var walkers = List.filled_by(
