@@ -121,7 +121,7 @@ pub spec fn Catalogue.times_under(self, event: Size, line: Int) -> Int {
 
 pub fn Catalogue.add_line(edit self, text: Str) {
   // Each line below the header makes exactly one reading, unless it's blank.
-  tested claim if succeeds {
+  claim if succeeds {
     @line_count == old @line_count + 1 and every line: Int {
       @times_noted(line)
         == (old self).times_noted(line)
@@ -189,7 +189,7 @@ fn Catalogue.status(self, event: Str, note: Note) -> Status {
 
 pub fn Catalogue.readings(self, event: Size) -> List<Reading> {
   require event < @event_count()
-  tested claim every line: Int {
+  claim every line: Int {
     result.sum(reading => Int(reading.line == line)) == @times_under(event, line)
   }
 
