@@ -2,8 +2,6 @@
 //
 // The picks' series are summed ahead of time, so most picks cost nothing more. Only those whose
 // earliest path may have changed are gone through one by one.
-import arrays
-import hint
 import masks
 import cpu/simd512
 import ./expansion {
@@ -178,15 +176,15 @@ simd fn Anchor.sum_doubts(edit self, rounding: F32) {
   }
 
   @reach = rows.least(reach)
-  @length = doubt_of(arrays.map(squares, row => rows.total(row).sqrt()))
-  @weighted = doubt_of(arrays.map(products, row => rows.total(row)))
+  @length = doubt_of(part => rows.total(squares[part]).sqrt())
+  @weighted = doubt_of(part => rows.total(products[part]))
   @weighted.fixed = lesser(rounding_spread * rows.total(scatter).sqrt(), @weighted.fixed)
     + @length.fixed * @length.fixed
   @length.fixed = lesser(rounding_spread * rows.greatest(largest), @length.fixed)
 }
 
-fn doubt_of(parts: [F32; 4]) -> Doubt {
-  Doubt { fixed: parts[0], warp: parts[1], across: parts[2].cbrt(), down: parts[3].cbrt() }
+inline fn doubt_of(part: fn(Int) -> F32) -> Doubt {
+  Doubt { fixed: part(0), warp: part(1), across: part(2).cbrt(), down: part(3).cbrt() }
 }
 
 // How many times as much doubt there is at a point as there would be with an anchor of its own.
@@ -313,7 +311,6 @@ simd fn Anchor.find_switches(
   edit switches: Switches,
 ) {
   simd512.enable()
-  hint.no_inline()
   var extras = [zeros; depth_count], products = [zeros; depth_count], squares = [zeros; depth_count]
   for index, each in @expansions {
     var picks =

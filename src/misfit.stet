@@ -32,7 +32,7 @@ pub fn Source.predict(self, model: Model, pick: Pick) -> Prediction {
 }
 
 // A pick, at one of a scorer's sites. Its precision is one over its error.
-pub data Target { site: Size, phase: Phase, seconds: F64, weight: F64, precision: F32 }
+pub data Target { site: Size, seconds: F64, weight: F64, precision: F32 }
 
 // Times of day need F64, since a mistyped pick may be years from the rest.
 type Seconds = [F64; lanes]
@@ -80,7 +80,6 @@ pub fn Scorer.new(model: Model, picks: [Pick], centre: Place, norm: Norm = :squa
     phase_weights[Int(pick.phase)] += if norm is :squares { weight } else { 1.0 }
     targets.push(Target {
       site,
-      phase: pick.phase,
       seconds: (pick.time - epoch).float_seconds(),
       weight,
       precision: F32(1.0 / pick.error),

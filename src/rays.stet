@@ -5,7 +5,6 @@
 // are in km, and times in seconds.
 //
 // A search turns on the last bit of these times, so any change to the arithmetic changes reports.
-import arrays
 import masks
 import ./layers { Depth, Model, Phase, km }
 import ./rows { Metres, Row, greater, lanes, zeros }
@@ -552,15 +551,24 @@ inline fn Fans.try_shots<n>(self, turn: Size, edit volley: Volley, edit still_fl
   }
 
   first = @fans[indexes[0]].direct
-  paths = arrays.map(indexes, index => @fans[index].direct.slow_legs[..first.slow_legs.size])
+  var paths = [first.slow_legs[..]; n]
+  for each in 0..n {
+    paths[each] = @fans[indexes[each]].direct.slow_legs[..first.slow_legs.size]
+  }
+
   for at in 0..first.slow_legs.size {
-    legs = arrays.map(paths, path => path[at])
+    var legs = [first.slow_legs[at]; n]
+    for each in 0..n { legs[each] = paths[each][at] }
     flight.cross((each, _) => legs[each])
   }
 
   if first.last_leg.is_slow {
-    bends = arrays.map(indexes, index => @fans[index].direct.last_leg.bend())
-    lasts = arrays.map(indexes, index => volley.last_legs[index])
+    var bends = [F32(0); n], lasts = [volley.last_legs[indexes[0]]; n]
+    for each in 0..n {
+      bends[each] = @fans[indexes[each]].direct.last_leg.bend()
+      lasts[each] = volley.last_legs[indexes[each]]
+    }
+
     flight.cross((each, k) => Leg {
       spread: lasts[each].spread[k],
       bend: bends[each],
