@@ -99,3 +99,22 @@ test "an event comes out just as it does from the plain version" (seed: u32) {
   var rng = random.new(seed)
   check_against_plain(quakes.random_scene(edit rng))
 }
+
+test "an event with more picks than there are lanes matches the plain version" {
+  set_time_limit(120s)
+  var rng = random.new(each(1, 2))
+  sites = List.filled_by(21, _ => (200.0 * rng.float() - 100.0, 200.0 * rng.float() - 100.0))
+  source = Point { east: 90_000, north: -20_000, depth: 14_000 }
+  var picks = exact_picks(source, sites, Phase.all)
+  for edit pick in picks { pick.time += 1ms * rng.between(-150, 150) }
+  picks[7].time += 4s
+  check_against_plain(quakes.Scene { locator, source, picks })
+}
+
+test "an event whose picks are too far apart for bounds to help matches the plain version" {
+  set_time_limit(120s)
+  source = Point { east: 4000, north: -9000, depth: 11_000 }
+  var picks = exact_picks(source, close_sites[..each(5, 6)], [:p])
+  picks[2].time += 1h * each(1, 9000)
+  check_against_plain(quakes.Scene { locator, source, picks })
+}
