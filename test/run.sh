@@ -51,3 +51,14 @@ expect_text out 'NOT LOCATED'
 
 expect_exit 2 "$PROGRAM" --layers layers --stations stations missing
 expect_text err 'no such file or folder'
+
+# Events are printed in batches. All of them come out in order, and one that fails in the first
+# batch still sets the exit code.
+{
+  cat three
+  for number in $(seq 1000); do sed -n "s/^e,/e$number,/p" readings; done
+} > many
+expect_exit 1 "$PROGRAM" --layers layers --stations stations many
+{ echo 'Event e'; seq -f 'Event e%g' 1000; } > names
+grep '^Event ' out | diff names -
+[ "$(grep -c 'depth      3.00 km' out)" = 1000 ]
