@@ -64,8 +64,9 @@ means that the reading was later than predicted.
 ## What's proved, and what's tested
 
 Proved:
-- Each line of readings that isn't blank makes one reading, and each reading gets exactly one entry
-  in the results, as used or rejected. Printing the entries is only tested.
+- Each line of readings that isn't blank makes one reading, and each of an event's readings gets
+  exactly one entry in its results, as used or rejected. Cutting the input into lines, filing each
+  under the right event, and printing every event's entries are only tested.
 - An event with fewer than four usable readings gets no location, and an unusable reading is never
   listed as used. Deciding which are usable, and which are outliers, is only tested.
 - The check on a depth passes just when its range is narrow enough, the ranges clear the floor and
@@ -76,11 +77,27 @@ Only tested:
   solver to ten millionths of its travel time, and no path through a mesh of the rock beats it.
 - The search finds the best fit and the range, though not exactly. In 4,000 trial events with few
   stations, an edge fell short by over 2% of the range's width in 61, and by 10% in none.
+- Skipping trial sources, as described below, changes no result. On random events, every number is
+  that of the plain version in `src/plain/`, to the last bit. The allowance for rounding comes from
+  measurement, and isn't a worst case: 100 million scores used at most three quarters of it. A score
+  beyond it could end a search at another point that fits about as well.
 - On made-up catalogues, the built program agrees with a separate solver in Python, and rejects the
   wild readings. The depth range held the true depth in 972 of 1,000 events.
 
 ## Speed
 
-A ray through three layers takes about 4 ns with AVX-512. On four cores, 1,000 events of 20 readings
-take about 5 s. One event with 500 readings and 100 layers takes about 13 s.
-`slow/full_size.py tmp/locate` runs both.
+Most trial sources are never scored in full. Cheap bounds on their misfit show that they can't be
+the search's next choice, and rays are shot only from those that are left in doubt. The narrowing
+grid's bounds come from rays to a few distances (`src/estimates.stet`), and the final descent's from
+Taylor series around a nearby source (`src/anchor.stet`).
+
+On four cores with AVX-512:
+
+| Load | Time | To run it |
+|-|-|-|
+| A year's catalogue: 5,000 events and 125,000 readings, in 8 layers | 5.5 s, in 22 MB | `slow/year.py FOLDER` writes the files |
+| 1,000 events of 20 readings | 0.7 s | `slow/full_size.py tmp/locate` |
+| One event with 500 readings and 100 layers | 1.7 s | The same |
+
+With AVX2 alone, the year takes twice as long. The bounds help little where a source is above the
+lowest station, or where picks that are hours apart can't be rejected, so such events are slower.
