@@ -1,6 +1,11 @@
 # Notes
 
 ## Open questions
+- **Is a rare miss of rule 5 acceptable?** The search isn't exhaustive, and can pass over a thin pit
+  that lies beside the best source, at much the same depth. The worst that we know of are seeds
+  17737 (a fit that's better by 2.2) and 27822 (a range that's short by a fifth) of
+  `check_nothing_is_missed` in `src/pits.tests`. A wider beam finds more, but costs several times
+  the time, so we keep the speed.
 - **How wide may a depth range be, and still count as pinned down?** The spec doesn't say. We take
   10 km, and let the analyst change it.
 - **Which paths are considered?** We take the direct ray and the head waves, in flat layers. A

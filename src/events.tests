@@ -6,6 +6,7 @@ import ./plain/scores
 import ./plain/wild_picks
 import ./quakes { close_sites, exact_picks, locator }
 import ./readings { Status }
+import ./ladder
 
 type Name = first | second
 data Line { event: Name, is_faulty: Bool }
@@ -79,8 +80,11 @@ fn check_against_plain(scene: quakes.Scene) {
   event = Event("e", all, scene.locator)
 
   wild = wild_picks.find(scene.picks, scene.locator)
-  scorer = wild_picks.scorer_for(scene.picks.filter(pick => not wild.has(pick)), scene.locator)
-  plain = ranges.solve(scorer, scene.locator.volume)
+  kept = scene.picks.filter(pick => not wild.has(pick))
+  (scorer, volume) = (wild_picks.scorer_for(kept, scene.locator), scene.locator.volume)
+  var tuned = quakes.scorer_for(kept, scene.locator.model)
+  plain =
+    ranges.solve(scorer, volume, (best, limit) => ladder.rivals(edit tuned, volume, best, limit))
   expect event.location?.solution == plain
   for index, pick in scene.picks {
     prediction = scores.predict(scorer.source(plain.best), scene.locator.model, pick)
@@ -98,6 +102,18 @@ test "an event comes out just as it does from the plain version" (seed: u32) {
   set_time_limit(120s)
   var rng = random.new(seed)
   check_against_plain(quakes.random_scene(edit rng))
+}
+
+test "an event under a slow layer matches the plain version" (seed: u32) {
+  set_time_limit(120s)
+  var rng = random.new(seed)
+  check_against_plain(quakes.inverted_scene(edit rng))
+}
+
+test "an event whose best fit or range comes from the ladder matches the plain version" {
+  set_time_limit(120s)
+  var rng = random.new(each(5593, 1445))
+  check_against_plain(quakes.inverted_scene(edit rng))
 }
 
 test "an event with more picks than there are lanes matches the plain version" {

@@ -58,6 +58,11 @@ pub fn Frame.around(place: Place) -> Frame {
   Frame { origin: place.position(), east, north: place.up().cross(east) }
 }
 
+// How many km east and north of the origin an offset from it leads.
+pub fn Frame.on_map(self, offset: Vec3<F64>) -> (F64, F64) {
+  (offset.dot(@east), offset.dot(@north))
+}
+
 pub inline fn Frame.position(self, east_km: F64, north_km: F64) -> Position {
   sea_level_toward(@origin + @east.scale(east_km) + @north.scale(north_km))
 }

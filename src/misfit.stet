@@ -6,7 +6,7 @@ import ./globe { Frame, Place, Position }
 import ./layers { Depth, Model, Phase, km }
 import ./rays { Band, Fans, Receiver, Route, Volley }
 import ./readings { Pick }
-import ./rows { Metres, Row, Sorter, lanes }
+import ./rows { Metres, Row, Sorter, Wide, lanes }
 
 // A trial source, in metres from the centre of the search.
 pub data Point { east: Int, north: Int, depth: Int }
@@ -230,15 +230,20 @@ fn Scorer.score_batch(edit self, edit batch: Batch, edit trials: [Trial]) {
       (batch.east[0], batch.north[0], batch.depth[0])
   }
 
-  @measure(batch.east, batch.north)
-  @shoot(batch.depth)
-  (origin, misfit) = if @norm is :squares { @least_squares() } else { @least_absolute() }
+  (origin, misfit) = @score_row(batch.east, batch.north, batch.depth)
   for k in 0..batch.size {
     edit trial = trials[batch.places[k]]
     (trial.origin, trial.misfit) = (origin[k], misfit[k])
   }
 
   batch.size = 0
+}
+
+// Each lane's origin time and misfit, for sources in one band. Their rays are left in the volley.
+pub fn Scorer.score_row(edit self, east: Metres, north: Metres, depth: Metres) -> (Wide, Wide) {
+  @measure(east, north)
+  @shoot(depth)
+  if @norm is :squares { @least_squares() } else { @least_absolute() }
 }
 
 // Gives the volley the distances from a row of epicentres.

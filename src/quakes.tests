@@ -3,7 +3,7 @@ import random
 import ./globe { Frame, Place }
 import ./layers { Layer, Model, Phase, km }
 import ./location { Locator }
-import ./misfit { Point }
+import ./misfit { Point, Scorer }
 import ./plain_rays
 import ./readings { Pick }
 import ./search { Volume }
@@ -140,4 +140,61 @@ pub fn random_scene(edit rng: random.Rng) -> Scene {
   (reach, floor) = if rng.chance(0.2) { (span, span / 3) } else { (300_000, 700_000) }
   volume = Volume { reach, top: model.surface(), floor }
   Scene { locator: Locator { model, volume, depth_span: 10_000.0 }, source, picks }
+}
+
+// A table with at least one slow layer under a faster one. It may start above the stations.
+fn inverted_model(edit rng: random.Rng) -> Model {
+  var layers = List<Layer>(), top = if rng.chance(0.3) { -3000 } else { 0 }
+  var trend = 4.0 + 2.0 * rng.float()
+  count = 3 + rng.below(4)
+  slow = 1 + rng.below(count - 2)
+  for index in 0..count {
+    trend = min(trend * (1.0 + 0.2 * rng.float()), 8.5)
+    is_slow = index == slow or (index > 0 and rng.chance(0.15))
+    speed = if is_slow { layers[index - 1].p_speed * (0.6 + 0.35 * rng.float()) } else { trend }
+    layers.push(Layer { top, p_speed: speed, s_speed: speed / (1.6 + 0.3 * rng.float()) })
+    top += 300 + (15_000.0 * rng.float().powi(2)).to_int_clamped()
+  }
+
+  Model { layers }
+}
+
+// A noisy event among the layers of such a table, inside or outside a network that's from 4 to
+// 200 km wide, with or without S picks.
+pub fn inverted_scene(edit rng: random.Rng) -> Scene {
+  model = inverted_model(edit rng)
+  radius = 2.0 * 50.0.pow(rng.float())
+  span = (radius * if rng.chance(0.5) { 700.0 } else { 2000.0 }).to_int_clamped()
+  source = Point {
+    east: rng.between(-span, span),
+    north: rng.between(-span, span),
+    depth: rng.between(model.surface(), model.layers[model.layers.size - 1].top + 3000),
+  }
+
+  epicentre = place(km(source.east), km(source.north)).position()
+  phases = Phase.all[..1 + rng.below(2)]
+  var picks = List<Pick>()
+  for _ in 0..4 + rng.below(6) {
+    site = place(radius * (2.0 * rng.float() - 1.0), radius * (2.0 * rng.float() - 1.0))
+    station = Station { place: site, depth: -rng.below(1500) }
+    distance = F64(globe.distance_km(epicentre, site.position()))
+    for phase in phases {
+      error = min(1.0, radius / 20.0) * if phase is :p { 0.05 } else { 0.1 }
+      seconds = plain_rays.earliest_time(model, phase, source.depth, station.depth, distance)
+      late = Duration.from_float_seconds(seconds + error * rng.normal())
+        else panic("a travel time is finite")
+      picks.push(Pick { station, phase, time: origin_time + late, error })
+    }
+  }
+
+  volume = Volume { reach: 300_000, top: model.surface(), floor: 700_000 }
+  Scene { locator: Locator { model, volume, depth_span: 10_000.0 }, source, picks }
+}
+
+// Measures from the first station reached, as a location's points do.
+pub fn scorer_for(picks: [Pick], model: Model) -> Scorer {
+  from model
+
+  first = picks.min_by(pick => pick.time) else panic("there are picks")
+  Scorer(model, picks, first.station.place)
 }

@@ -1,6 +1,7 @@
 // The best source for an event, with the range of sources that fit almost as well.
 import ./descent { Axis, Edge, End, Region, Walker }
 import ./guide { Guide }
+import ./ladder
 import ./misfit { Scorer, Source, Trial }
 import ./readings { Pick }
 import ./samples { Samples }
@@ -21,6 +22,9 @@ pub data Solution {
 // A rise of 4 in chi-square is two standard errors, or about 95% for each coordinate by itself.
 const allowed_rise = 4.0
 
+// A rival that fits better by less than this is as good as tied, and isn't worth a descent.
+const clear_lead = 0.01
+
 // How many times larger the residuals' variance is than the picks' errors say it should be.
 fn excess_variance(best_misfit: F64, pick_count: Size) -> F64 {
   best_misfit / F64(max(pick_count - 4, 1))
@@ -33,15 +37,29 @@ fn misfit_limit(best_misfit: F64, pick_count: Size) -> F64 {
 }
 
 // A search that has found the best source, and can go on to find the range around it.
-pub type Search { scorer: Scorer, guide: Guide, volume: Volume, best: Trial, samples: Samples }
+pub type Search {
+  scorer: Scorer,
+  guide: Guide,
+  volume: Volume,
+  best: Trial,
+  samples: Samples,
+  rivals: List<Trial>,
+}
 
 pub fn Search.new(take scorer: Scorer, volume: Volume) -> Search {
   pick_count = scorer.pick_count()
   samples = search.narrow(edit scorer, volume, least => misfit_limit(least, pick_count))
   start = samples.best(edit scorer)
   var guide = Guide()
-  best = search.settle(edit scorer, edit guide, volume, start)
-  Search { scorer, guide, volume, best, samples }
+  var best = search.settle(edit scorer, edit guide, volume, start)
+  points = ladder.rivals(edit scorer, volume, best.point, misfit_limit(best.misfit, pick_count))
+  rivals = scorer.score(points)
+  if rivals.min_by(trial => trial.misfit) is some(rival)
+      and rival.misfit < best.misfit - clear_lead {
+    best = search.settle(edit scorer, edit guide, volume, rival)
+  }
+
+  Search { scorer, guide, volume, best, samples, rivals }
 }
 
 pub fn Search.source(self) -> Source { @scorer.source(@best) }
@@ -58,12 +76,9 @@ fn challenge(edit leaders: [Leader], edges: [Edge], trial: Trial) {
   }
 }
 
-// Takes the outermost sample at each edge, and pushes it on to the region's tip, with less of a
-// pull toward good fits in each round. Returns each edge's coordinate.
-fn Search.find_edges(edit self, edges: [Edge], limit: F64) -> List<F64> {
-  var leaders = List.filled(edges.size, Leader { trial: @best, advance: -F64.infinity() })
-  @samples.each_outer(edit @scorer, limit, trial => challenge(edit leaders, edges, trial))
-  challenge(edit leaders, edges, @best)
+// Pushes each edge's leader on to the region's tip, with less of a pull toward good fits in each
+// round. Returns how far each got.
+fn Search.push_out(edit self, edges: [Edge], leaders: [Leader]) -> List<F64> {
   var reached = leaders.map(leader => leader.trial)
   var farthest = leaders.map(leader => leader.advance)
   extents = List.filled_by(edges.size, index => farthest[index] - edges[index].advance(@best))
@@ -77,6 +92,24 @@ fn Search.find_edges(edit self, edges: [Edge], limit: F64) -> List<F64> {
       reached[index] = walker.current
       farthest[index] = max(farthest[index], edges[index].advance(walker.current))
     }
+  }
+
+  farthest
+}
+
+// Starts from the outermost sample at each edge, and again from any rival that lies beyond where
+// that led. Returns each edge's coordinate.
+fn Search.find_edges(edit self, edges: [Edge], limit: F64) -> List<F64> {
+  var leaders = List.filled(edges.size, Leader { trial: @best, advance: -F64.infinity() })
+  @samples.each_outer(edit @scorer, limit, trial => challenge(edit leaders, edges, trial))
+  challenge(edit leaders, edges, @best)
+  var farthest = @push_out(edges, leaders)
+  for rival in @rivals {
+    if rival.misfit <= limit { challenge(edit leaders, edges, rival) }
+  }
+
+  for index, leader in leaders {
+    if leader.advance > farthest[index] { farthest[index] = @push_out([edges[index]], [leader])[0] }
   }
 
   List.filled_by(edges.size, index => edges[index].end.sign * farthest[index])

@@ -1,5 +1,5 @@
-// The best source and its range, as they were found before tuning.
-import ../misfit { Trial }
+// The best source and its range, from a search that scores every point that it comes across.
+import ../misfit { Point, Trial }
 import ../search { Volume }
 import ../solution { Solution, Span }
 import ./grids
@@ -27,7 +27,14 @@ table End | sign: F64 {
 }
 
 // The sources whose misfit is within the limit, and those of them that the search has come across.
-type Region { scorer: read Scorer, volume: Volume, best: Trial, limit: F64, samples: List<Trial> }
+type Region {
+  scorer: read Scorer,
+  volume: Volume,
+  best: Trial,
+  limit: F64,
+  samples: List<Trial>,
+  rivals: List<Trial>,
+}
 
 // How far a source in the region lies toward one end of an axis. Its origin time can shift until
 // that uses up the misfit that it has to spare.
@@ -44,10 +51,10 @@ fn Region.outermost(self, trials: [Trial], axis: Axis, end: End) -> Trial {
   trials.max_by(trial => @advance(trial, axis, end)) else panic("a region holds the best source")
 }
 
-// Takes the outermost sample, and pushes it on to the region's tip. A grid that's only pushed
+// Pushes a source on to the region's tip, and returns how far it got. A grid that's only pushed
 // outward jams against the region's side. So it's also pulled toward good fits, by less each round.
-fn Region.edge(self, axis: Axis, end: End) -> F64 {
-  var current = @outermost(@samples, axis, end), reached: List<Trial> = [current]
+fn Region.push_out(self, start: Trial, axis: Axis, end: End) -> F64 {
+  var current = start, reached: List<Trial> = [start]
   extent = @advance(current, axis, end) - @advance(@best, axis, end)
   for pull in [extent / 4.0, extent / 16.0] {
     current = grids.descend(@scorer, @volume, current, 2048, trial => {
@@ -59,21 +66,37 @@ fn Region.edge(self, axis: Axis, end: End) -> F64 {
     reached.push(current)
   }
 
-  end.sign * @advance(@outermost(reached, axis, end), axis, end)
+  @advance(@outermost(reached, axis, end), axis, end)
+}
+
+// Starts from the outermost sample, and again from a rival that lies beyond where that led.
+fn Region.edge(self, axis: Axis, end: End) -> F64 {
+  farthest = @push_out(@outermost(@samples, axis, end), axis, end)
+  rival = @outermost([@best] + @rivals, axis, end)
+  end.sign
+    * if @advance(rival, axis, end) > farthest { @push_out(rival, axis, end) } else { farthest }
 }
 
 fn Region.span(self, axis: Axis) -> Span {
   Span { low: @edge(axis, :low), high: @edge(axis, :high) }
 }
 
-pub fn solve(scorer: Scorer, volume: Volume) -> Solution {
+// `rivals_of` gives more points to try, from the best so far and a limit. The ladder that finds
+// them has no plain version, and pits.tests checks it.
+pub fn solve(scorer: Scorer, volume: Volume, rivals_of: fn(Point, F64) -> List<Point>) -> Solution {
   var samples = grids.narrow(scorer, volume, least => misfit_limit(least, scorer.pick_count()))
-  best = grids.settle(scorer, volume, grids.best_of(samples))
+  var best = grids.settle(scorer, volume, grids.best_of(samples))
+  var rivals = scorer.score(rivals_of(best.point, misfit_limit(best.misfit, scorer.pick_count())))
+  if rivals.any(rival => rival.misfit < best.misfit - 0.01) {
+    best = grids.settle(scorer, volume, grids.best_of(rivals))
+  }
+
   limit = misfit_limit(best.misfit, scorer.pick_count())
   samples.retain(trial => trial.misfit <= limit)
   samples.push(best)
+  rivals.retain(trial => trial.misfit <= limit)
 
-  region = Region { scorer, volume, best, limit, samples }
+  region = Region { scorer, volume, best, limit, samples, rivals }
   Solution {
     best,
     excess_variance: excess_variance(best.misfit, scorer.pick_count()),
