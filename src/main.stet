@@ -4,6 +4,7 @@ import io
 import parallel
 import system
 import ./events
+import ./intake
 import ./layers
 import ./location { Locator }
 import ./readings { BadHeader, Catalogue, TimingError }
@@ -56,13 +57,10 @@ fn read_catalogue(options: Options) -> Catalogue {
     fail BadInput { message: "{options.stations.text()}: {e}" }
   }
 
-  var catalogue = Catalogue(network, options.error)
   var input = io.reader_or_stdin(options.readings.path())
-  catalogue.add_input(() => input.next()) catch BadHeader(e) {
+  intake.read_all(edit input, network, options.error) catch BadHeader(e) {
     fail BadInput { message: "{options.readings.text()}: {e}" }
   }
-
-  catalogue
 }
 
 // Events are located this many at a time, so that only their reports are held. With fewer, the

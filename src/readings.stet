@@ -98,6 +98,7 @@ pub type Catalogue {
 }
 
 pub fn Catalogue.new(take network: Network, default_error: TimingError) -> Catalogue {
+  claim result.line_count == 0
   claim every line: Int { result.times_noted(line) == 0 }
 
   Catalogue { network, default_error }
@@ -106,6 +107,10 @@ pub fn Catalogue.new(take network: Network, default_error: TimingError) -> Catal
 pub fn Catalogue.event_count(self) -> Size { @events.size }
 
 pub fn Catalogue.name(self, event: Size) -> Str { @events.key_at(event) }
+
+pub spec fn is_blank(line: [u8]) -> Bool {
+  every code in utf8_chars(line.utf8_lossy()) { is_blank_char(code) }
+}
 
 spec fn times_among(notes: List<Note>, line: Int) -> Int {
   notes.sum(note => Int(note.line == line))
@@ -119,25 +124,34 @@ pub spec fn Catalogue.times_under(self, event: Size, line: Int) -> Int {
   times_among(@events.value_at(event), line)
 }
 
-pub fn Catalogue.add_line(edit self, text: Str) {
+// Adds a line, without its LF. If it had one, a CR before that is part of its ending. A byte that
+// isn't UTF-8 spoils only the cell that it's in.
+pub fn Catalogue.add_line(edit self, bytes: [u8], had_lf: Bool = true) {
   // Each line below the header makes exactly one reading, unless it's blank.
   claim if succeeds {
     @line_count == old @line_count + 1 and every line: Int {
       @times_noted(line)
         == (old self).times_noted(line)
-          + Int(line == @line_count and line >= 2 and not text.is_blank())
+          + Int(line == @line_count and line >= 2 and not is_blank(bytes))
     }
   }
 
-  if @line_count == 0 { @header = Header(text) }
+  claim if fails { identical(self, old self) }
+
+  whole = bytes.utf8_lossy()
+  text = if had_lf { whole.trim_suffix("\r") } else { whole[..] }
+  if @line_count == 0 { @header = Header(text.trim_prefix(byte_order_mark)) }
   @line_count += 1
-  if @line_count == 1 or text.is_blank() { return }
+  if @line_count == 1 or whole.is_blank() { return }
   (event, note) = @note(text)
   @file(event, note)
 }
 
 // A line's event, and the note of its reading.
 fn Catalogue.note(edit self, text: Str) -> (Text, Note) {
+  claim result.1.line == @line_count and @line_count == old @line_count
+  claim identical(@events, old @events)
+
   header = @header else panic("the first line was the header")
   with_cells(text, (cells, is_valid) => {
     label =
@@ -168,12 +182,29 @@ table flaw_of(is_well_formed: Bool, has_time: Bool, has_error: Bool) -> Flaw {
 }
 
 fn Catalogue.file(edit self, event: Str, note: Note) {
-  // An event's lines are usually together, so when a new one begins, the last has stopped growing.
-  if not @events.has(event) and @events.size > 0 {
-    @events.value_at(@events.size - 1).shrink_to_fit()
+  claim @line_count == old @line_count
+  claim every line: Int {
+    @times_noted(line) == (old self).times_noted(line) + Int(note.line == line)
   }
 
-  @events.get_or_insert(event, []).push(note)
+  // An event's lines are usually together, so when a new one begins, the last has stopped growing.
+  if not @events.has(event) { trim_last(edit @events) }
+  add_note(edit @events, event, note)
+}
+
+fn trim_last(edit events: Map<Text, List<Note>>) {
+  claim identical(events, old events)
+
+  if events.size > 0 { events.value_at(events.size - 1).shrink_to_fit() }
+}
+
+fn add_note(edit events: Map<Text, List<Note>>, event: Str, note: Note) {
+  claim every line: Int {
+    events.values().sum(notes => times_among(notes, line))
+      == (old events).values().sum(notes => times_among(notes, line)) + Int(note.line == line)
+  }
+
+  events.get_or_insert(event, []).push(note)
 }
 
 fn Catalogue.status(self, event: Str, note: Note) -> Status {
@@ -206,28 +237,4 @@ pub fn Catalogue.readings(self, event: Size) -> List<Reading> {
     (station, phase) = @labels.key_at(notes[index].label)
     Reading { line: notes[index].line, station, phase, status: statuses[index] }
   })
-}
-
-// Adds the input that `next` gives, a piece at a time. Lines end with LF or CR LF, and the last
-// needs no ending. A byte that isn't UTF-8 spoils only the cell that it's in.
-pub fn Catalogue.add_input<E>(edit self, next: fn() -> List<u8>? fails E) {
-  var rest = List<u8>()
-  while next() is some(piece) {
-    (lines, last) = piece.cut_last('\n')
-    unfinished = last else {
-      rest.extend(piece)
-      continue
-    }
-
-    rest.extend(lines)
-    for line in rest.utf8_lossy().split('\n') { @add_raw_line(line.trim_suffix("\r")) }
-    rest = copy unfinished
-  }
-
-  if not rest.is_empty() { @add_raw_line(rest.utf8_lossy()) }
-  if @line_count == 0 { fail BadHeader {} }
-}
-
-fn Catalogue.add_raw_line(edit self, line: Str) {
-  @add_line(if @line_count == 0 { line.trim_prefix(byte_order_mark) } else { line })
 }

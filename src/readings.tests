@@ -1,4 +1,5 @@
 import random
+import ./intake
 import ./plain/lines
 
 fn two_stations() -> Network {
@@ -7,8 +8,9 @@ fn two_stations() -> Network {
 
 // Each event's name and readings, from input that comes in pieces of some size.
 fn parse_events(input: [u8], piece_size: Size) -> List<(Text, List<Reading>)> {
-  var catalogue = Catalogue(two_stations(), 0.1), pieces = input.chunks(piece_size)
-  catalogue.add_input(() => pieces.next().map(piece => copy piece))
+  var taken = intake.Intake(two_stations(), 0.1)
+  for piece in input.chunks(piece_size) { taken.add(piece) }
+  catalogue = taken.finish()
   List.filled_by(
     catalogue.event_count(),
     event => (copy catalogue.name(event), catalogue.readings(event)),
