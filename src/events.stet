@@ -99,7 +99,7 @@ spec fn times_read(readings: [Reading], line: Int) -> Int {
   readings.sum(reading => Int(reading.line == line))
 }
 
-spec fn Event.times_listed(self, line: Int) -> Int {
+pub spec fn Event.times_listed(self, line: Int) -> Int {
   @entries.sum(entry => Int(entry.reading.line == line))
 }
 

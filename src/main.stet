@@ -1,16 +1,14 @@
 // locate --layers FILE --stations FILE READINGS
 import cli
 import io
-import parallel
 import system
-import ./events
 import ./intake
 import ./layers
+import ./listing { Listing }
 import ./location { Locator }
-import ./readings { BadHeader, Catalogue, TimingError }
-import ./report
+import ./readings { BadHeader, TimingError }
 import ./search { Volume }
-import ./stations
+import ./stations { Network }
 
 type Kilometres = F64 where 0.001 <= it <= 6371.0, "must be from 0.001 to 6371 km"
 
@@ -51,60 +49,76 @@ fn locator_for(options: Options) -> Locator {
   Locator { model, volume, depth_span: F64(metres(options.depth_span)) }
 }
 
-fn read_catalogue(options: Options) -> Catalogue {
-  station_text = io.read_text(options.stations.path())
-  network = stations.parse(station_text) catch e {
-    fail BadInput { message: "{options.stations.text()}: {e}" }
-  }
-
-  var input = io.reader_or_stdin(options.readings.path())
-  intake.read_all(edit input, network, options.error) catch BadHeader(e) {
-    fail BadInput { message: "{options.readings.text()}: {e}" }
-  }
+fn network_for(options: Options) -> Network {
+  text = io.read_text(options.stations.path())
+  stations.parse(text) catch e { fail BadInput { message: "{options.stations.text()}: {e}" } }
 }
 
-// Events are located this many at a time, so that only their reports are held. With fewer, the
-// cores would spend longer waiting for the last of each batch.
-const batch_size = 400
+type NoReadings {}
+type LostOutput { cause: io.Error }
 
-// Prints each event's report, and returns whether they were all located.
-fn print_reports(catalogue: Catalogue, locator: Locator) -> Bool {
-  var are_all_located = true
-  io.with_stdout(add => {
-    for first in 0..catalogue.event_count() by batch_size {
-      reports = parallel.filled_by(min(batch_size, catalogue.event_count() - first), index => {
-        event = events.locate(catalogue, first + index, locator)
-        (report.event_text(event), event.location is not none)
-      })
+// Reads the readings, and prints a report on each event.
+fn locate_all(
+  edit input: io.Reader,
+  take network: Network,
+  default_error: TimingError,
+  locator: Locator,
+) -> Listing {
+  proved require input.position() == 0 and input.end == system.no_limit
+  claim never uses files except [files.read]
 
-      for index, (text, is_located) in reports {
-        if first + index > 0 { add("\n") }
-        add(text)
-        are_all_located = are_all_located and is_located
+  // It prints the reports, and nothing else.
+  claim if succeeds { io.printed() == listing.joined(result.reports) }
+
+  // Among them, each line of readings is listed exactly once, and no other line is.
+  claim every contents: List<u8> {
+    if succeeds and io.holds(old input.name, contents) {
+      every line: Int {
+        listing.times_listed(result.reports, line) == intake.times_due(contents.parts('\n'), line)
       }
     }
-  })
+  }
 
-  are_all_located
+  // It only says that there are no readings if there are none.
+  claim every contents: List<u8> {
+    if (fails NoReadings) and io.holds(old input.name, contents) {
+      every line: Int { intake.times_due(contents.parts('\n'), line) == 0 }
+    }
+  }
+
+  catalogue = intake.read_all(edit input, network, default_error)
+  if catalogue.event_count() == 0 { fail NoReadings {} }
+  listing.print(catalogue, locator) catch cause { fail LostOutput { cause } }
 }
+
+fn run(options: Options) -> Listing {
+  (locator, network) = (locator_for(options), network_for(options))
+  var input = io.reader_or_stdin(options.readings.path())
+  locate_all(edit input, network, options.error, locator)
+}
+
+// The exit code of a program that SIGPIPE has ended, as after `| head`.
+const closed_pipe = 141
 
 fn report_error(exit_code: u8, message: Str) -> u8 {
   io.report(exit_code, "locate: {system.unquoted_line(message)}")
 }
 
 fn main() -> u8 {
+  claim locate_all.calls.size <= 1
+  claim never uses Stdout except [locate_all, cli.read, cli.report]
+
   options = cli.read<Options>("locate") catch e { return cli.report(e) }
-  (locator, catalogue) = (locator_for(options), read_catalogue(options)) catch failure {
+  listed = run(options) catch failure {
     return match failure {
       BadInput(bad) => report_error(2, bad.message)
+      BadHeader(e) => report_error(2, "{options.readings.text()}: {e}")
       io.Error(e) => report_error(2, "{e}")
+      NoReadings(_) => report_error(1, "there are no readings")
+      LostOutput(lost) if lost.cause.reason is :closed => closed_pipe
+      LostOutput(lost) => report_error(3, "the output is incomplete: {lost.cause}")
     }
   }
 
-  if catalogue.event_count() == 0 { return report_error(1, "there are no readings") }
-  are_all_located = print_reports(catalogue, locator) catch e {
-    return report_error(3, "the output is incomplete: {e}")
-  }
-
-  if are_all_located { 0 } else { 1 }
+  if listed.are_all_located { 0 } else { 1 }
 }

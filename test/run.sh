@@ -62,3 +62,14 @@ expect_exit 1 "$PROGRAM" --layers layers --stations stations many
 { echo 'Event e'; seq -f 'Event e%g' 1000; } > names
 grep '^Event ' out | diff names -
 [ "$(grep -c 'depth      3.00 km' out)" = 1000 ]
+
+# The rows on the page are the file's lines, each once, though the file is read in many pieces.
+seq 2 4004 > lines
+awk '$1 ~ /^[0-9]+$/ && / (used|rejected: .*)$/ { print $1 }' out | diff lines -
+
+if [ -w /dev/full ]; then
+  code=0
+  "$PROGRAM" --layers layers --stations stations many > /dev/full 2> err || code=$?
+  [ "$code" = 3 ]
+  expect_text err 'the output is incomplete'
+fi

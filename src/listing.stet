@@ -1,0 +1,127 @@
+// Locates every event in a catalogue, and prints their reports.
+import io
+import ./events { Event }
+import ./location { Locator }
+import ./readings { Catalogue }
+import ./report
+
+// Events are located this many at a time, so that only their reports are held. With fewer, the
+// cores would spend longer waiting for the last of each batch.
+const batch_size = 400
+
+pub type Report { pub readonly text: Text, is_located: Bool, pub readonly event: ProofOnly<Event> }
+  claim @text == report.event_text(@event)
+  claim @is_located == (@event.location is not none)
+
+fn Report.new(catalogue: Catalogue, index: Size, locator: Locator) -> Report {
+  require index < catalogue.event_count()
+  claim is_about(result, catalogue, index)
+
+  event = events.locate(catalogue, index, locator)
+  Report {
+    text: report.event_text(event),
+    is_located: event.location is not none,
+    event: proof_only(event),
+  }
+}
+
+// The reports' texts, with a blank line between each and the next.
+pub spec fn joined(reports: [Report]) -> [u8] {
+  last = reports.last() else return []
+  before = reports[..reports.size - 1]
+  if before.is_empty() { last.text } else { joined(before) + ['\n'] + last.text }
+}
+
+pub spec fn times_listed(reports: [Report], line: Int) -> Int {
+  reports.sum(each => each.event.times_listed(line))
+}
+
+pub data Listing { are_all_located: Bool, reports: ProofOnly<List<Report>> }
+
+pub fn print(catalogue: Catalogue, locator: Locator) -> Listing fails io.Error {
+  claim if succeeds { io.printed() == joined(result.reports) }
+
+  // No batch is left out or printed twice.
+  claim if succeeds {
+    every line: Int {
+      times_listed(result.reports, line) == catalogue.times_noted(line)
+    }
+  }
+
+  claim if succeeds {
+    result.are_all_located == every each in result.reports { each.event.location is not none }
+  }
+
+  var done = 0, are_all_located = true
+  spec var shown: List<Report> = []
+  while done < catalogue.event_count() {
+    invariant 0 <= done <= catalogue.event_count() and lists_the_first(catalogue, shown, done)
+    invariant io.printed() == joined(shown)
+    invariant are_all_located == every each in shown { each.is_located }
+    invariant io.write_stdout never failed
+      and Console.print never called
+      and Stdout.write never called
+
+    count = min(batch_size, catalogue.event_count() - done)
+    reports = batch(catalogue, done, count, locator)
+    io.write_stdout(batch_text(reports, done > 0, proof_only(shown)))
+    are_all_located = are_all_located and reports.all(each => each.is_located)
+    spec shown = shown + reports
+    done += count
+  }
+
+  proof adds_up(catalogue, shown)
+  Listing { are_all_located, reports: proof_only(shown) }
+}
+
+// The reports on a run of events, which are located on all cores. With `parallel.filled_by`, the
+// prover would have to show that a search never panics.
+fn batch(catalogue: Catalogue, first: Size, count: Size, locator: Locator) -> List<Report> {
+  require first + count <= catalogue.event_count()
+  claim result.size == count
+    and every index in 0..count { is_about(result[index], catalogue, first + index) }
+
+  var slots = List.filled<Report?>(count, none)
+  slots.parallel_each((index, edit slot) => {
+    invariant slots.size == count
+    invariant every at in 0..index {
+      slots[at] is some(made) and is_about(made, catalogue, first + at)
+    }
+
+    slot = Report(catalogue, first + index, locator)
+  })
+
+  slots.map(slot => slot else panic("each slot was filled"))
+}
+
+// Whether a report lists just the lines of one of a catalogue's events.
+spec fn is_about(made: Report, catalogue: Catalogue, event: Int) -> Bool {
+  0 <= event < catalogue.event_count() and every line: Int {
+    made.event.times_listed(line) == catalogue.times_under(event, line)
+  }
+}
+
+fn batch_text(reports: [Report], has_earlier: Bool, earlier: ProofOnly<List<Report>>) -> Text {
+  proved require has_earlier == (earlier.size > 0)
+  claim joined(earlier) + result == joined(earlier + reports)
+
+  var text = ""
+  for index, each in reports {
+    invariant joined(earlier) + text == joined(earlier + reports[..index])
+
+    if has_earlier or index > 0 { text.add("\n") }
+    text.add(each.text)
+  }
+
+  text
+}
+
+// Whether there's a report for each of a catalogue's first events, in order.
+spec fn lists_the_first(catalogue: Catalogue, reports: [Report], count: Int) -> Bool {
+  reports.size == count and every index in 0..count { is_about(reports[index], catalogue, index) }
+}
+
+proof fn adds_up(catalogue: Catalogue, reports: [Report]) {
+  require lists_the_first(catalogue, reports, catalogue.event_count())
+  claim every line: Int { times_listed(reports, line) == catalogue.times_noted(line) }
+}
