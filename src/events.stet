@@ -3,7 +3,7 @@ import ./layers { Model }
 import ./location { Location, Locator, min_picks }
 import ./misfit { Prediction, Source }
 import ./outliers { Sifted }
-import ./readings { Catalogue, Fault, Pick, Reading }
+import ./readings { Catalogue, Fault, Pick, Reading, has_no_repeats }
 
 pub type Rejection = faulty(Fault) | outlier(Prediction?) | too_few
 pub type Outcome = used(Prediction) | rejected(Rejection)
@@ -25,6 +25,8 @@ pub type Event {
   claim every entry in @entries {
     if entry.outcome is :used(_) { entry.reading.status is :usable(_) }
   }
+  // So a repeated reading never counts toward the four.
+  claim has_no_repeats(@entries.map(entry => entry.reading))
 
 // What's decided about a reading before its event is located.
 type Standing = kept(Pick) | outvoted(Pick) | faulty(Fault)
@@ -79,6 +81,7 @@ fn entries_for(screened: [Screened], source: Source?, model: Model) -> List<Entr
 }
 
 fn Event.new(name: Str, readings: [Reading], locator: Locator) -> Event {
+  proved require has_no_repeats(readings)
   claim every line: Int { result.times_listed(line) == times_read(readings, line) }
   claim if readings.count(reading => reading.status is :usable(_)) < 4 { result.location is none }
 

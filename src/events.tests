@@ -16,7 +16,7 @@ fn readings_of(lines: [Line]) -> List<Reading> {
   picks = exact_picks(Point { east: 4000, north: -3000, depth: 11_000 }, close_sites, Phase.all)
   List.filled_by(lines.size, index => {
     status: Status = if lines[index].is_faulty { :faulty(:bad_time) } else { :usable(picks[index]) }
-    Reading { line: index, station: "", phase: "", status }
+    Reading { line: index, station: "{index}", phase: "", status }
   })
 }
 
@@ -76,7 +76,13 @@ test "an outlier is listed with its residual, and has no effect on the location"
 
 // Every number has to be the plain version's, to the last bit.
 fn check_against_plain(scene: quakes.Scene) {
-  all = scene.picks.map(pick => Reading { line: 0, station: "", phase: "", status: :usable(pick) })
+  all = List.filled_by(scene.picks.size, index => Reading {
+    line: index,
+    station: "{index}",
+    phase: "",
+    status: :usable(scene.picks[index]),
+  })
+
   event = Event("e", all, scene.locator)
 
   wild = wild_picks.find(scene.picks, scene.locator)

@@ -76,6 +76,16 @@ test "every bad line is listed with its reason" with scenarios {
   })
 }
 
+test "repeats of three readings don't add up to a location" with scenarios {
+  lines = reading_file.lines()
+  input = [lines[0], lines[1], lines[2], lines[3], lines[1], " {lines[2]}", lines[3]].join("\n")
+  with_example(() => {
+    ran = run_command("{tables} -", input: input)
+    expect ran.exit_code == 1 and ran.stdout.contains("NOT LOCATED")
+    expect ran.stdout.count("rejected: repeats line") == 3
+  })
+}
+
 test "input that can't be used is refused" with scenarios {
   with_example(() => {
     expect run_command("{tables} x") == refusal("\"x\": no such file or folder")

@@ -152,27 +152,57 @@ fn Catalogue.note(edit self, text: Str) -> (Text, Note) {
   claim result.1.line == @line_count and @line_count == old @line_count
   claim identical(@events, old @events)
 
-  header = @header else panic("the first line was the header")
-  with_cells(text, (cells, is_valid) => {
-    label =
-      @labels.position_or_insert((cell(cells, header.station), cell(cells, header.phase)), true)
-    moment = time.parse(cell(cells, header.time))
-    error_text = cell(cells, header.error)
-    error = if error_text.is_empty() { some(@default_error) } else { error_of(error_text) }
-    flaw = flaw_of(is_valid and cells.size <= header.size, moment is not none, error is not none)
-    note = Note {
-      line: @line_count,
-      time: moment else Moment.epoch(),
-      error: error else @default_error,
-      label: u32(label),
-      flaw,
-    }
+  // The note says what the line does.
+  claim if @header is some(header) and header.cells(text) returns cells {
+    result.0 == cells.event
+      and result.1.label < @labels.size
+      and @labels.key_at(result.1.label) == (cells.station, cells.phase)
+      and (result.1.flaw is :sound)
+        == (cells.is_well_formed and cells.time is not none and cells.error is not :bad)
+      and (cells.time is none or cells.time == result.1.time)
+  }
 
-    (copy cell(cells, header.event), note)
+  header = @header else panic("the first line was the header")
+  Cells { event, station, phase, time: moment, error, is_well_formed } = header.cells(text)
+  note = Note {
+    line: @line_count,
+    time: moment else Moment.epoch(),
+    error: if error is :given(seconds) { seconds } else { @default_error },
+    label: u32(@labels.position_or_insert((station, phase), true)),
+    flaw: flaw_of(is_well_formed, moment is not none, error is not :bad),
+  }
+
+  (event, note)
+}
+
+type ErrorCell = empty | given(TimingError) | bad
+
+// What a line says. It's well formed if its quotes are right, and it has no cells to spare.
+data Cells {
+  event: Text,
+  station: Text,
+  phase: Text,
+  time: Moment?,
+  error: ErrorCell,
+  is_well_formed: Bool,
+}
+
+fn Header.cells(self, text: Str) -> Cells {
+  with_cells(text, (cells, is_valid) => Cells {
+    event: cell(cells, @event),
+    station: cell(cells, @station),
+    phase: cell(cells, @phase),
+    time: time.parse(cell(cells, @time)),
+    error: error_of(cell(cells, @error)),
+    is_well_formed: is_valid and cells.size <= @size,
   })
 }
 
-fn error_of(text: Str) -> TimingError? { TimingError.of(try text.to_float()) }
+fn error_of(text: Str) -> ErrorCell {
+  if text.is_empty() { return :empty }
+  seconds = text.to_float() else return :bad
+  :given(TimingError.of(seconds) else return :bad)
+}
 
 table flaw_of(is_well_formed: Bool, has_time: Bool, has_error: Bool) -> Flaw {
   false | _     | _     => :malformed
@@ -204,10 +234,36 @@ fn add_note(edit events: Map<Text, List<Note>>, event: Str, note: Note) {
       == (old events).values().sum(notes => times_among(notes, line)) + Int(note.line == line)
   }
 
+  // The note goes last under its own event, and the others are left alone.
+  claim events.get(event) is some(notes)
+    and identical(notes, ((old events).get(event) else []) + [note])
+  claim every other: Text {
+    other == event or identical(events.get(other), (old events).get(other))
+  }
+
   events.get_or_insert(event, []).push(note)
 }
 
+spec fn Catalogue.is_sound(self, event: Str, note: Note) -> Bool {
+  note.flaw is :sound
+    and not event.is_empty()
+    and note.label < @labels.size
+    and @network.has(@labels.key_at(note.label).0)
+    and (@labels.key_at(note.label).1 == "P" or @labels.key_at(note.label).1 == "S")
+}
+
+// A reading's status if it's the first of its phase at its station.
 fn Catalogue.status(self, event: Str, note: Note) -> Status {
+  claim (result is :usable(_)) == @is_sound(event, note)
+  claim result is not :faulty(:repeats(_))
+  claim if result is :usable(pick) {
+    pick.time == note.time
+      and identical(pick.error, note.error)
+      and @network.get(@labels.key_at(note.label).0) is some(station)
+      and identical(pick.station, station)
+      and pick.phase.letter == @labels.key_at(note.label).1
+  }
+
   if note.flaw is :malformed { return :faulty(:malformed) }
   if event.is_empty() { return :faulty(:no_event) }
   (code, letter) = @labels.key_at(note.label)
@@ -218,23 +274,81 @@ fn Catalogue.status(self, event: Str, note: Note) -> Status {
   :usable(Pick { station, phase, time: note.time, error: note.error })
 }
 
+// Whether a note is sound, and no sound one before it has its station and phase.
+spec fn Catalogue.counts(self, event: Str, notes: [Note], index: Int) -> Bool {
+  0 <= index < notes.size and @is_sound(event, notes[index]) and every earlier in 0..index {
+    not (@is_sound(event, notes[earlier]) and notes[earlier].label == notes[index].label)
+  }
+}
+
+fn Catalogue.statuses(self, event: Str, notes: [Note]) -> List<Status> {
+  claim result.size == notes.size
+  claim every index, status in result { (status is :usable(_)) == @counts(event, notes, index) }
+
+  var statuses = List<Status>(), first_lines = Map<u32, Int>()
+  for index, note in notes {
+    invariant statuses.size == index
+    invariant every at in 0..index { (statuses[at] is :usable(_)) == @counts(event, notes, at) }
+    invariant every label: u32 {
+      first_lines.has(label)
+        == any at in 0..index { notes[at].label == label and @is_sound(event, notes[at]) }
+    }
+
+    var status = @status(event, note)
+    if status is :usable(_) {
+      if first_lines.get(note.label) is some(first) {
+        status = :faulty(:repeats(first))
+      } else {
+        first_lines[note.label] = note.line
+      }
+    }
+
+    statuses.push(status)
+  }
+
+  statuses
+}
+
+// Whether no two usable readings are of one phase at one station.
+pub spec fn has_no_repeats(readings: [Reading]) -> Bool {
+  every later in 0..readings.size {
+    every earlier in 0..later {
+      if readings[earlier].status is :usable(_) and readings[later].status is :usable(_) {
+        readings[earlier].station != readings[later].station
+          or readings[earlier].phase != readings[later].phase
+      }
+    }
+  }
+}
+
 pub fn Catalogue.readings(self, event: Size) -> List<Reading> {
   require event < @event_count()
   claim every line: Int {
     result.sum(reading => Int(reading.line == line)) == @times_under(event, line)
   }
 
-  notes = @events.value_at(event)
-  var first_lines = Map<u32, Int>()
-  statuses = notes.map(note => {
-    status = @status(@name(event), note)
-    if status is not :usable(_) { return status }
-    first = first_lines.get_or_insert(note.label, note.line)
-    if first == note.line { status } else { :faulty(:repeats(first)) }
-  })
+  claim every index, reading in result {
+    (reading.status is :usable(_)) == @counts(@events.key_at(event), @events.value_at(event), index)
+  }
 
-  List.filled_by(notes.size, index => {
+  claim has_no_repeats(result)
+
+  notes = @events.value_at(event)
+  statuses = @statuses(@name(event), notes)
+  readings = List.filled_by(notes.size, index => {
     (station, phase) = @labels.key_at(notes[index].label)
     Reading { line: notes[index].line, station, phase, status: statuses[index] }
   })
+
+  // Two labels are never the same station and phase.
+  prove every label in 0..@labels.size { @labels.position(@labels.key_at(label)) == label }
+  prove every later in 0..notes.size {
+    every earlier in 0..later {
+      if statuses[earlier] is :usable(_) and statuses[later] is :usable(_) {
+        notes[earlier].label != notes[later].label
+      }
+    }
+  }
+
+  readings
 }
