@@ -85,6 +85,8 @@ fn Event.new(name: Str, readings: [Reading], locator: Locator) -> Event {
   claim every line: Int { result.times_listed(line) == times_read(readings, line) }
   claim if readings.count(reading => reading.status is :usable(_)) < 4 { result.location is none }
 
+  claim if result.location is some(found) { found.is_judged_by(locator) }
+
   // It's only left unlocated if fewer than four readings are neither faulty nor outliers.
   claim if result.location is none {
     result.entries.count(entry => entry.outcome is :rejected(:too_few)) < 4
@@ -113,6 +115,8 @@ pub fn locate(catalogue: Catalogue, event: Size, locator: Locator) -> Event {
   claim every line: Int {
     result.times_listed(line) == catalogue.times_under(event, line)
   }
+
+  claim if result.location is some(found) { found.is_judged_by(locator) }
 
   Event(catalogue.name(event), catalogue.readings(event), locator)
 }

@@ -15,7 +15,7 @@ pub type Report { pub readonly text: Text, is_located: Bool, pub readonly event:
 
 fn Report.new(catalogue: Catalogue, index: Size, locator: Locator) -> Report {
   require index < catalogue.event_count()
-  claim is_about(result, catalogue, index)
+  claim is_about(result, catalogue, index, locator)
 
   event = events.locate(catalogue, index, locator)
   Report {
@@ -36,6 +36,10 @@ pub spec fn times_listed(reports: [Report], line: Int) -> Int {
   reports.sum(each => each.event.times_listed(line))
 }
 
+pub spec fn Report.is_judged_by(self, locator: Locator) -> Bool {
+  if @event.location is some(found) { found.is_judged_by(locator) } else { true }
+}
+
 pub data Listing { are_all_located: Bool, reports: ProofOnly<List<Report>> }
 
 pub fn print(catalogue: Catalogue, locator: Locator) -> Listing fails io.Error {
@@ -52,10 +56,15 @@ pub fn print(catalogue: Catalogue, locator: Locator) -> Listing fails io.Error {
     result.are_all_located == every each in result.reports { each.event.location is not none }
   }
 
+  claim if succeeds {
+    every each in result.reports { each.is_judged_by(locator) }
+  }
+
   var done = 0, are_all_located = true
   spec var shown: List<Report> = []
   while done < catalogue.event_count() {
-    invariant 0 <= done <= catalogue.event_count() and lists_the_first(catalogue, shown, done)
+    invariant 0 <= done <= catalogue.event_count()
+      and lists_the_first(catalogue, shown, done, locator)
     invariant io.printed() == joined(shown)
     invariant are_all_located == every each in shown { each.is_located }
     invariant io.write_stdout never failed
@@ -70,7 +79,6 @@ pub fn print(catalogue: Catalogue, locator: Locator) -> Listing fails io.Error {
     done += count
   }
 
-  proof adds_up(catalogue, shown)
   Listing { are_all_located, reports: proof_only(shown) }
 }
 
@@ -79,13 +87,13 @@ pub fn print(catalogue: Catalogue, locator: Locator) -> Listing fails io.Error {
 fn batch(catalogue: Catalogue, first: Size, count: Size, locator: Locator) -> List<Report> {
   require first + count <= catalogue.event_count()
   claim result.size == count
-    and every index in 0..count { is_about(result[index], catalogue, first + index) }
+    and every index in 0..count { is_about(result[index], catalogue, first + index, locator) }
 
   var slots = List.filled<Report?>(count, none)
   slots.parallel_each((index, edit slot) => {
     invariant slots.size == count
     invariant every at in 0..index {
-      slots[at] is some(made) and is_about(made, catalogue, first + at)
+      slots[at] is some(made) and is_about(made, catalogue, first + at, locator)
     }
 
     slot = Report(catalogue, first + index, locator)
@@ -94,9 +102,9 @@ fn batch(catalogue: Catalogue, first: Size, count: Size, locator: Locator) -> Li
   slots.map(slot => slot else panic("each slot was filled"))
 }
 
-// Whether a report lists just the lines of one of a catalogue's events.
-spec fn is_about(made: Report, catalogue: Catalogue, event: Int) -> Bool {
-  0 <= event < catalogue.event_count() and every line: Int {
+// Whether a report lists just the lines of one of a catalogue's events, and has a fair verdict.
+spec fn is_about(made: Report, catalogue: Catalogue, event: Int, locator: Locator) -> Bool {
+  0 <= event < catalogue.event_count() and made.is_judged_by(locator) and every line: Int {
     made.event.times_listed(line) == catalogue.times_under(event, line)
   }
 }
@@ -117,11 +125,12 @@ fn batch_text(reports: [Report], has_earlier: Bool, earlier: ProofOnly<List<Repo
 }
 
 // Whether there's a report for each of a catalogue's first events, in order.
-spec fn lists_the_first(catalogue: Catalogue, reports: [Report], count: Int) -> Bool {
-  reports.size == count and every index in 0..count { is_about(reports[index], catalogue, index) }
-}
-
-proof fn adds_up(catalogue: Catalogue, reports: [Report]) {
-  require lists_the_first(catalogue, reports, catalogue.event_count())
-  claim every line: Int { times_listed(reports, line) == catalogue.times_noted(line) }
+spec fn lists_the_first(
+  catalogue: Catalogue,
+  reports: [Report],
+  count: Int,
+  locator: Locator,
+) -> Bool {
+  reports.size == count
+    and every index in 0..count { is_about(reports[index], catalogue, index, locator) }
 }

@@ -25,15 +25,25 @@ pub data Location {
 
 // A range that reaches the floor or a side of the volume may go on outside it, to any depth. And if
 // even the best source misses by five errors, a narrow range around it means nothing.
+spec fn pins_down(found: Solution, volume: Volume, depth_span: F64) -> Bool {
+  found.depth.high - found.depth.low <= depth_span
+    and found.excess_variance <= 25.0
+    and found.depth.high < F64(volume.floor)
+    and -F64(volume.reach) < found.east.low
+    and found.east.high < F64(volume.reach)
+    and -F64(volume.reach) < found.north.low
+    and found.north.high < F64(volume.reach)
+}
+
+// Whether a location's verdict is the one that its own ranges call for, and they're around its own
+// depth.
+pub spec fn Location.is_judged_by(self, locator: Locator) -> Bool {
+  (@verdict is :pinned_down) == pins_down(@solution, locator.volume, locator.depth_span)
+    and @source.depth == @solution.best.point.depth
+}
+
 fn judge_depth(found: Solution, volume: Volume, depth_span: F64) -> DepthVerdict {
-  claim (result is :pinned_down)
-    == (found.depth.high - found.depth.low <= depth_span
-      and found.excess_variance <= 25.0
-      and found.depth.high < F64(volume.floor)
-      and -F64(volume.reach) < found.east.low
-      and found.east.high < F64(volume.reach)
-      and -F64(volume.reach) < found.north.low
-      and found.north.high < F64(volume.reach))
+  claim (result is :pinned_down) == pins_down(found, volume, depth_span)
 
   reach = F64(volume.reach)
   clears_sides = [found.east, found.north].all(span => -reach < span.low and span.high < reach)
@@ -73,6 +83,7 @@ pub fn Locator.search(self, picks: [Pick]) -> Search {
 // `begun` is the search for these picks, if one has been made already.
 pub fn Locator.locate(self, picks: [Pick], take begun: Search? = none) -> Location {
   proved require picks.size >= min_picks
+  claim result.is_judged_by(self)
 
   var search = begun else @search(picks)
   (found, source) = (search.solution(), search.source())

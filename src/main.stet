@@ -38,6 +38,10 @@ fn metres(distance: Kilometres) -> Int {
 }
 
 fn locator_for(options: Options) -> Locator {
+  claim if succeeds {
+    (result.depth_span - options.depth_span * 1000.0).abs() <= 0.51
+  }
+
   text = io.read_text(options.layers.path())
   model = layers.parse(text) catch e { fail BadInput { message: "{options.layers.text()}: {e}" } }
   floor = metres(options.max_depth)
@@ -77,6 +81,11 @@ fn locate_all(
         listing.times_listed(result.reports, line) == intake.times_due(contents.parts('\n'), line)
       }
     }
+  }
+
+  // Each verdict on a depth is the one that the ranges in its own report call for.
+  claim if succeeds {
+    every each in result.reports { each.is_judged_by(locator) }
   }
 
   // It only says that there are no readings if there are none.

@@ -4,7 +4,7 @@ import unicode
 import ./events { Entry, Event, Rejection }
 import ./globe { Place }
 import ./layers { km }
-import ./location { DepthVerdict, Location, Warning }
+import ./location { DepthVerdict, Location, Locator, Warning }
 import ./misfit { Prediction }
 import ./rays { Route }
 import ./readings { Fault }
@@ -65,23 +65,55 @@ fn either_side(span: Span, best: F64, unit: F64, less: Str, more: Str) -> Text {
   "{fixed(-low, 2)} {less} to {fixed(high, 2)} {more}"
 }
 
-fn location_table(found: Location) -> Text {
+// The range of depths that's printed, in km.
+fn printed_depths(span: Span) -> (F64, F64) {
+  // It takes in the whole range, and each end moves by no more than 10 m.
+  claim if span.low.abs() <= 1e7 and span.high.abs() <= 1e7 {
+    -1e-6 <= span.low - result.0 * 1000.0 <= 10.000001
+      and -1e-6 <= result.1 * 1000.0 - span.high <= 10.000001
+  }
+
+  rounded_outward(span.low, span.high, 1000.0)
+}
+
+// The analyst never reads that a depth is pinned down beside a range that's too wide, but for the
+// 20 m that rounding outward can add.
+pub proof fn a_pinned_range_looks_narrow(found: Location, locator: Locator) {
+  require found.is_judged_by(locator) and locator.depth_span <= 1e7
+  require found.solution.depth.low.abs() <= 1e7 and found.solution.depth.high.abs() <= 1e7
+
+  spec printed = printed_depths(found.solution.depth)
+  claim if verdict_text(found.verdict) == "The depth is pinned down." {
+    (printed.1 - printed.0) * 1000.0 <= locator.depth_span + 20.001
+  }
+}
+
+fn depth_range_text(span: Span) -> Text {
+  (shallowest, deepest) = printed_depths(span)
+  "{fixed(shallowest, 2)} to {fixed(deepest, 2)} km"
+}
+
+fn location_rows(found: Location) -> List<List<Text>> {
+  claim result.size == 5
+    and result[3].size == 3
+    and result[3][0] == "depth"
+    and result[3][2] == depth_range_text(found.solution.depth)
+
   place = Place.at(found.source.epicentre)
   spans = found.solution
   north = either_side(spans.north, F64(spans.best.point.north), 1000.0, "km south", "km north")
   east = either_side(spans.east, F64(spans.best.point.east), 1000.0, "km west", "km east")
   origin = either_side(spans.origin, spans.best.origin, 1.0, "s earlier", "s later")
-  (shallowest, deepest) = rounded_outward(spans.depth.low, spans.depth.high, 1000.0)
-  depths = "{fixed(shallowest, 2)} to {fixed(deepest, 2)} km"
-  rows: List<List<Text>> = [
+  [
     ["", "best fit", "fits almost as well"],
     ["latitude", fixed(place.latitude, 4), north],
     ["longitude", fixed(place.longitude, 4), east],
-    ["depth", "{fixed(km(found.source.depth), 2)} km", depths],
+    ["depth", "{fixed(km(found.source.depth), 2)} km", depth_range_text(spans.depth)],
     ["origin", "{(found.source.time + 500us).round_down(1ms)}", origin],
   ]
-  unicode.format_table(rows, [])
 }
+
+fn location_table(found: Location) -> Text { unicode.format_table(location_rows(found), []) }
 
 fn fit_summary(entries: [Entry]) -> Text {
   used = entries.filter_map(entry => if entry.outcome is :used(prediction) {
@@ -101,7 +133,16 @@ fn prediction_cells(prediction: Prediction) -> List<Text> {
   [fixed(distance_km, 1), route_text(route), fixed(travel_time, 3), fixed(residual, 3)]
 }
 
+// Whether a row begins with an entry's line number, and ends with what became of it.
+spec fn shows(row: [Text], entry: Entry) -> Bool {
+  row.size == 8
+    and row[0] == signed_decimal(entry.reading.line)
+    and if entry.outcome is :used(_) { row[7] == "used" } else { row[7].starts_with("rejected: ") }
+}
+
 fn entry_row(entry: Entry) -> List<Text> {
+  claim shows(result, entry)
+
   var row: List<Text> = ["{entry.reading.line}", entry.reading.station, entry.reading.phase]
   row.append(match entry.outcome {
     :used(prediction) | :rejected(:outlier(some(prediction))) => prediction_cells(prediction)
@@ -112,26 +153,59 @@ fn entry_row(entry: Entry) -> List<Text> {
   row
 }
 
-fn entry_table(entries: [Entry]) -> Text {
+fn entry_rows(entries: [Entry]) -> List<List<Text>> {
+  claim result.size == entries.size + 1
+  claim every index, entry in entries { shows(result[index + 1], entry) }
+
   var rows: List<List<Text>> = [
     ["line", "station", "phase", "km", "path", "travel s", "residual s", "status"],
   ]
   rows.append(entries.map(entry_row))
-  unicode.format_table(rows, [:right, :left, :left, :right, :left, :right, :right, :left])
+  rows
+}
+
+fn entry_table(entries: [Entry]) -> Text {
+  unicode.format_table(entry_rows(entries), [
+    :right,
+    :left,
+    :left,
+    :right,
+    :left,
+    :right,
+    :right,
+    :left,
+  ])
+}
+
+fn heading(event: Event) -> Text {
+  name = printf.replace_control_chars(event.name)
+  if name.is_empty() { "Readings with no event\n" } else { "Event {name}\n" }
+}
+
+const not_located: Text = "NOT LOCATED: fewer than {location.min_picks} readings are usable.\n"
+
+fn remarks(found: Location, entries: [Entry]) -> Text {
+  warnings = found.warnings.map(warning => "Warning: {warning_text(warning)}\n")
+  "{warnings.join("")}{fit_summary(entries)}\n"
 }
 
 pub fn event_text(event: Event) -> Text {
-  name = printf.replace_control_chars(event.name)
-  var text: Text = if name.is_empty() { "Readings with no event\n" } else { "Event {name}\n" }
-  if event.location is some(found) {
-    text.add("{location_table(found)}{verdict_text(found.verdict)}\n")
-    for warning in found.warnings { text.add("Warning: {warning_text(warning)}\n") }
-    text.add("{fit_summary(event.entries)}\n")
+  // An event's own verdict follows its own ranges, and one with no location shows none.
+  claim if event.location is some(found) {
+    result.starts_with(heading(event) + location_table(found) + verdict_text(found.verdict))
   } else {
-    text.add("NOT LOCATED: fewer than {location.min_picks} readings are usable.\n")
+    result == heading(event) + not_located + "\n" + entry_table(event.entries)
   }
 
-  "{text}\n{entry_table(event.entries)}"
+  claim result.ends_with(entry_table(event.entries))
+
+  summary: Text = if event.location is some(found) {
+    "{location_table(found)}{verdict_text(found.verdict)}\n{remarks(found, event.entries)}"
+  } else {
+    not_located
+  }
+
+  "{heading(event)}{summary}\n{entry_table(event.entries)}"
 }
 
 expect fixed(-0.0004, 3) == "0.000"

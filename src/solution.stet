@@ -41,7 +41,7 @@ pub type Search {
   scorer: Scorer,
   guide: Guide,
   volume: Volume,
-  best: Trial,
+  pub readonly best: Trial,
   samples: Samples,
   rivals: List<Trial>,
 }
@@ -62,7 +62,11 @@ pub fn Search.new(take scorer: Scorer, volume: Volume) -> Search {
   Search { scorer, guide, volume, best, samples, rivals }
 }
 
-pub fn Search.source(self) -> Source { @scorer.source(@best) }
+pub fn Search.source(self) -> Source {
+  claim result.depth == @best.point.depth
+
+  @scorer.source(@best)
+}
 
 pub fn Search.misses(edit self, picks: [Pick]) -> List<F64> { @scorer.misses(@source(), picks) }
 
@@ -116,6 +120,8 @@ fn Search.find_edges(edit self, edges: [Edge], limit: F64) -> List<F64> {
 }
 
 pub fn Search.solution(edit self) -> Solution {
+  claim identical(result.best, @best) and identical(@best, old @best)
+
   limit = misfit_limit(@best.misfit, @scorer.pick_count())
   region = Region { best_misfit: @best.misfit, limit, total_weight: @scorer.total_weight }
   edges = Axis.all.flat_map(axis => End.all.map(end => Edge { region, axis, end }))
