@@ -5,6 +5,8 @@
 // are in km, and times in seconds.
 //
 // A search turns on the last bit of these times, so any change to the arithmetic changes reports.
+part earliest
+
 import masks
 import ./layers { Depth, Model, Phase, km }
 import ./rows { Metres, Row, greater, lanes, zeros }
@@ -280,6 +282,9 @@ pub type Fans {
   pub readonly halves: List<SourceHalf>,
   pub readonly fans: List<Fan>,
 }
+  claim every fan in @fans {
+    every wave in fan.head_waves { wave.source_half < @halves.size }
+  }
 
 pub fn Fans.new(model: Model, band: Band, receivers: [Receiver]) -> Fans {
   var halves = List<SourceHalf>(), starts = [0; 3]
@@ -343,6 +348,7 @@ pub type Rays {
   // Until the direct ray lands, this is its slope. If it's never the earliest, it isn't shot.
   pub readonly direct_slowness: Row = [0.0; lanes],
   delay: Row = [0.0; lanes],
+  direct_time: ProofOnly<Row?> = proof_only(none),  // none until it has landed
 }
 
 // The numbers that depend on each lane's last leg. The first two are only set if it's slow.
@@ -368,11 +374,28 @@ pub fn Volley.new(receiver_count: Size) -> Volley {
 }
 
 // Finds the earliest arrivals at the volley's distances. Every depth must be in the band.
-//
-// A shot has to wait for the one before it, so the receivers take turns. That keeps the processor
-// busy, and it needn't guess when a ray will land.
 pub simd fn Fans.shoot(self, depths: Metres, edit volley: Volley) {
   require volley.rays.size == @fans.size
+  claim volley.rays.size == @fans.size
+  claim every index, fan in @fans {
+    has_earliest(self, fan, depths, volley.rays[index])
+      and identical(volley.rays[index].distance, (old volley.rays)[index].distance)
+  }
+
+  shot_count = @time_all_head_waves(depths, edit volley)
+  @fly(depths, shot_count, edit volley)
+  @land_all(volley.shot[..shot_count], edit volley.rays, proof_only(depths))
+}
+
+// Also lists the receivers whose direct rays are needed, and returns how many there are.
+inline fn Fans.time_all_head_waves(self, depths: Metres, edit volley: Volley) -> Size {
+  proved require volley.rays.size == @fans.size
+  claim volley.rays.size == @fans.size and result <= volley.shot.size
+  claim lists_the_needed(self, volley.rays, volley.shot[..result], @fans.size)
+  claim every index, fan in @fans {
+    has_first_waves(self, fan, depths, volley.rays[index])
+      and identical(volley.rays[index].distance, (old volley.rays)[index].distance)
+  }
 
   volley.halves.grow_to(@halves.size, HalfRows {
     delay: [0.0; lanes],
@@ -384,13 +407,34 @@ pub simd fn Fans.shoot(self, depths: Metres, edit volley: Volley) {
 
   var shot_count = 0
   for index, fan in @fans {
+    invariant is_fresh(self, depths, volley.halves, volley.has_half)
+    invariant volley.halves.size >= @halves.size and volley.has_half.size >= @halves.size
+    invariant volley.rays.size == @fans.size and 0 <= shot_count <= volley.shot.size
+    invariant lists_the_needed(self, volley.rays, volley.shot[..shot_count], index)
+    invariant every at in 0..index { has_first_waves(self, @fans[at], depths, volley.rays[at]) }
+    invariant every at in 0..@fans.size {
+      identical(volley.rays[at].distance, (old volley.rays)[at].distance)
+    }
+
     @time_head_waves(fan, depths, edit volley.rays[index], edit volley.halves, edit volley.has_half)
     volley.shot[shot_count] = u32(index)
     shot_count += Int(fan.direct.may_be_first(volley.rays[index]))
   }
 
+  shot_count
+}
+
+// Adjusts the direct rays until they all reach their receivers.
+//
+// A shot has to wait for the one before it, so the receivers take turns. That keeps the processor
+// busy, and it needn't guess when a ray will land.
+inline fn Fans.fly(self, depths: Metres, shot_count: Size, edit volley: Volley) {
+  claim keeps_times(volley.rays, old volley.rays) and volley.shot == old volley.shot
+
   var flying = 0
   for index in volley.shot[..shot_count] {
+    invariant keeps_times(volley.rays, old volley.rays)
+
     direct = @fans[index].direct
     if direct.is_level { continue }
     direct.aim(depths, edit volley.rays[index], edit volley.last_legs[index])
@@ -399,9 +443,13 @@ pub simd fn Fans.shoot(self, depths: Metres, edit volley: Volley) {
   }
 
   for _ in 0..max_shots {
+    invariant keeps_times(volley.rays, old volley.rays)
+
     if flying == 0 { break }
     var turn = 0, still_flying = 0
     while turn < flying {
+      invariant keeps_times(volley.rays, old volley.rays)
+
       if turn + 3 <= flying and @are_alike(volley.in_flight[turn..turn + 3]) {
         @try_shots<3>(turn, edit volley, edit still_flying)
         turn += 3
@@ -415,7 +463,31 @@ pub simd fn Fans.shoot(self, depths: Metres, edit volley: Volley) {
   }
 
   if flying > 0 { panic("every ray lands") }
-  for index in volley.shot[..shot_count] { @fans[index].direct.land(edit volley.rays[index]) }
+}
+
+inline fn Fans.land_all(self, shot: [u32], edit rays: [Rays], depths: ProofOnly<Metres>) {
+  proved require rays.size == @fans.size and lists_the_needed(self, rays, shot, @fans.size)
+  proved require every index, fan in @fans { has_first_waves(self, fan, depths, rays[index]) }
+  claim every index, fan in @fans {
+    has_earliest(self, fan, depths, rays[index])
+      and identical(rays[index].distance, (old rays)[index].distance)
+  }
+
+  for turn, index in shot {
+    invariant every at in 0..rays.size {
+      if any done in 0..turn { shot[done] == at } {
+        has_earliest(self, @fans[at], depths, rays[at])
+          and identical(rays[at].distance, (old rays)[at].distance)
+      } else {
+        identical(rays[at], (old rays)[at])
+      }
+    }
+
+    spec before = rays[index]
+    prove has_first_waves(self, @fans[index], depths, before)
+    @fans[index].direct.land(edit rays[index])
+    prove has_earliest(self, @fans[index], depths, rays[index])
+  }
 }
 
 inline fn Fans.time_head_waves(
@@ -426,9 +498,20 @@ inline fn Fans.time_head_waves(
   edit halves: [HalfRows],
   edit has_half: [Bool],
 ) {
+  proved require is_fresh(self, depths, halves, has_half)
+  proved require halves.size >= @halves.size and has_half.size >= @halves.size
+  proved require every wave in fan.head_waves { wave.source_half < @halves.size }
+  claim is_fresh(self, depths, halves, has_half) and identical(rays.distance, old rays.distance)
+  claim has_first_waves(self, fan, depths, rays)
+
   distance = rays.distance
   var earliest = [F32.infinity(); lanes], slowness = [F32(0); lanes]
-  for wave in fan.head_waves {
+  for at, wave in fan.head_waves {
+    invariant is_fresh(self, depths, halves, has_half)
+    invariant every k in 0..lanes {
+      is_first_wave(self, fan.head_waves[..at], depths, k, distance[k], earliest[k])
+    }
+
     if masks.bitmask_x16(k => distance[k] >= wave.nearest) == 0 { continue }
     if not has_half[wave.source_half] {
       halves[wave.source_half] = @halves[wave.source_half].rows(depths)
@@ -444,10 +527,13 @@ inline fn Fans.time_head_waves(
   }
 
   (rays.time, rays.head_slowness) = (earliest, slowness)
+  rays.direct_time = proof_only(none)
 }
 
 // No direct ray is quicker than a grazing one. The margin is ten times what rounding can do.
 inline fn DirectRay.may_be_first(self, rays: Rays) -> Bool {
+  claim result or every k in 0..lanes { outruns(rays.time[k], self, rays.distance[k]) }
+
   masks.bitmask_x16(k => {
     rays.distance[k].mul_add(@fast_slowness, @grazing_delay) * 0.9999 <= rays.time[k]
   }) != 0
@@ -535,6 +621,8 @@ inline fn Fans.are_alike(self, three: [u32]) -> Bool {
 // that a ray covers is a rising, concave function of that. So Newton's method, begun with a shot
 // that can't be long, closes in from one side and needs no bracket, even for a grazing ray.
 inline fn Fans.try_shots<n>(self, turn: Size, edit volley: Volley, edit still_flying: Int) {
+  claim keeps_times(volley.rays, old volley.rays)
+
   var indexes = [u32(0); n], flight = Flight<n> {}
   for each in 0..n {
     index = volley.in_flight[turn + each]
@@ -578,6 +666,8 @@ inline fn Fans.try_shots<n>(self, turn: Size, edit volley: Volley, edit still_fl
 
   // A ray that has landed keeps its angle, so its time doesn't depend on the other lanes.
   for each in 0..n {
+    invariant keeps_times(volley.rays, old volley.rays)
+
     edit rays = volley.rays[indexes[each]]
     (distance, slope) = (rays.distance, rays.direct_slowness)
     var miss = copy zeros, adjusted = copy zeros
@@ -595,6 +685,14 @@ inline fn Fans.try_shots<n>(self, turn: Size, edit volley: Volley, edit still_fl
 
 // Takes the direct ray's time wherever it's the earliest.
 inline fn DirectRay.land(self, edit rays: Rays) {
+  claim identical(rays.distance, old rays.distance)
+  claim rays.direct_time is some(direct) and every k in 0..lanes {
+    identical(
+      rays.time[k],
+      if (old rays.time)[k] < direct[k] { (old rays.time)[k] } else { direct[k] },
+    )
+  }
+
   var time = [F32(0); lanes], slowness = [@fast_slowness; lanes]
   if @is_level {
     for k in 0..lanes { time[k] = rays.distance[k] * @fast_slowness }
@@ -609,6 +707,7 @@ inline fn DirectRay.land(self, edit rays: Rays) {
   }
 
   rays.direct_slowness = slowness
+  rays.direct_time = proof_only(some(time))
   for k in 0..lanes {
     rays.head_slowness[k] = if rays.time[k] < time[k] { rays.head_slowness[k] } else { 0.0 }
     rays.time[k] = if rays.time[k] < time[k] { rays.time[k] } else { time[k] }
