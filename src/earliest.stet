@@ -101,3 +101,151 @@ spec fn lists_the_needed(fans: Fans, rays: [Rays], shot: [u32], count: Int) -> B
       }
     }
 }
+
+// Whether all the rock between two depths is slower than a speed.
+spec fn is_slower(model: Model, phase: Phase, a: Depth, b: Depth, speed: F64) -> Bool {
+  every index, layer in model.layers {
+    model.metres_between(index, a, b) == 0 or layer.speed(phase) < speed
+  }
+}
+
+// Whether a boundary is an edge of a layer, with a depth on it or on its far side.
+spec fn faces(model: Model, refractor: Int, boundary: Int, depth: Int) -> Bool {
+  (0 < refractor < model.layers.size
+      and boundary == model.layers[refractor].top
+      and depth <= boundary)
+    or (0 <= refractor < model.layers.size - 1
+      and boundary == model.layers[refractor + 1].top
+      and depth >= boundary)
+}
+
+// Speeds that are closer than this share may count as equal, since their ratio is rounded.
+const clearly = 0.999_999_999
+
+// Whether a head wave can get from a depth to an edge of a layer.
+spec fn can_reach(
+  model: Model,
+  phase: Phase,
+  depth: Depth,
+  refractor: Int,
+  boundary: Depth,
+) -> Bool {
+  faces(model, refractor, boundary, depth)
+    and is_slower(model, phase, depth, boundary, model.layers[refractor].speed(phase) * clearly)
+}
+
+// The same, from every depth in a band.
+spec fn Band.can_reach(self, model: Model, phase: Phase, refractor: Int, boundary: Depth) -> Bool {
+  deepest = Depth.of(@deepest) else return false
+  can_reach(model, phase, deepest, refractor, boundary)
+    and (@shallowest == @deepest
+      or @is_in(model)
+        and model.layers[@layer].speed(phase) < model.layers[refractor].speed(phase) * clearly)
+}
+
+spec fn Band.is_in(self, model: Model) -> Bool {
+  @layer < model.layers.size
+    and (@layer == 0 or model.layers[@layer].top < @deepest)
+    and (@layer + 1 == model.layers.size or @deepest <= model.layers[@layer + 1].top)
+}
+
+// Whether a receiver has its half of every head wave that can reach it.
+spec fn Receiver.has_every_half(self, model: Model) -> Bool {
+  @halves.size == model.layers.size and every refractor in 0..@halves.size {
+    every boundary: Depth {
+      if can_reach(model, @phase, @depth, refractor, boundary) {
+        @halves[refractor] is some(half) and half.boundary == boundary
+      }
+    }
+  }
+}
+
+spec fn is_half_along(halves: [SourceHalf], index: Int, refractor: Int, boundary: Int) -> Bool {
+  0 <= index < halves.size
+    and halves[index].refractor == refractor
+    and halves[index].boundary == boundary
+}
+
+// Whether a fan has a head wave along each edge that both of its ends can reach.
+spec fn has_every_wave(
+  model: Model,
+  band: Band,
+  halves: [SourceHalf],
+  receiver: Receiver,
+  waves: [HeadWave],
+) -> Bool {
+  every refractor in 0..model.layers.size {
+    every boundary: Depth {
+      if band.can_reach(model, receiver.phase, refractor, boundary)
+          and can_reach(model, receiver.phase, receiver.depth, refractor, boundary) {
+        any wave in waves { is_half_along(halves, wave.source_half, refractor, boundary) }
+      }
+    }
+  }
+}
+
+// Whether some of the halves are those of every head wave that a band can start.
+spec fn has_every_start(
+  model: Model,
+  phase: Phase,
+  band: Band,
+  halves: [SourceHalf],
+  from: Int,
+  to: Int,
+  count: Int,
+) -> Bool {
+  every refractor in 0..count {
+    every boundary: Depth {
+      if band.can_reach(model, phase, refractor, boundary) {
+        any index in from..to { is_half_along(halves, index, refractor, boundary) }
+      }
+    }
+  }
+}
+
+spec fn Receiver.meets(self, halves: [SourceHalf], index: Int) -> Bool {
+  halves.get(index) is some(going)
+    and @halves.get(going.refractor) is some(some(coming))
+    and going.boundary == coming.boundary
+}
+
+// Whether a band is one depth, or else a part of that depth's layer that's below a station.
+spec fn Band.holds(self, model: Model, depth: Int, station: Int) -> Bool {
+  @shallowest <= depth <= @deepest <= 6_371_000
+    and (@shallowest == @deepest
+      or @is_in(model) and station < depth and (@layer == 0 or model.layers[@layer].top < depth))
+}
+
+// A head wave that joins a source to a station can start from anywhere in the source's band.
+proof fn a_band_loses_no_wave(
+  model: Model,
+  phase: Phase,
+  band: Band,
+  source: Depth,
+  station: Depth,
+  refractor: Int,
+  boundary: Depth,
+) {
+  require band.holds(model, source, station)
+  claim if can_reach(model, phase, source, refractor, boundary)
+      and can_reach(model, phase, station, refractor, boundary) {
+    band.can_reach(model, phase, refractor, boundary)
+  }
+
+  prove every later in 0..model.layers.size {
+    every earlier in 0..later { model.layers[earlier].top < model.layers[later].top }
+  }
+
+  if band.shallowest < band.deepest
+      and can_reach(model, phase, source, refractor, boundary)
+      and can_reach(model, phase, station, refractor, boundary) {
+    prove boundary <= station or boundary >= band.deepest
+    prove model.metres_between(band.layer, source, boundary) > 0
+      or model.metres_between(band.layer, station, boundary) > 0
+    prove every index in 0..model.layers.size {
+      index == band.layer
+        or model.metres_between(index, band.deepest, boundary)
+          == model.metres_between(index, source, boundary)
+    }
+  }
+}

@@ -48,13 +48,22 @@ pub fn Model.slowest(
   slowest
 }
 
+// Whether the metre of rock beneath a depth belongs to a layer.
+spec fn Model.has_metre_below(self, index: Int, depth: Int) -> Bool {
+  0 <= index < @layers.size
+    and (index == 0 or @layers[index].top <= depth)
+    and (index + 1 == @layers.size or depth < @layers[index + 1].top)
+}
+
 // How many metres of a layer lie between two depths, which may come in either order.
 pub fn Model.metres_between(self, index: Size, a: Depth, b: Depth) -> Int {
   require index < @layers.size
+  claim (result > 0) == any depth in min(a, b)..max(a, b) { @has_metre_below(index, depth) }
 
   var upper = min(a, b), lower = max(a, b)
   if index > 0 { upper = max(upper, @layers[index].top) }
   if @layers.get(index + 1) is some(below) { lower = min(lower, below.top) }
+  prove if upper < lower { @has_metre_below(index, upper) }
   max(lower - upper, 0)
 }
 

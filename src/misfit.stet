@@ -26,8 +26,8 @@ pub fn Source.predict(self, model: Model, pick: Pick) -> Prediction {
   Prediction {
     distance_km: F64(distance),
     route: arrival.route,
-    travel_time: arrival.seconds,
-    residual: (pick.time - @time).float_seconds() - arrival.seconds,
+    travel_time: F64(arrival.seconds),
+    residual: (pick.time - @time).float_seconds() - F64(arrival.seconds),
   }
 }
 

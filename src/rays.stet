@@ -14,7 +14,7 @@ import ./rows { Metres, Row, greater, lanes, zeros }
 // A head wave runs along the edge of a layer that's faster than all the rock on the way to it.
 pub type Route = direct | head_wave(boundary: Depth)
 
-pub data Arrival { seconds: F64, route: Route }
+pub data Arrival { seconds: F32, route: Route }
 
 // A ray has landed once it's short by less than this share of its distance. The error that this
 // leaves in its time is the square of that share.
@@ -32,6 +32,8 @@ pub const max_shots = 100
 pub data Band { layer: Size, shallowest: Int, deepest: Int }
 
 pub fn Band.around(model: Model, depth: Depth, lowest_station: Depth) -> Band {
+  claim result.is_in(model) and result.holds(model, depth, lowest_station)
+
   layer = model.layers.find_last_where(each => each.top < depth) else 0
   if depth <= lowest_station { return Band { layer, shallowest: depth, deepest: depth } }
   top = if layer == 0 { lowest_station } else { max(lowest_station, model.layers[layer].top) }
@@ -129,6 +131,12 @@ fn Toll.plus(self, other: Toll) -> Toll {
 data Slant { speed: F64 = 1.0, sine: F64 = 0.0, cosine: F64 = 1.0 }
 
 fn Slant.toward(speed: F64, refractor_speed: F64) -> Slant? {
+  claim if 0.01 <= speed <= 20.0
+      and 0.01 <= refractor_speed <= 20.0
+      and speed < refractor_speed * clearly {
+    result is not none
+  }
+
   sine = speed / refractor_speed
   if sine >= 1.0 { return none }
   Slant { speed, sine, cosine: (1.0 - sine * sine).sqrt() }
@@ -140,6 +148,8 @@ inline fn Slant.toll(self, thickness: F64) -> Toll {
 
 // The edge of a layer that faces a depth, or none if the depth is inside the layer.
 fn facing_boundary(model: Model, index: Size, depth: Depth) -> Depth? {
+  claim every boundary: Depth { (result == boundary) == faces(model, index, boundary, depth) }
+
   top = model.layers[index].top
   if index > 0 and top >= depth { return top }
   below = try model.layers.get(index + 1)
@@ -155,6 +165,11 @@ inline fn each_toll(
   ends: (Depth, Depth),
   add: fn(Toll),
 ) -> Bool {
+  claim if refractor < model.layers.size
+      and is_slower(model, phase, ends.0, ends.1, model.layers[refractor].speed(phase) * clearly) {
+    result
+  }
+
   refractor_speed = model.layers[refractor].speed(phase)
   for index, layer in model.layers {
     metres = model.metres_between(index, ends.0, ends.1)
@@ -170,6 +185,12 @@ inline fn each_toll(
 pub data StationHalf { boundary: Depth, delay: F32, critical_distance: F32 }
 
 fn StationHalf.of(model: Model, phase: Phase, depth: Depth, refractor: Size) -> StationHalf? {
+  claim every boundary: Depth {
+    if can_reach(model, phase, depth, refractor, boundary) {
+      result is some(half) and half.boundary == boundary
+    }
+  }
+
   boundary = try facing_boundary(model, refractor, depth)
   var sum = Toll {}
   if not each_toll(model, phase, refractor, (depth, boundary), toll => { sum = sum.plus(toll) }) {
@@ -187,6 +208,8 @@ pub type Receiver {
 }
 
 pub fn Receiver.new(model: Model, phase: Phase, depth: Depth) -> Receiver {
+  claim result.phase == phase and result.depth == depth and result.has_every_half(model)
+
   halves = List.filled_by(model.layers.size, index => StationHalf.of(model, phase, depth, index))
   Receiver { phase, depth, halves }
 }
@@ -205,6 +228,12 @@ pub data SourceHalf {
 }
 
 fn SourceHalf.of(model: Model, phase: Phase, band: Band, refractor: Size) -> SourceHalf? {
+  claim every boundary: Depth {
+    if band.can_reach(model, phase, refractor, boundary) {
+      result is some(half) and half.boundary == boundary and half.refractor == refractor
+    }
+  }
+
   boundary = try facing_boundary(model, refractor, band.deepest)
   speed = model.layers[refractor].speed(phase)
   var edge = band.deepest, slant = Slant {}
@@ -287,36 +316,99 @@ pub type Fans {
   }
 
 pub fn Fans.new(model: Model, band: Band, receivers: [Receiver]) -> Fans {
-  var halves = List<SourceHalf>(), starts = [0; 3]
-  for phase in Phase.all {
-    if receivers.any(receiver => receiver.phase == phase) {
-      for refractor in 0..model.layers.size {
-        if SourceHalf.of(model, phase, band, refractor) is some(half) { halves.push(half) }
-      }
+  claim result.fans.size == receivers.size and result.band == band
+  claim every index, receiver in receivers {
+    if receiver.has_every_half(model) {
+      has_every_wave(model, band, result.halves, receiver, result.fans[index].head_waves)
     }
-
-    starts[Int(phase) + 1] = halves.size
   }
 
-  fans = receivers.map(receiver => {
-    var head_waves = List<HeadWave>()
-    for index in starts[Int(receiver.phase)]..starts[Int(receiver.phase) + 1] {
-      going = halves[index]
-      if receiver.halves[going.refractor] is some(coming) and going.boundary == coming.boundary {
-        head_waves.push(HeadWave {
-          source_half: index,
-          slowness: going.slowness,
-          delay: coming.delay,
-          critical_distance: coming.critical_distance,
-          nearest: going.least_critical_distance + coming.critical_distance,
-        })
+  // Those of the P waves come first.
+  var halves = List<SourceHalf>()
+  if receivers.any(receiver => receiver.phase is :p) { add_halves(model, :p, band, edit halves) }
+  p_count = halves.size
+  if receivers.any(receiver => receiver.phase is :s) { add_halves(model, :s, band, edit halves) }
+
+  var fans = List<Fan>()
+  fans.reserve(receivers.size)
+  for index, receiver in receivers {
+    invariant fans.size == index
+    invariant every fan in fans {
+      every wave in fan.head_waves { wave.source_half < halves.size }
+    }
+
+    invariant every at in 0..index {
+      if receivers[at].has_every_half(model) {
+        has_every_wave(model, band, halves, receivers[at], fans[at].head_waves)
       }
     }
 
-    Fan { direct: DirectRay(model, receiver.phase, band, receiver.depth), head_waves }
-  })
+    (from, to) = if receiver.phase is :p { (0, p_count) } else { (p_count, halves.size) }
+    prove has_every_start(model, receiver.phase, band, halves, from, to, model.layers.size)
+    head_waves = receiver.head_waves(halves, from, to)
+    prove if receiver.has_every_half(model) {
+      has_every_wave(model, band, halves, receiver, head_waves)
+    }
+
+    fans.push(Fan { direct: DirectRay(model, receiver.phase, band, receiver.depth), head_waves })
+  }
 
   Fans { band, halves, fans }
+}
+
+fn add_halves(model: Model, phase: Phase, band: Band, edit halves: List<SourceHalf>) {
+  claim halves.size >= old halves.size
+    and every at in 0..old halves.size { identical(halves[at], (old halves)[at]) }
+  claim has_every_start(model, phase, band, halves, old halves.size, halves.size, model.layers.size)
+
+  for refractor in 0..model.layers.size {
+    invariant halves.size >= old halves.size
+      and every at in 0..old halves.size { identical(halves[at], (old halves)[at]) }
+    invariant has_every_start(model, phase, band, halves, old halves.size, halves.size, refractor)
+
+    if SourceHalf.of(model, phase, band, refractor) is some(half) {
+      halves.push(half)
+      prove is_half_along(
+        halves,
+        halves.size - 1,
+        halves[halves.size - 1].refractor,
+        halves[halves.size - 1].boundary,
+      )
+    }
+  }
+}
+
+// Joins each of a run of halves to the receiver's, if they meet.
+fn Receiver.head_waves(self, halves: [SourceHalf], from: Size, to: Size) -> List<HeadWave> {
+  claim every wave in result { wave.source_half < halves.size }
+  claim every index in from..to {
+    if @meets(halves, index) {
+      any wave in result { wave.source_half == index }
+    }
+  }
+
+  var waves = List<HeadWave>()
+  for index in from..to {
+    invariant every wave in waves { wave.source_half < halves.size }
+    invariant every at in from..index {
+      if @meets(halves, at) {
+        any wave in waves { wave.source_half == at }
+      }
+    }
+
+    going = halves[index]
+    if @halves[going.refractor] is some(coming) and going.boundary == coming.boundary {
+      waves.push(HeadWave {
+        source_half: index,
+        slowness: going.slowness,
+        delay: coming.delay,
+        critical_distance: coming.critical_distance,
+        nearest: going.least_critical_distance + coming.critical_distance,
+      })
+    }
+  }
+
+  waves
 }
 
 // 1 / sqrt(2 * half) takes three steps, without the processor's slow divider. The first halves the
@@ -714,25 +806,57 @@ inline fn DirectRay.land(self, edit rays: Rays) {
   }
 }
 
-// The earliest arrival from one depth at each receiver's distance, and which way it came.
-pub fn Fans.arrivals(self, depth: Depth, distances: [F32], edit volley: Volley) -> List<Arrival> {
-  for index, distance in distances { volley.rays[index].distance = [distance; lanes] }
-  @shoot([i32(depth); lanes], edit volley)
-  List.filled_by(distances.size, index => {
-    (distance, time) = (distances[index], volley.rays[index].time[0])
-    first = @fans[index].head_waves.first_where(wave => {
-      half = volley.halves[wave.source_half]
-      distance >= wave.nearest
-        and wave.time(distance, half.delay[0], half.critical_distance[0]) == time
-    })
-
-    route: Route = match first {
-      some(wave) => :head_wave(@halves[wave.source_half].boundary)
-      none => :direct
+// The paths between two depths.
+fn Fans.between(model: Model, phase: Phase, source: Depth, station: Depth) -> Fans {
+  // There's a head wave along every edge of a layer that's faster than all the rock on the way.
+  claim result.fans.size == 1 and every refractor in 0..model.layers.size {
+    every boundary: Depth {
+      if can_reach(model, phase, source, refractor, boundary)
+          and can_reach(model, phase, station, refractor, boundary) {
+        any wave in result.fans[0].head_waves {
+          is_half_along(result.halves, wave.source_half, refractor, boundary)
+        }
+      }
     }
+  }
 
-    Arrival { seconds: F64(time), route }
+  band = Band.around(model, source, station)
+  prove every refractor in 0..model.layers.size {
+    every boundary: Depth {
+      if can_reach(model, phase, source, refractor, boundary)
+          and can_reach(model, phase, station, refractor, boundary) {
+        band.can_reach(model, phase, refractor, boundary)
+      }
+    }
+  } by {
+    a_band_loses_no_wave(model, phase, band, source, station, refractor, boundary)
+  }
+
+  Fans(model, band, [Receiver(model, phase, station)])
+}
+
+// The earliest arrival at the only receiver, and which way it came.
+fn Fans.arrival(self, depth: Depth, distance: F32) -> Arrival {
+  require @fans.size == 1
+  claim none_beats(self, @fans[0].head_waves, [i32(depth); lanes], 0, distance, result.seconds)
+
+  var volley = Volley(1)
+  volley.rays[0].distance = [distance; lanes]
+  @shoot([i32(depth); lanes], edit volley)
+  prove is_earliest(self, @fans[0], [i32(depth); lanes], volley.rays[0], 0)
+  time = volley.rays[0].time[0]
+  first = @fans[0].head_waves.first_where(wave => {
+    half = volley.halves[wave.source_half]
+    distance >= wave.nearest
+      and wave.time(distance, half.delay[0], half.critical_distance[0]) == time
   })
+
+  route: Route = match first {
+    some(wave) => :head_wave(@halves[wave.source_half].boundary)
+    none => :direct
+  }
+
+  Arrival { seconds: time, route }
 }
 
 // The earliest arrival at one station.
@@ -743,7 +867,5 @@ pub fn arrival(
   station: Depth,
   distance: F32,
 ) -> Arrival {
-  fans = Fans(model, Band.around(model, source, station), [Receiver(model, phase, station)])
-  var volley = Volley(1)
-  fans.arrivals(source, [distance], edit volley)[0]
+  Fans.between(model, phase, source, station).arrival(source, distance)
 }

@@ -87,8 +87,8 @@ test "every lane matches the plain solver, whatever its neighbours do" (seed: u3
 
       alone = arrival(model, phase, depths[k], station, distance)
       untuned = fans.Fan(model, phase, depths[k], station).arrival(distance)
-      expect alone.seconds == F64(time)
-      expect (alone.seconds, alone.route) == (untuned.seconds, untuned.route)
+      expect alone.seconds == time
+      expect (F64(alone.seconds), alone.route) == (untuned.seconds, untuned.route)
     }
   }
 }
@@ -102,7 +102,8 @@ test "a ray that grazes a sliver of fast rock lands" {
   for step in -50..=50 {
     distance = ray.slow_reach * (1.0 + F32(step) * 0.0001)
     plain = plain_rays.earliest_time(model, :p, thickness + 1, 0, F64(distance))
-    expect (arrival(model, :p, thickness + 1, 0, distance).seconds - plain).abs() <= 1e-5 * plain
+    expect (F64(arrival(model, :p, thickness + 1, 0, distance).seconds) - plain).abs()
+      <= 1e-5 * plain
   }
 }
 
@@ -147,7 +148,7 @@ test "no way through the rock is quicker than the prediction, and one is about a
   for station, times in quickest_hops(model, levels, source) {
     for column, quickest in times {
       distance = F32(F64(column) * mesh_step)
-      predicted = arrival(model, :p, levels[source], levels[station], distance).seconds
+      predicted = F64(arrival(model, :p, levels[source], levels[station], distance).seconds)
       expect quickest * 0.995 <= predicted <= quickest * 1.00001
     }
   }
