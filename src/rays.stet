@@ -9,6 +9,7 @@ part earliest
 
 import masks
 import ./layers { Depth, Model, Phase, km }
+import ./plain_rays
 import ./rows { Metres, Row, greater, lanes, zeros }
 
 // A head wave runs along the edge of a layer that's faster than all the rock on the way to it.
@@ -135,6 +136,12 @@ fn Slant.toward(speed: F64, refractor_speed: F64) -> Slant? {
       and 0.01 <= refractor_speed <= 20.0
       and speed < refractor_speed * clearly {
     result is not none
+  }
+
+  // It keeps Snell's law for a ray that grazes the refractor.
+  claim if 0.01 <= speed <= 20.0 and 0.01 <= refractor_speed <= 20.0 and result is some(slant) {
+    (slant.sine * refractor_speed - speed).abs() <= 1e-13
+      and (slant.sine * slant.sine + slant.cosine * slant.cosine - 1.0).abs() <= 1e-14
   }
 
   sine = speed / refractor_speed
@@ -298,6 +305,16 @@ pub data HeadWave {
 
 // A head wave never arrives closer than its critical distance.
 inline fn HeadWave.time(self, distance: F32, source_delay: F32, source_critical: F32) -> F32 {
+  // Adding up its parts in F32 takes no more than a twentieth of the tolerance.
+  spec exact = F64(distance) * F64(@slowness) + F64(source_delay) + F64(@delay)
+  claim if 0.0 <= distance <= 20_100.0
+      and 0.05 <= @slowness <= 100.0
+      and 0.0 <= source_delay <= 1e6
+      and 0.0 <= @delay <= 1e6
+      and distance >= source_critical + @critical_distance {
+    (F64(result) - exact).abs() <= 5e-7 * exact + 1e-12
+  }
+
   time = distance * @slowness + (source_delay + @delay)
   if distance >= source_critical + @critical_distance { time } else { F32.infinity() }
 }
@@ -859,6 +876,10 @@ fn Fans.arrival(self, depth: Depth, distance: F32) -> Arrival {
   Arrival { seconds: time, route }
 }
 
+spec fn is_within_tolerance(seconds: F32, plain: F64) -> Bool {
+  (F64(seconds) - plain).abs() <= 1e-5 * plain + 1e-12
+}
+
 // The earliest arrival at one station.
 pub fn arrival(
   model: Model,
@@ -867,5 +888,14 @@ pub fn arrival(
   station: Depth,
   distance: F32,
 ) -> Arrival {
+  // No two places on the globe are farther apart than this. The picosecond is for times so short
+  // that an F32 can't hold them.
+  tested claim if 0.0 <= distance <= 20_100.0 {
+    is_within_tolerance(
+      result.seconds,
+      plain_rays.earliest_time(model, phase, source, station, F64(distance)),
+    )
+  }
+
   Fans.between(model, phase, source, station).arrival(source, distance)
 }

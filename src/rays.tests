@@ -93,6 +93,38 @@ test "every lane matches the plain solver, whatever its neighbours do" (seed: u3
   }
 }
 
+// Receivers whose rays are alike are shot three at a time, and share the source's head waves.
+test "each of many receivers matches the plain solver, in a volley that's used again" (seed: u32) {
+  var rng = random.new(seed), volley = Volley(7)
+  for _ in 0..3 {
+    model = awkward_model(edit rng)
+    (usual, source) = (awkward_depth(edit rng, model), awkward_depth(edit rng, model))
+    receivers = List.filled_by(7, _ => {
+      depth = if rng.chance(0.7) { usual } else { awkward_depth(edit rng, model) }
+      Receiver(model, Phase.all[rng.below(2)], depth)
+    })
+
+    lowest = receivers.map(receiver => receiver.depth).max() else panic("there are receivers")
+    for edit rays in volley.rays {
+      for k in 0..lanes { rays.distance[k] = F32(any_scale(edit rng, 0.001, 20_000.0)) }
+    }
+
+    Fans(model, Band.around(model, source, lowest), receivers)
+      .shoot([i32(source); lanes], edit volley)
+    for index, receiver in receivers {
+      (rays, k) = (volley.rays[index], rng.below(lanes))
+      plain = plain_rays.earliest_time(
+        model,
+        receiver.phase,
+        source,
+        receiver.depth,
+        F64(rays.distance[k]),
+      )
+      expect (F64(rays.time[k]) - plain).abs() <= 1e-5 * plain
+    }
+  }
+}
+
 // Newton's method is slowest where the slow legs run out, and a sliver has to carry the rest.
 test "a ray that grazes a sliver of fast rock lands" {
   thickness = each(1, 1000, 30_000, 6_000_000)

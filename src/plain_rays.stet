@@ -1,5 +1,6 @@
-// A plain ray solver, for tests to compare with. It traces one ray at a time in F64, finds its
-// angle by bisection, and adds up the time along it. It must share no code with rays.stet.
+// A plain ray solver, for tests and claims to compare with. It traces one ray at a time in F64,
+// finds its angle by bisection, and adds up the time along it. It must share no code with
+// rays.stet.
 import math { pi }
 import ./layers { Model, Phase }
 
