@@ -145,14 +145,11 @@ simd fn Anchor.sum_series(edit self) {
   (@squares, @lost) = (squares, (lost[1], lost[2]))
 }
 
-// A series is out in the same way for neighbouring picks, so those errors are added in full. But
-// each pick is rounded in its own way, and the errors add up as random ones do. This many times
-// the root of the sum of their squares is eight standard deviations.
-const rounding_spread: F32 = 1.5
-
+// The picks' errors are added in full, as if they all went the worst way. Neighbouring stations are
+// rounded much alike, so even rounding can't be left to average out.
 simd fn Anchor.sum_doubts(edit self, rounding: F32) {
   simd512.enable()
-  var squares = [zeros; 4], products = [zeros; 4], scatter = copy zeros, largest = copy zeros
+  var squares = [zeros; 4], products = [zeros; 4]
   var reach = [F32.infinity(); lanes]
   for index, each in @expansions {
     for k in 0..lanes {
@@ -169,8 +166,6 @@ simd fn Anchor.sum_doubts(edit self, rounding: F32) {
         products[part][k] += doubt * residual
       }
 
-      scatter[k] += (doubts[0] * precision * residual) * (doubts[0] * precision * residual)
-      largest[k] = greater(doubts[0] * precision, largest[k])
       reach[k] = lesser(each.reach[k], reach[k])
     }
   }
@@ -178,9 +173,7 @@ simd fn Anchor.sum_doubts(edit self, rounding: F32) {
   @reach = rows.least(reach)
   @length = doubt_of(part => rows.total(squares[part]).sqrt())
   @weighted = doubt_of(part => rows.total(products[part]))
-  @weighted.fixed = lesser(rounding_spread * rows.total(scatter).sqrt(), @weighted.fixed)
-    + @length.fixed * @length.fixed
-  @length.fixed = lesser(rounding_spread * rows.greatest(largest), @length.fixed)
+  @weighted.fixed += @length.fixed * @length.fixed
 }
 
 inline fn doubt_of(part: fn(Int) -> F32) -> Doubt {

@@ -1,5 +1,8 @@
 import random
+import ./globe { Frame, Place }
 import ./quakes
+import ./readings { Pick }
+import ./stations { Station }
 
 // Returns the largest share of its bound that any forecast's error takes up.
 simd fn worst_share(edit scorer: Scorer, point: Point, edit rng: random.Rng) -> F64 {
@@ -67,4 +70,29 @@ test "a score is within the forecast's bounds, after a move of any length" (seed
 
 test "a ray that's close to its critical angle bends more than its own leg would" {
   expect scene_share(each(36836, 6773, 1417, 14366)) <= 1.0
+}
+
+// Three arrays of 40 stations each, which are within so many km of one another.
+fn array_share(seed: u32, width: F64) -> F64 {
+  var rng = random.new(seed), picks = List<Pick>()
+  scene = quakes.random_scene(edit rng)
+  for pick in scene.picks.first_items(3) {
+    frame = Frame.around(pick.station.place)
+    for _ in 0..40 {
+      place = Place.at(frame.position(width * rng.float(), width * rng.float()))
+      picks.push(Pick { ..pick, station: Station { ..pick.station, place } })
+    }
+  }
+
+  var scorer = Scorer(scene.locator.model, picks, quakes.centre)
+  worst_share(edit scorer, scene.source, edit rng)
+}
+
+test "the bounds hold for an array, whose stations are all rounded alike" (seed: u32) {
+  set_time_limit(120s)
+  expect array_share(seed, [0.0, 0.03, 2.0][seed % 3]) <= 1.0
+}
+
+test "the rounding in 40 stations at one site doesn't average out" {
+  expect array_share(each(0, 1, 2, 3), 0.0) <= 1.0
 }
