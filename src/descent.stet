@@ -1,5 +1,5 @@
-// A small grid that moves to wherever the cost is least, until no step of a metre lowers it. The
-// grid widens after each move, and narrows when it finds nothing better.
+// A small grid that moves to wherever the cost is least, until not even its least step lowers it.
+// The grid widens after each move, and narrows when it finds nothing better.
 import ./guide { Guide }
 import ./misfit { Point, Scorer, Trial }
 import ./search { Volume }
@@ -71,13 +71,14 @@ pub type Walker {
   goal: Goal,
   pub readonly current: Trial,
   first_step: Int,
+  least_step: Int,
   pub readonly step: Int,
   pub readonly footprints: [Footprint; 3],  // the latest first
 }
 
-pub fn Walker.new(goal: Goal, start: Trial, first_step: Int) -> Walker {
+pub fn Walker.new(goal: Goal, start: Trial, first_step: Int, least_step: Int = 1) -> Walker {
   footprints = [Footprint { centre: start.point, step: 0 }; 3]
-  Walker { goal, current: start, first_step, step: first_step, footprints }
+  Walker { goal, current: start, first_step, least_step, step: first_step, footprints }
 }
 
 pub fn Walker.gain(self) -> Gain { @goal.gain(@current) }
@@ -92,6 +93,7 @@ fn Walker.move(edit self, trials: [Trial]) {
   }
 
   @step = if least < before { min(@step + @step / 2 + 1, @first_step) } else { @step / 2 }
+  if @step < @least_step { @step = 0 }
 }
 
 // Takes each walker as far as it will go. They move in step, so that their points fill the lanes.

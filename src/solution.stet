@@ -81,15 +81,21 @@ fn challenge(edit leaders: [Leader], edges: [Edge], trial: Trial) {
 }
 
 // Pushes each edge's leader on to the region's tip, with less of a pull toward good fits in each
-// round. Returns how far each got.
+// round. The first only leads to the second, so it skips the steps of a metre, which cost most.
+// Returns how far each got.
 fn Search.push_out(edit self, edges: [Edge], leaders: [Leader]) -> List<F64> {
   var reached = leaders.map(leader => leader.trial)
   var farthest = leaders.map(leader => leader.advance)
   extents = List.filled_by(edges.size, index => farthest[index] - edges[index].advance(@best))
-  for share in [4.0, 16.0] {
+  for (share, least_step) in [(4.0, 2), (16.0, 1)] {
     var walkers = List.filled_by(
       edges.size,
-      index => Walker(:edge(edges[index], extents[index] / share), reached[index], 2048),
+      index => Walker(
+        :edge(edges[index], extents[index] / share),
+        reached[index],
+        2048,
+        least_step,
+      ),
     )
     descent.descend(edit walkers, edit @scorer, edit @guide, @volume)
     for index, walker in walkers {

@@ -113,17 +113,18 @@ fn neighbours(point: Point, step: Int, volume: Volume) -> List<Point> {
   points
 }
 
-// Moves a small grid to wherever the cost is least, until no step of a metre lowers it. The grid
-// widens after each move, and narrows when it finds nothing better.
+// Moves a small grid to wherever the cost is least, until not even its least step lowers it. The
+// grid widens after each move, and narrows when it finds nothing better.
 pub fn descend(
   scorer: Scorer,
   volume: Volume,
   start: Trial,
   first_step: Int,
+  least_step: Int,
   cost: fn(Trial) -> F64,
 ) -> Trial {
   var current = start, step = first_step
-  while step > 0 {
+  while step >= least_step {
     before = cost(current)
     for trial in scorer.score(neighbours(current.point, step, volume)) {
       if cost(trial) < cost(current) { current = trial }
@@ -141,7 +142,7 @@ pub fn best_of(trials: [Trial]) -> Trial {
 
 // Moves from a good trial to the best point near it.
 pub fn settle(scorer: Scorer, volume: Volume, start: Trial) -> Trial {
-  descend(scorer, volume, start, 32 * finest_cell, trial => trial.misfit)
+  descend(scorer, volume, start, 32 * finest_cell, 1, trial => trial.misfit)
 }
 
 pub fn best_source(scorer: Scorer, volume: Volume) -> Trial {
