@@ -2,15 +2,12 @@
 import masks
 import cpu/simd512
 import sorted/numbers
+import ./beam
 import ./estimates { Block, Estimates, Estimator, Plane }
 import ./layers { km }
 import ./misfit { Point, Scorer }
 import ./rows { Metres, Row, greater, lanes, lesser, rounded_up }
 import ./search { Volume }
-
-// How many cells of each shell are split. Keeping many follows a long valley, or several rival
-// sources, where narrowing around the best cell alone would settle on the wrong one.
-const beam_width = 128
 
 // In metres. Sizes are powers of two, so that a cell's centre is a whole number.
 pub const finest_cell = 32
@@ -207,32 +204,6 @@ simd fn Grid.drop_hopeless(edit self, scorer: Scorer, limit: F64) -> Shells {
   shells
 }
 
-inline fn count_below(lows: [Row], bar: F32) -> Int {
-  var counts = [F32(0); lanes]
-  for low in lows {
-    for k in 0..lanes {
-      counts[k] = if low[k] < bar { counts[k] + 1.0 } else { counts[k] }
-    }
-  }
-
-  rows.total(counts).to_int_clamped(0, 1 << 24)
-}
-
-// Two numbers that are close together. No more than a beam of the lows are below the first, and
-// more than that are below the second.
-inline fn bracket_beam(lows: [Row], highest: F32, count: Int) -> (F32, F32) {
-  var under = F32(0), over = highest * 1.001 + 0.001, few = 0, many = count
-  if count_below(lows, under) > beam_width { return (-F32.infinity(), under) }
-  for _ in 0..20 {
-    if many - few <= 4 { break }
-    middle = 0.5 * (under + over)
-    below = count_below(lows, middle)
-    if below > beam_width { (over, many) = (middle, below) } else { (under, few) = (middle, below) }
-  }
-
-  (under, over)
-}
-
 // Keeps the cells that are sure of a place in a shell's beam, and lists those that are in doubt.
 // Returns how many places are left for them.
 simd fn Grid.keep_clear_winners(edit self, shell: Shells, edit doubts: List<Doubt>) -> Size {
@@ -253,7 +224,7 @@ simd fn Grid.keep_clear_winners(edit self, shell: Shells, edit doubts: List<Doub
     count += in_shell.count_ones()
   }
 
-  if count <= beam_width {
+  if count <= beam.width {
     for at, index in members {
       @strips[index].kept |= masks.bitmask_x16(k => lows[at][k] < F32.infinity())
     }
@@ -261,25 +232,16 @@ simd fn Grid.keep_clear_winners(edit self, shell: Shells, edit doubts: List<Doub
     return 0
   }
 
-  // The first misfit to miss the beam is from `under` to `over`.
-  (under, enough) = bracket_beam(lows, rows.greatest(highest), count)
-  var highs = [F32(0); lanes]
+  var highs = List<Row>()
+  highs.reserve(members.size)
+  for index in members { highs.push(@estimates[index].high) }
+  cut = beam.cut(lows, highs, rows.greatest(highest), count)
+  var places = beam.width
   for at, index in members {
-    (low, high) = (lows[at], @estimates[index].high)
-    for k in 0..lanes {
-      highs[k] = if low[k] < enough { greater(high[k], highs[k]) } else { highs[k] }
-    }
-  }
-
-  over = rows.greatest(highs)
-  var places = beam_width
-  for at, index in members {
-    (low, high) = (lows[at], @estimates[index].high)
-    in_reach = masks.bitmask_x16(k => low[k] <= over)
-    sure = in_reach & masks.bitmask_x16(k => high[k] < under)
+    (sure, in_doubt) = cut.sort(lows[at], highs[at])
     @strips[index].kept |= sure
     places -= sure.count_ones()
-    var doubtful = u64(in_reach & ~sure)
+    var doubtful = u64(in_doubt)
     while doubtful != 0 {
       doubts.push(Doubt { strip: index, lane: masks.first_set_bit(doubtful) })
       doubtful = masks.clear_first_set_bit(doubtful)

@@ -20,9 +20,17 @@ pub inline fn greater<T: Float + Ordered>(a: T, b: T) -> T {
 }
 
 // An F32 that's no less than a number that isn't negative, and one that's no more.
-pub fn rounded_up(x: F64) -> F32 { F32(x * (1.0 + 1e-7) + 1e-30) }
+pub fn rounded_up(x: F64) -> F32 {
+  claim if 0.0 <= x <= 1e38 { F64(result) >= x }
 
-pub fn rounded_down(x: F64) -> F32 { F32(x * (1.0 - 1e-7) - 1e-30) }
+  F32(x * (1.0 + 1e-7) + 1e-30)
+}
+
+pub fn rounded_down(x: F64) -> F32 {
+  claim if 0.0 <= x <= 1e38 { F64(result) <= x }
+
+  F32(x * (1.0 - 1e-7) - 1e-30)
+}
 
 // Each lane takes the number from the lane that's `by` further on, going round at the end.
 pub inline fn rotated(row: Row, by: Size) -> Row {
@@ -42,9 +50,22 @@ inline fn reduce(row: Row, combine: fn(F32, F32) -> F32) -> F32 {
   combined(combined(quarter, 2, combine), 1, combine)[0]
 }
 
-pub inline fn least(row: Row) -> F32 { reduce(row, (a, b) => lesser(a, b)) }
+pub inline fn least(row: Row) -> F32 {
+  claim any k in 0..lanes { identical(row[k], result) }
 
-pub inline fn greatest(row: Row) -> F32 { reduce(row, (a, b) => greater(a, b)) }
+  reduce(row, (a, b) => lesser(a, b))
+}
+
+pub inline fn greatest(row: Row) -> F32 {
+  claim any k in 0..lanes { identical(row[k], result) }
+  claim if every x in row { not x.is_nan() } {
+    every x in row { x <= result }
+  }
+
+  reduce(row, (a, b) => greater(a, b))
+}
+
+pub spec fn has_lane(mask: u16, lane: Int) -> Bool { 0 <= lane < lanes and (mask >> lane) & 1 == 1 }
 
 pub inline fn total(row: Row) -> F32 { reduce(row, (a, b) => a + b) }
 
