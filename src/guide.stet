@@ -153,11 +153,38 @@ simd fn Guide.sift_by_estimates(edit self, edit scorer: Scorer, stencil: Stencil
   simd512.enable()
   planes = @levels.map(level => Plane { depth: level.depth, first_block: 0, block_count: 2 })
   @estimator.estimate(edit scorer, stencil.blocks, planes, 3, edit @estimates)
-  var bar = rounded_up(stencil.centre.misfit)
-  for bounds in @estimates { bar = lesser(rows.least(bounds.high), bar) }
+  bar = sure_to_be_met(rounded_up(stencil.centre.misfit), @estimates)
   for index, edit level in @levels {
-    level.running &= ~masks.bitmask_x32(k => @estimates[2 * index + k / lanes].low[k % lanes] > bar)
+    level.running =
+      still_running(level.running, [@estimates[2 * index].low, @estimates[2 * index + 1].low], bar)
   }
+}
+
+// A misfit that staying put, or else one of the points, is sure to meet.
+inline fn sure_to_be_met(staying: F32, estimates: [Estimates]) -> F32 {
+  claim identical(result, staying) or any bounds in estimates {
+    any k in 0..lanes { identical(bounds.high[k], result) }
+  }
+
+  var bar = staying
+  for bounds in estimates {
+    invariant identical(bar, staying) or any each in estimates {
+      any k in 0..lanes { identical(each.high[k], bar) }
+    }
+
+    bar = lesser(rows.least(bounds.high), bar)
+  }
+
+  bar
+}
+
+inline fn still_running(running: u32, lows: [Row; 2], bar: F32) -> u32 {
+  // A point only drops out if it's sure to miss the bar.
+  claim every k in 0..2 * lanes {
+    ((result >> k) & 1 == 1) == ((running >> k) & 1 == 1 and not lows[k / lanes][k % lanes] > bar)
+  }
+
+  running & ~masks.bitmask_x32(k => lows[k / lanes][k % lanes] > bar)
 }
 
 // Sifts the levels in each band by the nearest anchor there. Where that leaves many points, it

@@ -39,8 +39,22 @@ pub fn Model.slowest(
   upper: Int = Int.min_value(),
   lower: Int = Int.max_value(),
 ) -> F64 {
+  claim every index, layer in @layers {
+    if (index == 0 or layer.top <= lower) and @bottom(index) >= upper {
+      result <= layer.speed(phase)
+    }
+  }
+
+  prove every later in 0..@layers.size {
+    every earlier in 0..later { @layers[earlier].top < @layers[later].top }
+  }
+
   var slowest = F64.infinity()
   for index, layer in @layers {
+    invariant not slowest.is_nan() and every at in 0..index {
+      if @bottom(at) >= upper { slowest <= @layers[at].speed(phase) }
+    }
+
     if index > 0 and layer.top > lower { break }
     if @bottom(index) >= upper { slowest = min(slowest, layer.speed(phase)) }
   }

@@ -60,3 +60,30 @@ test "no move raises a misfit past its bound" (east: i16, north: i16, depth: u16
   trials = scorer.score([start, Point { east, north: start.north + north, depth }])
   expect trials[1].misfit <= scorer.worst_within(moved, trials[0].misfit) + 1e-9
 }
+
+// The grid drops a whole shell by this bound, with the rock at each cell's own depths.
+test "no move within a cell raises a misfit past the bound for its own rock" (
+  seed: u32,
+  norm: Norm,
+) {
+  var rng = random.new(seed)
+  scene = quakes.inverted_scene(edit rng)
+  model = scene.locator.model
+  var scorer = Scorer(model, scene.picks, centre, norm)
+  for scale in 4..16 {
+    half = 1 << scale
+    boundary = model.layers[rng.below(model.layers.size)].top
+    near = if rng.chance(0.5) { scene.source.depth } else { boundary }
+    depth = max(near + rng.between(-half, half), half)
+    inside = Point { ..scene.source, depth: depth + rng.between(-half, half) }
+    middle = Point {
+      east: inside.east + half * (2 * rng.below(2) - 1),
+      north: inside.north - half,
+      depth,
+    }
+
+    trials = scorer.score([inside, middle])
+    expect trials[1].misfit
+      <= scorer.worst_within(km(2 * half) * 0.87, trials[0].misfit, depth - half, depth + half)
+  }
+}

@@ -5,7 +5,7 @@ import cpu/simd512
 import ./estimates { Block, Estimates }
 import ./grid { Grid }
 import ./misfit { Point, Scorer, Trial }
-import ./rows { Row, greater, lanes, lesser, rounded_down, rounded_up }
+import ./rows { Row, greater, has_lane, lanes, lesser, rounded_down, rounded_up }
 
 data Sample { block: Block, depth: Int, bounds: Estimates }
 
@@ -18,16 +18,33 @@ const batch_size = 256
 
 // They're in the order that they were found in, which settles ties.
 pub type Samples { pages: List<List<Sample>> = [], least_high: F32 = F32.infinity() }
+  // Some cell that's here is sure to meet the bar that the best is held to.
+  claim @least_high == F32.infinity() or has_high(@pages, @least_high)
+
+spec fn has_high(pages: [List<Sample>], high: F32) -> Bool {
+  any page in 0..pages.size {
+    any at in 0..pages[page].size {
+      any k in 0..lanes { identical(pages[page][at].bounds.high[k], high) }
+    }
+  }
+}
 
 pub fn Samples.new() -> Samples { Samples {} }
 
-fn Samples.open_page(edit self) -> edit List<Sample> {
-  if @pages.is_empty() or @pages[@pages.size - 1].size == page_size {
-    @pages.push([])
-    @pages[@pages.size - 1].reserve(page_size)
+inline fn push(edit pages: List<List<Sample>>, sample: Sample) {
+  claim every high: F32 {
+    if has_high(old pages, high) { has_high(pages, high) }
   }
 
-  @pages[@pages.size - 1]
+  claim every k in 0..lanes { has_high(pages, sample.bounds.high[k]) }
+
+  if pages.is_empty() or pages[pages.size - 1].size == page_size {
+    pages.push([])
+    pages[pages.size - 1].reserve(page_size)
+  }
+
+  pages[pages.size - 1].push(sample)
+  prove identical(pages[pages.size - 1][pages[pages.size - 1].size - 1], sample)
 }
 
 inline fn Samples.each(self, visit: fn(Sample)) {
@@ -36,16 +53,31 @@ inline fn Samples.each(self, visit: fn(Sample)) {
   }
 }
 
+// The lanes whose misfits may be within a bar.
+inline fn may_meet(bounds: Estimates, bar: F32) -> u16 {
+  claim every k in 0..lanes { has_lane(result, k) == (bounds.low[k] <= bar) }
+
+  masks.bitmask_x16(k => bounds.low[k] <= bar)
+}
+
 pub simd fn Samples.add(edit self, grid: Grid, limit: F64) {
   simd512.enable()
   bar = rounded_up(limit)
   var index = 0, least_high = [@least_high; lanes]
   for plane in grid.planes {
+    invariant every k in 0..lanes {
+      least_high[k] == F32.infinity() or has_high(@pages, least_high[k])
+    }
+
     for block in grid.blocks[plane.first_block..plane.first_block + plane.block_count] {
+      invariant every k in 0..lanes {
+        least_high[k] == F32.infinity() or has_high(@pages, least_high[k])
+      }
+
       bounds = grid.estimates[index]
       index += 1
-      if masks.bitmask_x16(k => bounds.low[k] <= bar) == 0 { continue }
-      @open_page().push(Sample { block, depth: plane.depth, bounds })
+      if may_meet(bounds, bar) == 0 { continue }
+      push(edit @pages, Sample { block, depth: plane.depth, bounds })
       for k in 0..lanes { least_high[k] = lesser(bounds.high[k], least_high[k]) }
     }
   }
@@ -78,7 +110,7 @@ pub simd fn Samples.best(self, edit scorer: Scorer) -> Trial {
   var best: Trial? = none
   @score(
     edit scorer,
-    sample => masks.bitmask_x16(k => sample.bounds.low[k] <= @least_high),
+    sample => may_meet(sample.bounds, @least_high),
     trial => {
       if not (best is some(leader) and leader.misfit <= trial.misfit) { best = trial }
     },
@@ -133,7 +165,7 @@ pub simd fn Samples.each_outer(self, edit scorer: Scorer, limit: F64, visit: fn(
         chosen |= masks.bitmask_x16(k => advances[end][k] >= bars[end])
       }
 
-      chosen & masks.bitmask_x16(k => sample.bounds.low[k] <= beyond)
+      chosen & may_meet(sample.bounds, beyond)
     },
     trial => if trial.misfit <= limit { visit(trial) },
   )
