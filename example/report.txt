@@ -23,7 +23,7 @@ Event opak-2
            best fit                  fits almost as well
 latitude   -7.8968                   3.07 km south to 3.06 km north
 longitude  110.4178                  0.89 km west to 0.89 km east
-depth      9.97 km                   0.00 to 83.49 km
+depth      9.97 km                   0.00 to 83.50 km
 origin     2027-01-07T22:46:40.091Z  1.49 s earlier to 2.29 s later
 DEPTH NOT PINNED DOWN: a wide range of depths fits almost as well.
 Warning: no station is close, so the depth leans heavily on the table of speeds.

@@ -81,13 +81,13 @@ fn challenge(edit leaders: [Leader], edges: [Edge], trial: Trial) {
 }
 
 // Pushes each edge's leader on to the region's tip, with less of a pull toward good fits in each
-// round. The first only leads to the second, so it skips the steps of a metre, which cost most.
+// round. The first only leads to the second, so it skips the last few metres, which cost most.
 // Returns how far each got.
 fn Search.push_out(edit self, edges: [Edge], leaders: [Leader]) -> List<F64> {
   var reached = leaders.map(leader => leader.trial)
   var farthest = leaders.map(leader => leader.advance)
   extents = List.filled_by(edges.size, index => farthest[index] - edges[index].advance(@best))
-  for (share, least_step) in [(4.0, 2), (16.0, 1)] {
+  for (share, least_step) in [(4.0, 4), (16.0, 1)] {
     var walkers = List.filled_by(
       edges.size,
       index => Walker(

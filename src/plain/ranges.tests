@@ -56,7 +56,7 @@ fn Region.outermost(self, trials: [Trial], axis: Axis, end: End) -> Trial {
 fn Region.push_out(self, start: Trial, axis: Axis, end: End) -> F64 {
   var current = start, reached: List<Trial> = [start]
   extent = @advance(current, axis, end) - @advance(@best, axis, end)
-  for (pull, least_step) in [(extent / 4.0, 2), (extent / 16.0, 1)] {
+  for (pull, least_step) in [(extent / 4.0, 4), (extent / 16.0, 1)] {
     current = grids.descend(@scorer, @volume, current, 2048, least_step, trial => {
       if trial.misfit > @limit { return F64.infinity() }
       room = (@limit - trial.misfit) / (@limit - @best.misfit)
