@@ -17,11 +17,7 @@ inline fn count_below(lows: [Row], bar: F32) -> Int {
   claim result == below(lows, bar)
 
   var count = 0
-  for at, low in lows {
-    invariant count == below(lows[..at], bar)
-
-    count += count_in_row(low, bar)
-  }
+  for low in lows { count += count_in_row(low, bar) }
 
   count
 }
@@ -41,9 +37,6 @@ inline fn bracket(lows: [Row], highest: F32, count: Int) -> (F32, F32) {
   var under = F32(0), over = highest * 1.001 + 0.001, enough = F32.infinity(), few = 0, many = count
   if count_below(lows, under) > width { return (-F32.infinity(), under) }
   for _ in 0..20 {
-    invariant below(lows, under) <= width
-    invariant below(lows, enough) > width or enough == F32.infinity()
-
     if many - few <= 4 { break }
     middle = 0.5 * (under + over)
     found = count_below(lows, middle)

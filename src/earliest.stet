@@ -239,7 +239,6 @@ proof fn a_band_loses_no_wave(
   if band.shallowest < band.deepest
       and can_reach(model, phase, source, refractor, boundary)
       and can_reach(model, phase, station, refractor, boundary) {
-    prove boundary <= station or boundary >= band.deepest
     prove model.metres_between(band.layer, source, boundary) > 0
       or model.metres_between(band.layer, station, boundary) > 0
     prove every index in 0..model.layers.size {

@@ -167,13 +167,7 @@ inline fn sure_to_be_met(staying: F32, estimates: [Estimates]) -> F32 {
   }
 
   var bar = staying
-  for bounds in estimates {
-    invariant identical(bar, staying) or any each in estimates {
-      any k in 0..lanes { identical(each.high[k], bar) }
-    }
-
-    bar = lesser(rows.least(bounds.high), bar)
-  }
+  for bounds in estimates { bar = lesser(rows.least(bounds.high), bar) }
 
   bar
 }

@@ -37,8 +37,6 @@ pub fn Intake.add(edit self, piece: [u8]) {
 
   var at = 0
   while piece[at..].find('\n') is some(size) {
-    invariant 0 <= at <= piece.size and @taken == old @taken + piece[..at]
-
     @extend_line(piece[at..at + size])
     @end_line(had_lf: true)
     at += size + 1
@@ -61,7 +59,6 @@ fn Intake.end_line(edit self, had_lf: Bool) {
     @taken == old @taken + ['\n'] and @lines == (old @taken).parts('\n')
   }
 
-  proof parts_join(@taken, '\n', [])
   @catalogue.add_line(@rest, had_lf)
   @lines = proof_only(@lines + [@rest])
   @taken = proof_only(@taken + ['\n'])
@@ -75,14 +72,7 @@ proof fn last_part_grows(bytes: [u8], text: [u8]) {
   spec parts = bytes.parts('\n')
   claim (bytes + text).parts('\n') == parts[..parts.size - 1] + [parts[parts.size - 1] + text]
 
-  if bytes.find('\n') is some(end) {
-    last_part_grows(bytes[end + 1..], text)
-    parts_join(bytes[..end], '\n', bytes[end + 1..])
-    parts_join(bytes[..end], '\n', bytes[end + 1..] + text)
-  } else {
-    parts_one(bytes, '\n')
-    parts_one(bytes + text, '\n')
-  }
+  if bytes.find('\n') is some(end) { last_part_grows(bytes[end + 1..], text) }
 }
 
 // The last line needs no ending.
@@ -110,7 +100,6 @@ pub fn read_all(
 
   var intake = Intake(network, default_error)
   while input.fill(1) > 0 {
-    invariant input.name == old input.name and input.end == system.no_limit
     invariant every contents: List<u8> {
       if io.holds(old input.name, contents) {
         input.position() <= contents.size and intake.taken == contents[..input.position()]

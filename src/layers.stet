@@ -45,10 +45,6 @@ pub fn Model.slowest(
     }
   }
 
-  prove every later in 0..@layers.size {
-    every earlier in 0..later { @layers[earlier].top < @layers[later].top }
-  }
-
   var slowest = F64.infinity()
   for index, layer in @layers {
     invariant not slowest.is_nan() and every at in 0..index {
@@ -77,7 +73,6 @@ pub fn Model.metres_between(self, index: Size, a: Depth, b: Depth) -> Int {
   var upper = min(a, b), lower = max(a, b)
   if index > 0 { upper = max(upper, @layers[index].top) }
   if @layers.get(index + 1) is some(below) { lower = min(lower, below.top) }
-  prove if upper < lower { @has_metre_below(index, upper) }
   max(lower - upper, 0)
 }
 

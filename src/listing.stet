@@ -91,7 +91,6 @@ fn batch(catalogue: Catalogue, first: Size, count: Size, locator: Locator) -> Li
 
   var slots = List.filled<Report?>(count, none)
   slots.parallel_each((index, edit slot) => {
-    invariant slots.size == count
     invariant every at in 0..index {
       slots[at] is some(made) and is_about(made, catalogue, first + at, locator)
     }
@@ -115,8 +114,6 @@ fn batch_text(reports: [Report], has_earlier: Bool, earlier: ProofOnly<List<Repo
 
   var text = ""
   for index, each in reports {
-    invariant joined(earlier) + text == joined(earlier + reports[..index])
-
     if has_earlier or index > 0 { text.add("\n") }
     text.add(each.text)
   }

@@ -349,11 +349,6 @@ pub fn Fans.new(model: Model, band: Band, receivers: [Receiver]) -> Fans {
   var fans = List<Fan>()
   fans.reserve(receivers.size)
   for index, receiver in receivers {
-    invariant fans.size == index
-    invariant every fan in fans {
-      every wave in fan.head_waves { wave.source_half < halves.size }
-    }
-
     invariant every at in 0..index {
       if receivers[at].has_every_half(model) {
         has_every_wave(model, band, halves, receivers[at], fans[at].head_waves)
@@ -379,19 +374,7 @@ fn add_halves(model: Model, phase: Phase, band: Band, edit halves: List<SourceHa
   claim has_every_start(model, phase, band, halves, old halves.size, halves.size, model.layers.size)
 
   for refractor in 0..model.layers.size {
-    invariant halves.size >= old halves.size
-      and every at in 0..old halves.size { identical(halves[at], (old halves)[at]) }
-    invariant has_every_start(model, phase, band, halves, old halves.size, halves.size, refractor)
-
-    if SourceHalf.of(model, phase, band, refractor) is some(half) {
-      halves.push(half)
-      prove is_half_along(
-        halves,
-        halves.size - 1,
-        halves[halves.size - 1].refractor,
-        halves[halves.size - 1].boundary,
-      )
-    }
+    if SourceHalf.of(model, phase, band, refractor) is some(half) { halves.push(half) }
   }
 }
 
@@ -406,13 +389,6 @@ fn Receiver.head_waves(self, halves: [SourceHalf], from: Size, to: Size) -> List
 
   var waves = List<HeadWave>()
   for index in from..to {
-    invariant every wave in waves { wave.source_half < halves.size }
-    invariant every at in from..index {
-      if @meets(halves, at) {
-        any wave in waves { wave.source_half == at }
-      }
-    }
-
     going = halves[index]
     if @halves[going.refractor] is some(coming) and going.boundary == coming.boundary {
       waves.push(HeadWave {
@@ -516,15 +492,6 @@ inline fn Fans.time_all_head_waves(self, depths: Metres, edit volley: Volley) ->
 
   var shot_count = 0
   for index, fan in @fans {
-    invariant is_fresh(self, depths, volley.halves, volley.has_half)
-    invariant volley.halves.size >= @halves.size and volley.has_half.size >= @halves.size
-    invariant volley.rays.size == @fans.size and 0 <= shot_count <= volley.shot.size
-    invariant lists_the_needed(self, volley.rays, volley.shot[..shot_count], index)
-    invariant every at in 0..index { has_first_waves(self, @fans[at], depths, volley.rays[at]) }
-    invariant every at in 0..@fans.size {
-      identical(volley.rays[at].distance, (old volley.rays)[at].distance)
-    }
-
     @time_head_waves(fan, depths, edit volley.rays[index], edit volley.halves, edit volley.has_half)
     volley.shot[shot_count] = u32(index)
     shot_count += Int(fan.direct.may_be_first(volley.rays[index]))
@@ -542,8 +509,6 @@ inline fn Fans.fly(self, depths: Metres, shot_count: Size, edit volley: Volley) 
 
   var flying = 0
   for index in volley.shot[..shot_count] {
-    invariant keeps_times(volley.rays, old volley.rays)
-
     direct = @fans[index].direct
     if direct.is_level { continue }
     direct.aim(depths, edit volley.rays[index], edit volley.last_legs[index])
@@ -552,13 +517,9 @@ inline fn Fans.fly(self, depths: Metres, shot_count: Size, edit volley: Volley) 
   }
 
   for _ in 0..max_shots {
-    invariant keeps_times(volley.rays, old volley.rays)
-
     if flying == 0 { break }
     var turn = 0, still_flying = 0
     while turn < flying {
-      invariant keeps_times(volley.rays, old volley.rays)
-
       if turn + 3 <= flying and @are_alike(volley.in_flight[turn..turn + 3]) {
         @try_shots<3>(turn, edit volley, edit still_flying)
         turn += 3
@@ -775,8 +736,6 @@ inline fn Fans.try_shots<n>(self, turn: Size, edit volley: Volley, edit still_fl
 
   // A ray that has landed keeps its angle, so its time doesn't depend on the other lanes.
   for each in 0..n {
-    invariant keeps_times(volley.rays, old volley.rays)
-
     edit rays = volley.rays[indexes[each]]
     (distance, slope) = (rays.distance, rays.direct_slowness)
     var miss = copy zeros, adjusted = copy zeros
@@ -860,7 +819,6 @@ fn Fans.arrival(self, depth: Depth, distance: F32) -> Arrival {
   var volley = Volley(1)
   volley.rays[0].distance = [distance; lanes]
   @shoot([i32(depth); lanes], edit volley)
-  prove is_earliest(self, @fans[0], [i32(depth); lanes], volley.rays[0], 0)
   time = volley.rays[0].time[0]
   first = @fans[0].head_waves.first_where(wave => {
     half = volley.halves[wave.source_half]

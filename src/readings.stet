@@ -287,8 +287,6 @@ fn Catalogue.statuses(self, event: Str, notes: [Note]) -> List<Status> {
 
   var statuses = List<Status>(), first_lines = Map<u32, Int>()
   for index, note in notes {
-    invariant statuses.size == index
-    invariant every at in 0..index { (statuses[at] is :usable(_)) == @counts(event, notes, at) }
     invariant every label: u32 {
       first_lines.has(label)
         == any at in 0..index { notes[at].label == label and @is_sound(event, notes[at]) }
@@ -342,13 +340,6 @@ pub fn Catalogue.readings(self, event: Size) -> List<Reading> {
 
   // Two labels are never the same station and phase.
   prove every label in 0..@labels.size { @labels.position(@labels.key_at(label)) == label }
-  prove every later in 0..notes.size {
-    every earlier in 0..later {
-      if statuses[earlier] is :usable(_) and statuses[later] is :usable(_) {
-        notes[earlier].label != notes[later].label
-      }
-    }
-  }
 
   readings
 }

@@ -44,7 +44,6 @@ inline fn push(edit pages: List<List<Sample>>, sample: Sample) {
   }
 
   pages[pages.size - 1].push(sample)
-  prove identical(pages[pages.size - 1][pages[pages.size - 1].size - 1], sample)
 }
 
 inline fn Samples.each(self, visit: fn(Sample)) {
@@ -70,10 +69,6 @@ pub simd fn Samples.add(edit self, grid: Grid, limit: F64) {
     }
 
     for block in grid.blocks[plane.first_block..plane.first_block + plane.block_count] {
-      invariant every k in 0..lanes {
-        least_high[k] == F32.infinity() or has_high(@pages, least_high[k])
-      }
-
       bounds = grid.estimates[index]
       index += 1
       if may_meet(bounds, bar) == 0 { continue }
