@@ -122,6 +122,11 @@ spec fn faces(model: Model, refractor: Int, boundary: Int, depth: Int) -> Bool {
 // Speeds that are closer than this share may count as equal, since their ratio is rounded.
 const clearly = 0.999_999_999
 
+spec fn is_no_faster(model: Model, phase: Phase, a: Depth, b: Depth, refractor: Int) -> Bool {
+  model.layers.get(refractor) is some(layer)
+    and is_slower(model, phase, a, b, layer.speed(phase) / clearly)
+}
+
 // Whether a head wave can get from a depth to an edge of a layer.
 spec fn can_reach(
   model: Model,

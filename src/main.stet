@@ -114,6 +114,12 @@ fn report_error(exit_code: u8, message: Str) -> u8 {
 }
 
 fn main() -> u8 {
+  // Unless it was only asked for help, it succeeds just when it has printed a location for each
+  // event.
+  claim if cli.read<Options> returned _ {
+    (result == 0) == any locate_all(_, _, _, _) returned listed { listed.are_all_located }
+  }
+
   claim locate_all.calls.size <= 1
   claim never uses Stdout except [locate_all, cli.read, cli.report]
 

@@ -61,6 +61,7 @@ fn check_nothing_is_missed(seed: u32) {
   var rng = random.new(seed)
   scene = quakes.inverted_scene(edit rng)
   Solution { best, east, north, depth, .. } = scene.locator.locate(scene.picks).solution
+  expect depth.low <= F64(best.point.depth) <= depth.high
   limit = best.misfit + 4.0 * max(1.0, best.misfit / F64(max(scene.picks.size - 4, 1)))
   for Trial { point, misfit, .. } in probe(scene, best.point) {
     expect misfit >= best.misfit - 0.1
@@ -69,7 +70,7 @@ fn check_nothing_is_missed(seed: u32) {
   }
 }
 
-// About one seed in 2,000 fails, and each is a real miss. NOTES.md names the worst.
+// About one seed in 1,700 fails, and each is a real miss. NOTES.md names the worst.
 test "no pit fits clearly better than the best source, or lies outside its range" (seed: u32) {
   set_time_limit(120s)
   check_nothing_is_missed(seed)

@@ -138,6 +138,10 @@ fn Slant.toward(speed: F64, refractor_speed: F64) -> Slant? {
     result is not none
   }
 
+  claim if 0.01 <= speed <= 20.0 and 0.01 <= refractor_speed <= 20.0 and result is not none {
+    speed < refractor_speed / clearly
+  }
+
   // It keeps Snell's law for a ray that grazes the refractor.
   claim if 0.01 <= speed <= 20.0 and 0.01 <= refractor_speed <= 20.0 and result is some(slant) {
     (slant.sine * refractor_speed - speed).abs() <= 1e-13
@@ -177,6 +181,8 @@ inline fn each_toll(
     result
   }
 
+  claim if result { is_no_faster(model, phase, ends.0, ends.1, refractor) }
+
   refractor_speed = model.layers[refractor].speed(phase)
   for index, layer in model.layers {
     metres = model.metres_between(index, ends.0, ends.1)
@@ -196,6 +202,12 @@ fn StationHalf.of(model: Model, phase: Phase, depth: Depth, refractor: Size) -> 
     if can_reach(model, phase, depth, refractor, boundary) {
       result is some(half) and half.boundary == boundary
     }
+  }
+
+  // There's none through rock that's too fast, where it would arrive too soon.
+  claim if result is some(half) {
+    faces(model, refractor, half.boundary, depth)
+      and is_no_faster(model, phase, depth, half.boundary, refractor)
   }
 
   boundary = try facing_boundary(model, refractor, depth)
@@ -239,6 +251,12 @@ fn SourceHalf.of(model: Model, phase: Phase, band: Band, refractor: Size) -> Sou
     if band.can_reach(model, phase, refractor, boundary) {
       result is some(half) and half.boundary == boundary and half.refractor == refractor
     }
+  }
+
+  claim if result is some(half) {
+    faces(model, refractor, half.boundary, band.deepest)
+      and Depth.of(half.edge) is some(edge)
+      and is_no_faster(model, phase, edge, half.boundary, refractor)
   }
 
   boundary = try facing_boundary(model, refractor, band.deepest)
