@@ -1,11 +1,12 @@
 # Notes
 
 ## Open questions
-- **Is a rare miss of rule 5 acceptable?** The search isn't exhaustive, and can pass over a thin pit
-  that lies beside the best source, at much the same depth. The worst that we know of are seeds
-  17737 (a fit that's better by 2.2) and 27822 (a range that's short by a fifth) of
-  `check_nothing_is_missed` in `src/pits.tests`. A wider beam finds more, but costs several times
-  the time, so we keep the speed.
+- **Is a rare miss of rule 5 acceptable?** The search isn't exhaustive. Under a slow layer, about one
+  event in 1,700 has a thin pit that it passes over, so a better fit is lost or a range is too short.
+  Seeds 17737 and 31670 of `check_nothing_is_missed` in `src/pits.tests` show one of each, and still
+  fail. A wider beam finds more, but takes several times as long, so we keep the speed.
+- **Must the allowance for rounding in one travel time be a worst case?** We keep the measured one.
+  One that grows with each operation would make the search about a fifth slower.
 - **How wide may a depth range be, and still count as pinned down?** The spec doesn't say. We take
   10 km, and let the analyst change it.
 - **Which paths are considered?** We take the direct ray and the head waves, in flat layers. A
@@ -27,6 +28,7 @@
 - A bad row of layers or stations stops the run. A bad line of readings is only rejected.
 - Names and phases are matched exactly, including their case. `Pn`, `Pg` and the like are rejected.
 - Of an event's usable readings of one phase at one station, only the first in the file counts.
+  Stations with different codes count separately, even if they stand in one place.
 - Readings with no event name are listed together, and count as an event that wasn't located.
 - Outliers are looked for only among six or more readings, and only if one misses the best fit by
   over three of its errors. An outlier misses the source of least absolute residuals by over five
@@ -35,6 +37,7 @@
 - There are also warnings for fewer than three stations, for a best fit at the top of the first
   layer, and for no station within 10 km or twice the depth. A warning doesn't change the verdict.
 - Where many depths fit equally, the one that's given as the best is arbitrary.
-- A range spans all rival sources, so it may take in a gap between them. It's rounded outward.
+- A range spans all rival sources, so it may take in a gap between them. It's rounded outward
+  after the depth is judged, so one that's pinned down may be printed 0.02 km wider than the limit.
 - A range's north and east are those at the first station reached.
 - The first layer reaches up to any station above it. Depths and elevations are rounded to a metre.

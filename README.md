@@ -63,41 +63,98 @@ means that the reading was later than predicted.
 
 ## What's proved, and what's tested
 
-Proved:
-- Each line of readings that isn't blank makes one reading, and each of an event's readings gets
-  exactly one entry in its results, as used or rejected. Cutting the input into lines, filing each
-  under the right event, and printing every event's entries are only tested.
-- An event with fewer than four usable readings gets no location, and an unusable reading is never
-  listed as used. Deciding which are usable, and which are outliers, is only tested.
-- The check on a depth passes just when its range is narrow enough, the ranges clear the floor and
-  sides of the search, and the best source isn't a gross misfit. Finding the ranges is only tested.
+The numbers are those of the rules in NOTES.md. A proof covers the runs that finish, and doesn't rule
+out a panic. `stet prove --list-claims` prints the claims.
 
-Only tested:
-- Each predicted arrival is the earliest of the direct ray and the head waves. It matches a plain
-  solver to ten millionths of its travel time, and no path through a mesh of the rock beats it.
-- The search finds the best fit and the range, though not exactly. In 4,000 trial events with few
-  stations, an edge fell short by over 2% of the range's width in 61, and by 10% in none.
-- Skipping trial sources, as described below, changes no result. On random events, every number is
-  that of the plain version in `src/plain/`, to the last bit. The allowance for rounding comes from
-  measurement, and isn't a worst case: 100 million scores used at most three quarters of it. A score
-  beyond it could end a search at another point that fits about as well.
-- On made-up catalogues, the built program agrees with a separate solver in Python, and rejects the
-  wild readings. The depth range held the true depth in 972 of 1,000 events.
+### The earliest path (rule 1)
+- **Proved:** The paths considered include a head wave along every edge of a layer that's faster
+  than all the rock on the way to it. A ray's time is that of one of its paths, and none of its
+  other paths is earlier. That holds in every SIMD lane, for the search and for the report.
+- **Where that stops:** Two shortcuts are taken on trust. The direct ray isn't shot if even a grazing
+  one would be later than a head wave. And a head wave isn't timed short of the least critical
+  distance for its band of depths. Speeds within a billionth of each other may count as equal.
+- **Only tested:** Those shortcuts, the path that the report names, and that no path through a mesh
+  of the rock is quicker.
+
+### The plain solver (rule 2)
+- **Only tested:** An arrival matches `src/plain_rays.stet` to ten millionths of its travel time.
+  That's a `tested claim`, which is tried on generated tables and on the tests' own calls. The built
+  program's times also agree with a separate solver in Python.
+- **Proved:** Just two parts of a head wave: its angles keep Snell's law, and the last sum of its
+  time is right to half a millionth. Nothing is proved of the direct ray's time.
+- **Checked as it runs:** Every direct ray reaches its station, or the program panics.
+
+### Every reading once (rule 3)
+- **Proved:** If the input doesn't change while it's read, and the reports are written without
+  error, then each line below the header that isn't blank has exactly one entry among all the
+  printed events, and no other line has any. That holds however the input is cut into pieces, and
+  across the batches of reports. The output is those events' reports and nothing else. Each report
+  ends with a table that has a row for each entry, with its line number and `used` or `rejected`.
+  The program exits with 0 just when every event is located, unless it was only asked for help.
+- **Only tested:** Cutting a line into cells, that each reading ends up under the event that it
+  names, and laying out a table's rows as text.
+
+### Four usable readings (rule 4)
+- **Proved:** A location uses at least four readings, all usable, and no two of them are of one phase
+  at one station. An event is only left unlocated if fewer than four are usable and not outliers.
+  A reading is usable just when its line is well formed, with an event, a known station, `P` or
+  `S`, a time and a valid error or none, and no earlier such line of its event has its station and
+  phase. That's proved in two steps, from a line's cells to what's stored, and from that to a
+  reading.
+- **Only tested:** That what's stored stays as it was between those steps, reading a time or an
+  error from its cell, and which readings are outliers.
+
+### The best fit and the range (rule 5)
+- **Only tested,** and it isn't exact. The tests probe for what the search has missed, in an ordinary
+  crust and in tables with slow layers under fast ones. Of 60,000 made-up events in those tables,
+  with 4 to 9 stations, the probe found:
+
+  | A miss | Events | Without the ladder of depths |
+  |-|-|-|
+  | A fit whose chi-square is less by over 0.1 | 22 | 48 |
+  | The same, by over 1 | 2 | 11 |
+  | A source that fits almost as well, outside a range by over a tenth of its width | 15 | 48 |
+  | The same, by over half | 5 | 20 |
+
+  The probe can miss things too. A range that's too short can be wrongly called pinned down.
+- On made-up catalogues, the built program rejects the wild readings, and the depth range held the
+  true depth in 972 of 1,000 events.
+
+### The verdict on a depth (rule 6)
+- **Proved:** A report says that the depth is pinned down just when its own range of depths is no
+  wider than the limit, its ranges clear the floor and sides of the search, and its best source
+  isn't a gross misfit. The printed depths take in that range, and are at most 20 m wider, for any
+  depths within 10,000 km.
+- **Only tested:** Finding the ranges and the misfit, which is rule 5, passing the options on to the
+  search, and writing numbers as digits.
+
+### Skipping trial sources
+- **Proved,** if each misfit is within its bounds: a cell that the grid's beam skips is beaten by
+  more than a beam of others, and one that it keeps unscored is among the best. The bars for the
+  best sample, and for a step in the search for outliers, are ones that some source is sure to meet.
+- **Only tested:** The bounds themselves, gathering a shell's cells and scoring those in doubt, and
+  the other skips: hopeless cells, samples that can't be outermost, and a least-squares descent's
+  points. On random events, every number is that of the plain version in `src/plain/`, to the last
+  bit. That version skips nothing, but it's given the ladder's points.
+- The picks' rounding errors are added as if they all went the worst way. The allowance for each one
+  comes from measurement, and isn't proved. Of 27 million scores, with up to 480 picks, none used
+  over 0.71 of its bound. One beyond it could end a search at another point that fits about as well.
 
 ## Speed
 
 Most trial sources are never scored in full. Cheap bounds on their misfit show that they can't be
 the search's next choice, and rays are shot only from those that are left in doubt. The narrowing
 grid's bounds come from rays to a few distances (`src/estimates.stet`), and the final descent's from
-Taylor series around a nearby source (`src/anchor.stet`).
+Taylor series around a nearby source (`src/anchor.stet`). A grid can step over a thin pit at a
+boundary, so a ladder of depths through every layer is tried as well (`src/ladder.stet`).
 
 On four cores with AVX-512:
 
 | Load | Time | To run it |
 |-|-|-|
-| A year's catalogue: 5,000 events and 125,000 readings, in 8 layers | 5.5 s, in 22 MB | `slow/year.py FOLDER` writes the files |
-| 1,000 events of 20 readings | 0.7 s | `slow/full_size.py tmp/locate` |
-| One event with 500 readings and 100 layers | 1.7 s | The same |
+| A year's catalogue: 5,000 events and 125,000 readings, in 8 layers | 2.2 s, in 25 MB | `slow/year.py FOLDER` writes the files |
+| 1,000 events of 20 readings | 0.3 s | `slow/full_size.py tmp/locate` |
+| One event with 500 readings and 100 layers | 1.0 s | The same |
 
 With AVX2 alone, the year takes twice as long. The bounds help little where a source is above the
 lowest station, or where picks that are hours apart can't be rejected, so such events are slower.
