@@ -73,8 +73,8 @@ out a panic. `stet prove --list-claims` prints the claims.
 - **Where that stops:** Two shortcuts are taken on trust. The direct ray isn't shot if even a grazing
   one would be later than a head wave. And a head wave isn't timed short of the least critical
   distance for its band of depths. Speeds within a billionth of each other may count as equal.
-- **Only tested:** Those shortcuts, the path that the report names, and that no path through a mesh
-  of the rock is quicker.
+- **Only tested:** Those shortcuts, that the search's cache gives each depth its own band's paths, the
+  path that the report names, and that no path through a mesh of the rock is quicker.
 
 ### The plain solver (rule 2)
 - **Only tested:** An arrival matches `src/plain_rays.stet` to ten millionths of its travel time.
