@@ -63,3 +63,12 @@ test "a narrow range around a source that doesn't fit isn't pinned down" {
   expect found.solution.depth.high - found.solution.depth.low < locator.depth_span
   expect found.verdict is :nothing_fits
 }
+
+// The stations are 2.5 km up a volcano, and the table starts at sea level.
+test "a source inside a volcano isn't pinned down at the top of the table" {
+  sites = close_sites.map(((east, north)) => (east / 5.0, north / 5.0))
+  picks = exact_picks(Point { east: 500, north: 500, depth: -1000 }, sites, Phase.all, 2500)
+  found = locator.locate(picks)
+  expect found.solution.depth.low == 0.0 and found.solution.depth.high < 1000.0
+  expect found.verdict is not :pinned_down
+}

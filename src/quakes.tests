@@ -52,10 +52,10 @@ pub fn place(east: F64, north: F64) -> Place {
   Place.at(Frame.around(centre).position(east, north))
 }
 
-pub fn exact_picks(source: Point, sites: Sites, phases: [Phase]) -> List<Pick> {
+pub fn exact_picks(source: Point, sites: Sites, phases: [Phase], elevation: Int = 200) -> List<Pick> {
   epicentre = place(km(source.east), km(source.north)).position()
   sites.flat_map(((east, north)) => phases.map(phase => {
-    station = Station { place: place(east, north), depth: -200 }
+    station = Station { place: place(east, north), depth: -elevation }
     distance = F64(globe.distance_km(epicentre, station.place.position()))
     seconds = plain_rays.earliest_time(crust, phase, source.depth, station.depth, distance)
     travel_time = Duration.from_float_seconds(seconds) else panic("a travel time is finite")
