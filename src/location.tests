@@ -1,3 +1,4 @@
+import random
 import ./layers { Phase }
 import ./misfit { Point }
 import ./quakes { close_sites, exact_picks, far_sites, locator }
@@ -71,4 +72,25 @@ test "a source inside a volcano isn't pinned down at the top of the table" {
   found = locator.locate(picks)
   expect found.solution.depth.low == 0.0 and found.solution.depth.high < 1000.0
   expect found.verdict is not :pinned_down
+}
+
+// The times are exact, so the true source is in any range that's complete.
+test "a range that's pinned down holds the true depth, wherever the search ends" (seed: u32) {
+  set_time_limit(120s)
+  var rng = random.new(seed)
+  elevation = rng.below(3000)
+  truth = Point {
+    east: rng.between(-3000, 3000),
+    north: rng.between(-3000, 3000),
+    depth: rng.between(-elevation, 6000),
+  }
+
+  top = rng.between(-3000, 3000)
+  volume = Volume { reach: rng.between(1000, 9000), top, floor: top + rng.between(1000, 12_000) }
+  sites = close_sites.map(((east, north)) => (east / 5.0, north / 5.0))
+  found = Locator { ..locator, volume }.locate(exact_picks(truth, sites, Phase.all, elevation))
+  depths = found.solution.depth
+  slack = 0.1 * (depths.high - depths.low)
+  expect found.verdict is not :pinned_down
+    or depths.low - slack <= F64(truth.depth) <= depths.high + slack
 }
