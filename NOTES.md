@@ -36,6 +36,9 @@
 - Readings that scatter by over twice their errors get a warning. At over five times, nothing fits.
 - There are also warnings for fewer than three stations, for a best fit at the top of the first
   layer, and for no station within 10 km or twice the depth. A warning doesn't change the verdict.
+- A range that reaches the top of the first layer is cut short if a station that was used stands
+  higher. That's let pass if going on up to the highest would add no more than a tenth to the range,
+  and keep it within the limit.
 - Where many depths fit equally, the one that's given as the best is arbitrary.
 - A range spans all rival sources, so it may take in a gap between them. It's rounded outward
   after the depth is judged, so one that's pinned down may be printed 0.02 km wider than the limit.

@@ -37,7 +37,7 @@ Each file is CSV, with its column names on the first line. Other columns are ign
 
 | File | Columns |
 |-|-|
-| `--layers` | `top_km` below sea level, `vp_km_s` and `vs_km_s`, from the top down. No source is tried above the first top, so make that negative on a volcano |
+| `--layers` | `top_km` below sea level, `vp_km_s` and `vs_km_s`, from the top down. No source is tried above the first top, so put that at the highest station, which makes it negative. Otherwise a shallow source may not be pinned down |
 | `--stations` | `station`, `latitude`, `longitude` and `elevation_m` |
 | The readings, or `-` for standard input | `event`, `station`, `phase` (`P` or `S`), `time` (with `Z` or an offset such as `+07:00`), and optionally `error_s`, the time's standard error |
 
@@ -122,9 +122,9 @@ out a panic. `stet prove --list-claims` prints the claims.
 
 ### The verdict on a depth (rule 6)
 - **Proved:** A report says that the depth is pinned down just when its own range of depths is no
-  wider than the limit, its ranges clear the floor and sides of the search, and its best source
-  isn't a gross misfit. The printed depths take in that range, and are at most 20 m wider, for any
-  depths within 10,000 km.
+  wider than the limit, its ranges clear the floor and sides of the search, they leave little rock
+  unsearched above its top, and its best source isn't a gross misfit. The printed depths take in
+  that range, and are at most 20 m wider, for any depths within 10,000 km.
 - **Only tested:** Finding the ranges and the misfit, which is rule 5, passing the options on to the
   search, and writing numbers as digits.
 

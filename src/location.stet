@@ -1,6 +1,6 @@
 // Where and when an event happened, and how far that can be trusted.
 import ./globe { Place }
-import ./layers { Model, km }
+import ./layers { Depth, Model, km }
 import ./misfit { Scorer, Source }
 import ./readings { Pick }
 import ./search { Volume }
@@ -12,21 +12,28 @@ pub const min_picks = 4
 // `depth_span` is the widest range of depths, in metres, that counts as pinned down.
 pub data Locator { model: Model, volume: Volume, depth_span: F64 }
 
-pub type DepthVerdict = pinned_down | too_wide | cut_short | nothing_fits
+pub type DepthVerdict = pinned_down | too_wide | cut_short | cut_at_top | nothing_fits
 
 pub type Warning = poor_fit | few_stations | no_close_station | at_surface
 
+// `ground` is the depth of the highest station that was used, so there's rock at least up to there.
 pub data Location {
   source: Source,
   solution: Solution,
+  ground: Depth,
   verdict: DepthVerdict,
   warnings: List<Warning>,
 }
 
-// A range that reaches the floor or a side of the volume may go on outside it, to any depth. And if
-// even the best source misses by five errors, a narrow range around it means nothing.
-spec fn pins_down(found: Solution, volume: Volume, depth_span: F64) -> Bool {
+// A range that reaches the floor or a side of the volume may go on outside it, to any depth. One
+// that reaches the top may go on up to the ground, which is let pass only if it would add little.
+// And if even the best source misses by five errors, a narrow range around it means nothing.
+spec fn pins_down(found: Solution, ground: Depth, volume: Volume, depth_span: F64) -> Bool {
   found.depth.high - found.depth.low <= depth_span
+    and (found.depth.low > F64(volume.top)
+      or ground >= volume.top
+      or found.depth.high - F64(ground) <= depth_span
+        and found.depth.high - F64(ground) <= 1.1 * (found.depth.high - found.depth.low))
     and found.excess_variance <= 25.0
     and found.depth.high < F64(volume.floor)
     and -F64(volume.reach) < found.east.low
@@ -38,18 +45,22 @@ spec fn pins_down(found: Solution, volume: Volume, depth_span: F64) -> Bool {
 // Whether a location's verdict is the one that its own ranges call for, and they're around its own
 // depth.
 pub spec fn Location.is_judged_by(self, locator: Locator) -> Bool {
-  (@verdict is :pinned_down) == pins_down(@solution, locator.volume, locator.depth_span)
+  (@verdict is :pinned_down) == pins_down(@solution, @ground, locator.volume, locator.depth_span)
     and @source.depth == @solution.best.point.depth
 }
 
-fn judge_depth(found: Solution, volume: Volume, depth_span: F64) -> DepthVerdict {
-  claim (result is :pinned_down) == pins_down(found, volume, depth_span)
+fn judge_depth(found: Solution, ground: Depth, volume: Volume, depth_span: F64) -> DepthVerdict {
+  claim (result is :pinned_down) == pins_down(found, ground, volume, depth_span)
 
   reach = F64(volume.reach)
   clears_sides = [found.east, found.north].all(span => -reach < span.low and span.high < reach)
   if not (clears_sides and found.depth.high < F64(volume.floor)) { return :cut_short }
   if not found.excess_variance <= 25.0 { return :nothing_fits }
-  if found.depth.high - found.depth.low <= depth_span { :pinned_down } else { :too_wide }
+  width = found.depth.high - found.depth.low
+  if not width <= depth_span { return :too_wide }
+  if found.depth.low > F64(volume.top) or ground >= volume.top { return :pinned_down }
+  to_ground = found.depth.high - F64(ground)
+  if to_ground <= depth_span and to_ground <= 1.1 * width { :pinned_down } else { :cut_at_top }
 }
 
 fn site_count(picks: [Pick]) -> Size {
@@ -84,13 +95,17 @@ pub fn Locator.search(self, picks: [Pick]) -> Search {
 pub fn Locator.locate(self, picks: [Pick], take begun: Search? = none) -> Location {
   proved require picks.size >= min_picks
   claim result.is_judged_by(self)
+  claim every pick in picks { result.ground <= pick.station.depth }
+  claim any pick in picks { result.ground == pick.station.depth }
 
   var search = begun else @search(picks)
   (found, source) = (search.solution(), search.source())
+  ground = picks.map(pick => pick.station.depth).min() else panic("there are picks")
   Location {
     source,
     solution: found,
-    verdict: judge_depth(found, @volume, @depth_span),
+    ground,
+    verdict: judge_depth(found, ground, @volume, @depth_span),
     warnings: warnings(found, source, picks, @volume),
   }
 }

@@ -71,7 +71,23 @@ test "a source inside a volcano isn't pinned down at the top of the table" {
   picks = exact_picks(Point { east: 500, north: 500, depth: -1000 }, sites, Phase.all, 2500)
   found = locator.locate(picks)
   expect found.solution.depth.low == 0.0 and found.solution.depth.high < 1000.0
-  expect found.verdict is not :pinned_down
+  expect found.verdict is :cut_at_top
+
+  // A search that starts at the stations finds it.
+  higher = Locator { ..locator, volume: Volume { ..locator.volume, top: -2500 } }.locate(picks)
+  expect higher.verdict is :pinned_down and (higher.source.depth + 1000).abs() <= 5
+}
+
+test "a range may reach the top if there's little or no rock above it" {
+  (elevation, verdict) = each(
+    (0, DepthVerdict.pinned_down),
+    (100, DepthVerdict.pinned_down),
+    (1000, DepthVerdict.cut_at_top),
+  )
+  sites = close_sites.map(((east, north)) => (east / 5.0, north / 5.0))
+  picks = exact_picks(Point { east: 1500, north: 1500, depth: 500 }, sites, Phase.all, elevation)
+  found = locator.locate(picks)
+  expect found.solution.depth.low == 0.0 and found.verdict == verdict
 }
 
 // The times are exact, so the true source is in any range that's complete.

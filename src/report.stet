@@ -14,6 +14,7 @@ table verdict_text(verdict: DepthVerdict) -> Str {
   :pinned_down  => "The depth is pinned down."
   :too_wide     => "DEPTH NOT PINNED DOWN: a wide range of depths fits almost as well."
   :cut_short    => "DEPTH NOT PINNED DOWN: the range reaches the edge of the search, and may go on."
+  :cut_at_top   => "DEPTH NOT PINNED DOWN: the range may go on above the top of the first layer."
   :nothing_fits => "DEPTH NOT PINNED DOWN: no source in the search fits these readings."
 }
 
