@@ -116,3 +116,23 @@ test "a reader that goes away ends the tool with 141" with scenarios {
     expect process.wait_for_exit(1m) == 141
   })
 }
+
+test "events whose names differ only in a byte that isn't UTF-8 are kept apart" with scenarios {
+  lines = reading_file.lines()
+  var input = concat([lines[0]])
+  for (line, accent) in [(1, 0xe9), (2, 0xe9), (3, 0xe8), (5, 0xe8)] {
+    input.extend("\ncaf")
+    input.push(u8(accent))
+    input.extend(lines[line].trim_prefix("opak-1"))
+  }
+
+  // A station's code is shown as safely as an event's name.
+  input.extend("\nother,B")
+  input.push(0xe9)
+  with_example(() => {
+    write_file("readings", input)
+    ran = run_command("{tables} readings")
+    expect ran.exit_code == 1 and ran.stdout.count("Event caf\u{fffd}\nNOT LOCATED") == 2
+    expect ran.stdout.contains(" B\u{fffd} ")
+  })
+}
