@@ -1,6 +1,7 @@
 // The analyst's readings, one on each line of a CSV file. A bad line never stops the others from
 // being read: it becomes a reading that's rejected, with the reason.
 import csv
+import system
 import time
 import ./layers { Phase }
 import ./stations { Network, Station }
@@ -125,7 +126,7 @@ pub spec fn Catalogue.times_under(self, event: Size, line: Int) -> Int {
 }
 
 // Adds a line, without its LF. If it had one, a CR before that is part of its ending. A byte that
-// isn't UTF-8 spoils only the cell that it's in.
+// isn't UTF-8 is kept in an escaped form, so that different names stay different.
 pub fn Catalogue.add_line(edit self, bytes: [u8], had_lf: Bool = true) {
   // Each line below the header makes exactly one reading, unless it's blank.
   claim if succeeds {
@@ -138,11 +139,11 @@ pub fn Catalogue.add_line(edit self, bytes: [u8], had_lf: Bool = true) {
 
   claim if fails { identical(self, old self) }
 
-  whole = bytes.utf8_lossy()
+  whole = system.decode_file_name(bytes)
   text = if had_lf { whole.trim_suffix("\r") } else { whole[..] }
   if @line_count == 0 { @header = Header(text.trim_prefix(byte_order_mark)) }
   @line_count += 1
-  if @line_count == 1 or whole.is_blank() { return }
+  if @line_count == 1 or bytes.utf8_lossy().is_blank() { return }
   (event, note) = @note(text)
   @file(event, note)
 }

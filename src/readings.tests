@@ -99,7 +99,7 @@ test "the readings are the plain parser's, wherever the input is cut" (seed: u32
   for _ in 0..20 {
     input = awkward_input(edit rng)
     piece_size = 1 + rng.below(100)
-    plain = lines.parse(input.utf8_lossy().lines(), two_stations(), 0.1) catch _ {
+    plain = lines.parse(system.decode_file_name(input).lines(), two_stations(), 0.1) catch _ {
       expect parse_events(input, piece_size) fails BadHeader {}
       continue
     }
