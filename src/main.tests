@@ -136,3 +136,10 @@ test "events whose names differ only in a byte that isn't UTF-8 are kept apart" 
     expect ran.stdout.contains(" B\u{fffd} ")
   })
 }
+
+test "a file whose lines end in CR alone is refused, and not taken to be empty" with scenarios {
+  with_example(() => {
+    ran = run_command("{tables} -", input: reading_file.replace("\n", "\r"))
+    expect ran == refusal("-: line 1: lines must end in LF or CR LF")
+  })
+}
