@@ -118,3 +118,33 @@ test "the readings are the plain parser's, wherever the input is cut" (seed: u32
       })
   }
 }
+
+type Ending = lf | cr_lf | cr
+
+table ending_text(ending: Ending) -> Str {
+  :lf    => "\n"
+  :cr_lf => "\r\n"
+  :cr    => "\r"
+}
+
+// The spare columns leave room for one reading to be taken for another's cells.
+test "no reading goes unnoticed, however the lines end" (endings: List<Ending>) {
+  var text = "event,station,phase,time,a,b,c,d,e,f,g,h", line = 1, written = List<Int>()
+  for index, ending in endings {
+    text.add("{ending_text(ending)}e{index},A,P,2027-01-08T00:00:00Z")
+    line += Int(ending is not :cr)
+    written.push(line)
+  }
+
+  listed = parse_text(text) catch _ {
+    expect endings.first() == :cr
+    return
+  }
+
+  // Each one's line is listed, and it's usable just when it has that line to itself.
+  for own in written {
+    reading = listed.first_where(each => each.line == own)
+    expect reading is some(found)
+      and (found.status is :usable(_)) == (written.count(other => other == own) == 1)
+  }
+}
