@@ -26,6 +26,8 @@
 
 ## Other rules
 - A bad row of layers or stations stops the run. A bad line of readings is only rejected.
+- A reading is one line, which ends in LF or CR LF, so a quoted cell can't hold a line break. A CR
+  alone gets its whole line rejected, or in the header stops the run.
 - Names and phases are matched exactly, including their case. `Pn`, `Pg` and the like are rejected.
 - Of an event's usable readings of one phase at one station, only the first in the file counts.
   Stations with different codes count separately, even if they stand in one place.

@@ -30,12 +30,13 @@ pub fn Reading.pick(self) -> Pick? {
   if @status is :usable(pick) { pick } else { none }
 }
 
-pub type BadHeader {}
+pub table BadHeader | message: Str {
+  unclear_columns   | "expected one column each for event, station, phase and time"
+  bare_cr           | "lines must end in LF or CR LF"
+}
 
 pub BadHeader is Shown {
-  fn text(self) -> Text {
-    "line 1: expected one column each for event, station, phase and time"
-  }
+  fn text(self) -> Text { "line 1: {@message}" }
 }
 
 // Passes on a line's trimmed cells, and whether its quotes are right. If they're wrong, it's cut at
@@ -62,11 +63,14 @@ const byte_order_mark = "\u{feff}"
 data Header { size: Size, event: Size, station: Size, phase: Size, time: Size, error: Size? }
 
 fn only_column(names: [Str], name: Str) -> Size {
-  if names.count(each => each == name) != 1 { fail BadHeader {} }
-  names.find(name) else fail BadHeader {}
+  if names.count(each => each == name) != 1 { fail BadHeader.unclear_columns }
+  names.find(name) else fail BadHeader.unclear_columns
 }
 
 fn Header.new(line: Str) -> Header {
+  // Any readings that followed a CR here would never be listed.
+  if line.has('\r') { fail BadHeader.bare_cr }
+
   with_cells(line, (names, _) => Header {
     size: names.size,
     event: only_column(names, "event"),

@@ -65,7 +65,7 @@ test "only the first usable reading of a phase at a station counts for an event"
 test "a file without a clear header is refused" {
   expect parse_text(
     each("", "event,station,time", "event,station,phase,time,time")
-  ) fails BadHeader {}
+  ) fails BadHeader.unclear_columns
 }
 
 // Lines that are mostly sound, with awkward bytes dropped in anywhere.
@@ -100,7 +100,7 @@ test "the readings are the plain parser's, wherever the input is cut" (seed: u32
     input = awkward_input(edit rng)
     piece_size = 1 + rng.below(100)
     plain = lines.parse(system.decode_file_name(input).lines(), two_stations(), 0.1) catch _ {
-      expect parse_events(input, piece_size) fails BadHeader {}
+      expect parse_events(input, piece_size) fails BadHeader(_)
       continue
     }
 

@@ -81,6 +81,7 @@ fn Parser.read_line(edit self, line: Int, text: Str) -> Reading {
 }
 
 fn parse_header(line: Str) -> Row {
+  if line.has('\r') { fail BadHeader {} }
   header = Row(line)
   for name in ["event", "station", "phase", "time"] {
     if header.cells.count(cell => cell == name) != 1 { fail BadHeader {} }
