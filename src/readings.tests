@@ -68,6 +68,14 @@ test "a file without a clear header is refused" {
   ) fails BadHeader.unclear_columns
 }
 
+test "no column that's read may be named twice, though another may" {
+  header = "event,station,phase,time,error_s,note"
+  expect parse_text(
+    "{header},{each("event", "station", "phase", "time", "error_s")}"
+  ) fails BadHeader(_)
+  expect parse_text("{header},note") == []
+}
+
 // Lines that are mostly sound, with awkward bytes dropped in anywhere.
 fn awkward_input(edit rng: random.Rng) -> List<u8> {
   var input =
