@@ -32,6 +32,7 @@ pub fn Reading.pick(self) -> Pick? {
 
 pub table BadHeader | message: Str {
   unclear_columns   | "expected one column each for event, station, phase and time"
+  two_errors        | "error_s is named twice"
   bare_cr           | "lines must end in LF or CR LF"
 }
 
@@ -67,6 +68,11 @@ fn only_column(names: [Str], name: Str) -> Size {
   names.find(name) else fail BadHeader.unclear_columns
 }
 
+fn error_column(names: [Str]) -> Size? {
+  if names.count(each => each == "error_s") > 1 { fail BadHeader.two_errors }
+  names.find("error_s")
+}
+
 fn Header.new(line: Str) -> Header {
   // Any readings that followed a CR here would never be listed.
   if line.has('\r') { fail BadHeader.bare_cr }
@@ -77,7 +83,7 @@ fn Header.new(line: Str) -> Header {
     station: only_column(names, "station"),
     phase: only_column(names, "phase"),
     time: only_column(names, "time"),
-    error: names.find("error_s"),
+    error: error_column(names),
   })
 }
 

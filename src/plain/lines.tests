@@ -87,6 +87,7 @@ fn parse_header(line: Str) -> Row {
     if header.cells.count(cell => cell == name) != 1 { fail BadHeader {} }
   }
 
+  if header.cells.count(cell => cell == "error_s") > 1 { fail BadHeader {} }
   header
 }
 
