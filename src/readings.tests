@@ -76,6 +76,11 @@ test "no column that's read may be named twice, though another may" {
   expect parse_text("{header},note") == []
 }
 
+test "a line with a stray quote is listed under its event, even if that's in quotes" {
+  events = parse_events("event,station,phase,time\n\"e\",\"A\",\"P\"\n\"e\",\"A\",\"S", 1000)
+  expect events.map(((name, readings)) => (name, readings.size)) == [("e", 2)]
+}
+
 // Lines that are mostly sound, with awkward bytes dropped in anywhere.
 fn awkward_input(edit rng: random.Rng) -> List<u8> {
   var input =
