@@ -81,6 +81,14 @@ test "a line with a stray quote is listed under its event, even if that's in quo
   expect events.map(((name, readings)) => (name, readings.size)) == [("e", 2)]
 }
 
+test "a quoted line stays with its event, whichever quote is lost or wherever it's cut off" {
+  line = `"e","A","P","2027-01-08T00:00:00Z"`
+  at = each(0..line.size)
+  damaged = if line[at] == '"' { line[..at] + line[at + 1..] } else { copy line[..max(at, 2)] }
+  events = parse_events("event,station,phase,time\n{line}\n{damaged}", 1000)
+  expect events.map(((name, readings)) => (name, readings.size)) == [("e", 2)]
+}
+
 // Lines that are mostly sound, with awkward bytes dropped in anywhere.
 fn awkward_input(edit rng: random.Rng) -> List<u8> {
   var input =
