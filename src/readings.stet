@@ -200,7 +200,7 @@ data Cells {
 
 fn Header.cells(self, text: Str) -> Cells {
   with_cells(text, (cells, is_valid) => Cells {
-    event: cell(cells, @event),
+    event: if is_valid { cell(cells, @event) } else { cell(cells, @event).trim_chars("\"") },
     station: cell(cells, @station),
     phase: cell(cells, @phase),
     time: time.parse(cell(cells, @time)),

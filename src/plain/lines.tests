@@ -33,8 +33,9 @@ fn Row.cell(self, header: Row, name: Str) -> Text {
 }
 
 fn Row.named(self, header: Row) -> Cells {
+  event = @cell(header, "event")
   Cells {
-    event: @cell(header, "event"),
+    event: if @is_valid { event } else { copy event.trim_chars("\"") },
     station: @cell(header, "station"),
     phase: @cell(header, "phase"),
     time: @cell(header, "time"),
