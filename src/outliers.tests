@@ -73,3 +73,14 @@ test "a pick that's out by a few seconds clashes with the other phase at its sta
   picks[each(0..12)].time += each(-4s, 4s)
   expect has_clash(picks, locator.model)
 }
+
+fn eight_picks() -> List<Pick> { exact_picks(source, close_sites[..4], Phase.all) }
+
+test "the P at a station isn't rejected in place of its wild S" {
+  expect rejected(eight_picks(), [(5, each(-4s, -7s))]) == [5]
+}
+
+test "the P at a station isn't rejected along with its wild S" {
+  (index, delay) = each((1, -4s), (5, -10s))
+  expect rejected(eight_picks(), [(index, delay)]) == [index]
+}
