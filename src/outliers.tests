@@ -84,3 +84,30 @@ test "the P at a station isn't rejected along with its wild S" {
   (index, delay) = each((1, -4s), (5, -10s))
   expect rejected(eight_picks(), [(index, delay)]) == [index]
 }
+
+// One of eight exact picks is made wild. It may go unnoticed, but no other should take the blame.
+fn check_blame(edit rng: random.Rng) {
+  truth = Point {
+    east: rng.between(-8000, 8000),
+    north: rng.between(-8000, 8000),
+    depth: rng.between(1000, 30_000),
+  }
+
+  var picks = exact_picks(truth, close_sites[..4], Phase.all)
+  wild = rng.below(picks.size)
+  picks[wild].time += 1ms * rng.between(3000, 15_000) * if rng.chance(0.5) { 1 } else { -1 }
+  outliers = find(picks, locator).outliers
+  found = locator.locate(picks.filter(pick => not outliers.has(pick)))
+  for pick in outliers {
+    expect found.source.predict(locator.model, pick).residual.abs() > 3.0 * pick.error
+    expect pick == picks[wild] or not found.warnings.has(:poor_fit)
+  }
+}
+
+test "a rejected pick disagrees with the location, and isn't blamed for another's fault" (
+  seed: u32,
+) {
+  set_time_limit(120s)
+  var rng = random.new(seed)
+  check_blame(edit rng)
+}
