@@ -35,6 +35,9 @@
 - Outliers are looked for only among six or more readings, and only if one misses the best fit by
   over three of its errors. An outlier misses the source of least absolute residuals by over five
   times both its own error and the typical miss. The worst go first, and the rest are judged again.
+- If 16 or fewer readings are left and they fit poorly, an outlier changes places with the other
+  phase at its station where that's clearly better. One that's then within three of its errors of the
+  best fit is used after all.
 - Readings that scatter by over twice their errors get a warning. At over five times, nothing fits.
 - There are also warnings for fewer than three stations, for a best fit at the top of the first
   layer, and for no station within 10 km or twice the depth. A warning doesn't change the verdict.

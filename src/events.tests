@@ -122,6 +122,14 @@ test "an event whose best fit or range comes from the ladder matches the plain v
   check_against_plain(quakes.inverted_scene(edit rng))
 }
 
+test "an event whose outlier changes places, or is taken back, matches the plain version" {
+  set_time_limit(120s)
+  source = Point { east: 4000, north: -3000, depth: 11_000 }
+  var picks = exact_picks(source, close_sites[..4], Phase.all)
+  picks[5].time -= each(4s, 10s)
+  check_against_plain(quakes.Scene { locator, source, picks })
+}
+
 test "an event with more picks than there are lanes matches the plain version" {
   set_time_limit(120s)
   var rng = random.new(each(1, 2))

@@ -114,7 +114,7 @@ pub data Sifted { outliers: List<Pick>, search: Search? }
 
 // A wild pick at a close station can pull the source away from sound ones. So only the worst are
 // dropped in each round, and the rest are judged afresh.
-pub fn find(take picks: List<Pick>, locator: Locator) -> Sifted {
+fn sift(take picks: List<Pick>, locator: Locator) -> Sifted {
   from locator
 
   var outliers = List<Pick>()
@@ -128,4 +128,57 @@ pub fn find(take picks: List<Pick>, locator: Locator) -> Sifted {
   }
 
   Sifted { outliers, search: none }
+}
+
+// Among more picks than this, no one of them can pull the source far enough to frame another.
+const most_to_frame = 16
+
+// A rise of 4 in chi-square is two standard errors.
+const clear_gain = 4.0
+
+fn search_without(picks: [Pick], outliers: [Pick], locator: Locator) -> Search {
+  from locator
+
+  locator.search(picks.filter(pick => not outliers.has(pick)))
+}
+
+// An S wave is slower, so it pulls harder than the P at its station, and a wild one can get that
+// blamed in its place. So where the rest fit poorly, an outlier changes places with the other phase
+// at its station if that's clearly better.
+fn shift_blame(picks: [Pick], edit outliers: List<Pick>, edit search: Search, locator: Locator) {
+  from locator
+
+  kept_count = picks.size - outliers.size
+  if kept_count > most_to_frame { return }
+  for index in 0..outliers.size {
+    if search.best.misfit <= max(clear_gain, 2.0 * F64(kept_count - min_picks)) { return }
+    var others = copy outliers
+    others[index] = picks.first_where(
+      pick => pick.station == outliers[index].station and not outliers.has(pick)
+    ) else continue
+    rival = search_without(picks, others, locator)
+    if rival.best.misfit < search.best.misfit - clear_gain { (outliers, search) = (others, rival) }
+  }
+}
+
+// Sifting goes by a source that the wild picks have had a pull on. So its verdicts are checked
+// against the best fit of the rest, and a pick that agrees with that is taken back.
+pub fn find(picks: [Pick], locator: Locator) -> Sifted {
+  from locator
+
+  sifted = sift(picks, locator)
+  if sifted.outliers.is_empty() { return sifted }
+  Sifted { outliers: blamed, search: begun } = take sifted
+  var outliers = blamed
+  var search = begun else search_without(picks, outliers, locator)
+  shift_blame(picks, edit outliers, edit search, locator)
+  loop {
+    (source, count) = (search.source(), outliers.size)
+    outliers.retain(pick => {
+      source.predict(locator.model, pick).residual.abs() > agreement * pick.error
+    })
+
+    if outliers.size == count { return Sifted { outliers, search } }
+    search = search_without(picks, outliers, locator)
+  }
 }

@@ -52,7 +52,12 @@ pub fn place(east: F64, north: F64) -> Place {
   Place.at(Frame.around(centre).position(east, north))
 }
 
-pub fn exact_picks(source: Point, sites: Sites, phases: [Phase], elevation: Int = 200) -> List<Pick> {
+pub fn exact_picks(
+  source: Point,
+  sites: Sites,
+  phases: [Phase],
+  elevation: Int = 200,
+) -> List<Pick> {
   epicentre = place(km(source.east), km(source.north)).position()
   sites.flat_map(((east, north)) => phases.map(phase => {
     station = Station { place: place(east, north), depth: -elevation }

@@ -1,4 +1,4 @@
-// The outliers, as they were found before tuning.
+// The outliers, by searches that score every point.
 import ../globe { Place }
 import ../layers { Model, km }
 import ../location { Locator, min_picks }
@@ -68,7 +68,7 @@ fn wildest(picks: [Pick], locator: Locator) -> List<Pick> {
 
 // A wild pick at a close station can pull the source away from sound ones. So only the worst are
 // dropped in each round, and the rest are judged afresh.
-pub fn find(take picks: List<Pick>, locator: Locator) -> List<Pick> {
+fn sift(take picks: List<Pick>, locator: Locator) -> List<Pick> {
   var outliers = List<Pick>()
   loop {
     dropped = wildest(picks, locator)
@@ -76,4 +76,36 @@ pub fn find(take picks: List<Pick>, locator: Locator) -> List<Pick> {
     picks.retain(pick => not dropped.has(pick))
     outliers.append(dropped)
   }
+}
+
+// The best source of the picks that aren't outliers, and its misfit.
+fn fit_without(picks: [Pick], outliers: [Pick], locator: Locator) -> (Source, F64) {
+  scorer = scorer_for(picks.filter(pick => not outliers.has(pick)), locator)
+  best = grids.best_source(scorer, locator.volume)
+  (scorer.source(best), best.misfit)
+}
+
+// Lets each outlier change places with the other phase at its station, and then takes back any that
+// agree with the rest.
+pub fn find(picks: [Pick], locator: Locator) -> List<Pick> {
+  var outliers = sift(picks, locator)
+  kept_count = picks.size - outliers.size
+  for index in 0..outliers.size {
+    (_, misfit) = fit_without(picks, outliers, locator)
+    if kept_count > 16 or misfit <= 2.0 * F64(kept_count - min_picks) { break }
+    var others = copy outliers
+    others[index] = picks.first_where(
+      pick => pick.station == outliers[index].station and not outliers.has(pick)
+    ) else continue
+    if fit_without(picks, others, locator).1 < misfit - 4.0 { outliers = others }
+  }
+
+  while not outliers.is_empty() {
+    (source, _) = fit_without(picks, outliers, locator)
+    left = outliers.filter(pick => miss(source, locator.model, pick) > 3.0 * pick.error)
+    if left == outliers { break }
+    outliers = left
+  }
+
+  outliers
 }
