@@ -85,3 +85,8 @@ test "the range takes in a thin pit at a boundary" {
   set_time_limit(120s)
   check_nothing_is_missed(each(1445, 1898, 23154))
 }
+
+test "a pit between two rungs of the ladder is found" {
+  set_time_limit(120s)
+  check_nothing_is_missed(each(17737, 31670))
+}
