@@ -57,9 +57,7 @@ fn reaches(span: Span, metres: Int) -> Bool {
   span.low - slack <= F64(metres) <= span.high + slack
 }
 
-fn check_nothing_is_missed(seed: u32) {
-  var rng = random.new(seed)
-  scene = quakes.inverted_scene(edit rng)
+fn check_scene(scene: Scene) {
   Solution { best, east, north, depth, .. } = scene.locator.locate(scene.picks).solution
   expect depth.low <= F64(best.point.depth) <= depth.high
   limit = best.misfit + 4.0 * max(1.0, best.misfit / F64(max(scene.picks.size - 4, 1)))
@@ -68,6 +66,16 @@ fn check_nothing_is_missed(seed: u32) {
     if misfit > limit { continue }
     expect reaches(east, point.east) and reaches(north, point.north) and reaches(depth, point.depth)
   }
+}
+
+fn check_nothing_is_missed(seed: u32) {
+  var rng = random.new(seed)
+  check_scene(quakes.inverted_scene(edit rng))
+}
+
+fn check_ordinary_crust(seed: u32) {
+  var rng = random.new(seed)
+  check_scene(quakes.uneven_scene(edit rng))
 }
 
 // About one seed in 1,700 fails, and each is a real miss. NOTES.md names the worst.
@@ -89,4 +97,14 @@ test "the range takes in a thin pit at a boundary" {
 test "a pit between two rungs of the ladder is found" {
   set_time_limit(120s)
   check_nothing_is_missed(each(17737, 31670))
+}
+
+test "nothing is missed in an ordinary crust, where only some picks are sharp" (seed: u32) {
+  set_time_limit(120s)
+  check_ordinary_crust(seed)
+}
+
+test "a pit far from the best epicentre, or only just within the limit, is found" {
+  set_time_limit(120s)
+  check_ordinary_crust(each(6517, 5122, 5391))
 }

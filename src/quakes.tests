@@ -147,6 +147,24 @@ pub fn random_scene(edit rng: random.Rng) -> Scene {
   Scene { locator: Locator { model, volume, depth_span: 10_000.0 }, source, picks }
 }
 
+// A noisy event in the ordinary crust, where most picks are sharp and the rest count for little.
+pub fn uneven_scene(edit rng: random.Rng) -> Scene {
+  Scene { source: drawn, picks: sited, .. } = random_scene(edit rng)
+  source = Point { ..drawn, depth: rng.below(35_000) }
+  epicentre = place(km(source.east), km(source.north)).position()
+  picks = sited.map(pick => {
+    error = if rng.chance(0.7) { 0.02 } else { 0.5 }
+    station = Station { ..pick.station, depth: -rng.below(1500) }
+    distance = F64(globe.distance_km(epicentre, station.place.position()))
+    seconds = plain_rays.earliest_time(crust, pick.phase, source.depth, station.depth, distance)
+    late = Duration.from_float_seconds(seconds + error * rng.normal())
+      else panic("a travel time is finite")
+    Pick { station, phase: pick.phase, time: origin_time + late, error }
+  })
+
+  Scene { locator, source, picks }
+}
+
 // A table with at least one slow layer under a faster one. It may start above the stations.
 fn inverted_model(edit rng: random.Rng) -> Model {
   var layers = List<Layer>(), top = if rng.chance(0.3) { -3000 } else { 0 }
