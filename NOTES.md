@@ -1,10 +1,11 @@
 # Notes
 
 ## Open questions
-- **Is a rare miss of rule 5 acceptable?** The search isn't exhaustive. Under a slow layer, about
-  one event in 1,700 has a thin pit that it passes over, so a better fit is lost or a range is too
-  short. Seeds 17737 and 31670 of `check_nothing_is_missed` in `src/pits.tests` show one of each,
-  and still fail. A wider beam finds more, but takes several times as long, so we keep the speed.
+- **Is a rare miss of rule 5 acceptable?** The search isn't exhaustive. About one event in
+  5,000 has a thin pit that it passes over, so a better fit is lost or a range is too short. In
+  `src/pits.tests`, seed 52342 of `check_nothing_is_missed` and seed 21834 of `check_ordinary_crust`
+  show one of each, and still fail. A wider beam finds more, but takes several times as long, so we
+  keep the speed.
 - **Must the allowance for rounding in one travel time be a worst case?** We keep the measured one.
   One that grows with each operation would make the search about a fifth slower.
 - **How wide may a depth range be, and still count as pinned down?** The spec doesn't say. We take

@@ -106,15 +106,15 @@ out a panic. `stet prove --list-claims` prints the claims.
 
 ### The best fit and the range (rule 5)
 - **Only tested,** and it isn't exact. The tests probe for what the search has missed, in an ordinary
-  crust and in tables with slow layers under fast ones. Of 60,000 made-up events in those tables,
-  with 4 to 9 stations, the probe found:
+  crust and in tables with slow layers under fast ones. Among made-up events with 4 to 9 stations,
+  the probe found:
 
-  | A miss | Events | Without the ladder of depths |
+  | A miss | Of 60,000 with slow layers | Of 30,000 in an ordinary crust |
   |-|-|-|
-  | A fit whose chi-square is less by over 0.1 | 22 | 48 |
-  | The same, by over 1 | 2 | 11 |
-  | A source that fits almost as well, outside a range by over a tenth of its width | 15 | 48 |
-  | The same, by over half | 5 | 20 |
+  | A fit whose chi-square is less by over 0.1 | 8 | 0 |
+  | The same, by over 1 | 1 | 0 |
+  | A source that fits almost as well, outside a range by over a tenth of its width | 5 | 7 |
+  | The same, by over half | 0 | 1 |
 
   The probe can miss things too. A range that's too short can be wrongly called pinned down.
 - On made-up catalogues, the built program rejects the wild readings, and the depth range held the

@@ -2,7 +2,8 @@
 //
 // Travel times have a crease at each boundary, so the misfit may have a pit there that's too thin
 // for a coarse grid to see. So this sets a ladder of depths through every layer, with a rung at
-// each end, and slides an epicentre along each rung to where it fits best.
+// each end, and slides an epicentre along each rung to where it fits best. Where a pit may lie
+// between two rungs, it sets a finer ladder.
 import cpu/simd512
 import ./layers { Model }
 import ./misfit { Point, Scorer }
@@ -20,36 +21,76 @@ fn rungs(model: Model, volume: Volume, layer: Size) -> List<Int> {
   top = model.layers[layer].top
   bottom = if layer + 1 < model.layers.size { model.bottom(layer) } else { top + last_layer_span }
   (first, last) = (max(top + Int(layer > 0), volume.top), min(bottom, volume.floor))
-  if first > last { return [] }
+  if first > last { [] } else { spread(first, last) }
+}
+
+// As many depths as there are lanes for, from one to another.
+fn spread(first: Int, last: Int) -> List<Int> {
   var depths = List.filled_by(lanes, rung => first + (last - first) * rung / (lanes - 1))
   depths.dedup()
   depths
 }
 
-// Returns the points on the ladder that fit within a limit. Each slide starts from the best
-// source's epicentre. The scorer must use least squares.
+data Rung { point: Point, misfit: F64 }
+
+// A dip whose misfit is over the limit by less than this may have a pit beside it that isn't.
+const near_miss = 4.0
+
+// Whether a pit may be hiding beside a rung. That's likeliest where the misfit dips, and where it
+// crosses the limit.
+fn Rung.may_hide_a_pit(self, above: Rung, below: Rung, limit: F64) -> Bool {
+  @misfit <= min(limit + near_miss, min(above.misfit, below.misfit))
+    or @misfit <= limit < max(above.misfit, below.misfit)
+}
+
+// Returns the points on the ladder that fit within a limit. One depth can have several pits, so
+// slides start from the centre of the search as well as from the best source's epicentre. The
+// scorer must use least squares.
 pub fn rivals(edit scorer: Scorer, volume: Volume, best: Point, limit: F64) -> List<Point> {
   sites = scorer.sites.map(site => scorer.frame.on_map(site.to_f64()))
-  var found = List<Point>()
+  var tried = List<Rung>()
   for layer in 0..scorer.model.layers.size {
     depths = rungs(scorer.model, volume, layer)
-    var first = 0
-    while first < depths.size {
-      band = scorer.band(depths[first])
-      count = depths[first..].count(depth => band.has(depth))
-      var row = Sliders(best, depths[first..first + count])
-      row.slide(edit scorer, sites, volume, limit)
-      for k in 0..count {
-        if row.misfit[k] <= limit {
-          found.push(Point { east: row.east[k], north: row.north[k], depth: row.depth[k] })
+    for start in [best, Point { ..best, east: 0, north: 0 }] {
+      ladder = climb(edit scorer, sites, volume, start, depths, limit + near_miss)
+      for index, rung in ladder {
+        (above, below) = (ladder[max(index - 1, 0)], ladder[min(index + 1, ladder.size - 1)])
+        if rung.may_hide_a_pit(above, below, limit) {
+          finer = spread(above.point.depth, below.point.depth)
+          tried.append(climb(edit scorer, sites, volume, rung.point, finer, limit))
         }
       }
 
-      first += count
+      tried.append(ladder)
     }
   }
 
-  found
+  tried.filter(rung => rung.misfit <= limit).map(rung => rung.point)
+}
+
+// Slides from one epicentre at each of some depths, which are in order.
+fn climb(
+  edit scorer: Scorer,
+  sites: [(F64, F64)],
+  volume: Volume,
+  start: Point,
+  depths: [Int],
+  limit: F64,
+) -> List<Rung> {
+  var ladder = List<Rung>()
+  while ladder.size < depths.size {
+    left = depths[ladder.size..]
+    band = scorer.band(left[0])
+    count = left.count(depth => band.has(depth))
+    var row = Sliders(start, left[..count])
+    row.slide(edit scorer, sites, volume, limit)
+    for k in 0..count {
+      point = Point { east: row.east[k], north: row.north[k], depth: row.depth[k] }
+      ladder.push(Rung { point, misfit: row.misfit[k] })
+    }
+  }
+
+  ladder
 }
 
 // A move east and north in km, and how much it should lower the misfit.

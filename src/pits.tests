@@ -78,7 +78,7 @@ fn check_ordinary_crust(seed: u32) {
   check_scene(quakes.uneven_scene(edit rng))
 }
 
-// About one seed in 1,700 fails, and each is a real miss. NOTES.md names the worst.
+// About one seed in 5,000 fails, and each is a real miss. NOTES.md names the worst.
 test "no pit fits clearly better than the best source, or lies outside its range" (seed: u32) {
   set_time_limit(120s)
   check_nothing_is_missed(seed)
