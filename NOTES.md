@@ -1,11 +1,20 @@
 # Notes
 
 ## Open questions
-- **Is a rare miss of rule 5 acceptable?** The search isn't exhaustive. About one event in
-  5,000 has a thin pit that it passes over, so a better fit is lost or a range is too short. In
+- **Is a rare miss of rule 5 acceptable?** The search isn't exhaustive. About one event in 5,000 has
+  a thin pit that it passes over, so a better fit is lost or a range is too short. In
   `src/pits.tests`, seed 52342 of `check_nothing_is_missed` and seed 21834 of `check_ordinary_crust`
   show one of each, and still fail. A wider beam finds more, but takes several times as long, so we
   keep the speed.
+- **What if either of two readings could be the wild one?** We reject one, and trust the rest. With
+  P and S at just three stations and one reading out by 3 to 60 s, that's the wrong one in about 1
+  event of 60, and half of those are pinned down far from the truth with no warning. Rejecting both
+  would be safe, but would leave such an event with two stations and no depth.
+- **Should a reading be rejected when the source lies outside the search?** It is now, since no
+  source inside fits it. So about 1 such event in 7 loses a sound reading, though its verdict says
+  that the search was cut short. Keeping them all would let a wrong minute through.
+- **Should the search go above the first layer, up to the stations?** It doesn't, so a shallow
+  source under high ground isn't pinned down until the analyst raises the table's top.
 - **Must the allowance for rounding in one travel time be a worst case?** We keep the measured one.
   One that grows with each operation would make the search about a fifth slower.
 - **How wide may a depth range be, and still count as pinned down?** The spec doesn't say. We take
@@ -37,8 +46,8 @@
   over three of its errors. An outlier misses the source of least absolute residuals by over five
   times both its own error and the typical miss. The worst go first, and the rest are judged again.
 - If 16 or fewer readings are left and they fit poorly, an outlier changes places with the other
-  phase at its station where that's clearly better. One that's then within three of its errors of the
-  best fit is used after all.
+  phase at its station where that's clearly better.
+- An outlier that's within three of its errors of the best fit of the rest is used after all.
 - Readings that scatter by over twice their errors get a warning. At over five times, nothing fits.
 - There are also warnings for fewer than three stations, for a best fit at the top of the first
   layer, and for no station within 10 km or twice the depth. A warning doesn't change the verdict.

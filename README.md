@@ -37,7 +37,7 @@ Each file is CSV, with its column names on the first line. Other columns are ign
 
 | File | Columns |
 |-|-|
-| `--layers` | `top_km` below sea level, `vp_km_s` and `vs_km_s`, from the top down. No source is tried above the first top, so put that at the highest station, which makes it negative. Otherwise a shallow source may not be pinned down |
+| `--layers` | `top_km` below sea level, `vp_km_s` and `vs_km_s`, from the top down. No source is tried above the first top, so make that negative, up to the highest station, or a shallow source may not be pinned down |
 | `--stations` | `station`, `latitude`, `longitude` and `elevation_m` |
 | The readings, or `-` for standard input | `event`, `station`, `phase` (`P` or `S`), `time` (with `Z` or an offset such as `+07:00`), and optionally `error_s`, the time's standard error |
 
@@ -49,7 +49,7 @@ Each file is CSV, with its column names on the first line. Other columns are ign
 | `--max-depth` | 700 km | How deep to search |
 
 It exits with 0 if every event was located, 1 if one wasn't or there were no readings, 2 for a bad
-file or option, and 3 if output was lost.
+file or option, 3 if output was lost, and 141 if the output's reader went away, as after `| head`.
 
 ## Reading the report
 
@@ -69,12 +69,13 @@ out a panic. `stet prove --list-claims` prints the claims.
 ### The earliest path (rule 1)
 - **Proved:** The paths considered include a head wave along every edge of a layer that's faster
   than all the rock on the way to it. A ray's time is that of one of its paths, and none of its
-  other paths is earlier. That holds in every SIMD lane, for the search and for the report.
+  other paths is earlier. That holds in every SIMD lane.
 - **Where that stops:** Two shortcuts are taken on trust. The direct ray isn't shot if even a grazing
   one would be later than a head wave. And a head wave isn't timed short of the least critical
   distance for its band of depths. Speeds within a billionth of each other may count as equal.
-- **Only tested:** Those shortcuts, that the search's cache gives each depth its own band's paths, the
-  path that the report names, and that no path through a mesh of the rock is quicker.
+- **Only tested:** Those shortcuts, that the search's cache gives each depth its own band's paths,
+  passing a lane's time on to the search and the report, the path that the report names, and that no
+  path through a mesh of the rock is quicker.
 
 ### The plain solver (rule 2)
 - **Only tested:** An arrival matches `src/plain_rays.stet` to ten millionths of its travel time.
@@ -91,18 +92,20 @@ out a panic. `stet prove --list-claims` prints the claims.
   across the batches of reports. The output is those events' reports and nothing else. Each report
   ends with a table that has a row for each entry, with its line number and `used` or `rejected`.
   The program exits with 0 just when every event is located, unless it was only asked for help.
-- **Only tested:** Cutting a line into cells, that each reading ends up under the event that it
-  names, and laying out a table's rows as text.
+- **Only tested:** That a CR alone hides no reading, since the proof's lines end at each LF. Also
+  cutting a line into cells, that each reading ends up under the event that it names, and laying out
+  a table's rows as text.
 
 ### Four usable readings (rule 4)
-- **Proved:** A location uses at least four readings, all usable, and no two of them are of one phase
-  at one station. An event is only left unlocated if fewer than four are usable and not outliers.
-  A reading is usable just when its line is well formed, with an event, a known station, `P` or
-  `S`, a time and a valid error or none, and no earlier such line of its event has its station and
-  phase. That's proved in two steps, from a line's cells to what's stored, and from that to a
-  reading.
+- **Proved:** A location lists at least four readings as used, all usable, and no two of them are of
+  one phase at one station. An event is only left unlocated if fewer than four are usable and not
+  outliers. A reading is usable just when its line is well formed, with an event, a known station,
+  `P` or `S`, a time and a valid error or none, and no earlier such line of its event has its
+  station and phase. That's proved in two steps, from a line's cells to what's stored, and from that
+  to a reading.
 - **Only tested:** That what's stored stays as it was between those steps, reading a time or an
-  error from its cell, and which readings are outliers.
+  error from its cell, which readings are outliers, and that the search was given just the readings
+  that are listed as used.
 
 ### The best fit and the range (rule 5)
 - **Only tested,** and it isn't exact. The tests probe for what the search has missed, in an ordinary
