@@ -1,36 +1,28 @@
 # Notes
 
 ## Open questions
-- **Is a rare miss of rule 5 acceptable?** The search isn't exhaustive. About one event in 5,000 has
-  a thin pit that it passes over, so a better fit is lost or a range is too short. In
-  `src/pits.tests`, seed 52342 of `check_nothing_is_missed` and seed 21834 of `check_ordinary_crust`
-  show one of each, and still fail. A wider beam finds more, but takes several times as long, so we
-  keep the speed.
 - **What if either of two readings could be the wild one?** We reject one, and trust the rest. With
   P and S at just three stations and one reading out by 3 to 60 s, that's the wrong one in about 1
   event of 60, and half of those are pinned down far from the truth with no warning. Rejecting both
   would be safe, but would leave such an event with two stations and no depth.
-- **Should a reading be rejected when the source lies outside the search?** It is now, since no
-  source inside fits it. So about 1 such event in 7 loses a sound reading, though its verdict says
-  that the search was cut short. Keeping them all would let a wrong minute through.
-- **Should the search go above the first layer, up to the stations?** It doesn't, so a shallow
-  source under high ground isn't pinned down until the analyst raises the table's top.
-- **Must the allowance for rounding in one travel time be a worst case?** We keep the measured one.
-  One that grows with each operation would make the search about a fifth slower.
-- **How wide may a depth range be, and still count as pinned down?** The spec doesn't say. We take
-  10 km, and let the analyst change it.
-- **Which paths are considered?** We take the direct ray and the head waves, in flat layers. A
-  reflection is never first, so none is traced.
-- **Should a well-formed reading ever be rejected?** We reject one that the others clearly outvote,
-  and list its residual, since one wrong minute would otherwise ruin the location.
+
+## Settled by the owner
+- A rare miss of rule 5 is acceptable, and its tests stay.
+- A reading may be rejected when the source is outside the search.
+- The search stops at the top of the first layer, and the allowance of a tenth stays.
+- The allowance for rounding in one travel time is the measured one, and not a worst case.
+- By default, a range of depths up to 10 km wide counts as pinned down.
+- The paths considered are the direct ray and the head waves alone, in flat layers.
+- A well-formed reading that the others clearly outvote is rejected, and listed with its residual.
 
 ## Rules that must always hold
 1. Each predicted arrival is the earliest of the paths considered.
 2. Each predicted arrival matches a plain ray solver, to ten millionths of its travel time.
 3. Every reading is listed exactly once, as used or rejected.
 4. An event with fewer than four usable readings is never given a location.
-5. No place in the search fits clearly better than the one reported, and the range takes in the
-   places that fit almost as well.
+5. No place that the search finds fits clearly better than the one reported, and the range takes in
+   those that fit almost as well. The search isn't exhaustive: in about one event of 5,000 it passes
+   over a thin pit, so a better fit is lost or a range is too short.
 6. A depth is never called pinned down when its range is wide or was cut short by the search, or when
    nothing fits the readings.
 

@@ -78,7 +78,8 @@ fn check_ordinary_crust(seed: u32) {
   check_scene(quakes.uneven_scene(edit rng))
 }
 
-// About one seed in 5,000 fails, and each is a real miss. NOTES.md names the worst.
+// About one seed in 5,000 fails, and each is a real miss, which rule 5 allows. The worst known are
+// 52342 here, and 21834 in the ordinary crust.
 test "no pit fits clearly better than the best source, or lies outside its range" (seed: u32) {
   set_time_limit(120s)
   check_nothing_is_missed(seed)
