@@ -143,3 +143,76 @@ test "a file whose lines end in CR alone is refused, and not taken to be empty" 
     expect ran == refusal("-: line 1: lines must end in LF or CR LF")
   })
 }
+
+fn check_report(input: Str, expected: Str) {
+  with_example(() => {
+    expect run_command("{tables} -", input: input)
+      == CommandResult { exit_code: 0, stdout: "{expected}\n" }
+  })
+}
+
+test "a reading that's clearly the wild one is rejected, with no warning" with scenarios {
+  input = """
+    event,station,phase,time,error_s
+    clear,PRAM,P,2027-01-06T08:14:13.68Z,0.05
+    clear,PRAM,S,2027-01-06T08:14:16.23Z,0.1
+    clear,WATE,P,2027-01-06T08:14:12.70Z,0.05
+    clear,WATE,S,2027-01-06T08:14:23.52Z,0.1
+    clear,WONO,P,2027-01-06T08:14:14.39Z,0.05
+    clear,WONO,S,2027-01-06T08:14:17.63Z,0.1
+    """
+  expected = """
+    Event clear
+               best fit                  fits almost as well
+    latitude   -7.8307                   1.05 km south to 0.97 km north
+    longitude  110.5309                  1.24 km west to 1.01 km east
+    depth      17.45 km                  15.49 to 19.28 km
+    origin     2027-01-06T08:14:10.093Z  0.26 s earlier to 0.26 s later
+    The depth is pinned down.
+    Used 5 of 6 readings, with an RMS residual of 0.033 s. The nearest station is 9.8 km away.
+
+    line  station  phase    km  path    travel s  residual s  status
+       2  PRAM     P       9.8  direct     3.566       0.021  used
+       3  PRAM     S       9.8  direct     6.185      -0.048  used
+       4  WATE     P      41.2  direct     7.738      -5.131  rejected: disagrees with the rest
+       5  WATE     S      41.2  direct    13.427       0.000  used
+       6  WONO     P      16.9  direct     4.317      -0.021  used
+       7  WONO     S      16.9  direct     7.489       0.048  used
+    """
+  check_report(input, expected)
+}
+
+test "a sound reading isn't rejected along with a wild one" with scenarios {
+  input = """
+    event,station,phase,time,error_s
+    both,WATE,P,2027-01-06T08:14:15.61Z,0.05
+    both,WATE,S,2027-01-06T08:14:19.74Z,0.1
+    both,PRAM,P,2027-01-06T08:14:14.58Z,0.05
+    both,PRAM,S,2027-01-06T08:14:27.89Z,0.1
+    both,IMOG,P,2027-01-06T08:14:14.18Z,0.05
+    both,IMOG,S,2027-01-06T08:14:17.28Z,0.1
+    both,WONO,P,2027-01-06T08:14:16.19Z,0.05
+    both,WONO,S,2027-01-06T08:14:20.77Z,0.1
+    """
+  expected = """
+    Event both
+               best fit                  fits almost as well
+    latitude   -7.8290                   0.90 km south to 0.88 km north
+    longitude  110.3789                  0.45 km west to 0.45 km east
+    depth      22.22 km                  20.94 to 23.51 km
+    origin     2027-01-06T08:14:09.960Z  0.16 s earlier to 0.15 s later
+    The depth is pinned down.
+    Used 7 of 8 readings, with an RMS residual of 0.007 s. The nearest station is 10.3 km away.
+
+    line  station  phase    km  path    travel s  residual s  status
+       2  WATE     P      24.6  direct     5.646       0.004  used
+       3  WATE     S      24.6  direct     9.797      -0.017  used
+       4  PRAM     P      15.0  direct     4.620       0.000  used
+       5  PRAM     S      15.0  direct     8.016       9.914  rejected: disagrees with the rest
+       6  IMOG     P      10.3  direct     4.217       0.003  used
+       7  IMOG     S      10.3  direct     7.316       0.004  used
+       8  WONO     P      28.9  direct     6.233      -0.003  used
+       9  WONO     S      28.9  direct    10.814      -0.004  used
+    """
+  check_report(input, expected)
+}
