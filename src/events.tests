@@ -74,8 +74,8 @@ test "an outlier is listed with its residual, and has no effect on the location"
   expect event.location == Event("first", all[1..], locator).location
 }
 
-// Every number has to be the plain version's, to the last bit.
-fn check_against_plain(scene: quakes.Scene) {
+// Each pick's line is its position.
+fn event_of(scene: quakes.Scene) -> Event {
   all = List.filled_by(scene.picks.size, index => Reading {
     line: index,
     station: "{index}",
@@ -83,8 +83,44 @@ fn check_against_plain(scene: quakes.Scene) {
     status: :usable(scene.picks[index]),
   })
 
-  event = Event("e", all, scene.locator)
+  Event("e", all, scene.locator)
+}
 
+// The lines that an event lists as used, and those that it lists as outliers.
+fn Event.lines(self) -> (List<Int>, List<Int>) {
+  (
+    @entries.filter(entry => entry.outcome is :used(_)).map(entry => entry.reading.line),
+    @entries
+      .filter(entry => entry.outcome is :rejected(:outlier(_)))
+      .map(entry => entry.reading.line),
+  )
+}
+
+fn chi_square(scene: quakes.Scene, lines: [Int]) -> F64 {
+  scene.locator.search(lines.sorted().map(line => scene.picks[line])).best.misfit
+}
+
+// Tries each small change to what an event has rejected.
+fn check_blame(scene: quakes.Scene) {
+  (used, rejected) = event_of(scene).lines()
+  reported = chi_square(scene, used)
+  for outlier in rejected { expect chi_square(scene, used + [outlier]) > reported + 4.0 }
+}
+
+test "among few readings, no small change to those that are rejected would be better" (seed: u32) {
+  set_time_limit(120s)
+  var rng = random.new(seed)
+  check_blame(quakes.small_scene(edit rng))
+}
+
+test "a reading that fits with the rest is taken back" {
+  var rng = random.new(each(259, 1159, 47152))
+  check_blame(quakes.small_scene(edit rng))
+}
+
+// Every number has to be the plain version's, to the last bit.
+fn check_against_plain(scene: quakes.Scene) {
+  event = event_of(scene)
   wild = wild_picks.find(scene.picks, scene.locator)
   kept = scene.picks.filter(pick => not wild.has(pick))
   (scorer, volume) = (wild_picks.scorer_for(kept, scene.locator), scene.locator.volume)

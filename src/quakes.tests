@@ -165,6 +165,33 @@ pub fn uneven_scene(edit rng: random.Rng) -> Scene {
   Scene { locator, source, picks }
 }
 
+// A noisy event with 6 to 12 picks, of which one or two are out by 1 to 60 s. It leans toward those
+// in which the blame goes astray: there are few S picks, and one of them is wild.
+pub fn small_scene(edit rng: random.Rng) -> Scene {
+  source = Point {
+    east: rng.between(-20_000, 20_000),
+    north: rng.between(-20_000, 20_000),
+    depth: rng.between(1000, 30_000),
+  }
+
+  var sites = copy close_sites
+  rng.shuffle(edit sites)
+  counts = [(3, 3), (4, 2), (4, 4), (4, 4), (5, 1), (5, 2), (5, 3), (6, rng.between(1, 6))]
+  (p_count, s_count) = counts[rng.below(counts.size)]
+  var picks =
+    exact_picks(source, sites[..s_count], [:s]) + exact_picks(source, sites[..p_count], [:p])
+  wild = [if rng.chance(0.8) { 0 } else { s_count }, rng.below(5 * picks.size)]
+  for index, edit pick in picks {
+    pick.error /= 2.0
+    blunder = if wild.has(index) { 60.0.pow(rng.float()) } else { 0.0 }
+    late = pick.error * rng.normal() + if rng.chance(0.7) { blunder } else { -blunder }
+    pick.time += Duration.from_float_seconds(late) else panic("noise is finite")
+  }
+
+  rng.shuffle(edit picks)
+  Scene { locator, source, picks }
+}
+
 // A table with at least one slow layer under a faster one. It may start above the stations.
 fn inverted_model(edit rng: random.Rng) -> Model {
   var layers = List<Layer>(), top = if rng.chance(0.3) { -3000 } else { 0 }
