@@ -61,6 +61,14 @@ to be flat, which suits stations within a few hundred km.
 A path is `direct`, or a `head` wave along the boundary at the depth shown. A positive residual
 means that the reading was later than predicted.
 
+### Wild readings
+
+A reading that the others outvote is rejected, as `disagrees with the rest`. Among a few readings the
+blame can go astray, so an event with at most 12 usable ones is then fitted again in other ways:
+- A rejected reading is taken back if using it too raises the chi-square by no more than 4.
+
+Where several qualify, the least chi-square goes first, and the rest are judged again.
+
 ## What's proved, and what's tested
 
 The numbers are those of the rules in NOTES.md. A proof covers the runs that finish, and doesn't rule

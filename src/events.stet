@@ -1,8 +1,8 @@
 // Locates an event, and accounts for each of its readings as used or rejected.
+import ./blame { Blame }
 import ./layers { Model }
 import ./location { Location, Locator, min_picks }
 import ./misfit { Prediction, Source }
-import ./outliers { Sifted }
 import ./readings { Catalogue, Fault, Pick, Reading, has_no_repeats }
 
 pub type Rejection = faulty(Fault) | outlier(Prediction?) | too_few
@@ -33,14 +33,14 @@ type Standing = kept(Pick) | outvoted(Pick) | faulty(Fault)
 
 data Screened { reading: Reading, standing: Standing }
 
-fn standing_of(reading: Reading, wild: [Pick]) -> Standing {
+fn standing_of(reading: Reading, wild: [Int]) -> Standing {
   match reading.status {
     :faulty(fault) => :faulty(fault)
-    :usable(pick) => if wild.has(pick) { :outvoted(pick) } else { :kept(pick) }
+    :usable(pick) => if wild.has(reading.line) { :outvoted(pick) } else { :kept(pick) }
   }
 }
 
-fn screen(readings: [Reading], wild: [Pick]) -> List<Screened> {
+fn screen(readings: [Reading], wild: [Int]) -> List<Screened> {
   claim result.count(each => each.standing is :kept(_))
     <= readings.count(reading => reading.status is :usable(_))
 
@@ -92,9 +92,8 @@ fn Event.new(name: Str, readings: [Reading], locator: Locator) -> Event {
     result.entries.count(entry => entry.outcome is :rejected(:too_few)) < 4
   }
 
-  Sifted { outliers: wild, search } =
-    outliers.find(readings.filter_map(reading => reading.pick()), locator)
-  screened = screen(readings, wild)
+  Blame { rejected, search } = blame.assign(readings, locator)
+  screened = screen(readings, rejected)
   picks = kept_picks(screened)
   found = if picks.size >= min_picks { some(locator.locate(picks, search)) } else { none }
   Event { name, entries: entries_for(screened, found?.source, locator.model), location: found }

@@ -3,6 +3,7 @@ import ./layers { Phase }
 import ./misfit { Point }
 import ./plain/ranges
 import ./plain/scores
+import ./plain/second_look
 import ./plain/wild_picks
 import ./quakes { close_sites, exact_picks, locator }
 import ./readings { Status }
@@ -122,7 +123,9 @@ test "a reading that fits with the rest is taken back" {
 fn check_against_plain(scene: quakes.Scene) {
   event = event_of(scene)
   wild = wild_picks.find(scene.picks, scene.locator)
-  kept = scene.picks.filter(pick => not wild.has(pick))
+  blamed = List.filled_by(scene.picks.size, at => at).filter(at => wild.has(scene.picks[at]))
+  rejected = second_look.settle(scene.picks, blamed, scene.locator)
+  kept = second_look.used(scene.picks, rejected).map(at => scene.picks[at])
   (scorer, volume) = (wild_picks.scorer_for(kept, scene.locator), scene.locator.volume)
   var tuned = quakes.scorer_for(kept, scene.locator.model)
   plain =
@@ -130,7 +133,7 @@ fn check_against_plain(scene: quakes.Scene) {
   expect event.location?.solution == plain
   for index, pick in scene.picks {
     prediction = scores.predict(scorer.source(plain.best), scene.locator.model, pick)
-    outcome: Outcome = if wild.has(pick) {
+    outcome: Outcome = if rejected.has(index) {
       :rejected(:outlier(prediction))
     } else {
       :used(prediction)
@@ -164,6 +167,12 @@ test "an event whose outlier changes places, or is taken back, matches the plain
   var picks = exact_picks(source, close_sites[..4], Phase.all)
   picks[5].time -= each(4s, 10s)
   check_against_plain(quakes.Scene { locator, source, picks })
+}
+
+test "a small event whose outliers get a second look matches the plain version" {
+  set_time_limit(120s)
+  var rng = random.new(each(259, 1159))
+  check_against_plain(quakes.small_scene(edit rng))
 }
 
 test "an event with more picks than there are lanes matches the plain version" {

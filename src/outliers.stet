@@ -134,7 +134,7 @@ fn sift(take picks: List<Pick>, locator: Locator) -> Sifted {
 const most_to_frame = 16
 
 // A rise of 4 in chi-square is two standard errors.
-const clear_gain = 4.0
+pub const clear_gain = 4.0
 
 fn search_without(picks: [Pick], outliers: [Pick], locator: Locator) -> Search {
   from locator
