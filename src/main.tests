@@ -216,3 +216,65 @@ test "a sound reading isn't rejected along with a wild one" with scenarios {
     """
   check_report(input, expected)
 }
+
+test "a sound reading isn't rejected where nothing then fits" with scenarios {
+  input = """
+    event,station,phase,time,error_s
+    far,PRAM,P,2027-01-06T08:14:13.77Z,0.05
+    far,WATE,P,2027-01-06T08:14:17.31Z,0.05
+    far,WATE,S,2027-01-06T08:14:22.67Z,0.1
+    far,BARO,P,2027-01-06T08:14:17.18Z,0.05
+    far,IMOG,P,2027-01-06T08:14:14.64Z,0.05
+    far,IMOG,S,2027-01-06T08:14:28.09Z,0.1
+    """
+  expected = """
+    Event far
+               best fit                  fits almost as well
+    latitude   -7.8029                   1.03 km south to 1.13 km north
+    longitude  110.4910                  0.73 km west to 0.76 km east
+    depth      20.25 km                  18.49 to 22.16 km
+    origin     2027-01-06T08:14:10.086Z  0.25 s earlier to 0.22 s later
+    The depth is pinned down.
+    Used 5 of 6 readings, with an RMS residual of 0.017 s. The nearest station is 5.6 km away.
+
+    line  station  phase    km  path    travel s  residual s  status
+       2  PRAM     P       5.6  direct     3.680       0.004  used
+       3  WATE     P      37.2  direct     7.232      -0.008  used
+       4  WATE     S      37.2  direct    12.549       0.035  used
+       5  BARO     P      36.2  direct     7.087       0.007  used
+       6  IMOG     P      16.8  direct     4.566      -0.012  used
+       7  IMOG     S      16.8  direct     7.921      10.083  rejected: disagrees with the rest
+    """
+  check_report(input, expected)
+}
+
+test "a sound reading isn't rejected for a wild one at another station" with scenarios {
+  input = """
+    event,station,phase,time,error_s
+    deep,PRAM,P,2027-01-06T08:14:15.74Z,0.05
+    deep,IMOG,P,2027-01-06T08:14:13.04Z,0.05
+    deep,WONO,P,2027-01-06T08:14:16.08Z,0.05
+    deep,WONO,S,2027-01-06T08:14:25.57Z,0.1
+    deep,BARO,P,2027-01-06T08:14:16.20Z,0.05
+    deep,WATE,P,2027-01-06T08:14:14.45Z,0.05
+    """
+  expected = """
+    Event deep
+               best fit                  fits almost as well
+    latitude   -7.9486                   0.69 km south to 0.69 km north
+    longitude  110.3195                  0.51 km west to 0.50 km east
+    depth      14.41 km                  12.87 to 15.99 km
+    origin     2027-01-06T08:14:09.973Z  0.16 s earlier to 0.15 s later
+    The depth is pinned down.
+    Used 5 of 6 readings, with an RMS residual of 0.016 s. The nearest station is 8.9 km away.
+
+    line  station  phase    km  path    travel s  residual s  status
+       2  PRAM     P      28.8  direct     5.753       0.014  used
+       3  IMOG     P       8.9  direct     3.066       0.001  used
+       4  WONO     P      31.2  direct     6.134      -0.027  used
+       5  WONO     S      31.2  direct    10.640       4.957  rejected: disagrees with the rest
+       6  BARO     P      31.9  direct     6.210       0.017  used
+       7  WATE     P      20.5  direct     4.482      -0.005  used
+    """
+  check_report(input, expected)
+}
