@@ -105,7 +105,13 @@ fn chi_square(scene: quakes.Scene, lines: [Int]) -> F64 {
 fn check_blame(scene: quakes.Scene) {
   (used, rejected) = event_of(scene).lines()
   reported = chi_square(scene, used)
-  for outlier in rejected { expect chi_square(scene, used + [outlier]) > reported + 4.0 }
+  for outlier in rejected {
+    expect chi_square(scene, used + [outlier]) > reported + 4.0
+    for other in used {
+      exchanged = chi_square(scene, used.filter(line => line != other) + [outlier])
+      expect exchanged >= reported - 4.0
+    }
+  }
 }
 
 test "among few readings, no small change to those that are rejected would be better" (seed: u32) {
