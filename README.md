@@ -66,6 +66,8 @@ means that the reading was later than predicted.
 A reading that the others outvote is rejected, as `disagrees with the rest`. Among a few readings the
 blame can go astray, so an event with at most 12 usable ones is then fitted again in other ways:
 - A rejected reading is taken back if using it too raises the chi-square by no more than 4.
+- Failing that, it changes places with a used one, at any station, if that lowers the chi-square by
+  more than 4.
 
 Where several qualify, the least chi-square goes first, and the rest are judged again.
 

@@ -39,6 +39,20 @@ fn take_back(readings: [Reading], current: Choice, locator: Locator) -> Choice? 
   choices.min_by(choice => choice.misfit)
 }
 
+// The best of the choices that reject a used line in place of another, if any is clearly better.
+fn exchange(readings: [Reading], current: Choice, locator: Locator) -> Choice? {
+  used = readings.filter(
+    reading => reading.pick() is not none and not current.rejected.has(reading.line)
+  )
+  choices = current.rejected.flat_map(line => used.filter_map(reading => {
+    others = current.rejected.filter(other => other != line) + [reading.line]
+    try_choice(readings, others, current.misfit, locator)
+  }))
+
+  best = try choices.min_by(choice => choice.misfit)
+  if best.misfit < current.misfit - clear_gain { best } else { none }
+}
+
 pub fn assign(readings: [Reading], locator: Locator) -> Blame {
   from locator
 
@@ -56,7 +70,12 @@ pub fn assign(readings: [Reading], locator: Locator) -> Blame {
     misfit: search?.best.misfit else panic("outliers are checked by a search"),
   }
 
-  while take_back(readings, current, locator) is some(better) { current = better }
+  // Each round rejects fewer lines, or as many with a lower chi-square, so this ends.
+  loop {
+    current =
+      take_back(readings, current, locator) else exchange(readings, current, locator) else break
+  }
+
   Blame {
     rejected: current.rejected,
     search: if current.rejected == rejected { search } else { none },

@@ -125,6 +125,11 @@ test "a reading that fits with the rest is taken back" {
   check_blame(quakes.small_scene(edit rng))
 }
 
+test "a rejected reading changes places with one that fits far worse" {
+  var rng = random.new(each(109, 152, 525288))
+  check_blame(quakes.small_scene(edit rng))
+}
+
 // Every number has to be the plain version's, to the last bit.
 fn check_against_plain(scene: quakes.Scene) {
   event = event_of(scene)
@@ -177,7 +182,7 @@ test "an event whose outlier changes places, or is taken back, matches the plain
 
 test "a small event whose outliers get a second look matches the plain version" {
   set_time_limit(120s)
-  var rng = random.new(each(259, 1159))
+  var rng = random.new(each(259, 1159, 109, 152))
   check_against_plain(quakes.small_scene(edit rng))
 }
 

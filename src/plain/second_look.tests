@@ -16,7 +16,12 @@ pub fn settle(picks: [Pick], take rejected: List<Int>, locator: Locator) -> List
   while picks.size <= 12 and not rejected.is_empty() {
     now = chi_square(picks, rejected, locator)
     fewer = rejected.map(back => rejected.filter(at => at != back))
-    options = fewer.filter(option => chi_square(picks, option, locator) - now <= 4.0)
+    var options = fewer.filter(option => chi_square(picks, option, locator) - now <= 4.0)
+    if options.is_empty() {
+      exchanges = fewer.flat_map(others => used(picks, rejected).map(out => others + [out]))
+      options = exchanges.filter(option => now - chi_square(picks, option, locator) > 4.0)
+    }
+
     rejected = options.min_by(option => chi_square(picks, option, locator)) else break
   }
 
