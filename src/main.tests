@@ -278,3 +278,105 @@ test "a sound reading isn't rejected for a wild one at another station" with sce
     """
   check_report(input, expected)
 }
+
+test "a depth isn't pinned down if another reading could be the wild one" with scenarios {
+  input = """
+    event,station,phase,time,error_s
+    doubt,IMOG,P,2027-01-06T08:14:13.80Z,0.05
+    doubt,WATE,P,2027-01-06T08:14:16.47Z,0.05
+    doubt,WONO,P,2027-01-06T08:14:15.39Z,0.05
+    doubt,WONO,S,2027-01-06T08:14:22.33Z,0.1
+    doubt,BARO,P,2027-01-06T08:14:14.18Z,0.05
+    doubt,PRAM,P,2027-01-06T08:14:17.02Z,0.05
+    """
+  expected = """
+    Event doubt
+               best fit                  fits almost as well
+    latitude   -8.2232                   1.84 km south to 1.79 km north
+    longitude  110.3951                  1.38 km west to 1.44 km east
+    depth      48.98 km                  46.23 to 51.68 km
+    origin     2027-01-06T08:14:06.139Z  0.30 s earlier to 0.30 s later
+    DEPTH NOT PINNED DOWN: it isn't clear which reading is wild.
+    Warning: line 5 could be the wild reading, in place of line 2.
+    Used 5 of 6 readings, with an RMS residual of 0.007 s. The nearest station is 20.0 km away.
+
+    line  station  phase    km  path    travel s  residual s  status
+       2  IMOG     P      33.4  direct     8.981      -1.320  rejected: disagrees with the rest
+       3  WATE     P      48.2  direct    10.334      -0.003  used
+       4  WONO     P      36.5  direct     9.262      -0.011  used
+       5  WONO     S      36.5  direct    16.191       0.000  used
+       6  BARO     P      20.0  direct     8.035       0.006  used
+       7  PRAM     P      53.2  direct    10.873       0.008  used
+    """
+  check_report(input, expected)
+}
+
+test "a rival is named by its line, though a faulty line comes before it" with scenarios {
+  input = """
+    event,station,phase,time,error_s
+    four,WTAE,P,2027-01-06T08:14:16.61Z,0.05
+    four,IMOG,P,2027-01-06T08:14:12.52Z,0.05
+    four,IMOG,S,2027-01-06T08:14:14.38Z,0.1
+    four,BARO,P,2027-01-06T08:14:15.16Z,0.05
+    four,BARO,S,2027-01-06T08:14:15.90Z,0.1
+    four,WATE,P,2027-01-06T08:14:16.60Z,0.05
+    four,WATE,S,2027-01-06T08:14:21.41Z,0.1
+    four,WONO,P,2027-01-06T08:14:13.32Z,0.05
+    four,WONO,S,2027-01-06T08:14:15.82Z,0.1
+    """
+  expected = """
+    Event four
+               best fit                  fits almost as well
+    latitude   -8.0021                   0.73 km south to 0.75 km north
+    longitude  110.4561                  0.42 km west to 0.42 km east
+    depth      8.20 km                   6.44 to 9.64 km
+    origin     2027-01-06T08:14:09.885Z  0.13 s earlier to 0.12 s later
+    DEPTH NOT PINNED DOWN: it isn't clear which reading is wild.
+    Warning: line 6 could be the wild reading, in place of line 5.
+    Used 7 of 9 readings, with an RMS residual of 0.043 s. The nearest station is 11.2 km away.
+
+    line  station  phase    km  path    travel s  residual s  status
+       2  WTAE     P                                          rejected: unknown station
+       3  IMOG     P      11.2  direct     2.604       0.031  used
+       4  IMOG     S      11.2  direct     4.514      -0.019  used
+       5  BARO     P      16.9  direct     3.472       1.803  rejected: disagrees with the rest
+       6  BARO     S      16.9  direct     6.021      -0.006  used
+       7  WATE     P      36.6  direct     6.703       0.012  used
+       8  WATE     S      36.6  direct    11.628      -0.102  used
+       9  WONO     P      16.6  direct     3.440      -0.004  used
+      10  WONO     S      16.6  direct     5.964      -0.029  used
+    """
+  check_report(input, expected)
+}
+
+test "a rival leaves any other verdict as it is" with scenarios {
+  input = """
+    event,station,phase,time,error_s
+    wide,BARO,P,2027-01-06T08:14:13.12Z,0.05
+    wide,BARO,S,2027-01-06T08:14:13.22Z,0.1
+    wide,WONO,P,2027-01-06T08:14:13.51Z,0.05
+    wide,WONO,S,2027-01-06T08:14:16.12Z,0.1
+    wide,IMOG,P,2027-01-06T08:14:14.59Z,0.05
+    wide,IMOG,S,2027-01-06T08:14:17.90Z,0.1
+    """
+  expected = """
+    Event wide
+               best fit                  fits almost as well
+    latitude   -8.0937                   1.08 km south to 3.10 km north
+    longitude  110.5193                  0.98 km west to 0.65 km east
+    depth      8.62 km                   0.00 to 10.17 km
+    origin     2027-01-06T08:14:10.018Z  0.26 s earlier to 0.26 s later
+    DEPTH NOT PINNED DOWN: a wide range of depths fits almost as well.
+    Warning: line 3 could be the wild reading, in place of line 2.
+    Used 5 of 6 readings, with an RMS residual of 0.019 s. The nearest station is 4.7 km away.
+
+    line  station  phase    km  path    travel s  residual s  status
+       2  BARO     P       4.7  direct     1.847       1.255  rejected: disagrees with the rest
+       3  BARO     S       4.7  direct     3.202       0.000  used
+       4  WONO     P      16.8  direct     3.503      -0.012  used
+       5  WONO     S      16.8  direct     6.075       0.027  used
+       6  IMOG     P      23.5  direct     4.560       0.012  used
+       7  IMOG     S      23.5  direct     7.909      -0.027  used
+    """
+  check_report(input, expected)
+}
