@@ -8,6 +8,7 @@ import ./plain/wild_picks
 import ./quakes { close_sites, exact_picks, locator }
 import ./readings { Status }
 import ./ladder
+import ./report
 
 type Name = first | second
 data Line { event: Name, is_faulty: Bool }
@@ -101,20 +102,33 @@ fn chi_square(scene: quakes.Scene, lines: [Int]) -> F64 {
   scene.locator.search(lines.sorted().map(line => scene.picks[line])).best.misfit
 }
 
-// Tries each small change to what an event has rejected.
+// Tries each small change to what an event has rejected. None may be better, and the report has to
+// own up to each exchange that's almost as good.
 fn check_blame(scene: quakes.Scene) {
-  (used, rejected) = event_of(scene).lines()
+  event = event_of(scene)
+  (used, rejected) = event.lines()
   reported = chi_square(scene, used)
+  var doubts = List<Text>()
   for outlier in rejected {
     expect chi_square(scene, used + [outlier]) > reported + 4.0
     for other in used {
       exchanged = chi_square(scene, used.filter(line => line != other) + [outlier])
       expect exchanged >= reported - 4.0
+      if exchanged <= reported + 4.0 * max(1.0, reported / F64(used.size - 4)) {
+        doubts.push("Warning: line {other} could be the wild reading, in place of line {outlier}.")
+      }
     }
   }
+
+  text = report.event_text(event)
+  expect text.count("could be the wild reading") == doubts.size
+  expect text.contains(doubts.map(doubt => "{doubt}\n").join("") + "Used ")
+  expect doubts.is_empty() or not text.contains("The depth is pinned down")
 }
 
-test "among few readings, no small change to those that are rejected would be better" (seed: u32) {
+test "among few readings, no other choice of outliers is better, or as good and unmentioned" (
+  seed: u32,
+) {
   set_time_limit(120s)
   var rng = random.new(seed)
   check_blame(quakes.small_scene(edit rng))
@@ -128,6 +142,26 @@ test "a reading that fits with the rest is taken back" {
 test "a rejected reading changes places with one that fits far worse" {
   var rng = random.new(each(109, 152, 525288))
   check_blame(quakes.small_scene(edit rng))
+}
+
+// The other times are exact, so the truth always fits, whichever reading is blamed.
+test "if a sound reading takes the blame, the wild one is named and no depth is pinned down" (
+  seed: u32,
+) {
+  set_time_limit(120s)
+  var rng = random.new(seed)
+  source = quakes.small_scene(edit rng).source
+  s_count = each(1, 3)
+  var picks = exact_picks(source, close_sites[..s_count], [:s])
+    + exact_picks(source, close_sites[..6 - s_count], [:p])
+  wild = rng.below(s_count)
+  picks[wild].time += 1ms * rng.between(-15_000, 15_000)
+  event = event_of(quakes.Scene { locator, source, picks })
+  text = report.event_text(event)
+  for line in event.lines().1.filter(line => line != wild) {
+    expect text.contains("line {wild} could be the wild reading, in place of line {line}.")
+    expect text.contains("DEPTH NOT PINNED DOWN")
+  }
 }
 
 // Every number has to be the plain version's, to the last bit.
