@@ -1,10 +1,7 @@
 # Notes
 
 ## Open questions
-- **What if either of two readings could be the wild one?** We reject one, and trust the rest. With
-  P and S at just three stations and one reading out by 3 to 60 s, that's the wrong one in about 1
-  event of 60, and half of those are pinned down far from the truth with no warning. Rejecting both
-  would be safe, but would leave such an event with two stations and no depth.
+None.
 
 ## Settled by the owner
 - A rare miss of rule 5 is acceptable, and its tests stay.
@@ -14,6 +11,7 @@
 - By default, a range of depths up to 10 km wide counts as pinned down.
 - The paths considered are the direct ray and the head waves alone, in flat layers.
 - A well-formed reading that the others clearly outvote is rejected, and listed with its residual.
+- If either of two readings could be the wild one, just one is rejected, and the other is named.
 
 ## Rules that must always hold
 1. Each predicted arrival is the earliest of the paths considered.
@@ -25,6 +23,9 @@
    over a thin pit, so a better fit is lost or a range is too short.
 6. A depth is never called pinned down when its range is wide or was cut short by the search, or when
    nothing fits the readings.
+7. Among 12 or fewer usable readings, a depth is never called pinned down while a rejected reading
+   has a rival, as README.md defines one.
+8. A location is fitted to just the readings that are listed as used.
 
 ## Other rules
 - A bad row of layers or stations stops the run. A bad line of readings is only rejected.
@@ -40,14 +41,17 @@
 - If 16 or fewer readings are left and they fit poorly, an outlier changes places with the other
   phase at its station where that's clearly better.
 - An outlier that's within three of its errors of the best fit of the rest is used after all.
+- README.md's second look at a small event comes after those three rules, and they aren't applied
+  again. It takes one reading at a time, even where two stations in one place have the same time.
 - Readings that scatter by over twice their errors get a warning. At over five times, nothing fits.
 - There are also warnings for fewer than three stations, for a best fit at the top of the first
-  layer, and for no station within 10 km or twice the depth. A warning doesn't change the verdict.
+  layer, and for no station within 10 km or twice the depth. None of these changes the verdict.
+- The warnings of rivals come last, in order of the rejected line and then the used one.
 - A range that reaches the top of the first layer is cut short if a station that was used stands
   higher. That's let pass if going on up to the highest would add no more than a tenth to the range,
   and keep it within the limit.
 - Where many depths fit equally, the one that's given as the best is arbitrary.
-- A range spans all rival sources, so it may take in a gap between them. It's rounded outward
+- A range spans all the sources that fit, so it may take in a gap between them. It's rounded outward
   after the depth is judged, so one that's pinned down may be printed 0.02 km wider than the limit.
 - A range's north and east are those at the first station reached.
 - The first layer reaches up to any station above it. Depths and elevations are rounded to a metre.

@@ -71,6 +71,17 @@ blame can go astray, so an event with at most 12 usable ones is then fitted agai
 
 Where several qualify, the least chi-square goes first, and the rest are judged again.
 
+After that, a used reading is a *rival* of a rejected one if changing their places would fit almost
+as well. The readings can't say which is wrong, so a rival stays used and changes no number. But each
+pair gets a warning, and a depth that would have been pinned down isn't:
+
+    DEPTH NOT PINNED DOWN: it isn't clear which reading is wild.
+    Warning: line 5 could be the wild reading, in place of line 2.
+
+This has limits. Only one exchange is tried at a time, so two wild readings can still get two sound
+ones blamed. Events with more than 12 usable readings aren't checked. And among four or five readings
+none is rejected as wild, so a wild one can pass unseen.
+
 ## What's proved, and what's tested
 
 The numbers are those of the rules in NOTES.md. A proof covers the runs that finish, and doesn't rule

@@ -1,6 +1,6 @@
 // Decides which of an event's readings to reject as wild. Among a few readings, a wild one can get
 // a sound one blamed, so there the outliers are checked by fitting the event again in other ways.
-import ./location { Locator, min_picks }
+import ./location { Locator, Rival, min_picks }
 import ./outliers { Sifted, clear_gain }
 import ./readings { Pick, Reading }
 import ./solution { Search }
@@ -8,8 +8,9 @@ import ./solution { Search }
 // An event with more usable readings than this isn't checked.
 const most_to_review = 12
 
-// The lines to reject, and the search for the source of the rest, if one has been kept.
-pub data Blame { rejected: List<Int>, search: Search? }
+// The lines to reject, their rivals, and the search for the source of the rest, if one has been
+// kept.
+pub data Blame { rejected: List<Int>, rivals: List<Rival>, search: Search? }
 
 pub fn picks_without(readings: [Reading], rejected: [Int]) -> List<Pick> {
   readings.filter_map(reading => if rejected.has(reading.line) { none } else { reading.pick() })
@@ -39,18 +40,34 @@ fn take_back(readings: [Reading], current: Choice, locator: Locator) -> Choice? 
   choices.min_by(choice => choice.misfit)
 }
 
-// The best of the choices that reject a used line in place of another, if any is clearly better.
-fn exchange(readings: [Reading], current: Choice, locator: Locator) -> Choice? {
-  used = readings.filter(
-    reading => reading.pick() is not none and not current.rejected.has(reading.line)
-  )
-  choices = current.rejected.flat_map(line => used.filter_map(reading => {
-    others = current.rejected.filter(other => other != line) + [reading.line]
-    try_choice(readings, others, current.misfit, locator)
-  }))
+// What comes of rejecting a rival, and using the reading that it would stand in for.
+data Exchange { rival: Rival, choice: Choice }
 
-  best = try choices.min_by(choice => choice.misfit)
-  if best.misfit < current.misfit - clear_gain { best } else { none }
+// The exchanges that fit almost as well or better, in order of the rejected line and then the used.
+fn close_exchanges(readings: [Reading], current: Choice, locator: Locator) -> List<Exchange> {
+  usable = readings.filter(reading => reading.pick() is not none).map(reading => reading.line)
+  used = usable.filter(line => not current.rejected.has(line))
+  limit = solution.misfit_limit(current.misfit, used.size)
+  current.rejected.sorted().flat_map(rejected => used.filter_map(line => {
+    others = current.rejected.filter(other => other != rejected) + [line]
+    choice = try try_choice(readings, others, limit, locator)
+    Exchange { rival: Rival { line, in_place_of: rejected }, choice }
+  }))
+}
+
+// Improves on a choice for as long as it can, and returns the last with its rivals. Each round
+// rejects fewer lines, or as many with a lower chi-square, so this ends.
+fn review(readings: [Reading], take current: Choice, locator: Locator) -> (List<Int>, List<Rival>) {
+  loop {
+    while take_back(readings, current, locator) is some(better) { current = better }
+    exchanges = close_exchanges(readings, current, locator)
+    if exchanges.min_by(each => each.choice.misfit) is some(best)
+        and best.choice.misfit < current.misfit - clear_gain {
+      current = best.choice
+    } else {
+      return (current.rejected, exchanges.map(each => each.rival))
+    }
+  }
 }
 
 pub fn assign(readings: [Reading], locator: Locator) -> Blame {
@@ -58,26 +75,14 @@ pub fn assign(readings: [Reading], locator: Locator) -> Blame {
 
   picks = readings.filter_map(reading => reading.pick())
   Sifted { outliers: wild, search } = outliers.find(picks, locator)
-  rejected = readings
+  blamed = readings
     .filter(reading => reading.pick() is some(pick) and wild.has(pick))
     .map(reading => reading.line)
-  if rejected.is_empty() or picks.size > most_to_review or picks.size - rejected.size < min_picks {
-    return Blame { rejected, search }
+  if blamed.is_empty() or picks.size > most_to_review or picks.size - blamed.size < min_picks {
+    return Blame { rejected: blamed, rivals: [], search }
   }
 
-  var current = Choice {
-    rejected,
-    misfit: search?.best.misfit else panic("outliers are checked by a search"),
-  }
-
-  // Each round rejects fewer lines, or as many with a lower chi-square, so this ends.
-  loop {
-    current =
-      take_back(readings, current, locator) else exchange(readings, current, locator) else break
-  }
-
-  Blame {
-    rejected: current.rejected,
-    search: if current.rejected == rejected { search } else { none },
-  }
+  misfit = search?.best.misfit else panic("outliers are checked against a search of the rest")
+  (rejected, rivals) = review(readings, Choice { rejected: blamed, misfit }, locator)
+  Blame { rejected, rivals, search: if rejected == blamed { search } else { none } }
 }

@@ -92,10 +92,10 @@ fn Event.new(name: Str, readings: [Reading], locator: Locator) -> Event {
     result.entries.count(entry => entry.outcome is :rejected(:too_few)) < 4
   }
 
-  Blame { rejected, search } = blame.assign(readings, locator)
+  Blame { rejected, rivals, search } = blame.assign(readings, locator)
   screened = screen(readings, rejected)
   picks = kept_picks(screened)
-  found = if picks.size >= min_picks { some(locator.locate(picks, search)) } else { none }
+  found = if picks.size >= min_picks { some(locator.locate(picks, search, rivals)) } else { none }
   Event { name, entries: entries_for(screened, found?.source, locator.model), location: found }
 }
 

@@ -12,9 +12,19 @@ pub const min_picks = 4
 // `depth_span` is the widest range of depths, in metres, that counts as pinned down.
 pub data Locator { model: Model, volume: Volume, depth_span: F64 }
 
-pub type DepthVerdict = pinned_down | too_wide | cut_short | cut_at_top | nothing_fits
+pub type DepthVerdict =
+  | pinned_down
+  | too_wide
+  | cut_short
+  | cut_at_top
+  | nothing_fits
+  | unclear_blame
 
 pub type Warning = poor_fit | few_stations | no_close_station | at_surface
+
+// A used line that could be the wild one, since rejecting it in place of another fits almost as
+// well.
+pub data Rival { line: Int, in_place_of: Int }
 
 // `ground` is the depth of the highest station that was used, so there's rock at least up to there.
 pub data Location {
@@ -23,6 +33,7 @@ pub data Location {
   ground: Depth,
   verdict: DepthVerdict,
   warnings: List<Warning>,
+  rivals: List<Rival>,
 }
 
 // A range that reaches the floor or a side of the volume may go on outside it, to any depth. One
@@ -42,15 +53,18 @@ spec fn pins_down(found: Solution, ground: Depth, volume: Volume, depth_span: F6
     and found.north.high < F64(volume.reach)
 }
 
-// Whether a location's verdict is the one that its own ranges call for, and they're around its own
-// depth.
+// Whether a location's verdict is the one that its own ranges and rivals call for, and they're
+// around its own depth.
 pub spec fn Location.is_judged_by(self, locator: Locator) -> Bool {
-  (@verdict is :pinned_down) == pins_down(@solution, @ground, locator.volume, locator.depth_span)
+  is_narrow = pins_down(@solution, @ground, locator.volume, locator.depth_span)
+  (@verdict is :pinned_down) == (is_narrow and @rivals.is_empty())
+    and (@verdict is :unclear_blame) == (is_narrow and not @rivals.is_empty())
     and @source.depth == @solution.best.point.depth
 }
 
 fn judge_depth(found: Solution, ground: Depth, volume: Volume, depth_span: F64) -> DepthVerdict {
   claim (result is :pinned_down) == pins_down(found, ground, volume, depth_span)
+  claim result is not :unclear_blame
 
   reach = F64(volume.reach)
   clears_sides = [found.east, found.north].all(span => -reach < span.low and span.high < reach)
@@ -92,7 +106,12 @@ pub fn Locator.search(self, picks: [Pick]) -> Search {
 }
 
 // `begun` is the search for these picks, if one has been made already.
-pub fn Locator.locate(self, picks: [Pick], take begun: Search? = none) -> Location {
+pub fn Locator.locate(
+  self,
+  picks: [Pick],
+  take begun: Search? = none,
+  take rivals: List<Rival> = [],
+) -> Location {
   proved require picks.size >= min_picks
   claim result.is_judged_by(self)
   claim every pick in picks { result.ground <= pick.station.depth }
@@ -101,11 +120,17 @@ pub fn Locator.locate(self, picks: [Pick], take begun: Search? = none) -> Locati
   var search = begun else @search(picks)
   (found, source) = (search.solution(), search.source())
   ground = picks.map(pick => pick.station.depth).min() else panic("there are picks")
+  verdict = judge_depth(found, ground, @volume, @depth_span)
   Location {
     source,
     solution: found,
     ground,
-    verdict: judge_depth(found, ground, @volume, @depth_span),
+    verdict: if verdict is :pinned_down and not rivals.is_empty() {
+      :unclear_blame
+    } else {
+      verdict
+    },
     warnings: warnings(found, source, picks, @volume),
+    rivals,
   }
 }

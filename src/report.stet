@@ -4,18 +4,19 @@ import unicode
 import ./events { Entry, Event, Rejection }
 import ./globe { Place }
 import ./layers { km }
-import ./location { DepthVerdict, Location, Locator, Warning }
+import ./location { DepthVerdict, Location, Locator, Rival, Warning }
 import ./misfit { Prediction }
 import ./rays { Route }
 import ./readings { Fault }
 import ./solution { Span }
 
 table verdict_text(verdict: DepthVerdict) -> Str {
-  :pinned_down  => "The depth is pinned down."
-  :too_wide     => "DEPTH NOT PINNED DOWN: a wide range of depths fits almost as well."
-  :cut_short    => "DEPTH NOT PINNED DOWN: the range reaches the edge of the search, and may go on."
-  :cut_at_top   => "DEPTH NOT PINNED DOWN: the range may go on above the top of the first layer."
-  :nothing_fits => "DEPTH NOT PINNED DOWN: no source in the search fits these readings."
+  :pinned_down   => "The depth is pinned down."
+  :too_wide      => "DEPTH NOT PINNED DOWN: a wide range of depths fits almost as well."
+  :cut_short     => "DEPTH NOT PINNED DOWN: the range reaches the edge of the search, and may go on."
+  :cut_at_top    => "DEPTH NOT PINNED DOWN: the range may go on above the top of the first layer."
+  :nothing_fits  => "DEPTH NOT PINNED DOWN: no source in the search fits these readings."
+  :unclear_blame => "DEPTH NOT PINNED DOWN: it isn't clear which reading is wild."
 }
 
 table warning_text(warning: Warning) -> Str {
@@ -23,6 +24,10 @@ table warning_text(warning: Warning) -> Str {
   :few_stations     => "with fewer than three stations, the position is ambiguous."
   :no_close_station => "no station is close, so the depth leans heavily on the table of speeds."
   :at_surface       => "the best fit is at the top of the first layer. Nothing higher was tried."
+}
+
+fn rival_text(rival: Rival) -> Text {
+  "line {rival.line} could be the wild reading, in place of line {rival.in_place_of}."
 }
 
 fn fault_text(fault: Fault) -> Text {
@@ -187,7 +192,8 @@ const not_located: Text = "NOT LOCATED: fewer than {location.min_picks} readings
 
 fn remarks(found: Location, entries: [Entry]) -> Text {
   warnings = found.warnings.map(warning => "Warning: {warning_text(warning)}\n")
-  "{warnings.join("")}{fit_summary(entries)}\n"
+  doubts = found.rivals.map(rival => "Warning: {rival_text(rival)}\n")
+  "{warnings.join("")}{doubts.join("")}{fit_summary(entries)}\n"
 }
 
 pub fn event_text(event: Event) -> Text {

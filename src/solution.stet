@@ -32,7 +32,7 @@ fn excess_variance(best_misfit: F64, pick_count: Size) -> F64 {
 
 // The largest misfit that fits almost as well. Picks that disagree widen the range, but picks that
 // agree by luck don't narrow it.
-fn misfit_limit(best_misfit: F64, pick_count: Size) -> F64 {
+pub fn misfit_limit(best_misfit: F64, pick_count: Size) -> F64 {
   best_misfit + allowed_rise * max(1.0, excess_variance(best_misfit, pick_count))
 }
 
