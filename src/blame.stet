@@ -26,7 +26,11 @@ fn try_choice(
   limit: F64,
   locator: Locator,
 ) -> Choice? {
-  misfit = locator.search(picks_without(readings, rejected)).best.misfit
+  picks = picks_without(readings, rejected)
+
+  // Most tries use a wild pick, which makes a search slow. But one miss may use up the whole limit.
+  if outliers.has_clash(picks, locator.model, limit.sqrt()) { return none }
+  misfit = locator.search(picks).best.misfit
   if misfit <= limit { Choice { rejected, misfit } } else { none }
 }
 

@@ -44,7 +44,7 @@ fn all_agree(picks: [Pick], edit search: Search) -> Bool {
 
 // Whether two picks are so far apart in time that they can't both agree with any source. A wave
 // that has reached one station takes no longer to reach the other than the slowest rock would.
-fn has_clash_of_arrivals(picks: [Pick], model: Model) -> Bool {
+fn has_clash_of_arrivals(picks: [Pick], model: Model, errors: F64) -> Bool {
   positions = picks.map(pick => pick.station.place.position())
   slowness = Phase.all.map(phase => 1.0 / model.slowest(phase))
   for index, pick in picks {
@@ -54,7 +54,7 @@ fn has_clash_of_arrivals(picks: [Pick], model: Model) -> Bool {
       // Half a world apart, a distance comes out a quarter short. The extra km is for rounding.
       apart = 1.3 * F64(globe.distance_km(positions[index], positions[earlier])) + 1.0
       rise = km((pick.station.depth - other.station.depth).abs())
-      longest = (apart + rise) * slowness[Int(pick.phase)] + agreement * (pick.error + other.error)
+      longest = (apart + rise) * slowness[Int(pick.phase)] + errors * (pick.error + other.error)
       if (pick.time - other.time).float_seconds().abs() > longest { return true }
     }
   }
@@ -65,7 +65,7 @@ fn has_clash_of_arrivals(picks: [Pick], model: Model) -> Bool {
 // Whether the stations that have both phases can't agree on an origin time. In each layer an S wave
 // takes so many times as long as a P wave, and its whole time is within the range of those ratios.
 // So the delay between the two says roughly how long they've been on their way.
-fn has_clash_of_delays(picks: [Pick], model: Model) -> Bool {
+fn has_clash_of_delays(picks: [Pick], model: Model, errors: F64) -> Bool {
   ratios = model.layers.map(layer => layer.p_speed / layer.s_speed).sorted()
   (least, most) = (ratios[0] * 0.9999, ratios[ratios.size - 1] * 1.0001)
   if least < 1.001 { return false }
@@ -78,7 +78,7 @@ fn has_clash_of_delays(picks: [Pick], model: Model) -> Bool {
       ((p.time - picks[0].time).float_seconds(), (s.time - picks[0].time).float_seconds())
 
     // The extra millisecond is for rounding.
-    (p_slack, s_slack) = (agreement * p.error + 0.001, agreement * s.error + 0.001)
+    (p_slack, s_slack) = (errors * p.error + 0.001, errors * s.error + 0.001)
     earliest = max(earliest, (least * (p_time - p_slack) - (s_time + s_slack)) / (least - 1.0))
     latest = min(latest, (most * (p_time + p_slack) - (s_time - s_slack)) / (most - 1.0))
   }
@@ -86,9 +86,10 @@ fn has_clash_of_delays(picks: [Pick], model: Model) -> Bool {
   earliest > latest
 }
 
-// Whether it's plain without a search that no source agrees with all the picks.
-fn has_clash(picks: [Pick], model: Model) -> Bool {
-  has_clash_of_delays(picks, model) or has_clash_of_arrivals(picks, model)
+// Whether it's plain without a search that every source misses some pick by more than so many of
+// its errors.
+pub fn has_clash(picks: [Pick], model: Model, errors: F64 = agreement) -> Bool {
+  has_clash_of_delays(picks, model, errors) or has_clash_of_arrivals(picks, model, errors)
 }
 
 // The worst of the outliers, if there are any.

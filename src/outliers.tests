@@ -111,3 +111,11 @@ test "a rejected pick disagrees with the location, and isn't blamed for another'
   var rng = random.new(seed)
   check_blame(edit rng)
 }
+
+test "a clash never rules out the chi-square that a search finds" (seed: u32) {
+  set_time_limit(120s)
+  var rng = random.new(seed)
+  scene = if rng.chance(0.5) { quakes.small_scene(edit rng) } else { quakes.random_scene(edit rng) }
+  misfit = scene.locator.search(scene.picks).best.misfit
+  expect not has_clash(scene.picks, scene.locator.model, misfit.sqrt())
+}
