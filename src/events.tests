@@ -164,6 +164,33 @@ test "if a sound reading takes the blame, the wild one is named and no depth is 
   }
 }
 
+// Either phase at the first station could be the wild one, however many more stations stand where
+// the other two do.
+fn doubtful_scene(count: Size) -> quakes.Scene {
+  source = Point { east: 4000, north: -3000, depth: 11_000 }
+  var picks = exact_picks(source, close_sites[..3], Phase.all)
+  picks[1].time += 3s
+  while picks.size < count { picks.push(picks[picks.size - 4]) }
+  quakes.Scene { locator, source, picks }
+}
+
+test "an event is checked if it has 12 usable readings, but not 13, and faulty ones don't count" {
+  count = each(12, 13)
+  usable = event_of(doubtful_scene(count)).entries.map(entry => entry.reading)
+  faulty = Reading { line: count, station: "", phase: "", status: :faulty(:unknown_station) }
+  event = Event("e", usable + [faulty], locator)
+  expect event.lines().1.size == 1
+  expect event.location?.rivals.size == Int(count == 12)
+}
+
+test "equal picks from two stations in one place are judged one at a time" {
+  set_time_limit(120s)
+  var scene = doubtful_scene(each(6, 7))
+  scene.picks.push(scene.picks[each(0, 1, 2)])
+  check_blame(scene)
+  check_against_plain(scene)
+}
+
 // Every number has to be the plain version's, to the last bit.
 fn check_against_plain(scene: quakes.Scene) {
   event = event_of(scene)
