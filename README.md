@@ -125,8 +125,7 @@ out a panic. `stet prove --list-claims` prints the claims.
   station and phase. That's proved in two steps, from a line's cells to what's stored, and from that
   to a reading.
 - **Only tested:** That what's stored stays as it was between those steps, reading a time or an
-  error from its cell, which readings are outliers, and that the search was given just the readings
-  that are listed as used.
+  error from its cell, and which readings are outliers.
 
 ### The best fit and the range (rule 5)
 - **Only tested,** and it isn't exact. The tests probe for what the search has missed, in an ordinary
@@ -151,6 +150,12 @@ out a panic. `stet prove --list-claims` prints the claims.
   that range, and are at most 20 m wider, for any depths within 10,000 km.
 - **Only tested:** Finding the ranges and the misfit, which is rule 5, passing the options on to the
   search, and writing numbers as digits.
+
+### Fitted to the readings that are used (rule 8)
+- **Proved:** A location's best point and its chi-square are exactly what a fresh search finds from
+  just the readings that are listed as used, however many other fits were tried on the way.
+- **Only tested:** That the ranges, and the latitude, longitude and time of that point, come from
+  the same readings.
 
 ### Skipping trial sources
 - **Proved,** if each misfit is within its bounds: a cell that the grid's beam skips is beaten by

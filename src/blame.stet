@@ -2,7 +2,7 @@
 // a sound one blamed, so there the outliers are checked by fitting the event again in other ways.
 import ./location { Locator, Rival, min_picks }
 import ./outliers { Sifted, clear_gain }
-import ./readings { Pick, Reading }
+import ./readings { Pick, Reading, are_in_file_order }
 import ./solution { Search }
 
 // An event with more usable readings than this isn't checked.
@@ -74,14 +74,38 @@ fn review(readings: [Reading], take current: Choice, locator: Locator) -> (List<
   }
 }
 
+proof fn lines_stand_for_picks(readings: [Reading], lines: [Int], wild: [Pick]) {
+  require every reading in readings {
+    if reading.pick() is some(pick) { lines.has(reading.line) == wild.has(pick) }
+  }
+
+  claim identical(
+    readings.filter_map(reading => if lines.has(reading.line) { none } else { reading.pick() }),
+    readings.filter_map(reading => reading.pick()).filter(pick => not wild.has(pick)),
+  )
+
+  if readings.size > 0 {
+    lines_stand_for_picks(readings[..readings.size - 1], lines, wild)
+  }
+}
+
 pub fn assign(readings: [Reading], locator: Locator) -> Blame {
   from locator
+  proved require are_in_file_order(readings)
+  claim if result.search is some(made) {
+    locator.finds(made.best, picks_without(readings, result.rejected))
+  }
 
   picks = readings.filter_map(reading => reading.pick())
   Sifted { outliers: wild, search } = outliers.find(picks, locator)
   blamed = readings
     .filter(reading => reading.pick() is some(pick) and wild.has(pick))
     .map(reading => reading.line)
+  prove every reading in readings {
+    if reading.pick() is some(pick) { blamed.has(reading.line) == wild.has(pick) }
+  }
+
+  proof lines_stand_for_picks(readings, blamed, wild)
   if blamed.is_empty() or picks.size > most_to_review or picks.size - blamed.size < min_picks {
     return Blame { rejected: blamed, rivals: [], search }
   }

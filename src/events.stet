@@ -3,7 +3,7 @@ import ./blame { Blame }
 import ./layers { Model }
 import ./location { Location, Locator, min_picks }
 import ./misfit { Prediction, Source }
-import ./readings { Catalogue, Fault, Pick, Reading, has_no_repeats }
+import ./readings { Catalogue, Fault, Pick, Reading, are_in_file_order, has_no_repeats }
 
 pub type Rejection = faulty(Fault) | outlier(Prediction?) | too_few
 pub type Outcome = used(Prediction) | rejected(Rejection)
@@ -31,7 +31,8 @@ pub type Event {
 // What's decided about a reading before its event is located.
 type Standing = kept(Pick) | outvoted(Pick) | faulty(Fault)
 
-data Screened { reading: Reading, standing: Standing }
+type Screened { reading: Reading, standing: Standing }
+  claim if @standing is :kept(pick) { identical(@reading.pick(), some(pick)) }
 
 fn standing_of(reading: Reading, wild: [Int]) -> Standing {
   match reading.status {
@@ -43,6 +44,7 @@ fn standing_of(reading: Reading, wild: [Int]) -> Standing {
 fn screen(readings: [Reading], wild: [Int]) -> List<Screened> {
   claim result.count(each => each.standing is :kept(_))
     <= readings.count(reading => reading.status is :usable(_))
+  claim identical(kept_picks(result), blame.picks_without(readings, wild))
 
   readings.map(reading => Screened { reading, standing: standing_of(reading, wild) })
 }
@@ -66,6 +68,7 @@ fn outcome_of(standing: Standing, source: Source?, model: Model) -> Outcome {
 }
 
 fn entries_for(screened: [Screened], source: Source?, model: Model) -> List<Entry> {
+  claim if source is not none { identical(used_picks(result), kept_picks(screened)) }
   claim if source is not none {
     result.count(entry => entry.outcome is :used(_))
       == screened.count(each => each.standing is :kept(_))
@@ -80,12 +83,21 @@ fn entries_for(screened: [Screened], source: Source?, model: Model) -> List<Entr
   })
 }
 
+spec fn used_picks(entries: [Entry]) -> [Pick] {
+  entries.filter_map(entry => if entry.outcome is :used(_) { entry.reading.pick() } else { none })
+}
+
 fn Event.new(name: Str, readings: [Reading], locator: Locator) -> Event {
-  proved require has_no_repeats(readings)
+  proved require has_no_repeats(readings) and are_in_file_order(readings)
   claim every line: Int { result.times_listed(line) == times_read(readings, line) }
   claim if readings.count(reading => reading.status is :usable(_)) < 4 { result.location is none }
 
   claim if result.location is some(found) { found.is_judged_by(locator) }
+
+  // The best fit is that of just the readings that are listed as used.
+  claim if result.location is some(found) {
+    locator.finds(found.solution.best, used_picks(result.entries))
+  }
 
   // It's only left unlocated if fewer than four readings are neither faulty nor outliers.
   claim if result.location is none {

@@ -1,7 +1,7 @@
 // Where and when an event happened, and how far that can be trusted.
 import ./globe { Place }
 import ./layers { Depth, Model, km }
-import ./misfit { Scorer, Source }
+import ./misfit { Scorer, Source, Trial }
 import ./readings { Pick }
 import ./search { Volume }
 import ./solution { Search, Solution }
@@ -105,6 +105,11 @@ pub fn Locator.search(self, picks: [Pick]) -> Search {
   Search(Scorer(@model, picks, first.station.place), @volume)
 }
 
+// Whether a trial is the best that a search of just these picks finds.
+pub spec fn Locator.finds(self, best: Trial, picks: [Pick]) -> Bool {
+  @search(picks) returns _ and identical(best, @search(picks).best)
+}
+
 // `begun` is the search for these picks, if one has been made already.
 pub fn Locator.locate(
   self,
@@ -113,6 +118,8 @@ pub fn Locator.locate(
   take rivals: List<Rival> = [],
 ) -> Location {
   proved require picks.size >= min_picks
+  proved require if begun is some(made) { @finds(made.best, picks) }
+  claim @finds(result.solution.best, picks)
   claim result.is_judged_by(self)
   claim every pick in picks { result.ground <= pick.station.depth }
   claim any pick in picks { result.ground == pick.station.depth }

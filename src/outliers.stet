@@ -113,17 +113,39 @@ fn wildest(picks: [Pick], locator: Locator) -> List<Pick> {
 // The picks to reject, and the search for the source of the rest, if it took one to judge them.
 pub data Sifted { outliers: List<Pick>, search: Search? }
 
+// Whether the search, if there is one, is of just the picks that aren't outliers.
+pub spec fn Sifted.is_of(self, picks: [Pick], locator: Locator) -> Bool {
+  if @search is some(made) {
+    locator.finds(made.best, picks.filter(pick => not @outliers.has(pick)))
+  } else {
+    true
+  }
+}
+
+proof fn rounds_add_up(picks: [Pick], earlier: [Pick], later: [Pick]) {
+  claim identical(
+    picks.filter(pick => not earlier.has(pick)).filter(pick => not later.has(pick)),
+    picks.filter(pick => not (earlier + later).has(pick)),
+  )
+
+  if picks.size > 0 { rounds_add_up(picks[..picks.size - 1], earlier, later) }
+}
+
 // A wild pick at a close station can pull the source away from sound ones. So only the worst are
 // dropped in each round, and the rest are judged afresh.
 fn sift(take picks: List<Pick>, locator: Locator) -> Sifted {
   from locator
+  claim result.is_of(old picks, locator)
 
   var outliers = List<Pick>()
   while picks.size >= min_picks_to_judge {
+    invariant identical(picks, (old picks).filter(pick => not outliers.has(pick)))
+
     var search = if has_clash(picks, locator.model) { none } else { some(locator.search(picks)) }
     is_sound = if edit search is some(made) { all_agree(picks, edit made) } else { false }
     dropped: List<Pick> = if is_sound { [] } else { wildest(picks, locator) }
     if dropped.is_empty() { return Sifted { outliers, search } }
+    proof rounds_add_up(old picks, outliers, dropped)
     picks.retain(pick => not dropped.has(pick))
     outliers.append(dropped)
   }
@@ -148,6 +170,8 @@ fn search_without(picks: [Pick], outliers: [Pick], locator: Locator) -> Search {
 // at its station if that's clearly better.
 fn shift_blame(picks: [Pick], edit outliers: List<Pick>, edit search: Search, locator: Locator) {
   from locator
+  proved require locator.finds(search.best, picks.filter(pick => not outliers.has(pick)))
+  claim locator.finds(search.best, picks.filter(pick => not outliers.has(pick)))
 
   kept_count = picks.size - outliers.size
   if kept_count > most_to_frame { return }
@@ -166,6 +190,7 @@ fn shift_blame(picks: [Pick], edit outliers: List<Pick>, edit search: Search, lo
 // against the best fit of the rest, and a pick that agrees with that is taken back.
 pub fn find(picks: [Pick], locator: Locator) -> Sifted {
   from locator
+  claim result.is_of(picks, locator)
 
   sifted = sift(picks, locator)
   if sifted.outliers.is_empty() { return sifted }

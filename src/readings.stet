@@ -107,6 +107,16 @@ pub type Catalogue {
   labels: Map<(Text, Text), Bool> = Map(),
   events: Map<Text, List<Note>> = Map(),
 }
+  claim are_in_order(@events, @line_count)
+
+// Whether each event's notes are in order of their lines, and none is past a last line.
+spec fn are_in_order(events: Map<Text, List<Note>>, last: Int) -> Bool {
+  every _, notes in events {
+    every later, note in notes {
+      note.line <= last and every earlier in 0..later { notes[earlier].line < note.line }
+    }
+  }
+}
 
 pub fn Catalogue.new(take network: Network, default_error: TimingError) -> Catalogue {
   claim result.line_count == 0
@@ -223,6 +233,7 @@ table flaw_of(is_well_formed: Bool, has_time: Bool, has_error: Bool) -> Flaw {
 }
 
 fn Catalogue.file(edit self, event: Str, note: Note) {
+  proved require note.line == @line_count and are_in_order(@events, @line_count - 1)
   claim @line_count == old @line_count
   claim every line: Int {
     @times_noted(line) == (old self).times_noted(line) + Int(note.line == line)
@@ -330,6 +341,13 @@ pub spec fn has_no_repeats(readings: [Reading]) -> Bool {
   }
 }
 
+// Whether the readings are in order of their lines, so that a line names just one of them.
+pub spec fn are_in_file_order(readings: [Reading]) -> Bool {
+  every later in 0..readings.size {
+    every earlier in 0..later { readings[earlier].line < readings[later].line }
+  }
+}
+
 pub fn Catalogue.readings(self, event: Size) -> List<Reading> {
   require event < @event_count()
   claim every line: Int {
@@ -340,7 +358,7 @@ pub fn Catalogue.readings(self, event: Size) -> List<Reading> {
     (reading.status is :usable(_)) == @counts(@events.key_at(event), @events.value_at(event), index)
   }
 
-  claim has_no_repeats(result)
+  claim has_no_repeats(result) and are_in_file_order(result)
 
   notes = @events.value_at(event)
   statuses = @statuses(@name(event), notes)
