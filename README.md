@@ -64,7 +64,7 @@ means that the reading was later than predicted.
 ### Wild readings
 
 A reading that the others outvote is rejected, as `disagrees with the rest`. Among a few readings the
-blame can go astray, so an event with at most 12 usable ones is then fitted again in other ways:
+blame can go astray, so an event with at most 12 usable ones then gets a second look:
 - A rejected reading is taken back if using it too raises the chi-square by no more than 4.
 - Failing that, it changes places with a used one, at any station, if that lowers the chi-square by
   more than 4.
@@ -146,10 +146,22 @@ out a panic. `stet prove --list-claims` prints the claims.
 ### The verdict on a depth (rule 6)
 - **Proved:** A report says that the depth is pinned down just when its own range of depths is no
   wider than the limit, its ranges clear the floor and sides of the search, they leave little rock
-  unsearched above its top, and its best source isn't a gross misfit. The printed depths take in
-  that range, and are at most 20 m wider, for any depths within 10,000 km.
+  unsearched above its top, its best source isn't a gross misfit, and no rival was found. If only
+  the last fails, it says that it isn't clear which reading is wild. The printed depths take in that
+  range, and are at most 20 m wider, for any depths within 10,000 km.
 - **Only tested:** Finding the ranges and the misfit, which is rule 5, passing the options on to the
   search, and writing numbers as digits.
+
+### Which reading is wild (rule 7)
+- **Proved:** If a depth is pinned down among 12 or fewer usable readings, then every exchange of a
+  rejected reading and a used one was ruled out. Either a search of those readings fits worse than
+  the limit, or their times clash.
+- **Where that stops:** It's taken on trust that times which clash can't fit within the limit. And
+  a search can miss a fit, as under rule 5.
+- **Only tested:** That shortcut, the limit's formula, taking readings back and changing their
+  places, and that the warnings name just the rivals. Of 3,000 made-up events with P and S at three
+  stations and one wild reading, 355 lost a sound reading, and none of those was pinned down over
+  3 km from the true depth.
 
 ### Fitted to the readings that are used (rule 8)
 - **Proved:** A location's best point and its chi-square are exactly what a fresh search finds from
@@ -164,7 +176,8 @@ out a panic. `stet prove --list-claims` prints the claims.
 - **Only tested:** The bounds themselves, gathering a shell's cells and scoring those in doubt, and
   the other skips: hopeless cells, samples that can't be outermost, and a least-squares descent's
   points. On random events, every number is that of the plain version in `src/plain/`, to the last
-  bit. That version skips nothing, but it's given the ladder's points.
+  bit. That version skips nothing, but it's given the ladder's points, and the chi-squares for the
+  second look at a small event.
 - The picks' rounding errors are added as if they all went the worst way. The allowance for each one
   comes from measurement, and isn't proved. Of 27 million scores, with up to 480 picks, none used
   over 0.71 of its bound. One beyond it could end a search at another point that fits about as well.
@@ -187,3 +200,4 @@ On four cores with AVX-512:
 
 With AVX2 alone, the year takes twice as long. The bounds help little where a source is above the
 lowest station, or where picks that are hours apart can't be rejected, so such events are slower.
+A small event that has lost a reading takes up to about twice as long, for its second look.

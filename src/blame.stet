@@ -19,6 +19,48 @@ pub fn picks_without(readings: [Reading], rejected: [Int]) -> List<Pick> {
 // Some lines to reject, and the chi-square of the best fit to the rest.
 data Choice { rejected: List<Int>, misfit: F64 }
 
+spec fn Choice.is_of(self, readings: [Reading], locator: Locator) -> Bool {
+  picks = picks_without(readings, @rejected)
+  locator.search(picks) returns _ and identical(@misfit, locator.search(picks).best.misfit)
+}
+
+// Whether a clash among some picks, or a search of them, puts their chi-square over a limit.
+pub spec fn is_ruled_out(picks: [Pick], limit: F64, locator: Locator) -> Bool {
+  opaque
+  outliers.has_clash(picks, locator.model, limit.sqrt()) returns _
+      and outliers.has_clash(picks, locator.model, limit.sqrt())
+    or locator.search(picks) returns _ and not locator.search(picks).best.misfit <= limit
+}
+
+// The picks that would be used if a rejected line and a used one changed places.
+pub spec fn exchanged(readings: [Reading], rejected: [Int], back: Int, out: Int) -> [Pick] {
+  readings.filter_map(
+    reading => if reading.line == out or reading.line != back and rejected.has(reading.line) {
+      none
+    } else {
+      reading.pick()
+    }
+  )
+}
+
+// Whether none of those exchanges fits almost as well as a chi-square.
+pub spec fn has_no_rival(
+  readings: [Reading],
+  rejected: [Int],
+  misfit: F64,
+  locator: Locator,
+) -> Bool {
+  opaque
+  limit = solution.misfit_limit(misfit, picks_without(readings, rejected).size)
+  every back in rejected {
+    every out in readings {
+      if out.pick() is not none and not rejected.has(out.line) {
+        is_ruled_out(exchanged(readings, rejected, back, out.line), limit, locator)
+      }
+    }
+  }
+}
+
 // Tries rejecting some lines, and returns that choice if its chi-square is within a limit.
 fn try_choice(
   readings: [Reading],
@@ -26,6 +68,12 @@ fn try_choice(
   limit: F64,
   locator: Locator,
 ) -> Choice? {
+  claim if result is some(choice) {
+    choice.is_of(readings, locator)
+  } else {
+    is_ruled_out(picks_without(readings, old rejected), limit, locator)
+  }
+
   picks = picks_without(readings, rejected)
 
   // Most tries use a wild pick, which makes a search slow. But one miss may use up the whole limit.
@@ -36,6 +84,8 @@ fn try_choice(
 
 // The best of the choices that take back one line, if any fits about as well.
 fn take_back(readings: [Reading], current: Choice, locator: Locator) -> Choice? {
+  claim if result is some(choice) { choice.is_of(readings, locator) }
+
   choices = current.rejected.filter_map(line => {
     others = current.rejected.filter(other => other != line)
     try_choice(readings, others, current.misfit + clear_gain, locator)
@@ -47,21 +97,65 @@ fn take_back(readings: [Reading], current: Choice, locator: Locator) -> Choice? 
 // What comes of rejecting a rival, and using the reading that it would stand in for.
 data Exchange { rival: Rival, choice: Choice }
 
+fn try_exchange(
+  readings: [Reading],
+  rejected: [Int],
+  rival: Rival,
+  limit: F64,
+  locator: Locator,
+) -> Exchange? {
+  claim if result is some(made) {
+    made.choice.is_of(readings, locator)
+  } else {
+    is_ruled_out(exchanged(readings, rejected, rival.in_place_of, rival.line), limit, locator)
+  }
+
+  others = rejected.filter(line => line != rival.in_place_of) + [rival.line]
+  prove identical(
+    picks_without(readings, others),
+    exchanged(readings, rejected, rival.in_place_of, rival.line),
+  )
+  Exchange { rival, choice: try try_choice(readings, others, limit, locator) }
+}
+
 // The exchanges that fit almost as well or better, in order of the rejected line and then the used.
 fn close_exchanges(readings: [Reading], current: Choice, locator: Locator) -> List<Exchange> {
-  usable = readings.filter(reading => reading.pick() is not none).map(reading => reading.line)
-  used = usable.filter(line => not current.rejected.has(line))
-  limit = solution.misfit_limit(current.misfit, used.size)
-  current.rejected.sorted().flat_map(rejected => used.filter_map(line => {
-    others = current.rejected.filter(other => other != rejected) + [line]
-    choice = try try_choice(readings, others, limit, locator)
-    Exchange { rival: Rival { line, in_place_of: rejected }, choice }
-  }))
+  claim every each in result { each.choice.is_of(readings, locator) }
+  claim if result.is_empty() {
+    has_no_rival(readings, current.rejected, current.misfit, locator)
+  }
+
+  Choice { rejected, misfit } = current
+  used = readings.filter(reading => reading.pick() is not none and not rejected.has(reading.line))
+  limit = solution.misfit_limit(misfit, picks_without(readings, rejected).size)
+  var found = List<Exchange>()
+  in_order = rejected.sorted()
+  for done, back in in_order {
+    invariant if found.is_empty() {
+      every at in 0..done {
+        every out in used {
+          is_ruled_out(exchanged(readings, rejected, in_order[at], out.line), limit, locator)
+        }
+      }
+    }
+
+    found.append(used.filter_map(out => {
+      try_exchange(readings, rejected, Rival { line: out.line, in_place_of: back }, limit, locator)
+    }))
+  }
+
+  found
 }
 
 // Improves on a choice for as long as it can, and returns the last with its rivals. Each round
 // rejects fewer lines, or as many with a lower chi-square, so this ends.
-fn review(readings: [Reading], take current: Choice, locator: Locator) -> (List<Int>, List<Rival>) {
+fn review(readings: [Reading], take current: Choice, locator: Locator) -> (Choice, List<Rival>) {
+  proved require current.is_of(readings, locator)
+  claim result.0.is_of(readings, locator)
+  claim if result.1.is_empty() {
+    has_no_rival(readings, result.0.rejected, result.0.misfit, locator)
+  }
+
   loop {
     while take_back(readings, current, locator) is some(better) { current = better }
     exchanges = close_exchanges(readings, current, locator)
@@ -69,7 +163,7 @@ fn review(readings: [Reading], take current: Choice, locator: Locator) -> (List<
         and best.choice.misfit < current.misfit - clear_gain {
       current = best.choice
     } else {
-      return (current.rejected, exchanges.map(each => each.rival))
+      return (current, exchanges.map(each => each.rival))
     }
   }
 }
@@ -96,6 +190,13 @@ pub fn assign(readings: [Reading], locator: Locator) -> Blame {
     locator.finds(made.best, picks_without(readings, result.rejected))
   }
 
+  claim if result.rivals.is_empty()
+      and readings.count(reading => reading.status is :usable(_)) <= 12 {
+    used = picks_without(readings, result.rejected)
+    used.size < 4
+      or has_no_rival(readings, result.rejected, locator.search(used).best.misfit, locator)
+  }
+
   picks = readings.filter_map(reading => reading.pick())
   Sifted { outliers: wild, search } = outliers.find(picks, locator)
   blamed = readings
@@ -106,11 +207,14 @@ pub fn assign(readings: [Reading], locator: Locator) -> Blame {
   }
 
   proof lines_stand_for_picks(readings, blamed, wild)
-  if blamed.is_empty() or picks.size > most_to_review or picks.size - blamed.size < min_picks {
+  prove picks.size == readings.count(reading => reading.status is :usable(_))
+  if blamed.is_empty()
+      or picks.size > most_to_review
+      or picks_without(readings, blamed).size < min_picks {
     return Blame { rejected: blamed, rivals: [], search }
   }
 
   misfit = search?.best.misfit else panic("outliers are checked against a search of the rest")
-  (rejected, rivals) = review(readings, Choice { rejected: blamed, misfit }, locator)
+  (Choice { rejected, .. }, rivals) = review(readings, Choice { rejected: blamed, misfit }, locator)
   Blame { rejected, rivals, search: if rejected == blamed { search } else { none } }
 }

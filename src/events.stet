@@ -4,6 +4,7 @@ import ./layers { Model }
 import ./location { Location, Locator, min_picks }
 import ./misfit { Prediction, Source }
 import ./readings { Catalogue, Fault, Pick, Reading, are_in_file_order, has_no_repeats }
+import ./solution
 
 pub type Rejection = faulty(Fault) | outlier(Prediction?) | too_few
 pub type Outcome = used(Prediction) | rejected(Rejection)
@@ -87,6 +88,45 @@ spec fn used_picks(entries: [Entry]) -> [Pick] {
   entries.filter_map(entry => if entry.outcome is :used(_) { entry.reading.pick() } else { none })
 }
 
+spec fn exchanged_picks(entries: [Entry], back: Int, out: Int) -> [Pick] {
+  entries.filter_map(
+    entry => if entry.reading.line != out
+        and (entry.reading.line == back or entry.outcome is :used(_)) {
+      entry.reading.pick()
+    } else {
+      none
+    }
+  )
+}
+
+// Whether some entries are the readings, with just the usable ones used that aren't rejected.
+spec fn follow(entries: [Entry], readings: [Reading], rejected: [Int]) -> Bool {
+  entries.size == readings.size and every at, entry in entries {
+    identical(entry.reading, readings[at])
+      and (entry.outcome is :used(_))
+        == (entry.reading.pick() is not none and not rejected.has(entry.reading.line))
+      and (entry.outcome is not :rejected(:outlier(_)) or rejected.has(entry.reading.line))
+  }
+}
+
+proof fn exchanges_agree(
+  entries: [Entry],
+  readings: [Reading],
+  rejected: [Int],
+  back: Int,
+  out: Int,
+) {
+  require follow(entries, readings, rejected)
+  claim identical(
+    exchanged_picks(entries, back, out),
+    blame.exchanged(readings, rejected, back, out),
+  )
+
+  if entries.size > 0 {
+    exchanges_agree(entries[..entries.size - 1], readings[..entries.size - 1], rejected, back, out)
+  }
+}
+
 fn Event.new(name: Str, readings: [Reading], locator: Locator) -> Event {
   proved require has_no_repeats(readings) and are_in_file_order(readings)
   claim every line: Int { result.times_listed(line) == times_read(readings, line) }
@@ -99,6 +139,25 @@ fn Event.new(name: Str, readings: [Reading], locator: Locator) -> Event {
     locator.finds(found.solution.best, used_picks(result.entries))
   }
 
+  // Among a few readings, a depth isn't pinned down if an outlier could change places with a used
+  // reading and fit almost as well.
+  claim if result.location is some(found)
+      and found.verdict is :pinned_down
+      and readings.count(reading => reading.status is :usable(_)) <= 12 {
+    limit = solution.misfit_limit(found.solution.best.misfit, used_picks(result.entries).size)
+    every back in result.entries {
+      every out in result.entries {
+        if back.outcome is :rejected(:outlier(_)) and out.outcome is :used(_) {
+          blame.is_ruled_out(
+            exchanged_picks(result.entries, back.reading.line, out.reading.line),
+            limit,
+            locator,
+          )
+        }
+      }
+    }
+  }
+
   // It's only left unlocated if fewer than four readings are neither faulty nor outliers.
   claim if result.location is none {
     result.entries.count(entry => entry.outcome is :rejected(:too_few)) < 4
@@ -108,7 +167,17 @@ fn Event.new(name: Str, readings: [Reading], locator: Locator) -> Event {
   screened = screen(readings, rejected)
   picks = kept_picks(screened)
   found = if picks.size >= min_picks { some(locator.locate(picks, search, rivals)) } else { none }
-  Event { name, entries: entries_for(screened, found?.source, locator.model), location: found }
+  entries = entries_for(screened, found?.source, locator.model)
+  prove if found is not none { follow(entries, readings, rejected) }
+  prove every back: Int, out: Int {
+    if found is not none {
+      identical(exchanged_picks(entries, back, out), blame.exchanged(readings, rejected, back, out))
+    }
+  } by {
+    if found is not none { exchanges_agree(entries, readings, rejected, back, out) }
+  }
+
+  Event { name, entries, location: found }
 }
 
 spec fn times_read(readings: [Reading], line: Int) -> Int {

@@ -120,7 +120,7 @@ pub fn Locator.locate(
   proved require picks.size >= min_picks
   proved require if begun is some(made) { @finds(made.best, picks) }
   claim @finds(result.solution.best, picks)
-  claim result.is_judged_by(self)
+  claim result.is_judged_by(self) and result.rivals == old rivals
   claim every pick in picks { result.ground <= pick.station.depth }
   claim any pick in picks { result.ground == pick.station.depth }
 
