@@ -200,4 +200,4 @@ On four cores with AVX-512:
 
 With AVX2 alone, the year takes twice as long. The bounds help little where a source is above the
 lowest station, or where picks that are hours apart can't be rejected, so such events are slower.
-A small event that has lost a reading takes up to about twice as long, for its second look.
+A small event that has lost a reading takes about half as long again, for its second look.

@@ -246,6 +246,8 @@ proof fn a_band_loses_no_wave(
       and can_reach(model, phase, station, refractor, boundary) {
     prove model.metres_between(band.layer, source, boundary) > 0
       or model.metres_between(band.layer, station, boundary) > 0
+
+    // Where a source is in its band only changes the path through the band's own layer.
     prove every index in 0..model.layers.size {
       index == band.layer
         or model.metres_between(index, band.deepest, boundary)
