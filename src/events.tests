@@ -247,6 +247,12 @@ test "a small event whose outliers get a second look matches the plain version" 
   check_against_plain(quakes.small_scene(edit rng))
 }
 
+test "of several exchanges that would do, the plain version makes the same one" {
+  set_time_limit(120s)
+  var rng = random.new(each(16163, 19115))
+  check_against_plain(quakes.small_scene(edit rng))
+}
+
 test "an event with more picks than there are lanes matches the plain version" {
   set_time_limit(120s)
   var rng = random.new(each(1, 2))
