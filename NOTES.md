@@ -26,9 +26,15 @@ None.
 7. Among 12 or fewer usable readings, a depth is never called pinned down while a rejected reading
    has a rival, as README.md defines one.
 8. A location is fitted to just the readings that are listed as used.
+9. Corrections give just the locations, ranges, verdicts, warnings and rejections that taking them
+   off the times by hand would.
+10. The reports that `--learn` prints are, byte for byte, those that `--corrections` gives with the
+    file that it wrote.
+11. No existing file is ever changed.
 
 ## Other rules
-- A bad row of layers or stations stops the run. A bad line of readings is only rejected.
+- A bad row of layers, stations or corrections stops the run. A bad line of readings is only
+  rejected.
 - A reading is one line, which ends in LF or CR LF, so a quoted cell can't hold a line break. A CR
   alone gets its whole line rejected, or in the header stops the run.
 - Names and phases are matched exactly, including their case. `Pn`, `Pg` and the like are rejected.
@@ -55,3 +61,12 @@ None.
   after the depth is judged, so one that's pinned down may be printed 0.02 km wider than the limit.
 - A range's north and east are those at the first station reached.
 - The first layer reaches up to any station above it. Depths and elevations are rounded to a metre.
+- A correction's range is checked before it's rounded, so 60.0004 is refused. Half a millisecond is
+  rounded away from zero.
+- A file of corrections needs its three column names, even if it has no rows.
+- The one verdict that stops an event from teaching is that its range reaches the edge of the search.
+  So it still teaches if its range is wide or may go on above the first layer, or if nothing fits.
+- `--learn` takes a folder or a link, even a broken one, for a file that exists. A file that appears
+  while it's learning is left alone too, with exit 2 and no reports.
+- If the reports are lost after `--learn` has written its file, the file stays, and the count of
+  learned corrections isn't printed.
