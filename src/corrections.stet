@@ -1,6 +1,7 @@
 // Station corrections: how steadily late each station reads, for each phase.
 import csv
 import ./layers { Phase }
+import ./readings { Reading }
 import ./stations { Network }
 
 pub type Seconds = Decimal(3)
@@ -15,6 +16,19 @@ pub data Corrections { listed: Map<Channel, Correction> = Map() }
 
 pub fn Corrections.at(self, station: Str, phase: Phase) -> Correction {
   @listed.get((station, phase)) else 0
+}
+
+// Takes each usable reading's correction off its time. What comes after can't tell that the times
+// weren't written that way.
+pub fn apply(corrections: Corrections?, take readings: List<Reading>) -> List<Reading> {
+  given = corrections else return readings
+  for edit reading in readings {
+    if edit reading.status is :usable(pick) {
+      pick.time -= Duration.from_ms(given.at(reading.station, pick.phase).units)
+    }
+  }
+
+  readings
 }
 
 data CorrectionRow { station: Text, phase: Text, correction_s: F64 }

@@ -1,5 +1,6 @@
 // Locates an event, and accounts for each of its readings as used or rejected.
 import ./blame { Blame }
+import ./corrections { Corrections }
 import ./layers { Model }
 import ./location { Location, Locator, min_picks }
 import ./misfit { Prediction, Source }
@@ -188,7 +189,12 @@ pub spec fn Event.times_listed(self, line: Int) -> Int {
   @entries.sum(entry => Int(entry.reading.line == line))
 }
 
-pub fn locate(catalogue: Catalogue, event: Size, locator: Locator) -> Event {
+pub fn locate(
+  catalogue: Catalogue,
+  event: Size,
+  locator: Locator,
+  given: Corrections? = none,
+) -> Event {
   require event < catalogue.event_count()
 
   // No reading is lost, and none is listed twice.
@@ -198,5 +204,5 @@ pub fn locate(catalogue: Catalogue, event: Size, locator: Locator) -> Event {
 
   claim if result.location is some(found) { found.is_judged_by(locator) }
 
-  Event(catalogue.name(event), catalogue.readings(event), locator)
+  Event(catalogue.name(event), corrections.apply(given, catalogue.readings(event)), locator)
 }

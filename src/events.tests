@@ -1,4 +1,5 @@
 import random
+import ./corrections { Seconds }
 import ./layers { Phase }
 import ./misfit { Point }
 import ./plain/ranges
@@ -74,6 +75,36 @@ test "an outlier is listed with its residual, and has no effect on the location"
   expect event.entries[0].outcome is :rejected(:outlier(some(found)))
     and found.residual.is_near(-60.0, 0.001)
   expect event.location == Event("first", all[1..], locator).location
+}
+
+// A file of one event, in which each pick has a station of its own.
+fn catalogue_for(picks: [Pick]) -> Catalogue {
+  codes = List.filled_by(picks.size, index => index)
+  var catalogue = Catalogue(Map.of(codes, code => ("{code}", picks[code].station)), 0.1)
+  catalogue.add_line("event,station,phase,time,error_s")
+  for code, pick in picks {
+    catalogue.add_line("e,{code},{pick.phase.letter},{pick.time},{pick.error}")
+  }
+
+  catalogue
+}
+
+test "corrections give the event that taking them off the times by hand would" (seed: u32) {
+  set_time_limit(120s)
+  var rng = random.new(seed)
+  scene = quakes.small_scene(edit rng)
+  var late = copy scene.picks, given = Corrections {}
+  for code, pick in scene.picks {
+    for phase in Phase.all {
+      if rng.chance(0.3) { continue }
+      delay = rng.between(-60_000, 60_000)
+      given.listed[("{code}", phase)] = Seconds.units(delay)
+      if phase == pick.phase { late[code].time += 1ms * delay }
+    }
+  }
+
+  expect locate(catalogue_for(late), 0, scene.locator, given)
+    == locate(catalogue_for(scene.picks), 0, scene.locator)
 }
 
 // Each pick's line is its position.

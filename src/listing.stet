@@ -1,5 +1,6 @@
 // Locates every event in a catalogue, and prints their reports.
 import io
+import ./corrections { Corrections }
 import ./events { Event }
 import ./location { Locator }
 import ./readings { Catalogue }
@@ -9,19 +10,30 @@ import ./report
 // cores would spend longer waiting for the last of each batch.
 const batch_size = 400
 
-pub type Report { pub readonly text: Text, is_located: Bool, pub readonly event: ProofOnly<Event> }
-  claim @text == report.event_text(@event)
+pub type Report {
+  pub readonly text: Text,
+  is_located: Bool,
+  pub readonly event: ProofOnly<Event>,
+  pub readonly corrections: ProofOnly<Corrections?>,
+}
+  claim @text == report.event_text(@event, @corrections)
   claim @is_located == (@event.location is not none)
 
-fn Report.new(catalogue: Catalogue, index: Size, locator: Locator) -> Report {
+fn Report.new(
+  catalogue: Catalogue,
+  index: Size,
+  locator: Locator,
+  corrections: Corrections?,
+) -> Report {
   require index < catalogue.event_count()
   claim is_about(result, catalogue, index, locator)
 
-  event = events.locate(catalogue, index, locator)
+  event = events.locate(catalogue, index, locator, corrections)
   Report {
-    text: report.event_text(event),
+    text: report.event_text(event, corrections),
     is_located: event.location is not none,
     event: proof_only(event),
+    corrections: proof_only(corrections),
   }
 }
 
@@ -42,7 +54,8 @@ pub spec fn Report.is_judged_by(self, locator: Locator) -> Bool {
 
 pub data Listing { are_all_located: Bool, reports: ProofOnly<List<Report>> }
 
-pub fn print(catalogue: Catalogue, locator: Locator) -> Listing fails io.Error {
+pub fn print(catalogue: Catalogue, locator: Locator, corrections: Corrections?) -> Listing
+    fails io.Error {
   claim if succeeds { io.printed() == joined(result.reports) }
 
   // No batch is left out or printed twice.
@@ -72,7 +85,7 @@ pub fn print(catalogue: Catalogue, locator: Locator) -> Listing fails io.Error {
       and Stdout.write never called
 
     count = min(batch_size, catalogue.event_count() - done)
-    reports = batch(catalogue, done, count, locator)
+    reports = batch(catalogue, done, count, locator, corrections)
     io.write_stdout(batch_text(reports, done > 0, proof_only(shown)))
     are_all_located = are_all_located and reports.all(each => each.is_located)
     spec shown = shown + reports
@@ -84,7 +97,13 @@ pub fn print(catalogue: Catalogue, locator: Locator) -> Listing fails io.Error {
 
 // The reports on a run of events, which are located on all cores. With `parallel.filled_by`, the
 // prover would have to show that a search never panics.
-fn batch(catalogue: Catalogue, first: Size, count: Size, locator: Locator) -> List<Report> {
+fn batch(
+  catalogue: Catalogue,
+  first: Size,
+  count: Size,
+  locator: Locator,
+  corrections: Corrections?,
+) -> List<Report> {
   require first + count <= catalogue.event_count()
   claim result.size == count
     and every index in 0..count { is_about(result[index], catalogue, first + index, locator) }
@@ -95,7 +114,7 @@ fn batch(catalogue: Catalogue, first: Size, count: Size, locator: Locator) -> Li
       slots[at] is some(made) and is_about(made, catalogue, first + at, locator)
     }
 
-    slot = Report(catalogue, first + index, locator)
+    slot = Report(catalogue, first + index, locator, corrections)
   })
 
   slots.map(slot => slot else panic("each slot was filled"))

@@ -2,6 +2,7 @@
 import cli
 import io
 import system
+import ./corrections { Corrections }
 import ./intake
 import ./layers
 import ./listing { Listing }
@@ -17,6 +18,7 @@ data Options {
   readings: cli.FileOrDash,       // CSV of event, station, phase, time and optionally error_s
   layers: cli.File,               // CSV of top_km, vp_km_s and vs_km_s
   stations: cli.File,             // CSV of station, latitude, longitude and elevation_m
+  corrections: cli.File?,         // CSV of station, phase and correction_s, to take off the times
   error: TimingError = 0.1,       // the standard error of a reading that gives none
   depth_span: Kilometres = 10.0,  // the widest range of depths that counts as pinned down
   reach: Kilometres = 300.0,      // how far to search each way from the first station reached
@@ -58,6 +60,12 @@ fn network_for(options: Options) -> Network {
   stations.parse(text) catch e { fail BadInput { message: "{options.stations.text()}: {e}" } }
 }
 
+fn corrections_for(options: Options, network: Network) -> Corrections? {
+  file = try options.corrections
+  text = io.read_text(file.path())
+  corrections.parse(text, network) catch e { fail BadInput { message: "{file.text()}: {e}" } }
+}
+
 type NoReadings {}
 type LostOutput { cause: io.Error }
 
@@ -67,6 +75,7 @@ fn locate_all(
   take network: Network,
   default_error: TimingError,
   locator: Locator,
+  given: Corrections?,
 ) -> Listing {
   proved require input.position() == 0 and input.end == system.no_limit
   claim never uses files except [files.read]
@@ -97,13 +106,14 @@ fn locate_all(
 
   catalogue = intake.read_all(edit input, network, default_error)
   if catalogue.event_count() == 0 { fail NoReadings {} }
-  listing.print(catalogue, locator) catch cause { fail LostOutput { cause } }
+  listing.print(catalogue, locator, given) catch cause { fail LostOutput { cause } }
 }
 
 fn run(options: Options) -> Listing {
   (locator, network) = (locator_for(options), network_for(options))
+  given = corrections_for(options, network)
   var input = io.reader_or_stdin(options.readings.path())
-  locate_all(edit input, network, options.error, locator)
+  locate_all(edit input, network, options.error, locator, given)
 }
 
 // The exit code of a program that SIGPIPE has ended, as after `| head`.
@@ -117,7 +127,7 @@ fn main() -> u8 {
   // Unless it was only asked for help, it succeeds just when it has printed a location for each
   // event.
   claim if cli.read<Options> returned _ {
-    (result == 0) == any locate_all(_, _, _, _) returned listed { listed.are_all_located }
+    (result == 0) == any locate_all(_, _, _, _, _) returned listed { listed.are_all_located }
   }
 
   claim locate_all.calls.size <= 1

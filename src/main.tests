@@ -380,3 +380,120 @@ test "a rival leaves any other verdict as it is" with scenarios {
     """
   check_report(input, expected)
 }
+
+const slow_rock = """
+    event,station,phase,time,error_s
+    a,IMOG,P,2027-01-01T00:10:02.380Z,0.05
+    a,IMOG,S,2027-01-01T00:10:04.140Z,0.1
+    a,WONO,P,2027-01-01T00:10:03.770Z,0.05
+    a,WONO,S,2027-01-01T00:10:06.570Z,0.1
+    a,PRAM,P,2027-01-01T00:10:04.510Z,0.05
+    a,PRAM,S,2027-01-01T00:10:15.800Z,0.1
+    a,WATE,P,2027-01-01T00:10:06.550Z,0.05
+    a,WATE,S,2027-01-01T00:10:11.250Z,0.1
+    a,BARO,P,2027-01-01T00:10:04.390Z,0.05
+    a,WTAE,S,2027-01-01T00:10:11.000Z,0.1
+    b,IMOG,P,2027-01-01T00:20:01.620Z,0.05
+    b,IMOG,S,2027-01-01T00:20:02.800Z,0.1
+    b,WONO,P,2027-01-01T00:20:04.830Z,0.05
+    """
+
+test "corrections come off the times, and are shown beside each travel time" with scenarios {
+  given = """
+    phase,station,note,correction_s
+    P,IMOG,limestone,-0.12
+    S,IMOG,,-0.21
+    P,WONO,ash,0.25
+    S,WONO,,0.4306
+    S,BARO,,0.3
+    """
+  expected = """
+    Event a
+               best fit                  fits almost as well
+    latitude   -7.9506                   0.51 km south to 0.50 km north
+    longitude  110.4601                  0.35 km west to 0.35 km east
+    depth      10.94 km                  10.00 to 11.87 km
+    origin     2027-01-01T00:10:00.014Z  0.10 s earlier to 0.10 s later
+    The depth is pinned down.
+    Used 8 of 10 readings, with an RMS residual of 0.026 s. The nearest station is 7.9 km away.
+
+    line  station  phase    km  path    travel s  correction s  residual s  status
+       2  IMOG     P       7.9  direct     2.490        -0.120      -0.004  used
+       3  IMOG     S       7.9  direct     4.317        -0.210       0.018  used
+       4  WONO     P      15.7  direct     3.520         0.250      -0.014  used
+       5  WONO     S      15.7  direct     6.104         0.431       0.021  used
+       6  PRAM     P      22.2  direct     4.494         0.000       0.002  used
+       7  PRAM     S      22.2  direct     7.794         0.000       7.991  rejected: disagrees with the rest
+       8  WATE     P      34.9  direct     6.514         0.000       0.022  used
+       9  WATE     S      34.9  direct    11.300         0.000      -0.064  used
+      10  BARO     P      21.6  direct     4.375         0.000       0.001  used
+      11  WTAE     S                                                        rejected: unknown station
+
+    Event b
+    NOT LOCATED: fewer than 4 readings are usable.
+
+    line  station  phase  km  path  travel s  correction s  residual s  status
+      12  IMOG     P                                                    rejected: too few usable readings
+      13  IMOG     S                                                    rejected: too few usable readings
+      14  WONO     P                                                    rejected: too few usable readings
+    """
+  with_example(() => {
+    write_file("given", given)
+    expect run_command("--corrections given {tables} -", input: slow_rock)
+      == CommandResult { exit_code: 1, stdout: "{expected}\n" }
+  })
+}
+
+test "the search goes around the first station reached by the corrected times" with scenarios {
+  input = """
+    event,station,phase,time,error_s
+    a,IMOG,P,2027-01-01T00:10:03.690Z,0.05
+    a,IMOG,S,2027-01-01T00:10:06.410Z,0.1
+    a,WONO,P,2027-01-01T00:10:01.930Z,0.05
+    a,WONO,S,2027-01-01T00:10:03.440Z,0.1
+    a,PRAM,P,2027-01-01T00:10:04.980Z,0.05
+    a,PRAM,S,2027-01-01T00:10:08.520Z,0.1
+    a,WATE,P,2027-01-01T00:09:08.170Z,0.05
+    a,WATE,S,2027-01-01T00:09:14.130Z,0.1
+    a,BARO,P,2027-01-01T00:10:03.300Z,0.05
+    a,BARO,S,2027-01-01T00:10:05.810Z,0.1
+    """
+  expected = """
+    Event a
+               best fit                  fits almost as well
+    latitude   -7.9798                   0.34 km south to 0.35 km north
+    longitude  110.5502                  0.51 km west to 0.52 km east
+    depth      8.42 km                   7.16 to 9.56 km
+    origin     2027-01-01T00:09:59.976Z  0.12 s earlier to 0.12 s later
+    The depth is pinned down.
+    Used 10 of 10 readings, with an RMS residual of 0.037 s. The nearest station is 5.9 km away.
+
+    line  station  phase    km  path    travel s  correction s  residual s  status
+       2  IMOG     P      18.3  direct     3.710         0.000       0.004  used
+       3  IMOG     S      18.3  direct     6.433         0.000       0.001  used
+       4  WONO     P       5.9  direct     1.970         0.000      -0.017  used
+       5  WONO     S       5.9  direct     3.415         0.000       0.048  used
+       6  PRAM     P      26.0  direct     4.976         0.000       0.028  used
+       7  PRAM     S      26.0  direct     8.630         0.000      -0.086  used
+       8  WATE     P      45.3  direct     8.178       -60.000       0.016  used
+       9  WATE     S      45.3  direct    14.186       -60.000      -0.033  used
+      10  BARO     P      16.1  direct     3.345         0.000      -0.021  used
+      11  BARO     S      16.1  direct     5.800         0.000       0.033  used
+    """
+  with_example(() => {
+    write_file("given", "station,phase,correction_s\nWATE,P,-60.000\nWATE,S,-60.000\n")
+    expect run_command("--reach 20 --corrections given {tables} -", input: input)
+      == CommandResult { exit_code: 0, stdout: "{expected}\n" }
+  })
+}
+
+test "bad corrections stop the run" with scenarios {
+  with_example(() => {
+    command = "--corrections given {tables} readings"
+    expect run_command(command) == refusal("\"given\": no such file or folder")
+
+    write_file("given", "station,phase,correction_s\nIMOG,P,0.1\nIMOG,S,0.2\nIMOG,P,0.1\n")
+    expect run_command(command)
+      == refusal("given: line 4: this station and phase are already listed")
+  })
+}

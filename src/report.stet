@@ -1,6 +1,7 @@
 // The text that the analyst reads.
 import printf
 import unicode
+import ./corrections { Corrections }
 import ./events { Entry, Event, Rejection }
 import ./globe { Place }
 import ./layers { km }
@@ -139,15 +140,29 @@ fn prediction_cells(prediction: Prediction) -> List<Text> {
   [fixed(distance_km, 1), route_text(route), fixed(travel_time, 3), fixed(residual, 3)]
 }
 
-// Whether a row begins with an entry's line number, and ends with what became of it.
-spec fn shows(row: [Text], entry: Entry) -> Bool {
-  row.size == 8
-    and row[0] == signed_decimal(entry.reading.line)
-    and if entry.outcome is :used(_) { row[7] == "used" } else { row[7].starts_with("rejected: ") }
+// With corrections, a table has one more column, which goes after the travel time.
+const correction_column = 6
+
+fn correction_cell(entry: Entry, corrections: Corrections) -> Text {
+  if entry.outcome is not (:used(_) | :rejected(:outlier(some(_)))) { return "" }
+  pick = entry.reading.pick() else panic("only a usable reading has a travel time")
+  "{corrections.at(entry.reading.station, pick.phase)}"
 }
 
-fn entry_row(entry: Entry) -> List<Text> {
-  claim shows(result, entry)
+// Whether a row begins with an entry's line number, and ends with what became of it.
+spec fn shows(row: [Text], entry: Entry, corrections: Corrections?) -> Bool {
+  last = if corrections is none { 7 } else { 8 }
+  row.size == last + 1
+    and row[0] == signed_decimal(entry.reading.line)
+    and if entry.outcome is :used(_) {
+      row[last] == "used"
+    } else {
+      row[last].starts_with("rejected: ")
+    }
+}
+
+fn entry_row(entry: Entry, corrections: Corrections?) -> List<Text> {
+  claim shows(result, entry, corrections)
 
   var row: List<Text> = ["{entry.reading.line}", entry.reading.station, entry.reading.phase]
   row.append(match entry.outcome {
@@ -155,32 +170,27 @@ fn entry_row(entry: Entry) -> List<Text> {
     :rejected(_) => ["", "", "", ""]
   })
 
+  if corrections is some(given) { row.insert(correction_column, correction_cell(entry, given)) }
   row.push(if entry.outcome is :rejected(why) { "rejected: {rejection_text(why)}" } else { "used" })
   row
 }
 
-fn entry_rows(entries: [Entry]) -> List<List<Text>> {
+fn entry_rows(entries: [Entry], corrections: Corrections?) -> List<List<Text>> {
   claim result.size == entries.size + 1
-  claim every index, entry in entries { shows(result[index + 1], entry) }
+  claim every index, entry in entries { shows(result[index + 1], entry, corrections) }
 
   var rows: List<List<Text>> = [
     ["line", "station", "phase", "km", "path", "travel s", "residual s", "status"],
   ]
-  rows.append(entries.map(entry_row))
+  if corrections is not none { rows[0].insert(correction_column, "correction s") }
+  rows.append(entries.map(entry => entry_row(entry, corrections)))
   rows
 }
 
-fn entry_table(entries: [Entry]) -> Text {
-  unicode.format_table(entry_rows(entries), [
-    :right,
-    :left,
-    :left,
-    :right,
-    :left,
-    :right,
-    :right,
-    :left,
-  ])
+fn entry_table(entries: [Entry], corrections: Corrections?) -> Text {
+  var sides: List<unicode.Align> = [:right, :left, :left, :right, :left, :right, :right, :left]
+  if corrections is not none { sides.insert(correction_column, :right) }
+  unicode.format_table(entry_rows(entries, corrections), sides)
 }
 
 fn heading(event: Event) -> Text {
@@ -196,15 +206,15 @@ fn remarks(found: Location, entries: [Entry]) -> Text {
   "{warnings.join("")}{doubts.join("")}{fit_summary(entries)}\n"
 }
 
-pub fn event_text(event: Event) -> Text {
+pub fn event_text(event: Event, corrections: Corrections? = none) -> Text {
   // An event's own verdict follows its own ranges, and one with no location shows none.
   claim if event.location is some(found) {
     result.starts_with(heading(event) + location_table(found) + verdict_text(found.verdict))
   } else {
-    result == heading(event) + not_located + "\n" + entry_table(event.entries)
+    result == heading(event) + not_located + "\n" + entry_table(event.entries, corrections)
   }
 
-  claim result.ends_with(entry_table(event.entries))
+  claim result.ends_with(entry_table(event.entries, corrections))
 
   summary: Text = if event.location is some(found) {
     "{location_table(found)}{verdict_text(found.verdict)}\n{remarks(found, event.entries)}"
@@ -212,7 +222,7 @@ pub fn event_text(event: Event) -> Text {
     not_located
   }
 
-  "{heading(event)}{summary}\n{entry_table(event.entries)}"
+  "{heading(event)}{summary}\n{entry_table(event.entries, corrections)}"
 }
 
 expect fixed(-0.0004, 3) == "0.000"
