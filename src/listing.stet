@@ -8,7 +8,7 @@ import ./report
 
 // Events are located this many at a time, so that only their reports are held. With fewer, the
 // cores would spend longer waiting for the last of each batch.
-const batch_size = 400
+pub const batch_size = 400
 
 pub type Report {
   pub readonly text: Text,

@@ -1,0 +1,100 @@
+// Works station corrections out from the readings. Each round locates every event, and then moves
+// each correction by the mean of the residuals that were left at its station.
+import parallel
+import ./corrections { Channel, Correction, Corrections, Seconds }
+import ./events { Entry, Event }
+import ./listing { batch_size }
+import ./location { Locator }
+import ./readings { Catalogue }
+
+pub type Rounds = Int where 1 <= it <= 100, "must be from 1 to 100"
+
+// An event has to use this many readings to teach.
+const min_used = 6
+
+// This many readings have to teach before a correction moves.
+const min_lessons = 5
+
+fn teaches(event: Event) -> Bool {
+  found = event.location else return false
+  event.entries.count(entry => entry.outcome is :used(_)) >= min_used
+    and found.rivals.is_empty()
+    and found.verdict is not :cut_short
+}
+
+// What one reading teaches. Its residual is rounded as a report would print it.
+data Lesson { channel: Channel, residual: F64, weight: F64 }
+
+fn lesson_of(entry: Entry) -> Lesson? {
+  :used(prediction) = entry.outcome else return none
+  pick = entry.reading.pick() else panic("a used reading is usable")
+  Lesson {
+    channel: (entry.reading.station, pick.phase),
+    residual: prediction.residual.round_to(3),
+    weight: 1.0 / (pick.error * pick.error),
+  }
+}
+
+fn lessons_of(event: Event) -> List<Lesson> {
+  if teaches(event) { event.entries.filter_map(lesson_of) } else { [] }
+}
+
+// A round's lessons for one station and phase.
+data Tally { count: Int = 0, weight: F64 = 0.0, weighted_sum: F64 = 0.0 }
+
+fn Tally.add(edit self, lesson: Lesson) {
+  @count += 1
+  @weight += lesson.weight
+  @weighted_sum += lesson.weight * lesson.residual
+}
+
+fn Tally.moved(self, correction: Correction) -> Correction {
+  if @count < min_lessons { return correction }
+  mean = Seconds.from_float(@weighted_sum / @weight, :half_up) else panic("a residual is finite")
+  (correction + mean).clamp(-60, 60)
+}
+
+type Tallies = Map<Channel, Tally>
+
+// The lessons are added in the order of the events, so the sums don't depend on the cores.
+fn tally_round(catalogue: Catalogue, locator: Locator, so_far: Corrections?) -> Tallies {
+  var tallies = Map<Channel, Tally>()
+  for first in 0..catalogue.event_count() by batch_size {
+    batch = parallel.filled_by(
+      min(batch_size, catalogue.event_count() - first),
+      index => lessons_of(events.locate(catalogue, first + index, locator, so_far)),
+    )
+    for lessons in batch {
+      for lesson in lessons { tallies.get_or_insert(lesson.channel, Tally {}).add(lesson) }
+    }
+  }
+
+  tallies
+}
+
+// Some corrections, and the tallies of the round that made them.
+pub type Learned { pub readonly corrections: Corrections, tallies: Tallies }
+
+fn Learned.new(before: Corrections, take tallies: Tallies) -> Learned {
+  var after = before
+  for (station, phase), tally in tallies {
+    after.listed[(station, phase)] = tally.moved(before.at(station, phase))
+  }
+
+  Learned { corrections: after, tallies }
+}
+
+pub fn learn(
+  catalogue: Catalogue,
+  locator: Locator,
+  start: Corrections,
+  rounds: Rounds,
+) -> Learned {
+  var learned = Learned(start, Map())
+  for _ in 0..rounds {
+    tallies = tally_round(catalogue, locator, learned.corrections)
+    learned = Learned(learned.corrections, tallies)
+  }
+
+  learned
+}

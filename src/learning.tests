@@ -1,0 +1,104 @@
+import ./layers { Phase }
+import ./location { DepthVerdict }
+import ./misfit { Point }
+import ./quakes { close_sites, exact_picks, locator }
+import ./readings { Pick }
+import ./search { Volume }
+
+const source = Point { east: 4000, north: -3000, depth: 11_000 }
+
+// P and then S at each station.
+fn picks_at(site_count: Size) -> List<Pick> {
+  exact_picks(source, close_sites[..site_count], Phase.all)
+}
+
+// The same event some number of times. The stations' codes are 0, 1 and so on.
+fn catalogue_of(picks: [Pick], copies: Size) -> Catalogue {
+  firsts = List.filled_by((picks.size + 1) / 2, code => code)
+  var catalogue = Catalogue(Map.of(firsts, code => ("{code}", picks[2 * code].station)), 0.1)
+  catalogue.add_line("event,station,phase,time,error_s")
+  for event in 0..copies {
+    for index, pick in picks {
+      catalogue.add_line("{event},{index / 2},{pick.phase.letter},{pick.time},{pick.error}")
+    }
+  }
+
+  catalogue
+}
+
+fn event_of(picks: [Pick], searcher: Locator = locator) -> Event {
+  events.locate(catalogue_of(picks, 1), 0, searcher)
+}
+
+test "an event teaches if it uses six readings" {
+  count = each(3, 5, 6)
+  expect lessons_of(event_of(picks_at(3)[..count])).size == if count == 6 { 6 } else { 0 }
+}
+
+test "a rejected reading doesn't teach, or count toward the six" {
+  count = each(6, 12)
+  var picks = copy picks_at(6)[..count]
+  picks[4].time -= 1m
+  event = event_of(picks)
+  expect event.entries[4].outcome is :rejected(:outlier(_)) and event.location?.rivals == []
+  expect lessons_of(event).size == if count == 6 { 0 } else { 11 }
+  expect lessons_of(event).all(lesson => lesson.channel != ("2", :p))
+}
+
+test "an event with a rival doesn't teach, whatever its verdict" {
+  var picks = picks_at(3)
+  picks[1].time += 3s
+  picks.extend(copy picks[2..4])
+  event = event_of(picks, Locator { ..locator, depth_span: each(1.0, 1e6) })
+  expect event.entries.count(entry => entry.outcome is :used(_)) == 7
+  expect event.location?.rivals.size == 1 and not teaches(event)
+}
+
+test "only the verdict of a range at the edge of the search stops an event from teaching" {
+  (verdict, top, floor, depth_span, error) = each(
+    (DepthVerdict.pinned_down, 0, 700_000, 10_000.0, 0.1),
+    (DepthVerdict.too_wide, 0, 700_000, 1.0, 0.1),
+    (DepthVerdict.cut_at_top, 10_900, 700_000, 10_000.0, 0.1),
+    (DepthVerdict.nothing_fits, 0, 700_000, 10_000.0, 0.001),
+    (DepthVerdict.cut_short, 0, 11_100, 10_000.0, 0.1),
+  )
+  var picks = picks_at(6)
+  for index in 0..picks.size {
+    picks[index].time += 20ms * (index * 7 % 5 - 2)
+    picks[index].error = error
+  }
+
+  volume = Volume { ..locator.volume, top, floor }
+  event = event_of(picks, Locator { ..locator, volume, depth_span })
+  expect event.location?.verdict == verdict
+  expect teaches(event) == (verdict is not :cut_short)
+}
+
+// Each lesson is a residual and its weight.
+fn moved_by(lessons: [(F64, F64)], start: Correction) -> Correction {
+  var tally = Tally {}
+  for (residual, weight) in lessons { tally.add(Lesson { channel: ("A", :p), residual, weight }) }
+  tally.moved(start)
+}
+
+test "five lessons move a correction by their weighted mean, as far as a minute" {
+  four = List.filled(4, (0.1, 100.0))
+  expect moved_by(four, 1.5) == 1.5
+  expect moved_by(four + [(-0.3, 400.0)], 1.5) == 1.4
+  expect moved_by(four + [(0.103, 100.0)], 0) == 0.101
+  expect moved_by(four + four, 59.95) == 60
+  expect moved_by(four + [(-3e11, 1.0)], 0) == -60
+}
+
+test "a steady delay is learned until the readings agree, and what has no lessons stays" {
+  set_time_limit(120s)
+  var picks = copy picks_at(6)[..11]
+  picks[2].time += 200ms
+  catalogue = catalogue_of(picks, 5)
+  start = Corrections { listed: Map.of_pairs([(("5", Phase.s), Correction(0.25))]) }
+  learned = learn(catalogue, locator, start, 2).corrections
+  expect learned.at("1", :p) > 0.05 and learned.at("5", :s) == 0.25
+  for entry in events.locate(catalogue, 0, locator, learned).entries {
+    expect entry.outcome is :used(found) and found.residual.abs() < 0.002
+  }
+}
