@@ -1,11 +1,14 @@
 // Works station corrections out from the readings. Each round locates every event, and then moves
 // each correction by the mean of the residuals that were left at its station.
+import csv
 import parallel
 import ./corrections { Channel, Correction, Corrections, Seconds }
 import ./events { Entry, Event }
+import ./layers { Phase }
 import ./listing { batch_size }
 import ./location { Locator }
 import ./readings { Catalogue }
+import ./stations { Network }
 
 pub type Rounds = Int where 1 <= it <= 100, "must be from 1 to 100"
 
@@ -97,4 +100,23 @@ pub fn learn(
   }
 
   learned
+}
+
+// The table that `--learn` writes, which `corrections.parse` reads.
+pub fn Learned.file_text(self, network: Network) -> Text {
+  var file = csv.Writer.for_programs(',', line_ending: :lf)
+  file.write_row(["station", "phase", "correction_s", "readings"])
+  for station, _ in network {
+    for phase in Phase.all {
+      count = @tallies.get((station, phase))?.count else 0
+      file.write_row([station, phase.letter, "{@corrections.at(station, phase)}", "{count}"])
+    }
+  }
+
+  file.take_text()
+}
+
+pub fn Learned.summary(self, network: Network) -> Text {
+  count = @tallies.count((_, tally) => tally.count >= min_lessons)
+  "learned {count} of {Phase.all.size * network.size} corrections"
 }

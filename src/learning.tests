@@ -1,4 +1,4 @@
-import ./layers { Phase }
+import random
 import ./location { DepthVerdict }
 import ./misfit { Point }
 import ./quakes { close_sites, exact_picks, locator }
@@ -12,8 +12,10 @@ fn picks_at(site_count: Size) -> List<Pick> {
   exact_picks(source, close_sites[..site_count], Phase.all)
 }
 
+type Copies = Int where 1 <= it <= 5
+
 // The same event some number of times. The stations' codes are 0, 1 and so on.
-fn catalogue_of(picks: [Pick], copies: Size) -> Catalogue {
+fn catalogue_of(picks: [Pick], copies: Copies) -> Catalogue {
   firsts = List.filled_by((picks.size + 1) / 2, code => code)
   var catalogue = Catalogue(Map.of(firsts, code => ("{code}", picks[2 * code].station)), 0.1)
   catalogue.add_line("event,station,phase,time,error_s")
@@ -101,4 +103,25 @@ test "a steady delay is learned until the readings agree, and what has no lesson
   for entry in events.locate(catalogue, 0, locator, learned).entries {
     expect entry.outcome is :used(found) and found.residual.abs() < 0.002
   }
+}
+
+test "the file gives back each correction, however odd a station's code is" (
+  codes: List<Text>,
+  seed: u32,
+) {
+  var rng = random.new(seed), sheet = csv.Writer.for_programs(',')
+  sheet.write_row(["station", "latitude", "longitude", "elevation_m"])
+  awkward: List<Text> = ["a,b", "\"q\"", "=1+1", "-7", "#", "two\r\nlines", " gap ", "\u{feff}x"]
+  for index, code in codes { sheet.write_row(["{code}<{index}>{code}", "0", "0", "0"]) }
+  for code in awkward { sheet.write_row([code, "0", "0", "0"]) }
+  network = stations.parse(sheet.take_text())
+  var given = Corrections {}
+  for station, _ in network {
+    for phase in Phase.all {
+      limit = if rng.chance(0.5) { 2 } else { 60_000 }
+      given.listed[(station, phase)] = Seconds.units(rng.between(-limit, limit))
+    }
+  }
+
+  expect corrections.parse(Learned(given, Map()).file_text(network), network) == given
 }
