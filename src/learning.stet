@@ -76,15 +76,14 @@ fn tally_round(catalogue: Catalogue, locator: Locator, so_far: Corrections?) -> 
 }
 
 // Some corrections, and the tallies of the round that made them.
-pub type Learned { pub readonly corrections: Corrections, tallies: Tallies }
+pub type Learned { pub readonly corrections: Corrections, tallies: Tallies = Map() }
 
-fn Learned.new(before: Corrections, take tallies: Tallies) -> Learned {
-  var after = before
+fn Learned.move(edit self, take tallies: Tallies) {
   for (station, phase), tally in tallies {
-    after.listed[(station, phase)] = tally.moved(before.at(station, phase))
+    @corrections.listed[(station, phase)] = tally.moved(@corrections.at(station, phase))
   }
 
-  Learned { corrections: after, tallies }
+  @tallies = tallies
 }
 
 pub fn learn(
@@ -93,10 +92,9 @@ pub fn learn(
   start: Corrections,
   rounds: Rounds,
 ) -> Learned {
-  var learned = Learned(start, Map())
+  var learned = Learned { corrections: start }
   for _ in 0..rounds {
-    tallies = tally_round(catalogue, locator, learned.corrections)
-    learned = Learned(learned.corrections, tallies)
+    learned.move(tally_round(catalogue, locator, copy learned.corrections))
   }
 
   learned

@@ -123,5 +123,5 @@ test "the file gives back each correction, however odd a station's code is" (
     }
   }
 
-  expect corrections.parse(Learned(given, Map()).file_text(network), network) == given
+  expect corrections.parse(Learned { corrections: given }.file_text(network), network) == given
 }

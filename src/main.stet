@@ -5,9 +5,10 @@ import system
 import ./corrections { Corrections }
 import ./intake
 import ./layers
+import ./learning { Rounds }
 import ./listing { Listing }
 import ./location { Locator }
-import ./readings { BadHeader, TimingError }
+import ./readings { BadHeader, Catalogue, TimingError }
 import ./search { Volume }
 import ./stations { Network }
 
@@ -15,18 +16,21 @@ type Kilometres = F64 where 0.001 <= it <= 6371.0, "must be from 0.001 to 6371 k
 
 // Locates earthquakes from their arrival times, and says when the depth can't be pinned down.
 data Options {
-  readings: cli.FileOrDash,       // CSV of event, station, phase, time and optionally error_s
-  layers: cli.File,               // CSV of top_km, vp_km_s and vs_km_s
-  stations: cli.File,             // CSV of station, latitude, longitude and elevation_m
-  corrections: cli.File?,         // CSV of station, phase and correction_s, to take off the times
-  error: TimingError = 0.1,       // the standard error of a reading that gives none
+  readings: cli.FileOrDash,  // CSV of event, station, phase, time and optionally error_s
+  layers: cli.File,  // CSV of top_km, vp_km_s and vs_km_s
+  stations: cli.File,  // CSV of station, latitude, longitude and elevation_m
+  corrections: cli.File?,  // CSV of station, phase and correction_s, to take off the times
+  learn: cli.File?,  // work the corrections out from the readings, and write them to a new file
+  rounds: Rounds?,  // how many rounds to learn for, from 1 to 100 (default: 20)
+  error: TimingError = 0.1,  // the standard error of a reading that gives none
   depth_span: Kilometres = 10.0,  // the widest range of depths that counts as pinned down
-  reach: Kilometres = 300.0,      // how far to search each way from the first station reached
+  reach: Kilometres = 300.0,  // how far to search each way from the first station reached
   max_depth: Kilometres = 700.0,  // how deep to search
-}
+} where rounds is none or learn is not none, "--rounds needs --learn"
 
 Options is cli.Cli {
   readings as "READINGS",
+  rounds as "--rounds N",
   error as "--error SECONDS",
   depth_span as "--depth-span KM",
   reach as "--reach KM",
@@ -66,19 +70,51 @@ fn corrections_for(options: Options, network: Network) -> Corrections? {
   corrections.parse(text, network) catch e { fail BadInput { message: "{file.text()}: {e}" } }
 }
 
+const default_rounds = 20
+
+// Where to write the corrections that are learned, and how many rounds to take over them.
+data Training { file: cli.File, rounds: Rounds }
+
+type NotSaved { cause: io.Error }
+
+fn training_for(options: Options) -> Training? {
+  file = try options.learn
+
+  // The save would refuse too, but only after all the work.
+  is_taken = io.exists(file.path()) catch cause { fail NotSaved { cause } }
+  if is_taken { fail NotSaved { cause: io.error(file.path(), :exists) } }
+  Training { file, rounds: options.rounds else default_rounds }
+}
+
+// Returns the corrections as they read back from the text that was saved, and a line about them.
+fn learn_and_save(
+  catalogue: Catalogue,
+  locator: Locator,
+  start: Corrections,
+  training: Training,
+) -> (Corrections, Text) {
+  learned = learning.learn(catalogue, locator, start, training.rounds)
+  text = learned.file_text(catalogue.network)
+  saved = corrections.parse(text, catalogue.network) catch _ { panic("what's written can be read") }
+  io.save_new(training.file.path(), text) catch cause { fail NotSaved { cause } }
+  (saved, learned.summary(catalogue.network))
+}
+
 type NoReadings {}
 type LostOutput { cause: io.Error }
 
-// Reads the readings, and prints a report on each event.
+// Reads the readings, learns from them if it's asked to, and prints a report on each event.
 fn locate_all(
   edit input: io.Reader,
   take network: Network,
   default_error: TimingError,
   locator: Locator,
   given: Corrections?,
+  training: Training?,
 ) -> Listing {
   proved require input.position() == 0 and input.end == system.no_limit
-  claim never uses files except [files.read]
+  claim never uses files except [files.read, io.save_new]
+  claim if training is none { io.save_new never called }
 
   // It prints the reports, and nothing else.
   claim if succeeds { io.printed() == listing.joined(result.reports) }
@@ -106,14 +142,23 @@ fn locate_all(
 
   catalogue = intake.read_all(edit input, network, default_error)
   if catalogue.event_count() == 0 { fail NoReadings {} }
+  plan = training else return print_reports(catalogue, locator, given)
+  (saved, summary) = learn_and_save(catalogue, locator, given else Corrections {}, plan)
+  listed = print_reports(catalogue, locator, saved)
+  io.print_error("locate: {summary}")
+  listed
+}
+
+fn print_reports(catalogue: Catalogue, locator: Locator, given: Corrections?) -> Listing {
   listing.print(catalogue, locator, given) catch cause { fail LostOutput { cause } }
 }
 
 fn run(options: Options) -> Listing {
   (locator, network) = (locator_for(options), network_for(options))
   given = corrections_for(options, network)
+  training = training_for(options)
   var input = io.reader_or_stdin(options.readings.path())
-  locate_all(edit input, network, options.error, locator, given)
+  locate_all(edit input, network, options.error, locator, given, training)
 }
 
 // The exit code of a program that SIGPIPE has ended, as after `| head`.
@@ -127,7 +172,7 @@ fn main() -> u8 {
   // Unless it was only asked for help, it succeeds just when it has printed a location for each
   // event.
   claim if cli.read<Options> returned _ {
-    (result == 0) == any locate_all(_, _, _, _, _) returned listed { listed.are_all_located }
+    (result == 0) == any locate_all(_, _, _, _, _, _) returned listed { listed.are_all_located }
   }
 
   claim locate_all.calls.size <= 1
@@ -140,6 +185,8 @@ fn main() -> u8 {
       BadHeader(e) => report_error(2, "{options.readings.text()}: {e}")
       io.Error(e) => report_error(2, "{e}")
       NoReadings(_) => report_error(1, "there are no readings")
+      NotSaved(failed) if failed.cause.reason is :exists => report_error(2, "{failed.cause}")
+      NotSaved(failed) => report_error(3, "the corrections weren't saved: {failed.cause}")
       LostOutput(lost) if lost.cause.reason is :closed => closed_pipe
       LostOutput(lost) => report_error(3, "the output is incomplete: {lost.cause}")
     }

@@ -1,5 +1,5 @@
 // These tests run the real main on a simulated machine.
-import server/scenarios { CommandResult, run_command, start_command, write_file }
+import server/scenarios { CommandResult, read_file, run_command, start_command, write_file }
 
 const layer_file: Str = embed "../example/layers.csv"
 const station_file: Str = embed "../example/stations.csv"
@@ -495,5 +495,45 @@ test "bad corrections stop the run" with scenarios {
     write_file("given", "station,phase,correction_s\nIMOG,P,0.1\nIMOG,S,0.2\nIMOG,P,0.1\n")
     expect run_command(command)
       == refusal("given: line 4: this station and phase are already listed")
+  })
+}
+
+const one_round_readings: Str = embed "../test/one_round/readings.csv"
+const one_round_report: Str = embed "../test/one_round/report.txt"
+
+fn with_five_stations(scene: fn()) {
+  with_example(() => {
+    write_file("stations", station_file.lines()[..6].join("\n"))
+    scene()
+  })
+}
+
+test "a round of learning writes a new file, which gives the same reports" with scenarios {
+  set_time_limit(120s)
+  expected = """
+    station,phase,correction_s,readings
+    IMOG,P,-0.028,6
+    IMOG,S,-0.033,6
+    WONO,P,0.042,6
+    WONO,S,0.105,6
+    PRAM,P,-0.033,6
+    PRAM,S,0.028,5
+    WATE,P,0.029,6
+    WATE,S,-0.040,4
+    BARO,P,1.437,6
+    BARO,S,1.558,6
+    """
+  with_five_stations(() => {
+    write_file("readings", one_round_readings)
+    write_file("start", "station,phase,correction_s\nBARO,P,1.500\nBARO,S,1.500\nWATE,S,-0.040\n")
+    expect run_command(
+      "--max-depth 40 --corrections start --learn out --rounds 1 {tables} readings"
+    ) == CommandResult { stdout: one_round_report, stderr: "locate: learned 9 of 10 corrections\n" }
+    expect read_file("out") == "{expected}\n"
+
+    expect run_command("--learn out {tables} readings") == refusal("\"out\": it already exists")
+    expect run_command("--max-depth 40 --corrections out {tables} readings")
+      == CommandResult { stdout: one_round_report }
+    expect read_file("out") == "{expected}\n"
   })
 }

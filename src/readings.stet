@@ -100,7 +100,7 @@ data Note { line: Int, time: Moment, error: TimingError, label: u32, flaw: Flaw 
 
 // The readings, by event. The events are in the order in which the lines first name them.
 pub type Catalogue {
-  network: Network,
+  pub readonly network: Network,
   default_error: TimingError,
   header: Header? = none,
   pub readonly line_count: Size = 0,
