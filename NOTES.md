@@ -68,5 +68,8 @@ None.
   So it still teaches if its range is wide or may go on above the first layer, or if nothing fits.
 - `--learn` takes a folder or a link, even a broken one, for a file that exists. A file that appears
   while it's learning is left alone too, with exit 2 and no reports.
+- If that file is written whole, but the disk then fails to sync its folder, the run goes on with a
+  warning that a power cut may lose it. If the disk won't even show whether it's there, the run exits
+  with 3 and says that it may not be saved.
 - If the reports are lost after `--learn` has written its file, the file stays, and the count of
   learned corrections isn't printed.

@@ -76,6 +76,7 @@ const default_rounds = 20
 data Training { file: cli.File, rounds: Rounds }
 
 type NotSaved { cause: io.Error }
+type MaybeSaved { cause: io.Error }
 
 fn training_for(options: Options) -> Training? {
   file = try options.learn
@@ -84,6 +85,22 @@ fn training_for(options: Options) -> Training? {
   is_taken = io.exists(file.path()) catch cause { fail NotSaved { cause } }
   if is_taken { fail NotSaved { cause: io.error(file.path(), :exists) } }
   Training { file, rounds: options.rounds else default_rounds }
+}
+
+fn save_whole(path: Path, text: Str) {
+  io.save_new(path, text) catch cause {
+    if cause.reason is :exists { fail NotSaved { cause } }
+
+    // A save can fail in its last sync, when the file is already there and whole. That file stays,
+    // since removing it by name could remove someone else's.
+    found = io.read_text(path) catch e {
+      if e.reason is :missing | :not_folder | :invalid { fail NotSaved { cause } }
+      fail MaybeSaved { cause }
+    }
+
+    if found != text { fail NotSaved { cause } }
+    io.print_error("locate: the corrections were written, but a power cut may lose them: {cause}")
+  }
 }
 
 // Returns the corrections as they read back from the text that was saved, and a line about them.
@@ -96,7 +113,7 @@ fn learn_and_save(
   learned = learning.learn(catalogue, locator, start, training.rounds)
   text = learned.file_text(catalogue.network)
   saved = corrections.parse(text, catalogue.network) catch _ { panic("what's written can be read") }
-  io.save_new(training.file.path(), text) catch cause { fail NotSaved { cause } }
+  save_whole(training.file.path(), text)
   (saved, learned.summary(catalogue.network))
 }
 
@@ -187,6 +204,7 @@ fn main() -> u8 {
       NoReadings(_) => report_error(1, "there are no readings")
       NotSaved(failed) if failed.cause.reason is :exists => report_error(2, "{failed.cause}")
       NotSaved(failed) => report_error(3, "the corrections weren't saved: {failed.cause}")
+      MaybeSaved(failed) => report_error(3, "the corrections may not be saved: {failed.cause}")
       LostOutput(lost) if lost.cause.reason is :closed => closed_pipe
       LostOutput(lost) => report_error(3, "the output is incomplete: {lost.cause}")
     }
