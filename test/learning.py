@@ -1,0 +1,134 @@
+#!/usr/bin/env python3
+"""Checks the built program's corrections against doing the same work by hand, from its reports.
+
+Run by itself, this uses small sizes. slow/full_size.py uses large ones.
+"""
+import csv
+import os
+import re
+import statistics
+import subprocess
+import time
+from collections import defaultdict
+from fractions import Fraction
+
+from catalogue import CRUST, predict, rng, scatter, write_csv
+from reference import timestamp
+
+HEADER = "event,station,phase,time,error_s"
+
+
+def make_catalogue(event_count, station_counts, wild_share):
+    """Writes the files, and returns the true depths and the readings, whose times are in ms."""
+    stations = {f"S{code}": (*scatter(0.4), rng.randint(1, 900)) for code in range(12, 0, -1)}
+    delays = {code: rng.gauss(0, 0.15) for code in stations}
+    sources = [(*scatter(0.4), rng.uniform(2, 40)) for _ in range(event_count)]
+    readings = []
+    for event, source in enumerate(sources):
+        for code in rng.sample(list(stations), rng.choice(station_counts)):
+            for phase, scale in ("P", 1), ("S", 1.73):
+                error = rng.choice(["0.03", "0.05", "0.1"])
+                seconds = predict(CRUST, phase, source, stations[code]) + scale * delays[code]
+                seconds += rng.gauss(0, float(error)) + (5 if rng.random() < wild_share else 0)
+                readings.append((event, code, phase, round(1000 * (600 * event + seconds)), error))
+
+    station_rows = [(code, *station) for code, station in stations.items()]
+    write_csv("layers", "top_km,vp_km_s,vs_km_s", CRUST)
+    write_csv("stations", "station,latitude,longitude,elevation_m", station_rows)
+    write_readings("readings", readings, defaultdict(int))
+    return [source[2] for source in sources], readings
+
+
+def write_readings(name, readings, corrections):
+    rows = [
+        (event, code, phase, timestamp((ms - corrections[code, phase]) / 1000), error)
+        for event, code, phase, ms, error in readings
+    ]
+    write_csv(name, HEADER, rows)
+
+
+def locate(options, readings="readings"):
+    tables = ["--layers", "layers", "--stations", "stations"]
+    command = [os.environ["PROGRAM"], *tables, *options.split(), readings]
+    ran = subprocess.run(command, text=True, capture_output=True)
+    assert ran.returncode == int("NOT LOCATED" in ran.stdout), ran.stderr
+    return ran.stdout
+
+
+def read_learned(name):
+    """Each station and phase's correction in ms, and how many readings taught it."""
+    with open(name) as file:
+        rows = {(row["station"], row["phase"]): row for row in csv.DictReader(file)}
+    corrections = {key: 1000 * Fraction(row["correction_s"]) for key, row in rows.items()}
+    counts = {key: int(row["readings"]) for key, row in rows.items()}
+    return {key: int(ms) for key, ms in corrections.items()}, counts
+
+
+def lessons_in(reports, readings):
+    """The residuals in ms that teach each station and phase, with their weights."""
+    lessons = defaultdict(list)
+    for report in reports.split("Event ")[1:]:
+        used = re.findall(r"^ *(\d+) .* (\S+)  used$", report, re.M)
+        if len(used) < 6 or "could be the wild" in report or "edge of the search" in report:
+            continue
+        for line, residual in used:
+            _, code, phase, _, error = readings[int(line) - 2]
+            lessons[code, phase].append((1000 * Fraction(residual), 1 / Fraction(error) ** 2))
+    return lessons
+
+
+def without_corrections(reports):
+    column = r"  correction s(?=  residual s)|.{14}(?=.{12}  (used|rejected: .*)$)"
+    return re.sub(column, "", reports, flags=re.M)
+
+
+def check_rounds(event_count, rounds):
+    _, readings = make_catalogue(event_count, station_counts=[2, 3, 4, 4, 7, 12], wild_share=0.08)
+
+    # Events are located 400 at a time. With these before them, the rest fall in two batches or more.
+    readings = [(f"lone{number}", "S1", "P", 0, "0.1") for number in range(375)] + readings
+    write_readings("readings", readings, defaultdict(int))
+    search = "--max-depth 36"
+    before, start, reports = defaultdict(int), "", locate(search)
+    assert "could be the wild" in reports and "edge of the search" in reports
+    for _ in range(rounds):
+        lessons = lessons_in(reports, readings)
+        reports = locate(f"{search} {start} --learn learned --rounds 1")
+        os.replace("learned", "start")
+        start = "--corrections start"
+        after, counts = read_learned("start")
+        assert len(after) == 24
+        for key, ms in after.items():
+            taught = lessons[key] if len(lessons[key]) >= 5 else [(0, 1)]
+            mean = sum(late * weight for late, weight in taught) / sum(each[1] for each in taught)
+            assert abs(ms - before[key] - mean) <= Fraction(1, 2), (key, ms, float(mean))
+            assert counts[key] == len(lessons[key]), key
+        before = after
+
+    # Several rounds in one run come to the same, as do its file and times that are edited by hand.
+    assert locate(f"{search} --learn learned --rounds {rounds}") == reports
+    assert locate(f"{search} --corrections learned") == reports
+    assert read_learned("learned") == (after, counts)
+    write_readings("edited", readings, after)
+    assert locate(search, "edited") == without_corrections(reports)
+
+
+def check_depths(event_count):
+    """Learning has to bring the depths back toward the truth, and quiet the false warnings."""
+    depths, _ = make_catalogue(event_count, station_counts=[12], wild_share=0)
+    results = []
+    for options in "", "--learn better":
+        start = time.monotonic()
+        reports = locate(options)
+        found = map(float, re.findall(r"^depth +(\S+)", reports, re.M))
+        miss = statistics.median(abs(a - b) for a, b in zip(found, depths))
+        warned = reports.count("the readings disagree")
+        took = time.monotonic() - start
+        print(f"{event_count} events miss by {miss:.2f} km, with {warned} warnings: {took:.2f} s")
+        results.append((miss, warned))
+    (miss_before, warned_before), (miss, warned) = results
+    assert miss < miss_before / 2 and warned < warned_before / 10
+
+
+if __name__ == "__main__":
+    check_rounds(event_count=50, rounds=2)
