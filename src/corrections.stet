@@ -1,7 +1,7 @@
 // Station corrections: how steadily late each station reads, for each phase.
 import csv
 import ./layers { Phase }
-import ./readings { Reading }
+import ./readings { Pick, Reading }
 import ./stations { Network }
 
 pub type Seconds = Decimal(3)
@@ -18,9 +18,22 @@ pub fn Corrections.at(self, station: Str, phase: Phase) -> Correction {
   @listed.get((station, phase)) else 0
 }
 
+// Whether a reading is another with its correction taken off its time, and nothing else changed.
+pub spec fn is_corrected(after: Reading, before: Reading, corrections: Corrections?) -> Bool {
+  if corrections is some(given) and before.status is :usable(pick) {
+    time = pick.time - 1ms * given.at(before.station, pick.phase).units
+    identical(after, Reading { ..before, status: :usable(Pick { ..pick, time }) })
+  } else {
+    identical(after, before)
+  }
+}
+
 // Takes each usable reading's correction off its time. What comes after can't tell that the times
 // weren't written that way.
 pub fn apply(corrections: Corrections?, take readings: List<Reading>) -> List<Reading> {
+  claim result.size == (old readings).size
+    and every at, reading in result { is_corrected(reading, (old readings)[at], corrections) }
+
   given = corrections else return readings
   for edit reading in readings {
     if edit reading.status is :usable(pick) {

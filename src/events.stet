@@ -131,6 +131,8 @@ proof fn exchanges_agree(
 fn Event.new(name: Str, readings: [Reading], locator: Locator) -> Event {
   proved require has_no_repeats(readings) and are_in_file_order(readings)
   claim every line: Int { result.times_listed(line) == times_read(readings, line) }
+  claim result.entries.size == readings.size
+    and every at, entry in result.entries { identical(entry.reading, readings[at]) }
   claim if readings.count(reading => reading.status is :usable(_)) < 4 { result.location is none }
 
   claim if result.location is some(found) { found.is_judged_by(locator) }
@@ -203,6 +205,11 @@ pub fn locate(
   }
 
   claim if result.location is some(found) { found.is_judged_by(locator) }
+
+  // It lists each reading, and so fits it, with its own correction taken off its time.
+  claim every at, entry in result.entries {
+    corrections.is_corrected(entry.reading, catalogue.readings(event)[at], given)
+  }
 
   Event(catalogue.name(event), corrections.apply(given, catalogue.readings(event)), locator)
 }

@@ -39,6 +39,18 @@ fn lesson_of(entry: Entry) -> Lesson? {
 }
 
 fn lessons_of(event: Event) -> List<Lesson> {
+  // A wild reading never moves a correction, and nor does an event that can't say which is wild.
+  claim result.size <= event.entries.count(entry => entry.outcome is :used(_))
+  claim every lesson in result {
+    any entry in event.entries {
+      entry.outcome is :used(prediction)
+        and entry.reading.station == lesson.channel.0
+        and identical(lesson.residual, prediction.residual.round_to(3))
+    }
+  }
+
+  claim result.is_empty() or event.location is some(found) and found.rivals.is_empty()
+
   if teaches(event) { event.entries.filter_map(lesson_of) } else { [] }
 }
 
@@ -79,6 +91,13 @@ fn tally_round(catalogue: Catalogue, locator: Locator, so_far: Corrections?) -> 
 pub type Learned { pub readonly corrections: Corrections, tallies: Tallies = Map() }
 
 fn Learned.move(edit self, take tallies: Tallies) {
+  // A correction with fewer than five lessons stays as it was.
+  claim every station: Text, phase: Phase {
+    if (@tallies.get((station, phase))?.count else 0) < 5 {
+      @corrections.at(station, phase) == (old @corrections).at(station, phase)
+    }
+  }
+
   for (station, phase), tally in tallies {
     @corrections.listed[(station, phase)] = tally.moved(@corrections.at(station, phase))
   }

@@ -1,6 +1,6 @@
 // Locates every event in a catalogue, and prints their reports.
 import io
-import ./corrections { Corrections }
+import ./corrections { Corrections, is_corrected }
 import ./events { Event }
 import ./location { Locator }
 import ./readings { Catalogue }
@@ -26,7 +26,12 @@ fn Report.new(
   corrections: Corrections?,
 ) -> Report {
   require index < catalogue.event_count()
-  claim is_about(result, catalogue, index, locator)
+  claim is_about(result, catalogue, index, locator) and identical(result.corrections, corrections)
+
+  // The corrections that it shows are the ones that came off the times.
+  claim every at, entry in result.event.entries {
+    is_corrected(entry.reading, catalogue.readings(index)[at], corrections)
+  }
 
   event = events.locate(catalogue, index, locator, corrections)
   Report {
@@ -52,6 +57,10 @@ pub spec fn Report.is_judged_by(self, locator: Locator) -> Bool {
   if @event.location is some(found) { found.is_judged_by(locator) } else { true }
 }
 
+pub spec fn are_corrected_by(reports: [Report], corrections: Corrections?) -> Bool {
+  every each in reports { identical(each.corrections, corrections) }
+}
+
 pub data Listing { are_all_located: Bool, reports: ProofOnly<List<Report>> }
 
 pub fn print(catalogue: Catalogue, locator: Locator, corrections: Corrections?) -> Listing
@@ -73,12 +82,14 @@ pub fn print(catalogue: Catalogue, locator: Locator, corrections: Corrections?) 
     every each in result.reports { each.is_judged_by(locator) }
   }
 
+  claim if succeeds { are_corrected_by(result.reports, corrections) }
+
   var done = 0, are_all_located = true
   spec var shown: List<Report> = []
   while done < catalogue.event_count() {
     invariant 0 <= done <= catalogue.event_count()
       and lists_the_first(catalogue, shown, done, locator)
-    invariant io.printed() == joined(shown)
+    invariant io.printed() == joined(shown) and are_corrected_by(shown, corrections)
     invariant are_all_located == every each in shown { each.is_located }
     invariant io.write_stdout never failed
       and Console.print never called
@@ -107,11 +118,14 @@ fn batch(
   require first + count <= catalogue.event_count()
   claim result.size == count
     and every index in 0..count { is_about(result[index], catalogue, first + index, locator) }
+  claim are_corrected_by(result, corrections)
 
   var slots = List.filled<Report?>(count, none)
   slots.parallel_each((index, edit slot) => {
     invariant every at in 0..index {
-      slots[at] is some(made) and is_about(made, catalogue, first + at, locator)
+      slots[at] is some(made)
+        and is_about(made, catalogue, first + at, locator)
+        and identical(made.corrections, corrections)
     }
 
     slot = Report(catalogue, first + index, locator, corrections)

@@ -88,6 +88,9 @@ fn training_for(options: Options) -> Training? {
 }
 
 fn save_whole(path: Path, text: Str) {
+  claim io.save_new.calls.size == 1
+  claim before io.save_new(to, data, _) { to == path and data == text.bytes }
+
   io.save_new(path, text) catch cause {
     if cause.reason is :exists { fail NotSaved { cause } }
 
@@ -150,6 +153,16 @@ fn locate_all(
     every each in result.reports { each.is_judged_by(locator) }
   }
 
+  // The reports go by the corrections that it was given, or else by those in the text that it
+  // saved.
+  claim if succeeds and training is none { listing.are_corrected_by(result.reports, given) }
+  claim io.save_new.calls.size <= 1
+  claim if succeeds and training is not none {
+    any save_whole(_, text) returned _ {
+      listing.are_corrected_by(result.reports, corrections.parse(text, old network))
+    }
+  }
+
   // It only says that there are no readings if there are none.
   claim every contents: List<u8> {
     if (fails NoReadings) and io.holds(old input.name, contents) {
@@ -191,6 +204,9 @@ fn main() -> u8 {
   claim if cli.read<Options> returned _ {
     (result == 0) == any locate_all(_, _, _, _, _, _) returned listed { listed.are_all_located }
   }
+
+  // The only way that it writes is by a save that refuses any name that's taken.
+  claim never uses files except [files.read, io.save_new]
 
   claim locate_all.calls.size <= 1
   claim never uses Stdout except [locate_all, cli.read, cli.report]
