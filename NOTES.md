@@ -1,7 +1,10 @@
 # Notes
 
 ## Open questions
-None.
+- Should an event that nothing fits still teach? It does now, since the ticket leaves out only the
+  verdict about the edge of the search. But one event whose times are all 1 to 2 s off, added to the
+  seven in example/swarm.csv, moves a correction by 0.44 s and gets all seven a warning. Leaving
+  such events out has a cost too: large delays could make every event one of them at first.
 
 ## Settled by the owner
 - A rare miss of rule 5 is acceptable, and its tests stay.
@@ -64,8 +67,8 @@ None.
 - A correction's range is checked before it's rounded, so 60.0004 is refused. Half a millisecond is
   rounded away from zero.
 - A file of corrections needs its three column names, even if it has no rows.
-- The one verdict that stops an event from teaching is that its range reaches the edge of the search.
-  So it still teaches if its range is wide or may go on above the first layer, or if nothing fits.
+- An event whose range may go on above the top of the first layer still teaches. That isn't the
+  verdict about the edge of the search.
 - `--learn` takes a folder or a link, even a broken one, for a file that exists. A file that appears
   while it's learning is left alone too, with exit 2 and no reports.
 - If that file is written whole, but the disk then fails to sync its folder, the run goes on with a

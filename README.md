@@ -39,6 +39,7 @@ Each file is CSV, with its column names on the first line. Other columns are ign
 |-|-|
 | `--layers` | `top_km` below sea level, `vp_km_s` and `vs_km_s`, from the top down. No source is tried above the first top, so make that negative, up to the highest station, or a shallow source may not be pinned down |
 | `--stations` | `station`, `latitude`, `longitude` and `elevation_m` |
+| `--corrections`, which is optional | `station`, `phase` and `correction_s`. See [Station corrections](#station-corrections) |
 | The readings, or `-` for standard input | `event`, `station`, `phase` (`P` or `S`), `time` (with `Z` or an offset such as `+07:00`), and optionally `error_s`, the time's standard error |
 
 | Option | Default | Meaning |
@@ -47,9 +48,12 @@ Each file is CSV, with its column names on the first line. Other columns are ign
 | `--depth-span` | 10 km | The widest range of depths that counts as pinned down |
 | `--reach` | 300 km | How far to search each way from the first station reached |
 | `--max-depth` | 700 km | How deep to search |
+| `--learn` | | A new file, for corrections that are worked out from the readings |
+| `--rounds` | 20 | How many rounds `--learn` takes, from 1 to 100 |
 
 It exits with 0 if every event was located, 1 if one wasn't or there were no readings, 2 for a bad
-file or option, 3 if output was lost, and 141 if the output's reader went away, as after `| head`.
+file or option, 3 if output was lost or `--learn` couldn't write its file, and 141 if the output's
+reader went away, as after `| head`.
 
 ## Reading the report
 
@@ -81,6 +85,49 @@ pair gets a warning, and a depth that would have been pinned down isn't:
 This has limits. Only one exchange is tried at a time, so two wild readings can still get two sound
 ones blamed. Events with more than 12 usable readings aren't checked. And among four or five readings
 none is rejected as wild, so a wild one can pass unseen.
+
+## Station corrections
+
+The rock under a station makes it steadily late or early. `--corrections FILE` takes that off its
+times. A positive correction means that the station reads late. Each is from -60 to 60 s, rounded to
+a millisecond, and one that isn't listed is 0. An unknown station, a phase other than `P` or `S`, a
+bad number, or a repeated station and phase stops the run, naming the line.
+
+`--learn FILE` works the corrections out from the readings, writes them, and prints the reports with
+them. It never replaces a file. These two runs print [the same reports](example/swarm_report.txt):
+
+    tables="--layers example/layers.csv --stations example/stations.csv"
+    tmp/locate $tables --learn tmp/learned.csv example/swarm.csv
+    tmp/locate $tables --corrections tmp/learned.csv example/swarm.csv
+
+The first also says `locate: learned 10 of 18 corrections`, as four stations have no readings. Its
+file has both phases of every station, with how many readings taught each in the last round:
+
+    station,phase,correction_s,readings
+    IMOG,P,-0.081,7
+    IMOG,S,-0.070,7
+    WONO,P,0.053,7
+    ...
+
+Every rule goes by the corrected times, and each table of readings gains a column. The travel time
+is still the ray's own, and the residual is what's left after the correction:
+
+    line  station  phase    km  path    travel s  correction s  residual s  status
+       2  IMOG     P       7.6  direct     2.397        -0.081       0.002  used
+
+Learning starts from `--corrections`, or from 0. Each round locates every event, and then changes
+all the corrections at once:
+- An event teaches if it uses at least six readings and has no rival, unless its range reaches the
+  edge of the search. Only its used readings teach.
+- Where at least five readings of a station's phase teach, the mean of their printed residuals,
+  weighted by one over the error squared, is added to its correction. The others stay.
+
+This has limits:
+- The ranges take the corrections as exact.
+- A delay that always gets its readings rejected is never learned, and has to be given by hand.
+- If the events are all in one place, a delay can't be told from a shift of them all.
+- An event that nothing fits still teaches, so among few events it can spoil the corrections. If
+  one is still reported that way after learning, take it out and learn again.
 
 ## What's proved, and what's tested
 
@@ -169,6 +216,27 @@ out a panic. `stet prove --list-claims` prints the claims.
 - **Only tested:** That the ranges, and the latitude, longitude and time of that point, come from
   the same readings.
 
+### Corrections (rule 9)
+- **Proved:** The readings that an event lists and is fitted to are the file's, with each usable
+  one's own correction taken off its time, and nothing else changed.
+- **Only tested:** That the whole event then equals the one from times that were edited by hand,
+  though the code that locates it is never shown a correction. Also reading the file of corrections,
+  and the numbers in the new column.
+
+### Learning them (rules 10 and 11)
+- **Proved:** The reports of `--learn` go by the corrections that are read back from the text that
+  it saves, by the same parser as `--corrections` uses. Each residual that teaches is a used
+  reading's, in an event with no rival. A round leaves a correction alone if under five readings
+  were counted for it.
+- **Proved:** The program's only way to write a file is the library's `io.save_new`, which refuses a
+  name that's taken. That's taken on trust. On a disk with neither hard links nor an exclusive
+  rename, it could replace a file that another program made in the same instant.
+- **Only tested:** That the two runs print the same bytes, which events teach, the counts, the
+  means and the file's rows. `test/learning.py` works each round out again from the printed reports.
+  A simulation tries a full or failing disk, a kill, a power cut, and two runs at once.
+- Of 2,400 made-up events at 12 stations with P delays of about 0.15 s, learning cut the median miss
+  in depth from 0.95 to 0.18 km, and the warnings that readings disagree from 2,382 to 0.
+
 ### Skipping trial sources
 - **Proved,** if each misfit is within its bounds: a cell that the grid's beam skips is beaten by
   more than a beam of others, and one that it keeps unscored is among the best. The bars for the
@@ -201,3 +269,5 @@ On four cores with AVX-512:
 With AVX2 alone, the year takes twice as long. The bounds help little where a source is above the
 lowest station, or where picks that are hours apart can't be rejected, so such events are slower.
 A small event that has lost a reading takes about half as long again, for its second look.
+`--learn` locates every event once in each round and once more for the reports, so by default it
+takes about 20 times as long.
