@@ -235,7 +235,7 @@ out a panic. `stet prove --list-claims` prints the claims.
   means and the file's rows. `test/learning.py` works each round out again from the printed reports.
   A simulation tries a full or failing disk, a kill, a power cut, and two runs at once.
 - Of 2,400 made-up events at 12 stations with P delays of about 0.15 s, learning cut the median miss
-  in depth from 0.95 to 0.18 km, and the warnings that readings disagree from 2,382 to 0.
+  in depth from 0.79 to 0.22 km, and the warnings that readings disagree from 2,122 to 0.
 
 ### Skipping trial sources
 - **Proved,** if each misfit is within its bounds: a cell that the grid's beam skips is beaten by
