@@ -1,10 +1,10 @@
 # Notes
 
 ## Open questions
-- Should an event that nothing fits still teach? It does now, since the ticket leaves out only the
-  verdict about the edge of the search. But one event whose times are all 1 to 2 s off, added to the
-  seven in example/swarm.csv, moves a correction by 0.44 s and gets all seven a warning. Leaving
-  such events out has a cost too: large delays could make every event one of them at first.
+- Where should `--catalogue` list the readings of an event that isn't located? The ticket gives rows
+  only to located events, which would leave those readings out, against rule 3. So each such event
+  gets a line on standard error, with its rejected lines, and the CSV is just as the ticket has it.
+  A row with empty numbers would keep them in the file, but a map would have to skip it.
 
 ## Settled by the owner
 - A rare miss of rule 5 is acceptable, and its tests stay.
@@ -15,11 +15,14 @@
 - The paths considered are the direct ray and the head waves alone, in flat layers.
 - A well-formed reading that the others clearly outvote is rejected, and listed with its residual.
 - If either of two readings could be the wild one, just one is rejected, and the other is named.
+- An event that nothing fits doesn't teach if its printed RMS residual is over three times the
+  round's median. Otherwise it does, so that large delays are still learned.
 
 ## Rules that must always hold
 1. Each predicted arrival is the earliest of the paths considered.
 2. Each predicted arrival matches a plain ray solver, to ten millionths of its travel time.
-3. Every reading is listed exactly once, as used or rejected.
+3. Every reading is listed exactly once, as used or rejected. With `--catalogue`, that's in its
+   event's row, or on standard error if the event isn't located.
 4. An event with fewer than four usable readings is never given a location.
 5. No place that the search finds fits clearly better than the one reported, and the range takes in
    those that fit almost as well. The search isn't exhaustive: in about one event of 5,000 it passes
@@ -34,6 +37,8 @@
 10. The reports that `--learn` prints are, byte for byte, those that `--corrections` gives with the
     file that it wrote.
 11. No existing file is ever changed.
+12. A row of `--catalogue` never disagrees with the report that the same event gets without it.
+13. A row says `yes` just when that report says that the depth is pinned down.
 
 ## Other rules
 - A bad row of layers, stations or corrections stops the run. A bad line of readings is only
@@ -76,3 +81,9 @@
   with 3 and says that it may not be saved.
 - If the reports are lost after `--learn` has written its file, the file stays, and the count of
   learned corrections isn't printed.
+- A catalogue has its header even if no event is located. With no readings at all, it has none.
+- A row's `warnings` counts those of rivals too, and its `rejected_lines` has the faulty lines too.
+- A row's name is the report's, so a control character is shown as U+FFFD, and nothing is added to
+  a name that a spreadsheet would take for a formula, such as `=a`.
+- The events that have no row are listed after the last row. If that list can't be written, output
+  was lost, and the run exits with 3, or 141 if its reader went away.
