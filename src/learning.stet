@@ -8,6 +8,7 @@ import ./layers { Phase }
 import ./listing { batch_size }
 import ./location { Locator }
 import ./readings { Catalogue }
+import ./report
 import ./stations { Network }
 
 pub type Rounds = Int where 1 <= it <= 100, "must be from 1 to 100"
@@ -18,7 +19,8 @@ const min_used = 6
 // This many readings have to teach before a correction moves.
 const min_lessons = 5
 
-fn teaches(event: Event) -> Bool {
+// Whether an event may teach, as far as can be told without the rest of its round.
+fn may_teach(event: Event) -> Bool {
   found = event.location else return false
   event.entries.count(entry => entry.outcome is :used(_)) >= min_used
     and found.rivals.is_empty()
@@ -51,7 +53,31 @@ fn lessons_of(event: Event) -> List<Lesson> {
 
   claim result.is_empty() or event.location is some(found) and found.rivals.is_empty()
 
-  if teaches(event) { event.entries.filter_map(lesson_of) } else { [] }
+  if may_teach(event) { event.entries.filter_map(lesson_of) } else { [] }
+}
+
+// An event that may teach, and how well it's fitted.
+data Candidate { lessons: List<Lesson>, rms: Seconds, nothing_fits: Bool }
+
+fn candidate_of(event: Event) -> Candidate? {
+  if not may_teach(event) { return none }
+  Candidate {
+    lessons: lessons_of(event),
+    rms: report.printed_rms(event.entries),
+    nothing_fits: event.location?.verdict == :nothing_fits,
+  }
+}
+
+// Leaves out each event that nothing fits, if its RMS residual is over three times the median.
+// Large delays spoil every event's fit, and so raise the median too.
+fn teachers(take candidates: List<Candidate>) -> List<Candidate> {
+  if candidates.is_empty() { return candidates }
+  rising = candidates.map(each => each.rms.units).sorted()
+
+  // It's doubled to stay a whole number of milliseconds, so that a tie is exact.
+  twice_median = rising[(rising.size - 1) / 2] + rising[rising.size / 2]
+  candidates.retain(each => not (each.nothing_fits and 2 * each.rms.units > 3 * twice_median))
+  candidates
 }
 
 // A round's lessons for one station and phase.
@@ -73,15 +99,20 @@ type Tallies = Map<Channel, Tally>
 
 // The lessons are added in the order of the events, so the sums don't depend on the cores.
 fn tally_round(catalogue: Catalogue, locator: Locator, so_far: Corrections?) -> Tallies {
-  var tallies = Map<Channel, Tally>()
+  var candidates = List<Candidate>()
   for first in 0..catalogue.event_count() by batch_size {
     batch = parallel.filled_by(
       min(batch_size, catalogue.event_count() - first),
-      index => lessons_of(events.locate(catalogue, first + index, locator, so_far)),
+      index => candidate_of(events.locate(catalogue, first + index, locator, so_far)),
     )
-    for lessons in batch {
-      for lesson in lessons { tallies.get_or_insert(lesson.channel, Tally {}).add(lesson) }
+    for slot in take batch {
+      if slot is some(candidate) { candidates.push(candidate) }
     }
+  }
+
+  var tallies = Map<Channel, Tally>()
+  for teacher in teachers(candidates) {
+    for lesson in teacher.lessons { tallies.get_or_insert(lesson.channel, Tally {}).add(lesson) }
   }
 
   tallies

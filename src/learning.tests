@@ -53,10 +53,10 @@ test "an event with a rival doesn't teach, whatever its verdict" {
   picks.extend(copy picks[2..4])
   event = event_of(picks, Locator { ..locator, depth_span: each(1.0, 1e6) })
   expect event.entries.count(entry => entry.outcome is :used(_)) == 7
-  expect event.location?.rivals.size == 1 and not teaches(event)
+  expect event.location?.rivals.size == 1 and not may_teach(event)
 }
 
-test "only the verdict of a range at the edge of the search stops an event from teaching" {
+test "the only verdict that by itself stops an event from teaching is the edge of the search" {
   (verdict, top, floor, depth_span, error) = each(
     (DepthVerdict.pinned_down, 0, 700_000, 10_000.0, 0.1),
     (DepthVerdict.too_wide, 0, 700_000, 1.0, 0.1),
@@ -73,7 +73,43 @@ test "only the verdict of a range at the edge of the search stops an event from 
   volume = Volume { ..locator.volume, top, floor }
   event = event_of(picks, Locator { ..locator, volume, depth_span })
   expect event.location?.verdict == verdict
-  expect teaches(event) == (verdict is not :cut_short)
+  expect may_teach(event) == (verdict is not :cut_short)
+  expect candidate_of(event)?.nothing_fits
+    == if verdict is :cut_short { none } else { some(verdict is :nothing_fits) }
+}
+
+// Takes the RMS residuals in ms of events that nothing fits, and of others. Returns those that
+// teach.
+fn teaching(unfitted: [Int], others: [Int]) -> List<Int> {
+  candidates = [(unfitted, true), (others, false)].flat_map(
+    ((all, nothing_fits)) => all.map(ms => Candidate {
+      lessons: [],
+      rms: Seconds.units(ms),
+      nothing_fits,
+    })
+  )
+  teachers(candidates).map(each => each.rms.units)
+}
+
+test "an event that nothing fits teaches at three times the median, but not over it" {
+  // In floats, 0.027 is more than three times 0.009.
+  expect teaching([28, 27], [9, 1, 2]) == [27, 9, 1, 2]
+
+  // The median is 10.5, and then 11.
+  expect teaching([32, 31], [11, 1, 10, 2]) == [31, 11, 1, 10, 2]
+  expect teaching([33, 34], [12, 1, 10, 2]) == [33, 12, 1, 10, 2]
+  expect teaching([1], [0, 0]) == [0, 0]
+}
+
+test "any other event teaches, however large its RMS residual" {
+  expect teaching([900], [10, 900, 10, 10]) == [10, 900, 10, 10]
+}
+
+test "events that nothing fits count toward the median, so large delays are learned" {
+  expect teaching([700, 3000, 800, 600], [10]) == [700, 800, 600, 10]
+  expect teaching([5000], [1]) == [5000, 1]
+  expect teaching([5000], []) == [5000]
+  expect teaching([], []) == []
 }
 
 // Each lesson is a residual and its weight.

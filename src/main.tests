@@ -551,6 +551,56 @@ test "learning takes 20 rounds by default, and reads standard input just once" w
   })
 }
 
+const mixed_readings = """
+    mixed,IMOG,P,2027-01-01T01:20:03.810Z,0.05
+    mixed,IMOG,S,2027-01-01T01:20:02.080Z,0.1
+    mixed,WONO,P,2027-01-01T01:20:02.660Z,0.05
+    mixed,WONO,S,2027-01-01T01:20:06.950Z,0.1
+    mixed,PRAM,P,2027-01-01T01:20:03.000Z,0.05
+    mixed,PRAM,S,2027-01-01T01:20:07.780Z,0.1
+    mixed,WATE,P,2027-01-01T01:20:06.740Z,0.05
+    mixed,WATE,S,2027-01-01T01:20:10.010Z,0.1
+    mixed,BARO,P,2027-01-01T01:20:02.510Z,0.05
+    mixed,BARO,S,2027-01-01T01:20:08.050Z,0.1
+    """
+
+test "a mixed-up event teaches nothing, and the rest learn as they would without it"
+    with scenarios {
+  set_time_limit(120s)
+  mixed_report = """
+    Event mixed
+               best fit                  fits almost as well
+    latitude   -7.9498                   11.05 km south to 10.85 km north
+    longitude  110.4904                  8.88 km west to 13.05 km east
+    depth      17.31 km                  0.00 to 37.89 km
+    origin     2027-01-01T01:19:58.803Z  2.79 s earlier to 1.83 s later
+    DEPTH NOT PINNED DOWN: no source in the search fits these readings.
+    Warning: the readings disagree by more than their errors allow.
+    Used 10 of 10 readings, with an RMS residual of 1.334 s. The nearest station is 11.0 km away.
+
+    line  station  phase    km  path    travel s  correction s  residual s  status
+      72  IMOG     P      11.0  direct     3.644        -0.081       1.444  used
+      73  IMOG     S      11.0  direct     6.321        -0.070      -2.974  used
+      74  WONO     P      12.4  direct     3.808         0.053      -0.004  used
+      75  WONO     S      12.4  direct     6.604         0.211       1.332  used
+      76  PRAM     P      21.9  direct     4.933        -0.018      -0.718  used
+      77  PRAM     S      21.9  direct     8.558         0.074       0.346  used
+      78  WATE     P      38.1  direct     7.260        -0.057       0.734  used
+      79  WATE     S      38.1  direct    12.597         0.003      -1.393  used
+      80  BARO     P      20.4  direct     4.714         0.018      -1.025  used
+      81  BARO     S      20.4  direct     8.177         0.103       0.967  used
+    """
+  with_five_stations(() => {
+    write_file("readings", "{swarm_file}{mixed_readings}\n")
+    expect run_command("--learn out {tables} readings") == CommandResult {
+      stdout: "{swarm_report}\n{mixed_report}\n",
+      stderr: "locate: learned 10 of 10 corrections\n",
+    }
+
+    expect read_file("out") is some(text) and text.count(",7\n") == 10
+  })
+}
+
 test "with too few readings nothing is learned, but the file is written" with scenarios {
   set_time_limit(120s)
   expected = """

@@ -1,7 +1,7 @@
 // The text that the analyst reads.
 import printf
 import unicode
-import ./corrections { Corrections }
+import ./corrections { Corrections, Seconds }
 import ./events { Entry, Event, Rejection }
 import ./globe { Place }
 import ./layers { km }
@@ -122,16 +122,21 @@ fn location_rows(found: Location) -> List<List<Text>> {
 
 fn location_table(found: Location) -> Text { unicode.format_table(location_rows(found), []) }
 
-fn fit_summary(entries: [Entry]) -> Text {
-  used = entries.filter_map(entry => if entry.outcome is :used(prediction) {
-    some(prediction)
-  } else {
-    none
-  })
+fn used_predictions(entries: [Entry]) -> List<Prediction> {
+  entries.filter_map(entry => if entry.outcome is :used(made) { some(made) } else { none })
+}
 
+// A located event's RMS residual, to the millisecond that's printed.
+pub fn printed_rms(entries: [Entry]) -> Seconds {
+  used = used_predictions(entries)
   rms = (used.sum(each => each.residual * each.residual) / F64(used.size)).sqrt()
+  Seconds.from_float(rms.round_to(3), :half_up) else panic("a location's residuals are finite")
+}
+
+fn fit_summary(entries: [Entry]) -> Text {
+  used = used_predictions(entries)
   nearest = used.map(each => each.distance_km).min() else panic("a location uses readings")
-  "Used {used.size} of {entries.size} readings, with an RMS residual of {fixed(rms, 3)} s. "
+  "Used {used.size} of {entries.size} readings, with an RMS residual of {printed_rms(entries)} s. "
     + "The nearest station is {fixed(nearest, 1)} km away."
 }
 

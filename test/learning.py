@@ -5,17 +5,19 @@ Run by itself, this uses small sizes. slow/full_size.py uses large ones.
 """
 import csv
 import os
+import random
 import re
 import statistics
 import subprocess
 import time
-from collections import defaultdict
+from collections import Counter, defaultdict
 from fractions import Fraction
 
 from catalogue import CRUST, predict, rng, scatter, write_csv
 from reference import timestamp
 
 HEADER = "event,station,phase,time,error_s"
+NO_FIT = "no source in the search fits"
 
 
 def make_catalogue(event_count, station_counts, wild_share):
@@ -37,6 +39,18 @@ def make_catalogue(event_count, station_counts, wild_share):
     write_csv("stations", "station,latitude,longitude,elevation_m", station_rows)
     write_readings("readings", readings, defaultdict(int))
     return [source[2] for source in sources], readings
+
+
+def mixed_up(readings, count):
+    """Extra events, copied from some with 24 readings, whose times are all up to 3 s off."""
+    sizes = Counter(row[0] for row in readings)
+    chosen = [event for event, size in sizes.items() if size == 24][:count]
+    shuffler = random.Random(1)
+    return [
+        (f"mixed{event}", code, phase, ms + shuffler.randint(-3000, 3000), error)
+        for event, code, phase, ms, error in readings
+        if event in chosen
+    ]
 
 
 def write_readings(name, readings, corrections):
@@ -64,14 +78,33 @@ def read_learned(name):
     return {key: int(ms) for key, ms in corrections.items()}, counts
 
 
+def used_in(report):
+    return re.findall(r"^ *(\d+) .* (\S+)  used$", report, re.M)
+
+
+def rms_in(report):
+    return Fraction(re.search(r"RMS residual of (\S+) s", report)[1])
+
+
+def teachers_in(reports):
+    """The reports of the events that teach, and of those that only fit too badly to."""
+    able = [
+        report
+        for report in reports.split("Event ")[1:]
+        if len(used_in(report)) >= 6
+        and "could be the wild" not in report
+        and "edge of the search" not in report
+    ]
+    limit = 3 * statistics.median(map(rms_in, able))
+    barred = [report for report in able if NO_FIT in report and rms_in(report) > limit]
+    return [report for report in able if report not in barred], barred
+
+
 def lessons_in(reports, readings):
     """The residuals in ms that teach each station and phase, with their weights."""
     lessons = defaultdict(list)
-    for report in reports.split("Event ")[1:]:
-        used = re.findall(r"^ *(\d+) .* (\S+)  used$", report, re.M)
-        if len(used) < 6 or "could be the wild" in report or "edge of the search" in report:
-            continue
-        for line, residual in used:
+    for report in teachers_in(reports)[0]:
+        for line, residual in used_in(report):
             _, code, phase, _, error = readings[int(line) - 2]
             lessons[code, phase].append((1000 * Fraction(residual), 1 / Fraction(error) ** 2))
     return lessons
@@ -85,12 +118,18 @@ def without_corrections(reports):
 def check_rounds(event_count, rounds):
     _, readings = make_catalogue(event_count, station_counts=[2, 3, 4, 4, 7, 12], wild_share=0.08)
 
+    # Nothing fits these. The sharp one's residuals are ordinary, but its errors are tiny.
+    whole = next(event for event, size in Counter(row[0] for row in readings).items() if size == 24)
+    readings += [("sharp", *row[1:4], "0.01") for row in readings if row[0] == whole]
+    readings += mixed_up(readings, count=4)
+
     # Events are located 400 at a time. With these before them, the rest fall in two batches or more.
     readings = [(f"lone{number}", "S1", "P", 0, "0.1") for number in range(375)] + readings
     write_readings("readings", readings, defaultdict(int))
     search = "--max-depth 36"
     before, start, reports = defaultdict(int), "", locate(search)
     assert "could be the wild" in reports and "edge of the search" in reports
+    assert all(NO_FIT in "".join(group) for group in teachers_in(reports))
     for _ in range(rounds):
         lessons = lessons_in(reports, readings)
         reports = locate(f"{search} {start} --learn learned --rounds 1")
