@@ -1,4 +1,7 @@
 // The text that the analyst reads.
+part sheet
+
+import csv
 import printf
 import unicode
 import ./corrections { Corrections, Seconds }
@@ -95,28 +98,47 @@ pub proof fn a_pinned_range_looks_narrow(found: Location, locator: Locator) {
   }
 }
 
-fn depth_range_text(span: Span) -> Text {
-  (shallowest, deepest) = printed_depths(span)
-  "{fixed(shallowest, 2)} to {fixed(deepest, 2)} km"
+// The numbers that a report and a row both show, without their units.
+data Figures {
+  origin: Text,
+  latitude: Text,
+  longitude: Text,
+  depth: Text,
+  shallowest: Text,
+  deepest: Text,
+}
+
+fn figures(found: Location) -> Figures {
+  place = Place.at(found.source.epicentre)
+  (shallowest, deepest) = printed_depths(found.solution.depth)
+  Figures {
+    origin: "{(found.source.time + 500us).round_down(1ms)}",
+    latitude: fixed(place.latitude, 4),
+    longitude: fixed(place.longitude, 4),
+    depth: fixed(km(found.source.depth), 2),
+    shallowest: fixed(shallowest, 2),
+    deepest: fixed(deepest, 2),
+  }
 }
 
 fn location_rows(found: Location) -> List<List<Text>> {
+  spec depths = printed_depths(found.solution.depth)
   claim result.size == 5
     and result[3].size == 3
     and result[3][0] == "depth"
-    and result[3][2] == depth_range_text(found.solution.depth)
+    and result[3][2] == "{fixed(depths.0, 2)} to {fixed(depths.1, 2)} km"
 
-  place = Place.at(found.source.epicentre)
+  shown = figures(found)
   spans = found.solution
   north = either_side(spans.north, F64(spans.best.point.north), 1000.0, "km south", "km north")
   east = either_side(spans.east, F64(spans.best.point.east), 1000.0, "km west", "km east")
   origin = either_side(spans.origin, spans.best.origin, 1.0, "s earlier", "s later")
   [
     ["", "best fit", "fits almost as well"],
-    ["latitude", fixed(place.latitude, 4), north],
-    ["longitude", fixed(place.longitude, 4), east],
-    ["depth", "{fixed(km(found.source.depth), 2)} km", depth_range_text(spans.depth)],
-    ["origin", "{(found.source.time + 500us).round_down(1ms)}", origin],
+    ["latitude", shown.latitude, north],
+    ["longitude", shown.longitude, east],
+    ["depth", "{shown.depth} km", "{shown.shallowest} to {shown.deepest} km"],
+    ["origin", shown.origin, origin],
   ]
 }
 
@@ -198,17 +220,22 @@ fn entry_table(entries: [Entry], corrections: Corrections?) -> Text {
   unicode.format_table(entry_rows(entries, corrections), sides)
 }
 
+fn printed_name(event: Event) -> Text { printf.replace_control_chars(event.name) }
+
 fn heading(event: Event) -> Text {
-  name = printf.replace_control_chars(event.name)
+  name = printed_name(event)
   if name.is_empty() { "Readings with no event\n" } else { "Event {name}\n" }
 }
 
 const not_located: Text = "NOT LOCATED: fewer than {location.min_picks} readings are usable.\n"
 
-fn remarks(found: Location, entries: [Entry]) -> Text {
+fn warning_lines(found: Location) -> List<Text> {
   warnings = found.warnings.map(warning => "Warning: {warning_text(warning)}\n")
-  doubts = found.rivals.map(rival => "Warning: {rival_text(rival)}\n")
-  "{warnings.join("")}{doubts.join("")}{fit_summary(entries)}\n"
+  warnings + found.rivals.map(rival => "Warning: {rival_text(rival)}\n")
+}
+
+fn remarks(found: Location, entries: [Entry]) -> Text {
+  "{warning_lines(found).join("")}{fit_summary(entries)}\n"
 }
 
 pub fn event_text(event: Event, corrections: Corrections? = none) -> Text {
