@@ -1,4 +1,4 @@
-// Locates every event in a catalogue, and prints their reports.
+// Locates every event in a catalogue, and prints their reports, in full or as rows of CSV.
 import io
 import ./corrections { Corrections, is_corrected }
 import ./events { Event }
@@ -10,13 +10,26 @@ import ./report
 // cores would spend longer waiting for the last of each batch.
 pub const batch_size = 400
 
+// What goes before the first event's text, and between each and the next.
+pub table Layout | opening: Str        | gap: Str {
+  full           | ""                  | "\n"
+  sheet          | report.sheet_header | ""
+}
+
+// `text` is for standard output, and `aside` for standard error.
 pub type Report {
   pub readonly text: Text,
+  pub readonly aside: Text,
   is_located: Bool,
   pub readonly event: ProofOnly<Event>,
   pub readonly corrections: ProofOnly<Corrections?>,
+  pub readonly layout: ProofOnly<Layout>,
 }
-  claim @text == report.event_text(@event, @corrections)
+  claim if @layout is :full {
+    @text == report.event_text(@event, @corrections) and @aside == ""
+  } else {
+    @text == report.sheet_row(@event) and @aside == report.rowless_line(@event)
+  }
   claim @is_located == (@event.location is not none)
 
 fn Report.new(
@@ -24,9 +37,11 @@ fn Report.new(
   index: Size,
   locator: Locator,
   corrections: Corrections?,
+  layout: Layout,
 ) -> Report {
   require index < catalogue.event_count()
   claim is_about(result, catalogue, index, locator) and identical(result.corrections, corrections)
+  claim result.layout == layout
 
   // The corrections that it shows are the ones that came off the times.
   claim every at, entry in result.event.entries {
@@ -34,19 +49,30 @@ fn Report.new(
   }
 
   event = events.locate(catalogue, index, locator, corrections)
+  (text, aside): (Text, Text) = match layout {
+    :full => (report.event_text(event, corrections), "")
+    :sheet => (report.sheet_row(event), report.rowless_line(event))
+  }
+
   Report {
-    text: report.event_text(event, corrections),
+    text,
+    aside,
     is_located: event.location is not none,
     event: proof_only(event),
     corrections: proof_only(corrections),
+    layout: proof_only(layout),
   }
 }
 
-// The reports' texts, with a blank line between each and the next.
-pub spec fn joined(reports: [Report]) -> [u8] {
+// The reports' texts, with the layout's opening and gaps.
+pub spec fn joined(reports: [Report], layout: Layout) -> [u8] {
   last = reports.last() else return []
   before = reports[..reports.size - 1]
-  if before.is_empty() { last.text } else { joined(before) + ['\n'] + last.text }
+  if before.is_empty() {
+    layout.opening.bytes + last.text
+  } else {
+    joined(before, layout) + layout.gap.bytes + last.text
+  }
 }
 
 pub spec fn times_listed(reports: [Report], line: Int) -> Int {
@@ -63,9 +89,13 @@ pub spec fn are_corrected_by(reports: [Report], corrections: Corrections?) -> Bo
 
 pub data Listing { are_all_located: Bool, reports: ProofOnly<List<Report>> }
 
-pub fn print(catalogue: Catalogue, locator: Locator, corrections: Corrections?) -> Listing
-    fails io.Error {
-  claim if succeeds { io.printed() == joined(result.reports) }
+pub fn print(
+  catalogue: Catalogue,
+  locator: Locator,
+  corrections: Corrections?,
+  layout: Layout,
+) -> Listing fails io.Error {
+  claim if succeeds { io.printed() == joined(result.reports, layout) }
 
   // No batch is left out or printed twice.
   claim if succeeds {
@@ -84,26 +114,34 @@ pub fn print(catalogue: Catalogue, locator: Locator, corrections: Corrections?) 
 
   claim if succeeds { are_corrected_by(result.reports, corrections) }
 
-  var done = 0, are_all_located = true
+  var done = 0, are_all_located = true, asides = ""
   spec var shown: List<Report> = []
   while done < catalogue.event_count() {
     invariant 0 <= done <= catalogue.event_count()
       and lists_the_first(catalogue, shown, done, locator)
-    invariant io.printed() == joined(shown) and are_corrected_by(shown, corrections)
+    invariant io.printed() == joined(shown, layout) and are_corrected_by(shown, corrections)
     invariant are_all_located == every each in shown { each.is_located }
     invariant io.write_stdout never failed
       and Console.print never called
       and Stdout.write never called
 
     count = min(batch_size, catalogue.event_count() - done)
-    reports = batch(catalogue, done, count, locator, corrections)
-    io.write_stdout(batch_text(reports, done > 0, proof_only(shown)))
+    reports = batch(catalogue, done, count, locator, corrections, layout)
+    io.write_stdout(batch_text(reports, layout, done > 0, proof_only(shown)))
+    asides.add(reports.map(each => each.aside).join(""))
     are_all_located = are_all_located and reports.all(each => each.is_located)
     spec shown = shown + reports
     done += count
   }
 
+  write_stderr(asides)
   Listing { are_all_located, reports: proof_only(shown) }
+}
+
+// Unlike a message, a list of readings mustn't be lost unnoticed.
+fn write_stderr(text: Str) {
+  if text.is_empty() { return }
+  if Stderr.write(text) is :failed(reason) { fail io.Error { path: "standard error", reason } }
 }
 
 // The reports on a run of events, which are located on all cores. With `parallel.filled_by`, the
@@ -114,6 +152,7 @@ fn batch(
   count: Size,
   locator: Locator,
   corrections: Corrections?,
+  layout: Layout,
 ) -> List<Report> {
   require first + count <= catalogue.event_count()
   claim result.size == count
@@ -128,7 +167,7 @@ fn batch(
         and identical(made.corrections, corrections)
     }
 
-    slot = Report(catalogue, first + index, locator, corrections)
+    slot = Report(catalogue, first + index, locator, corrections, layout)
   })
 
   slots.map(slot => slot else panic("each slot was filled"))
@@ -141,13 +180,18 @@ spec fn is_about(made: Report, catalogue: Catalogue, event: Int, locator: Locato
   }
 }
 
-fn batch_text(reports: [Report], has_earlier: Bool, earlier: ProofOnly<List<Report>>) -> Text {
+fn batch_text(
+  reports: [Report],
+  layout: Layout,
+  has_earlier: Bool,
+  earlier: ProofOnly<List<Report>>,
+) -> Text {
   proved require has_earlier == (earlier.size > 0)
-  claim joined(earlier) + result == joined(earlier + reports)
+  claim joined(earlier, layout) + result == joined(earlier + reports, layout)
 
   var text = ""
   for index, each in reports {
-    if has_earlier or index > 0 { text.add("\n") }
+    text.add(if has_earlier or index > 0 { layout.gap } else { layout.opening })
     text.add(each.text)
   }
 

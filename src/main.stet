@@ -6,7 +6,7 @@ import ./corrections { Corrections }
 import ./intake
 import ./layers
 import ./learning { Rounds }
-import ./listing { Listing }
+import ./listing { Layout, Listing }
 import ./location { Locator }
 import ./readings { BadHeader, Catalogue, TimingError }
 import ./search { Volume }
@@ -22,6 +22,7 @@ data Options {
   corrections: cli.File?,  // CSV of station, phase and correction_s, to take off the times
   learn: cli.File?,  // work the corrections out from the readings, and write them to a new file
   rounds: Rounds?,  // how many rounds to learn for, from 1 to 100 (default: 20)
+  catalogue: Bool,  // print CSV with a row for each located event, in place of the reports
   error: TimingError = 0.1,  // the standard error of a reading that gives none
   depth_span: Kilometres = 10.0,  // the widest range of depths that counts as pinned down
   reach: Kilometres = 300.0,  // how far to search each way from the first station reached
@@ -131,13 +132,14 @@ fn locate_all(
   locator: Locator,
   given: Corrections?,
   training: Training?,
+  layout: Layout,
 ) -> Listing {
   proved require input.position() == 0 and input.end == system.no_limit
   claim never uses files except [files.read, io.save_new]
   claim if training is none { io.save_new never called }
 
   // It prints the reports, and nothing else.
-  claim if succeeds { io.printed() == listing.joined(result.reports) }
+  claim if succeeds { io.printed() == listing.joined(result.reports, layout) }
 
   // Among them, each line of readings is listed exactly once, and no other line is.
   claim every contents: List<u8> {
@@ -172,15 +174,20 @@ fn locate_all(
 
   catalogue = intake.read_all(edit input, network, default_error)
   if catalogue.event_count() == 0 { fail NoReadings {} }
-  plan = training else return print_reports(catalogue, locator, given)
+  plan = training else return print_reports(catalogue, locator, given, layout)
   (saved, summary) = learn_and_save(catalogue, locator, given else Corrections {}, plan)
-  listed = print_reports(catalogue, locator, saved)
+  listed = print_reports(catalogue, locator, saved, layout)
   io.print_error("locate: {summary}")
   listed
 }
 
-fn print_reports(catalogue: Catalogue, locator: Locator, given: Corrections?) -> Listing {
-  listing.print(catalogue, locator, given) catch cause { fail LostOutput { cause } }
+fn print_reports(
+  catalogue: Catalogue,
+  locator: Locator,
+  given: Corrections?,
+  layout: Layout,
+) -> Listing {
+  listing.print(catalogue, locator, given, layout) catch cause { fail LostOutput { cause } }
 }
 
 fn run(options: Options) -> Listing {
@@ -188,7 +195,8 @@ fn run(options: Options) -> Listing {
   given = corrections_for(options, network)
   training = training_for(options)
   var input = io.reader_or_stdin(options.readings.path())
-  locate_all(edit input, network, options.error, locator, given, training)
+  layout: Layout = if options.catalogue { :sheet } else { :full }
+  locate_all(edit input, network, options.error, locator, given, training, layout)
 }
 
 // The exit code of a program that SIGPIPE has ended, as after `| head`.
@@ -202,7 +210,7 @@ fn main() -> u8 {
   // Unless it was only asked for help, it succeeds just when it has printed a location for each
   // event.
   claim if cli.read<Options> returned _ {
-    (result == 0) == any locate_all(_, _, _, _, _, _) returned listed { listed.are_all_located }
+    (result == 0) == any locate_all(_, _, _, _, _, _, _) returned listed { listed.are_all_located }
   }
 
   // The only way that it writes is by a save that refuses any name that's taken.

@@ -281,8 +281,7 @@ test "a sound reading isn't rejected for a wild one at another station" with sce
   check_report(input, expected)
 }
 
-test "a depth isn't pinned down if another reading could be the wild one" with scenarios {
-  input = """
+const doubtful_readings = """
     event,station,phase,time,error_s
     doubt,IMOG,P,2027-01-06T08:14:13.80Z,0.05
     doubt,WATE,P,2027-01-06T08:14:16.47Z,0.05
@@ -291,6 +290,8 @@ test "a depth isn't pinned down if another reading could be the wild one" with s
     doubt,BARO,P,2027-01-06T08:14:14.18Z,0.05
     doubt,PRAM,P,2027-01-06T08:14:17.02Z,0.05
     """
+
+test "a depth isn't pinned down if another reading could be the wild one" with scenarios {
   expected = """
     Event doubt
                best fit                  fits almost as well
@@ -310,7 +311,7 @@ test "a depth isn't pinned down if another reading could be the wild one" with s
        6  BARO     P      20.0  direct     8.035       0.006  used
        7  PRAM     P      53.2  direct    10.873       0.008  used
     """
-  check_report(input, expected)
+  check_report(doubtful_readings, expected)
 }
 
 test "a rival is named by its line, though a faulty line comes before it" with scenarios {
@@ -400,8 +401,7 @@ const slow_rock = """
     b,WONO,P,2027-01-01T00:20:04.830Z,0.05
     """
 
-test "corrections come off the times, and are shown beside each travel time" with scenarios {
-  given = """
+const given_corrections = """
     phase,station,note,correction_s
     P,IMOG,limestone,-0.12
     S,IMOG,,-0.21
@@ -409,6 +409,8 @@ test "corrections come off the times, and are shown beside each travel time" wit
     S,WONO,,0.4306
     S,BARO,,0.3
     """
+
+test "corrections come off the times, and are shown beside each travel time" with scenarios {
   expected = """
     Event a
                best fit                  fits almost as well
@@ -440,7 +442,7 @@ test "corrections come off the times, and are shown beside each travel time" wit
       14  WONO     P                                                    rejected: too few usable readings
     """
   with_example(() => {
-    write_file("given", given)
+    write_file("given", given_corrections)
     expect run_command("--corrections given {tables} -", input: slow_rock)
       == CommandResult { exit_code: 1, stdout: "{expected}\n" }
   })
@@ -590,6 +592,16 @@ test "a mixed-up event teaches nothing, and the rest learn as they would without
       80  BARO     P      20.4  direct     4.714         0.018      -1.025  used
       81  BARO     S      20.4  direct     8.177         0.103       0.967  used
     """
+  rows = """
+    e1,2027-01-01T00:10:00.082Z,-7.9501,110.4572,10.49,9.56,11.40,yes,0,0.010,2 3 4 5 6 7 8 9 10 11,
+    e2,2027-01-01T00:20:00.117Z,-7.8593,110.3283,4.51,2.13,6.46,yes,1,0.033,12 13 14 15 16 17 18 19 20 21,
+    e3,2027-01-01T00:30:00.130Z,-8.0197,110.5153,13.35,12.24,14.42,yes,0,0.016,22 23 24 25 26 27 28 29 30 31,
+    e4,2027-01-01T00:40:00.109Z,-7.8215,110.4666,8.42,7.16,9.54,yes,0,0.024,32 33 34 35 36 37 38 39 40 41,
+    e5,2027-01-01T00:50:00.059Z,-7.9321,110.5462,5.93,2.48,7.38,yes,0,0.013,42 43 44 45 46 47 48 49 50 51,
+    e6,2027-01-01T01:00:00.138Z,-7.9001,110.2705,10.80,9.54,11.97,yes,0,0.045,52 53 54 55 56 57 58 59 60 61,
+    e7,2027-01-01T01:10:00.113Z,-7.9915,110.4065,16.79,15.97,17.69,yes,0,0.030,62 63 64 65 66 67 68 69 70 71,
+    mixed,2027-01-01T01:19:58.803Z,-7.9498,110.4904,17.31,0.00,37.89,no,1,1.334,72 73 74 75 76 77 78 79 80 81,
+    """
   with_five_stations(() => {
     write_file("readings", "{swarm_file}{mixed_readings}\n")
     expect run_command("--learn out {tables} readings") == CommandResult {
@@ -598,6 +610,7 @@ test "a mixed-up event teaches nothing, and the rest learn as they would without
     }
 
     expect read_file("out") is some(text) and text.count(",7\n") == 10
+    expect run_command("--catalogue --corrections out {tables} readings") == sheet_of(rows)
   })
 }
 
@@ -742,5 +755,125 @@ test "a file that's whole, in a folder that can't be synced, is kept with a warn
 
     expect ran.exit_code == 1 and ran.stdout == whole.stdout
     expect left == read_file("whole") and ran.stderr.contains("a power cut may lose")
+  })
+}
+
+const header = "event,origin,latitude,longitude,depth_km,depth_from_km,depth_to_km,pinned,warnings,"
+  + "rms_s,used_lines,rejected_lines\n"
+
+fn sheet_of(rows: Str) -> CommandResult { CommandResult { stdout: "{header}{rows}\n" } }
+
+const slow_rock_row =
+  "a,2027-01-01T00:10:00.106Z,-7.9518,110.4522,10.30,8.15,12.37,yes,1,0.113,2 3 4 5 6 8 9 10,7 11"
+
+test "a catalogue has a row in place of a report, and goes by the other options" with scenarios {
+  (options, row) = each(
+    ("", slow_rock_row[..]),
+    (
+      "--depth-span 1 --corrections given",
+      "a,2027-01-01T00:10:00.014Z,-7.9506,110.4601,10.94,10.00,11.87,no,0,0.026,2 3 4 5 6 8 9 10,7 11",
+    ),
+  )
+  with_five_stations(() => {
+    write_file("readings", slow_rock.lines()[..11].join("\n"))
+    write_file("given", given_corrections)
+    expect run_command("--catalogue {options} {tables} readings") == sheet_of(row)
+  })
+}
+
+test "rows are in the reports' order, though the events' lines are mixed" with scenarios {
+  input = """
+    event,station,phase,time,error_s
+    sea,IMOG,P,2027-01-01T00:20:18.960Z,0.05
+    sea,IMOG,S,2027-01-01T00:20:32.830Z,0.1
+    "Opak, \"\"felt\"\"\",IMOG,P,2027-01-01T00:10:01.850Z,0.05
+    "Opak, \"\"felt\"\"\",IMOG,S,2027-01-01T00:10:03.220Z,0.1
+    "Opak, \"\"felt\"\"\",WONO,P,2027-01-01T00:10:04.250Z,0.05
+    "Opak, \"\"felt\"\"\",WONO,S,2027-01-01T00:10:07.340Z,0.1
+    "Opak, \"\"felt\"\"\",PRAM,P,2027-01-01T00:10:03.710Z,0.05
+    "Opak, \"\"felt\"\"\",PRAM,S,2027-01-01T00:10:06.470Z,0.1
+
+    sea,WATE,P,2027-01-01T00:20:19.290Z,0.05
+    sea,WATE,S,2027-01-01T00:20:33.490Z,0.1
+    sea,BARO,P,2027-01-01T00:20:16.780Z,0.05
+    sea,BARO,S,2027-01-01T00:20:29.070Z,0.1
+    "Opak, \"\"felt\"\"\",WATE,P,2027-01-01T00:10:05.500Z,0.05
+    "Opak, \"\"felt\"\"\",WATE,S,2027-01-01T00:10:09.520Z,0.1
+    "Opak, \"\"felt\"\"\",BARO,P,2027-01-01T00:10:05.410Z,0.05
+    "Opak, \"\"felt\"\"\",BARO,S,2027-01-01T00:10:09.380Z,0.1
+    sea,IMOG,P,2027-01-01T00:20:18.960Z,0.05
+    """
+  rows = """
+    sea,2027-01-01T00:20:00.102Z,-8.9138,110.1008,20.65,0.00,23.19,no,1,0.004,2 3 11 12 13 14,19
+    "Opak, \"\"felt\"\"\",2027-01-01T00:09:59.978Z,-7.8994,110.4198,9.23,8.50,9.97,yes,0,0.016,4 5 6 7 8 9 15 16 17 18,
+    """
+  with_five_stations(() => {
+    expect run_command("--catalogue {tables} -", input: input) == sheet_of(rows)
+  })
+}
+
+test "a rival counts as a warning, and its row doesn't say yes" with scenarios {
+  with_five_stations(() => {
+    expect run_command("--catalogue {tables} -", input: doubtful_readings) == sheet_of(
+      "doubt,2027-01-06T08:14:06.139Z,-8.2232,110.3951,48.98,46.23,51.68,no,1,0.007,3 4 5 6 7,2"
+    )
+  })
+}
+
+test "the readings of an event with no row are still listed, on standard error" with scenarios {
+  with_five_stations(() => {
+    expect run_command("--catalogue {tables} -", input: "{slow_rock}\n,IMOG,P\n\nb,x")
+      == CommandResult {
+        exit_code: 1,
+        stdout: "{header}{slow_rock_row}\n",
+        stderr: "locate: Event b: NOT LOCATED. Rejected lines: 12 13 14 17\n"
+          + "locate: Readings with no event: NOT LOCATED. Rejected lines: 15\n",
+      }
+  })
+}
+
+test "a catalogue has its header though nothing is located" with scenarios {
+  with_example(() => {
+    expect run_command("--catalogue {tables} -", input: one_reading) == CommandResult {
+      exit_code: 1,
+      stdout: header,
+      stderr: "locate: Event a: NOT LOCATED. Rejected lines: 2\n",
+    }
+  })
+}
+
+test "a run that stops before its reports prints no header" with scenarios {
+  (options, input, exit_code, reason) = each(
+    ("--corrections given", slow_rock, 2, "line 2"),
+    ("", "event,station\n", 2, "line 1"),
+    ("", "event,station,phase,time\n", 1, "no readings"),
+    ("--learn given", one_reading, 2, "already exists"),
+    ("--learn missing/out", one_reading, 3, "weren't saved"),
+  )
+  with_example(() => {
+    write_file("given", "station,phase,correction_s\nIMOG,P,61\n")
+    ran = run_command("--catalogue {options} {tables} -", input: input)
+    expect ran.exit_code == exit_code and ran.stdout == "" and ran.stderr.contains(reason)
+  })
+}
+
+const large_delays: Str = embed "../test/large_delays.csv"
+
+test "large delays are learned though nothing fits, but not from a mixed-up event" with scenarios {
+  set_time_limit(120s)
+  rows = """
+    d1,2027-01-01T00:09:59.143Z,-7.9666,110.4923,17.82,15.99,19.78,yes,1,0.124,2 3 4 5 6 7 8 9 10 11,
+    d2,2027-01-01T00:19:59.098Z,-8.0118,110.5028,16.42,15.66,17.48,yes,0,0.027,12 13 16 17 18 19 20 21,14 15
+    d3,2027-01-01T00:29:59.017Z,-7.8138,110.5176,13.83,12.43,15.19,yes,0,0.092,22 23 24 25 26 27 28 29 30 31,
+    d4,2027-01-01T00:39:59.155Z,-7.8176,110.4155,12.93,11.98,13.86,yes,0,0.014,32 33 34 35 36 37 38 39 40 41,
+    d5,2027-01-01T00:49:59.209Z,-7.9364,110.3252,15.02,14.06,15.97,yes,0,0.065,42 43 44 45 46 47 48 49 50 51,
+    d6,2027-01-01T00:59:59.339Z,-7.9200,110.3337,10.32,9.07,11.55,yes,0,0.096,52 53 54 55 56 57 58 59 60 61,
+    mixed,2027-01-01T01:09:59.111Z,-7.9392,110.4305,0.00,0.00,94.66,no,2,3.046,62 63 64 65 66 67 68 69 70 71,
+    """
+  with_five_stations(() => {
+    write_file("readings", large_delays)
+    expect run_command("--catalogue --learn out --rounds 1 {tables} readings")
+      == CommandResult { ..sheet_of(rows), stderr: "locate: learned 10 of 10 corrections\n" }
+    expect run_command("--catalogue --corrections out {tables} readings") == sheet_of(rows)
   })
 }

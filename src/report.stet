@@ -222,10 +222,12 @@ fn entry_table(entries: [Entry], corrections: Corrections?) -> Text {
 
 fn printed_name(event: Event) -> Text { printf.replace_control_chars(event.name) }
 
-fn heading(event: Event) -> Text {
+fn title(event: Event) -> Text {
   name = printed_name(event)
-  if name.is_empty() { "Readings with no event\n" } else { "Event {name}\n" }
+  if name.is_empty() { "Readings with no event" } else { "Event {name}" }
 }
+
+fn heading(event: Event) -> Text { "{title(event)}\n" }
 
 const not_located: Text = "NOT LOCATED: fewer than {location.min_picks} readings are usable.\n"
 

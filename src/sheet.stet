@@ -41,3 +41,10 @@ pub fn sheet_row(event: Event) -> Text {
 
   row
 }
+
+// An event that has no row is named on a line of its own, or its readings would be listed nowhere.
+pub fn rowless_line(event: Event) -> Text {
+  if event.location is not none { return "" }
+  lines = spaced(rejected_lines(event.entries))
+  "locate: {title(event)}: NOT LOCATED. Rejected lines: {lines}\n"
+}

@@ -67,9 +67,22 @@ grep '^Event ' out | diff names -
 seq 2 4004 > lines
 awk '$1 ~ /^[0-9]+$/ && / (used|rejected: .*)$/ { print $1 }' out | diff lines -
 
+# A catalogue has one header for all its batches. The lines that have no row are on standard error.
+head -n 1608 many > two_batches
+expect_exit 1 "$PROGRAM" --catalogue --layers layers --stations stations two_batches
+{ echo event; seq -f 'e%g' 401; } > names
+cut -d , -f 1 out | diff names -
+seq 2 1608 > lines
+{ sed 's/.*lines: //' err; tail -n +2 out | cut -d , -f 11; } | tr ' ' '\n' | diff lines -
+
 if [ -w /dev/full ]; then
   code=0
   "$PROGRAM" --layers layers --stations stations many > /dev/full 2> err || code=$?
   [ "$code" = 3 ]
   expect_text err 'the output is incomplete'
+
+  code=0
+  "$PROGRAM" --catalogue --layers layers --stations stations three > out 2> /dev/full || code=$?
+  [ "$code" = 3 ]
+  "$PROGRAM" --catalogue --layers layers --stations stations readings > out 2> /dev/full
 fi
