@@ -68,9 +68,38 @@ fn candidate_of(event: Event) -> Candidate? {
   }
 }
 
+// For an even count, the median is the mean of the middle two.
+spec fn is_over_three_medians(ms: Int, rising: [Int]) -> Bool {
+  half = rising.size / 2
+  rising.size > 0
+    and if rising.size % 2 == 1 {
+      ms > 3 * rising[half]
+    } else {
+      2 * ms > 3 * (rising[half - 1] + rising[half])
+    }
+}
+
 // Leaves out each event that nothing fits, if its RMS residual is over three times the median.
 // Large delays spoil every event's fit, and so raise the median too.
 fn teachers(take candidates: List<Candidate>) -> List<Candidate> {
+  spec all_ms = (old candidates).map(each => each.rms.units).sorted()
+  claim identical(
+    result,
+    (old candidates).filter(
+      each => not (each.nothing_fits and is_over_three_medians(each.rms.units, all_ms))
+    ),
+  )
+
+  // However large the delays are, learning never stalls for want of a teacher. Nor is an event left
+  // out unless another fits over three times as well.
+  claim if (old candidates).all(each => each.rms >= 0) {
+    result.is_empty() == (old candidates).is_empty()
+  }
+
+  claim result.size == (old candidates).size or any worse in old candidates {
+    any better in old candidates { worse.rms.units > 3 * better.rms.units }
+  }
+
   if candidates.is_empty() { return candidates }
   rising = candidates.map(each => each.rms.units).sorted()
 

@@ -43,6 +43,9 @@ fn Report.new(
   claim is_about(result, catalogue, index, locator) and identical(result.corrections, corrections)
   claim result.layout == layout
 
+  // The layout makes no difference to the event.
+  claim identical(result.event, events.locate(catalogue, index, locator, corrections))
+
   // The corrections that it shows are the ones that came off the times.
   claim every at, entry in result.event.entries {
     is_corrected(entry.reading, catalogue.readings(index)[at], corrections)
@@ -75,6 +78,13 @@ pub spec fn joined(reports: [Report], layout: Layout) -> [u8] {
   }
 }
 
+// All that the reports have for standard error.
+pub spec fn asides_of(reports: [Report]) -> [u8] { reports.flat_map(each => each.aside.bytes) }
+
+pub spec fn are_laid_out(reports: [Report], layout: Layout) -> Bool {
+  every each in reports { each.layout == layout }
+}
+
 pub spec fn times_listed(reports: [Report], line: Int) -> Int {
   reports.sum(each => each.event.times_listed(line))
 }
@@ -87,6 +97,11 @@ pub spec fn are_corrected_by(reports: [Report], corrections: Corrections?) -> Bo
   every each in reports { identical(each.corrections, corrections) }
 }
 
+// Whether standard error has taken some text, whole.
+pub spec fn has_written(text: [u8]) -> Bool {
+  text.is_empty() or any Stderr.write(bytes) returned :done { bytes == text }
+}
+
 pub data Listing { are_all_located: Bool, reports: ProofOnly<List<Report>> }
 
 pub fn print(
@@ -96,6 +111,9 @@ pub fn print(
   layout: Layout,
 ) -> Listing fails io.Error {
   claim if succeeds { io.printed() == joined(result.reports, layout) }
+  claim if succeeds {
+    are_laid_out(result.reports, layout) and has_written(asides_of(result.reports))
+  }
 
   // No batch is left out or printed twice.
   claim if succeeds {
@@ -120,6 +138,7 @@ pub fn print(
     invariant 0 <= done <= catalogue.event_count()
       and lists_the_first(catalogue, shown, done, locator)
     invariant io.printed() == joined(shown, layout) and are_corrected_by(shown, corrections)
+    invariant are_laid_out(shown, layout) and asides == asides_of(shown)
     invariant are_all_located == every each in shown { each.is_located }
     invariant io.write_stdout never failed
       and Console.print never called
@@ -128,7 +147,7 @@ pub fn print(
     count = min(batch_size, catalogue.event_count() - done)
     reports = batch(catalogue, done, count, locator, corrections, layout)
     io.write_stdout(batch_text(reports, layout, done > 0, proof_only(shown)))
-    asides.add(reports.map(each => each.aside).join(""))
+    asides.add(batch_asides(reports, proof_only(shown)))
     are_all_located = are_all_located and reports.all(each => each.is_located)
     spec shown = shown + reports
     done += count
@@ -157,7 +176,7 @@ fn batch(
   require first + count <= catalogue.event_count()
   claim result.size == count
     and every index in 0..count { is_about(result[index], catalogue, first + index, locator) }
-  claim are_corrected_by(result, corrections)
+  claim are_corrected_by(result, corrections) and are_laid_out(result, layout)
 
   var slots = List.filled<Report?>(count, none)
   slots.parallel_each((index, edit slot) => {
@@ -165,6 +184,7 @@ fn batch(
       slots[at] is some(made)
         and is_about(made, catalogue, first + at, locator)
         and identical(made.corrections, corrections)
+        and made.layout == layout
     }
 
     slot = Report(catalogue, first + index, locator, corrections, layout)
@@ -195,6 +215,14 @@ fn batch_text(
     text.add(each.text)
   }
 
+  text
+}
+
+fn batch_asides(reports: [Report], earlier: ProofOnly<List<Report>>) -> Text {
+  claim asides_of(earlier) + result == asides_of(earlier + reports)
+
+  var text = ""
+  for each in reports { text.add(each.aside) }
   text
 }
 

@@ -141,6 +141,12 @@ fn locate_all(
   // It prints the reports, and nothing else.
   claim if succeeds { io.printed() == listing.joined(result.reports, layout) }
 
+  // They're laid out as was asked, and the events that then have no row go to standard error.
+  claim if succeeds {
+    listing.are_laid_out(result.reports, layout)
+      and listing.has_written(listing.asides_of(result.reports))
+  }
+
   // Among them, each line of readings is listed exactly once, and no other line is.
   claim every contents: List<u8> {
     if succeeds and io.holds(old input.name, contents) {

@@ -156,6 +156,11 @@ pub fn printed_rms(entries: [Entry]) -> Seconds {
 }
 
 fn fit_summary(entries: [Entry]) -> Text {
+  spec count = used_predictions(entries).size
+  claim result.starts_with(
+    "Used {count} of {entries.size} readings, with an RMS residual of {printed_rms(entries)} s. "
+  )
+
   used = used_predictions(entries)
   nearest = used.map(each => each.distance_km).min() else panic("a location uses readings")
   "Used {used.size} of {entries.size} readings, with an RMS residual of {printed_rms(entries)} s. "
@@ -232,6 +237,8 @@ fn heading(event: Event) -> Text { "{title(event)}\n" }
 const not_located: Text = "NOT LOCATED: fewer than {location.min_picks} readings are usable.\n"
 
 fn warning_lines(found: Location) -> List<Text> {
+  claim result.size == found.warnings.size + found.rivals.size
+
   warnings = found.warnings.map(warning => "Warning: {warning_text(warning)}\n")
   warnings + found.rivals.map(rival => "Warning: {rival_text(rival)}\n")
 }
@@ -244,6 +251,7 @@ pub fn event_text(event: Event, corrections: Corrections? = none) -> Text {
   // An event's own verdict follows its own ranges, and one with no location shows none.
   claim if event.location is some(found) {
     result.starts_with(heading(event) + location_table(found) + verdict_text(found.verdict))
+      and result.contains(remarks(found, event.entries))
   } else {
     result == heading(event) + not_located + "\n" + entry_table(event.entries, corrections)
   }
