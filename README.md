@@ -48,6 +48,7 @@ Each file is CSV, with its column names on the first line. Other columns are ign
 | `--depth-span` | 10 km | The widest range of depths that counts as pinned down |
 | `--reach` | 300 km | How far to search each way from the first station reached |
 | `--max-depth` | 700 km | How deep to search |
+| `--catalogue` | | Print [a row of CSV](#a-catalogue-for-a-map) for each located event, in place of the reports |
 | `--learn` | | A new file, for corrections that are worked out from the readings |
 | `--rounds` | 20 | How many rounds `--learn` takes, from 1 to 100 |
 
@@ -86,6 +87,29 @@ This has limits. Only one exchange is tried at a time, so two wild readings can 
 ones blamed. Events with more than 12 usable readings aren't checked. And among four or five readings
 none is rejected as wild, so a wild one can pass unseen.
 
+## A catalogue for a map
+
+`--catalogue` prints CSV in place of the reports, with a row for each located event, in the same
+order. It works with every other option, and the exit codes are the same.
+
+    tables="--layers example/layers.csv --stations example/stations.csv"
+    tmp/locate $tables --catalogue example/readings.csv > tmp/map.csv
+
+That writes:
+
+    event,origin,latitude,longitude,depth_km,depth_from_km,depth_to_km,pinned,warnings,rms_s,used_lines,rejected_lines
+    opak-1,2027-01-07T22:13:19.984Z,-7.9606,110.4591,12.23,11.27,13.17,yes,0,0.039,2 3 4 5 6 8 9 10,7 11
+    opak-2,2027-01-07T22:46:40.091Z,-7.8968,110.4178,9.97,0.00,83.50,no,1,0.004,12 13 14 15,
+
+The name, time and numbers are as the report prints them. `depth_from_km` and `depth_to_km` are the
+ends of the range of depths, `pinned` says whether the depth is pinned down, and `warnings` counts
+the report's warnings. The last two columns are the readings' line numbers.
+
+An event that isn't located has no row. So that no reading goes unlisted, it gets a line on standard
+error, and its report says why each was rejected:
+
+    locate: Event opak-3: NOT LOCATED. Rejected lines: 16 17 18
+
 ## Station corrections
 
 The rock under a station makes it steadily late or early. `--corrections FILE` takes that off its
@@ -119,6 +143,8 @@ Learning starts from `--corrections`, or from 0. Each round locates every event,
 all the corrections at once:
 - An event teaches if it uses at least six readings and has no rival, unless its range reaches the
   edge of the search. Only its used readings teach.
+- But of those, an event that no source fits doesn't teach if its printed RMS residual is over three
+  times the median of them all. Large delays raise the median too, so they're still learned.
 - Where at least five readings of a station's phase teach, the mean of their printed residuals,
   weighted by one over the error squared, is added to its correction. The others stay.
 
@@ -126,8 +152,8 @@ This has limits:
 - The ranges take the corrections as exact.
 - A delay that always gets its readings rejected is never learned, and has to be given by hand.
 - If the events are all in one place, a delay can't be told from a shift of them all.
-- An event that nothing fits still teaches, so among few events it can spoil the corrections. If
-  one is still reported that way after learning, take it out and learn again.
+- A mixed-up event still teaches if it's within three times the median, as it is when half of the
+  events are as bad, or if its verdict isn't that no source fits, as with large errors.
 
 ## What's proved, and what's tested
 
@@ -160,9 +186,12 @@ out a panic. `stet prove --list-claims` prints the claims.
   across the batches of reports. The output is those events' reports and nothing else. Each report
   ends with a table that has a row for each entry, with its line number and `used` or `rejected`.
   The program exits with 0 just when every event is located, unless it was only asked for help.
+- **Proved:** With `--catalogue`, the output is the header and the located events' rows instead, and
+  each of an event's lines is in its row once, as used or rejected. If it has no row, they're all in
+  its line on standard error.
 - **Only tested:** That a CR alone hides no reading, since the proof's lines end at each LF. Also
   cutting a line into cells, that each reading ends up under the event that it names, and laying out
-  a table's rows as text.
+  a table's rows or a list of line numbers as text.
 
 ### Four usable readings (rule 4)
 - **Proved:** A location lists at least four readings as used, all usable, and no two of them are of
@@ -228,14 +257,25 @@ out a panic. `stet prove --list-claims` prints the claims.
   it saves, by the same parser as `--corrections` uses. Each residual that teaches is a used
   reading's, in an event with no rival. A round leaves a correction alone if under five readings
   were counted for it.
+- **Proved:** Of the events that may teach, one is left out just when nothing fits it and its RMS
+  residual is over three times the median. That never leaves them all out.
 - **Proved:** The program's only way to write a file is the library's `io.save_new`, which refuses a
   name that's taken. That's taken on trust. On a disk with neither hard links nor an exclusive
   rename, it could replace a file that another program made in the same instant.
-- **Only tested:** That the two runs print the same bytes, which events teach, the counts, the
-  means and the file's rows. `test/learning.py` works each round out again from the printed reports.
-  A simulation tries a full or failing disk, a kill, a power cut, and two runs at once.
+- **Only tested:** That the two runs print the same bytes, which events may teach, gathering their
+  verdicts and RMS residuals, the counts, the means and the file's rows. `test/learning.py` works
+  each round out again from the printed reports. A simulation tries a full or failing disk, a kill,
+  a power cut, and two runs at once.
 - Of 2,400 made-up events at 12 stations with P delays of about 0.15 s, learning cut the median miss
   in depth from 0.79 to 0.22 km, and the warnings that readings disagree from 2,122 to 0.
+
+### The catalogue (rules 12 and 13)
+- **Proved:** An event is located in the same way for a row as for a report. The row's name, time,
+  position, depths and RMS residual are the text that's in the report, it counts the warnings and
+  the rivals, and it says `yes` just when the report says that the depth is pinned down.
+- **Only tested:** The header's words, that the line numbers rise, that the report prints a line for
+  each warning that's counted, and that two runs with the same options get the same settings and
+  learn the same corrections. `test/sheet.py` copies each row out of its report, and compares them.
 
 ### Skipping trial sources
 - **Proved,** if each misfit is within its bounds: a cell that the grid's beam skips is beaten by
@@ -270,4 +310,5 @@ With AVX2 alone, the year takes twice as long. The bounds help little where a so
 lowest station, or where picks that are hours apart can't be rejected, so such events are slower.
 A small event that has lost a reading takes about half as long again, for its second look.
 `--learn` locates every event once in each round and once more for the reports, so by default it
-takes about 20 times as long.
+takes about 20 times as long. It holds a round's residuals until their median is known, which adds
+10 MB for the year.
