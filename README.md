@@ -150,6 +150,8 @@ all the corrections at once:
 
 This has limits:
 - The ranges take the corrections as exact.
+- It stops after its rounds, and doesn't say whether the corrections have settled. A delay of a
+  second can need far more than 20, so compare the depths with those from `--rounds 100`.
 - A delay that always gets its readings rejected is never learned, and has to be given by hand.
 - If the events are all in one place, a delay can't be told from a shift of them all.
 - A mixed-up event still teaches if it's within three times the median, as it is when half of the
@@ -160,10 +162,13 @@ This has limits:
 The numbers are those of the rules in NOTES.md. A proof covers the runs that finish, and doesn't rule
 out a panic. `stet prove --list-claims` prints the claims.
 
+No proof says that a location is near the true one. And two jobs are only tested, for every rule:
+passing the command's options on to the proved code, and laying out the proved figures as text.
+
 ### The earliest path (rule 1)
 - **Proved:** The paths considered include a head wave along every edge of a layer that's faster
-  than all the rock on the way to it. A ray's time is that of one of its paths, and none of its
-  other paths is earlier. That holds in every SIMD lane.
+  than all the rock on the way to it. Of the times worked out for those paths and the direct ray,
+  the earliest is taken, in every SIMD lane. Whether those times are right is rule 2.
 - **Where that stops:** Two shortcuts are taken on trust. The direct ray isn't shot if even a grazing
   one would be later than a head wave. And a head wave isn't timed short of the least critical
   distance for its band of depths. Speeds within a billionth of each other may count as equal.
@@ -190,8 +195,7 @@ out a panic. `stet prove --list-claims` prints the claims.
   each of an event's lines is in its row once, as used or rejected. If it has no row, they're all in
   its line on standard error.
 - **Only tested:** That a CR alone hides no reading, since the proof's lines end at each LF. Also
-  cutting a line into cells, that each reading ends up under the event that it names, and laying out
-  a table's rows or a list of line numbers as text.
+  cutting a line into cells, and that each reading ends up under the event that it names.
 
 ### Four usable readings (rule 4)
 - **Proved:** A location lists at least four readings as used, all usable, and no two of them are of
@@ -220,24 +224,24 @@ out a panic. `stet prove --list-claims` prints the claims.
   true depth in 972 of 1,000 events.
 
 ### The verdict on a depth (rule 6)
-- **Proved:** A report says that the depth is pinned down just when its own range of depths is no
-  wider than the limit, its ranges clear the floor and sides of the search, they leave little rock
-  unsearched above its top, its best source isn't a gross misfit, and no rival was found. If only
-  the last fails, it says that it isn't clear which reading is wild. The printed depths take in that
-  range, and are at most 20 m wider, for any depths within 10,000 km.
-- **Only tested:** Finding the ranges and the misfit, which is rule 5, passing the options on to the
-  search, and writing numbers as digits.
+- **Proved:** A report says that the depth is pinned down just when all of these hold:
+  - Its range of depths is no wider than `--depth-span`.
+  - Its ranges clear the floor and sides of the search, and leave little rock above it unsearched.
+  - Its readings scatter by no more than five times their errors.
+  - No rival was found. If only this fails, it says that it isn't clear which reading is wild.
+- **Proved:** The printed depths take in that range, and are at most 20 m wider.
+- **Only tested:** Finding the ranges and the scatter, which is rule 5.
 
 ### Which reading is wild (rule 7)
-- **Proved:** If a depth is pinned down among 12 or fewer usable readings, then every exchange of a
-  rejected reading and a used one was ruled out. Either a search of those readings fits worse than
-  the limit, or their times clash.
-- **Where that stops:** It's taken on trust that times which clash can't fit within the limit. And
-  a search can miss a fit, as under rule 5.
-- **Only tested:** That shortcut, the limit's formula, taking readings back and changing their
-  places, and that the warnings name just the rivals. Of 3,000 made-up events with P and S at three
-  stations and one wild reading, 355 lost a sound reading, and none of those was pinned down over
-  3 km from the true depth.
+- **Proved:** If a depth is pinned down among 12 or fewer usable readings, then each reading that was
+  rejected as wild was tried in place of each used one. Either a search found nothing that fits
+  almost as well, or a quick check found times too far apart for any source.
+- **Where that stops:** A search can miss a fit, as under rule 5. And a wild reading can fit better
+  than a sound one, so the wrong one may be rejected, or none, and a wrong depth be pinned down.
+- **Only tested:** That quick check, the formula for "almost as well", taking readings back and
+  changing their places, and that the warnings name just the rivals. Of 3,000 made-up events with P
+  and S at three stations and one wild reading, 355 lost a sound reading, and none of those was
+  pinned down over 3 km from the true depth. It can happen, though: see REVIEWS.md.
 
 ### Fitted to the readings that are used (rule 8)
 - **Proved:** A location's best point and its chi-square are exactly what a fresh search finds from
@@ -250,22 +254,24 @@ out a panic. `stet prove --list-claims` prints the claims.
   one's own correction taken off its time, and nothing else changed.
 - **Only tested:** That the whole event then equals the one from times that were edited by hand,
   though the code that locates it is never shown a correction. Also reading the file of corrections,
-  and the numbers in the new column.
+  looking up the one for a station and phase, and the numbers in the `correction s` column.
 
 ### Learning them (rules 10 and 11)
 - **Proved:** The reports of `--learn` go by the corrections that are read back from the text that
-  it saves, by the same parser as `--corrections` uses. Each residual that teaches is a used
-  reading's, in an event with no rival. A round leaves a correction alone if under five readings
-  were counted for it.
-- **Proved:** Of the events that may teach, one is left out just when nothing fits it and its RMS
-  residual is over three times the median. That never leaves them all out.
+  it saves, by the same parser as `--corrections` uses.
+- **Proved,** each as a separate step of a round:
+  - An event offers only its used readings' residuals, and none if it has a rival.
+  - Of the events that may teach, one is left out just when nothing fits it and its RMS residual is
+    over three times the median. That never leaves them all out.
+  - A correction is left alone if under five readings were counted for it.
+- **Where that stops:** Nothing proves that the corrections settle, or come near the true delays.
 - **Proved:** The program's only way to write a file is the library's `io.save_new`, which refuses a
   name that's taken. That's taken on trust. On a disk with neither hard links nor an exclusive
   rename, it could replace a file that another program made in the same instant.
-- **Only tested:** That the two runs print the same bytes, which events may teach, gathering their
-  verdicts and RMS residuals, the counts, the means and the file's rows. `test/learning.py` works
-  each round out again from the printed reports. A simulation tries a full or failing disk, a kill,
-  a power cut, and two runs at once.
+- **Only tested:** That the two runs print the same bytes, putting those steps together into a round,
+  which events may teach, the counts, the means and the file's rows. `test/learning.py` works each
+  round out again from the printed reports. A simulation tries a full or failing disk, a kill, a
+  power cut, and two runs at once.
 - Of 2,400 made-up events at 12 stations with P delays of about 0.15 s, learning cut the median miss
   in depth from 0.79 to 0.22 km, and the warnings that readings disagree from 2,122 to 0.
 
@@ -278,14 +284,15 @@ out a panic. `stet prove --list-claims` prints the claims.
   learn the same corrections. `test/sheet.py` copies each row out of its report, and compares them.
 
 ### Skipping trial sources
-- **Proved,** if each misfit is within its bounds: a cell that the grid's beam skips is beaten by
-  more than a beam of others, and one that it keeps unscored is among the best. The bars for the
-  best sample, and for a step in the search for outliers, are ones that some source is sure to meet.
-- **Only tested:** The bounds themselves, gathering a shell's cells and scoring those in doubt, and
-  the other skips: hopeless cells, samples that can't be outermost, and a least-squares descent's
-  points. On random events, every number is that of the plain version in `src/plain/`, to the last
-  bit. That version skips nothing, but it's given the ladder's points, and the chi-squares for the
-  second look at a small event.
+To [save time](#speed), the search skips most trial sources, going by cheap bounds on their misfit.
+- **Proved,** if those bounds are right: when the grid picks its best cells to look at more closely,
+  it skips none that belongs among them, and keeps none unscored that doesn't. And when it picks a
+  starting point, or a step in the search for outliers, it skips only by a standard that some source
+  is sure to meet.
+- **Only tested:** The bounds, the other skips, and so that skipping changes no answer. On random
+  events, every number is that of the plain version in `src/plain/`, to the last bit. That version
+  skips nothing, but it's given the ladder's points, and the chi-squares for the second look at a
+  small event.
 - The picks' rounding errors are added as if they all went the worst way. The allowance for each one
   comes from measurement, and isn't proved. Of 27 million scores, with up to 480 picks, none used
   over 0.71 of its bound. One beyond it could end a search at another point that fits about as well.
