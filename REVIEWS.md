@@ -1,5 +1,70 @@
 # Reviews
 
+## 2027-01-08, a second review (99eba44)
+
+### One bug: with errors of a few milliseconds, a wrong depth is often pinned down
+Use the example's layers and stations, `--error 0.002`, and these readings:
+
+    event,station,phase,time
+    q,WATE,P,2027-01-07T00:00:06.480Z
+    q,WATE,S,2027-01-07T00:00:11.240Z
+    q,PRAM,P,2027-01-07T00:00:06.439Z
+    q,PRAM,S,2027-01-07T00:00:11.169Z
+    q,BARO,P,2027-01-07T00:00:03.998Z
+    q,BARO,S,2027-01-07T00:00:06.934Z
+
+- **The right answer** is a range from about 0.3 to 12.8 km, and `DEPTH NOT PINNED DOWN`. These are
+  the times from a source 12.7 km beneath -8.045, 110.404, and `test/reference.py` agrees with each
+  to under half a millisecond. So that source fits almost as well as any can (rules 5 and 6).
+- **The program** gives 0.33 to 0.40 km and `The depth is pinned down.` It has one warning, that no
+  station is close. With `--error 0.005`, it gives 0.28 to 12.83 km, not pinned down.
+- **With no warning at all:** make the seconds 03.361, 05.825, 06.062, 10.513, 06.739 and 11.688,
+  from 1.7 km beneath -7.945, 110.275. The range should take in 1.7 km, but it's 9.31 to 9.48 km,
+  pinned down. With `--max-depth 5`, the program itself finds 1.70 km, with an RMS residual of 0.000.
+
+The owner accepts a rare miss, which NOTES.md puts at one event in 5,000. This is up to one in nine.
+Of 2,000 events with P and S at three stations, and times right to the millisecond, these many were
+pinned down with the true depth over 1 km outside the range:
+
+| `error_s` | 0.01 | 0.005 | 0.003 | 0.002 | 0.001 |
+|-|-|-|-|-|-|
+| WATE, PRAM and BARO, with sources 1 to 30 km deep | 0 | 0 | 6 | 47 | 131 |
+| A volcano, where none of the misses had a warning | 0 | 4 | 145 | 220 | 231 |
+
+With noise of 0.002 s added, the 47 was 50. The volcano has one layer, `-2.9,3.0,1.7`, and stations
+`TOP,-7.541,110.446,2900`, `MID,-7.560,110.430,1500` and `LOW,-7.570,110.470,1100`. Its sources were
+-1 to 2 km deep. For one at 1 km beneath -7.56, 110.45, the P and S times are 1.484 and 2.619 s,
+1.112 and 1.962 s, and 1.080 and 1.907 s. With errors of 0.003, that's pinned down at -2.85 to
+-2.80 km.
+
+It's rarer with more stations. Where a third of the readings had errors of 0.001 and the rest 0.1,
+it was 6 of 4,000 events with exact P and S at five or eight stations.
+
+### For the owner to decide, worst first
+1. **One misplaced station can get a sound one rejected, with no warning.** README.md names this gap:
+   only one exchange is tried at a time. I listed WONO at -7.866 for -7.966, and made 2,000 events
+   with P and S at the example's first four stations, with errors of 0.05 s. Of those, 52 were pinned
+   down with no warning and the true depth over 3 km outside the range, against none without the
+   slip. In 43, both readings of a sound station were rejected. With five stations it was 9, against
+   3. Should a whole station count as a rival of another?
+2. **A misspelt `error_s` column is silently ignored,** as any other column is, so every reading gets
+   the default. Give `opak-1` errors of 0.5 and 1 s, and its depth is 0.00 to 21.47 km, not pinned
+   down. Head the column `Error_s`, and it's pinned down at 10.93 to 13.44 km. A report doesn't show
+   which errors were used. Should it, or should a near miss of that name get a warning?
+
+### What else was tried
+- **Known answers,** from a separate solver, for over 350,000 events: two to 14 stations, networks 2
+  to 240 km wide, boreholes, slow layers, mixed errors up to 100 s, and `--reach` and `--max-depth` up
+  to 6371. With exact times and errors of 0.01 s or more, misses were within rule 5's rare ones.
+- **Slips:** years from 0000 to 9999 in one reading, local time at one or two stations, swapped
+  phases or station codes, a latitude without its sign, and one station under two codes. Nothing
+  panicked or was slow. With four or five stations, two swapped codes often gave a wrong depth, as
+  in case 1.
+- **Text and places:** 16 forms of time, doubled columns, short and long rows and decimal commas in
+  the tables, escape codes in a station's name, odd paths for `--learn`, both poles and longitude 360.
+- **Order:** shuffling the lines changed no verdict, and no learned correction. Learning for 7 rounds
+  and then 13 more wrote the same file as 20. One core printed the same bytes as four.
+
 ## 2027-01-08, after `--catalogue` (a7bff1c)
 
 **No bug was found.** The cases below follow the rules as they're written, but could hurt a user.
