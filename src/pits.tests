@@ -109,3 +109,13 @@ test "a pit far from the best epicentre, or only just within the limit, is found
   set_time_limit(120s)
   check_ordinary_crust(each(6517, 5122, 5391))
 }
+
+fn check_sharp_picks(seed: u32) {
+  var rng = random.new(seed)
+  check_scene(quakes.sharp_scene(edit rng))
+}
+
+test "nothing is missed, however small the errors are" (seed: u32) {
+  set_time_limit(120s)
+  check_sharp_picks(seed)
+}

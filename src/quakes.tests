@@ -241,6 +241,57 @@ pub fn inverted_scene(edit rng: random.Rng) -> Scene {
   Scene { locator: Locator { model, volume, depth_span: 10_000.0 }, source, picks }
 }
 
+// P and S at three stations, which often fit two sources equally well. The rock is the ordinary
+// crust, or else a volcano whose stations are far apart in height, and whose ash may be slow.
+fn sparse_scene(edit rng: random.Rng) -> Scene {
+  speed = 1.5 + 2.5 * rng.float()
+  volcano = Model { layers: [Layer { top: -3000, p_speed: speed, s_speed: speed / 1.75 }] }
+  (model, radius, highest, deepest) = if rng.chance(0.5) {
+    (crust, 30_000, 300, 30_000)
+  } else {
+    (volcano, 3000, 3000, 2000)
+  }
+
+  source = Point {
+    east: rng.between(-radius, radius),
+    north: rng.between(-radius, radius),
+    depth: rng.between(model.surface(), deepest),
+  }
+
+  var picks = List<Pick>()
+  for _ in 0..3 {
+    site = place(km(rng.between(-radius, radius)), km(rng.between(-radius, radius)))
+    station = Station { place: site, depth: -rng.below(highest) }
+    for phase in Phase.all {
+      picks.push(Pick { station, phase, time: origin_time, error: 0.1 })
+    }
+  }
+
+  volume = Volume { ..locator.volume, top: model.surface() }
+  Scene { locator: Locator { ..locator, model, volume }, source, picks }
+}
+
+// A noisy event whose errors are from 0.001 to 0.01 s, and lean toward the least. In some, a few
+// picks have any larger error that's allowed. The times are rounded to a millisecond.
+pub fn sharp_scene(edit rng: random.Rng) -> Scene {
+  var scene = if rng.chance(0.7) { sparse_scene(edit rng) } else { inverted_scene(edit rng) }
+  (model, source) = (copy scene.locator.model, scene.source)
+  epicentre = place(km(source.east), km(source.north)).position()
+  (sharp, blunt) = (0.001 * 10.0.pow(rng.float().powi(2)), 0.01 * 1e5.pow(rng.float().powi(2)))
+  blunt_share = if rng.chance(0.7) { 0.0 } else { 0.4 }
+  for edit pick in scene.picks {
+    pick.error = if rng.chance(blunt_share) { blunt } else { sharp }
+    distance = F64(globe.distance_km(epicentre, pick.station.place.position()))
+    seconds =
+      plain_rays.earliest_time(model, pick.phase, source.depth, pick.station.depth, distance)
+    late = Duration.from_float_seconds((seconds + pick.error * rng.normal()).round_to(3))
+      else panic("a travel time is finite")
+    pick.time = origin_time + late
+  }
+
+  scene
+}
+
 // Measures from the first station reached, as a location's points do.
 pub fn scorer_for(picks: [Pick], model: Model) -> Scorer {
   from model
