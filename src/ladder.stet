@@ -160,13 +160,7 @@ simd fn newton_steps(
   for index, target in scorer.targets {
     (rays, (site_east, site_north)) = (scorer.volley.rays[index], sites[target.site])
     for k in 0..lanes {
-      slowness = if rays.head_slowness[k] > 0.0 {
-        rays.head_slowness[k]
-      } else {
-        rays.direct_slowness[k]
-      }
-
-      per_km = F64(slowness / (rays.distance[k] + 0.001))
+      per_km = F64(rays.slowness(k) / (rays.distance[k] + 0.001))
       (dx, dy) =
         (per_km * (F64(east[k]) * 0.001 - site_east), per_km * (F64(north[k]) * 0.001 - site_north))
       (wx, wy) = (target.weight * dx, target.weight * dy)

@@ -58,7 +58,7 @@ pub type Scorer {
   phase_weights: [F64; 2],  // how much the picks of each phase count for in the norm
   sorter: Sorter,
   pub readonly half_sorter: Sorter,
-  receivers: List<Receiver>,
+  pub readonly receivers: List<Receiver>,
   lowest_station: Depth,
   pub readonly bands: List<Fans> = [],
   bands_made: Size = 0,

@@ -454,6 +454,11 @@ pub type Rays {
   direct_time: ProofOnly<Row?> = proof_only(none),  // none until it has landed
 }
 
+// The slowness of a lane's earliest arrival.
+pub inline fn Rays.slowness(self, k: masks.Lane16) -> F32 {
+  if @head_slowness[k] > 0.0 { @head_slowness[k] } else { @direct_slowness[k] }
+}
+
 // The numbers that depend on each lane's last leg. The first two are only set if it's slow.
 data LastRows { spread: Row = zeros, vertical_time: Row = zeros, fast_thickness: Row = zeros }
 
