@@ -8,7 +8,6 @@ import ./plain/second_look
 import ./plain/wild_picks
 import ./quakes { close_sites, exact_picks, locator }
 import ./readings { Status }
-import ./ladder
 import ./report
 
 type Name = first | second
@@ -231,8 +230,7 @@ fn check_against_plain(scene: quakes.Scene) {
   kept = second_look.used(scene.picks, rejected).map(at => scene.picks[at])
   (scorer, volume) = (wild_picks.scorer_for(kept, scene.locator), scene.locator.volume)
   var tuned = quakes.scorer_for(kept, scene.locator.model)
-  plain =
-    ranges.solve(scorer, volume, (best, limit) => ladder.rivals(edit tuned, volume, best, limit))
+  plain = ranges.solve(scorer, volume, edit tuned)
   expect event.location?.solution == plain
   for index, pick in scene.picks {
     prediction = scores.predict(scorer.source(plain.best), scene.locator.model, pick)
@@ -256,6 +254,12 @@ test "an event under a slow layer matches the plain version" (seed: u32) {
   set_time_limit(120s)
   var rng = random.new(seed)
   check_against_plain(quakes.inverted_scene(edit rng))
+}
+
+test "an event with sharp picks matches the plain version" (seed: u32) {
+  set_time_limit(120s)
+  var rng = random.new(seed)
+  check_against_plain(quakes.sharp_scene(edit rng))
 }
 
 test "an event whose best fit or range comes from the ladder matches the plain version" {

@@ -17,7 +17,7 @@ const last_layer_span = 30_000
 const most_steps = 12
 
 // A layer's rungs, from the top down. A depth on a boundary goes with the layer above.
-fn rungs(model: Model, volume: Volume, layer: Size) -> List<Int> {
+pub fn rungs(model: Model, volume: Volume, layer: Size) -> List<Int> {
   top = model.layers[layer].top
   bottom = if layer + 1 < model.layers.size { model.bottom(layer) } else { top + last_layer_span }
   (first, last) = (max(top + Int(layer > 0), volume.top), min(bottom, volume.floor))

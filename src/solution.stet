@@ -1,5 +1,6 @@
 // The best source for an event, with the range of sources that fit almost as well.
 import ./descent { Axis, Edge, End, Region, Walker }
+import ./dives
 import ./guide { Guide }
 import ./ladder
 import ./misfit { Scorer, Source, Trial }
@@ -52,8 +53,10 @@ pub fn Search.new(take scorer: Scorer, volume: Volume) -> Search {
   start = samples.best(edit scorer)
   var guide = Guide()
   var best = search.settle(edit scorer, edit guide, volume, start)
-  points = ladder.rivals(edit scorer, volume, best.point, misfit_limit(best.misfit, pick_count))
-  rivals = scorer.score(points)
+  limit = misfit_limit(best.misfit, pick_count)
+  on_ladder = ladder.rivals(edit scorer, volume, best.point, limit)
+  in_pits = dives.pits(edit scorer, volume, best.point, limit)
+  rivals = scorer.score(on_ladder + in_pits)
   if rivals.min_by(trial => trial.misfit) is some(rival)
       and rival.misfit < best.misfit - clear_lead {
     best = search.settle(edit scorer, edit guide, volume, rival)

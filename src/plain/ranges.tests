@@ -1,5 +1,7 @@
 // The best source and its range, from a search that scores every point that it comes across.
-import ../misfit { Point, Trial }
+import ../dives
+import ../ladder
+import ../misfit { Trial }
 import ../search { Volume }
 import ../solution { Solution, Span }
 import ./grids
@@ -81,12 +83,14 @@ fn Region.span(self, axis: Axis) -> Span {
   Span { low: @edge(axis, :low), high: @edge(axis, :high) }
 }
 
-// `rivals_of` gives more points to try, from the best so far and a limit. The ladder that finds
-// them has no plain version, and pits.tests checks it.
-pub fn solve(scorer: Scorer, volume: Volume, rivals_of: fn(Point, F64) -> List<Point>) -> Solution {
+// The ladder and the dives give more points to try, by the tuned scorer. They have no plain
+// version, and pits.tests checks them.
+pub fn solve(scorer: Scorer, volume: Volume, edit tuned: misfit.Scorer) -> Solution {
   var samples = grids.narrow(scorer, volume, least => misfit_limit(least, scorer.pick_count()))
   var best = grids.settle(scorer, volume, grids.best_of(samples))
-  var rivals = scorer.score(rivals_of(best.point, misfit_limit(best.misfit, scorer.pick_count())))
+  first_limit = misfit_limit(best.misfit, scorer.pick_count())
+  var rivals = scorer.score(ladder.rivals(edit tuned, volume, best.point, first_limit))
+  rivals.append(scorer.score(dives.pits(edit tuned, volume, best.point, first_limit)))
   if rivals.any(rival => rival.misfit < best.misfit - 0.01) {
     best = grids.settle(scorer, volume, grids.best_of(rivals))
   }
