@@ -8,6 +8,7 @@ import ./grid { finest_cell }
 import ./ladder
 import ./layers { km }
 import ./misfit { Point, Scorer, Trial }
+import ./rows { lanes }
 import ./search { Volume }
 
 // In seconds. A smaller error is sharp in any rock.
@@ -175,6 +176,42 @@ pub fn pits(edit scorer: Scorer, volume: Volume, best: Point, limit: F64) -> Lis
   for layer in 0..scorer.model.layers.size {
     if not may_hide_pits(scorer, layer) { continue }
     found.append(dive(divers_for(scorer, volume, layer, best), edit scorer, limit))
+  }
+
+  found
+}
+
+fn outermost(points: [Point], axis: Size, sign: Int) -> Point? {
+  points.max_by(point => sign * coordinates(point)[axis])
+}
+
+// Goes from a point that fits, as far toward one end of an axis as still fits. Each round dives
+// behind walls that are 1, 2, 4 and more metres further out.
+fn tip(edit scorer: Scorer, room: Room, start: Point, axis: Size, sign: Int, limit: F64) -> Point {
+  var reached = start
+  loop {
+    var divers = List<Diver>()
+    for power in 0..lanes {
+      wall = coordinates(reached)[axis] + sign * (1 << power)
+      (low, high) = if sign > 0 { (wall, room.high[axis]) } else { (room.low[axis], wall) }
+      if low <= high { divers.push(Diver(reached, room.between(axis, low, high))) }
+    }
+
+    reached = outermost(dive(divers, edit scorer, limit), axis, sign) else return reached
+  }
+}
+
+// Takes some points that fit within a limit, and returns the tips of the outermost ones' pits,
+// where those may be too thin for a walker's grid to follow.
+pub fn tips(edit scorer: Scorer, volume: Volume, fits: [Point], limit: F64) -> List<Point> {
+  var found = List<Point>()
+  for axis in 0..3 {
+    for sign in [-1, 1] {
+      start = outermost(fits, axis, sign) else continue
+      if may_hide_pits(scorer, scorer.band(start.depth).layer) {
+        found.push(tip(edit scorer, Room.of(volume), start, axis, sign, limit))
+      }
+    }
   }
 
   found

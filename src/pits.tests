@@ -119,3 +119,13 @@ test "nothing is missed, however small the errors are" (seed: u32) {
   set_time_limit(120s)
   check_sharp_picks(seed)
 }
+
+test "a pit that slips between the cells and the rungs is found" {
+  set_time_limit(120s)
+  check_sharp_picks(13_009_278)
+}
+
+test "the range reaches the tip of a pit that's too thin to walk along" {
+  set_time_limit(120s)
+  check_sharp_picks(each(443, 908, 2372, 4481))
+}

@@ -110,16 +110,16 @@ fn Search.push_out(edit self, edges: [Edge], leaders: [Leader]) -> List<F64> {
   farthest
 }
 
-// Starts from the outermost sample at each edge, and again from any rival that lies beyond where
-// that led. Returns each edge's coordinate.
+// Starts from the outermost sample at each edge, and again from any rival or tip of a pit that lies
+// beyond where that led. Returns each edge's coordinate.
 fn Search.find_edges(edit self, edges: [Edge], limit: F64) -> List<F64> {
   var leaders = List.filled(edges.size, Leader { trial: @best, advance: -F64.infinity() })
   @samples.each_outer(edit @scorer, limit, trial => challenge(edit leaders, edges, trial))
   challenge(edit leaders, edges, @best)
   var farthest = @push_out(edges, leaders)
-  for rival in @rivals {
-    if rival.misfit <= limit { challenge(edit leaders, edges, rival) }
-  }
+  fits = @rivals.filter(rival => rival.misfit <= limit) + [@best]
+  tips = dives.tips(edit @scorer, @volume, fits.map(fit => fit.point), limit)
+  for trial in fits + @scorer.score(tips) { challenge(edit leaders, edges, trial) }
 
   for index, leader in leaders {
     if leader.advance > farthest[index] { farthest[index] = @push_out([edges[index]], [leader])[0] }

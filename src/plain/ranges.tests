@@ -99,6 +99,8 @@ pub fn solve(scorer: Scorer, volume: Volume, edit tuned: misfit.Scorer) -> Solut
   samples.retain(trial => trial.misfit <= limit)
   samples.push(best)
   rivals.retain(trial => trial.misfit <= limit)
+  fits = rivals.map(trial => trial.point) + [best.point]
+  rivals.append(scorer.score(dives.tips(edit tuned, volume, fits, limit)))
 
   region = Region { scorer, volume, best, limit, samples, rivals }
   Solution {
