@@ -932,3 +932,58 @@ test "large delays are learned though nothing fits, but not from a mixed-up even
     expect run_command("--catalogue --corrections out {tables} readings") == sheet_of(rows)
   })
 }
+
+test "a row shows that stations in a line leave the epicentre in doubt" with scenarios {
+  in_a_line = """
+    station,latitude,longitude,elevation_m
+    L0,-7.9,110.2,100
+    L1,-7.8997,110.3,100
+    L2,-7.9,110.4,100
+    L3,-7.8997,110.5,100
+    L4,-7.9,110.6,100
+    """
+  input = """
+    event,station,phase,time,error_s
+    e0,L0,P,2027-01-01T00:10:06.119Z,0.05
+    e0,L0,S,2027-01-01T00:10:10.517Z,0.05
+    e0,L1,P,2027-01-01T00:10:04.919Z,0.05
+    e0,L1,S,2027-01-01T00:10:08.518Z,0.05
+    e0,L2,P,2027-01-01T00:10:04.263Z,0.05
+    e0,L2,S,2027-01-01T00:10:07.531Z,0.05
+    e0,L3,P,2027-01-01T00:10:04.555Z,0.05
+    e0,L3,S,2027-01-01T00:10:07.915Z,0.05
+    e0,L4,P,2027-01-01T00:10:05.583Z,0.05
+    e0,L4,S,2027-01-01T00:10:09.662Z,0.05
+    e1,L0,P,2027-01-01T00:10:06.493Z,0.05
+    e1,L0,S,2027-01-01T00:10:11.299Z,0.05
+    e1,L1,P,2027-01-01T00:10:05.211Z,0.05
+    e1,L1,S,2027-01-01T00:10:09.043Z,0.05
+    e1,L2,P,2027-01-01T00:10:04.430Z,0.05
+    e1,L2,S,2027-01-01T00:10:07.698Z,0.05
+    e1,L3,P,2027-01-01T00:10:04.473Z,0.05
+    e1,L3,S,2027-01-01T00:10:07.656Z,0.05
+    e1,L4,P,2027-01-01T00:10:05.240Z,0.05
+    e1,L4,S,2027-01-01T00:10:09.084Z,0.05
+    e2,L0,P,2027-01-01T00:10:06.664Z,0.05
+    e2,L0,S,2027-01-01T00:10:11.544Z,0.05
+    e2,L1,P,2027-01-01T00:10:05.327Z,0.05
+    e2,L1,S,2027-01-01T00:10:09.239Z,0.05
+    e2,L2,P,2027-01-01T00:10:04.486Z,0.05
+    e2,L2,S,2027-01-01T00:10:07.741Z,0.05
+    e2,L3,P,2027-01-01T00:10:04.409Z,0.05
+    e2,L3,S,2027-01-01T00:10:07.698Z,0.05
+    e2,L4,P,2027-01-01T00:10:05.122Z,0.05
+    e2,L4,S,2027-01-01T00:10:08.837Z,0.05
+    """
+  expected = """
+    event,origin,latitude,longitude,depth_km,depth_from_km,depth_to_km,pinned,warnings,rms_s,used_lines,rejected_lines,south_km,north_km,west_km,east_km
+    e0,2027-01-01T00:09:59.994Z,-7.6948,110.4200,2.91,1.55,17.06,no,1,0.030,2 3 4 5 6 7 8 9 10 11,,45.61,0.61,0.26,0.26
+    e1,2027-01-01T00:10:00.014Z,-7.7014,110.4493,8.72,1.76,17.32,no,1,0.018,12 13 14 15 16 17 18 19 20 21,,45.01,1.40,0.30,0.28
+    e2,2027-01-01T00:10:00.012Z,-8.0640,110.4601,15.91,2.13,17.92,no,0,0.027,22 23 24 25 26 27 28 29 30 31,,5.17,41.34,0.31,0.33
+    """
+  with_example(() => {
+    write_file("stations", in_a_line)
+    expect run_command("--catalogue {tables} -", input: input)
+      == CommandResult { stdout: "{expected}\n" }
+  })
+}
