@@ -39,6 +39,10 @@ fn copied_by_hand(text: Str) -> List<Text> {
     words[7 + warnings][10],
     used.map(line => line.trim().cut(' ').0).join(" "),
     rejected.map(line => line.trim().cut(' ').0).join(" "),
+    words[2][2],
+    words[2][6],
+    words[3][2],
+    words[3][6],
   ]
 }
 

@@ -25,7 +25,7 @@ fn rejected_lines(entries: [Entry]) -> List<Int> {
 fn spaced(lines: [Int]) -> Text { lines.map(line => "{line}").join(" ") }
 
 fn sheet_cells(event: Event, found: Location) -> List<Text> {
-  claim result.size == 12
+  claim result.size == 16
 
   // The name, the time and the numbers are the ones in the report's own heading and table.
   claim event.name.is_empty() or heading(event) == "Event {result[0]}\n"
@@ -34,6 +34,8 @@ fn sheet_cells(event: Event, found: Location) -> List<Text> {
   claim shown[1][0] == "latitude" and shown[1][1] == result[2]
   claim shown[2][0] == "longitude" and shown[2][1] == result[3]
   claim shown[3][1] == "{result[4]} km" and shown[3][2] == "{result[5]} to {result[6]} km"
+  claim shown[1][2] == "{result[12]} km south to {result[13]} km north"
+  claim shown[2][2] == "{result[14]} km west to {result[15]} km east"
   claim result[9] == "{printed_rms(event.entries)}"
 
   // It says yes just when the report does.

@@ -38,6 +38,8 @@ def row_of(report):
         *find(r"RMS residual of (\S+) s"),
         lines_in(report, "used"),
         lines_in(report, "rejected: .*"),
+        *find(r"^latitude .* (\S+) km south to (\S+) km north$"),
+        *find(r"^longitude .* (\S+) km west to (\S+) km east$"),
     ]
 
 
@@ -65,7 +67,7 @@ def check_sheet(event_count):
         if "NOT LOCATED" in report
     ]
 
-    cells = [cell for row in rows for cell in row[-2:]] + [lines for _, lines in rowless]
+    cells = [cell for row in rows for cell in row[10:12]] + [lines for _, lines in rowless]
     assert sorted(map(int, " ".join(cells).split())) == list(range(2, len(readings) + 2))
 
 
