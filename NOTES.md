@@ -37,7 +37,8 @@
 10. The reports that `--learn` prints are, byte for byte, those that `--corrections` gives with the
     file that it wrote.
 11. No existing file is ever changed.
-12. A row of `--catalogue` never disagrees with the report that the same event gets without it.
+12. A row of `--catalogue` never disagrees, in any column, with the report that the same event gets
+    without it.
 13. A row says `yes` just when that report says that the depth is pinned down.
 
 ## Other rules

@@ -97,13 +97,15 @@ order. It works with every other option, and the exit codes are the same.
 
 That writes:
 
-    event,origin,latitude,longitude,depth_km,depth_from_km,depth_to_km,pinned,warnings,rms_s,used_lines,rejected_lines
-    opak-1,2027-01-07T22:13:19.984Z,-7.9606,110.4591,12.23,11.27,13.17,yes,0,0.039,2 3 4 5 6 8 9 10,7 11
-    opak-2,2027-01-07T22:46:40.091Z,-7.8968,110.4178,9.97,0.00,83.50,no,1,0.004,12 13 14 15,
+    event,origin,latitude,longitude,depth_km,depth_from_km,depth_to_km,pinned,warnings,rms_s,used_lines,rejected_lines,south_km,north_km,west_km,east_km
+    opak-1,2027-01-07T22:13:19.984Z,-7.9606,110.4591,12.23,11.27,13.17,yes,0,0.039,2 3 4 5 6 8 9 10,7 11,0.44,0.44,0.39,0.39
+    opak-2,2027-01-07T22:46:40.091Z,-7.8968,110.4178,9.97,0.00,83.50,no,1,0.004,12 13 14 15,,3.07,3.06,0.89,0.89
 
 The name, time and numbers are as the report prints them. `depth_from_km` and `depth_to_km` are the
 ends of the range of depths, `pinned` says whether the depth is pinned down, and `warnings` counts
-the report's warnings. The last two columns are the readings' line numbers.
+the report's warnings. `used_lines` and `rejected_lines` are the readings' line numbers. The last
+four columns say how far each way the epicentre could be. Look at them even where the depth is
+pinned down: stations in a line can't tell which side of it a source is on.
 
 An event that isn't located has no row. So that no reading goes unlisted, it gets a line on standard
 error, and its report says why each was rejected:
@@ -277,8 +279,9 @@ passing the command's options on to the proved code, and laying out the proved f
 
 ### The catalogue (rules 12 and 13)
 - **Proved:** An event is located in the same way for a row as for a report. The row's name, time,
-  position, depths and RMS residual are the text that's in the report, it counts the warnings and
-  the rivals, and it says `yes` just when the report says that the depth is pinned down.
+  position, depths, distances each way and RMS residual are the text that's in the report, it counts
+  the warnings and the rivals, and it says `yes` just when the report says that the depth is pinned
+  down.
 - **Only tested:** The header's words, that the line numbers rise, that the report prints a line for
   each warning that's counted, and that two runs with the same options get the same settings and
   learn the same corrections. `test/sheet.py` copies each row out of its report, and compares them.

@@ -648,14 +648,14 @@ test "a mixed-up event teaches nothing, and the rest learn as they would without
       81  BARO     S      20.4  direct     8.177         0.103       0.967  used
     """
   rows = """
-    e1,2027-01-01T00:10:00.082Z,-7.9501,110.4572,10.49,9.56,11.40,yes,0,0.010,2 3 4 5 6 7 8 9 10 11,
-    e2,2027-01-01T00:20:00.117Z,-7.8593,110.3283,4.51,2.13,6.46,yes,1,0.033,12 13 14 15 16 17 18 19 20 21,
-    e3,2027-01-01T00:30:00.130Z,-8.0197,110.5153,13.35,12.24,14.42,yes,0,0.016,22 23 24 25 26 27 28 29 30 31,
-    e4,2027-01-01T00:40:00.109Z,-7.8215,110.4666,8.42,7.16,9.54,yes,0,0.024,32 33 34 35 36 37 38 39 40 41,
-    e5,2027-01-01T00:50:00.059Z,-7.9321,110.5462,5.93,2.48,7.38,yes,0,0.013,42 43 44 45 46 47 48 49 50 51,
-    e6,2027-01-01T01:00:00.138Z,-7.9001,110.2705,10.80,9.54,11.97,yes,0,0.045,52 53 54 55 56 57 58 59 60 61,
-    e7,2027-01-01T01:10:00.113Z,-7.9915,110.4065,16.79,15.97,17.69,yes,0,0.030,62 63 64 65 66 67 68 69 70 71,
-    mixed,2027-01-01T01:19:58.803Z,-7.9498,110.4904,17.31,0.00,37.89,no,1,1.334,72 73 74 75 76 77 78 79 80 81,
+    e1,2027-01-01T00:10:00.082Z,-7.9501,110.4572,10.49,9.56,11.40,yes,0,0.010,2 3 4 5 6 7 8 9 10 11,,0.38,0.38,0.33,0.33
+    e2,2027-01-01T00:20:00.117Z,-7.8593,110.3283,4.51,2.13,6.46,yes,1,0.033,12 13 14 15 16 17 18 19 20 21,,0.43,0.43,0.29,0.29
+    e3,2027-01-01T00:30:00.130Z,-8.0197,110.5153,13.35,12.24,14.42,yes,0,0.016,22 23 24 25 26 27 28 29 30 31,,0.41,0.41,0.46,0.47
+    e4,2027-01-01T00:40:00.109Z,-7.8215,110.4666,8.42,7.16,9.54,yes,0,0.024,32 33 34 35 36 37 38 39 40 41,,0.40,0.42,0.35,0.36
+    e5,2027-01-01T00:50:00.059Z,-7.9321,110.5462,5.93,2.48,7.38,yes,0,0.013,42 43 44 45 46 47 48 49 50 51,,0.35,0.35,0.55,0.48
+    e6,2027-01-01T01:00:00.138Z,-7.9001,110.2705,10.80,9.54,11.97,yes,0,0.045,52 53 54 55 56 57 58 59 60 61,,0.55,0.55,0.37,0.36
+    e7,2027-01-01T01:10:00.113Z,-7.9915,110.4065,16.79,15.97,17.69,yes,0,0.030,62 63 64 65 66 67 68 69 70 71,,0.48,0.48,0.41,0.41
+    mixed,2027-01-01T01:19:58.803Z,-7.9498,110.4904,17.31,0.00,37.89,no,1,1.334,72 73 74 75 76 77 78 79 80 81,,11.05,10.85,8.88,13.05
     """
   with_five_stations(() => {
     write_file("readings", "{swarm_file}{mixed_readings}\n")
@@ -814,19 +814,18 @@ test "a file that's whole, in a folder that can't be synced, is kept with a warn
 }
 
 const header = "event,origin,latitude,longitude,depth_km,depth_from_km,depth_to_km,pinned,warnings,"
-  + "rms_s,used_lines,rejected_lines\n"
+  + "rms_s,used_lines,rejected_lines,south_km,north_km,west_km,east_km\n"
 
 fn sheet_of(rows: Str) -> CommandResult { CommandResult { stdout: "{header}{rows}\n" } }
 
-const slow_rock_row =
-  "a,2027-01-01T00:10:00.106Z,-7.9518,110.4522,10.30,8.15,12.37,yes,1,0.113,2 3 4 5 6 8 9 10,7 11"
+const slow_rock_row = "a,2027-01-01T00:10:00.106Z,-7.9518,110.4522,10.30,8.15,12.37,yes,1,0.113,2 3 4 5 6 8 9 10,7 11,1.15,1.14,0.78,0.77"
 
 test "a catalogue has a row in place of a report, and goes by the other options" with scenarios {
   (options, row) = each(
     ("", slow_rock_row[..]),
     (
       "--depth-span 1 --corrections given",
-      "a,2027-01-01T00:10:00.014Z,-7.9506,110.4601,10.94,10.00,11.87,no,0,0.026,2 3 4 5 6 8 9 10,7 11",
+      "a,2027-01-01T00:10:00.014Z,-7.9506,110.4601,10.94,10.00,11.87,no,0,0.026,2 3 4 5 6 8 9 10,7 11,0.51,0.50,0.35,0.35",
     ),
   )
   with_five_stations(() => {
@@ -859,8 +858,8 @@ test "rows are in the reports' order, though the events' lines are mixed" with s
     sea,IMOG,P,2027-01-01T00:20:18.960Z,0.05
     """
   rows = """
-    sea,2027-01-01T00:20:00.102Z,-8.9138,110.1008,20.65,0.00,23.19,no,1,0.004,2 3 11 12 13 14,19
-    "Opak, \"\"felt\"\"\",2027-01-01T00:09:59.978Z,-7.8994,110.4198,9.23,8.50,9.97,yes,0,0.016,4 5 6 7 8 9 15 16 17 18,
+    sea,2027-01-01T00:20:00.102Z,-8.9138,110.1008,20.65,0.00,23.19,no,1,0.004,2 3 11 12 13 14,19,1.32,9.47,3.20,3.08
+    "Opak, \"\"felt\"\"\",2027-01-01T00:09:59.978Z,-7.8994,110.4198,9.23,8.50,9.97,yes,0,0.016,4 5 6 7 8 9 15 16 17 18,,0.37,0.37,0.32,0.32
     """
   with_five_stations(() => {
     expect run_command("--catalogue {tables} -", input: input) == sheet_of(rows)
@@ -870,7 +869,7 @@ test "rows are in the reports' order, though the events' lines are mixed" with s
 test "a rival counts as a warning, and its row doesn't say yes" with scenarios {
   with_five_stations(() => {
     expect run_command("--catalogue {tables} -", input: doubtful_readings) == sheet_of(
-      "doubt,2027-01-06T08:14:06.139Z,-8.2232,110.3951,48.98,46.23,51.68,no,1,0.007,3 4 5 6 7,2"
+      "doubt,2027-01-06T08:14:06.139Z,-8.2232,110.3951,48.98,46.23,51.68,no,1,0.007,3 4 5 6 7,2,1.84,1.79,1.38,1.44"
     )
   })
 }
@@ -917,13 +916,13 @@ const large_delays: Str = embed "../test/large_delays.csv"
 test "large delays are learned though nothing fits, but not from a mixed-up event" with scenarios {
   set_time_limit(120s)
   rows = """
-    d1,2027-01-01T00:09:59.143Z,-7.9666,110.4923,17.82,15.99,19.78,yes,1,0.124,2 3 4 5 6 7 8 9 10 11,
-    d2,2027-01-01T00:19:59.098Z,-8.0118,110.5028,16.42,15.66,17.48,yes,0,0.027,12 13 16 17 18 19 20 21,14 15
-    d3,2027-01-01T00:29:59.017Z,-7.8138,110.5176,13.83,12.43,15.19,yes,0,0.092,22 23 24 25 26 27 28 29 30 31,
-    d4,2027-01-01T00:39:59.155Z,-7.8176,110.4155,12.93,11.98,13.86,yes,0,0.014,32 33 34 35 36 37 38 39 40 41,
-    d5,2027-01-01T00:49:59.209Z,-7.9364,110.3252,15.02,14.06,15.97,yes,0,0.065,42 43 44 45 46 47 48 49 50 51,
-    d6,2027-01-01T00:59:59.339Z,-7.9200,110.3337,10.32,9.07,11.55,yes,0,0.096,52 53 54 55 56 57 58 59 60 61,
-    mixed,2027-01-01T01:09:59.111Z,-7.9392,110.4305,0.00,0.00,94.66,no,2,3.046,62 63 64 65 66 67 68 69 70 71,
+    d1,2027-01-01T00:09:59.143Z,-7.9666,110.4923,17.82,15.99,19.78,yes,1,0.124,2 3 4 5 6 7 8 9 10 11,,0.90,0.89,0.94,0.98
+    d2,2027-01-01T00:19:59.098Z,-8.0118,110.5028,16.42,15.66,17.48,yes,0,0.027,12 13 16 17 18 19 20 21,14 15,0.51,0.51,0.61,0.63
+    d3,2027-01-01T00:29:59.017Z,-7.8138,110.5176,13.83,12.43,15.19,yes,0,0.092,22 23 24 25 26 27 28 29 30 31,,0.71,0.74,0.68,0.70
+    d4,2027-01-01T00:39:59.155Z,-7.8176,110.4155,12.93,11.98,13.86,yes,0,0.014,32 33 34 35 36 37 38 39 40 41,,0.44,0.45,0.35,0.35
+    d5,2027-01-01T00:49:59.209Z,-7.9364,110.3252,15.02,14.06,15.97,yes,0,0.065,42 43 44 45 46 47 48 49 50 51,,0.53,0.53,0.38,0.38
+    d6,2027-01-01T00:59:59.339Z,-7.9200,110.3337,10.32,9.07,11.55,yes,0,0.096,52 53 54 55 56 57 58 59 60 61,,0.66,0.65,0.46,0.46
+    mixed,2027-01-01T01:09:59.111Z,-7.9392,110.4305,0.00,0.00,94.66,no,2,3.046,62 63 64 65 66 67 68 69 70 71,,39.18,48.22,24.84,51.40
     """
   with_five_stations(() => {
     write_file("readings", large_delays)

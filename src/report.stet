@@ -70,9 +70,10 @@ fn rounded_outward(low: F64, high: F64, unit: F64) -> (F64, F64) {
   ((low * 100.0 / unit).floor() / 100.0, (high * 100.0 / unit).ceil() / 100.0)
 }
 
-fn either_side(span: Span, best: F64, unit: F64, less: Str, more: Str) -> Text {
+// How far a span goes below the best value, and how far above.
+fn either_side(span: Span, best: F64, unit: F64) -> (Text, Text) {
   (low, high) = rounded_outward(span.low - best, span.high - best, unit)
-  "{fixed(-low, 2)} {less} to {fixed(high, 2)} {more}"
+  (fixed(-low, 2), fixed(high, 2))
 }
 
 // The range of depths that's printed, in km.
@@ -106,11 +107,18 @@ data Figures {
   depth: Text,
   shallowest: Text,
   deepest: Text,
+  south: Text,
+  north: Text,
+  west: Text,
+  east: Text,
 }
 
 fn figures(found: Location) -> Figures {
   place = Place.at(found.source.epicentre)
-  (shallowest, deepest) = printed_depths(found.solution.depth)
+  spans = found.solution
+  (shallowest, deepest) = printed_depths(spans.depth)
+  (south, north) = either_side(spans.north, F64(spans.best.point.north), 1000.0)
+  (west, east) = either_side(spans.east, F64(spans.best.point.east), 1000.0)
   Figures {
     origin: "{(found.source.time + 500us).round_down(1ms)}",
     latitude: fixed(place.latitude, 4),
@@ -118,6 +126,10 @@ fn figures(found: Location) -> Figures {
     depth: fixed(km(found.source.depth), 2),
     shallowest: fixed(shallowest, 2),
     deepest: fixed(deepest, 2),
+    south,
+    north,
+    west,
+    east,
   }
 }
 
@@ -129,16 +141,13 @@ fn location_rows(found: Location) -> List<List<Text>> {
     and result[3][2] == "{fixed(depths.0, 2)} to {fixed(depths.1, 2)} km"
 
   shown = figures(found)
-  spans = found.solution
-  north = either_side(spans.north, F64(spans.best.point.north), 1000.0, "km south", "km north")
-  east = either_side(spans.east, F64(spans.best.point.east), 1000.0, "km west", "km east")
-  origin = either_side(spans.origin, spans.best.origin, 1.0, "s earlier", "s later")
+  (earlier, later) = either_side(found.solution.origin, found.solution.best.origin, 1.0)
   [
     ["", "best fit", "fits almost as well"],
-    ["latitude", shown.latitude, north],
-    ["longitude", shown.longitude, east],
+    ["latitude", shown.latitude, "{shown.south} km south to {shown.north} km north"],
+    ["longitude", shown.longitude, "{shown.west} km west to {shown.east} km east"],
     ["depth", "{shown.depth} km", "{shown.shallowest} to {shown.deepest} km"],
-    ["origin", shown.origin, origin],
+    ["origin", shown.origin, "{earlier} s earlier to {later} s later"],
   ]
 }
 
@@ -270,5 +279,4 @@ pub fn event_text(event: Event, corrections: Corrections? = none) -> Text {
 expect fixed(-0.0004, 3) == "0.000"
 expect rounded_outward(-1201.0, 3001.0, 1000.0) == (-1.21, 3.01)
 
-expect either_side(Span { low: 500.0, high: 1701.0 }, 500.0, 1000.0, "west", "east")
-  == "0.00 west to 1.21 east"
+expect either_side(Span { low: 500.0, high: 1701.0 }, 500.0, 1000.0) == ("0.00", "1.21")

@@ -2,7 +2,7 @@
 part of report
 
 pub const sheet_header: Text = "event,origin,latitude,longitude,depth_km,depth_from_km,depth_to_km,"
-  + "pinned,warnings,rms_s,used_lines,rejected_lines\n"
+  + "pinned,warnings,rms_s,used_lines,rejected_lines,south_km,north_km,west_km,east_km\n"
 
 fn used_lines(entries: [Entry]) -> List<Int> {
   claim every line: Int {
@@ -47,7 +47,8 @@ fn sheet_cells(event: Event, found: Location) -> List<Text> {
   claim result[10] == spaced(used_lines(event.entries))
     and result[11] == spaced(rejected_lines(event.entries))
 
-  Figures { origin, latitude, longitude, depth, shallowest, deepest } = figures(found)
+  Figures { origin, latitude, longitude, depth, shallowest, deepest, south, north, west, east } =
+    figures(found)
   [
     printed_name(event),
     origin,
@@ -61,13 +62,17 @@ fn sheet_cells(event: Event, found: Location) -> List<Text> {
     "{printed_rms(event.entries)}",
     spaced(used_lines(event.entries)),
     spaced(rejected_lines(event.entries)),
+    south,
+    north,
+    west,
+    east,
   ]
 }
 
 // An event's row, with its line ending. It's empty if the event isn't located.
 pub fn sheet_row(event: Event) -> Text {
   claim if event.location is some(found) {
-    result == csv.format_row(sheet_cells(event, found), 12, ',') + "\n"
+    result == csv.format_row(sheet_cells(event, found), 16, ',') + "\n"
   } else {
     result == ""
   }
