@@ -1,8 +1,14 @@
 #!/usr/bin/env python3
 """Checks when the built program stops learning, and what it says if it hasn't settled."""
+import csv
 import os
+import random
 import subprocess
 from pathlib import Path
+
+from catalogue import predict, write_csv
+from learning import HEADER, read_learned
+from reference import timestamp
 
 CASES = Path(__file__).resolve().parent / "settling"
 EXAMPLE = CASES.parent.parent / "example"
@@ -34,5 +40,57 @@ def check_cases():
         assert ran.stdout == (CASES / rows).read_text(), (rows, ran.stdout)
 
 
+def write_swarm(rng):
+    """Writes a few events with noise, at stations of which one is early or late by up to a second."""
+    layers = [tuple(map(float, row)) for row in list(csv.reader(open(EXAMPLE / "layers.csv")))[1:]]
+    stations = list(csv.reader(open(EXAMPLE / "stations.csv")))[1:6]
+    odd, delay, rows = rng.choice(stations), rng.uniform(-1, 1) ** 3, []
+    for event in range(rng.randint(5, 8)):
+        source = (rng.uniform(-8.1, -7.8), rng.uniform(110.2, 110.6), rng.uniform(2, 30))
+        for station in stations:
+            for phase in "PS":
+                seconds = predict(layers, phase, source, tuple(map(float, station[1:])))
+                seconds += rng.gauss(0, 0.02) + (delay if station is odd else 0)
+                rows.append((event, station[0], phase, timestamp(600 * event + seconds), 0.3))
+    write_csv("swarm", HEADER, rows)
+
+
+def check_by_hand(seed):
+    """Learns a round at a time, to see how far each moves the corrections. Returns how many it took."""
+    rng = random.Random(seed)
+    write_swarm(rng)
+    rounds, start = [], ""
+    while len(rounds) < 100 and sum(not remark for _, remark in rounds) < 3:
+        ran = learn("swarm", f"--rounds 1 {start}")
+        after = read_learned("learned")[0]
+        before = rounds[-1][0] if rounds else dict.fromkeys(after, 0)
+        moved = max(abs(after[key] - before[key]) for key in after)
+        rounds.append((after, unsettled(moved) if moved > 1 else ""))
+        assert ran.stderr == COUNT + rounds[-1][1], (seed, len(rounds), ran.stderr)
+        os.replace("learned", "start")
+        start = "--corrections start"
+
+    needed = next((done for done, (_, remark) in enumerate(rounds, 1) if not remark), 100)
+    runs = [("", needed)] + [(f"--rounds {n}", n) for n in (rng.randint(1, needed), len(rounds))]
+    for options, count in runs:
+        ran = learn("swarm", options)
+        corrections, remark = rounds[count - 1]
+        assert (ran.returncode, ran.stderr) == (0, COUNT + remark), (seed, options, ran.stderr)
+        assert read_learned("learned")[0] == corrections, (seed, options)
+    return needed
+
+
+def check_lost_output():
+    """The file stays when the reports are lost, so the remark is still owed. Losing it is no error."""
+    reader, writer = os.pipe()
+    os.close(reader)
+    ran = learn(CASES / "late_station.csv", "--rounds 20", stdout=writer)
+    assert (ran.returncode, ran.stderr) == (141, unsettled(4)), ran.stderr
+    assert learn(CASES / "late_station.csv", "--rounds 1", stderr=writer).returncode == 0
+
+
 if __name__ == "__main__":
+    needed = [check_by_hand(seed) for seed in range(6)]
+    assert min(needed) < 20 < max(needed), needed
     check_cases()
+    check_lost_output()
