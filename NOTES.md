@@ -40,6 +40,7 @@
 12. A row of `--catalogue` never disagrees, in any column, with the report that the same event gets
     without it.
 13. A row says `yes` just when that report says that the depth is pinned down.
+14. Learning never ends with a correction still moving by over a millisecond without saying so.
 
 ## Other rules
 - A bad row of layers, stations or corrections stops the run. A bad line of readings is only
@@ -81,7 +82,10 @@
   warning that a power cut may lose it. If the disk won't even show whether it's there, the run exits
   with 3 and says that it may not be saved.
 - If the reports are lost after `--learn` has written its file, the file stays, and the count of
-  learned corrections isn't printed.
+  learned corrections isn't printed. If they haven't settled, that's still said, as it is when the
+  save fails.
+- A round's change to a correction is what's left after the limit of 60 s, so one that's held there
+  has settled.
 - A catalogue has its header even if no event is located. With no readings at all, it has none.
 - A row's `warnings` counts those of rivals too, and its `rejected_lines` has the faulty lines too.
 - A row's name is the report's, so a control character is shown as U+FFFD, and nothing is added to

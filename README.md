@@ -50,7 +50,7 @@ Each file is CSV, with its column names on the first line. Other columns are ign
 | `--max-depth` | 700 km | How deep to search |
 | `--catalogue` | | Print [a row of CSV](#a-catalogue-for-a-map) for each located event, in place of the reports |
 | `--learn` | | A new file, for corrections that are worked out from the readings |
-| `--rounds` | 20 | How many rounds `--learn` takes, from 1 to 100 |
+| `--rounds` | until it settles | Exactly how many rounds `--learn` takes, from 1 to 100 |
 
 It exits with 0 if every event was located, 1 if one wasn't or there were no readings, 2 for a bad
 file or option, 3 if output was lost or `--learn` couldn't write its file, and 141 if the output's
@@ -130,16 +130,16 @@ The first also says `locate: learned 10 of 18 corrections`, as four stations hav
 file has both phases of every station, with how many readings taught each in the last round:
 
     station,phase,correction_s,readings
-    IMOG,P,-0.081,7
-    IMOG,S,-0.070,7
-    WONO,P,0.053,7
+    IMOG,P,-0.108,7
+    IMOG,S,-0.141,7
+    WONO,P,0.089,7
     ...
 
 Every rule goes by the corrected times, and each table of readings gains a column. The travel time
 is still the ray's own, and the residual is what's left after the correction:
 
     line  station  phase    km  path    travel s  correction s  residual s  status
-       2  IMOG     P       7.6  direct     2.397        -0.081       0.002  used
+       2  IMOG     P       7.8  direct     2.449        -0.108      -0.002  used
 
 Learning starts from `--corrections`, or from 0. Each round locates every event, and then changes
 all the corrections at once:
@@ -150,10 +150,15 @@ all the corrections at once:
 - Where at least five readings of a station's phase teach, the mean of their printed residuals,
   weighted by one over the error squared, is added to its correction. The others stay.
 
+It goes on until a round changes no correction by more than 0.001 s, for at most 100 rounds, and
+keeps that round's changes. `--rounds N` takes exactly N. If the last round changed one by more, it
+says so after the count, with the same exit code. To go on, learn again with `--corrections`.
+
+    locate: the corrections haven't settled: the last round moved one by 0.004 s
+
 This has limits:
 - The ranges take the corrections as exact.
-- It stops after its rounds, and doesn't say whether the corrections have settled. A delay of a
-  second can need far more than 20, so compare the depths with those from `--rounds 100`.
+- Corrections that have settled may still be creeping by a millisecond a round.
 - A delay that always gets its readings rejected is never learned, and has to be given by hand.
 - If the events are all in one place, a delay can't be told from a shift of them all.
 - A mixed-up event still teaches if it's within three times the median, as it is when half of the
@@ -258,7 +263,7 @@ passing the command's options on to the proved code, and laying out the proved f
   though the code that locates it is never shown a correction. Also reading the file of corrections,
   looking up the one for a station and phase, and the numbers in the `correction s` column.
 
-### Learning them (rules 10 and 11)
+### Learning them (rules 10, 11 and 14)
 - **Proved:** The reports of `--learn` go by the corrections that are read back from the text that
   it saves, by the same parser as `--corrections` uses.
 - **Proved,** each as a separate step of a round:
@@ -266,14 +271,18 @@ passing the command's options on to the proved code, and laying out the proved f
   - Of the events that may teach, one is left out just when nothing fits it and its RMS residual is
     over three times the median. That never leaves them all out.
   - A correction is left alone if under five readings were counted for it.
+  - A round that moves any correction by over a millisecond doesn't count as settled.
+- **Proved:** If learning ends unsettled, the program prints the line that says so, even if the save
+  or the reports then fail. Standard error may still lose it.
 - **Where that stops:** Nothing proves that the corrections settle, or come near the true delays.
 - **Proved:** The program's only way to write a file is the library's `io.save_new`, which refuses a
   name that's taken. That's taken on trust. On a disk with neither hard links nor an exclusive
   rename, it could replace a file that another program made in the same instant.
 - **Only tested:** That the two runs print the same bytes, putting those steps together into a round,
-  which events may teach, the counts, the means and the file's rows. `test/learning.py` works each
-  round out again from the printed reports. A simulation tries a full or failing disk, a kill, a
-  power cut, and two runs at once.
+  which events may teach, the counts, the means and the file's rows. Also which round is the last,
+  that it's the one that's judged, and the change that's printed. `test/learning.py` works each round
+  out again from the printed reports, and `test/settling.py` goes a round at a time. A simulation
+  tries a full or failing disk, a kill, a power cut, and two runs at once.
 - Of 2,400 made-up events at 12 stations with P delays of about 0.15 s, learning cut the median miss
   in depth from 0.79 to 0.22 km, and the warnings that readings disagree from 2,122 to 0.
 
@@ -319,6 +328,6 @@ On four cores with AVX-512:
 With AVX2 alone, the year takes twice as long. The bounds help little where a source is above the
 lowest station, or where picks that are hours apart can't be rejected, so such events are slower.
 A small event that has lost a reading takes about half as long again, for its second look.
-`--learn` locates every event once in each round and once more for the reports, so by default it
-takes about 20 times as long. It holds a round's residuals until their median is known, which adds
+`--learn` locates every event once in each round and once more for the reports, so it takes up to
+100 times as long. It holds a round's residuals until their median is known, which adds
 10 MB for the year.

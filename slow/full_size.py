@@ -8,6 +8,7 @@ from pathlib import Path
 sys.path.insert(0, str(Path(__file__).resolve().parent.parent / "test"))
 import catalogue
 import learning
+import settling
 import sheet
 
 os.environ["PROGRAM"] = os.path.abspath(sys.argv[1])
@@ -17,4 +18,5 @@ with tempfile.TemporaryDirectory() as folder:
     catalogue.check_large_event(station_count=250, layer_count=100)
     learning.check_rounds(event_count=2400, rounds=5)
     learning.check_depths(event_count=2400)
+    settling.check_swarms(seeds=range(60))
     sheet.check_sheet(event_count=2400)

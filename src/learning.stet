@@ -11,7 +11,9 @@ import ./readings { Catalogue }
 import ./report
 import ./stations { Network }
 
-pub type Rounds = Int where 1 <= it <= 100, "must be from 1 to 100"
+const most_rounds = 100
+
+pub type Rounds = Int where 1 <= it <= most_rounds, "must be from 1 to 100"
 
 // An event has to use this many readings to teach.
 const min_used = 6
@@ -147,8 +149,15 @@ fn tally_round(catalogue: Catalogue, locator: Locator, so_far: Corrections?) -> 
   tallies
 }
 
-// Some corrections, and the tallies of the round that made them.
-pub type Learned { pub readonly corrections: Corrections, tallies: Tallies = Map() }
+// Some corrections, with the tallies of the round that made them and the most that it changed one
+// by.
+pub type Learned {
+  pub readonly corrections: Corrections,
+  tallies: Tallies = Map(),
+  pub readonly largest_change: Seconds = 0,
+}
+
+pub fn Learned.has_settled(self) -> Bool { @largest_change <= 0.001 }
 
 fn Learned.move(edit self, take tallies: Tallies) {
   // A correction with fewer than five lessons stays as it was.
@@ -158,22 +167,44 @@ fn Learned.move(edit self, take tallies: Tallies) {
     }
   }
 
+  // They haven't settled if any has moved by over a millisecond.
+  claim every station: Text, phase: Phase {
+    if @has_settled() {
+      -1 <= @corrections.at(station, phase).units - (old @corrections).at(station, phase).units <= 1
+    }
+  }
+
+  @largest_change = 0
   for (station, phase), tally in tallies {
-    @corrections.listed[(station, phase)] = tally.moved(@corrections.at(station, phase))
+    invariant @largest_change >= 0 and every code: Text, wave: Phase {
+      if _rest.has((code, wave)) {
+        @corrections.at(code, wave) == (old @corrections).at(code, wave)
+      } else {
+        (@corrections.at(code, wave).units - (old @corrections).at(code, wave).units).abs()
+          <= @largest_change.units
+      }
+    }
+
+    before = @corrections.at(station, phase)
+    after = tally.moved(before)
+    @corrections.listed[(station, phase)] = after
+    @largest_change = max(@largest_change, (after - before).abs())
   }
 
   @tallies = tallies
 }
 
+// Takes just so many rounds, or if `rounds` is none, stops after the first that settles.
 pub fn learn(
   catalogue: Catalogue,
   locator: Locator,
   start: Corrections,
-  rounds: Rounds,
+  rounds: Rounds?,
 ) -> Learned {
   var learned = Learned { corrections: start }
-  for _ in 0..rounds {
+  for _ in 0..(rounds else most_rounds) {
     learned.move(tally_round(catalogue, locator, copy learned.corrections))
+    if rounds is none and learned.has_settled() { break }
   }
 
   learned

@@ -128,6 +128,21 @@ test "five lessons move a correction by their weighted mean, as far as a minute"
   expect moved_by(four + [(-3e11, 1.0)], 0) == -60
 }
 
+test "a round has settled if it moves no correction by over a millisecond, either way" {
+  (start, residual, change) = each(
+    (Correction(0), 0.001, Seconds(0.001)),
+    (Correction(0), -0.001, Seconds(0.001)),
+    (Correction(0), -0.002, Seconds(0.002)),
+    (Correction(60), 5.0, Seconds(0)),
+  )
+  corrections = Corrections { listed: Map.of_pairs([(("A", Phase.p), start)]) }
+  var learned = Learned { corrections, largest_change: 9 }, tallies = Map<Channel, Tally>()
+  tallies[("A", :p)] = Tally { count: 5, weight: 1.0, weighted_sum: residual }
+  tallies[("B", :p)] = Tally { count: 4, weight: 1.0, weighted_sum: 3.0 }
+  learned.move(tallies)
+  expect learned.largest_change == change and learned.has_settled() == (residual != -0.002)
+}
+
 test "a steady delay is learned until the readings agree, and what has no lessons stays" {
   set_time_limit(120s)
   var picks = copy picks_at(6)[..11]

@@ -5,7 +5,7 @@ import system
 import ./corrections { Corrections }
 import ./intake
 import ./layers
-import ./learning { Rounds }
+import ./learning { Learned, Rounds }
 import ./listing { Layout, Listing }
 import ./location { Locator }
 import ./readings { BadHeader, Catalogue, TimingError }
@@ -21,7 +21,7 @@ data Options {
   stations: cli.File,  // CSV of station, latitude, longitude and elevation_m
   corrections: cli.File?,  // CSV of station, phase and correction_s, to take off the times
   learn: cli.File?,  // work the corrections out from the readings, and write them to a new file
-  rounds: Rounds?,  // how many rounds to learn for, from 1 to 100 (default: 20)
+  rounds: Rounds?,  // how many rounds to learn for, from 1 to 100 (default: until it settles)
   catalogue: Bool,  // print CSV with a row for each located event, in place of the reports
   error: TimingError = 0.1,  // the standard error of a reading that gives none
   depth_span: Kilometres = 10.0,  // the widest range of depths that counts as pinned down
@@ -71,10 +71,8 @@ fn corrections_for(options: Options, network: Network) -> Corrections? {
   corrections.parse(text, network) catch e { fail BadInput { message: "{file.text()}: {e}" } }
 }
 
-const default_rounds = 20
-
 // Where to write the corrections that are learned, and how many rounds to take over them.
-data Training { file: cli.File, rounds: Rounds }
+data Training { file: cli.File, rounds: Rounds? }
 
 type NotSaved { cause: io.Error }
 type MaybeSaved { cause: io.Error }
@@ -85,7 +83,7 @@ fn training_for(options: Options) -> Training? {
   // The save would refuse too, but only after all the work.
   is_taken = io.exists(file.path()) catch cause { fail NotSaved { cause } }
   if is_taken { fail NotSaved { cause: io.error(file.path(), :exists) } }
-  Training { file, rounds: options.rounds else default_rounds }
+  Training { file, rounds: options.rounds }
 }
 
 fn save_whole(path: Path, text: Str) {
@@ -107,18 +105,24 @@ fn save_whole(path: Path, text: Str) {
   }
 }
 
-// Returns the corrections as they read back from the text that was saved, and a line about them.
-fn learn_and_save(
-  catalogue: Catalogue,
-  locator: Locator,
-  start: Corrections,
-  training: Training,
-) -> (Corrections, Text) {
-  learned = learning.learn(catalogue, locator, start, training.rounds)
-  text = learned.file_text(catalogue.network)
-  saved = corrections.parse(text, catalogue.network) catch _ { panic("what's written can be read") }
-  save_whole(training.file.path(), text)
-  (saved, learned.summary(catalogue.network))
+// Returns the corrections as they read back from the text that was saved.
+fn save_learned(learned: Learned, network: Network, path: Path) -> Corrections {
+  claim if succeeds {
+    any save_whole(_, text) returned _ { identical(result, corrections.parse(text, network)) }
+  }
+
+  text = learned.file_text(network)
+  saved = corrections.parse(text, network) catch _ { panic("what's written can be read") }
+  save_whole(path, text)
+  saved
+}
+
+fn unsettled_text(learned: Learned) -> Text {
+  "locate: the corrections haven't settled: the last round moved one by {learned.largest_change} s"
+}
+
+fn warn_if_unsettled(learned: Learned) {
+  if not learned.has_settled() { io.print_error(unsettled_text(learned)) }
 }
 
 type NoReadings {}
@@ -171,6 +175,11 @@ fn locate_all(
     }
   }
 
+  // However the run ends, it says so if learning stopped before the corrections had settled.
+  claim after learning.learn(_, _, _, _) returned learned {
+    learned.has_settled() or any io.print_error(text) returned _ { text == unsettled_text(learned) }
+  }
+
   // It only says that there are no readings if there are none.
   claim every contents: List<u8> {
     if (fails NoReadings) and io.holds(old input.name, contents) {
@@ -181,9 +190,18 @@ fn locate_all(
   catalogue = intake.read_all(edit input, network, default_error)
   if catalogue.event_count() == 0 { fail NoReadings {} }
   plan = training else return print_reports(catalogue, locator, given, layout)
-  (saved, summary) = learn_and_save(catalogue, locator, given else Corrections {}, plan)
-  listed = print_reports(catalogue, locator, saved, layout)
-  io.print_error("locate: {summary}")
+  learned = learning.learn(catalogue, locator, given else Corrections {}, plan.rounds)
+  listed = {
+    saved = save_learned(learned, catalogue.network, plan.file.path())
+    print_reports(catalogue, locator, saved, layout)
+  } catch failure {
+    // The file may be there even so.
+    warn_if_unsettled(learned)
+    fail failure
+  }
+
+  io.print_error("locate: {learned.summary(catalogue.network)}")
+  warn_if_unsettled(learned)
   listed
 }
 

@@ -567,6 +567,10 @@ fn with_five_stations(scene: fn()) {
   })
 }
 
+fn unsettled(seconds: Str) -> Text {
+  "locate: the corrections haven't settled: the last round moved one by {seconds} s\n"
+}
+
 test "a round of learning writes a new file, which gives the same reports" with scenarios {
   set_time_limit(120s)
   expected = """
@@ -587,7 +591,12 @@ test "a round of learning writes a new file, which gives the same reports" with 
     write_file("start", "station,phase,correction_s\nBARO,P,1.500\nBARO,S,1.500\nWATE,S,-0.040\n")
     expect run_command(
       "--max-depth 40 --corrections start --learn out --rounds 1 {tables} readings"
-    ) == CommandResult { stdout: one_round_report, stderr: "locate: learned 9 of 10 corrections\n" }
+    )
+      == CommandResult {
+        stdout: one_round_report,
+        stderr: "locate: learned 9 of 10 corrections\n{unsettled("0.105")}",
+      }
+
     expect read_file("out") == "{expected}\n"
 
     expect run_command("--learn out {tables} readings") == refusal("\"out\": it already exists")
@@ -600,7 +609,7 @@ test "a round of learning writes a new file, which gives the same reports" with 
 const swarm_file: Str = embed "../example/swarm.csv"
 const swarm_report: Str = embed "../example/swarm_report.txt"
 
-test "learning takes 20 rounds by default, and reads standard input just once" with scenarios {
+test "learning goes on until it settles, and reads standard input just once" with scenarios {
   set_time_limit(120s)
   with_five_stations(() => {
     expect run_command("--learn out {tables} -", input: swarm_file)
@@ -627,35 +636,35 @@ test "a mixed-up event teaches nothing, and the rest learn as they would without
   mixed_report = """
     Event mixed
                best fit                  fits almost as well
-    latitude   -7.9498                   11.05 km south to 10.85 km north
-    longitude  110.4904                  8.88 km west to 13.05 km east
-    depth      17.31 km                  0.00 to 37.89 km
-    origin     2027-01-01T01:19:58.803Z  2.79 s earlier to 1.83 s later
+    latitude   -7.9506                   11.12 km south to 10.91 km north
+    longitude  110.4932                  8.94 km west to 13.25 km east
+    depth      17.47 km                  0.00 to 38.08 km
+    origin     2027-01-01T01:19:58.780Z  2.80 s earlier to 1.85 s later
     DEPTH NOT PINNED DOWN: no source in the search fits these readings.
     Warning: the readings disagree by more than their errors allow.
-    Used 10 of 10 readings, with an RMS residual of 1.334 s. The nearest station is 11.0 km away.
+    Used 10 of 10 readings, with an RMS residual of 1.333 s. The nearest station is 11.3 km away.
 
     line  station  phase    km  path    travel s  correction s  residual s  status
-      72  IMOG     P      11.0  direct     3.644        -0.081       1.444  used
-      73  IMOG     S      11.0  direct     6.321        -0.070      -2.974  used
-      74  WONO     P      12.4  direct     3.808         0.053      -0.004  used
-      75  WONO     S      12.4  direct     6.604         0.211       1.332  used
-      76  PRAM     P      21.9  direct     4.933        -0.018      -0.718  used
-      77  PRAM     S      21.9  direct     8.558         0.074       0.346  used
-      78  WATE     P      38.1  direct     7.260        -0.057       0.734  used
-      79  WATE     S      38.1  direct    12.597         0.003      -1.393  used
-      80  BARO     P      20.4  direct     4.714         0.018      -1.025  used
-      81  BARO     S      20.4  direct     8.177         0.103       0.967  used
+      72  IMOG     P      11.3  direct     3.694        -0.108       1.444  used
+      73  IMOG     S      11.3  direct     6.407        -0.141      -2.966  used
+      74  WONO     P      12.1  direct     3.796         0.089      -0.005  used
+      75  WONO     S      12.1  direct     6.584         0.250       1.336  used
+      76  PRAM     P      22.0  direct     4.956        -0.013      -0.723  used
+      77  PRAM     S      22.0  direct     8.597         0.058       0.345  used
+      78  WATE     P      38.4  direct     7.311        -0.085       0.735  used
+      79  WATE     S      38.4  direct    12.685        -0.069      -1.385  used
+      80  BARO     P      20.2  direct     4.705         0.052      -1.026  used
+      81  BARO     S      20.2  direct     8.161         0.138       0.971  used
     """
   rows = """
-    e1,2027-01-01T00:10:00.082Z,-7.9501,110.4572,10.49,9.56,11.40,yes,0,0.010,2 3 4 5 6 7 8 9 10 11,,0.38,0.38,0.33,0.33
-    e2,2027-01-01T00:20:00.117Z,-7.8593,110.3283,4.51,2.13,6.46,yes,1,0.033,12 13 14 15 16 17 18 19 20 21,,0.43,0.43,0.29,0.29
-    e3,2027-01-01T00:30:00.130Z,-8.0197,110.5153,13.35,12.24,14.42,yes,0,0.016,22 23 24 25 26 27 28 29 30 31,,0.41,0.41,0.46,0.47
-    e4,2027-01-01T00:40:00.109Z,-7.8215,110.4666,8.42,7.16,9.54,yes,0,0.024,32 33 34 35 36 37 38 39 40 41,,0.40,0.42,0.35,0.36
-    e5,2027-01-01T00:50:00.059Z,-7.9321,110.5462,5.93,2.48,7.38,yes,0,0.013,42 43 44 45 46 47 48 49 50 51,,0.35,0.35,0.55,0.48
-    e6,2027-01-01T01:00:00.138Z,-7.9001,110.2705,10.80,9.54,11.97,yes,0,0.045,52 53 54 55 56 57 58 59 60 61,,0.55,0.55,0.37,0.36
-    e7,2027-01-01T01:10:00.113Z,-7.9915,110.4065,16.79,15.97,17.69,yes,0,0.030,62 63 64 65 66 67 68 69 70 71,,0.48,0.48,0.41,0.41
-    mixed,2027-01-01T01:19:58.803Z,-7.9498,110.4904,17.31,0.00,37.89,no,1,1.334,72 73 74 75 76 77 78 79 80 81,,11.05,10.85,8.88,13.05
+    e1,2027-01-01T00:10:00.061Z,-7.9507,110.4593,10.70,9.76,11.61,yes,0,0.009,2 3 4 5 6 7 8 9 10 11,,0.38,0.38,0.34,0.34
+    e2,2027-01-01T00:20:00.088Z,-7.8600,110.3293,6.00,2.53,7.44,yes,0,0.034,12 13 14 15 16 17 18 19 20 21,,0.43,0.43,0.29,0.29
+    e3,2027-01-01T00:30:00.095Z,-8.0205,110.5183,13.54,12.43,14.59,yes,0,0.016,22 23 24 25 26 27 28 29 30 31,,0.42,0.41,0.47,0.48
+    e4,2027-01-01T00:40:00.077Z,-7.8212,110.4692,8.79,7.58,9.89,yes,0,0.023,32 33 34 35 36 37 38 39 40 41,,0.41,0.42,0.35,0.36
+    e5,2027-01-01T00:50:00.023Z,-7.9324,110.5490,6.31,4.45,7.66,yes,0,0.009,42 43 44 45 46 47 48 49 50 51,,0.35,0.35,0.47,0.49
+    e6,2027-01-01T01:00:00.083Z,-7.9010,110.2706,11.54,10.36,12.67,yes,0,0.038,52 53 54 55 56 57 58 59 60 61,,0.55,0.55,0.37,0.36
+    e7,2027-01-01T01:10:00.092Z,-7.9925,110.4088,17.10,16.24,18.02,yes,0,0.031,62 63 64 65 66 67 68 69 70 71,,0.49,0.48,0.41,0.41
+    mixed,2027-01-01T01:19:58.780Z,-7.9506,110.4932,17.47,0.00,38.08,no,1,1.333,72 73 74 75 76 77 78 79 80 81,,11.12,10.91,8.94,13.25
     """
   with_five_stations(() => {
     write_file("readings", "{swarm_file}{mixed_readings}\n")
@@ -926,8 +935,11 @@ test "large delays are learned though nothing fits, but not from a mixed-up even
     """
   with_five_stations(() => {
     write_file("readings", large_delays)
-    expect run_command("--catalogue --learn out --rounds 1 {tables} readings")
-      == CommandResult { ..sheet_of(rows), stderr: "locate: learned 10 of 10 corrections\n" }
+    expect run_command("--catalogue --learn out --rounds 1 {tables} readings") == CommandResult {
+      ..sheet_of(rows),
+      stderr: "locate: learned 10 of 10 corrections\n{unsettled("0.850")}",
+    }
+
     expect run_command("--catalogue --corrections out {tables} readings") == sheet_of(rows)
   })
 }
