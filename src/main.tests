@@ -998,3 +998,48 @@ test "a row shows that stations in a line leave the epicentre in doubt" with sce
       == CommandResult { stdout: "{expected}\n" }
   })
 }
+
+fn two_earthquakes(event: Str, line: Int, first: Int) -> Text {
+  "locate: Event {event} may be two earthquakes: line {line} repeats line {first}, over 60 s apart.\n"
+}
+
+test "a name that's used again a month later gets a remark" with scenarios {
+  january = reading_file.lines()[..11].join("\n")
+  february = reading_file.lines()[1..11].join("\n").replace("2027-01", "2027-02")
+  row = "opak-1,2027-01-07T22:13:19.984Z,-7.9606,110.4591,12.23,11.27,13.17,yes,0,0.039,2 3 4 5 6 8 9 10,7 11 12 13 14 15 16 17 18 19 20 21,0.44,0.44,0.39,0.39"
+  with_five_stations(() => {
+    expect run_command("--catalogue {tables} -", input: "{january}\n{february}")
+      == CommandResult { ..sheet_of(row), stderr: two_earthquakes("opak-1", 12, 2) }
+  })
+}
+
+test "the remark names the first repeat that's over a minute away, located or not" with scenarios {
+  input = """
+    event,station,phase,time,error_s
+    opak-3,IMOG,P,2027-01-07T23:25:23.70Z,0.05
+    opak-3,IMOG,S,2027-01-07T23:25:25.83Z,0.1
+    opak-3,WONO,P,2027-01-07T23:25:24.64Z,0.05
+    opak-3,IMOG,P,2027-01-07T23:26:23.700Z,0.05
+    opak-3,WONO,P,2027-01-07T23:24:24.639Z,0.05
+    opak-3,IMOG,S,2027-03-07T23:25:25.83Z,0.1
+    """
+  expected = """
+    Event opak-3
+    NOT LOCATED: fewer than 4 readings are usable.
+
+    line  station  phase  km  path  travel s  residual s  status
+       2  IMOG     P                                      rejected: too few usable readings
+       3  IMOG     S                                      rejected: too few usable readings
+       4  WONO     P                                      rejected: too few usable readings
+       5  IMOG     P                                      rejected: repeats line 2
+       6  WONO     P                                      rejected: repeats line 4
+       7  IMOG     S                                      rejected: repeats line 3
+    """
+  with_five_stations(() => {
+    expect run_command("{tables} -", input: input) == CommandResult {
+      exit_code: 1,
+      stdout: "{expected}\n",
+      stderr: two_earthquakes("opak-3", 6, 4),
+    }
+  })
+}
