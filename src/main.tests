@@ -1,7 +1,9 @@
 // These tests run the real main on a simulated machine.
+import random
 import server/scenarios {
   CommandResult, check_concurrent, main_host, read_file, run_command, start_command, write_file,
 }
+import ./quakes
 
 const layer_file: Str = embed "../example/layers.csv"
 const station_file: Str = embed "../example/stations.csv"
@@ -1041,5 +1043,57 @@ test "the remark names the first repeat that's over a minute away, located or no
       stdout: "{expected}\n",
       stderr: two_earthquakes("opak-3", 6, 4),
     }
+  })
+}
+
+data Written { event: Text, channel: Text, ms: Int, is_sound: Bool }
+
+// Lines that often repeat, and are often a minute apart or a millisecond more. They have too few
+// stations to be located.
+fn draw_lines(edit rng: random.Rng) -> List<Written> {
+  var lines = List<Written>()
+  for _ in 0..=rng.below(16) {
+    lines.push(Written {
+      event: ["a", "a", "b", ""][rng.below(4)],
+      channel: ["IMOG,P", "IMOG,S", "WONO,P", "WTAE,P"][rng.below(4)],
+      ms: [0, 0, 1, 60_000, 60_001, -60_000, 2_678_400_000][rng.below(7)],
+      is_sound: rng.chance(0.8),
+    })
+  }
+
+  lines
+}
+
+// The remark that's owed for an event, by the ticket's words. The first of the lines is line 2.
+fn remark_due(lines: [Written], event: Str) -> Text? {
+  for at, line in lines {
+    if line.event != event or not line.is_sound or line.channel == "WTAE,P" { continue }
+    first = try lines.find_where(
+      other => other.event == event and other.channel == line.channel and other.is_sound
+    )
+    if (line.ms - lines[first].ms).abs() > 60_000 {
+      return two_earthquakes(event, at + 2, first + 2)
+    }
+  }
+
+  none
+}
+
+test "just the events with a far repeat get one remark, in any kind of run" (seed: u32)
+    with scenarios {
+  set_time_limit(120s)
+  var rng = random.new(seed), input = "event,station,phase,time,error_s\n"
+  lines = draw_lines(edit rng)
+  for Written { event, channel, ms, is_sound } in lines {
+    input.add("{event},{channel},{quakes.origin_time + 1ms * ms},{if is_sound { 1 } else { 0 }}\n")
+  }
+
+  options = ["", "--catalogue", "--learn out --rounds 3", "--learn out --catalogue"][rng.below(4)]
+  with_example(() => {
+    ran = run_command("{options} {tables} -", input: input)
+    remarks = ran.stderr.lines().filter(line => line.contains("two earthquakes"))
+    expect ran.exit_code == 1
+    expect remarks.map(line => "{line}\n").sorted()
+      == ["a", "b"].filter_map(event => remark_due(lines, event))
   })
 }
