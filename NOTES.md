@@ -50,6 +50,8 @@
 - Names and phases are matched exactly, including their case. `Pn`, `Pg` and the like are rejected.
 - Of an event's usable readings of one phase at one station, only the first in the file counts.
   Stations with different codes count separately, even if they stand in one place.
+- The remarks that an event may be two earthquakes come before any learning or report, in the events'
+  order. A line that's rejected for another fault isn't a repeat, so it gets none.
 - Readings with no event name are listed together, and count as an event that wasn't located.
 - Outliers are looked for only among six or more readings, and only if one misses the best fit by
   over three of its errors. An outlier misses the source of least absolute residuals by over five

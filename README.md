@@ -56,6 +56,14 @@ It exits with 0 if every event was located, 1 if one wasn't or there were no rea
 file or option, 3 if output was lost or `--learn` couldn't write its file, and 141 if the output's
 reader went away, as after `| head`.
 
+Only an event's first reading of a phase at a station counts, and the rest are rejected as repeats.
+If one is over 60 s from the line that it repeats, two earthquakes may share a name. The first such
+line of each event is named on standard error, and the exit code is the same:
+
+    locate: Event opak-1 may be two earthquakes: line 12 repeats line 2, over 60 s apart.
+
+Two that share a name but no station and phase have no repeats, so they get no such remark.
+
 ## Reading the report
 
 The best fit has the least chi-square. A source fits *almost as well* if its chi-square is within 4

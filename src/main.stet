@@ -9,6 +9,7 @@ import ./learning { Learned, Rounds }
 import ./listing { Layout, Listing }
 import ./location { Locator }
 import ./readings { BadHeader, Catalogue, TimingError }
+import ./report
 import ./search { Volume }
 import ./stations { Network }
 
@@ -125,6 +126,13 @@ fn warn_if_unsettled(learned: Learned) {
   if not learned.has_settled() { io.print_error(unsettled_text(learned)) }
 }
 
+fn warn_of_far_repeats(catalogue: Catalogue) {
+  for event in 0..catalogue.event_count() {
+    repeat = catalogue.far_repeat(event) else continue
+    io.print_error("locate: {report.far_repeat_text(catalogue.name(event), repeat)}")
+  }
+}
+
 type NoReadings {}
 type LostOutput { cause: io.Error }
 
@@ -189,6 +197,7 @@ fn locate_all(
 
   catalogue = intake.read_all(edit input, network, default_error)
   if catalogue.event_count() == 0 { fail NoReadings {} }
+  warn_of_far_repeats(catalogue)
   plan = training else return print_reports(catalogue, locator, given, layout)
   learned = learning.learn(catalogue, locator, given else Corrections {}, plan.rounds)
   listed = {

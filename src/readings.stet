@@ -372,3 +372,25 @@ pub fn Catalogue.readings(self, event: Size) -> List<Reading> {
 
   readings
 }
+
+// A repeat that's further than this from the line that it repeats may be of another earthquake.
+pub const longest_repeat = 60s
+
+// A line that's rejected as a repeat, and the line that it repeats.
+pub data Repeat { line: Int, of: Int }
+
+// The first of an event's repeats that may be of another earthquake.
+pub fn Catalogue.far_repeat(self, event: Size) -> Repeat? {
+  require event < @event_count()
+
+  notes = @events.value_at(event)
+  for index, status in @statuses(@name(event), notes) {
+    :faulty(:repeats(line)) = status else continue
+    first = notes[notes.partition_point(note => note.line < line)]
+    if (notes[index].time - first.time).abs() > longest_repeat {
+      return Repeat { line: notes[index].line, of: line }
+    }
+  }
+
+  none
+}

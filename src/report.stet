@@ -11,7 +11,7 @@ import ./layers { km }
 import ./location { DepthVerdict, Location, Locator, Rival, Warning }
 import ./misfit { Prediction }
 import ./rays { Route }
-import ./readings { Fault }
+import ./readings { Fault, Repeat, longest_repeat }
 import ./solution { Span }
 
 table verdict_text(verdict: DepthVerdict) -> Str {
@@ -242,6 +242,11 @@ fn title(event: Event) -> Text {
 }
 
 fn heading(event: Event) -> Text { "{title(event)}\n" }
+
+pub fn far_repeat_text(event: Str, repeat: Repeat) -> Text {
+  "Event {printf.replace_control_chars(event)} may be two earthquakes: "
+    + "line {repeat.line} repeats line {repeat.of}, over {longest_repeat.seconds()} s apart."
+}
 
 const not_located: Text = "NOT LOCATED: fewer than {location.min_picks} readings are usable.\n"
 

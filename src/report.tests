@@ -72,6 +72,11 @@ test "a name is the report's, and is quoted only if it has a comma or a quote" {
   expect csv.rows(sheet_row(event), ',') == [copied_by_hand(event_text(event))]
 }
 
+test "a remark on a far repeat shows a name as its report does" {
+  expect far_repeat_text("a\u{1b}[2J", Repeat { line: 9, of: 2 })
+    .starts_with("Event a\u{fffd}[2J may")
+}
+
 test "an event that isn't located has no row" {
   expect sheet_row(event_of("e", picks_at(2)[..3], locator)) == ""
 }

@@ -85,4 +85,8 @@ if [ -w /dev/full ]; then
   "$PROGRAM" --catalogue --layers layers --stations stations three > out 2> /dev/full || code=$?
   [ "$code" = 3 ]
   "$PROGRAM" --catalogue --layers layers --stations stations readings > out 2> /dev/full
+
+  # A remark on a far repeat changes no exit code, even if it's lost.
+  { cat readings; echo 'e,A,P,2027-02-08T00:00:00Z'; } > reused
+  "$PROGRAM" --catalogue --layers layers --stations stations reused > out 2> /dev/full
 fi
