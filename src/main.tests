@@ -1097,3 +1097,16 @@ test "just the events with a far repeat get one remark, in any kind of run" (see
       == ["a", "b"].filter_map(event => remark_due(lines, event))
   })
 }
+
+test "a misspelt column of errors stops the run, unless error_s is there too" with scenarios {
+  lines =
+    reading_file.lines()[1..11].map(line => line.replace(",0.05", ",0.5").replace(",0.1", ",1"))
+  misspelt = "event,station,phase,time,Error_s\n{lines.join("\n")}"
+  noted = "event,station,phase,time,error_s,Error_note\n{lines.join(",noisy\n")},noisy"
+  row = "opak-1,2027-01-07T22:13:19.984Z,-7.9606,110.4591,12.23,0.00,21.47,no,0,0.039,2 3 4 5 6 8 9 10,7 11,4.46,4.35,3.91,4.18"
+  with_five_stations(() => {
+    expect run_command("{tables} -", input: misspelt)
+      == refusal("-: line 1: there's a column named Error_s, but errors are only read from error_s")
+    expect run_command("--catalogue {tables} -", input: noted) == sheet_of(row)
+  })
+}
