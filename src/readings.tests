@@ -76,6 +76,33 @@ test "no column that's read may be named twice, though another may" {
   expect parse_text("{header},note") == []
 }
 
+// Which error a reading gets under some more columns, whose cells all say 0.5, or else the refusal.
+fn error_under(columns: [Text]) -> Text {
+  header = "event,station,phase,time{columns.map(name => ", {name}").join("")}"
+  line = "e,A,P,2027-01-08T00:00:00Z{",0.5".repeat(columns.size)}"
+  readings = parse_text("{header}\n{line}") catch e { return "{e}" }
+  "{readings[0].pick()?.error else 0.0}"
+}
+
+test "no column that may be meant for the errors is passed over in silence" (seed: u32) {
+  var rng = random.new(seed), columns = List<Text>(), suspects = List<Text>()
+  for _ in 0..rng.below(4) {
+    is_suspect = rng.chance(0.4)
+    starts = if is_suspect { ["err", "Err", "ERR", "eRr"] } else { ["er_", "terr", "_err", "é"] }
+    columns.push(starts[rng.below(4)] + ["", "or", "or_S", "ors", "or s", "ör"][rng.below(6)])
+    if is_suspect { suspects.push(columns[columns.size - 1]) }
+  }
+
+  if suspects.first() is some(first) {
+    expect error_under(columns).contains(" {first}, ") and error_under(columns).contains("error_s")
+  } else {
+    expect error_under(columns) == "0.1"
+  }
+
+  columns.insert(rng.below(columns.size + 1), "error_s")
+  expect error_under(columns) == "0.5"
+}
+
 test "a line with a stray quote is listed under its event, even if that's in quotes" {
   events = parse_events("event,station,phase,time\n\"e\",\"A\",\"P\"\n\"e\",\"A\",\"S", 1000)
   expect events.map(((name, readings)) => (name, readings.size)) == [("e", 2)]
