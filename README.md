@@ -33,7 +33,9 @@ isn't pinned down, and one that can't be located.
 
 ## Input
 
-Each file is CSV, with its column names on the first line. Other columns are ignored.
+Each file is CSV, with its column names on the first line. Other columns are ignored. But if the
+readings have no `error_s`, a column whose name begins with `err`, in any case, stops the run. Errors
+under any other name, such as `sigma` or `eror_s`, still pass unnoticed, and `--error` is used.
 
 | File | Columns |
 |-|-|

@@ -30,14 +30,20 @@ pub fn Reading.pick(self) -> Pick? {
   if @status is :usable(pick) { pick } else { none }
 }
 
-pub table BadHeader | message: Str {
-  unclear_columns   | "expected one column each for event, station, phase and time"
-  two_errors        | "error_s is named twice"
-  bare_cr           | "lines must end in LF or CR LF"
-}
+pub type BadHeader = unclear_columns | two_errors | misspelt_errors(column: Text) | bare_cr
 
 pub BadHeader is Shown {
-  fn text(self) -> Text { "line 1: {@message}" }
+  fn text(self) -> Text {
+    problem: Text = match self {
+      :unclear_columns => "expected one column each for event, station, phase and time"
+      :two_errors => "error_s is named twice"
+      :misspelt_errors(column) =>
+        "there's a column named {column}, but errors are only read from error_s"
+      :bare_cr => "lines must end in LF or CR LF"
+    }
+
+    "line 1: {problem}"
+  }
 }
 
 // Passes on a line's trimmed cells, and whether its quotes are right. If they're wrong, it's cut at
@@ -70,7 +76,11 @@ fn only_column(names: [Str], name: Str) -> Size {
 
 fn error_column(names: [Str]) -> Size? {
   if names.count(each => each == "error_s") > 1 { fail BadHeader.two_errors }
-  names.find("error_s")
+  if names.find("error_s") is some(column) { return column }
+
+  // Or else every reading would get the default, and a depth could look surer than it is.
+  misspelt = try names.first_where(name => name.lower_ascii().starts_with("err"))
+  fail BadHeader.misspelt_errors(misspelt)
 }
 
 fn Header.new(line: Str) -> Header {

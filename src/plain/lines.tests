@@ -89,6 +89,8 @@ fn parse_header(line: Str) -> Row {
   }
 
   if header.cells.count(cell => cell == "error_s") > 1 { fail BadHeader {} }
+  like_errors = header.cells.filter(cell => cell.first_bytes(3).upper_ascii() == "ERR")
+  if not like_errors.is_empty() and not like_errors.has("error_s") { fail BadHeader {} }
   header
 }
 
