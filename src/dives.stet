@@ -140,7 +140,7 @@ fn dive(take divers: List<Diver>, edit scorer: Scorer, limit: F64) -> List<Point
 
 // Dives start on rings around the centre, whose radii are these shares of the distance to the best
 // epicentre or the farthest station. Each start is a golden angle further round.
-const rings = [0.4, 1.0, 2.5]
+const rings = [0.1, 0.4, 1.0, 2.5]
 const golden_angle = 2.39996
 
 // The divers for one layer start at each rung of its ladder, beneath the best epicentre and on both
