@@ -1,10 +1,9 @@
 # Notes
 
 ## Open questions
-- Where should `--catalogue` list the readings of an event that isn't located? The ticket gives rows
-  only to located events, which would leave those readings out, against rule 3. So each such event
-  gets a line on standard error, with its rejected lines, and the CSV is just as the ticket has it.
-  A row with empty numbers would keep them in the file, but a map would have to skip it.
+- May locating be slower in very slow rock, with errors of 0.01 s or more? There, ordinary errors
+  hid sources just as small ones do elsewhere, so rule 5 was put before speed. Where a wave goes under
+  16 m in a reading's error, as at 0.01 s and under 1.6 km/s, locating takes about a third longer.
 
 ## Settled by the owner
 - A rare miss of rule 5 is acceptable, and its tests stay.
@@ -17,6 +16,10 @@
 - If either of two readings could be the wild one, just one is rejected, and the other is named.
 - An event that nothing fits doesn't teach if its printed RMS residual is over three times the
   round's median. Otherwise it does, so that large delays are still learned.
+- With `--catalogue`, an event that isn't located keeps its line on standard error, and gets no row.
+- These stay, and README.md gives each as a limit: a misplaced station can get a sound one rejected,
+  a wild reading can fit better than a sound one, and one event with tiny errors can outweigh the
+  rest in learning.
 
 ## Rules that must always hold
 1. Each predicted arrival is the earliest of the paths considered.
@@ -25,8 +28,9 @@
    event's row, or on standard error if the event isn't located.
 4. An event with fewer than four usable readings is never given a location.
 5. No place that the search finds fits clearly better than the one reported, and the range takes in
-   those that fit almost as well. The search isn't exhaustive: in about one event of 5,000 it passes
-   over a thin pit, so a better fit is lost or a range is too short.
+   those that fit almost as well, as reliably with small errors as with ordinary ones. The search
+   isn't exhaustive: in about one event of 5,000 it passes over a thin pit, so a better fit is lost
+   or a range is too short.
 6. A depth is never called pinned down when its range is wide or was cut short by the search, or when
    nothing fits the readings.
 7. Among 12 or fewer usable readings, a depth is never called pinned down while a rejected reading

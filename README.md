@@ -93,9 +93,12 @@ pair gets a warning, and a depth that would have been pinned down isn't:
     DEPTH NOT PINNED DOWN: it isn't clear which reading is wild.
     Warning: line 5 could be the wild reading, in place of line 2.
 
-This has limits. Only one exchange is tried at a time, so two wild readings can still get two sound
-ones blamed. Events with more than 12 usable readings aren't checked. And among four or five readings
-none is rejected as wild, so a wild one can pass unseen.
+This has limits, and each can leave a wrong depth pinned down with no warning:
+- Only one exchange is tried at a time, so two wild readings can still get two sound ones blamed.
+- So a misplaced station can get a sound one rejected, most often where there are only four.
+- A wild reading can fit better than a sound one, which is then rejected in its place.
+- Events with more than 12 usable readings aren't checked.
+- Among four or five readings none is rejected as wild, so a wild one can pass unseen.
 
 ## A catalogue for a map
 
@@ -171,6 +174,7 @@ This has limits:
 - Corrections that have settled may still be creeping by a millisecond a round.
 - A delay that always gets its readings rejected is never learned, and has to be given by hand.
 - If the events are all in one place, a delay can't be told from a shift of them all.
+- One event with tiny errors can outweigh all the rest, since residuals are weighted by their errors.
 - A mixed-up event still teaches if it's within three times the median, as it is when half of the
   events are as bad, or if its verdict isn't that no source fits, as with large errors.
 
@@ -212,7 +216,8 @@ passing the command's options on to the proved code, and laying out the proved f
   each of an event's lines is in its row once, as used or rejected. If it has no row, they're all in
   its line on standard error.
 - **Only tested:** That a CR alone hides no reading, since the proof's lines end at each LF. Also
-  cutting a line into cells, and that each reading ends up under the event that it names.
+  cutting a line into cells, that each reading ends up under the event that it names, and the remark
+  that an event may be two earthquakes.
 
 ### Four usable readings (rule 4)
 - **Proved:** A location lists at least four readings as used, all usable, and no two of them are of
@@ -222,19 +227,19 @@ passing the command's options on to the proved code, and laying out the proved f
   station and phase. That's proved in two steps, from a line's cells to what's stored, and from that
   to a reading.
 - **Only tested:** That what's stored stays as it was between those steps, reading a time or an
-  error from its cell, and which readings are outliers.
+  error from its cell, refusing a misspelt `error_s`, and which readings are outliers.
 
 ### The best fit and the range (rule 5)
 - **Only tested,** and it isn't exact. The tests probe for what the search has missed, in an ordinary
-  crust and in tables with slow layers under fast ones. Among made-up events with 4 to 9 stations,
-  the probe found:
+  crust, in tables with slow layers under fast ones, and with errors down to 0.001 s. Those last
+  events mostly have three stations, and the others 4 to 9. The probe found:
 
-  | A miss | Of 60,000 with slow layers | Of 30,000 in an ordinary crust |
-  |-|-|-|
-  | A fit whose chi-square is less by over 0.1 | 8 | 0 |
-  | The same, by over 1 | 1 | 0 |
-  | A source that fits almost as well, outside a range by over a tenth of its width | 5 | 7 |
-  | The same, by over half | 0 | 1 |
+  | A miss | Of 60,000 with slow layers | Of 30,000 in an ordinary crust | Of 40,000 with small errors |
+  |-|-|-|-|
+  | A fit whose chi-square is less by over 0.1 | 6 | 0 | 0 |
+  | The same, by over 1 | 1 | 0 | 0 |
+  | A source that fits almost as well, outside a range by over a tenth of its width | 5 | 7 | 2 |
+  | The same, by over half | 0 | 1 | 1 |
 
   The probe can miss things too. A range that's too short can be wrongly called pinned down.
 - On made-up catalogues, the built program rejects the wild readings, and the depth range held the
@@ -294,7 +299,7 @@ passing the command's options on to the proved code, and laying out the proved f
   out again from the printed reports, and `test/settling.py` goes a round at a time. A simulation
   tries a full or failing disk, a kill, a power cut, and two runs at once.
 - Of 2,400 made-up events at 12 stations with P delays of about 0.15 s, learning cut the median miss
-  in depth from 0.79 to 0.22 km, and the warnings that readings disagree from 2,122 to 0.
+  in depth from 0.79 to 0.14 km, and the warnings that readings disagree from 2,122 to 0.
 
 ### The catalogue (rules 12 and 13)
 - **Proved:** An event is located in the same way for a row as for a report. The row's name, time,
@@ -313,8 +318,8 @@ To [save time](#speed), the search skips most trial sources, going by cheap boun
   is sure to meet.
 - **Only tested:** The bounds, the other skips, and so that skipping changes no answer. On random
   events, every number is that of the plain version in `src/plain/`, to the last bit. That version
-  skips nothing, but it's given the ladder's points, and the chi-squares for the second look at a
-  small event.
+  skips nothing, but it's given the points from the ladder and the dives, and the chi-squares for the
+  second look at a small event.
 - The picks' rounding errors are added as if they all went the worst way. The allowance for each one
   comes from measurement, and isn't proved. Of 27 million scores, with up to 480 picks, none used
   over 0.71 of its bound. One beyond it could end a search at another point that fits about as well.
@@ -325,7 +330,9 @@ Most trial sources are never scored in full. Cheap bounds on their misfit show t
 the search's next choice, and rays are shot only from those that are left in doubt. The narrowing
 grid's bounds come from rays to a few distances (`src/estimates.stet`), and the final descent's from
 Taylor series around a nearby source (`src/anchor.stet`). A grid can step over a thin pit at a
-boundary, so a ladder of depths through every layer is tried as well (`src/ladder.stet`).
+boundary, so a ladder of depths through every layer is tried as well (`src/ladder.stet`). With errors
+under 0.01 s, or in very slow rock, a pit can slip between both, so the search also dives down the
+slopes from many starts (`src/dives.stet`).
 
 On four cores with AVX-512:
 
@@ -337,6 +344,7 @@ On four cores with AVX-512:
 
 With AVX2 alone, the year takes twice as long. The bounds help little where a source is above the
 lowest station, or where picks that are hours apart can't be rejected, so such events are slower.
+The dives typically add a third to a half, and make the event with 100 layers about five times as slow.
 A small event that has lost a reading takes about half as long again, for its second look.
 `--learn` locates every event once in each round and once more for the reports, so it takes up to
 100 times as long. It holds a round's residuals until their median is known, which adds
