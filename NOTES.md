@@ -2,8 +2,9 @@
 
 ## Open questions
 - May locating be slower in very slow rock, with errors of 0.01 s or more? There, ordinary errors
-  hid sources just as small ones do elsewhere, so rule 5 was put before speed. Where a wave goes under
-  16 m in a reading's error, as at 0.01 s and under 1.6 km/s, locating takes about a third longer.
+  hid sources just as small ones do elsewhere, so rule 5 was put before speed. Where a wave goes
+  under 16 m in a reading's error, as at 0.01 s and under 1.6 km/s, locating takes about a third
+  longer.
 
 ## Settled by the owner
 - A rare miss of rule 5 is acceptable, and its tests stay.
@@ -54,8 +55,8 @@
 - Names and phases are matched exactly, including their case. `Pn`, `Pg` and the like are rejected.
 - Of an event's usable readings of one phase at one station, only the first in the file counts.
   Stations with different codes count separately, even if they stand in one place.
-- The remarks that an event may be two earthquakes come before any learning or report, in the events'
-  order. A line that's rejected for another fault isn't a repeat, so it gets none.
+- The remarks that an event may be two earthquakes come before any learning or report, in the
+  events' order. A line that's rejected for another fault isn't a repeat, so it gets none.
 - Readings with no event name are listed together, and count as an event that wasn't located.
 - Outliers are looked for only among six or more readings, and only if one misses the best fit by
   over three of its errors. An outlier misses the source of least absolute residuals by over five

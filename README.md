@@ -34,8 +34,9 @@ isn't pinned down, and one that can't be located.
 ## Input
 
 Each file is CSV, with its column names on the first line. Other columns are ignored. But if the
-readings have no `error_s`, a column whose name begins with `err`, in any case, stops the run. Errors
-under any other name, such as `sigma` or `eror_s`, still pass unnoticed, and `--error` is used.
+readings have no `error_s`, a column whose name begins with `err`, in any case, stops the run.
+Errors under any other name, such as `sigma` or `eror_s`, still pass unnoticed, and `--error` is
+used.
 
 | File | Columns |
 |-|-|
@@ -174,7 +175,8 @@ This has limits:
 - Corrections that have settled may still be creeping by a millisecond a round.
 - A delay that always gets its readings rejected is never learned, and has to be given by hand.
 - If the events are all in one place, a delay can't be told from a shift of them all.
-- One event with tiny errors can outweigh all the rest, since residuals are weighted by their errors.
+- One event with tiny errors can outweigh all the rest, since residuals are weighted by their
+  errors.
 - A mixed-up event still teaches if it's within three times the median, as it is when half of the
   events are as bad, or if its verdict isn't that no source fits, as with large errors.
 
@@ -295,9 +297,9 @@ passing the command's options on to the proved code, and laying out the proved f
   rename, it could replace a file that another program made in the same instant.
 - **Only tested:** That the two runs print the same bytes, putting those steps together into a round,
   which events may teach, the counts, the means and the file's rows. Also which round is the last,
-  that it's the one that's judged, and the change that's printed. `test/learning.py` works each round
-  out again from the printed reports, and `test/settling.py` goes a round at a time. A simulation
-  tries a full or failing disk, a kill, a power cut, and two runs at once.
+  that it's the one that's judged, and the change that's printed. `test/learning.py` works each
+  round out again from the printed reports, and `test/settling.py` goes a round at a time. A
+  simulation tries a full or failing disk, a kill, a power cut, and two runs at once.
 - Of 2,400 made-up events at 12 stations with P delays of about 0.15 s, learning cut the median miss
   in depth from 0.79 to 0.14 km, and the warnings that readings disagree from 2,122 to 0.
 
@@ -318,8 +320,8 @@ To [save time](#speed), the search skips most trial sources, going by cheap boun
   is sure to meet.
 - **Only tested:** The bounds, the other skips, and so that skipping changes no answer. On random
   events, every number is that of the plain version in `src/plain/`, to the last bit. That version
-  skips nothing, but it's given the points from the ladder and the dives, and the chi-squares for the
-  second look at a small event.
+  skips nothing, but it's given the points from the ladder and the dives, and the chi-squares for
+  the second look at a small event.
 - The picks' rounding errors are added as if they all went the worst way. The allowance for each one
   comes from measurement, and isn't proved. Of 27 million scores, with up to 480 picks, none used
   over 0.71 of its bound. One beyond it could end a search at another point that fits about as well.
@@ -330,9 +332,9 @@ Most trial sources are never scored in full. Cheap bounds on their misfit show t
 the search's next choice, and rays are shot only from those that are left in doubt. The narrowing
 grid's bounds come from rays to a few distances (`src/estimates.stet`), and the final descent's from
 Taylor series around a nearby source (`src/anchor.stet`). A grid can step over a thin pit at a
-boundary, so a ladder of depths through every layer is tried as well (`src/ladder.stet`). With errors
-under 0.01 s, or in very slow rock, a pit can slip between both, so the search also dives down the
-slopes from many starts (`src/dives.stet`).
+boundary, so a ladder of depths through every layer is tried as well (`src/ladder.stet`). With
+errors under 0.01 s, or in very slow rock, a pit can slip between both, so the search also dives
+down the slopes from many starts (`src/dives.stet`).
 
 On four cores with AVX-512:
 
@@ -344,8 +346,8 @@ On four cores with AVX-512:
 
 With AVX2 alone, the year takes twice as long. The bounds help little where a source is above the
 lowest station, or where picks that are hours apart can't be rejected, so such events are slower.
-The dives typically add a third to a half, and make the event with 100 layers about five times as slow.
-A small event that has lost a reading takes about half as long again, for its second look.
+The dives typically add a third to a half, and make the event with 100 layers about five times as
+slow. A small event that has lost a reading takes about half as long again, for its second look.
 `--learn` locates every event once in each round and once more for the reports, so it takes up to
 100 times as long. It holds a round's residuals until their median is known, which adds
 10 MB for the year.

@@ -1,4 +1,3 @@
-import arrays
 import random
 import ./layers { Layer, Model }
 import ./quakes { centre, close_sites, crust, exact_picks, origin_time }
@@ -9,7 +8,7 @@ const unbounded = [1e9; 3]
 const backward = [-1e9; 3]
 
 fn moved(point: Point, move: Triple) -> Point {
-  metres = arrays.map(move, each => each.round().to_int_clamped())
+  metres = move.map(each => each.round().to_int_clamped())
   Point {
     east: point.east + metres[0],
     north: point.north + metres[1],

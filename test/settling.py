@@ -19,7 +19,8 @@ COUNT = "locate: learned 10 of 10 corrections\n"
 
 
 def unsettled(ms):
-    return f"locate: the corrections haven't settled: the last round moved one by {ms / 1000:.3f} s\n"
+    moved = f"the last round moved one by {ms / 1000:.3f} s"
+    return f"locate: the corrections haven't settled: {moved}\n"
 
 
 def learn(readings, options="", **streams):
@@ -44,7 +45,7 @@ def check_cases():
 
 
 def write_swarm(rng):
-    """Writes a few events with noise, at stations of which one is early or late by up to a second."""
+    """Writes a few noisy events, with one station early or late by up to a second."""
     layers = [tuple(map(float, row)) for row in list(csv.reader(open(EXAMPLE / "layers.csv")))[1:]]
     stations = list(csv.reader(open(EXAMPLE / "stations.csv")))[1:6]
     odd, delay, rows = rng.choice(stations), rng.uniform(-1, 1) ** 3, []
@@ -59,7 +60,7 @@ def write_swarm(rng):
 
 
 def check_by_hand(seed):
-    """Learns a round at a time, to see how far each moves the corrections. Returns how many it took."""
+    """Learns a round at a time, to see how far each moves. Returns how many it needs."""
     rng = random.Random(seed)
     write_swarm(rng)
     rounds, start = [], ""
@@ -84,7 +85,7 @@ def check_by_hand(seed):
 
 
 def check_lost_output():
-    """The file stays when the reports are lost, so the remark is still owed. Losing it is no error."""
+    """The file outlasts lost reports, so the remark is still owed. Losing it is no error."""
     reader, writer = os.pipe()
     os.close(reader)
     ran = learn(CASES / "late_station.csv", "--rounds 1", stdout=writer)
