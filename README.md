@@ -117,8 +117,8 @@ That writes:
 
 The name, time and numbers are as the report prints them. `depth_from_km` and `depth_to_km` are the
 ends of the range of depths, `pinned` says whether the depth is pinned down, and `warnings` counts
-the report's warnings. `used_lines` and `rejected_lines` are the readings' line numbers. The last
-four columns say how far each way the epicentre could be. Look at them even where the depth is
+the report's warnings. `used_lines` and `rejected_lines` are the line numbers of all the event's
+readings, faulty ones included. The last four columns say how far each way the epicentre could be. Look at them even where the depth is
 pinned down: stations in a line can't tell which side of it a source is on.
 
 An event that isn't located has no row. So that no reading goes unlisted, it gets a line on standard
@@ -256,7 +256,7 @@ passing the command's options on to the proved code, and laying out the proved f
 - **Proved:** The printed depths take in that range, and are at most 20 m wider.
 - **Only tested:** Finding the ranges and the scatter, which is rule 5.
 
-### Which reading is wild (rule 7)
+### Which reading is wild (rule 6)
 - **Proved:** If a depth is pinned down among 12 or fewer usable readings, then each reading that was
   rejected as wild was tried in place of each used one. Either a search found nothing that fits
   almost as well, or a quick check found times too far apart for any source.
@@ -265,22 +265,23 @@ passing the command's options on to the proved code, and laying out the proved f
 - **Only tested:** That quick check, the formula for "almost as well", taking readings back and
   changing their places, and that the warnings name just the rivals. Of 3,000 made-up events with P
   and S at three stations and one wild reading, 355 lost a sound reading, and none of those was
-  pinned down over 3 km from the true depth. It can happen, though: see REVIEWS.md.
+  pinned down over 3 km from the true depth. It can happen, though: in other trials with one
+  wild reading, 11 to 26 of each 4,000 events were pinned down over 3 km from the true depth.
 
-### Fitted to the readings that are used (rule 8)
+### Fitted to the readings that are used (rule 7)
 - **Proved:** A location's best point and its chi-square are exactly what a fresh search finds from
   just the readings that are listed as used, however many other fits were tried on the way.
 - **Only tested:** That the ranges, and the latitude, longitude and time of that point, come from
   the same readings.
 
-### Corrections (rule 9)
+### Corrections (rule 8)
 - **Proved:** The readings that an event lists and is fitted to are the file's, with each usable
   one's own correction taken off its time, and nothing else changed.
 - **Only tested:** That the whole event then equals the one from times that were edited by hand,
   though the code that locates it is never shown a correction. Also reading the file of corrections,
   looking up the one for a station and phase, and the numbers in the `correction s` column.
 
-### Learning them (rules 10, 11 and 14)
+### Learning them (rules 9, 10 and 11)
 - **Proved:** The reports of `--learn` go by the corrections that are read back from the text that
   it saves, by the same parser as `--corrections` uses.
 - **Proved,** each as a separate step of a round:
@@ -303,7 +304,7 @@ passing the command's options on to the proved code, and laying out the proved f
 - Of 2,400 made-up events at 12 stations with P delays of about 0.15 s, learning cut the median miss
   in depth from 0.79 to 0.14 km, and the warnings that readings disagree from 2,122 to 0.
 
-### The catalogue (rules 12 and 13)
+### The catalogue (rule 12)
 - **Proved:** An event is located in the same way for a row as for a report. The row's name, time,
   position, depths, distances each way and RMS residual are the text that's in the report, it counts
   the warnings and the rivals, and it says `yes` just when the report says that the depth is pinned
@@ -346,7 +347,8 @@ On four cores with AVX-512:
 
 With AVX2 alone, the year takes twice as long. The bounds help little where a source is above the
 lowest station, or where picks that are hours apart can't be rejected, so such events are slower.
-The dives typically add a third to a half, and make the event with 100 layers about five times as
+Very slow rock is where a wave goes under 16 m in a reading's error, and locating may be slower
+there. The dives typically add a third to a half, and make the event with 100 layers about five times as
 slow. A small event that has lost a reading takes about half as long again, for its second look.
 `--learn` locates every event once in each round and once more for the reports, so it takes up to
 100 times as long. It holds a round's residuals until their median is known, which adds
