@@ -1,17 +1,19 @@
-// These tests run the real main on a simulated machine.
+// Runs the real main on a simulated machine. The tests that do so are in command/, a file for each
+// subject. Their longer inputs and whole reports are in test/cases/.
 import random
 import server/scenarios {
   CommandResult, check_concurrent, main_host, read_file, run_command, start_command, write_file,
 }
 import ./quakes
 
+const case_files = embed "../test/cases/"
 const layer_file: Str = embed "../example/layers.csv"
 const station_file: Str = embed "../example/stations.csv"
-const reading_file: Str = embed "../example/readings.csv"
+pub const reading_file: Str = embed "../example/readings.csv"
 const expected_report: Str = embed "../example/report.txt"
-const tables = "--layers layers --stations stations"
+pub const tables = "--layers layers --stations stations"
 
-fn with_example(scene: fn()) {
+pub fn with_example(scene: fn()) {
   scenarios.run(
     main,
     autostart: false,
@@ -20,7 +22,27 @@ fn with_example(scene: fn()) {
   )
 }
 
-fn refusal(message: Str) -> CommandResult {
+pub fn with_five_stations(scene: fn()) {
+  with_example(() => {
+    write_file("stations", station_file.lines()[..6].join("\n"))
+    scene()
+  })
+}
+
+pub fn case_file(name: Str) -> Text {
+  (_, bytes) = case_files.first_where(((each, _)) => each == name) else panic("the case exists")
+  bytes.utf8() else panic("a case is text")
+}
+
+// The readings in NAME.csv have to give just the report in NAME.txt.
+pub fn check_report(name: Str) {
+  with_example(() => {
+    expect run_command("{tables} -", input: case_file("{name}.csv"))
+      == CommandResult { exit_code: 0, stdout: case_file("{name}.txt") }
+  })
+}
+
+pub fn refusal(message: Str) -> CommandResult {
   CommandResult { exit_code: 2, stderr: "locate: {message}\n" }
 }
 
@@ -146,244 +168,6 @@ test "a file whose lines end in CR alone is refused, and not taken to be empty" 
     ran = run_command("{tables} -", input: reading_file.replace("\n", "\r"))
     expect ran == refusal("-: line 1: lines must end in LF or CR LF")
   })
-}
-
-fn check_report(input: Str, expected: Str) {
-  with_example(() => {
-    expect run_command("{tables} -", input: input)
-      == CommandResult { exit_code: 0, stdout: "{expected}\n" }
-  })
-}
-
-test "a reading that's clearly the wild one is rejected, with no warning" with scenarios {
-  input = """
-    event,station,phase,time,error_s
-    clear,PRAM,P,2027-01-06T08:14:13.68Z,0.05
-    clear,PRAM,S,2027-01-06T08:14:16.23Z,0.1
-    clear,WATE,P,2027-01-06T08:14:12.70Z,0.05
-    clear,WATE,S,2027-01-06T08:14:23.52Z,0.1
-    clear,WONO,P,2027-01-06T08:14:14.39Z,0.05
-    clear,WONO,S,2027-01-06T08:14:17.63Z,0.1
-    """
-  expected = """
-    Event clear
-               best fit                  fits almost as well
-    latitude   -7.8307                   1.05 km south to 0.97 km north
-    longitude  110.5309                  1.24 km west to 1.01 km east
-    depth      17.45 km                  15.49 to 19.28 km
-    origin     2027-01-06T08:14:10.093Z  0.26 s earlier to 0.26 s later
-    The depth is pinned down.
-    Used 5 of 6 readings, with an RMS residual of 0.033 s. The nearest station is 9.8 km away.
-
-    line  station  phase    km  path    travel s  residual s  status
-       2  PRAM     P       9.8  direct     3.566       0.021  used
-       3  PRAM     S       9.8  direct     6.185      -0.048  used
-       4  WATE     P      41.2  direct     7.738      -5.131  rejected: disagrees with the rest
-       5  WATE     S      41.2  direct    13.427       0.000  used
-       6  WONO     P      16.9  direct     4.317      -0.021  used
-       7  WONO     S      16.9  direct     7.489       0.048  used
-    """
-  check_report(input, expected)
-}
-
-test "a sound reading isn't rejected along with a wild one" with scenarios {
-  input = """
-    event,station,phase,time,error_s
-    both,WATE,P,2027-01-06T08:14:15.61Z,0.05
-    both,WATE,S,2027-01-06T08:14:19.74Z,0.1
-    both,PRAM,P,2027-01-06T08:14:14.58Z,0.05
-    both,PRAM,S,2027-01-06T08:14:27.89Z,0.1
-    both,IMOG,P,2027-01-06T08:14:14.18Z,0.05
-    both,IMOG,S,2027-01-06T08:14:17.28Z,0.1
-    both,WONO,P,2027-01-06T08:14:16.19Z,0.05
-    both,WONO,S,2027-01-06T08:14:20.77Z,0.1
-    """
-  expected = """
-    Event both
-               best fit                  fits almost as well
-    latitude   -7.8290                   0.90 km south to 0.88 km north
-    longitude  110.3789                  0.45 km west to 0.45 km east
-    depth      22.22 km                  20.94 to 23.51 km
-    origin     2027-01-06T08:14:09.960Z  0.16 s earlier to 0.15 s later
-    The depth is pinned down.
-    Used 7 of 8 readings, with an RMS residual of 0.007 s. The nearest station is 10.3 km away.
-
-    line  station  phase    km  path    travel s  residual s  status
-       2  WATE     P      24.6  direct     5.646       0.004  used
-       3  WATE     S      24.6  direct     9.797      -0.017  used
-       4  PRAM     P      15.0  direct     4.620       0.000  used
-       5  PRAM     S      15.0  direct     8.016       9.914  rejected: disagrees with the rest
-       6  IMOG     P      10.3  direct     4.217       0.003  used
-       7  IMOG     S      10.3  direct     7.316       0.004  used
-       8  WONO     P      28.9  direct     6.233      -0.003  used
-       9  WONO     S      28.9  direct    10.814      -0.004  used
-    """
-  check_report(input, expected)
-}
-
-test "a sound reading isn't rejected where nothing then fits" with scenarios {
-  input = """
-    event,station,phase,time,error_s
-    far,PRAM,P,2027-01-06T08:14:13.77Z,0.05
-    far,WATE,P,2027-01-06T08:14:17.31Z,0.05
-    far,WATE,S,2027-01-06T08:14:22.67Z,0.1
-    far,BARO,P,2027-01-06T08:14:17.18Z,0.05
-    far,IMOG,P,2027-01-06T08:14:14.64Z,0.05
-    far,IMOG,S,2027-01-06T08:14:28.09Z,0.1
-    """
-  expected = """
-    Event far
-               best fit                  fits almost as well
-    latitude   -7.8029                   1.03 km south to 1.13 km north
-    longitude  110.4910                  0.73 km west to 0.76 km east
-    depth      20.25 km                  18.49 to 22.16 km
-    origin     2027-01-06T08:14:10.086Z  0.25 s earlier to 0.22 s later
-    The depth is pinned down.
-    Used 5 of 6 readings, with an RMS residual of 0.017 s. The nearest station is 5.6 km away.
-
-    line  station  phase    km  path    travel s  residual s  status
-       2  PRAM     P       5.6  direct     3.680       0.004  used
-       3  WATE     P      37.2  direct     7.232      -0.008  used
-       4  WATE     S      37.2  direct    12.549       0.035  used
-       5  BARO     P      36.2  direct     7.087       0.007  used
-       6  IMOG     P      16.8  direct     4.566      -0.012  used
-       7  IMOG     S      16.8  direct     7.921      10.083  rejected: disagrees with the rest
-    """
-  check_report(input, expected)
-}
-
-test "a sound reading isn't rejected for a wild one at another station" with scenarios {
-  input = """
-    event,station,phase,time,error_s
-    deep,PRAM,P,2027-01-06T08:14:15.74Z,0.05
-    deep,IMOG,P,2027-01-06T08:14:13.04Z,0.05
-    deep,WONO,P,2027-01-06T08:14:16.08Z,0.05
-    deep,WONO,S,2027-01-06T08:14:25.57Z,0.1
-    deep,BARO,P,2027-01-06T08:14:16.20Z,0.05
-    deep,WATE,P,2027-01-06T08:14:14.45Z,0.05
-    """
-  expected = """
-    Event deep
-               best fit                  fits almost as well
-    latitude   -7.9486                   0.69 km south to 0.69 km north
-    longitude  110.3195                  0.51 km west to 0.50 km east
-    depth      14.41 km                  12.87 to 15.99 km
-    origin     2027-01-06T08:14:09.973Z  0.16 s earlier to 0.15 s later
-    The depth is pinned down.
-    Used 5 of 6 readings, with an RMS residual of 0.016 s. The nearest station is 8.9 km away.
-
-    line  station  phase    km  path    travel s  residual s  status
-       2  PRAM     P      28.8  direct     5.753       0.014  used
-       3  IMOG     P       8.9  direct     3.066       0.001  used
-       4  WONO     P      31.2  direct     6.134      -0.027  used
-       5  WONO     S      31.2  direct    10.640       4.957  rejected: disagrees with the rest
-       6  BARO     P      31.9  direct     6.210       0.017  used
-       7  WATE     P      20.5  direct     4.482      -0.005  used
-    """
-  check_report(input, expected)
-}
-
-const doubtful_readings = """
-    event,station,phase,time,error_s
-    doubt,IMOG,P,2027-01-06T08:14:13.80Z,0.05
-    doubt,WATE,P,2027-01-06T08:14:16.47Z,0.05
-    doubt,WONO,P,2027-01-06T08:14:15.39Z,0.05
-    doubt,WONO,S,2027-01-06T08:14:22.33Z,0.1
-    doubt,BARO,P,2027-01-06T08:14:14.18Z,0.05
-    doubt,PRAM,P,2027-01-06T08:14:17.02Z,0.05
-    """
-
-test "a depth isn't pinned down if another reading could be the wild one" with scenarios {
-  expected = """
-    Event doubt
-               best fit                  fits almost as well
-    latitude   -8.2232                   1.84 km south to 1.79 km north
-    longitude  110.3951                  1.38 km west to 1.44 km east
-    depth      48.98 km                  46.23 to 51.68 km
-    origin     2027-01-06T08:14:06.139Z  0.30 s earlier to 0.30 s later
-    DEPTH NOT PINNED DOWN: it isn't clear which reading is wild.
-    Warning: line 5 could be the wild reading, in place of line 2.
-    Used 5 of 6 readings, with an RMS residual of 0.007 s. The nearest station is 20.0 km away.
-
-    line  station  phase    km  path    travel s  residual s  status
-       2  IMOG     P      33.4  direct     8.981      -1.320  rejected: disagrees with the rest
-       3  WATE     P      48.2  direct    10.334      -0.003  used
-       4  WONO     P      36.5  direct     9.262      -0.011  used
-       5  WONO     S      36.5  direct    16.191       0.000  used
-       6  BARO     P      20.0  direct     8.035       0.006  used
-       7  PRAM     P      53.2  direct    10.873       0.008  used
-    """
-  check_report(doubtful_readings, expected)
-}
-
-test "a rival is named by its line, though a faulty line comes before it" with scenarios {
-  input = """
-    event,station,phase,time,error_s
-    four,WTAE,P,2027-01-06T08:14:16.61Z,0.05
-    four,IMOG,P,2027-01-06T08:14:12.52Z,0.05
-    four,IMOG,S,2027-01-06T08:14:14.38Z,0.1
-    four,BARO,P,2027-01-06T08:14:15.16Z,0.05
-    four,BARO,S,2027-01-06T08:14:15.90Z,0.1
-    four,WATE,P,2027-01-06T08:14:16.60Z,0.05
-    four,WATE,S,2027-01-06T08:14:21.41Z,0.1
-    four,WONO,P,2027-01-06T08:14:13.32Z,0.05
-    four,WONO,S,2027-01-06T08:14:15.82Z,0.1
-    """
-  expected = """
-    Event four
-               best fit                  fits almost as well
-    latitude   -8.0021                   0.73 km south to 0.75 km north
-    longitude  110.4561                  0.42 km west to 0.42 km east
-    depth      8.20 km                   6.44 to 9.64 km
-    origin     2027-01-06T08:14:09.885Z  0.13 s earlier to 0.12 s later
-    DEPTH NOT PINNED DOWN: it isn't clear which reading is wild.
-    Warning: line 6 could be the wild reading, in place of line 5.
-    Used 7 of 9 readings, with an RMS residual of 0.043 s. The nearest station is 11.2 km away.
-
-    line  station  phase    km  path    travel s  residual s  status
-       2  WTAE     P                                          rejected: unknown station
-       3  IMOG     P      11.2  direct     2.604       0.031  used
-       4  IMOG     S      11.2  direct     4.514      -0.019  used
-       5  BARO     P      16.9  direct     3.472       1.803  rejected: disagrees with the rest
-       6  BARO     S      16.9  direct     6.021      -0.006  used
-       7  WATE     P      36.6  direct     6.703       0.012  used
-       8  WATE     S      36.6  direct    11.628      -0.102  used
-       9  WONO     P      16.6  direct     3.440      -0.004  used
-      10  WONO     S      16.6  direct     5.964      -0.029  used
-    """
-  check_report(input, expected)
-}
-
-test "a rival leaves any other verdict as it is" with scenarios {
-  input = """
-    event,station,phase,time,error_s
-    wide,BARO,P,2027-01-06T08:14:13.12Z,0.05
-    wide,BARO,S,2027-01-06T08:14:13.22Z,0.1
-    wide,WONO,P,2027-01-06T08:14:13.51Z,0.05
-    wide,WONO,S,2027-01-06T08:14:16.12Z,0.1
-    wide,IMOG,P,2027-01-06T08:14:14.59Z,0.05
-    wide,IMOG,S,2027-01-06T08:14:17.90Z,0.1
-    """
-  expected = """
-    Event wide
-               best fit                  fits almost as well
-    latitude   -8.0937                   1.08 km south to 3.10 km north
-    longitude  110.5193                  0.98 km west to 0.65 km east
-    depth      8.62 km                   0.00 to 10.17 km
-    origin     2027-01-06T08:14:10.018Z  0.26 s earlier to 0.26 s later
-    DEPTH NOT PINNED DOWN: a wide range of depths fits almost as well.
-    Warning: line 3 could be the wild reading, in place of line 2.
-    Used 5 of 6 readings, with an RMS residual of 0.019 s. The nearest station is 4.7 km away.
-
-    line  station  phase    km  path    travel s  residual s  status
-       2  BARO     P       4.7  direct     1.847       1.255  rejected: disagrees with the rest
-       3  BARO     S       4.7  direct     3.202       0.000  used
-       4  WONO     P      16.8  direct     3.503      -0.012  used
-       5  WONO     S      16.8  direct     6.075       0.027  used
-       6  IMOG     P      23.5  direct     4.560       0.012  used
-       7  IMOG     S      23.5  direct     7.909      -0.027  used
-    """
-  check_report(input, expected)
 }
 
 // One event's readings, from the seconds of its P and S at each station.
@@ -561,13 +345,6 @@ test "bad corrections stop the run" with scenarios {
 
 const one_round_readings: Str = embed "../test/one_round/readings.csv"
 const one_round_report: Str = embed "../test/one_round/report.txt"
-
-fn with_five_stations(scene: fn()) {
-  with_example(() => {
-    write_file("stations", station_file.lines()[..6].join("\n"))
-    scene()
-  })
-}
 
 fn unsettled(seconds: Str) -> Text {
   "locate: the corrections haven't settled: the last round moved one by {seconds} s\n"
@@ -879,7 +656,7 @@ test "rows are in the reports' order, though the events' lines are mixed" with s
 
 test "a rival counts as a warning, and its row doesn't say yes" with scenarios {
   with_five_stations(() => {
-    expect run_command("--catalogue {tables} -", input: doubtful_readings) == sheet_of(
+    expect run_command("--catalogue {tables} -", input: case_file("rival.csv")) == sheet_of(
       "doubt,2027-01-06T08:14:06.139Z,-8.2232,110.3951,48.98,46.23,51.68,no,1,0.007,3 4 5 6 7,2,1.84,1.79,1.38,1.44"
     )
   })
