@@ -1,10 +1,8 @@
 // Runs the real main on a simulated machine. The tests that do so are in command/, a file for each
 // subject. Their longer inputs and whole reports are in test/cases/.
-import random
 import server/scenarios {
   CommandResult, check_concurrent, main_host, read_file, run_command, start_command, write_file,
 }
-import ./quakes
 
 const case_files = embed "../test/cases/"
 const layer_file: Str = embed "../example/layers.csv"
@@ -53,175 +51,11 @@ test "the example" with scenarios {
   })
 }
 
-test "each option can change the verdict" with scenarios {
-  (option, verdict) = each(
-    ("", "The depth is pinned down"),
-    ("--depth-span 0.5", "a wide range of depths"),
-    ("--error 2", "a wide range of depths"),
-    ("--reach 2", "the edge of the search"),
-    ("--max-depth 11", "the edge of the search"),
-  )
-  input = reading_file.lines()[..8].join("\n").replace("error_s", "note")
-  with_example(() => {
-    ran = run_command("{tables} - {option}", input: input)
-    expect ran.exit_code == 0 and ran.stdout.contains(verdict)
-  })
-}
-
-test "every bad line is listed with its reason" with scenarios {
-  input = """
-    event,station,phase,time,error_s
-    a,IMOG,P,2027-01-07T22:13:22Z
-    ,IMOG,P,2027-01-07T22:13:22Z
-    a,IMOG,P,2027-01-07T22:13:23Z
-
-    a,IMOG,Lg,2027-01-07T22:13:24Z
-    a,WONO,P,22:13:23
-    a,WONO,S,2027-01-07T22:13:26Z,-1
-    a,"BARO,P,2027-01-07T22:13:24Z
-    """
-  with_example(() => {
-    ran = run_command("{tables} -", input: input)
-    expect ran.exit_code == 1
-    expect ran.stdout.lines().filter(line => line != "").map(line => line.words().list().join(" "))
-      == [
-        "Event a",
-        "NOT LOCATED: fewer than 4 readings are usable.",
-        "line station phase km path travel s residual s status",
-        "2 IMOG P rejected: too few usable readings",
-        "4 IMOG P rejected: repeats line 2",
-        "6 IMOG Lg rejected: the phase isn't P or S",
-        "7 WONO P rejected: the time isn't like 2027-01-08T03:14:15.92Z",
-        "8 WONO S rejected: error_s isn't from 0.001 to 1000",
-        "9 \"BARO P rejected: too many cells, or a stray quote",
-        "Readings with no event",
-        "NOT LOCATED: fewer than 4 readings are usable.",
-        "line station phase km path travel s residual s status",
-        "3 IMOG P rejected: no event name",
-      ]
-  })
-}
-
-test "repeats of three readings don't add up to a location" with scenarios {
-  lines = reading_file.lines()
-  input = [lines[0], lines[1], lines[2], lines[3], lines[1], " {lines[2]}", lines[3]].join("\n")
-  with_example(() => {
-    ran = run_command("{tables} -", input: input)
-    expect ran.exit_code == 1 and ran.stdout.contains("NOT LOCATED")
-    expect ran.stdout.count("rejected: repeats line") == 3
-  })
-}
-
-test "input that can't be used is refused" with scenarios {
-  with_example(() => {
-    expect run_command("{tables} x") == refusal("\"x\": no such file or folder")
-    expect run_command("{tables} layers")
-      == refusal("layers: line 1: expected one column each for event, station, phase and time")
-    expect run_command("{tables} -", input: "event,station,phase,time\n")
-      == CommandResult { exit_code: 1, stderr: "locate: there are no readings\n" }
-    expect run_command("{tables} readings --reach 0").exit_code == 2
-
-    write_file("stations", "station,latitude,longitude,elevation_m\nA,110,-7,0")
-    expect run_command("{tables} readings")
-      == refusal("stations: line 2: latitude must be from -90 to 90")
-
-    write_file("layers", "top_km,vp_km_s,vs_km_s\n4,5.8,3.4")
-    expect run_command("{tables} readings --max-depth 4")
-      == refusal("--max-depth must be below the top of the first layer")
-
-    write_file("layers", "top_km,vp_km_s,vs_km_s\n0,5800,3400")
-    expect run_command("{tables} readings")
-      == refusal("layers: line 2: a speed must be from 0.01 to 20 km/s")
-  })
-}
-
 test "a reader that goes away ends the tool with 141" with scenarios {
   with_example(() => {
     process = start_command("{tables} readings")
     process.close_output()
     expect process.wait_for_exit(1m) == 141
-  })
-}
-
-test "events whose names differ only in a byte that isn't UTF-8 are kept apart" with scenarios {
-  lines = reading_file.lines()
-  var input = concat([lines[0]])
-  for (line, accent) in [(1, 0xe9), (2, 0xe9), (3, 0xe8), (5, 0xe8)] {
-    input.extend("\ncaf")
-    input.push(u8(accent))
-    input.extend(lines[line].trim_prefix("opak-1"))
-  }
-
-  // A station's code is shown as safely as an event's name.
-  input.extend("\nother,B")
-  input.push(0xe9)
-  with_example(() => {
-    write_file("readings", input)
-    ran = run_command("{tables} readings")
-    expect ran.exit_code == 1 and ran.stdout.count("Event caf\u{fffd}\nNOT LOCATED") == 2
-    expect ran.stdout.contains(" B\u{fffd} ")
-  })
-}
-
-test "a file whose lines end in CR alone is refused, and not taken to be empty" with scenarios {
-  with_example(() => {
-    ran = run_command("{tables} -", input: reading_file.replace("\n", "\r"))
-    expect ran == refusal("-: line 1: lines must end in LF or CR LF")
-  })
-}
-
-// One event's readings, from the seconds of its P and S at each station.
-fn readings_at(times: [(Str, Str, Str)]) -> Text {
-  var input = "event,station,phase,time\n"
-  for (station, p, s) in times {
-    input.add("q,{station},P,2027-01-07T00:00:{p}Z\nq,{station},S,2027-01-07T00:00:{s}Z\n")
-  }
-
-  input
-}
-
-// Whether the range in a run's only report takes in two depths.
-fn takes_in(ran: CommandResult, shallow: F64, deep: F64) -> Bool {
-  words = ran.stdout.lines()[4].words().list()
-  words[3].to_float() is some(from)
-    and from <= shallow
-    and words[5].to_float() is some(to)
-    and deep <= to
-}
-
-test "with small errors, the range takes in both of two depths that fit" with scenarios {
-  far_apart = [
-    ("WATE", "06.480", "11.240"),
-    ("PRAM", "06.439", "11.169"),
-    ("BARO", "03.998", "06.934"),
-  ]
-  closer = [
-    ("WATE", "03.361", "05.825"),
-    ("PRAM", "06.062", "10.513"),
-    ("BARO", "06.739", "11.688"),
-  ]
-  with_example(() => {
-    ran = run_command("--error 0.002 {tables} -", input: readings_at(far_apart))
-    expect takes_in(ran, 0.33, 12.7) and ran.stdout.contains("NOT PINNED DOWN: a wide range")
-    expect takes_in(run_command("--error 0.002 {tables} -", input: readings_at(closer)), 1.7, 9.48)
-  })
-}
-
-test "with small errors, a source in a volcano isn't taken for its mirror image" with scenarios {
-  error = each("0.001", "0.003")
-  input = readings_at([
-    ("TOP", "01.484", "02.619"),
-    ("MID", "01.112", "01.962"),
-    ("LOW", "01.080", "01.907"),
-  ])
-  with_example(() => {
-    write_file("layers", "top_km,vp_km_s,vs_km_s\n-2.9,3.0,1.7")
-    write_file(
-      "stations",
-      "station,latitude,longitude,elevation_m\n"
-        + "TOP,-7.541,110.446,2900\nMID,-7.560,110.430,1500\nLOW,-7.570,110.470,1100",
-    )
-    expect takes_in(run_command("--error {error} {tables} -", input: input), -2.82, 1.0)
   })
 }
 
@@ -453,7 +287,7 @@ test "a mixed-up event teaches nothing, and the rest learn as they would without
     }
 
     expect read_file("out") is some(text) and text.count(",7\n") == 10
-    expect run_command("--catalogue --corrections out {tables} readings") == sheet_of(rows)
+    expect run_command("--catalogue --corrections out {tables} readings") == catalogue_of(rows)
   })
 }
 
@@ -601,10 +435,13 @@ test "a file that's whole, in a folder that can't be synced, is kept with a warn
   })
 }
 
-const header = "event,origin,latitude,longitude,depth_km,depth_from_km,depth_to_km,pinned,warnings,"
-  + "rms_s,used_lines,rejected_lines,south_km,north_km,west_km,east_km\n"
+pub const catalogue_header =
+  "event,origin,latitude,longitude,depth_km,depth_from_km,depth_to_km,pinned,warnings,"
+    + "rms_s,used_lines,rejected_lines,south_km,north_km,west_km,east_km\n"
 
-fn sheet_of(rows: Str) -> CommandResult { CommandResult { stdout: "{header}{rows}\n" } }
+pub fn catalogue_of(rows: Str) -> CommandResult {
+  CommandResult { stdout: "{catalogue_header}{rows}\n" }
+}
 
 const slow_rock_row = "a,2027-01-01T00:10:00.106Z,-7.9518,110.4522,10.30,8.15,12.37,yes,1,0.113,2 3 4 5 6 8 9 10,7 11,1.15,1.14,0.78,0.77"
 
@@ -619,7 +456,7 @@ test "a catalogue has a row in place of a report, and goes by the other options"
   with_five_stations(() => {
     write_file("readings", slow_rock.lines()[..11].join("\n"))
     write_file("given", given_corrections)
-    expect run_command("--catalogue {options} {tables} readings") == sheet_of(row)
+    expect run_command("--catalogue {options} {tables} readings") == catalogue_of(row)
   })
 }
 
@@ -650,13 +487,13 @@ test "rows are in the reports' order, though the events' lines are mixed" with s
     "Opak, \"\"felt\"\"\",2027-01-01T00:09:59.978Z,-7.8994,110.4198,9.23,8.50,9.97,yes,0,0.016,4 5 6 7 8 9 15 16 17 18,,0.37,0.37,0.32,0.32
     """
   with_five_stations(() => {
-    expect run_command("--catalogue {tables} -", input: input) == sheet_of(rows)
+    expect run_command("--catalogue {tables} -", input: input) == catalogue_of(rows)
   })
 }
 
 test "a rival counts as a warning, and its row doesn't say yes" with scenarios {
   with_five_stations(() => {
-    expect run_command("--catalogue {tables} -", input: case_file("rival.csv")) == sheet_of(
+    expect run_command("--catalogue {tables} -", input: case_file("rival.csv")) == catalogue_of(
       "doubt,2027-01-06T08:14:06.139Z,-8.2232,110.3951,48.98,46.23,51.68,no,1,0.007,3 4 5 6 7,2,1.84,1.79,1.38,1.44"
     )
   })
@@ -667,7 +504,7 @@ test "the readings of an event with no row are still listed, on standard error" 
     expect run_command("--catalogue {tables} -", input: "{slow_rock}\n,IMOG,P\n\nb,x")
       == CommandResult {
         exit_code: 1,
-        stdout: "{header}{slow_rock_row}\n",
+        stdout: "{catalogue_header}{slow_rock_row}\n",
         stderr: "locate: Event b: NOT LOCATED. Rejected lines: 12 13 14 17\n"
           + "locate: Readings with no event: NOT LOCATED. Rejected lines: 15\n",
       }
@@ -678,7 +515,7 @@ test "a catalogue has its header though nothing is located" with scenarios {
   with_example(() => {
     expect run_command("--catalogue {tables} -", input: one_reading) == CommandResult {
       exit_code: 1,
-      stdout: header,
+      stdout: catalogue_header,
       stderr: "locate: Event a: NOT LOCATED. Rejected lines: 2\n",
     }
   })
@@ -715,11 +552,11 @@ test "large delays are learned though nothing fits, but not from a mixed-up even
   with_five_stations(() => {
     write_file("readings", large_delays)
     expect run_command("--catalogue --learn out --rounds 1 {tables} readings") == CommandResult {
-      ..sheet_of(rows),
+      ..catalogue_of(rows),
       stderr: "locate: learned 10 of 10 corrections\n{unsettled("0.850")}",
     }
 
-    expect run_command("--catalogue --corrections out {tables} readings") == sheet_of(rows)
+    expect run_command("--catalogue --corrections out {tables} readings") == catalogue_of(rows)
   })
 }
 
@@ -775,115 +612,5 @@ test "a row shows that stations in a line leave the epicentre in doubt" with sce
     write_file("stations", in_a_line)
     expect run_command("--catalogue {tables} -", input: input)
       == CommandResult { stdout: "{expected}\n" }
-  })
-}
-
-fn two_earthquakes(event: Str, line: Int, first: Int) -> Text {
-  "locate: Event {event} may be two earthquakes: line {line} repeats line {first}, over 60 s apart.\n"
-}
-
-test "a name that's used again a month later gets a remark" with scenarios {
-  january = reading_file.lines()[..11].join("\n")
-  february = reading_file.lines()[1..11].join("\n").replace("2027-01", "2027-02")
-  row = "opak-1,2027-01-07T22:13:19.984Z,-7.9606,110.4591,12.23,11.27,13.17,yes,0,0.039,2 3 4 5 6 8 9 10,7 11 12 13 14 15 16 17 18 19 20 21,0.44,0.44,0.39,0.39"
-  with_five_stations(() => {
-    expect run_command("--catalogue {tables} -", input: "{january}\n{february}")
-      == CommandResult { ..sheet_of(row), stderr: two_earthquakes("opak-1", 12, 2) }
-  })
-}
-
-test "the remark names the first repeat that's over a minute away, located or not" with scenarios {
-  input = """
-    event,station,phase,time,error_s
-    opak-3,IMOG,P,2027-01-07T23:25:23.70Z,0.05
-    opak-3,IMOG,S,2027-01-07T23:25:25.83Z,0.1
-    opak-3,WONO,P,2027-01-07T23:25:24.64Z,0.05
-    opak-3,IMOG,P,2027-01-07T23:26:23.700Z,0.05
-    opak-3,WONO,P,2027-01-07T23:24:24.639Z,0.05
-    opak-3,IMOG,S,2027-03-07T23:25:25.83Z,0.1
-    """
-  expected = """
-    Event opak-3
-    NOT LOCATED: fewer than 4 readings are usable.
-
-    line  station  phase  km  path  travel s  residual s  status
-       2  IMOG     P                                      rejected: too few usable readings
-       3  IMOG     S                                      rejected: too few usable readings
-       4  WONO     P                                      rejected: too few usable readings
-       5  IMOG     P                                      rejected: repeats line 2
-       6  WONO     P                                      rejected: repeats line 4
-       7  IMOG     S                                      rejected: repeats line 3
-    """
-  with_five_stations(() => {
-    expect run_command("{tables} -", input: input) == CommandResult {
-      exit_code: 1,
-      stdout: "{expected}\n",
-      stderr: two_earthquakes("opak-3", 6, 4),
-    }
-  })
-}
-
-data Written { event: Text, channel: Text, ms: Int, is_sound: Bool }
-
-// Lines that often repeat, and are often a minute apart or a millisecond more. They have too few
-// stations to be located.
-fn draw_lines(edit rng: random.Rng) -> List<Written> {
-  var lines = List<Written>()
-  for _ in 0..=rng.below(16) {
-    lines.push(Written {
-      event: ["a", "a", "b", ""][rng.below(4)],
-      channel: ["IMOG,P", "IMOG,S", "WONO,P", "WTAE,P"][rng.below(4)],
-      ms: [0, 0, 1, 60_000, 60_001, -60_000, 2_678_400_000][rng.below(7)],
-      is_sound: rng.chance(0.8),
-    })
-  }
-
-  lines
-}
-
-// The remark that's owed for an event, by the ticket's words. The first of the lines is line 2.
-fn remark_due(lines: [Written], event: Str) -> Text? {
-  for at, line in lines {
-    if line.event != event or not line.is_sound or line.channel == "WTAE,P" { continue }
-    first = try lines.find_where(
-      other => other.event == event and other.channel == line.channel and other.is_sound
-    )
-    if (line.ms - lines[first].ms).abs() > 60_000 {
-      return two_earthquakes(event, at + 2, first + 2)
-    }
-  }
-
-  none
-}
-
-test "just the events with a far repeat get one remark, in any kind of run" (seed: u32)
-    with scenarios {
-  set_time_limit(120s)
-  var rng = random.new(seed), input = "event,station,phase,time,error_s\n"
-  lines = draw_lines(edit rng)
-  for Written { event, channel, ms, is_sound } in lines {
-    input.add("{event},{channel},{quakes.origin_time + 1ms * ms},{if is_sound { 1 } else { 0 }}\n")
-  }
-
-  options = ["", "--catalogue", "--learn out --rounds 3", "--learn out --catalogue"][rng.below(4)]
-  with_example(() => {
-    ran = run_command("{options} {tables} -", input: input)
-    remarks = ran.stderr.lines().filter(line => line.contains("two earthquakes"))
-    expect ran.exit_code == 1
-    expect remarks.map(line => "{line}\n").sorted()
-      == ["a", "b"].filter_map(event => remark_due(lines, event))
-  })
-}
-
-test "a misspelt column of errors stops the run, unless error_s is there too" with scenarios {
-  lines =
-    reading_file.lines()[1..11].map(line => line.replace(",0.05", ",0.5").replace(",0.1", ",1"))
-  misspelt = "event,station,phase,time,Error_s\n{lines.join("\n")}"
-  noted = "event,station,phase,time,error_s,Error_note\n{lines.join(",noisy\n")},noisy"
-  row = "opak-1,2027-01-07T22:13:19.984Z,-7.9606,110.4591,12.23,0.00,21.47,no,0,0.039,2 3 4 5 6 8 9 10,7 11,4.46,4.35,3.91,4.18"
-  with_five_stations(() => {
-    expect run_command("{tables} -", input: misspelt)
-      == refusal("-: line 1: there's a column named Error_s, but errors are only read from error_s")
-    expect run_command("--catalogue {tables} -", input: noted) == sheet_of(row)
   })
 }
