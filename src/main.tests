@@ -9,6 +9,15 @@ const layer_file: Str = embed "../example/layers.csv"
 const station_file: Str = embed "../example/stations.csv"
 pub const reading_file: Str = embed "../example/readings.csv"
 const expected_report: Str = embed "../example/report.txt"
+
+// Event a has stations that read steadily early or late, which these corrections put right. It also
+// has a wild reading and an unknown station. Event b has too few readings.
+pub const station_delays: Str = embed "../test/cases/station_delays.csv"
+pub const station_corrections: Str = embed "../test/cases/station_delays_corrections.csv"
+
+// Nothing is located, which keeps a run short.
+pub const one_reading = "event,station,phase,time\na,IMOG,P,2027-01-07T22:13:22Z\n"
+
 pub const tables = "--layers layers --stations stations"
 
 pub fn with_example(scene: fn()) {
@@ -56,124 +65,6 @@ test "a reader that goes away ends the tool with 141" with scenarios {
     process = start_command("{tables} readings")
     process.close_output()
     expect process.wait_for_exit(1m) == 141
-  })
-}
-
-const slow_rock = """
-    event,station,phase,time,error_s
-    a,IMOG,P,2027-01-01T00:10:02.380Z,0.05
-    a,IMOG,S,2027-01-01T00:10:04.140Z,0.1
-    a,WONO,P,2027-01-01T00:10:03.770Z,0.05
-    a,WONO,S,2027-01-01T00:10:06.570Z,0.1
-    a,PRAM,P,2027-01-01T00:10:04.510Z,0.05
-    a,PRAM,S,2027-01-01T00:10:15.800Z,0.1
-    a,WATE,P,2027-01-01T00:10:06.550Z,0.05
-    a,WATE,S,2027-01-01T00:10:11.250Z,0.1
-    a,BARO,P,2027-01-01T00:10:04.390Z,0.05
-    a,WTAE,S,2027-01-01T00:10:11.000Z,0.1
-    b,IMOG,P,2027-01-01T00:20:01.620Z,0.05
-    b,IMOG,S,2027-01-01T00:20:02.800Z,0.1
-    b,WONO,P,2027-01-01T00:20:04.830Z,0.05
-    """
-
-const given_corrections = """
-    phase,station,note,correction_s
-    P,IMOG,limestone,-0.12
-    S,IMOG,,-0.21
-    P,WONO,ash,0.25
-    S,WONO,,0.4306
-    S,BARO,,0.3
-    """
-
-test "corrections come off the times, and are shown beside each travel time" with scenarios {
-  expected = """
-    Event a
-               best fit                  fits almost as well
-    latitude   -7.9506                   0.51 km south to 0.50 km north
-    longitude  110.4601                  0.35 km west to 0.35 km east
-    depth      10.94 km                  10.00 to 11.87 km
-    origin     2027-01-01T00:10:00.014Z  0.10 s earlier to 0.10 s later
-    The depth is pinned down.
-    Used 8 of 10 readings, with an RMS residual of 0.026 s. The nearest station is 7.9 km away.
-
-    line  station  phase    km  path    travel s  correction s  residual s  status
-       2  IMOG     P       7.9  direct     2.490        -0.120      -0.004  used
-       3  IMOG     S       7.9  direct     4.317        -0.210       0.018  used
-       4  WONO     P      15.7  direct     3.520         0.250      -0.014  used
-       5  WONO     S      15.7  direct     6.104         0.431       0.021  used
-       6  PRAM     P      22.2  direct     4.494         0.000       0.002  used
-       7  PRAM     S      22.2  direct     7.794         0.000       7.991  rejected: disagrees with the rest
-       8  WATE     P      34.9  direct     6.514         0.000       0.022  used
-       9  WATE     S      34.9  direct    11.300         0.000      -0.064  used
-      10  BARO     P      21.6  direct     4.375         0.000       0.001  used
-      11  WTAE     S                                                        rejected: unknown station
-
-    Event b
-    NOT LOCATED: fewer than 4 readings are usable.
-
-    line  station  phase  km  path  travel s  correction s  residual s  status
-      12  IMOG     P                                                    rejected: too few usable readings
-      13  IMOG     S                                                    rejected: too few usable readings
-      14  WONO     P                                                    rejected: too few usable readings
-    """
-  with_example(() => {
-    write_file("given", given_corrections)
-    expect run_command("--corrections given {tables} -", input: slow_rock)
-      == CommandResult { exit_code: 1, stdout: "{expected}\n" }
-  })
-}
-
-test "the search goes around the first station reached by the corrected times" with scenarios {
-  input = """
-    event,station,phase,time,error_s
-    a,IMOG,P,2027-01-01T00:10:03.690Z,0.05
-    a,IMOG,S,2027-01-01T00:10:06.410Z,0.1
-    a,WONO,P,2027-01-01T00:10:01.930Z,0.05
-    a,WONO,S,2027-01-01T00:10:03.440Z,0.1
-    a,PRAM,P,2027-01-01T00:10:04.980Z,0.05
-    a,PRAM,S,2027-01-01T00:10:08.520Z,0.1
-    a,WATE,P,2027-01-01T00:09:08.170Z,0.05
-    a,WATE,S,2027-01-01T00:09:14.130Z,0.1
-    a,BARO,P,2027-01-01T00:10:03.300Z,0.05
-    a,BARO,S,2027-01-01T00:10:05.810Z,0.1
-    """
-  expected = """
-    Event a
-               best fit                  fits almost as well
-    latitude   -7.9798                   0.34 km south to 0.35 km north
-    longitude  110.5502                  0.51 km west to 0.52 km east
-    depth      8.42 km                   7.16 to 9.56 km
-    origin     2027-01-01T00:09:59.976Z  0.12 s earlier to 0.12 s later
-    The depth is pinned down.
-    Used 10 of 10 readings, with an RMS residual of 0.037 s. The nearest station is 5.9 km away.
-
-    line  station  phase    km  path    travel s  correction s  residual s  status
-       2  IMOG     P      18.3  direct     3.710         0.000       0.004  used
-       3  IMOG     S      18.3  direct     6.433         0.000       0.001  used
-       4  WONO     P       5.9  direct     1.970         0.000      -0.017  used
-       5  WONO     S       5.9  direct     3.415         0.000       0.048  used
-       6  PRAM     P      26.0  direct     4.976         0.000       0.028  used
-       7  PRAM     S      26.0  direct     8.630         0.000      -0.086  used
-       8  WATE     P      45.3  direct     8.178       -60.000       0.016  used
-       9  WATE     S      45.3  direct    14.186       -60.000      -0.033  used
-      10  BARO     P      16.1  direct     3.345         0.000      -0.021  used
-      11  BARO     S      16.1  direct     5.800         0.000       0.033  used
-    """
-  with_example(() => {
-    write_file("given", "station,phase,correction_s\nWATE,P,-60.000\nWATE,S,-60.000\n")
-    expect run_command("--reach 20 --corrections given {tables} -", input: input)
-      == CommandResult { exit_code: 0, stdout: "{expected}\n" }
-  })
-}
-
-test "bad corrections stop the run" with scenarios {
-  with_example(() => {
-    command = "--corrections given {tables} readings"
-    expect run_command(command) == refusal("\"given\": no such file or folder")
-
-    write_file("given", "station,phase,correction_s\nIMOG,P,0.1\nIMOG,S,0.2\nIMOG,P,0.1\n")
-    expect run_command(command)
-      == refusal("given: line 4: this station and phase are already listed")
   })
 }
 
@@ -325,113 +216,13 @@ test "with too few readings nothing is learned, but the file is written" with sc
       14  WONO     P                                                    rejected: too few usable readings
     """
   with_five_stations(() => {
-    expect run_command("--learn out {tables} -", input: slow_rock) == CommandResult {
+    expect run_command("--learn out {tables} -", input: station_delays) == CommandResult {
       exit_code: 1,
       stdout: "{expected}\n",
       stderr: "locate: learned 0 of 10 corrections\n",
     }
 
     expect read_file("out") is some(text) and text.contains("PRAM,P,0.000,1\nPRAM,S,0.000,0\n")
-  })
-}
-
-test "a run that's refused leaves no file" with scenarios {
-  (options, input, exit_code) = each(
-    ("--rounds 20", slow_rock, 2),
-    ("--learn out --rounds 0", slow_rock, 2),
-    ("--learn out --rounds 101", slow_rock, 2),
-    ("--learn out --corrections layers", slow_rock, 2),
-    ("--learn out", "event,station\n", 2),
-    ("--learn out", "event,station,phase,time\n", 1),
-  )
-  with_example(() => {
-    ran = run_command("{options} {tables} -", input: input)
-    expect ran.exit_code == exit_code and ran.stdout == "" and read_file("out") is none
-  })
-}
-
-test "a file that exists is refused before the readings are read" with scenarios {
-  name = each("layers", "empty")
-  with_example(() => {
-    write_file("empty", "")
-    before = read_file(name)
-    expect run_command("--learn {name} {tables} -") == refusal("\"{name}\": it already exists")
-    expect read_file(name) == before
-  })
-}
-
-// Nothing is located, which keeps a run short.
-const one_reading = "event,station,phase,time\na,IMOG,P,2027-01-07T22:13:22Z\n"
-
-test "a file that appears during the run is left alone" with scenarios {
-  with_example(() => {
-    process = start_command("--learn out {tables} -")
-    process.type_text(one_reading)
-    scenarios.wait(1s)
-    write_file("out", "mine")
-    process.close_input()
-    expect process.wait_for_exit(1m) == 2 and process.stdout() == ""
-    expect read_file("out") == "mine"
-  })
-}
-
-test "of two runs that write one file, just one does" with scenarios {
-  with_example(() => {
-    write_file("readings", one_reading)
-    write_file("start", "station,phase,correction_s\nBARO,P,1.5\n")
-    command = "--learn out {tables} readings"
-    check_concurrent(command, "--corrections start {command}")
-  })
-}
-
-test "a full disk leaves no file and no reports" with scenarios {
-  room = each(0, 100)
-  with_example(() => {
-    main_host().edit_disk(disk => { disk.free_bytes = room })
-    ran = run_command("--learn out {tables} -", input: one_reading)
-    expect ran.exit_code == 3 and ran.stdout == "" and ran.stderr.contains("weren't saved")
-    expect read_file("out") is none
-  })
-}
-
-test "whatever fails, the file is whole or missing, and missing if it wasn't saved" with scenarios {
-  with_example(() => {
-    _ = run_command("--learn whole {tables} -", input: one_reading)
-    (ran, left) = simulate(() => {
-      (run_command("--learn out {tables} -", input: one_reading), read_file("out"))
-    })
-
-    // After a failed sync, the simulation cuts the power. `left` is from before that.
-    for file in [left, read_file("out")] { expect file is none or file == read_file("whole") }
-    if ran.exit_code == 1 { expect left is not none }
-    if ran.stderr.contains("the output is incomplete") { expect left is not none }
-    if ran.stderr.contains("may not be saved") { expect ran.exit_code == 3 and ran.stdout == "" }
-    if ran.stderr.contains("weren't saved") {
-      expect ran.exit_code == 3 and left is none and ran.stdout == ""
-    }
-  })
-}
-
-test "the file outlasts a reader that goes away, and then a power cut" with scenarios {
-  with_example(() => {
-    process = start_command("--learn out {tables} -", piped_input: one_reading.bytes)
-    process.close_output()
-    expect process.wait_for_exit(1m) == 141 and process.stderr() == ""
-    scenarios.power_loss()
-    expect read_file("out") is some(text) and text.lines().size == 19
-  })
-}
-
-test "a file that's whole, in a folder that can't be synced, is kept with a warning"
-    with scenarios {
-  with_example(() => {
-    whole = run_command("--learn whole {tables} -", input: one_reading)
-    (ran, left) = simulate(replay: "error(Disk.sync_yielding, 2, failed(other))", () => {
-      (run_command("--learn out {tables} -", input: one_reading), read_file("out"))
-    })
-
-    expect ran.exit_code == 1 and ran.stdout == whole.stdout
-    expect left == read_file("whole") and ran.stderr.contains("a power cut may lose")
   })
 }
 
@@ -443,19 +234,19 @@ pub fn catalogue_of(rows: Str) -> CommandResult {
   CommandResult { stdout: "{catalogue_header}{rows}\n" }
 }
 
-const slow_rock_row = "a,2027-01-01T00:10:00.106Z,-7.9518,110.4522,10.30,8.15,12.37,yes,1,0.113,2 3 4 5 6 8 9 10,7 11,1.15,1.14,0.78,0.77"
+const station_delays_row = "a,2027-01-01T00:10:00.106Z,-7.9518,110.4522,10.30,8.15,12.37,yes,1,0.113,2 3 4 5 6 8 9 10,7 11,1.15,1.14,0.78,0.77"
 
 test "a catalogue has a row in place of a report, and goes by the other options" with scenarios {
   (options, row) = each(
-    ("", slow_rock_row[..]),
+    ("", station_delays_row[..]),
     (
       "--depth-span 1 --corrections given",
       "a,2027-01-01T00:10:00.014Z,-7.9506,110.4601,10.94,10.00,11.87,no,0,0.026,2 3 4 5 6 8 9 10,7 11,0.51,0.50,0.35,0.35",
     ),
   )
   with_five_stations(() => {
-    write_file("readings", slow_rock.lines()[..11].join("\n"))
-    write_file("given", given_corrections)
+    write_file("readings", station_delays.lines()[..11].join("\n"))
+    write_file("given", station_corrections)
     expect run_command("--catalogue {options} {tables} readings") == catalogue_of(row)
   })
 }
@@ -501,10 +292,10 @@ test "a rival counts as a warning, and its row doesn't say yes" with scenarios {
 
 test "the readings of an event with no row are still listed, on standard error" with scenarios {
   with_five_stations(() => {
-    expect run_command("--catalogue {tables} -", input: "{slow_rock}\n,IMOG,P\n\nb,x")
+    expect run_command("--catalogue {tables} -", input: "{station_delays},IMOG,P\n\nb,x")
       == CommandResult {
         exit_code: 1,
-        stdout: "{catalogue_header}{slow_rock_row}\n",
+        stdout: "{catalogue_header}{station_delays_row}\n",
         stderr: "locate: Event b: NOT LOCATED. Rejected lines: 12 13 14 17\n"
           + "locate: Readings with no event: NOT LOCATED. Rejected lines: 15\n",
       }
@@ -523,7 +314,7 @@ test "a catalogue has its header though nothing is located" with scenarios {
 
 test "a run that stops before its reports prints no header" with scenarios {
   (options, input, exit_code, reason) = each(
-    ("--corrections given", slow_rock, 2, "line 2"),
+    ("--corrections given", station_delays, 2, "line 2"),
     ("", "event,station\n", 2, "line 1"),
     ("", "event,station,phase,time\n", 1, "no readings"),
     ("--learn given", one_reading, 2, "already exists"),
