@@ -4,7 +4,7 @@ import server/scenarios { CommandResult, run_command, start_command, write_file 
 
 const case_files = embed "../test/cases/"
 const layer_file: Str = embed "../example/layers.csv"
-const station_file: Str = embed "../example/stations.csv"
+pub const station_file: Str = embed "../example/stations.csv"
 pub const reading_file: Str = embed "../example/readings.csv"
 const expected_report: Str = embed "../example/report.txt"
 
@@ -40,8 +40,10 @@ pub fn case_file(name: Str) -> Text {
 }
 
 // The readings in NAME.csv have to give just the report in NAME.txt.
-pub fn check_report(name: Str) {
+pub fn check_report(name: Str, layers: Str = layer_file, stations: Str = station_file) {
   with_example(() => {
+    write_file("layers", layers)
+    write_file("stations", stations)
     expect run_command("{tables} -", input: case_file("{name}.csv"))
       == CommandResult { exit_code: 0, stdout: case_file("{name}.txt") }
   })

@@ -45,6 +45,17 @@ test "a row shows that stations in a line leave the epicentre in doubt" with sce
   })
 }
 
+test "an event with three readings gets no row, and sets the exit code" with scenarios {
+  with_example(() => {
+    expect run_command("--catalogue {tables} -", input: case_file("one_unlocated.csv"))
+      == CommandResult {
+        exit_code: 1,
+        stdout: case_file("one_unlocated_rows.txt"),
+        stderr: "locate: Event b: NOT LOCATED. Rejected lines: 10 11 12\n",
+      }
+  })
+}
+
 test "the readings of an event with no row are still listed, on standard error" with scenarios {
   with_five_stations(() => {
     expect run_command("--catalogue {tables} -", input: "{station_delays},IMOG,P\n\nb,x")

@@ -1,6 +1,6 @@
 // The best fit, its range of depths, and the verdict on that.
 import server/scenarios { CommandResult, run_command, write_file }
-import ../main { reading_file, tables, with_example }
+import ../main { case_file, check_report, reading_file, tables, with_example }
 
 // One event's readings, from the seconds of its P and S at each station.
 fn readings_at(times: [(Str, Str, Str)]) -> Text {
@@ -19,6 +19,22 @@ fn takes_in(ran: CommandResult, shallow: F64, deep: F64) -> Bool {
     and from <= shallow
     and words[5].to_float() is some(to)
     and deep <= to
+}
+
+test "a source far outside the network is reached by head waves, and gets a warning"
+    with scenarios {
+  check_report("far_offshore")
+}
+
+test "a source above the first layer is put at its top, and isn't pinned down" with scenarios {
+  layers = "top_km,vp_km_s,vs_km_s\n0,3.0,1.7\n4,5.0,2.9\n"
+  check_report("volcano", layers, case_file("volcano_stations.csv"))
+}
+
+test "two stations leave the position ambiguous" with scenarios { check_report("two_stations") }
+
+test "stations may be on the sea floor, and on both sides of the date line" with scenarios {
+  check_report("date_line", stations: case_file("date_line_stations.csv"))
 }
 
 test "each option can change the verdict" with scenarios {

@@ -1,6 +1,9 @@
 // Lines that are rejected, and files that are refused.
 import server/scenarios { CommandResult, run_command, write_file }
-import ../main { catalogue_of, reading_file, refusal, tables, with_example, with_five_stations }
+import ../main {
+  case_file, catalogue_of, reading_file, refusal, station_file, tables, with_example,
+  with_five_stations,
+}
 
 test "every bad line is listed with its reason" with scenarios {
   input = """
@@ -33,6 +36,30 @@ test "every bad line is listed with its reason" with scenarios {
         "line station phase km path travel s residual s status",
         "3 IMOG P rejected: no event name",
       ]
+  })
+}
+
+// The file has a byte-order mark, CR LF, local times, short rows and its columns in another order.
+test "a spreadsheet's file is read, and just its bad lines are rejected" with scenarios {
+  with_example(() => {
+    expect run_command("--error 0.08 {tables} -", input: case_file("spreadsheet.csv"))
+      == CommandResult { exit_code: 1, stdout: case_file("spreadsheet.txt") }
+  })
+}
+
+test "layers that are out of order stop the run" with scenarios {
+  with_example(() => {
+    write_file("layers", "top_km,vp_km_s,vs_km_s\n0,4.5,2.6\n16,6.6,3.8\n3,5.9,3.4\n")
+    expect run_command("{tables} -", input: case_file("one_unlocated.csv"))
+      == refusal("layers: line 4: each layer must start at least a metre below the one before")
+  })
+}
+
+test "a station that's listed twice stops the run" with scenarios {
+  with_example(() => {
+    write_file("stations", "{station_file}WONO,-7.97,110.6,200\n")
+    expect run_command("{tables} -", input: case_file("one_unlocated.csv"))
+      == refusal("stations: line 11: this station is already listed")
   })
 }
 
