@@ -13,9 +13,9 @@ import ./rows { Row, greater, lanes, lesser, zeros }
 
 // How far the picks' times may be out, all told, in units of their errors. After a move of `a` km
 // across and `b` km down it's fixed + warp * (a^2 + b^2) + (across * a + down * b)^3.
-data Doubt { fixed: F32 = 0.0, warp: F32 = 0.0, across: F32 = 0.0, down: F32 = 0.0 }
+data ErrorBound { fixed: F32 = 0.0, warp: F32 = 0.0, across: F32 = 0.0, down: F32 = 0.0 }
 
-inline fn Doubt.after(self, across: F32, down: F32, square: F32) -> F32 {
+inline fn ErrorBound.after(self, across: F32, down: F32, square: F32) -> F32 {
   reach = @across.mul_add(across, @down * down)
   (reach * reach).mul_add(reach, @warp.mul_add(square, @fixed))
 }
@@ -51,9 +51,9 @@ pub type Anchor {
   // The squares may cancel along a valley, so rounding in them goes by the size of their parts.
   // These are its factors for the square of a move, and for the fourth power.
   lost: (F32, F32) = (0.0, 0.0),
-  length: Doubt = Doubt {},    // the root of the sum of their squares
-  weighted: Doubt = Doubt {},  // the sum of their products with the residuals
-  reach: F32 = 0.0,            // no pick's path changes after a shorter move
+  length: ErrorBound = ErrorBound {},    // the root of the sum of their squares
+  weighted: ErrorBound = ErrorBound {},  // the sum of their products with the residuals
+  reach: F32 = 0.0,                      // no pick's path changes after a shorter move
   expansions: List<Expansion> = [],
   precisions: List<Row> = [],
   residuals: List<Row> = [],
@@ -70,7 +70,7 @@ pub fn Anchor.set(edit self, scorer: Scorer, bundles: [Bundle], band: Band, poin
   for index, bundle in bundles { @expansions[index].set(bundle, band, spot, point.depth) }
   @find_residuals(bundles, scorer.total_weight)
   @sum_series()
-  @sum_doubts(rays.rounding(scorer.model))
+  @sum_errors(rays.rounding(scorer.model))
 }
 
 simd fn Anchor.find_residuals(edit self, bundles: [Bundle], total_weight: F64) {
@@ -147,23 +147,23 @@ simd fn Anchor.sum_series(edit self) {
 
 // The picks' errors are added in full, as if they all went the worst way. Neighbouring stations are
 // rounded much alike, so even rounding can't be left to average out.
-simd fn Anchor.sum_doubts(edit self, rounding: F32) {
+simd fn Anchor.sum_errors(edit self, rounding: F32) {
   simd512.enable()
   var squares = [zeros; 4], products = [zeros; 4]
   var reach = [F32.infinity(); lanes]
   for index, each in @expansions {
     for k in 0..lanes {
       (precision, residual) = (@precisions[index][k], @residuals[index][k].abs())
-      doubts = [
+      errors = [
         rounding * each.rounded[k],
         each.warp[k],
         each.remainders.across[k],
         each.remainders.down[k],
       ]
       for part in 0..4 {
-        doubt = doubts[part] * precision
-        squares[part][k] += doubt * doubt
-        products[part][k] += doubt * residual
+        error = errors[part] * precision
+        squares[part][k] += error * error
+        products[part][k] += error * residual
       }
 
       reach[k] = lesser(each.reach[k], reach[k])
@@ -171,16 +171,16 @@ simd fn Anchor.sum_doubts(edit self, rounding: F32) {
   }
 
   @reach = rows.least(reach)
-  @length = doubt_of(part => rows.total(squares[part]).sqrt())
-  @weighted = doubt_of(part => rows.total(products[part]))
+  @length = bound_of(part => rows.total(squares[part]).sqrt())
+  @weighted = bound_of(part => rows.total(products[part]))
   @weighted.fixed += @length.fixed * @length.fixed
 }
 
-inline fn doubt_of(part: fn(Int) -> F32) -> Doubt {
-  Doubt { fixed: part(0), warp: part(1), across: part(2).cbrt(), down: part(3).cbrt() }
+inline fn bound_of(part: fn(Int) -> F32) -> ErrorBound {
+  ErrorBound { fixed: part(0), warp: part(1), across: part(2).cbrt(), down: part(3).cbrt() }
 }
 
-// How many times as much doubt there is at a point as there would be with an anchor of its own.
+// How many times as wide the bound is at a point as it would be with an anchor of its own.
 pub fn Anchor.staleness(self, point: Point) -> F32 {
   across = F32((point.east - @point.east).abs() + (point.north - @point.north).abs()) * 0.001
   down = F32((point.depth - @point.depth).abs()) * 0.001

@@ -3,7 +3,7 @@
 import masks
 import ./rows { Row, greater, has_lane, lanes }
 
-// How many cells of each shell are split. Keeping many follows a long valley, or several rival
+// How many cells of each shell are split. Keeping many follows a long valley, or several separate
 // sources, where narrowing around the best cell alone would settle on the wrong one.
 pub const width = 128
 

@@ -138,22 +138,24 @@ fn check_blame(scene: quakes.Scene) {
   event = event_of(scene)
   (used, rejected) = event.lines()
   reported = chi_square(scene, used)
-  var doubts = List<Text>()
+  var warnings = List<Text>()
   for outlier in rejected {
     expect chi_square(scene, used + [outlier]) > reported + 4.0
     for other in used {
       exchanged = chi_square(scene, used.filter(line => line != other) + [outlier])
       expect exchanged >= reported - 4.0
       if exchanged <= reported + 4.0 * max(1.0, reported / F64(used.size - 4)) {
-        doubts.push("Warning: line {other} could be the wild reading, in place of line {outlier}.")
+        warnings.push(
+          "Warning: line {other} could be the wild reading, in place of line {outlier}."
+        )
       }
     }
   }
 
   text = report.event_text(event)
-  expect text.count("could be the wild reading") == doubts.size
-  expect text.contains(doubts.map(doubt => "{doubt}\n").join("") + "Used ")
-  expect doubts.is_empty() or not text.contains("The depth is pinned down")
+  expect text.count("could be the wild reading") == warnings.size
+  expect text.contains(warnings.map(warning => "{warning}\n").join("") + "Used ")
+  expect warnings.is_empty() or not text.contains("The depth is pinned down")
 }
 
 test "among few readings, no other choice of outliers is better, or as good and unmentioned" (
@@ -196,7 +198,7 @@ test "if a sound reading takes the blame, the wild one is named and no depth is 
 
 // Either phase at the first station could be the wild one, however many more stations stand where
 // the other two do.
-fn doubtful_scene(count: Size) -> quakes.Scene {
+fn scene_with_rival(count: Size) -> quakes.Scene {
   source = Point { east: 4000, north: -3000, depth: 11_000 }
   var picks = exact_picks(source, close_sites[..3], Phase.all)
   picks[1].time += 3s
@@ -206,7 +208,7 @@ fn doubtful_scene(count: Size) -> quakes.Scene {
 
 test "an event is checked if it has 12 usable readings, but not 13, and faulty ones don't count" {
   count = each(12, 13)
-  usable = event_of(doubtful_scene(count)).entries.map(entry => entry.reading)
+  usable = event_of(scene_with_rival(count)).entries.map(entry => entry.reading)
   faulty = Reading { line: count, station: "", phase: "", status: :faulty(:unknown_station) }
   event = Event("e", usable + [faulty], locator)
   expect event.lines().1.size == 1
@@ -215,7 +217,7 @@ test "an event is checked if it has 12 usable readings, but not 13, and faulty o
 
 test "equal picks from two stations in one place are judged one at a time" {
   set_time_limit(120s)
-  var scene = doubtful_scene(each(6, 7))
+  var scene = scene_with_rival(each(6, 7))
   scene.picks.push(scene.picks[each(0, 1, 2)])
   check_blame(scene)
   check_against_plain(scene)

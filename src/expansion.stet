@@ -334,7 +334,7 @@ inline fn Bundle.direct(self, shot: Shot, last: LegRows, thickness: Row) -> Dire
 }
 
 // A head wave, measured from the earliest arrival before the move.
-pub data Rival {
+pub data HeadPath {
   lag: Row = zeros,
   slowness: Row = zeros,
   sinking: Row = zeros,
@@ -344,7 +344,7 @@ pub data Rival {
 }
 
 // The times of a row of picks. `earliest` is the series of the path that's first before the move.
-// After a move of `reach` or more, that may be the direct ray or one of the rivals.
+// After a move of `reach` or more, that may be the direct ray or one of the head paths.
 pub type Expansion {
   pub readonly origin: Wide = [0.0; lanes],  // the origin time that each pick implies
   pub readonly earliest: Series<Row> = [zeros; 9],
@@ -352,7 +352,7 @@ pub type Expansion {
   pub readonly bearings: Bearings = Bearings {},
   pub readonly direct_lag: Row = zeros,
   pub readonly direct: Series<Row> = [zeros; 9],
-  pub readonly rivals: List<Rival> = [],
+  pub readonly head_paths: List<HeadPath> = [],
 
   // How far a time may be out: by rounding in its score, by the square of the move, and by its
   // cube.
@@ -388,21 +388,21 @@ pub simd fn Expansion.set(edit self, bundle: Bundle, band: Band, spot: Spot, dep
   // The earliest path is a head wave in the lanes where `head_slowness` isn't zero.
   below = km(depth - band.deepest)
   var time = copy direct_time, head_slowness = copy zeros, head_sinking = copy zeros
-  @rivals.clear()
+  @head_paths.clear()
   for wave in bundle.waves {
-    var rival = Rival { slowness: wave.slowness, critical_per_km: wave.critical_per_km }
+    var path = HeadPath { slowness: wave.slowness, critical_per_km: wave.critical_per_km }
     for k in 0..lanes {
-      rival.sinking[k] = F32(wave.delay_per_km[k])
-      rival.margin[k] =
+      path.sinking[k] = F32(wave.delay_per_km[k])
+      path.margin[k] =
         bearings.distance[k] - (wave.critical_distance[k] + F32(below) * wave.critical_per_km[k])
       arrival = wave.time(k, distance[k], below)
-      is_first = (rival.margin[k] >= 0.0) & (arrival < time[k])
+      is_first = (path.margin[k] >= 0.0) & (arrival < time[k])
       time[k] = if is_first { arrival } else { time[k] }
       head_slowness[k] = if is_first { wave.slowness[k] } else { head_slowness[k] }
-      head_sinking[k] = if is_first { rival.sinking[k] } else { head_sinking[k] }
+      head_sinking[k] = if is_first { path.sinking[k] } else { head_sinking[k] }
     }
 
-    @rivals.push(rival)
+    @head_paths.push(path)
   }
 
   // The map isn't quite flat, and neither the angles nor the series are exact.
@@ -449,17 +449,17 @@ pub simd fn Expansion.set(edit self, bundle: Bundle, band: Band, spot: Spot, dep
 
   @remainders.down = direct.remainders.down
   for at, wave in bundle.waves {
-    edit rival = @rivals[at]
+    edit path = @head_paths[at]
     for k in 0..lanes {
-      rival.lag[k] = F32(wave.time(k, distance[k], below) - time[k])
-      apart = (rival.slowness[k] - slowness[k]).abs() + (rival.sinking[k] - sinking[k]).abs()
-      to_critical = 0.99 * rival.margin[k] / (1.0 + rival.critical_per_km[k].abs())
-      rival.reach[k] =
-        greater(closing_move(greater(rival.lag[k], 0.0), apart, curvature[k]), -to_critical)
+      path.lag[k] = F32(wave.time(k, distance[k], below) - time[k])
+      apart = (path.slowness[k] - slowness[k]).abs() + (path.sinking[k] - sinking[k]).abs()
+      to_critical = 0.99 * path.margin[k] / (1.0 + path.critical_per_km[k].abs())
+      path.reach[k] =
+        greater(closing_move(greater(path.lag[k], 0.0), apart, curvature[k]), -to_critical)
 
-      // The earliest wave is no rival to itself, but it ends at its critical distance.
-      is_first = (rival.lag[k] == 0.0) & (apart == 0.0) & (rival.margin[k] >= 0.0)
-      @reach[k] = lesser(if is_first { to_critical } else { rival.reach[k] }, @reach[k])
+      // The earliest wave can't overtake itself, but it ends at its critical distance.
+      is_first = (path.lag[k] == 0.0) & (apart == 0.0) & (path.margin[k] >= 0.0)
+      @reach[k] = lesser(if is_first { to_critical } else { path.reach[k] }, @reach[k])
     }
   }
 }
@@ -498,14 +498,14 @@ pub inline fn Expansion.savings(
     }
   }
 
-  for rival in @rivals {
-    if rival.reach[pick] > longest { continue }
+  for path in @head_paths {
+    if path.reach[pick] > longest { continue }
     for k in 0..lanes {
-      lag = rival.slowness[pick].mul_add(farther[k], rival.lag[pick])
-      margin = rival.margin[pick] + farther[k]
+      lag = path.slowness[pick].mul_add(farther[k], path.lag[pick])
+      margin = path.margin[pick] + farther[k]
       for level in 0..depth_count {
-        time = lesser(rival.sinking[pick].mul_add(downs[level], lag), earliest[level][k])
-        has_begun = margin >= rival.critical_per_km[pick] * downs[level]
+        time = lesser(path.sinking[pick].mul_add(downs[level], lag), earliest[level][k])
+        has_begun = margin >= path.critical_per_km[pick] * downs[level]
         earliest[level][k] = if has_begun { time } else { earliest[level][k] }
       }
     }

@@ -136,40 +136,42 @@ fn Grid.point(self, strip: Size, lane: Int) -> Point {
 // shell keeps its own best, or a wide plain of fair fits far from the stations would crowd out a
 // small pit of good ones among them.
 pub fn Grid.choose(edit self, edit scorer: Scorer, limit: F64) {
-  var shells = u64(@drop_hopeless(scorer, limit)), doubts = List<Doubt>(), races = List<Race>()
+  var shells = u64(@drop_hopeless(scorer, limit))
+  var close_calls = List<CloseCall>()
+  var races = List<Race>()
   while shells != 0 {
-    first = doubts.size
-    places = @keep_clear_winners(Shells(1) << masks.first_set_bit(shells), edit doubts)
-    if doubts.size > first { races.push(Race { first, end: doubts.size, places }) }
+    first = close_calls.size
+    places = @keep_clear_winners(Shells(1) << masks.first_set_bit(shells), edit close_calls)
+    if close_calls.size > first { races.push(Race { first, end: close_calls.size, places }) }
     shells = masks.clear_first_set_bit(shells)
-    if shells == 0 or doubts.size >= most_doubts {
-      @settle(edit scorer, doubts, races)
-      doubts.clear()
+    if shells == 0 or close_calls.size >= most_close_calls {
+      @settle(edit scorer, close_calls, races)
+      close_calls.clear()
       races.clear()
     }
   }
 }
 
 // Scores the cells in doubt, and gives each shell's last places to the best of them.
-fn Grid.settle(edit self, edit scorer: Scorer, doubts: [Doubt], races: [Race]) {
-  trials = scorer.score(doubts.map(doubt => @point(doubt.strip, doubt.lane)))
+fn Grid.settle(edit self, edit scorer: Scorer, close_calls: [CloseCall], races: [Race]) {
+  trials = scorer.score(close_calls.map(cell => @point(cell.strip, cell.lane)))
   for race in races {
     var misfits = trials[race.first..race.end].map(trial => trial.misfit)
     numbers.sort_floats(edit misfits)
     for index in race.first..race.end {
       is_kept = trials[index].misfit < misfits[race.places]
-      @strips[doubts[index].strip].kept |= u16(is_kept) << doubts[index].lane
+      @strips[close_calls[index].strip].kept |= u16(is_kept) << close_calls[index].lane
     }
   }
 }
 
-// The doubts of several shells are saved up to fill the lanes, until there are this many.
-const most_doubts = 256
+// The close calls of several shells are saved up to fill the lanes, until there are this many.
+const most_close_calls = 256
 
 // A cell that's so close to the last place in its shell's beam that it has to be scored.
-data Doubt { strip: Size, lane: masks.Lane16 }
+data CloseCall { strip: Size, lane: masks.Lane16 }
 
-// A shell's run of doubts, and how many of them can be kept.
+// A shell's run of close calls, and how many of them can be kept.
 data Race { first: Size, end: Size, places: Size }
 
 // Takes out the cells that are too poor for anything inside them to fit, and returns the shells
@@ -206,7 +208,11 @@ simd fn Grid.drop_hopeless(edit self, scorer: Scorer, limit: F64) -> Shells {
 
 // Keeps the cells that are sure of a place in a shell's beam, and lists those that are in doubt.
 // Returns how many places are left for them.
-simd fn Grid.keep_clear_winners(edit self, shell: Shells, edit doubts: List<Doubt>) -> Size {
+simd fn Grid.keep_clear_winners(
+  edit self,
+  shell: Shells,
+  edit close_calls: List<CloseCall>,
+) -> Size {
   var lows = List<Row>(), members = List<Size>(), highest = [F32(0); lanes], count = 0
   lows.reserve(@strips.size)
   members.reserve(@strips.size)
@@ -243,7 +249,7 @@ simd fn Grid.keep_clear_winners(edit self, shell: Shells, edit doubts: List<Doub
     places -= sure.count_ones()
     var doubtful = u64(in_doubt)
     while doubtful != 0 {
-      doubts.push(Doubt { strip: index, lane: masks.first_set_bit(doubtful) })
+      close_calls.push(CloseCall { strip: index, lane: masks.first_set_bit(doubtful) })
       doubtful = masks.clear_first_set_bit(doubtful)
     }
   }

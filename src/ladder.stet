@@ -46,7 +46,7 @@ fn Rung.may_hide_a_pit(self, above: Rung, below: Rung, limit: F64) -> Bool {
 // Returns the points on the ladder that fit within a limit. One depth can have several pits, so
 // slides start from the centre of the search as well as from the best source's epicentre. The
 // scorer must use least squares.
-pub fn rivals(edit scorer: Scorer, volume: Volume, best: Point, limit: F64) -> List<Point> {
+pub fn fits(edit scorer: Scorer, volume: Volume, best: Point, limit: F64) -> List<Point> {
   sites = scorer.sites.map(site => scorer.frame.on_map(site.to_f64()))
   var tried = List<Rung>()
   for layer in 0..scorer.model.layers.size {

@@ -15,7 +15,7 @@ test "there's a rung at each end of a layer, and none outside the volume" {
 test "an epicentre slides to a source on a rung, from far away" {
   source = Point { east: 4000, north: -9000, depth: each(0, 3000, 16_001) }
   var scorer = Scorer(crust, exact_picks(source, close_sites, [:p, :s]), centre)
-  found = rivals(edit scorer, volume, Point { east: -10_000, north: 10_000, depth: 0 }, 4.0)
+  found = fits(edit scorer, volume, Point { east: -10_000, north: 10_000, depth: 0 }, 4.0)
   expect scorer.score(found).all(trial => trial.misfit <= 4.0)
   expect found.any(
     point => point.depth == source.depth

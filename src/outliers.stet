@@ -24,13 +24,13 @@ fn robust_misses(picks: [Pick], locator: Locator) -> List<F64> {
   (first, middle) = (in_order[0].station.place, in_order[picks.size / 2].station.place)
   is_far = globe.distance_km(first.position(), middle.position()) > km(locator.volume.reach) / 2.0
   centres: List<Place> = if is_far { [first, middle] } else { [first] }
-  rivals = centres.map(centre => {
+  tries = centres.map(centre => {
     var scorer = Scorer(locator.model, picks, centre, :absolute)
     best = search.best_source(edit scorer, locator.volume)
     (best.misfit, scorer.misses(scorer.source(best), picks))
   })
 
-  (_, misses) = rivals.min_by(((total_miss, _)) => total_miss) else panic("there's a centre")
+  (_, misses) = tries.min_by(((total_miss, _)) => total_miss) else panic("there's a centre")
   misses
 }
 
@@ -181,8 +181,10 @@ fn shift_blame(picks: [Pick], edit outliers: List<Pick>, edit search: Search, lo
     others[index] = picks.first_where(
       pick => pick.station == outliers[index].station and not outliers.has(pick)
     ) else continue
-    rival = search_without(picks, others, locator)
-    if rival.best.misfit < search.best.misfit - clear_gain { (outliers, search) = (others, rival) }
+    retried = search_without(picks, others, locator)
+    if retried.best.misfit < search.best.misfit - clear_gain {
+      (outliers, search) = (others, retried)
+    }
   }
 }
 

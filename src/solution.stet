@@ -23,7 +23,7 @@ pub data Solution {
 // A rise of 4 in chi-square is two standard errors, or about 95% for each coordinate by itself.
 const allowed_rise = 4.0
 
-// A rival that fits better by less than this is as good as tied, and isn't worth a descent.
+// Another fit that's better by less than this is as good as tied, and isn't worth a descent.
 const clear_lead = 0.01
 
 // How many times larger the residuals' variance is than the picks' errors say it should be.
@@ -44,7 +44,7 @@ pub type Search {
   volume: Volume,
   pub readonly best: Trial,
   samples: Samples,
-  rivals: List<Trial>,
+  other_fits: List<Trial>,  // from the ladder and the dives
 }
 
 pub fn Search.new(take scorer: Scorer, volume: Volume) -> Search {
@@ -54,15 +54,15 @@ pub fn Search.new(take scorer: Scorer, volume: Volume) -> Search {
   var guide = Guide()
   var best = search.settle(edit scorer, edit guide, volume, start)
   limit = misfit_limit(best.misfit, pick_count)
-  on_ladder = ladder.rivals(edit scorer, volume, best.point, limit)
+  on_ladder = ladder.fits(edit scorer, volume, best.point, limit)
   in_pits = dives.pits(edit scorer, volume, best.point, limit)
-  rivals = scorer.score(on_ladder + in_pits)
-  if rivals.min_by(trial => trial.misfit) is some(rival)
-      and rival.misfit < best.misfit - clear_lead {
-    best = search.settle(edit scorer, edit guide, volume, rival)
+  other_fits = scorer.score(on_ladder + in_pits)
+  if other_fits.min_by(trial => trial.misfit) is some(other)
+      and other.misfit < best.misfit - clear_lead {
+    best = search.settle(edit scorer, edit guide, volume, other)
   }
 
-  Search { scorer, guide, volume, best, samples, rivals }
+  Search { scorer, guide, volume, best, samples, other_fits }
 }
 
 pub fn Search.source(self) -> Source {
@@ -110,14 +110,14 @@ fn Search.push_out(edit self, edges: [Edge], leaders: [Leader]) -> List<F64> {
   farthest
 }
 
-// Starts from the outermost sample at each edge, and again from any rival or tip of a pit that lies
-// beyond where that led. Returns each edge's coordinate.
+// Starts from the outermost sample at each edge, and again from any other fit or tip of a pit that
+// lies beyond where that led. Returns each edge's coordinate.
 fn Search.find_edges(edit self, edges: [Edge], limit: F64) -> List<F64> {
   var leaders = List.filled(edges.size, Leader { trial: @best, advance: -F64.infinity() })
   @samples.each_outer(edit @scorer, limit, trial => challenge(edit leaders, edges, trial))
   challenge(edit leaders, edges, @best)
   var farthest = @push_out(edges, leaders)
-  fits = @rivals.filter(rival => rival.misfit <= limit) + [@best]
+  fits = @other_fits.filter(fit => fit.misfit <= limit) + [@best]
   tips = dives.tips(edit @scorer, @volume, fits.map(fit => fit.point), limit)
   for trial in fits + @scorer.score(tips) { challenge(edit leaders, edges, trial) }
 

@@ -5,7 +5,7 @@ import ../misfit { Point, Trial }
 import ../search { Volume }
 import ./scores { Scorer }
 
-// How many cells of each shell are split. Keeping many follows a long valley, or several rival
+// How many cells of each shell are split. Keeping many follows a long valley, or several separate
 // sources, where narrowing around the best cell alone would settle on the wrong one.
 const beam_width = 128
 

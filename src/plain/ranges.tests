@@ -35,7 +35,7 @@ type Region {
   best: Trial,
   limit: F64,
   samples: List<Trial>,
-  rivals: List<Trial>,
+  other_fits: List<Trial>,
 }
 
 // How far a source in the region lies toward one end of an axis. Its origin time can shift until
@@ -71,12 +71,12 @@ fn Region.push_out(self, start: Trial, axis: Axis, end: End) -> F64 {
   @advance(@outermost(reached, axis, end), axis, end)
 }
 
-// Starts from the outermost sample, and again from a rival that lies beyond where that led.
+// Starts from the outermost sample, and again from another fit that lies beyond where that led.
 fn Region.edge(self, axis: Axis, end: End) -> F64 {
   farthest = @push_out(@outermost(@samples, axis, end), axis, end)
-  rival = @outermost([@best] + @rivals, axis, end)
+  other = @outermost([@best] + @other_fits, axis, end)
   end.sign
-    * if @advance(rival, axis, end) > farthest { @push_out(rival, axis, end) } else { farthest }
+    * if @advance(other, axis, end) > farthest { @push_out(other, axis, end) } else { farthest }
 }
 
 fn Region.span(self, axis: Axis) -> Span {
@@ -89,20 +89,20 @@ pub fn solve(scorer: Scorer, volume: Volume, edit tuned: misfit.Scorer) -> Solut
   var samples = grids.narrow(scorer, volume, least => misfit_limit(least, scorer.pick_count()))
   var best = grids.settle(scorer, volume, grids.best_of(samples))
   first_limit = misfit_limit(best.misfit, scorer.pick_count())
-  var rivals = scorer.score(ladder.rivals(edit tuned, volume, best.point, first_limit))
-  rivals.append(scorer.score(dives.pits(edit tuned, volume, best.point, first_limit)))
-  if rivals.any(rival => rival.misfit < best.misfit - 0.01) {
-    best = grids.settle(scorer, volume, grids.best_of(rivals))
+  var other_fits = scorer.score(ladder.fits(edit tuned, volume, best.point, first_limit))
+  other_fits.append(scorer.score(dives.pits(edit tuned, volume, best.point, first_limit)))
+  if other_fits.any(other => other.misfit < best.misfit - 0.01) {
+    best = grids.settle(scorer, volume, grids.best_of(other_fits))
   }
 
   limit = misfit_limit(best.misfit, scorer.pick_count())
   samples.retain(trial => trial.misfit <= limit)
   samples.push(best)
-  rivals.retain(trial => trial.misfit <= limit)
-  fits = rivals.map(trial => trial.point) + [best.point]
-  rivals.append(scorer.score(dives.tips(edit tuned, volume, fits, limit)))
+  other_fits.retain(trial => trial.misfit <= limit)
+  fits = other_fits.map(trial => trial.point) + [best.point]
+  other_fits.append(scorer.score(dives.tips(edit tuned, volume, fits, limit)))
 
-  region = Region { scorer, volume, best, limit, samples, rivals }
+  region = Region { scorer, volume, best, limit, samples, other_fits }
   Solution {
     best,
     excess_variance: excess_variance(best.misfit, scorer.pick_count()),

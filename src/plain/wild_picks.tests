@@ -25,13 +25,13 @@ fn robust_source(picks: [Pick], locator: Locator) -> Source {
   (first, middle) = (in_order[0].station.place, in_order[picks.size / 2].station.place)
   is_far = globe.distance_km(first.position(), middle.position()) > km(locator.volume.reach) / 2.0
   centres: List<Place> = if is_far { [first, middle] } else { [first] }
-  rivals = centres.map(centre => {
+  tries = centres.map(centre => {
     scorer = Scorer(locator.model, picks, centre, :absolute)
     best = grids.best_source(scorer, locator.volume)
     (best.misfit, scorer.source(best))
   })
 
-  (_, source) = rivals.min_by(((total_miss, _)) => total_miss) else panic("there's a centre")
+  (_, source) = tries.min_by(((total_miss, _)) => total_miss) else panic("there's a centre")
   source
 }
 
