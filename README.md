@@ -244,7 +244,7 @@ passing the command's options on to the proved code, and laying out the proved f
   | The same, by over half | 0 | 1 | 1 |
 
   The probe can miss things too. A range that's too short can be wrongly called pinned down.
-- On made-up catalogues, the built program rejects the wild readings, and the depth range held the
+- On made-up events, the built program rejects the wild readings, and the depth range held the
   true depth in 972 of 1,000 events.
 
 ### The verdict on a depth (rule 6)
@@ -341,7 +341,7 @@ On four cores with AVX-512:
 
 | Load | Time | To run it |
 |-|-|-|
-| A year's catalogue: 5,000 events and 125,000 readings, in 8 layers | 2.2 s, in 25 MB | `slow/year.py FOLDER` writes the files |
+| A year's readings: 5,000 events and 125,000 readings, in 8 layers | 2.2 s, in 25 MB | `slow/year.py FOLDER` writes the files |
 | 1,000 events of 20 readings | 0.3 s | `slow/full_size.py tmp/locate` |
 | One event with 500 readings and 100 layers | 1.0 s | The same |
 

@@ -6,16 +6,16 @@ import tempfile
 from pathlib import Path
 
 sys.path.insert(0, str(Path(__file__).resolve().parent.parent / "test"))
-import catalogue
 import learning
+import locations
 import settling
 import sheet
 
 os.environ["PROGRAM"] = os.path.abspath(sys.argv[1])
 with tempfile.TemporaryDirectory() as folder:
     os.chdir(folder)
-    catalogue.check_catalogue(event_count=1000)
-    catalogue.check_large_event(station_count=250, layer_count=100)
+    locations.check_ranges(event_count=1000)
+    locations.check_large_event(station_count=250, layer_count=100)
     learning.check_rounds(event_count=2400, rounds=5)
     learning.check_depths(event_count=2400)
     settling.check_swarms(seeds=range(60))

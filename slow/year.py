@@ -1,5 +1,5 @@
 #!/usr/bin/env python3
-"""Writes a made-up year's catalogue from a regional network. Usage: slow/year.py FOLDER [SEED]
+"""Writes a year of made-up readings from a regional network. Usage: slow/year.py FOLDER [SEED]
 
 It's the load that the program is timed on. The files are layers, stations and readings.
 """
@@ -10,7 +10,7 @@ import sys
 from pathlib import Path
 
 sys.path.insert(0, str(Path(__file__).resolve().parent.parent / "test"))
-from catalogue import predict, write_csv
+from locations import predict, write_csv
 from reference import distance_km, timestamp
 
 LAYERS = [

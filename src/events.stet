@@ -4,7 +4,7 @@ import ./corrections { Corrections }
 import ./layers { Model }
 import ./location { Location, Locator, min_picks }
 import ./misfit { Prediction, Source }
-import ./readings { Catalogue, Fault, Pick, Reading, are_in_file_order, has_no_repeats }
+import ./readings { Logbook, Fault, Pick, Reading, are_in_file_order, has_no_repeats }
 import ./solution
 
 pub type Rejection = faulty(Fault) | outlier(Prediction?) | too_few
@@ -192,24 +192,24 @@ pub spec fn Event.times_listed(self, line: Int) -> Int {
 }
 
 pub fn locate(
-  catalogue: Catalogue,
+  logbook: Logbook,
   event: Size,
   locator: Locator,
   given: Corrections? = none,
 ) -> Event {
-  require event < catalogue.event_count()
+  require event < logbook.event_count()
 
   // No reading is lost, and none is listed twice.
   claim every line: Int {
-    result.times_listed(line) == catalogue.times_under(event, line)
+    result.times_listed(line) == logbook.times_under(event, line)
   }
 
   claim if result.location is some(found) { found.is_judged_by(locator) }
 
   // It lists each reading, and so fits it, with its own correction taken off its time.
   claim every at, entry in result.entries {
-    corrections.is_corrected(entry.reading, catalogue.readings(event)[at], given)
+    corrections.is_corrected(entry.reading, logbook.readings(event)[at], given)
   }
 
-  Event(catalogue.name(event), corrections.apply(given, catalogue.readings(event)), locator)
+  Event(logbook.name(event), corrections.apply(given, logbook.readings(event)), locator)
 }

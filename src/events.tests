@@ -23,26 +23,26 @@ fn readings_of(lines: [Line]) -> List<Reading> {
 }
 
 // The lines as an analyst's file, in which the first of them is line 2.
-fn catalogue_of(lines: [Line]) -> Catalogue {
+fn logbook_of(lines: [Line]) -> Logbook {
   picks = exact_picks(Point { east: 4000, north: -3000, depth: 11_000 }, close_sites, Phase.all)
   network =
     Map.of(List.filled_by(picks.size, index => index), index => ("{index}", picks[index].station))
-  var catalogue = Catalogue(network, 0.1)
-  catalogue.add_line("event,station,phase,time,error_s")
+  var logbook = Logbook(network, 0.1)
+  logbook.add_line("event,station,phase,time,error_s")
   for index, line in lines {
     pick = picks[index]
     time: Text = if line.is_faulty { "soon" } else { "{pick.time}" }
-    catalogue.add_line("{line.event.name},{index},{pick.phase.letter},{time},{pick.error}")
+    logbook.add_line("{line.event.name},{index},{pick.phase.letter},{time},{pick.error}")
   }
 
-  catalogue
+  logbook
 }
 
 fn check_accounts(lines: [Line]) {
   var listed = List<Int>()
-  catalogue = catalogue_of(lines)
-  for index in 0..catalogue.event_count() {
-    event = locate(catalogue, index, locator)
+  logbook = logbook_of(lines)
+  for index in 0..logbook.event_count() {
+    event = locate(logbook, index, locator)
     has_enough = lines.count(line => line.event.name == event.name and not line.is_faulty) >= 4
     expect (event.location is not none) == has_enough
     for entry in event.entries {
@@ -77,15 +77,15 @@ test "an outlier is listed with its residual, and has no effect on the location"
 }
 
 // A file of one event, in which each pick has a station of its own.
-fn catalogue_for(picks: [Pick]) -> Catalogue {
+fn logbook_for(picks: [Pick]) -> Logbook {
   codes = List.filled_by(picks.size, index => index)
-  var catalogue = Catalogue(Map.of(codes, code => ("{code}", picks[code].station)), 0.1)
-  catalogue.add_line("event,station,phase,time,error_s")
+  var logbook = Logbook(Map.of(codes, code => ("{code}", picks[code].station)), 0.1)
+  logbook.add_line("event,station,phase,time,error_s")
   for code, pick in picks {
-    catalogue.add_line("e,{code},{pick.phase.letter},{pick.time},{pick.error}")
+    logbook.add_line("e,{code},{pick.phase.letter},{pick.time},{pick.error}")
   }
 
-  catalogue
+  logbook
 }
 
 test "corrections give the event that taking them off the times by hand would" (seed: u32) {
@@ -102,8 +102,8 @@ test "corrections give the event that taking them off the times by hand would" (
     }
   }
 
-  expect locate(catalogue_for(late), 0, scene.locator, given)
-    == locate(catalogue_for(scene.picks), 0, scene.locator)
+  expect locate(logbook_for(late), 0, scene.locator, given)
+    == locate(logbook_for(scene.picks), 0, scene.locator)
 }
 
 // Each pick's line is its position.

@@ -1,7 +1,7 @@
 // Cuts the readings into lines as they arrive, so that the whole file is never held.
 import io
 import system
-import ./readings { Catalogue, TimingError }
+import ./readings { Logbook, TimingError }
 import ./stations { Network }
 
 // How many readings a line should make: one if it's below the header and isn't blank. The first
@@ -10,25 +10,25 @@ pub spec fn times_due(lines: [List<u8>], line: Int) -> Int {
   Int(2 <= line <= lines.size and not readings.is_blank(lines[line - 1]))
 }
 
-pub spec fn accounts_for(catalogue: Catalogue, lines: [List<u8>]) -> Bool {
-  catalogue.line_count == lines.size
-    and every line: Int { catalogue.times_noted(line) == times_due(lines, line) }
+pub spec fn accounts_for(logbook: Logbook, lines: [List<u8>]) -> Bool {
+  logbook.line_count == lines.size
+    and every line: Int { logbook.times_noted(line) == times_due(lines, line) }
 }
 
-// A catalogue of the lines that have ended, and the start of the next.
+// A logbook of the lines that have ended, and the start of the next.
 pub type Intake {
-  catalogue: Catalogue,
+  logbook: Logbook,
   rest: List<u8> = [],
   lines: ProofOnly<List<List<u8>>> = proof_only([]),
   pub readonly taken: ProofOnly<List<u8>> = proof_only([]),
 }
   claim @taken.parts('\n') == @lines + [@rest] and not @rest.has('\n')
-  claim accounts_for(@catalogue, @lines)
+  claim accounts_for(@logbook, @lines)
 
 pub fn Intake.new(take network: Network, default_error: TimingError) -> Intake {
   claim result.taken.is_empty()
 
-  Intake { catalogue: Catalogue(network, default_error) }
+  Intake { logbook: Logbook(network, default_error) }
 }
 
 // A piece may begin and end anywhere, even inside a character.
@@ -59,7 +59,7 @@ fn Intake.end_line(edit self, had_lf: Bool) {
     @taken == old @taken + ['\n'] and @lines == (old @taken).parts('\n')
   }
 
-  @catalogue.add_line(@rest, had_lf)
+  @logbook.add_line(@rest, had_lf)
   @lines = proof_only(@lines + [@rest])
   @taken = proof_only(@taken + ['\n'])
   @rest.clear()
@@ -76,18 +76,18 @@ proof fn last_part_grows(bytes: [u8], text: [u8]) {
 }
 
 // The last line needs no ending.
-pub fn Intake.finish(take self) -> Catalogue {
+pub fn Intake.finish(take self) -> Logbook {
   claim if succeeds { accounts_for(result, (old @taken).parts('\n')) }
 
   @end_line(had_lf: false)
-  @catalogue
+  @logbook
 }
 
 pub fn read_all(
   edit input: io.Reader,
   take network: Network,
   default_error: TimingError,
-) -> Catalogue {
+) -> Logbook {
   proved require input.position() == 0 and input.end == system.no_limit
   claim never uses files except [files.read]
 

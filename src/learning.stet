@@ -7,7 +7,7 @@ import ./events { Entry, Event }
 import ./layers { Phase }
 import ./listing { batch_size }
 import ./location { Locator }
-import ./readings { Catalogue }
+import ./readings { Logbook }
 import ./report
 import ./stations { Network }
 
@@ -129,12 +129,12 @@ fn Tally.moved(self, correction: Correction) -> Correction {
 type Tallies = Map<Channel, Tally>
 
 // The lessons are added in the order of the events, so the sums don't depend on the cores.
-fn tally_round(catalogue: Catalogue, locator: Locator, so_far: Corrections?) -> Tallies {
+fn tally_round(logbook: Logbook, locator: Locator, so_far: Corrections?) -> Tallies {
   var candidates = List<Candidate>()
-  for first in 0..catalogue.event_count() by batch_size {
+  for first in 0..logbook.event_count() by batch_size {
     batch = parallel.filled_by(
-      min(batch_size, catalogue.event_count() - first),
-      index => candidate_of(events.locate(catalogue, first + index, locator, so_far)),
+      min(batch_size, logbook.event_count() - first),
+      index => candidate_of(events.locate(logbook, first + index, locator, so_far)),
     )
     for slot in take batch {
       if slot is some(candidate) { candidates.push(candidate) }
@@ -195,15 +195,10 @@ fn Learned.move(edit self, take tallies: Tallies) {
 }
 
 // Takes just so many rounds, or if `rounds` is none, stops after the first that settles.
-pub fn learn(
-  catalogue: Catalogue,
-  locator: Locator,
-  start: Corrections,
-  rounds: Rounds?,
-) -> Learned {
+pub fn learn(logbook: Logbook, locator: Locator, start: Corrections, rounds: Rounds?) -> Learned {
   var learned = Learned { corrections: start }
   for _ in 0..(rounds else most_rounds) {
-    learned.move(tally_round(catalogue, locator, copy learned.corrections))
+    learned.move(tally_round(logbook, locator, copy learned.corrections))
     if rounds is none and learned.has_settled() { break }
   }
 

@@ -15,21 +15,21 @@ fn picks_at(site_count: Size) -> List<Pick> {
 type Copies = Int where 1 <= it <= 5
 
 // The same event some number of times. The stations' codes are 0, 1 and so on.
-fn catalogue_of(picks: [Pick], copies: Copies) -> Catalogue {
+fn logbook_of(picks: [Pick], copies: Copies) -> Logbook {
   firsts = List.filled_by((picks.size + 1) / 2, code => code)
-  var catalogue = Catalogue(Map.of(firsts, code => ("{code}", picks[2 * code].station)), 0.1)
-  catalogue.add_line("event,station,phase,time,error_s")
+  var logbook = Logbook(Map.of(firsts, code => ("{code}", picks[2 * code].station)), 0.1)
+  logbook.add_line("event,station,phase,time,error_s")
   for event in 0..copies {
     for index, pick in picks {
-      catalogue.add_line("{event},{index / 2},{pick.phase.letter},{pick.time},{pick.error}")
+      logbook.add_line("{event},{index / 2},{pick.phase.letter},{pick.time},{pick.error}")
     }
   }
 
-  catalogue
+  logbook
 }
 
 fn event_of(picks: [Pick], searcher: Locator = locator) -> Event {
-  events.locate(catalogue_of(picks, 1), 0, searcher)
+  events.locate(logbook_of(picks, 1), 0, searcher)
 }
 
 test "an event teaches if it uses six readings" {
@@ -147,11 +147,11 @@ test "a steady delay is learned until the readings agree, and what has no lesson
   set_time_limit(120s)
   var picks = copy picks_at(6)[..11]
   picks[2].time += 200ms
-  catalogue = catalogue_of(picks, 5)
+  logbook = logbook_of(picks, 5)
   start = Corrections { listed: Map.of_pairs([(("5", Phase.s), Correction(0.25))]) }
-  learned = learn(catalogue, locator, start, 2).corrections
+  learned = learn(logbook, locator, start, 2).corrections
   expect learned.at("1", :p) > 0.05 and learned.at("5", :s) == 0.25
-  for entry in events.locate(catalogue, 0, locator, learned).entries {
+  for entry in events.locate(logbook, 0, locator, learned).entries {
     expect entry.outcome is :used(found) and found.residual.abs() < 0.002
   }
 }

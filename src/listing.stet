@@ -1,9 +1,9 @@
-// Locates every event in a catalogue, and prints their reports, in full or as rows of CSV.
+// Locates every event in a logbook, and prints their reports, in full or as rows of CSV.
 import io
 import ./corrections { Corrections, is_corrected }
 import ./events { Event }
 import ./location { Locator }
-import ./readings { Catalogue }
+import ./readings { Logbook }
 import ./report
 
 // Events are located this many at a time, so that only their reports are held. With fewer, the
@@ -33,25 +33,25 @@ pub type Report {
   claim @is_located == (@event.location is not none)
 
 fn Report.new(
-  catalogue: Catalogue,
+  logbook: Logbook,
   index: Size,
   locator: Locator,
   corrections: Corrections?,
   layout: Layout,
 ) -> Report {
-  require index < catalogue.event_count()
-  claim is_about(result, catalogue, index, locator) and identical(result.corrections, corrections)
+  require index < logbook.event_count()
+  claim is_about(result, logbook, index, locator) and identical(result.corrections, corrections)
   claim result.layout == layout
 
   // The layout makes no difference to the event.
-  claim identical(result.event, events.locate(catalogue, index, locator, corrections))
+  claim identical(result.event, events.locate(logbook, index, locator, corrections))
 
   // The corrections that it shows are the ones that came off the times.
   claim every at, entry in result.event.entries {
-    is_corrected(entry.reading, catalogue.readings(index)[at], corrections)
+    is_corrected(entry.reading, logbook.readings(index)[at], corrections)
   }
 
-  event = events.locate(catalogue, index, locator, corrections)
+  event = events.locate(logbook, index, locator, corrections)
   (text, aside): (Text, Text) = match layout {
     :full => (report.event_text(event, corrections), "")
     :sheet => (report.sheet_row(event), report.rowless_line(event))
@@ -105,7 +105,7 @@ pub spec fn has_written(text: [u8]) -> Bool {
 pub data Listing { are_all_located: Bool, reports: ProofOnly<List<Report>> }
 
 pub fn print(
-  catalogue: Catalogue,
+  logbook: Logbook,
   locator: Locator,
   corrections: Corrections?,
   layout: Layout,
@@ -118,7 +118,7 @@ pub fn print(
   // No batch is left out or printed twice.
   claim if succeeds {
     every line: Int {
-      times_listed(result.reports, line) == catalogue.times_noted(line)
+      times_listed(result.reports, line) == logbook.times_noted(line)
     }
   }
 
@@ -134,9 +134,8 @@ pub fn print(
 
   var done = 0, are_all_located = true, asides = ""
   spec var shown: List<Report> = []
-  while done < catalogue.event_count() {
-    invariant 0 <= done <= catalogue.event_count()
-      and lists_the_first(catalogue, shown, done, locator)
+  while done < logbook.event_count() {
+    invariant 0 <= done <= logbook.event_count() and lists_the_first(logbook, shown, done, locator)
     invariant io.printed() == joined(shown, layout) and are_corrected_by(shown, corrections)
     invariant are_laid_out(shown, layout) and asides == asides_of(shown)
     invariant are_all_located == every each in shown { each.is_located }
@@ -144,8 +143,8 @@ pub fn print(
       and Console.print never called
       and Stdout.write never called
 
-    count = min(batch_size, catalogue.event_count() - done)
-    reports = batch(catalogue, done, count, locator, corrections, layout)
+    count = min(batch_size, logbook.event_count() - done)
+    reports = batch(logbook, done, count, locator, corrections, layout)
     io.write_stdout(batch_text(reports, layout, done > 0, proof_only(shown)))
     asides.add(batch_asides(reports, proof_only(shown)))
     are_all_located = are_all_located and reports.all(each => each.is_located)
@@ -166,37 +165,37 @@ fn write_stderr(text: Str) {
 // The reports on a run of events, which are located on all cores. With `parallel.filled_by`, the
 // prover would have to show that a search never panics.
 fn batch(
-  catalogue: Catalogue,
+  logbook: Logbook,
   first: Size,
   count: Size,
   locator: Locator,
   corrections: Corrections?,
   layout: Layout,
 ) -> List<Report> {
-  require first + count <= catalogue.event_count()
+  require first + count <= logbook.event_count()
   claim result.size == count
-    and every index in 0..count { is_about(result[index], catalogue, first + index, locator) }
+    and every index in 0..count { is_about(result[index], logbook, first + index, locator) }
   claim are_corrected_by(result, corrections) and are_laid_out(result, layout)
 
   var slots = List.filled<Report?>(count, none)
   slots.parallel_each((index, edit slot) => {
     invariant every at in 0..index {
       slots[at] is some(made)
-        and is_about(made, catalogue, first + at, locator)
+        and is_about(made, logbook, first + at, locator)
         and identical(made.corrections, corrections)
         and made.layout == layout
     }
 
-    slot = Report(catalogue, first + index, locator, corrections, layout)
+    slot = Report(logbook, first + index, locator, corrections, layout)
   })
 
   slots.map(slot => slot else panic("each slot was filled"))
 }
 
-// Whether a report lists just the lines of one of a catalogue's events, and has a fair verdict.
-spec fn is_about(made: Report, catalogue: Catalogue, event: Int, locator: Locator) -> Bool {
-  0 <= event < catalogue.event_count() and made.is_judged_by(locator) and every line: Int {
-    made.event.times_listed(line) == catalogue.times_under(event, line)
+// Whether a report lists just the lines of one of a logbook's events, and has a fair verdict.
+spec fn is_about(made: Report, logbook: Logbook, event: Int, locator: Locator) -> Bool {
+  0 <= event < logbook.event_count() and made.is_judged_by(locator) and every line: Int {
+    made.event.times_listed(line) == logbook.times_under(event, line)
   }
 }
 
@@ -226,13 +225,8 @@ fn batch_asides(reports: [Report], earlier: ProofOnly<List<Report>>) -> Text {
   text
 }
 
-// Whether there's a report for each of a catalogue's first events, in order.
-spec fn lists_the_first(
-  catalogue: Catalogue,
-  reports: [Report],
-  count: Int,
-  locator: Locator,
-) -> Bool {
+// Whether there's a report for each of a logbook's first events, in order.
+spec fn lists_the_first(logbook: Logbook, reports: [Report], count: Int, locator: Locator) -> Bool {
   reports.size == count
-    and every index in 0..count { is_about(reports[index], catalogue, index, locator) }
+    and every index in 0..count { is_about(reports[index], logbook, index, locator) }
 }

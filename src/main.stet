@@ -8,7 +8,7 @@ import ./layers
 import ./learning { Learned, Rounds }
 import ./listing { Layout, Listing }
 import ./location { Locator }
-import ./readings { BadHeader, Catalogue, TimingError }
+import ./readings { BadHeader, Logbook, TimingError }
 import ./report
 import ./search { Volume }
 import ./stations { Network }
@@ -126,10 +126,10 @@ fn warn_if_unsettled(learned: Learned) {
   if not learned.has_settled() { io.print_error(unsettled_text(learned)) }
 }
 
-fn warn_of_far_repeats(catalogue: Catalogue) {
-  for event in 0..catalogue.event_count() {
-    repeat = catalogue.far_repeat(event) else continue
-    io.print_error("locate: {report.far_repeat_text(catalogue.name(event), repeat)}")
+fn warn_of_far_repeats(logbook: Logbook) {
+  for event in 0..logbook.event_count() {
+    repeat = logbook.far_repeat(event) else continue
+    io.print_error("locate: {report.far_repeat_text(logbook.name(event), repeat)}")
   }
 }
 
@@ -195,32 +195,32 @@ fn locate_all(
     }
   }
 
-  catalogue = intake.read_all(edit input, network, default_error)
-  if catalogue.event_count() == 0 { fail NoReadings {} }
-  warn_of_far_repeats(catalogue)
-  plan = training else return print_reports(catalogue, locator, given, layout)
-  learned = learning.learn(catalogue, locator, given else Corrections {}, plan.rounds)
+  logbook = intake.read_all(edit input, network, default_error)
+  if logbook.event_count() == 0 { fail NoReadings {} }
+  warn_of_far_repeats(logbook)
+  plan = training else return print_reports(logbook, locator, given, layout)
+  learned = learning.learn(logbook, locator, given else Corrections {}, plan.rounds)
   listed = {
-    saved = save_learned(learned, catalogue.network, plan.file.path())
-    print_reports(catalogue, locator, saved, layout)
+    saved = save_learned(learned, logbook.network, plan.file.path())
+    print_reports(logbook, locator, saved, layout)
   } catch failure {
     // The file may be there even so.
     warn_if_unsettled(learned)
     fail failure
   }
 
-  io.print_error("locate: {learned.summary(catalogue.network)}")
+  io.print_error("locate: {learned.summary(logbook.network)}")
   warn_if_unsettled(learned)
   listed
 }
 
 fn print_reports(
-  catalogue: Catalogue,
+  logbook: Logbook,
   locator: Locator,
   given: Corrections?,
   layout: Layout,
 ) -> Listing {
-  listing.print(catalogue, locator, given, layout) catch cause { fail LostOutput { cause } }
+  listing.print(logbook, locator, given, layout) catch cause { fail LostOutput { cause } }
 }
 
 fn run(options: Options) -> Listing {

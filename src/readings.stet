@@ -105,11 +105,12 @@ fn cell(cells: [Str], column: Size?) -> Str {
 type Flaw = sound | malformed | bad_time | bad_error
 
 // A reading, kept small until its event's turn comes. `label` is where its station and phase are
-// among the catalogue's. If it has a flaw, its time and error mean nothing.
+// among the logbook's. If it has a flaw, its time and error mean nothing.
 data Note { line: Int, time: Moment, error: TimingError, label: u32, flaw: Flaw }
 
-// The readings, by event. The events are in the order in which the lines first name them.
-pub type Catalogue {
+// All the readings that were read, by event. The events are in the order in which the lines first
+// name them.
+pub type Logbook {
   pub readonly network: Network,
   default_error: TimingError,
   header: Header? = none,
@@ -128,16 +129,16 @@ spec fn are_in_order(events: Map<Text, List<Note>>, last: Int) -> Bool {
   }
 }
 
-pub fn Catalogue.new(take network: Network, default_error: TimingError) -> Catalogue {
+pub fn Logbook.new(take network: Network, default_error: TimingError) -> Logbook {
   claim result.line_count == 0
   claim every line: Int { result.times_noted(line) == 0 }
 
-  Catalogue { network, default_error }
+  Logbook { network, default_error }
 }
 
-pub fn Catalogue.event_count(self) -> Size { @events.size }
+pub fn Logbook.event_count(self) -> Size { @events.size }
 
-pub fn Catalogue.name(self, event: Size) -> Str { @events.key_at(event) }
+pub fn Logbook.name(self, event: Size) -> Str { @events.key_at(event) }
 
 pub spec fn is_blank(line: [u8]) -> Bool {
   every code in utf8_chars(line.utf8_lossy()) { is_blank_char(code) }
@@ -147,17 +148,17 @@ spec fn times_among(notes: List<Note>, line: Int) -> Int {
   notes.sum(note => Int(note.line == line))
 }
 
-pub spec fn Catalogue.times_noted(self, line: Int) -> Int {
+pub spec fn Logbook.times_noted(self, line: Int) -> Int {
   @events.values().sum(notes => times_among(notes, line))
 }
 
-pub spec fn Catalogue.times_under(self, event: Size, line: Int) -> Int {
+pub spec fn Logbook.times_under(self, event: Size, line: Int) -> Int {
   times_among(@events.value_at(event), line)
 }
 
 // Adds a line, without its LF. If it had one, a CR before that is part of its ending. A byte that
 // isn't UTF-8 is kept in an escaped form, so that different names stay different.
-pub fn Catalogue.add_line(edit self, bytes: [u8], had_lf: Bool = true) {
+pub fn Logbook.add_line(edit self, bytes: [u8], had_lf: Bool = true) {
   // Each line below the header makes exactly one reading, unless it's blank.
   claim if succeeds {
     @line_count == old @line_count + 1 and every line: Int {
@@ -179,7 +180,7 @@ pub fn Catalogue.add_line(edit self, bytes: [u8], had_lf: Bool = true) {
 }
 
 // A line's event, and the note of its reading.
-fn Catalogue.note(edit self, text: Str) -> (Text, Note) {
+fn Logbook.note(edit self, text: Str) -> (Text, Note) {
   claim result.1.line == @line_count and @line_count == old @line_count
   claim identical(@events, old @events)
 
@@ -242,7 +243,7 @@ table flaw_of(is_well_formed: Bool, has_time: Bool, has_error: Bool) -> Flaw {
   true  | true  | true  => :sound
 }
 
-fn Catalogue.file(edit self, event: Str, note: Note) {
+fn Logbook.file(edit self, event: Str, note: Note) {
   proved require note.line == @line_count and are_in_order(@events, @line_count - 1)
   claim @line_count == old @line_count
   claim every line: Int {
@@ -276,7 +277,7 @@ fn add_note(edit events: Map<Text, List<Note>>, event: Str, note: Note) {
   events.get_or_insert(event, []).push(note)
 }
 
-spec fn Catalogue.is_sound(self, event: Str, note: Note) -> Bool {
+spec fn Logbook.is_sound(self, event: Str, note: Note) -> Bool {
   note.flaw is :sound
     and not event.is_empty()
     and note.label < @labels.size
@@ -285,7 +286,7 @@ spec fn Catalogue.is_sound(self, event: Str, note: Note) -> Bool {
 }
 
 // A reading's status if it's the first of its phase at its station.
-fn Catalogue.status(self, event: Str, note: Note) -> Status {
+fn Logbook.status(self, event: Str, note: Note) -> Status {
   claim (result is :usable(_)) == @is_sound(event, note)
   claim result is not :faulty(:repeats(_))
   claim if result is :usable(pick) {
@@ -307,13 +308,13 @@ fn Catalogue.status(self, event: Str, note: Note) -> Status {
 }
 
 // Whether a note is sound, and no sound one before it has its station and phase.
-spec fn Catalogue.counts(self, event: Str, notes: [Note], index: Int) -> Bool {
+spec fn Logbook.counts(self, event: Str, notes: [Note], index: Int) -> Bool {
   0 <= index < notes.size and @is_sound(event, notes[index]) and every earlier in 0..index {
     not (@is_sound(event, notes[earlier]) and notes[earlier].label == notes[index].label)
   }
 }
 
-fn Catalogue.statuses(self, event: Str, notes: [Note]) -> List<Status> {
+fn Logbook.statuses(self, event: Str, notes: [Note]) -> List<Status> {
   claim result.size == notes.size
   claim every index, status in result { (status is :usable(_)) == @counts(event, notes, index) }
 
@@ -358,7 +359,7 @@ pub spec fn are_in_file_order(readings: [Reading]) -> Bool {
   }
 }
 
-pub fn Catalogue.readings(self, event: Size) -> List<Reading> {
+pub fn Logbook.readings(self, event: Size) -> List<Reading> {
   require event < @event_count()
   claim every line: Int {
     result.sum(reading => Int(reading.line == line)) == @times_under(event, line)
@@ -390,7 +391,7 @@ pub const longest_repeat = 60s
 pub data Repeat { line: Int, of: Int }
 
 // The first of an event's repeats that may be of another earthquake.
-pub fn Catalogue.far_repeat(self, event: Size) -> Repeat? {
+pub fn Logbook.far_repeat(self, event: Size) -> Repeat? {
   require event < @event_count()
 
   notes = @events.value_at(event)

@@ -10,10 +10,10 @@ fn two_stations() -> Network {
 fn parse_events(input: [u8], piece_size: Size) -> List<(Text, List<Reading>)> {
   var taken = intake.Intake(two_stations(), 0.1)
   for piece in input.chunks(piece_size) { taken.add(piece) }
-  catalogue = taken.finish()
+  logbook = taken.finish()
   List.filled_by(
-    catalogue.event_count(),
-    event => (copy catalogue.name(event), catalogue.readings(event)),
+    logbook.event_count(),
+    event => (copy logbook.name(event), logbook.readings(event)),
   )
 }
 

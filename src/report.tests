@@ -2,20 +2,20 @@ import random
 import ./quakes { Scene, close_sites, exact_picks, locator }
 import ./layers { Phase }
 import ./misfit { Point }
-import ./readings { Catalogue, Pick }
+import ./readings { Logbook, Pick }
 
 // Each pick has a station of its own. The last line is faulty.
 fn event_of(name: Str, picks: [Pick], searcher: Locator) -> Event {
   codes = List.filled_by(picks.size, code => code)
-  var catalogue = Catalogue(Map.of(codes, code => ("{code}", picks[code].station)), 0.1)
-  catalogue.add_line("event,station,phase,time,error_s")
+  var logbook = Logbook(Map.of(codes, code => ("{code}", picks[code].station)), 0.1)
+  logbook.add_line("event,station,phase,time,error_s")
   cell = "\"{name.replace("\"", "\"\"")}\""
   for code, pick in picks {
-    catalogue.add_line("{cell},{code},{pick.phase.letter},{pick.time},{pick.error}")
+    logbook.add_line("{cell},{code},{pick.phase.letter},{pick.time},{pick.error}")
   }
 
-  catalogue.add_line("{cell},nowhere,P")
-  events.locate(catalogue, 0, searcher)
+  logbook.add_line("{cell},nowhere,P")
+  events.locate(logbook, 0, searcher)
 }
 
 // Makes a row as the analyst used to, by copying it out of a report.

@@ -13,14 +13,14 @@ import time
 from collections import Counter, defaultdict
 from fractions import Fraction
 
-from catalogue import CRUST, predict, rng, scatter, write_csv
+from locations import CRUST, predict, rng, scatter, write_csv
 from reference import timestamp
 
 HEADER = "event,station,phase,time,error_s"
 NO_FIT = "no source in the search fits"
 
 
-def make_catalogue(event_count, station_counts, wild_share):
+def make_delayed_events(event_count, station_counts, wild_share):
     """Writes the files, and returns the true depths and the readings, whose times are in ms."""
     stations = {f"S{code}": (*scatter(0.4), rng.randint(1, 900)) for code in range(12, 0, -1)}
     delays = {code: rng.gauss(0, 0.15) for code in stations}
@@ -116,7 +116,8 @@ def without_corrections(reports):
 
 
 def check_rounds(event_count, rounds):
-    _, readings = make_catalogue(event_count, station_counts=[2, 3, 4, 4, 7, 12], wild_share=0.08)
+    station_counts = [2, 3, 4, 4, 7, 12]
+    _, readings = make_delayed_events(event_count, station_counts, wild_share=0.08)
 
     # Nothing fits these. The sharp one's residuals are ordinary, but its errors are tiny.
     whole = next(event for event, size in Counter(row[0] for row in readings).items() if size == 24)
@@ -154,7 +155,7 @@ def check_rounds(event_count, rounds):
 
 def check_depths(event_count):
     """Learning has to bring the depths back toward the truth, and quiet the false warnings."""
-    depths, _ = make_catalogue(event_count, station_counts=[12], wild_share=0)
+    depths, _ = make_delayed_events(event_count, station_counts=[12], wild_share=0)
     results = []
     for options in "", "--learn better":
         start = time.monotonic()

@@ -1,4 +1,4 @@
-"""A second plain ray solver, in Python, that makes readings for catalogue.py."""
+"""A second plain ray solver, in Python, that makes readings for the scripts beside it."""
 import math
 from datetime import datetime, timedelta, timezone
 

@@ -9,8 +9,8 @@ import random
 import subprocess
 from pathlib import Path
 
-from catalogue import predict, write_csv
 from learning import HEADER, read_learned
+from locations import predict, write_csv
 from reference import timestamp
 
 CASES = Path(__file__).resolve().parent / "settling"

@@ -10,7 +10,7 @@ import re
 import subprocess
 from collections import defaultdict
 
-from learning import make_catalogue, mixed_up, write_readings
+from learning import make_delayed_events, mixed_up, write_readings
 
 
 def run(options):
@@ -44,7 +44,8 @@ def row_of(report):
 
 
 def check_sheet(event_count):
-    _, readings = make_catalogue(event_count, station_counts=[1, 2, 3, 4, 7, 12], wild_share=0.08)
+    station_counts = [1, 2, 3, 4, 7, 12]
+    _, readings = make_delayed_events(event_count, station_counts, wild_share=0.08)
     readings += mixed_up(readings, count=2)
     readings += [(event, "nowhere", "P", 0, "0.1") for event in range(0, event_count, 3)]
     write_readings("readings", readings, defaultdict(int))

@@ -79,7 +79,7 @@ def depth_range(report):
     return map(float, re.search(r"^depth .* (\S+) to (\S+) km", report, re.M).groups())
 
 
-def check_catalogue(event_count):
+def check_ranges(event_count):
     covered = pinned = 0
     for source, report in locate(CRUST, 10, event_count, wild_share=0.01):
         low, high = depth_range(report)
@@ -104,5 +104,5 @@ def check_large_event(station_count, layer_count):
 
 
 if __name__ == "__main__":
-    check_catalogue(event_count=60)
+    check_ranges(event_count=60)
     check_large_event(station_count=20, layer_count=10)
