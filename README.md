@@ -311,7 +311,7 @@ passing the command's options on to the proved code, and laying out the proved f
   down.
 - **Only tested:** The header's words, that the line numbers rise, that the report prints a line for
   each warning that's counted, and that two runs with the same options get the same settings and
-  learn the same corrections. `test/sheet.py` copies each row out of its report, and compares them.
+  learn the same corrections. `test/catalogue.py` copies each row out of its report, and compares them.
 
 ### Skipping trial sources
 To [save time](#speed), the search skips most trial sources, going by cheap bounds on their misfit.

@@ -6,10 +6,10 @@ import tempfile
 from pathlib import Path
 
 sys.path.insert(0, str(Path(__file__).resolve().parent.parent / "test"))
+import catalogue
 import learning
 import locations
 import settling
-import sheet
 
 os.environ["PROGRAM"] = os.path.abspath(sys.argv[1])
 with tempfile.TemporaryDirectory() as folder:
@@ -19,4 +19,4 @@ with tempfile.TemporaryDirectory() as folder:
     learning.check_rounds(event_count=2400, rounds=5)
     learning.check_depths(event_count=2400)
     settling.check_swarms(seeds=range(60))
-    sheet.check_sheet(event_count=2400)
+    catalogue.check_catalogue(event_count=2400)

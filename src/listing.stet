@@ -11,9 +11,9 @@ import ./report
 pub const batch_size = 400
 
 // What goes before the first event's text, and between each and the next.
-pub table Layout | opening: Str        | gap: Str {
-  full           | ""                  | "\n"
-  sheet          | report.sheet_header | ""
+pub table Layout | opening: Str            | gap: Str {
+  full           | ""                      | "\n"
+  catalogue      | report.catalogue_header | ""
 }
 
 // `text` is for standard output, and `aside` for standard error.
@@ -28,7 +28,7 @@ pub type Report {
   claim if @layout is :full {
     @text == report.event_text(@event, @corrections) and @aside == ""
   } else {
-    @text == report.sheet_row(@event) and @aside == report.rowless_line(@event)
+    @text == report.catalogue_row(@event) and @aside == report.rowless_line(@event)
   }
   claim @is_located == (@event.location is not none)
 
@@ -54,7 +54,7 @@ fn Report.new(
   event = events.locate(logbook, index, locator, corrections)
   (text, aside): (Text, Text) = match layout {
     :full => (report.event_text(event, corrections), "")
-    :sheet => (report.sheet_row(event), report.rowless_line(event))
+    :catalogue => (report.catalogue_row(event), report.rowless_line(event))
   }
 
   Report {

@@ -228,7 +228,7 @@ fn run(options: Options) -> Listing {
   given = corrections_for(options, network)
   training = training_for(options)
   var input = io.reader_or_stdin(options.readings.path())
-  layout: Layout = if options.catalogue { :sheet } else { :full }
+  layout: Layout = if options.catalogue { :catalogue } else { :full }
   locate_all(edit input, network, options.error, locator, given, training, layout)
 }
 

@@ -1,5 +1,5 @@
 // The text that the analyst reads.
-part sheet
+part catalogue
 
 import csv
 import printf

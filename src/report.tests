@@ -51,7 +51,7 @@ test "a row is what would be copied out of its report" (seed: u32) {
   var rng = random.new(seed)
   scene = if rng.chance(0.5) { quakes.small_scene(edit rng) } else { quakes.random_scene(edit rng) }
   event = event_of("e", scene.picks, scene.locator)
-  expect csv.rows(sheet_row(event), ',') == [copied_by_hand(event_text(event))]
+  expect csv.rows(catalogue_row(event), ',') == [copied_by_hand(event_text(event))]
 }
 
 fn picks_at(site_count: Size) -> List<Pick> {
@@ -68,8 +68,8 @@ test "a name is the report's, and is quoted only if it has a comma or a quote" {
     ("a\u{1b}[2J\tb", "a\u{fffd}[2J\u{fffd}b"),
   )
   event = event_of(name, picks_at(3), locator)
-  expect sheet_row(event).starts_with("{cell},2027-")
-  expect csv.rows(sheet_row(event), ',') == [copied_by_hand(event_text(event))]
+  expect catalogue_row(event).starts_with("{cell},2027-")
+  expect csv.rows(catalogue_row(event), ',') == [copied_by_hand(event_text(event))]
 }
 
 test "a remark on a far repeat shows a name as its report does" {
@@ -78,5 +78,5 @@ test "a remark on a far repeat shows a name as its report does" {
 }
 
 test "an event that isn't located has no row" {
-  expect sheet_row(event_of("e", picks_at(2)[..3], locator)) == ""
+  expect catalogue_row(event_of("e", picks_at(2)[..3], locator)) == ""
 }

@@ -1,8 +1,9 @@
 // What `--catalogue` prints in place of the reports: a row of CSV for each located event.
 part of report
 
-pub const sheet_header: Text = "event,origin,latitude,longitude,depth_km,depth_from_km,depth_to_km,"
-  + "pinned,warnings,rms_s,used_lines,rejected_lines,south_km,north_km,west_km,east_km\n"
+pub const catalogue_header: Text =
+  "event,origin,latitude,longitude,depth_km,depth_from_km,depth_to_km,"
+    + "pinned,warnings,rms_s,used_lines,rejected_lines,south_km,north_km,west_km,east_km\n"
 
 fn used_lines(entries: [Entry]) -> List<Int> {
   claim every line: Int {
@@ -24,7 +25,7 @@ fn rejected_lines(entries: [Entry]) -> List<Int> {
 
 fn spaced(lines: [Int]) -> Text { lines.map(line => "{line}").join(" ") }
 
-fn sheet_cells(event: Event, found: Location) -> List<Text> {
+fn catalogue_cells(event: Event, found: Location) -> List<Text> {
   claim result.size == 16
 
   // The name, the time and the numbers are the ones in the report's own heading and table.
@@ -70,16 +71,16 @@ fn sheet_cells(event: Event, found: Location) -> List<Text> {
 }
 
 // An event's row, with its line ending. It's empty if the event isn't located.
-pub fn sheet_row(event: Event) -> Text {
+pub fn catalogue_row(event: Event) -> Text {
   claim if event.location is some(found) {
-    result == csv.format_row(sheet_cells(event, found), 16, ',') + "\n"
+    result == csv.format_row(catalogue_cells(event, found), 16, ',') + "\n"
   } else {
     result == ""
   }
 
   var row = ""
   if event.location is some(found) {
-    csv.add_exact_row(edit row, sheet_cells(event, found), ',', line_ending: :lf)
+    csv.add_exact_row(edit row, catalogue_cells(event, found), ',', line_ending: :lf)
   }
 
   row

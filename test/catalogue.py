@@ -43,7 +43,7 @@ def row_of(report):
     ]
 
 
-def check_sheet(event_count):
+def check_catalogue(event_count):
     station_counts = [1, 2, 3, 4, 7, 12]
     _, readings = make_delayed_events(event_count, station_counts, wild_share=0.08)
     readings += mixed_up(readings, count=2)
@@ -56,9 +56,9 @@ def check_sheet(event_count):
         assert words in text, words
 
     reports = text.split("Event ")[1:]
-    sheet_code, sheet, errors = run(f"--catalogue {options}")
-    _, *rows = csv.reader(io.StringIO(sheet))
-    assert sheet_code == code and "\r" not in sheet
+    table_code, table, errors = run(f"--catalogue {options}")
+    _, *rows = csv.reader(io.StringIO(table))
+    assert table_code == code and "\r" not in table
     assert rows == [row_of(report) for report in reports if "NOT LOCATED" not in report]
 
     rowless = re.findall(r"^locate: Event (.*): NOT LOCATED. Rejected lines: (.*)$", errors, re.M)
@@ -73,4 +73,4 @@ def check_sheet(event_count):
 
 
 if __name__ == "__main__":
-    check_sheet(event_count=100)
+    check_catalogue(event_count=100)
