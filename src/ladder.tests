@@ -1,6 +1,4 @@
-import ./quakes { centre, close_sites, crust, exact_picks }
-
-const volume = Volume { reach: 300_000, top: 0, floor: 700_000 }
+import ./quakes { centre, close_sites, crust, exact_picks, volume }
 
 test "there's a rung at each end of a layer, and none outside the volume" {
   shallow = Volume { ..volume, floor: 3002 }

@@ -18,10 +18,13 @@ pub const crust = Model {
   ],
 }
 
-pub const locator = Locator {
-  model: crust,
-  volume: Volume { reach: 300_000, top: 0, floor: 700_000 },
-  depth_span: 10_000.0,
+// What the command searches by default, in that crust.
+pub const volume = Volume { reach: 300_000, top: 0, floor: 700_000 }
+pub const locator = Locator { model: crust, volume, depth_span: 10_000.0 }
+
+// The same, from the top of another table.
+fn locator_in(model: Model) -> Locator {
+  Locator { ..locator, model, volume: Volume { ..volume, top: model.surface() } }
 }
 
 pub const centre = Place { latitude: -7.9, longitude: 110.4 }
@@ -52,24 +55,33 @@ pub fn place(east: F64, north: F64) -> Place {
   Place.at(Frame.around(centre).position(east, north))
 }
 
+// A station's pick of a wave from a source. `as_read` turns the true travel time into the one that
+// the analyst reads, in seconds.
+fn timed_pick(
+  model: Model,
+  source: Point,
+  station: Station,
+  phase: Phase,
+  error: F64,
+  as_read: fn(F64) -> F64,
+) -> Pick {
+  epicentre = place(km(source.east), km(source.north)).position()
+  distance = F64(globe.distance_km(epicentre, station.place.position()))
+  seconds = as_read(plain_rays.earliest_time(model, phase, source.depth, station.depth, distance))
+  travel_time = Duration.from_float_seconds(seconds) else panic("a travel time is finite")
+  Pick { station, phase, time: origin_time + travel_time, error }
+}
+
 pub fn exact_picks(
   source: Point,
   sites: Sites,
   phases: [Phase],
   elevation: Int = 200,
 ) -> List<Pick> {
-  epicentre = place(km(source.east), km(source.north)).position()
   sites.flat_map(((east, north)) => phases.map(phase => {
     station = Station { place: place(east, north), depth: -elevation }
-    distance = F64(globe.distance_km(epicentre, station.place.position()))
-    seconds = plain_rays.earliest_time(crust, phase, source.depth, station.depth, distance)
-    travel_time = Duration.from_float_seconds(seconds) else panic("a travel time is finite")
-    Pick {
-      station,
-      phase,
-      time: origin_time + travel_time,
-      error: if phase is :p { 0.1 } else { 0.2 },
-    }
+    error = if phase is :p { 0.1 } else { 0.2 }
+    timed_pick(crust, source, station, phase, error, seconds => seconds)
   }))
 }
 
@@ -125,41 +137,36 @@ pub fn random_scene(edit rng: random.Rng) -> Scene {
     depth: model.surface() + rng.below(span / 2),
   }
 
-  epicentre = place(km(source.east), km(source.north)).position()
   deepest = if rng.chance(0.2) { 4000 } else { -1 }
   var picks = List<Pick>()
   for _ in 0..4 + rng.below(5) {
     site = place(radius * (2.0 * rng.float() - 1.0), radius * (2.0 * rng.float() - 1.0))
     station = Station { place: site, depth: rng.between(-2500, deepest) }
-    distance = F64(globe.distance_km(epicentre, site.position()))
     for phase in Phase.all[..1 + rng.below(2)] {
       error = if phase is :p { 0.05 } else { 0.1 }
       blunder = if rng.chance(0.05) { 5.0 * rng.normal().powi(3) } else { 0.0 }
-      seconds = plain_rays.earliest_time(model, phase, source.depth, station.depth, distance)
-      late = Duration.from_float_seconds(seconds + error * rng.normal() + blunder)
-        else panic("a travel time is finite")
-      picks.push(Pick { station, phase, time: origin_time + late, error })
+      noise = error * rng.normal()
+      picks.push(timed_pick(model, source, station, phase, error, time => time + noise + blunder))
     }
   }
 
-  (reach, floor) = if rng.chance(0.2) { (span, span / 3) } else { (300_000, 700_000) }
-  volume = Volume { reach, top: model.surface(), floor }
-  Scene { locator: Locator { model, volume, depth_span: 10_000.0 }, source, picks }
+  var setting = locator_in(model)
+  if rng.chance(0.2) {
+    setting.volume = Volume { ..setting.volume, reach: span, floor: span / 3 }
+  }
+
+  Scene { locator: setting, source, picks }
 }
 
 // A noisy event in the ordinary crust, where most picks are sharp and the rest count for little.
 pub fn uneven_scene(edit rng: random.Rng) -> Scene {
   Scene { source: drawn, picks: sited, .. } = random_scene(edit rng)
   source = Point { ..drawn, depth: rng.below(35_000) }
-  epicentre = place(km(source.east), km(source.north)).position()
   picks = sited.map(pick => {
     error = if rng.chance(0.7) { 0.02 } else { 0.5 }
     station = Station { ..pick.station, depth: -rng.below(1500) }
-    distance = F64(globe.distance_km(epicentre, station.place.position()))
-    seconds = plain_rays.earliest_time(crust, pick.phase, source.depth, station.depth, distance)
-    late = Duration.from_float_seconds(seconds + error * rng.normal())
-      else panic("a travel time is finite")
-    Pick { station, phase: pick.phase, time: origin_time + late, error }
+    noise = error * rng.normal()
+    timed_pick(crust, source, station, pick.phase, error, time => time + noise)
   })
 
   Scene { locator, source, picks }
@@ -221,24 +228,19 @@ pub fn inverted_scene(edit rng: random.Rng) -> Scene {
     depth: rng.between(model.surface(), model.layers[model.layers.size - 1].top + 3000),
   }
 
-  epicentre = place(km(source.east), km(source.north)).position()
   phases = Phase.all[..1 + rng.below(2)]
   var picks = List<Pick>()
   for _ in 0..4 + rng.below(6) {
     site = place(radius * (2.0 * rng.float() - 1.0), radius * (2.0 * rng.float() - 1.0))
     station = Station { place: site, depth: -rng.below(1500) }
-    distance = F64(globe.distance_km(epicentre, site.position()))
     for phase in phases {
       error = min(1.0, radius / 20.0) * if phase is :p { 0.05 } else { 0.1 }
-      seconds = plain_rays.earliest_time(model, phase, source.depth, station.depth, distance)
-      late = Duration.from_float_seconds(seconds + error * rng.normal())
-        else panic("a travel time is finite")
-      picks.push(Pick { station, phase, time: origin_time + late, error })
+      noise = error * rng.normal()
+      picks.push(timed_pick(model, source, station, phase, error, time => time + noise))
     }
   }
 
-  volume = Volume { reach: 300_000, top: model.surface(), floor: 700_000 }
-  Scene { locator: Locator { model, volume, depth_span: 10_000.0 }, source, picks }
+  Scene { locator: locator_in(model), source, picks }
 }
 
 // P and S at three stations, which often fit two sources equally well. The rock is the ordinary
@@ -267,8 +269,7 @@ fn sparse_scene(edit rng: random.Rng) -> Scene {
     }
   }
 
-  volume = Volume { ..locator.volume, top: model.surface() }
-  Scene { locator: Locator { ..locator, model, volume }, source, picks }
+  Scene { locator: locator_in(model), source, picks }
 }
 
 // A noisy event whose errors are from 0.001 to 0.01 s, and lean toward the least. In some, a few
@@ -276,17 +277,13 @@ fn sparse_scene(edit rng: random.Rng) -> Scene {
 pub fn sharp_scene(edit rng: random.Rng) -> Scene {
   var scene = if rng.chance(0.7) { sparse_scene(edit rng) } else { inverted_scene(edit rng) }
   (model, source) = (copy scene.locator.model, scene.source)
-  epicentre = place(km(source.east), km(source.north)).position()
   (sharp, blunt) = (0.001 * 10.0.pow(rng.float().powi(2)), 0.01 * 1e5.pow(rng.float().powi(2)))
   blunt_share = if rng.chance(0.7) { 0.0 } else { 0.4 }
   for edit pick in scene.picks {
-    pick.error = if rng.chance(blunt_share) { blunt } else { sharp }
-    distance = F64(globe.distance_km(epicentre, pick.station.place.position()))
-    seconds =
-      plain_rays.earliest_time(model, pick.phase, source.depth, pick.station.depth, distance)
-    late = Duration.from_float_seconds((seconds + pick.error * rng.normal()).round_to(3))
-      else panic("a travel time is finite")
-    pick.time = origin_time + late
+    error = if rng.chance(blunt_share) { blunt } else { sharp }
+    noise = error * rng.normal()
+    pick =
+      timed_pick(model, source, pick.station, pick.phase, error, time => (time + noise).round_to(3))
   }
 
   scene

@@ -3,9 +3,7 @@ import ./layers { Phase }
 import ./misfit { Norm, Point }
 import ./plain/grids
 import ./plain/scores
-import ./quakes { centre, close_sites, crust, exact_picks }
-
-const volume = Volume { reach: 300_000, top: 0, floor: 700_000 }
+import ./quakes { centre, close_sites, crust, exact_picks, volume }
 
 fn find(source: Point, sites: quakes.Sites, phases: [Phase], within: Volume = volume) -> Point {
   var scorer = Scorer(crust, exact_picks(source, sites, phases), centre)

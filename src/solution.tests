@@ -1,9 +1,8 @@
 import random
 import ./layers { Phase }
 import ./misfit { Point }
-import ./quakes { centre, close_sites, crust, exact_picks, far_sites }
+import ./quakes { centre, close_sites, crust, exact_picks, far_sites, volume }
 
-const volume = Volume { reach: 300_000, top: 0, floor: 700_000 }
 const source = Point { east: 4000, north: -9000, depth: 11_000 }
 
 fn solve(take scorer: Scorer, within: Volume) -> Solution {
