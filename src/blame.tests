@@ -1,17 +1,11 @@
-import ./layers { Phase }
-import ./misfit { Point }
-import ./quakes { close_sites, exact_picks, locator }
+import ./logbooks { usable_readings }
+import ./quakes { locator, picks_at }
 
 // Twelve exact readings, but for some that are late. Each one's line is its position.
 fn readings_with(delays: [(Int, Duration)]) -> List<Reading> {
-  var picks = exact_picks(Point { east: 4000, north: -3000, depth: 11_000 }, close_sites, Phase.all)
+  var picks = picks_at(6)
   for (line, delay) in delays { picks[line].time += delay }
-  List.filled_by(picks.size, line => Reading {
-    line,
-    station: "",
-    phase: "",
-    status: :usable(picks[line]),
-  })
+  usable_readings(picks)
 }
 
 test "of two readings that could be taken back, the one that fits better goes first" {

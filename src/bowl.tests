@@ -17,7 +17,7 @@ fn moved(point: Point, move: Triple) -> Point {
 }
 
 test "the best move from near a source leads to it, by direct rays or head waves" {
-  source = Point { east: 4000, north: -9000, depth: 11_000 }
+  source = quakes.southern_source
   sites = each(close_sites[..], [(0.0, 0.0), (190.0, 0.0), (60.0, 200.0), (-170.0, 130.0)][..])
   var scorer = Scorer(crust, exact_picks(source, sites, [:p, :s]), centre)
   bowl = around(edit scorer, [moved(source, [60.0, -40.0, 50.0])])[0]

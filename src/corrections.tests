@@ -1,6 +1,4 @@
-fn two_stations() -> Network {
-  stations.parse("station,latitude,longitude,elevation_m\nA,-7,110,0\nB,-8,110,0")
-}
+import ./stations { two_stations }
 
 fn parse_rows(rows: Str) -> Corrections {
   parse("station,phase,correction_s\n{rows}", two_stations())

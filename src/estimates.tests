@@ -36,9 +36,7 @@ test "the bounds hold every score, however far the sources spread" (seed: u32, n
 }
 
 test "the bounds are close, or they'd save no work" {
-  source = Point { east: 4000, north: -3000, depth: 11_000 }
-  picks = quakes.exact_picks(source, quakes.close_sites, [:p, :s])
-  var scorer = Scorer(quakes.crust, picks, quakes.centre, each(Norm.all))
+  var scorer = Scorer(quakes.crust, quakes.picks_at(6), quakes.centre, each(Norm.all))
   var estimator = Estimator(), found = List<Estimates>()
   var block = Block { east: [0; lanes], north: [-3000; lanes] }
   for k in 0..lanes { block.east[k] = i32(5000 + 200 * k) }

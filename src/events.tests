@@ -1,38 +1,28 @@
 import random
 import ./corrections { Seconds }
 import ./layers { Phase }
+import ./logbooks { empty_logbook, line_of, logbook_of, usable_readings }
 import ./misfit { Point }
 import ./plain/ranges
 import ./plain/scores
 import ./plain/second_look
 import ./plain/wild_picks
-import ./quakes { close_sites, exact_picks, locator }
-import ./readings { Status }
+import ./quakes { close_sites, exact_picks, locator, picks_at, usual_source }
 import ./report
 
 type Name = first | second
 data Line { event: Name, is_faulty: Bool }
 type Lines = List<Line> where it.size <= 12
 
-fn readings_of(lines: [Line]) -> List<Reading> {
-  picks = exact_picks(Point { east: 4000, north: -3000, depth: 11_000 }, close_sites, Phase.all)
-  List.filled_by(lines.size, index => {
-    status: Status = if lines[index].is_faulty { :faulty(:bad_time) } else { :usable(picks[index]) }
-    Reading { line: index, station: "{index}", phase: "", status }
-  })
-}
-
 // The lines as an analyst's file, in which the first of them is line 2.
-fn logbook_of(lines: [Line]) -> Logbook {
-  picks = exact_picks(Point { east: 4000, north: -3000, depth: 11_000 }, close_sites, Phase.all)
-  network =
-    Map.of(List.filled_by(picks.size, index => index), index => ("{index}", picks[index].station))
-  var logbook = Logbook(network, 0.1)
-  logbook.add_line("event,station,phase,time,error_s")
+fn logbook_with(lines: [Line]) -> Logbook {
+  picks = picks_at(6)
+  var logbook = empty_logbook(picks.map(pick => pick.station))
   for index, line in lines {
-    pick = picks[index]
-    time: Text = if line.is_faulty { "soon" } else { "{pick.time}" }
-    logbook.add_line("{line.event.name},{index},{pick.phase.letter},{time},{pick.error}")
+    text = line_of(line.event.name, index, picks[index])
+    logbook.add_line(
+      if line.is_faulty { text.replace("{picks[index].time}", "soon") } else { text }
+    )
   }
 
   logbook
@@ -40,7 +30,7 @@ fn logbook_of(lines: [Line]) -> Logbook {
 
 fn check_accounts(lines: [Line]) {
   var listed = List<Int>()
-  logbook = logbook_of(lines)
+  logbook = logbook_with(lines)
   for index in 0..logbook.event_count() {
     event = locate(logbook, index, locator)
     has_enough = lines.count(line => line.event.name == event.name and not line.is_faulty) >= 4
@@ -68,24 +58,12 @@ test "a location takes four usable readings, however many others there are" {
 }
 
 test "an outlier is listed with its residual, and has no effect on the location" {
-  var all = readings_of(List.filled(12, Line { event: :first, is_faulty: false }))
+  var all = usable_readings(picks_at(6))
   if edit all[0].status is :usable(pick) { pick.time -= 1m }
   event = Event("first", all, locator)
   expect event.entries[0].outcome is :rejected(:outlier(some(found)))
     and found.residual.is_near(-60.0, 0.001)
   expect event.location == Event("first", all[1..], locator).location
-}
-
-// A file of one event, in which each pick has a station of its own.
-fn logbook_for(picks: [Pick]) -> Logbook {
-  codes = List.filled_by(picks.size, index => index)
-  var logbook = Logbook(Map.of(codes, code => ("{code}", picks[code].station)), 0.1)
-  logbook.add_line("event,station,phase,time,error_s")
-  for code, pick in picks {
-    logbook.add_line("e,{code},{pick.phase.letter},{pick.time},{pick.error}")
-  }
-
-  logbook
 }
 
 test "corrections give the event that taking them off the times by hand would" (seed: u32) {
@@ -102,20 +80,13 @@ test "corrections give the event that taking them off the times by hand would" (
     }
   }
 
-  expect locate(logbook_for(late), 0, scene.locator, given)
-    == locate(logbook_for(scene.picks), 0, scene.locator)
+  expect locate(logbook_of(late), 0, scene.locator, given)
+    == locate(logbook_of(scene.picks), 0, scene.locator)
 }
 
 // Each pick's line is its position.
 fn event_of(scene: quakes.Scene) -> Event {
-  all = List.filled_by(scene.picks.size, index => Reading {
-    line: index,
-    station: "{index}",
-    phase: "",
-    status: :usable(scene.picks[index]),
-  })
-
-  Event("e", all, scene.locator)
+  Event("e", usable_readings(scene.picks), scene.locator)
 }
 
 // The lines that an event lists as used, and those that it lists as outliers.
@@ -199,11 +170,10 @@ test "if a sound reading takes the blame, the wild one is named and no depth is 
 // Either phase at the first station could be the wild one, however many more stations stand where
 // the other two do.
 fn scene_with_rival(count: Size) -> quakes.Scene {
-  source = Point { east: 4000, north: -3000, depth: 11_000 }
-  var picks = exact_picks(source, close_sites[..3], Phase.all)
+  var picks = picks_at(3)
   picks[1].time += 3s
   while picks.size < count { picks.push(picks[picks.size - 4]) }
-  quakes.Scene { locator, source, picks }
+  quakes.Scene { locator, source: usual_source, picks }
 }
 
 test "an event is checked if it has 12 usable readings, but not 13, and faulty ones don't count" {
@@ -272,10 +242,9 @@ test "an event whose best fit or range comes from the ladder matches the plain v
 
 test "an event whose outlier changes places, or is taken back, matches the plain version" {
   set_time_limit(120s)
-  source = Point { east: 4000, north: -3000, depth: 11_000 }
-  var picks = exact_picks(source, close_sites[..4], Phase.all)
+  var picks = picks_at(4)
   picks[5].time -= each(4s, 10s)
-  check_against_plain(quakes.Scene { locator, source, picks })
+  check_against_plain(quakes.Scene { locator, source: usual_source, picks })
 }
 
 test "a small event whose outliers get a second look matches the plain version" {
@@ -303,7 +272,7 @@ test "an event with more picks than there are lanes matches the plain version" {
 
 test "an event whose picks are too far apart for bounds to help matches the plain version" {
   set_time_limit(120s)
-  source = Point { east: 4000, north: -9000, depth: 11_000 }
+  source = quakes.southern_source
   var picks = exact_picks(source, close_sites[..each(5, 6)], [:p])
   picks[2].time += 1h * each(1, 9000)
   check_against_plain(quakes.Scene { locator, source, picks })

@@ -1,35 +1,24 @@
 import random
 import ./location { DepthVerdict }
-import ./misfit { Point }
-import ./quakes { close_sites, exact_picks, locator }
+import ./logbooks { empty_logbook, line_of }
+import ./quakes { locator, picks_at }
 import ./readings { Pick }
 import ./search { Volume }
 
-const source = Point { east: 4000, north: -3000, depth: 11_000 }
-
-// P and then S at each station.
-fn picks_at(site_count: Size) -> List<Pick> {
-  exact_picks(source, close_sites[..site_count], Phase.all)
-}
-
 type Copies = Int where 1 <= it <= 5
 
-// The same event some number of times. The stations' codes are 0, 1 and so on.
-fn logbook_of(picks: [Pick], copies: Copies) -> Logbook {
-  firsts = List.filled_by((picks.size + 1) / 2, code => code)
-  var logbook = Logbook(Map.of(firsts, code => ("{code}", picks[2 * code].station)), 0.1)
-  logbook.add_line("event,station,phase,time,error_s")
+// The same event some number of times. The picks are P and then S at each station.
+fn repeated(picks: [Pick], copies: Copies) -> Logbook {
+  var logbook = empty_logbook(picks.chunks(2).map(pair => pair[0].station))
   for event in 0..copies {
-    for index, pick in picks {
-      logbook.add_line("{event},{index / 2},{pick.phase.letter},{pick.time},{pick.error}")
-    }
+    for index, pick in picks { logbook.add_line(line_of("{event}", index / 2, pick)) }
   }
 
   logbook
 }
 
 fn event_of(picks: [Pick], searcher: Locator = locator) -> Event {
-  events.locate(logbook_of(picks, 1), 0, searcher)
+  events.locate(repeated(picks, 1), 0, searcher)
 }
 
 test "an event teaches if it uses six readings" {
@@ -147,7 +136,7 @@ test "a steady delay is learned until the readings agree, and what has no lesson
   set_time_limit(120s)
   var picks = copy picks_at(6)[..11]
   picks[2].time += 200ms
-  logbook = logbook_of(picks, 5)
+  logbook = repeated(picks, 5)
   start = Corrections { listed: Map.of_pairs([(("5", Phase.s), Correction(0.25))]) }
   learned = learn(logbook, locator, start, 2).corrections
   expect learned.at("1", :p) > 0.05 and learned.at("5", :s) == 0.25
@@ -160,12 +149,12 @@ test "the file gives back each correction, however odd a station's code is" (
   codes: List<Text>,
   seed: u32,
 ) {
-  var rng = random.new(seed), sheet = csv.Writer.for_programs(',')
-  sheet.write_row(["station", "latitude", "longitude", "elevation_m"])
+  var rng = random.new(seed), file = csv.Writer.for_programs(',')
+  file.write_row(["station", "latitude", "longitude", "elevation_m"])
   awkward: List<Text> = ["a,b", "\"q\"", "=1+1", "-7", "#", "two\r\nlines", " gap ", "\u{feff}x"]
-  for index, code in codes { sheet.write_row(["{code}<{index}>{code}", "0", "0", "0"]) }
-  for code in awkward { sheet.write_row([code, "0", "0", "0"]) }
-  network = stations.parse(sheet.take_text())
+  for index, code in codes { file.write_row(["{code}<{index}>{code}", "0", "0", "0"]) }
+  for code in awkward { file.write_row([code, "0", "0", "0"]) }
+  network = stations.parse(file.take_text())
   var given = Corrections {}
   for station, _ in network {
     for phase in Phase.all {

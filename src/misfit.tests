@@ -1,12 +1,10 @@
 import random
-import ./quakes { centre, close_sites, crust, exact_picks }
-
-const source = Point { east: 4000, north: -3000, depth: 11_000 }
+import ./quakes { centre, close_sites, crust, exact_picks, picks_at, usual_source }
 
 test "the true source has no misfit, and the true origin time" {
-  picks = exact_picks(source, close_sites, Phase.all)
+  picks = picks_at(6)
   var scorer = Scorer(crust, picks, centre)
-  trial = scorer.score([source])[0]
+  trial = scorer.score([usual_source])[0]
   expect trial.misfit < 1e-6
   expect (scorer.source(trial).time - quakes.origin_time).abs() < 20us
 
@@ -27,7 +25,7 @@ test "scores match a plain sum, however the points fill the lanes" (seed: u32) {
   }
 
   sites = close_sites[..2]
-  picks = exact_picks(source, sites, Phase.all)
+  picks = picks_at(sites.size)
   var scorer = Scorer(crust, picks, centre)
   trials = scorer.score(points)
   expect trials.map(trial => trial.point) == points
@@ -45,10 +43,10 @@ test "scores match a plain sum, however the points fill the lanes" (seed: u32) {
 }
 
 test "a wild pick doesn't move the origin time of the absolute norm" {
-  var picks = exact_picks(source, close_sites, Phase.all)
+  var picks = picks_at(6)
   picks[each(0, 5)].time -= 24h
   var scorer = Scorer(crust, picks, centre, :absolute)
-  trial = scorer.score([source])[0]
+  trial = scorer.score([usual_source])[0]
   expect trial.misfit.is_near(86_400.0, 1e-4)
   expect (scorer.source(trial).time - quakes.origin_time).abs() < 20us
 }

@@ -1,9 +1,7 @@
 import random
 import ./layers { Phase }
 import ./misfit { Point }
-import ./quakes { close_sites, exact_picks, locator }
-
-const source = Point { east: 4000, north: -3000, depth: 11_000 }
+import ./quakes { close_sites, exact_picks, locator, picks_at, usual_source }
 
 // Delays some of the picks, and returns the positions of those that are then rejected.
 fn rejected(take picks: List<Pick>, delays: [(Int, Duration)]) -> List<Int> {
@@ -12,34 +10,32 @@ fn rejected(take picks: List<Pick>, delays: [(Int, Duration)]) -> List<Int> {
   List.filled_by(picks.size, index => index).filter(index => outliers.has(picks[index]))
 }
 
-fn twelve_picks() -> List<Pick> { exact_picks(source, close_sites, Phase.all) }
-
 test "one wild pick is rejected, and no other" {
   index = each(0, 1, 11)
-  expect rejected(twelve_picks(), [(index, each(2s, -1m, 24h * 365))]) == [index]
+  expect rejected(picks_at(6), [(index, each(2s, -1m, 24h * 365))]) == [index]
 }
 
 test "wild picks can't hide each other" {
-  expect rejected(twelve_picks(), [(2, 7h), (3, 7h), (8, -3s)]) == [2, 3, 8]
+  expect rejected(picks_at(6), [(2, 7h), (3, 7h), (8, -3s)]) == [2, 3, 8]
 }
 
 test "a pick that's late by less than five of its errors is kept" {
-  expect rejected(twelve_picks(), [(5, each(0s, 950ms))]) == []
-  expect rejected(twelve_picks(), [(5, 1050ms)]) == [5]
+  expect rejected(picks_at(6), [(5, each(0s, 950ms))]) == []
+  expect rejected(picks_at(6), [(5, 1050ms)]) == [5]
 }
 
 test "if all the picks are rough, none is singled out" {
   delays = List.filled_by(12, index => (index, 400ms * (index * 7 % 5)))
-  expect rejected(twelve_picks(), delays) == []
+  expect rejected(picks_at(6), delays) == []
 }
 
 test "it takes six picks to say which is wrong" {
-  expect rejected(exact_picks(source, close_sites[..5], [:p]), [(1, 1m)]) == []
-  expect rejected(exact_picks(source, close_sites, [:p]), [(1, 1m)]) == [1]
+  expect rejected(exact_picks(usual_source, close_sites[..5], [:p]), [(1, 1m)]) == []
+  expect rejected(exact_picks(usual_source, close_sites, [:p]), [(1, 1m)]) == [1]
 }
 
 test "an early pick from a distant station doesn't drag the search there" {
-  picks = twelve_picks() + exact_picks(source, [(1500.0, 0.0)], [:p])
+  picks = picks_at(6) + exact_picks(usual_source, [(1500.0, 0.0)], [:p])
   expect rejected(picks, [(12, -5m)]) == [12]
 }
 
@@ -48,7 +44,7 @@ test "picks from one source never clash, but one that's a minute late does" (see
   far = Point { east: rng.between(-9_000_000, 9_000_000), north: 0, depth: rng.below(50_000) }
   expect not has_clash(exact_picks(far, close_sites, Phase.all), locator.model)
 
-  var picks = twelve_picks()
+  var picks = picks_at(6)
   picks[rng.below(picks.size)].time += 1m
   expect has_clash(picks, locator.model)
 }
@@ -69,20 +65,18 @@ test "picks that all but miss one source never clash, in any table" (seed: u32) 
 }
 
 test "a pick that's out by a few seconds clashes with the other phase at its station" {
-  var picks = twelve_picks()
+  var picks = picks_at(6)
   picks[each(0..12)].time += each(-4s, 4s)
   expect has_clash(picks, locator.model)
 }
 
-fn eight_picks() -> List<Pick> { exact_picks(source, close_sites[..4], Phase.all) }
-
 test "the P at a station isn't rejected in place of its wild S" {
-  expect rejected(eight_picks(), [(5, each(-4s, -7s))]) == [5]
+  expect rejected(picks_at(4), [(5, each(-4s, -7s))]) == [5]
 }
 
 test "the P at a station isn't rejected along with its wild S" {
   (index, delay) = each((1, -4s), (5, -10s))
-  expect rejected(eight_picks(), [(index, delay)]) == [index]
+  expect rejected(picks_at(4), [(index, delay)]) == [index]
 }
 
 // One of eight exact picks is made wild. It may go unnoticed, but no other should take the blame.

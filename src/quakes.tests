@@ -30,6 +30,10 @@ fn locator_in(model: Model) -> Locator {
 pub const centre = Place { latitude: -7.9, longitude: 110.4 }
 pub const origin_time = Moment.from_seconds(1_800_000_000)
 
+// Two sources among the close sites.
+pub const usual_source = Point { east: 4000, north: -3000, depth: 11_000 }
+pub const southern_source = Point { east: 4000, north: -9000, depth: 11_000 }
+
 // Where stations stand, in km east and north of the centre.
 pub type Sites = [(F64, F64)]
 
@@ -83,6 +87,11 @@ pub fn exact_picks(
     error = if phase is :p { 0.1 } else { 0.2 }
     timed_pick(crust, source, station, phase, error, seconds => seconds)
   }))
+}
+
+// Exact picks from the usual source: P and then S, at each of the first few close sites.
+pub fn picks_at(site_count: Size) -> List<Pick> {
+  exact_picks(usual_source, close_sites[..site_count], Phase.all)
 }
 
 pub data Quake { source: Point, picks: List<Pick> }

@@ -1,10 +1,7 @@
 import random
 import ./intake
 import ./plain/lines
-
-fn two_stations() -> Network {
-  stations.parse("station,latitude,longitude,elevation_m\nA,-7,110,0\nB,-8,110,0")
-}
+import ./stations { two_stations }
 
 // Each event's name and readings, from input that comes in pieces of some size.
 fn parse_events(input: [u8], piece_size: Size) -> List<(Text, List<Reading>)> {

@@ -1,19 +1,12 @@
 import random
-import ./quakes { Scene, close_sites, exact_picks, locator }
-import ./layers { Phase }
-import ./misfit { Point }
-import ./readings { Logbook, Pick }
+import ./logbooks { logbook_of }
+import ./quakes { locator, picks_at }
+import ./readings { Pick }
 
 // Each pick has a station of its own. The last line is faulty.
 fn event_of(name: Str, picks: [Pick], searcher: Locator) -> Event {
-  codes = List.filled_by(picks.size, code => code)
-  var logbook = Logbook(Map.of(codes, code => ("{code}", picks[code].station)), 0.1)
-  logbook.add_line("event,station,phase,time,error_s")
   cell = "\"{name.replace("\"", "\"\"")}\""
-  for code, pick in picks {
-    logbook.add_line("{cell},{code},{pick.phase.letter},{pick.time},{pick.error}")
-  }
-
+  var logbook = logbook_of(picks, cell)
   logbook.add_line("{cell},nowhere,P")
   events.locate(logbook, 0, searcher)
 }
@@ -52,11 +45,6 @@ test "a row is what would be copied out of its report" (seed: u32) {
   scene = if rng.chance(0.5) { quakes.small_scene(edit rng) } else { quakes.random_scene(edit rng) }
   event = event_of("e", scene.picks, scene.locator)
   expect csv.rows(catalogue_row(event), ',') == [copied_by_hand(event_text(event))]
-}
-
-fn picks_at(site_count: Size) -> List<Pick> {
-  source = Point { east: 4000, north: -3000, depth: 11_000 }
-  exact_picks(source, close_sites[..site_count], Phase.all)
 }
 
 test "a name is the report's, and is quoted only if it has a comma or a quote" {

@@ -1,9 +1,7 @@
 import random
 import ./layers { Phase }
 import ./misfit { Point }
-import ./quakes { centre, close_sites, crust, exact_picks, far_sites, volume }
-
-const source = Point { east: 4000, north: -9000, depth: 11_000 }
+import ./quakes { centre, close_sites, crust, exact_picks, far_sites, southern_source, volume }
 
 fn solve(take scorer: Scorer, within: Volume) -> Solution {
   var begun = Search(scorer, within)
@@ -25,7 +23,7 @@ fn Span.is_near(self, values: [F64], tolerance: F64) -> Bool {
 }
 
 test "the range matches a plain scan of every 100 m" {
-  var scorer = Scorer(crust, exact_picks(source, close_sites, Phase.all), centre)
+  var scorer = Scorer(crust, exact_picks(southern_source, close_sites, Phase.all), centre)
   var points = List<Point>()
   for depth in 8000..14_000 by 100 {
     for east in 2500..5500 by 100 {
@@ -52,13 +50,13 @@ test "the range matches a plain scan of every 100 m" {
 }
 
 test "head waves alone leave the whole crust in range" {
-  found = solve(Scorer(crust, exact_picks(source, far_sites, [:p]), centre), volume)
+  found = solve(Scorer(crust, exact_picks(southern_source, far_sites, [:p]), centre), volume)
   expect found.depth.low == 0.0 and found.depth.high > 33_000.0
 }
 
 test "stations in a line leave the source's mirror image in range" {
   line = [(0.0, 0.0), (-20.0, 0.0), (15.0, 0.0), (35.0, 0.0)]
-  found = solve(Scorer(crust, exact_picks(source, line, Phase.all), centre), volume)
+  found = solve(Scorer(crust, exact_picks(southern_source, line, Phase.all), centre), volume)
   expect found.north.low < -9000.0 and found.north.high > 9000.0
 }
 

@@ -1,3 +1,7 @@
+pub fn two_stations() -> Network {
+  parse("station,latitude,longitude,elevation_m\nA,-7,110,0\nB,-8,110,0")
+}
+
 fn parse_rows(rows: Str) -> Network { parse("station,latitude,longitude,elevation_m\n{rows}") }
 
 test "a station on a mountain has a negative depth" {
