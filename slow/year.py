@@ -10,7 +10,7 @@ import sys
 from pathlib import Path
 
 sys.path.insert(0, str(Path(__file__).resolve().parent.parent / "test"))
-from locations import predict, write_csv
+from made_up import HEADER, predict, write_csv, write_tables
 from reference import distance_km, timestamp
 
 LAYERS = [
@@ -44,10 +44,8 @@ def event_readings(rng, number, stations):
 def write_year(rng):
     stations = {f"ST{code:02}": (*place(rng, 0, 100), rng.randint(5, 2500)) for code in range(40)}
     readings = [row for number in range(5000) for row in event_readings(rng, number, stations)]
-    station_rows = [(code, *station) for code, station in stations.items()]
-    write_csv("layers", "top_km,vp_km_s,vs_km_s", LAYERS)
-    write_csv("stations", "station,latitude,longitude,elevation_m", station_rows)
-    write_csv("readings", "event,station,phase,time,error_s", readings)
+    write_tables(LAYERS, stations)
+    write_csv("readings", HEADER, readings)
 
 
 if __name__ == "__main__":

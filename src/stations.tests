@@ -1,8 +1,6 @@
-pub fn two_stations() -> Network {
-  parse("station,latitude,longitude,elevation_m\nA,-7,110,0\nB,-8,110,0")
-}
-
 fn parse_rows(rows: Str) -> Network { parse("station,latitude,longitude,elevation_m\n{rows}") }
+
+pub fn two_stations() -> Network { parse_rows("A,-7,110,0\nB,-8,110,0") }
 
 test "a station on a mountain has a negative depth" {
   expect parse_rows("PEAK, -7.54, 110.44, 2910.4").get("PEAK")

@@ -5,18 +5,11 @@ Run by itself, this uses a small size. slow/full_size.py uses a large one.
 """
 import csv
 import io
-import os
 import re
-import subprocess
 from collections import defaultdict
 
-from learning import make_delayed_events, mixed_up, write_readings
-
-
-def run(options):
-    command = [os.environ["PROGRAM"], "--layers", "layers", "--stations", "stations", "readings"]
-    ran = subprocess.run(command + options.split(), capture_output=True)
-    return ran.returncode, ran.stdout.decode(), ran.stderr.decode()
+from made_up import make_delayed_events, mixed_up, write_readings
+from program import run
 
 
 def lines_in(report, status):
@@ -51,14 +44,15 @@ def check_catalogue(event_count):
     write_readings("readings", readings, defaultdict(int))
 
     options = "--max-depth 36 --depth-span 3"
-    code, text, _ = run(options)
+    in_full = run(options)
     for words in "is pinned down", "wide range", "edge of the", "no source", "could be", "NOT LOC":
-        assert words in text, words
+        assert words in in_full.stdout, words
 
-    reports = text.split("Event ")[1:]
-    table_code, table, errors = run(f"--catalogue {options}")
+    reports = in_full.stdout.split("Event ")[1:]
+    ran = run(f"--catalogue {options}")
+    table, errors = ran.stdout, ran.stderr
     _, *rows = csv.reader(io.StringIO(table))
-    assert table_code == code and "\r" not in table
+    assert ran.returncode == in_full.returncode and "\r" not in table
     assert rows == [row_of(report) for report in reports if "NOT LOCATED" not in report]
 
     rowless = re.findall(r"^locate: Event (.*): NOT LOCATED. Rejected lines: (.*)$", errors, re.M)

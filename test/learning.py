@@ -3,79 +3,17 @@
 
 Run by itself, this uses small sizes. slow/full_size.py uses large ones.
 """
-import csv
 import os
-import random
 import re
 import statistics
-import subprocess
 import time
 from collections import Counter, defaultdict
 from fractions import Fraction
 
-from locations import CRUST, predict, rng, scatter, write_csv
-from reference import timestamp
+from made_up import make_delayed_events, mixed_up, write_readings
+from program import read_learned, reports_of
 
-HEADER = "event,station,phase,time,error_s"
 NO_FIT = "no source in the search fits"
-
-
-def make_delayed_events(event_count, station_counts, wild_share):
-    """Writes the files, and returns the true depths and the readings, whose times are in ms."""
-    stations = {f"S{code}": (*scatter(0.4), rng.randint(1, 900)) for code in range(12, 0, -1)}
-    delays = {code: rng.gauss(0, 0.15) for code in stations}
-    sources = [(*scatter(0.4), rng.uniform(2, 40)) for _ in range(event_count)]
-    readings = []
-    for event, source in enumerate(sources):
-        for code in rng.sample(list(stations), rng.choice(station_counts)):
-            for phase, scale in ("P", 1), ("S", 1.73):
-                error = rng.choice(["0.03", "0.05", "0.1"])
-                seconds = predict(CRUST, phase, source, stations[code]) + scale * delays[code]
-                seconds += rng.gauss(0, float(error)) + (5 if rng.random() < wild_share else 0)
-                readings.append((event, code, phase, round(1000 * (600 * event + seconds)), error))
-
-    station_rows = [(code, *station) for code, station in stations.items()]
-    write_csv("layers", "top_km,vp_km_s,vs_km_s", CRUST)
-    write_csv("stations", "station,latitude,longitude,elevation_m", station_rows)
-    write_readings("readings", readings, defaultdict(int))
-    return [source[2] for source in sources], readings
-
-
-def mixed_up(readings, count):
-    """Extra events, copied from some with 24 readings, whose times are all up to 3 s off."""
-    sizes = Counter(row[0] for row in readings)
-    chosen = [event for event, size in sizes.items() if size == 24][:count]
-    shuffler = random.Random(1)
-    return [
-        (f"mixed{event}", code, phase, ms + shuffler.randint(-3000, 3000), error)
-        for event, code, phase, ms, error in readings
-        if event in chosen
-    ]
-
-
-def write_readings(name, readings, corrections):
-    rows = [
-        (event, code, phase, timestamp((ms - corrections[code, phase]) / 1000), error)
-        for event, code, phase, ms, error in readings
-    ]
-    write_csv(name, HEADER, rows)
-
-
-def locate(options, readings="readings"):
-    tables = ["--layers", "layers", "--stations", "stations"]
-    command = [os.environ["PROGRAM"], *tables, *options.split(), readings]
-    ran = subprocess.run(command, text=True, capture_output=True)
-    assert ran.returncode == int("NOT LOCATED" in ran.stdout), ran.stderr
-    return ran.stdout
-
-
-def read_learned(name):
-    """Each station and phase's correction in ms, and how many readings taught it."""
-    with open(name) as file:
-        rows = {(row["station"], row["phase"]): row for row in csv.DictReader(file)}
-    corrections = {key: 1000 * Fraction(row["correction_s"]) for key, row in rows.items()}
-    counts = {key: int(row["readings"]) for key, row in rows.items()}
-    return {key: int(ms) for key, ms in corrections.items()}, counts
 
 
 def used_in(report):
@@ -128,12 +66,12 @@ def check_rounds(event_count, rounds):
     readings = [(f"lone{number}", "S1", "P", 0, "0.1") for number in range(375)] + readings
     write_readings("readings", readings, defaultdict(int))
     search = "--max-depth 36"
-    before, start, reports = defaultdict(int), "", locate(search)
+    before, start, reports = defaultdict(int), "", reports_of(search)
     assert "could be the wild" in reports and "edge of the search" in reports
     assert all(NO_FIT in "".join(group) for group in teachers_in(reports))
     for _ in range(rounds):
         lessons = lessons_in(reports, readings)
-        reports = locate(f"{search} {start} --learn learned --rounds 1")
+        reports = reports_of(f"{search} {start} --learn learned --rounds 1")
         os.replace("learned", "start")
         start = "--corrections start"
         after, counts = read_learned("start")
@@ -146,11 +84,11 @@ def check_rounds(event_count, rounds):
         before = after
 
     # Several rounds in one run come to the same, as do its file and times that are edited by hand.
-    assert locate(f"{search} --learn learned --rounds {rounds}") == reports
-    assert locate(f"{search} --corrections learned") == reports
+    assert reports_of(f"{search} --learn learned --rounds {rounds}") == reports
+    assert reports_of(f"{search} --corrections learned") == reports
     assert read_learned("learned") == (after, counts)
     write_readings("edited", readings, after)
-    assert locate(search, "edited") == without_corrections(reports)
+    assert reports_of(search, "edited") == without_corrections(reports)
 
 
 def check_depths(event_count):
@@ -159,7 +97,7 @@ def check_depths(event_count):
     results = []
     for options in "", "--learn better":
         start = time.monotonic()
-        reports = locate(options)
+        reports = reports_of(options)
         found = map(float, re.findall(r"^depth +(\S+)", reports, re.M))
         miss = statistics.median(abs(a - b) for a, b in zip(found, depths))
         warned = reports.count("the readings disagree")

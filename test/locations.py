@@ -3,30 +3,12 @@
 
 Run by itself, this uses small sizes. slow/full_size.py uses large ones.
 """
-import os
-import random
 import re
-import subprocess
 import time
 
-from reference import distance_km, timestamp, travel_time
-
-CRUST = [(0, 4.5, 2.6), (3, 5.9, 3.4), (10, 5.6, 3.2), (16, 6.6, 3.8), (33, 8.0, 4.5)]
-rng = random.Random(1)
-
-
-def scatter(degrees):
-    return (-7.9 + rng.uniform(-degrees, degrees), 110.4 + rng.uniform(-degrees, degrees))
-
-
-def predict(layers, phase, source, station):
-    speeds = [(top, vp if phase == "P" else vs) for top, vp, vs in layers]
-    return travel_time(speeds, source[2], -station[2] / 1000, distance_km(source, station))
-
-
-def write_csv(name, header, rows):
-    with open(name, "w") as file:
-        file.write(header + "\n" + "".join(",".join(map(str, row)) + "\n" for row in rows))
+from made_up import CRUST, predict, rng, scatter, write_csv, write_tables
+from program import run
+from reference import timestamp
 
 
 def locate(layers, station_count, event_count, wild_share):
@@ -44,16 +26,15 @@ def locate(layers, station_count, event_count, wild_share):
                 seconds = 600 * event + predict(layers, phase, source, station) + mistake
                 readings.append((event, code, phase, timestamp(seconds)))
 
-    station_rows = [(code, *station) for code, station in enumerate(stations)]
-    write_csv("layers", "top_km,vp_km_s,vs_km_s", layers)
-    write_csv("stations", "station,latitude,longitude,elevation_m", station_rows)
+    write_tables(layers, dict(enumerate(stations)))
     write_csv("readings", "event,station,phase,time", readings)
-    command = [os.environ["PROGRAM"], "--layers", "layers", "--stations", "stations", "readings"]
     start = time.monotonic()
-    reports = subprocess.check_output(command, text=True).split("Event ")[1:]
+    ran = run()
     took = time.monotonic() - start
     print(f"{event_count} events, {len(readings)} readings, {len(layers)} layers: {took:.2f} s")
 
+    assert ran.returncode == 0, ran.stderr
+    reports = ran.stdout.split("Event ")[1:]
     assert len(reports) == event_count
     listed = [line for each in reports for line in check_rows(each, layers, stations, mistakes)]
     assert sorted(listed) == list(range(2, len(readings) + 2))

@@ -6,11 +6,10 @@ Run by itself, this draws a few swarms. slow/full_size.py draws many.
 import csv
 import os
 import random
-import subprocess
 from pathlib import Path
 
-from learning import HEADER, read_learned
-from locations import predict, write_csv
+from made_up import HEADER, predict, write_csv
+from program import read_learned, run
 from reference import timestamp
 
 CASES = Path(__file__).resolve().parent / "settling"
@@ -27,10 +26,8 @@ def learn(readings, options="", **streams):
     """Learns at the example's first five stations, into the file `learned`."""
     Path("stations").write_text("".join(open(EXAMPLE / "stations.csv").readlines()[:6]))
     Path("learned").unlink(missing_ok=True)
-    tables = ["--layers", EXAMPLE / "layers.csv", "--stations", "stations"]
-    command = [os.environ["PROGRAM"], "--catalogue", *tables, "--learn", "learned", readings]
-    streams = {"stdout": subprocess.PIPE, "stderr": subprocess.PIPE, **streams}
-    return subprocess.run(command + options.split(), text=True, **streams)
+    options = f"--catalogue --learn learned {options}"
+    return run(options, readings, EXAMPLE / "layers.csv", **streams)
 
 
 def check_cases():
