@@ -1,6 +1,6 @@
 // Locates an event, and accounts for each of its readings as used or rejected.
 import ./blame { Blame }
-import ./corrections { Corrections }
+import ./corrections { Corrections, Seconds }
 import ./layers { Model }
 import ./location { Location, Locator, min_picks }
 import ./misfit { Prediction, Source }
@@ -212,4 +212,19 @@ pub fn locate(
   }
 
   Event(logbook.name(event), corrections.apply(given, logbook.readings(event)), locator)
+}
+
+// Events are located this many at a time, so that only what's made from them is held. With fewer,
+// the cores would spend longer waiting for the last of each batch.
+pub const batch_size = 400
+
+pub fn used_predictions(entries: [Entry]) -> List<Prediction> {
+  entries.filter_map(entry => if entry.outcome is :used(made) { some(made) } else { none })
+}
+
+// A located event's RMS residual, to the millisecond that's printed.
+pub fn printed_rms(entries: [Entry]) -> Seconds {
+  used = used_predictions(entries)
+  rms = (used.sum(each => each.residual * each.residual) / F64(used.size)).sqrt()
+  Seconds.from_float(rms.round_to(3), :half_up) else panic("a location's residuals are finite")
 }

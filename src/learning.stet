@@ -3,12 +3,10 @@
 import csv
 import parallel
 import ./corrections { Channel, Correction, Corrections, Seconds }
-import ./events { Entry, Event }
+import ./events { Entry, Event, batch_size, printed_rms }
 import ./layers { Phase }
-import ./listing { batch_size }
 import ./location { Locator }
 import ./readings { Logbook }
-import ./report
 import ./stations { Network }
 
 const most_rounds = 100
@@ -65,7 +63,7 @@ fn candidate_of(event: Event) -> Candidate? {
   if not may_teach(event) { return none }
   Candidate {
     lessons: lessons_of(event),
-    rms: report.printed_rms(event.entries),
+    rms: printed_rms(event.entries),
     nothing_fits: event.location?.verdict == :nothing_fits,
   }
 }

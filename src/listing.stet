@@ -1,14 +1,10 @@
 // Locates every event in a logbook, and prints their reports, in full or as rows of CSV.
 import io
 import ./corrections { Corrections, is_corrected }
-import ./events { Event }
+import ./events { Event, batch_size }
 import ./location { Locator }
 import ./readings { Logbook }
 import ./report
-
-// Events are located this many at a time, so that only their reports are held. With fewer, the
-// cores would spend longer waiting for the last of each batch.
-pub const batch_size = 400
 
 // What goes before the first event's text, and between each and the next.
 pub table Layout | opening: Str            | gap: Str {

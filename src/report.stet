@@ -4,8 +4,8 @@ part catalogue
 import csv
 import printf
 import unicode
-import ./corrections { Corrections, Seconds }
-import ./events { Entry, Event, Rejection }
+import ./corrections { Corrections }
+import ./events { Entry, Event, Rejection, printed_rms, used_predictions }
 import ./globe { Place }
 import ./layers { km }
 import ./location { DepthVerdict, Location, Locator, Rival, Warning }
@@ -152,17 +152,6 @@ fn location_rows(found: Location) -> List<List<Text>> {
 }
 
 fn location_table(found: Location) -> Text { unicode.format_table(location_rows(found), []) }
-
-fn used_predictions(entries: [Entry]) -> List<Prediction> {
-  entries.filter_map(entry => if entry.outcome is :used(made) { some(made) } else { none })
-}
-
-// A located event's RMS residual, to the millisecond that's printed.
-pub fn printed_rms(entries: [Entry]) -> Seconds {
-  used = used_predictions(entries)
-  rms = (used.sum(each => each.residual * each.residual) / F64(used.size)).sqrt()
-  Seconds.from_float(rms.round_to(3), :half_up) else panic("a location's residuals are finite")
-}
 
 fn fit_summary(entries: [Entry]) -> Text {
   spec count = used_predictions(entries).size
