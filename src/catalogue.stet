@@ -96,7 +96,7 @@ pub fn rowless_line(event: Event) -> Text {
 
   if event.location is not none { return "" }
   lines = spaced(rejected_lines(event.entries))
-  "locate: {title(event)}: NOT LOCATED. Rejected lines: {lines}\n"
+  messages.prefixed("{title(event)}: NOT LOCATED. Rejected lines: {lines}\n")
 }
 
 // An event's row has each of its lines once. If it has no row, the line that names it does.

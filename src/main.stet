@@ -8,6 +8,7 @@ import ./layers
 import ./learning { Learned, Rounds }
 import ./listing { Layout, Listing }
 import ./location { Locator }
+import ./messages { remark, report_error }
 import ./readings { BadHeader, Logbook, TimingError }
 import ./report
 import ./search { Volume }
@@ -102,7 +103,7 @@ fn save_whole(path: Path, text: Str) {
     }
 
     if found != text { fail NotSaved { cause } }
-    io.print_error("locate: the corrections were written, but a power cut may lose them: {cause}")
+    remark("the corrections were written, but a power cut may lose them: {cause}")
   }
 }
 
@@ -119,17 +120,17 @@ fn save_learned(learned: Learned, network: Network, path: Path) -> Corrections {
 }
 
 fn unsettled_text(learned: Learned) -> Text {
-  "locate: the corrections haven't settled: the last round moved one by {learned.largest_change} s"
+  "the corrections haven't settled: the last round moved one by {learned.largest_change} s"
 }
 
 fn warn_if_unsettled(learned: Learned) {
-  if not learned.has_settled() { io.print_error(unsettled_text(learned)) }
+  if not learned.has_settled() { remark(unsettled_text(learned)) }
 }
 
 fn warn_of_far_repeats(logbook: Logbook) {
   for event in 0..logbook.event_count() {
     repeat = logbook.far_repeat(event) else continue
-    io.print_error("locate: {report.far_repeat_text(logbook.name(event), repeat)}")
+    remark(report.far_repeat_text(logbook.name(event), repeat))
   }
 }
 
@@ -185,7 +186,8 @@ fn locate_all(
 
   // However the run ends, it says so if learning stopped before the corrections had settled.
   claim after learning.learn(_, _, _, _) returned learned {
-    learned.has_settled() or any io.print_error(text) returned _ { text == unsettled_text(learned) }
+    learned.has_settled()
+      or any io.print_error(text) returned _ { text == messages.prefixed(unsettled_text(learned)) }
   }
 
   // It only says that there are no readings if there are none.
@@ -209,7 +211,7 @@ fn locate_all(
     fail failure
   }
 
-  io.print_error("locate: {learned.summary(logbook.network)}")
+  remark(learned.summary(logbook.network))
   warn_if_unsettled(learned)
   listed
 }
@@ -235,10 +237,6 @@ fn run(options: Options) -> Listing {
 // The exit code of a program that SIGPIPE has ended, as after `| head`.
 const closed_pipe = 141
 
-fn report_error(exit_code: u8, message: Str) -> u8 {
-  io.report(exit_code, "locate: {system.unquoted_line(message)}")
-}
-
 fn main() -> u8 {
   // Unless it was only asked for help, it succeeds just when it has printed a location for each
   // event.
@@ -252,7 +250,7 @@ fn main() -> u8 {
   claim locate_all.calls.size <= 1
   claim never uses Stdout except [locate_all, cli.read, cli.report]
 
-  options = cli.read<Options>("locate") catch e { return cli.report(e) }
+  options = cli.read<Options>(messages.program) catch e { return cli.report(e) }
   listed = run(options) catch failure {
     return match failure {
       BadInput(bad) => report_error(2, bad.message)

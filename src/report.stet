@@ -9,6 +9,7 @@ import ./events { Entry, Event, Rejection, printed_rms, used_predictions }
 import ./globe { Place }
 import ./layers { km }
 import ./location { DepthVerdict, Location, Locator, Rival, Warning }
+import ./messages
 import ./misfit { Prediction }
 import ./rays { Route }
 import ./readings { Fault, Repeat, longest_repeat }
