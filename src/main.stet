@@ -11,6 +11,7 @@ import ./location { Locator }
 import ./messages { remark, report_error }
 import ./readings { BadHeader, Logbook, TimingError }
 import ./report
+import ./saving { MaybeSaved, NotSaved }
 import ./search { Volume }
 import ./stations { Network }
 
@@ -76,47 +77,10 @@ fn corrections_for(options: Options, network: Network) -> Corrections? {
 // Where to write the corrections that are learned, and how many rounds to take over them.
 data Training { file: cli.File, rounds: Rounds? }
 
-type NotSaved { cause: io.Error }
-type MaybeSaved { cause: io.Error }
-
 fn training_for(options: Options) -> Training? {
   file = try options.learn
-
-  // The save would refuse too, but only after all the work.
-  is_taken = io.exists(file.path()) catch cause { fail NotSaved { cause } }
-  if is_taken { fail NotSaved { cause: io.error(file.path(), :exists) } }
+  saving.check_is_free(file.path())
   Training { file, rounds: options.rounds }
-}
-
-fn save_whole(path: Path, text: Str) {
-  claim io.save_new.calls.size == 1
-  claim before io.save_new(to, data, _) { to == path and data == text.bytes }
-
-  io.save_new(path, text) catch cause {
-    if cause.reason is :exists { fail NotSaved { cause } }
-
-    // A save can fail in its last sync, when the file is already there and whole. That file stays,
-    // since removing it by name could remove someone else's.
-    found = io.read_text(path) catch e {
-      if e.reason is :missing | :not_folder | :invalid { fail NotSaved { cause } }
-      fail MaybeSaved { cause }
-    }
-
-    if found != text { fail NotSaved { cause } }
-    remark("the corrections were written, but a power cut may lose them: {cause}")
-  }
-}
-
-// Returns the corrections as they read back from the text that was saved.
-fn save_learned(learned: Learned, network: Network, path: Path) -> Corrections {
-  claim if succeeds {
-    any save_whole(_, text) returned _ { identical(result, corrections.parse(text, network)) }
-  }
-
-  text = learned.file_text(network)
-  saved = corrections.parse(text, network) catch _ { panic("what's written can be read") }
-  save_whole(path, text)
-  saved
 }
 
 fn unsettled_text(learned: Learned) -> Text {
@@ -179,7 +143,7 @@ fn locate_all(
   claim if succeeds and training is none { listing.are_corrected_by(result.reports, given) }
   claim io.save_new.calls.size <= 1
   claim if succeeds and training is not none {
-    any save_whole(_, text) returned _ {
+    any saving.save_whole(_, text) returned _ {
       listing.are_corrected_by(result.reports, corrections.parse(text, old network))
     }
   }
@@ -203,7 +167,7 @@ fn locate_all(
   plan = training else return print_reports(logbook, locator, given, layout)
   learned = learning.learn(logbook, locator, given else Corrections {}, plan.rounds)
   listed = {
-    saved = save_learned(learned, logbook.network, plan.file.path())
+    saved = saving.save_learned(learned, logbook.network, plan.file.path())
     print_reports(logbook, locator, saved, layout)
   } catch failure {
     // The file may be there even so.
