@@ -221,3 +221,11 @@ pub fn Learned.summary(self, network: Network) -> Text {
   count = @tallies.count((_, tally) => tally.count >= min_lessons)
   "learned {count} of {Phase.all.size * network.size} corrections"
 }
+
+pub fn Learned.unsettled_text(self) -> Text {
+  "the corrections haven't settled: the last round moved one by {@largest_change} s"
+}
+
+pub fn Learned.warning(self) -> Text? {
+  if @has_settled() { none } else { @unsettled_text() }
+}

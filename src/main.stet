@@ -5,7 +5,7 @@ import system
 import ./corrections { Corrections }
 import ./intake
 import ./layers
-import ./learning { Learned, Rounds }
+import ./learning { Rounds }
 import ./listing { Layout, Listing }
 import ./location { Locator }
 import ./messages { remark, report_error }
@@ -83,21 +83,6 @@ fn training_for(options: Options) -> Training? {
   Training { file, rounds: options.rounds }
 }
 
-fn unsettled_text(learned: Learned) -> Text {
-  "the corrections haven't settled: the last round moved one by {learned.largest_change} s"
-}
-
-fn warn_if_unsettled(learned: Learned) {
-  if not learned.has_settled() { remark(unsettled_text(learned)) }
-}
-
-fn warn_of_far_repeats(logbook: Logbook) {
-  for event in 0..logbook.event_count() {
-    repeat = logbook.far_repeat(event) else continue
-    remark(report.far_repeat_text(logbook.name(event), repeat))
-  }
-}
-
 type NoReadings {}
 type LostOutput { cause: io.Error }
 
@@ -151,7 +136,7 @@ fn locate_all(
   // However the run ends, it says so if learning stopped before the corrections had settled.
   claim after learning.learn(_, _, _, _) returned learned {
     learned.has_settled()
-      or any io.print_error(text) returned _ { text == messages.prefixed(unsettled_text(learned)) }
+      or any io.print_error(text) returned _ { text == messages.prefixed(learned.unsettled_text()) }
   }
 
   // It only says that there are no readings if there are none.
@@ -161,23 +146,51 @@ fn locate_all(
     }
   }
 
+  logbook = read_logbook(edit input, network, default_error)
+  plan = training else return print_reports(logbook, locator, given, layout)
+  learn_and_print(logbook, locator, given else Corrections {}, plan, layout)
+}
+
+// Reads all the readings, and remarks on each event that may be two earthquakes.
+fn read_logbook(
+  edit input: io.Reader,
+  take network: Network,
+  default_error: TimingError,
+) -> Logbook {
+  proved require input.position() == 0 and input.end == system.no_limit
+
   logbook = intake.read_all(edit input, network, default_error)
   if logbook.event_count() == 0 { fail NoReadings {} }
-  warn_of_far_repeats(logbook)
-  plan = training else return print_reports(logbook, locator, given, layout)
-  learned = learning.learn(logbook, locator, given else Corrections {}, plan.rounds)
-  listed = {
-    saved = saving.save_learned(learned, logbook.network, plan.file.path())
-    print_reports(logbook, locator, saved, layout)
-  } catch failure {
-    // The file may be there even so.
-    warn_if_unsettled(learned)
-    fail failure
+  for event in 0..logbook.event_count() {
+    repeat = logbook.far_repeat(event) else continue
+    remark(report.far_repeat_text(logbook.name(event), repeat))
   }
 
+  logbook
+}
+
+// Learns corrections, saves them, and prints the reports that they give.
+fn learn_and_print(
+  logbook: Logbook,
+  locator: Locator,
+  start: Corrections,
+  training: Training,
+  layout: Layout,
+) -> Listing {
+  learned = learning.learn(logbook, locator, start, training.rounds)
+  _last_word = LastWord { warning: learned.warning() }
+  saved = saving.save_learned(learned, logbook.network, training.file.path())
+  listed = print_reports(logbook, locator, saved, layout)
   remark(learned.summary(logbook.network))
-  warn_if_unsettled(learned)
   listed
+}
+
+// A warning that's given however its function ends. The file of corrections may be there even if
+// the save or the reports fail, so the analyst has to hear that they haven't settled.
+unique type LastWord { warning: Text? } cleanup warn(warning)
+
+fn warn(warning: Text?) {
+  if warning is some(text) { remark(text) }
 }
 
 fn print_reports(
