@@ -3,7 +3,8 @@
 import cpu/simd512
 import ./misfit { Point, Scorer, Trial }
 import ./rays { Fans, Rays }
-import ./rows { Metres, Row, Wide, greater, lanes }
+import ./rows { Row, Wide, greater, lanes }
+import ./slopes { Scale, Sums }
 
 // A number each for east, north and down.
 pub type Triple = [F64; 3]
@@ -60,77 +61,55 @@ fn solve(take factors: [Triple; 3], take sums: Triple) -> Triple {
 pub fn around(edit scorer: Scorer, points: [Point]) -> List<Bowl> {
   var bowls = List<Bowl>()
   while bowls.size < points.size {
-    left = points[bowls.size..].first_items(lanes)
-    band = scorer.band(left[0].depth)
-    count = left.find_where(point => not band.has(point.depth)) else left.size
-    add_row(edit scorer, left[..count], edit bowls)
+    add_row(edit scorer, slopes.first_row(scorer, points[bowls.size..]), edit bowls)
   }
 
   bowls
 }
 
-// Adds the bowls of some points in one band. Spare lanes repeat the last.
+// Adds the bowls of some points in one band.
 simd fn add_row(edit scorer: Scorer, points: [Point], edit bowls: List<Bowl>) {
   simd512.enable()
-  var east = [i32(0); lanes], north = [i32(0); lanes], depth = [i32(0); lanes]
-  for k in 0..lanes {
-    point = points[min(k, points.size - 1)]
-    (east[k], north[k], depth[k]) = (i32(point.east), i32(point.north), i32(point.depth))
-  }
-
+  (east, north, depth) = slopes.in_lanes(points)
   (origin, misfit) = scorer.score_row(east, north, depth)
   band = scorer.band_index(points[0].depth)
-
-  // Weighted sums of the slopes, and of their products with the residual and with each other.
-  var total = [[0.0; lanes]; 3], pull = [[0.0; lanes]; 3], curve = [[[0.0; lanes]; 3]; 3]
-  for index, target in scorer.targets {
-    slope = slopes(scorer, scorer.bands[band], index, east, north)
-    time = scorer.volley.rays[index].time
-    for a in 0..3 {
-      for k in 0..lanes {
-        total[a][k] += target.weight * slope[a][k]
-        pull[a][k] += target.weight * slope[a][k] * (target.seconds - F64(time[k]) - origin[k])
-      }
-
-      for b in 0..3 {
-        for k in 0..lanes { curve[a][b][k] += target.weight * slope[a][k] * slope[b][k] }
-      }
-    }
+  var sums = Sums<3>()
+  for pick, target in scorer.targets {
+    rays = scorer.volley.rays[pick]
+    site = scorer.frame.on_map(scorer.sites[target.site].to_f64())
+    [eastward, northward] = slopes.across(rays, east, north, site, scale)
+    downward = slope_down(scorer, scorer.bands[band], pick, rays)
+    sums.add(target, rays.time, origin, [eastward, northward, downward])
   }
 
   for k, point in points {
     source = Trial { point, origin: origin[k], misfit: misfit[k] }
     var bowl = Bowl { source, pull: [0.0; 3], curve: [[0.0; 3]; 3] }
     for a in 0..3 {
-      bowl.pull[a] = pull[a][k]
-
-      // The origin time takes up what the picks have in common.
-      for b in 0..3 {
-        bowl.curve[a][b] = curve[a][b][k] - total[a][k] * total[b][k] / scorer.total_weight
-      }
+      bowl.pull[a] = sums.pull[a][k]
+      for b in 0..3 { bowl.curve[a][b] = sums.curve(a, b, k, scorer.total_weight) }
     }
 
     bowls.push(bowl)
   }
 }
 
-// The seconds that a metre east, north or down adds to a pick's time, from each source that the
-// scorer has just scored.
-inline fn slopes(scorer: Scorer, fans: Fans, pick: Size, east: Metres, north: Metres) -> [Wide; 3] {
-  (rays, receiver) = (scorer.volley.rays[pick], scorer.receivers[pick])
-  (site_east, site_north) = scorer.frame.on_map(scorer.sites[scorer.targets[pick].site].to_f64())
+// A bowl's slopes are for each metre. Its pits may be only metres wide, and its nudge is 10 cm.
+const scale = Scale { unit: 0.001, nudge: 0.0001 }
+
+// The slope downward of a pick's time, from each source that the scorer has just scored.
+inline fn slope_down(scorer: Scorer, fans: Fans, pick: Size, rays: Rays) -> Wide {
+  receiver = scorer.receivers[pick]
   in_rock = F32(1.0 / scorer.model.layers[fans.band.layer].speed(receiver.phase))
   upward = leaves_upward(fans, pick, rays, receiver.depth)
-  var slopes = [[0.0; lanes]; 3]
+  var slope = [0.0; lanes]
   for k in 0..lanes {
     across = rays.slowness(k)
-    per_km = F64(across / (rays.distance[k] + 0.0001))
-    slopes[0][k] = 0.001 * per_km * (F64(east[k]) * 0.001 - site_east)
-    slopes[1][k] = 0.001 * per_km * (F64(north[k]) * 0.001 - site_north)
-    slopes[2][k] = 0.001 * F64(upward[k] * greater(in_rock * in_rock - across * across, 0.0).sqrt())
+    slope[k] =
+      scale.unit * F64(upward[k] * greater(in_rock * in_rock - across * across, 0.0).sqrt())
   }
 
-  slopes
+  slope
 }
 
 // This is 1 where a ray sets out upward, to its station or to the underside of a fast layer, and -1

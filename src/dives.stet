@@ -10,6 +10,7 @@ import ./layers { km }
 import ./misfit { Point, Scorer, Trial }
 import ./rows { lanes }
 import ./search { Volume }
+import ./slopes
 
 // In seconds. A smaller error is sharp in any rock.
 const least_ordinary_error = 0.01
@@ -93,11 +94,8 @@ fn Diver.arrive(edit self, here: Bowl, limit: F64) {
   best = @best else here
   if @best is none or here.source.misfit < best.source.misfit {
     (@best, @stride, @strays) = (here, min(2.0 * @stride, longest_stride), 0)
-
-    // It may gain somewhat more than the bowl promises.
     gain = here.gain(@room.best_move(here, 0.0))
-    has_hope = gain > 0.01 and here.source.misfit - 1.5 * gain <= limit
-    @next = if has_hope { @step_from(here) } else { none }
+    @next = if slopes.has_hope(here.source.misfit, gain, limit) { @step_from(here) } else { none }
   } else if @strays < most_strays {
     @strays += 1
     @next = @step_from(here)

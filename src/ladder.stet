@@ -9,6 +9,7 @@ import ./layers { Model }
 import ./misfit { Point, Scorer }
 import ./rows { Metres, Wide, lanes }
 import ./search { Volume }
+import ./slopes { Scale, Sums }
 
 // In metres. Further below the last boundary, the misfit is smooth.
 const last_layer_span = 30_000
@@ -77,14 +78,13 @@ fn climb(
   depths: [Int],
   limit: F64,
 ) -> List<Rung> {
+  starts = depths.map(depth => Point { ..start, depth })
   var ladder = List<Rung>()
-  while ladder.size < depths.size {
-    left = depths[ladder.size..]
-    band = scorer.band(left[0])
-    count = left.count(depth => band.has(depth))
-    var row = Sliders(start, left[..count])
+  while ladder.size < starts.size {
+    points = slopes.first_row(scorer, starts[ladder.size..])
+    var row = Sliders(points)
     row.slide(edit scorer, sites, volume, limit)
-    for k in 0..count {
+    for k in 0..points.size {
       point = Point { east: row.east[k], north: row.north[k], depth: row.depth[k] }
       ladder.push(Rung { point, misfit: row.misfit[k] })
     }
@@ -99,18 +99,9 @@ data Steps { east: Wide = [0.0; lanes], north: Wide = [0.0; lanes], gain: Wide =
 // The best epicentre so far on each lane's rung. The rungs are in one band.
 data Sliders { east: Metres, north: Metres, depth: Metres, misfit: Wide = [F64.infinity(); lanes] }
 
-// Spare lanes repeat the last rung.
-fn Sliders.new(start: Point, depths: [Int]) -> Sliders {
-  var depth = [i32(0); lanes]
-  for k in 0..lanes { depth[k] = i32(depths[min(k, depths.size - 1)]) }
-  Sliders { east: [i32(start.east); lanes], north: [i32(start.north); lanes], depth }
-}
-
-// Whether a lane's next step is worth taking. It may gain somewhat more than it promises.
-fn Sliders.has_hope(self, steps: Steps, limit: F64) -> Bool {
-  any k in 0..lanes {
-    steps.gain[k] > 0.01 and @misfit[k] - 1.5 * steps.gain[k] <= limit
-  }
+fn Sliders.new(points: [Point]) -> Sliders {
+  (east, north, depth) = slopes.in_lanes(points)
+  Sliders { east, north, depth }
 }
 
 // Takes steps for as long as one may lead to a fit. A step that makes things worse is halved.
@@ -135,13 +126,16 @@ fn Sliders.slide(edit self, edit scorer: Scorer, sites: [(F64, F64)], volume: Vo
       }
     }
 
-    if not @has_hope(steps, limit) { return }
+    if every k in 0..lanes { not slopes.has_hope(@misfit[k], steps.gain[k], limit) } { return }
   }
 }
 
 fn moved(metres: i32, step_km: F64, volume: Volume) -> i32 {
   i32((F64(metres) + 1000.0 * step_km).round().to_int_clamped(-volume.reach, volume.reach))
 }
+
+// A slide's slopes are for each km, with a nudge of a metre.
+const scale = Scale { unit: 1.0, nudge: 0.001 }
 
 // The Gauss-Newton step from each source that the scorer has just scored: the move that would fit
 // best if times changed in proportion to it.
@@ -153,35 +147,23 @@ simd fn newton_steps(
   origin: Wide,
 ) -> Steps {
   simd512.enable()
-
-  // Weighted sums of x and y, the seconds that a km east or north adds, and of r, the residual.
-  var x = [0.0; lanes], y = [0.0; lanes], xx = [0.0; lanes], xy = [0.0; lanes], yy = [0.0; lanes]
-  var xr = [0.0; lanes], yr = [0.0; lanes]
-  for index, target in scorer.targets {
-    (rays, (site_east, site_north)) = (scorer.volley.rays[index], sites[target.site])
-    for k in 0..lanes {
-      per_km = F64(rays.slowness(k) / (rays.distance[k] + 0.001))
-      (dx, dy) =
-        (per_km * (F64(east[k]) * 0.001 - site_east), per_km * (F64(north[k]) * 0.001 - site_north))
-      (wx, wy) = (target.weight * dx, target.weight * dy)
-      residual = target.seconds - F64(rays.time[k]) - origin[k]
-      (x[k], y[k]) = (x[k] + wx, y[k] + wy)
-      (xx[k], xy[k], yy[k]) = (xx[k] + wx * dx, xy[k] + wx * dy, yy[k] + wy * dy)
-      (xr[k], yr[k]) = (xr[k] + wx * residual, yr[k] + wy * residual)
-    }
+  var sums = Sums<2>()
+  for pick, target in scorer.targets {
+    rays = scorer.volley.rays[pick]
+    sums.add(target, rays.time, origin, slopes.across(rays, east, north, sites[target.site], scale))
   }
 
   var steps = Steps {}
   for k in 0..lanes {
-    // The origin time takes up what the picks have in common. The last term damps the step, in case
-    // the stations are in a line.
-    damping = 1e-7 * (xx[k] + yy[k]) + 1e-12
-    a = xx[k] - x[k] * x[k] / scorer.total_weight + damping
-    b = xy[k] - x[k] * y[k] / scorer.total_weight
-    c = yy[k] - y[k] * y[k] / scorer.total_weight + damping
-    steps.east[k] = (c * xr[k] - b * yr[k]) / (a * c - b * b)
-    steps.north[k] = (a * yr[k] - b * xr[k]) / (a * c - b * b)
-    steps.gain[k] = steps.east[k] * xr[k] + steps.north[k] * yr[k]
+    // This keeps the step finite, in case the stations are in a line.
+    damping = 1e-7 * (sums.products[0][0][k] + sums.products[1][1][k]) + 1e-12
+    a = sums.curve(0, 0, k, scorer.total_weight) + damping
+    b = sums.curve(0, 1, k, scorer.total_weight)
+    c = sums.curve(1, 1, k, scorer.total_weight) + damping
+    (pull_east, pull_north) = (sums.pull[0][k], sums.pull[1][k])
+    steps.east[k] = (c * pull_east - b * pull_north) / (a * c - b * b)
+    steps.north[k] = (a * pull_north - b * pull_east) / (a * c - b * b)
+    steps.gain[k] = steps.east[k] * pull_east + steps.north[k] * pull_north
   }
 
   steps
