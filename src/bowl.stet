@@ -75,8 +75,7 @@ simd fn add_row(edit scorer: Scorer, points: [Point], edit bowls: List<Bowl>) {
   band = scorer.band_index(points[0].depth)
   var sums = Sums<3>()
   for pick, target in scorer.targets {
-    rays = scorer.volley.rays[pick]
-    site = scorer.frame.on_map(scorer.sites[target.site].to_f64())
+    (rays, site) = (scorer.volley.rays[pick], scorer.sites_on_map[target.site])
     [eastward, northward] = slopes.across(rays, east, north, site, scale)
     downward = slope_down(scorer, scorer.bands[band], pick, rays)
     sums.add(target, rays.time, origin, [eastward, northward, downward])

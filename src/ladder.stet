@@ -48,17 +48,16 @@ fn Rung.may_hide_a_pit(self, above: Rung, below: Rung, limit: F64) -> Bool {
 // slides start from the centre of the search as well as from the best source's epicentre. The
 // scorer must use least squares.
 pub fn fits(edit scorer: Scorer, volume: Volume, best: Point, limit: F64) -> List<Point> {
-  sites = scorer.sites.map(site => scorer.frame.on_map(site.to_f64()))
   var tried = List<Rung>()
   for layer in 0..scorer.model.layers.size {
     depths = rungs(scorer.model, volume, layer)
     for start in [best, Point { ..best, east: 0, north: 0 }] {
-      ladder = climb(edit scorer, sites, volume, start, depths, limit + near_miss)
+      ladder = climb(edit scorer, volume, start, depths, limit + near_miss)
       for index, rung in ladder {
         (above, below) = (ladder[max(index - 1, 0)], ladder[min(index + 1, ladder.size - 1)])
         if rung.may_hide_a_pit(above, below, limit) {
           finer = spread(above.point.depth, below.point.depth)
-          tried.append(climb(edit scorer, sites, volume, rung.point, finer, limit))
+          tried.append(climb(edit scorer, volume, rung.point, finer, limit))
         }
       }
 
@@ -72,7 +71,6 @@ pub fn fits(edit scorer: Scorer, volume: Volume, best: Point, limit: F64) -> Lis
 // Slides from one epicentre at each of some depths, which are in order.
 fn climb(
   edit scorer: Scorer,
-  sites: [(F64, F64)],
   volume: Volume,
   start: Point,
   depths: [Int],
@@ -83,7 +81,7 @@ fn climb(
   while ladder.size < starts.size {
     points = slopes.first_row(scorer, starts[ladder.size..])
     var row = Sliders(points)
-    row.slide(edit scorer, sites, volume, limit)
+    row.slide(edit scorer, volume, limit)
     for k in 0..points.size {
       point = Point { east: row.east[k], north: row.north[k], depth: row.depth[k] }
       ladder.push(Rung { point, misfit: row.misfit[k] })
@@ -105,7 +103,7 @@ fn Sliders.new(points: [Point]) -> Sliders {
 }
 
 // Takes steps for as long as one may lead to a fit. A step that makes things worse is halved.
-fn Sliders.slide(edit self, edit scorer: Scorer, sites: [(F64, F64)], volume: Volume, limit: F64) {
+fn Sliders.slide(edit self, edit scorer: Scorer, volume: Volume, limit: F64) {
   var steps = Steps {}
   for _ in 0..most_steps {
     var east = copy @east, north = copy @north
@@ -115,7 +113,7 @@ fn Sliders.slide(edit self, edit scorer: Scorer, sites: [(F64, F64)], volume: Vo
     }
 
     (origin, misfit) = scorer.score_row(east, north, @depth)
-    next = newton_steps(scorer, sites, east, north, origin)
+    next = newton_steps(scorer, east, north, origin)
     for k in 0..lanes {
       if misfit[k] < @misfit[k] {
         (@east[k], @north[k], @misfit[k]) = (east[k], north[k], misfit[k])
@@ -139,18 +137,12 @@ const scale = Scale { unit: 1.0, nudge: 0.001 }
 
 // The Gauss-Newton step from each source that the scorer has just scored: the move that would fit
 // best if times changed in proportion to it.
-simd fn newton_steps(
-  scorer: Scorer,
-  sites: [(F64, F64)],
-  east: Metres,
-  north: Metres,
-  origin: Wide,
-) -> Steps {
+simd fn newton_steps(scorer: Scorer, east: Metres, north: Metres, origin: Wide) -> Steps {
   simd512.enable()
   var sums = Sums<2>()
   for pick, target in scorer.targets {
-    rays = scorer.volley.rays[pick]
-    sums.add(target, rays.time, origin, slopes.across(rays, east, north, sites[target.site], scale))
+    (rays, site) = (scorer.volley.rays[pick], scorer.sites_on_map[target.site])
+    sums.add(target, rays.time, origin, slopes.across(rays, east, north, site, scale))
   }
 
   var steps = Steps {}

@@ -52,6 +52,7 @@ pub type Scorer {
 
   // Where the stations are, measured from the centre of the search so that F32 keeps its precision.
   pub readonly sites: List<Vec3<F32>>,
+  pub readonly sites_on_map: List<(F64, F64)>,  // in km east and north
   positions: List<Position>,
   pub readonly targets: List<Target>,
   pub readonly total_weight: F64,
@@ -87,12 +88,14 @@ pub fn Scorer.new(model: Model, picks: [Pick], centre: Place, norm: Norm = :squa
   }
 
   positions = places.map(place => place.position())
+  sites = positions.map(position => (position - frame.origin).to_f32())
   Scorer {
     norm,
     model,
     frame,
     epoch,
-    sites: positions.map(position => (position - frame.origin).to_f32()),
+    sites_on_map: sites.map(site => frame.on_map(site.to_f64())),
+    sites,
     positions,
     total_weight: targets.sum(target => target.weight),
     targets,
