@@ -1,5 +1,5 @@
 // The search for a source. A narrowing grid finds the parts of the volume that fit well, and then a
-// small moving grid settles on the best point.
+// small moving grid settles on the best point. solution.stet says how the later stages follow.
 import ./descent { Walker }
 import ./estimates { Estimator }
 import ./grid { Grid, finest_cell }

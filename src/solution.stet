@@ -1,4 +1,24 @@
 // The best source for an event, with the range of sources that fit almost as well.
+//
+// The misfit is chi-square, and a pit is a place where it's lower than all around. There may be
+// several pits, so the search has stages, each of which catches what those before it can miss.
+// `Search.new` takes the first four:
+// 1. The grid (grid.stet, by way of `search.narrow`) covers the whole volume, and keeps cutting its
+//    most promising cells in eight. The cells that may fit are kept as samples.
+// 2. The descent (descent.stet, by way of `search.settle`) walks from the best sample to the bottom
+//    of its pit. That sets the limit on what fits almost as well.
+// 3. The ladder (ladder.stet) tries depths all through each layer, for thin pits at boundaries that
+//    the grid steps over.
+// 4. The dives (dives.stet) follow the slopes down from many starts, for pits that slip between
+//    both cells and rungs. They only run where errors are small or the rock is very slow. If the
+//    ladder or the dives have found a better fit, the descent goes again from there.
+// `Search.solution` then finds the range:
+// 5. Descents push outward from the outermost samples to each end of each axis. They go again from
+//    any fit of the ladder's or the dives' that lies further out.
+//
+// Every stage scores its sources by misfit.stet. Bounds from estimates.stet and anchor.stet only
+// let the grid and the descents skip sources that couldn't be chosen. The search for outliers uses
+// just the first two stages (`search.best_source`).
 import ./descent { Axis, Edge, End, Region, Walker }
 import ./dives
 import ./guide { Guide }
