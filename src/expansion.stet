@@ -363,97 +363,178 @@ pub type Expansion {
 
 pub fn Expansion.new() -> Expansion { Expansion {} }
 
-// The shortest move that can close a gap in time, for two paths whose slopes differ by this much.
-inline fn closing_move(gap: F32, slope: F32, curvature: F32) -> F32 {
-  0.99 * gap / (slope + (0.5 * curvature * gap).sqrt() + 1e-20)
-}
-
+// Moves the expansion to a source in the bundle's band.
 pub simd fn Expansion.set(edit self, bundle: Bundle, band: Band, spot: Spot, depth: Int) {
   simd512.enable()
   (distance, bearings) = bundle.bearings(spot)
   @bearings = bearings
+  (direct, direct_time) = bundle.direct_from(depth, distance, bearings.distance)
+  below = km(depth - band.deepest)
+  first = @choose_earliest(bundle, distance, below, direct_time)
+  @build_series(direct, first)
+  @bound_errors(bundle, direct, first, F32(spot.offset.length()))
+  @find_reach(bundle, direct, first, distance, below)
+}
 
-  var thickness = [0.0; lanes], last = LegRows { bend: bundle.last_leg.bend }, last_km = copy zeros
+// The direct ray from a depth, and its time. `rounded` is the distance again, in F32.
+inline fn Bundle.direct_from(self, depth: Int, distance: Wide, rounded: Row) -> (Direct, Wide) {
+  var thickness = [0.0; lanes], last = LegRows { bend: @last_leg.bend }, last_km = copy zeros
   for k in 0..lanes {
-    thickness[k] = (F64(depth) - F64(bundle.last_start[k])) * 0.001
+    thickness[k] = (F64(depth) - F64(@last_start[k])) * 0.001
     last_km[k] = F32(thickness[k])
-    last.spread[k] = last_km[k] * bundle.last_leg.spread[k]
-    last.vertical_time[k] = last_km[k] * bundle.last_leg.vertical_time[k]
+    last.spread[k] = last_km[k] * @last_leg.spread[k]
+    last.vertical_time[k] = last_km[k] * @last_leg.vertical_time[k]
   }
 
-  shot = bundle.shoot(bearings.distance, last)
-  direct = bundle.direct(shot, last, last_km)
-  direct_time = bundle.direct_time(distance, shot.slope, thickness)
+  shot = @shoot(rounded, last)
+  (@direct(shot, last, last_km), @direct_time(distance, shot.slope, thickness))
+}
 
-  // The earliest path is a head wave in the lanes where `head_slowness` isn't zero.
-  below = km(depth - band.deepest)
-  var time = copy direct_time, head_slowness = copy zeros, head_sinking = copy zeros
+// The path that's first before the move. It's a head wave in the lanes where `head_slowness` isn't
+// zero. `per_km` is one over the distance, which has a millimetre added so that it's never zero.
+data First {
+  time: Wide,
+  head_slowness: Row = zeros,
+  head_sinking: Row = zeros,
+  per_km: Row = zeros,
+}
+
+inline fn First.is_head(self, k: Size) -> Bool { @head_slowness[k] > 0.0 }
+
+inline fn First.lane(self, k: Size, ray: Slopes) -> Slopes {
+  is_head = @is_head(k)
+  Slopes {
+    slowness: if is_head { @head_slowness[k] } else { ray.slowness },
+    sinking: if is_head { @head_sinking[k] } else { ray.sinking },
+    tangent: ray.tangent,
+    radial: if is_head { 0.0 } else { ray.radial },
+    sideways: if is_head { @head_slowness[k] * @per_km[k] } else { ray.sideways },
+  }
+}
+
+// Lists the head paths, and takes the earliest of the direct ray and those that are past their
+// critical distances. `below` is the source's km below the band's deepest.
+inline fn Expansion.choose_earliest(
+  edit self,
+  bundle: Bundle,
+  distance: Wide,
+  below: F64,
+  direct_time: Wide,
+) -> First {
+  var first = First { time: direct_time }
+  rounded = copy @bearings.distance
   @head_paths.clear()
   for wave in bundle.waves {
     var path = HeadPath { slowness: wave.slowness, critical_per_km: wave.critical_per_km }
     for k in 0..lanes {
       path.sinking[k] = F32(wave.delay_per_km[k])
       path.margin[k] =
-        bearings.distance[k] - (wave.critical_distance[k] + F32(below) * wave.critical_per_km[k])
+        rounded[k] - (wave.critical_distance[k] + F32(below) * wave.critical_per_km[k])
       arrival = wave.time(k, distance[k], below)
-      is_first = (path.margin[k] >= 0.0) & (arrival < time[k])
-      time[k] = if is_first { arrival } else { time[k] }
-      head_slowness[k] = if is_first { wave.slowness[k] } else { head_slowness[k] }
-      head_sinking[k] = if is_first { path.sinking[k] } else { head_sinking[k] }
+      is_first = (path.margin[k] >= 0.0) & (arrival < first.time[k])
+      first.time[k] = if is_first { arrival } else { first.time[k] }
+      first.head_slowness[k] = if is_first { wave.slowness[k] } else { first.head_slowness[k] }
+      first.head_sinking[k] = if is_first { path.sinking[k] } else { first.head_sinking[k] }
     }
 
     @head_paths.push(path)
   }
 
-  // The map isn't quite flat, and neither the angles nor the series are exact.
-  off_centre = F32(spot.offset.length())
-  var slowness = copy zeros, sinking = copy zeros, curvature = copy zeros
   for k in 0..lanes {
-    (ray, is_head) = (direct.lane(k), head_slowness[k] > 0.0)
-    per_km = 1.0 / (bearings.distance[k] + 1e-6)
-    first = Slopes {
-      slowness: if is_head { head_slowness[k] } else { ray.slowness },
-      sinking: if is_head { head_sinking[k] } else { ray.sinking },
-      tangent: ray.tangent,
-      radial: if is_head { 0.0 } else { ray.radial },
-      sideways: if is_head { head_slowness[k] * per_km } else { ray.sideways },
-    }
+    first.per_km[k] = 1.0 / (rounded[k] + 1e-6)
+    @origin[k] = bundle.seconds[k] - first.time[k]
+    @direct_lag[k] = F32(direct_time[k] - first.time[k])
+  }
 
-    (direct_series, first_series) = (
-      ray.series(bearings.east[k], bearings.north[k]),
-      first.series(bearings.east[k], bearings.north[k]),
-    )
+  first
+}
+
+inline fn Expansion.build_series(edit self, direct: Direct, first: First) {
+  for k in 0..lanes {
+    (ray, east, north) = (direct.lane(k), @bearings.east[k], @bearings.north[k])
+    (direct_series, first_series) =
+      (ray.series(east, north), first.lane(k, ray).series(east, north))
     for term in 0..9 {
       (@direct[term][k], @earliest[term][k]) = (direct_series[term], first_series[term])
     }
+  }
+}
 
-    (slowness[k], sinking[k], curvature[k]) =
-      (first.slowness, first.sinking, first.greatest_curvature())
+// The next three are allowances, and aren't proved. anchor.tests checks the bounds that they make.
+//
+// A score keeps its epicentre in F32, as an offset from the centre of the search. That's out by up
+// to 6e-8 of itself, which is about this share of `rays.rounding`. So a time is rounded as if its
+// ray had gone this share of the offset further.
+const offset_share: F32 = 0.15
 
-    @origin[k] = bundle.seconds[k] - time[k]
-    @rounded[k] = F32(time[k]) + 0.15 * off_centre * bundle.last_leg.vertical_time[k]
-    @direct_lag[k] = F32(direct_time[k] - time[k])
-    apart = (ray.slowness - first.slowness).abs() + (ray.sinking - first.sinking).abs()
-    @reach[k] = if is_head {
-      closing_move(@direct_lag[k], apart, curvature[k])
-    } else {
-      F32.infinity()
-    }
+// In radians. The map is never taken to fit the globe better than this, even at its centre, where
+// the vertical can be 0.0034 from the line to the middle of the Earth.
+const least_tilt: F32 = 0.004
 
-    angle = (off_centre + bearings.distance[k]) * F32(1.0 / mean_radius_km) + 0.004
-    @warp[k] = 1.5 * angle * angle * ray.greatest_curvature()
-      + (3.0 * angle * F32(1.0 / mean_radius_km) + 3e-5) * bundle.last_leg.vertical_time[k]
-    head_across = if is_head { leg_remainder * head_slowness[k] * per_km * per_km } else { 0.0 }
-    @remainders.across[k] = greater(direct.remainders.across[k], head_across)
+// A margin for the ray's angles and the series' factors, which aren't exact. For each square km of
+// a move, it's this share of the time that a wave takes to go a km.
+const least_warp: F32 = 3e-5
+
+// `off_centre` is the source's km from the centre of the search.
+inline fn Expansion.bound_errors(
+  edit self,
+  bundle: Bundle,
+  direct: Direct,
+  first: First,
+  off_centre: F32,
+) {
+  for k in 0..lanes {
+    (slowness, per_km) = (bundle.last_leg.vertical_time[k], first.per_km[k])
+    @rounded[k] = F32(first.time[k]) + offset_share * off_centre * slowness
+
+    // The series take the map to be flat, but the globe tilts away from it on the way to the
+    // station. That puts out both the ray's curvature and the distance that a move adds.
+    tilt = (off_centre + @bearings.distance[k]) * F32(1.0 / mean_radius_km) + least_tilt
+    @warp[k] = 1.5 * tilt * tilt * direct.lane(k).greatest_curvature()
+      + (3.0 * tilt * F32(1.0 / mean_radius_km) + least_warp) * slowness
+
+    head_across = leg_remainder * first.head_slowness[k] * per_km * per_km
+    @remainders.across[k] =
+      greater(direct.remainders.across[k], if first.is_head(k) { head_across } else { 0.0 })
   }
 
   @remainders.down = direct.remainders.down
+}
+
+// A reach is cut short by a hundredth, so that rounding can't hide a change of path.
+const reach_share: F32 = 0.99
+
+// The shortest move that can close a gap in time, for two paths whose slopes differ by this much.
+inline fn closing_move(gap: F32, slope: F32, curvature: F32) -> F32 {
+  reach_share * gap / (slope + (0.5 * curvature * gap).sqrt() + 1e-20)
+}
+
+// Finds how long a move has to be before the direct ray, or each head path, could be the earliest
+// in place of the first.
+inline fn Expansion.find_reach(
+  edit self,
+  bundle: Bundle,
+  direct: Direct,
+  first: First,
+  distance: Wide,
+  below: F64,
+) {
+  var slowness = copy zeros, sinking = copy zeros, curvature = copy zeros
+  for k in 0..lanes {
+    ray = direct.lane(k)
+    own = first.lane(k, ray)
+    (slowness[k], sinking[k], curvature[k]) = (own.slowness, own.sinking, own.greatest_curvature())
+    apart = (ray.slowness - own.slowness).abs() + (ray.sinking - own.sinking).abs()
+    to_direct = closing_move(@direct_lag[k], apart, curvature[k])
+    @reach[k] = if first.is_head(k) { to_direct } else { F32.infinity() }
+  }
+
   for at, wave in bundle.waves {
     edit path = @head_paths[at]
     for k in 0..lanes {
-      path.lag[k] = F32(wave.time(k, distance[k], below) - time[k])
+      path.lag[k] = F32(wave.time(k, distance[k], below) - first.time[k])
       apart = (path.slowness[k] - slowness[k]).abs() + (path.sinking[k] - sinking[k]).abs()
-      to_critical = 0.99 * path.margin[k] / (1.0 + path.critical_per_km[k].abs())
+      to_critical = reach_share * path.margin[k] / (1.0 + path.critical_per_km[k].abs())
       path.reach[k] =
         greater(closing_move(greater(path.lag[k], 0.0), apart, curvature[k]), -to_critical)
 
