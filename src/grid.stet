@@ -30,6 +30,11 @@ data Centres { east: Metres, north: Metres, count: Int = 0 }
 // at the centre. They have a shell to themselves, and their parts fill those within it.
 type Shells = u32
 
+// Shell n holds the radii from 2^n up to 2^(n + 1) metres, so n is the radius's exponent as a
+// float. That's the bits above its 23 of fraction, less a bias of 127, and reading it takes no
+// logarithm. It's always under 32, so the mask only spares the shift a guard.
+inline fn shell_at(radius: F32) -> Shells { 1 << Int(((radius.bits() >> 23) -% 127) & 31) }
+
 // The cells beneath one block, at one depth.
 data Strip {
   block: Size,
@@ -109,7 +114,7 @@ simd fn Grid.make_strips(edit self, volume: Volume) -> F32 {
         is_used = i32(k) < i32.wrap(centres.count)
         radius =
           greater(greater(F32(centres.east[k]).abs(), F32(centres.north[k]).abs()), below_top)
-        shells[k] = if is_used { 1 << Int(((radius.bits() >> 23) -% 127) & 31) } else { 0 }
+        shells[k] = if is_used { shell_at(radius) } else { 0 }
         bounds.low[k] = if is_used { bounds.low[k] } else { F32.infinity() }
         bounds.high[k] = if is_used { bounds.high[k] } else { F32.infinity() }
         best[k] = lesser(bounds.high[k], best[k])

@@ -38,7 +38,8 @@ pub data Location {
 
 // A range that reaches the floor or a side of the volume may go on outside it, to any depth. One
 // that reaches the top may go on up to the ground, which is let pass only if it would add little.
-// And if even the best source misses by five errors, a narrow range around it means nothing.
+// And if even the best source misses by five errors, a narrow range around it means nothing. The
+// numbers are written out, so that a slip in the constants below would fail the proof.
 spec fn pins_down(found: Solution, ground: Depth, volume: Volume, depth_span: F64) -> Bool {
   found.depth.high - found.depth.low <= depth_span
     and (found.depth.low > F64(volume.top)
@@ -62,6 +63,14 @@ pub spec fn Location.is_judged_by(self, locator: Locator) -> Bool {
     and @source.depth == @solution.best.point.depth
 }
 
+// Readings get a warning if they scatter by over twice their errors. At over five times, nothing
+// fits them. A solution's excess variance is the square of that ratio.
+const poor_scatter = 2.0
+const hopeless_scatter = 5.0
+
+// The rock above the top of the search is let pass if it would add no more than a tenth to a range.
+const unsearched_share = 0.1
+
 fn judge_depth(found: Solution, ground: Depth, volume: Volume, depth_span: F64) -> DepthVerdict {
   claim (result is :pinned_down) == pins_down(found, ground, volume, depth_span)
   claim result is not :unclear_blame
@@ -69,12 +78,13 @@ fn judge_depth(found: Solution, ground: Depth, volume: Volume, depth_span: F64) 
   reach = F64(volume.reach)
   clears_sides = [found.east, found.north].all(span => -reach < span.low and span.high < reach)
   if not (clears_sides and found.depth.high < F64(volume.floor)) { return :cut_short }
-  if not found.excess_variance <= 25.0 { return :nothing_fits }
+  if not found.excess_variance <= hopeless_scatter * hopeless_scatter { return :nothing_fits }
   width = found.depth.high - found.depth.low
   if not width <= depth_span { return :too_wide }
   if found.depth.low > F64(volume.top) or ground >= volume.top { return :pinned_down }
   to_ground = found.depth.high - F64(ground)
-  if to_ground <= depth_span and to_ground <= 1.1 * width { :pinned_down } else { :cut_at_top }
+  adds_little = to_ground <= (1.0 + unsearched_share) * width
+  if to_ground <= depth_span and adds_little { :pinned_down } else { :cut_at_top }
 }
 
 fn site_count(picks: [Pick]) -> Size {
@@ -90,7 +100,7 @@ fn is_close(site: Place, source: Source) -> Bool {
 
 fn warnings(found: Solution, source: Source, picks: [Pick], volume: Volume) -> List<Warning> {
   var raised = List<Warning>()
-  if found.excess_variance > 4.0 { raised.push(:poor_fit) }
+  if found.excess_variance > poor_scatter * poor_scatter { raised.push(:poor_fit) }
   if site_count(picks) < 3 { raised.push(:few_stations) }
   if not picks.any(pick => is_close(pick.station.place, source)) { raised.push(:no_close_station) }
   if source.depth == volume.top { raised.push(:at_surface) }

@@ -23,6 +23,7 @@ import ./descent { Axis, Edge, End, Region, Walker }
 import ./dives
 import ./guide { Guide }
 import ./ladder
+import ./location { min_picks }
 import ./misfit { Scorer, Source, Trial }
 import ./readings { Pick }
 import ./samples { Samples }
@@ -46,9 +47,10 @@ const allowed_rise = 4.0
 // Another fit that's better by less than this is as good as tied, and isn't worth a descent.
 const clear_lead = 0.01
 
-// How many times larger the residuals' variance is than the picks' errors say it should be.
+// How many times larger the residuals' variance is than the picks' errors say it should be. A fit
+// uses up one pick for each unknown.
 fn excess_variance(best_misfit: F64, pick_count: Size) -> F64 {
-  best_misfit / F64(max(pick_count - 4, 1))
+  best_misfit / F64(max(pick_count - min_picks, 1))
 }
 
 // The largest misfit that fits almost as well. Picks that disagree widen the range, but picks that
