@@ -11,9 +11,9 @@
    those that fit almost as well, as reliably with small errors as with ordinary ones. The search
    isn't exhaustive, and a rare miss is acceptable: it loses a better fit, or gives too short a
    range, in about one event of 5,000 of the kinds that README.md says were tested.
-6. A depth is never called pinned down when its range is wide or was cut short by the search, or when
-   nothing fits the readings. Among 12 or fewer usable readings, nor is it while a rejected reading
-   has a rival, as README.md defines one.
+6. A depth is never called pinned down when its range is wide or was cut short by the search, or
+   when nothing fits the readings. Among 12 or fewer usable readings, nor is it while a rejected
+   reading has a rival, as README.md defines one.
 7. A location is fitted to just the readings that are listed as used.
 8. Corrections give just the locations, ranges, verdicts, warnings and rejections that taking them
    off the times by hand would.
@@ -73,8 +73,8 @@
 - `--learn` takes a folder or a link, even a broken one, for a file that exists. A file that appears
   while it's learning is left alone too, with exit 2 and no reports.
 - If that file is written whole, but the disk then fails to sync its folder, the run goes on with a
-  warning that a power cut may lose it. If the disk won't even show whether it's there, the run exits
-  with 3 and says that it may not be saved.
+  warning that a power cut may lose it. If the disk won't even show whether it's there, the run
+  exits with 3 and says that it may not be saved.
 - If the reports are lost after `--learn` has written its file, the file stays, and the count of
   learned corrections isn't printed.
 
